@@ -1,0 +1,128 @@
+// Segments, paths, rings and polygons in the plane.
+//
+// A path is a list of points joined in order. A ring also joins its last point to its first.
+// "Left" and "counterclockwise" suppose that y points up.
+
+import vectors { Vec2, vec2 }
+
+pub type Point = Vec2<F64>
+
+pub fn point(x: F64, y: F64) -> Point { vec2(x, y) }
+
+pub fn distance(a: Point, b: Point) -> F64 { (b - a).length() }
+
+pub data Segment { from: Point, to: Point }
+
+pub fn Segment.length(self) -> F64 { distance(@from, @to) }
+
+pub fn Segment.direction(self) -> Point { (@to - @from).normalize_or_zero() }
+
+pub fn Segment.bounds(self) -> Bounds { Bounds { low: @from.min(@to), high: @from.max(@to) } }
+
+// Returns the point of the segment that is nearest to `target`.
+pub fn Segment.nearest(self, target: Point) -> Point {
+  step = @to - @from
+  along = (target - @from).dot(step)
+  if along <= 0.0 { return @from }
+  if along >= step.length_squared() { return @to }
+  @from + step * (along / step.length_squared())
+}
+
+pub fn Segment.is_near_point(self, target: Point, limit: F64) -> Bool {
+  (@nearest(target) - target).length_squared() < limit * limit
+}
+
+// This is positive to the left of the segment's line, and negative to its right.
+fn Segment.side(self, target: Point) -> F64 { (@to - @from).cross(target - @from) }
+
+fn Segment.separates(self, other: Segment) -> Bool {
+  (first, second) = (@side(other.from), @side(other.to))
+  first < 0.0 < second or second < 0.0 < first
+}
+
+// Returns where two segments pass through each other. Touching doesn't count.
+pub fn Segment.crossing(self, other: Segment) -> Point? {
+  // Without this, rounding could make two distant parts of one line seem to cross.
+  if not @bounds().overlaps(other.bounds()) { return none }
+  if not (@separates(other) and other.separates(self)) { return none }
+  (first, second) = (other.side(@from), other.side(@to))
+  @from + (@to - @from) * (first / (first - second))
+}
+
+// Says whether any two points of the segments are less than `limit` apart.
+pub fn Segment.is_near(self, other: Segment, limit: F64) -> Bool {
+  if not @bounds().grown(limit).overlaps(other.bounds()) { return false }
+  @is_near_point(other.from, limit)
+    or @is_near_point(other.to, limit)
+    or other.is_near_point(@from, limit)
+    or other.is_near_point(@to, limit)
+    or @crossing(other) is not none
+}
+
+// Returns the segment that starts at a path's point.
+pub fn segment_at(path: [Point], at: Int) -> Segment {
+  Segment { from: path[at], to: path[at + 1] }
+}
+
+// Returns the segment that starts at a ring's point.
+pub fn side_at(ring: [Point], at: Int) -> Segment {
+  Segment { from: ring[at], to: ring[(at + 1) % ring.size] }
+}
+
+// This is positive for a ring that runs counterclockwise.
+pub fn signed_area(ring: [Point]) -> F64 {
+  // Measuring from the first point keeps the precision of a ring that's far from the origin.
+  var twice = 0.0
+  for at in 2..ring.size { twice += (ring[at - 1] - ring[0]).cross(ring[at] - ring[0]) }
+  twice / 2.0
+}
+
+// Says whether a point is inside a ring. For one on the ring, it may say either.
+pub fn encloses(ring: [Point], target: Point) -> Bool {
+  var is_inside = false
+  for at in 0..ring.size {
+    side = side_at(ring, at)
+    ends_above = side.to.y > target.y
+    if (side.from.y > target.y) != ends_above and (side.side(target) > 0.0) == ends_above {
+      is_inside = not is_inside
+    }
+  }
+
+  is_inside
+}
+
+// An area, given by the ring around it and the rings around any holes in it.
+pub data Polygon { outline: List<Point>, holes: List<List<Point>> = [] }
+
+// Returns the outline, and then the holes.
+pub fn Polygon.rings(self) -> List<List<Point>> { [@outline] + @holes }
+
+pub fn Polygon.area(self) -> F64 {
+  signed_area(@outline).abs() - @holes.sum(hole => signed_area(hole).abs())
+}
+
+// An upright rectangle around something.
+pub data Bounds { low: Point, high: Point }
+
+pub fn Bounds.around(points: [Point]) -> Bounds {
+  require points.size > 0
+
+  var bounds = Bounds { low: points[0], high: points[0] }
+  for each in points { bounds = bounds.union(Bounds { low: each, high: each }) }
+  bounds
+}
+
+pub fn Bounds.union(self, other: Bounds) -> Bounds {
+  Bounds { low: @low.min(other.low), high: @high.max(other.high) }
+}
+
+pub fn Bounds.grown(self, margin: F64) -> Bounds {
+  Bounds { low: @low - point(margin, margin), high: @high + point(margin, margin) }
+}
+
+pub fn Bounds.overlaps(self, other: Bounds) -> Bool {
+  @low.x <= other.high.x
+    and other.low.x <= @high.x
+    and @low.y <= other.high.y
+    and other.low.y <= @high.y
+}
