@@ -1,0 +1,114 @@
+// Joins separately drawn rings into one network, whose sides only meet at shared points.
+//
+// Neighbors in a real mesh often disagree about a corner in its last digits, or one has a corner
+// partway along the other's side, as bricks do.
+
+import /geometry/bounds_tree { BoundsTree }
+import /geometry/shapes { Point, Segment, distance }
+
+// A split bends a side very slightly, which can call for further splits. That dies out in a few
+// rounds, unless many sides cross within a few snaps of each other.
+const max_rounds = 64
+
+// A straight part of a polygon's ring, between two of the network's points.
+pub data Side { from: Int, to: Int, polygon: Int }
+
+// The sides around a place couldn't be made to meet cleanly.
+pub data Tangled { near: Point }
+
+pub type Network {
+  snap: F64,
+  pub readonly points: List<Point> = [],
+  pub readonly sides: List<Side> = [],
+  points_by_square: Map<(Int, Int), List<Int>> = Map(),
+}
+
+// A point within `snap` of a side is taken to be on it, and points within twice that are merged.
+pub fn Network.new(snap: F64) -> Network { Network { snap } }
+
+pub fn Network.add_ring(edit self, ring: [Point], polygon: Int) {
+  corners = ring.map(corner => @weld(corner))
+  for at, from in corners {
+    to = corners[(at + 1) % corners.size]
+    if from != to { @sides.push(Side { from, to, polygon }) }
+  }
+}
+
+// Returns the point that stands for a place, and adds one if there's none nearby.
+fn Network.weld(edit self, place: Point) -> Int {
+  // With points this far apart, both halves of a side that's split at a point beside it are shorter
+  // than the whole. Otherwise three points could split each other's sides forever.
+  reach = 2.0 * @snap
+  column = (place.x / reach).floor().to_int() else panic("coordinates are checked on the way in")
+  row = (place.y / reach).floor().to_int() else panic("coordinates are checked on the way in")
+  for x in column - 1..=column + 1 {
+    for y in row - 1..=row + 1 {
+      nearby = @points_by_square.get((x, y)) else continue
+      for known in nearby {
+        if distance(@points[known], place) <= reach { return known }
+      }
+    }
+  }
+
+  added = @points.size
+  @points.push(place)
+  @points_by_square.get_or_insert((column, row), []).push(added)
+  added
+}
+
+// Splits the sides wherever they cross, or pass through the end of another.
+pub fn Network.split_sides(edit self) {
+  for round in 0..=max_rounds {
+    stops = @find_stops()
+    unsplit = stops.first_where(found => not found.is_empty()) else return
+    if round == max_rounds { fail Tangled { near: @points[unsplit[0]] } }
+    for at, side in replace(edit @sides, []) { @add_in_parts(side, stops[at]) }
+  }
+}
+
+// Returns the points at which each side has to be split.
+fn Network.find_stops(edit self) -> List<List<Int>> {
+  segments = @sides.map(side => @segment(side))
+  tree = BoundsTree(segments.map(segment => segment.bounds()))
+  var stops = List.filled(segments.size, List<Int>())
+  for first, segment in segments {
+    for second in tree.overlapping(segment.bounds().grown(@snap)) {
+      if second <= first { continue }
+      on_first = @ends_on(@sides[first], @sides[second])
+      on_second = @ends_on(@sides[second], @sides[first])
+      stops[first].extend(on_first)
+      stops[second].extend(on_second)
+      is_touching = not (on_first.is_empty() and on_second.is_empty())
+      if not is_touching and segment.crossing(segments[second]) is some(place) {
+        stop = @weld(place)
+        stops[first].push(stop)
+        stops[second].push(stop)
+      }
+    }
+  }
+
+  stops
+}
+
+// Returns the ends of `other` that lie partway along `side`.
+fn Network.ends_on(self, side: Side, other: Side) -> List<Int> {
+  [other.from, other.to].filter(end => {
+    end != side.from and end != side.to and @segment(side).is_near_point(@points[end], @snap)
+  })
+}
+
+fn Network.add_in_parts(edit self, side: Side, stops: [Int]) {
+  whole = @segment(side)
+  var between = stops.filter(stop => stop != side.from and stop != side.to)
+  between.sort_by(stop => ((@points[stop] - whole.from).dot(whole.to - whole.from), stop))
+  between.dedup()
+  var from = side.from
+  for to in between + [side.to] {
+    @sides.push(Side { from, to, polygon: side.polygon })
+    from = to
+  }
+}
+
+fn Network.segment(self, side: Side) -> Segment {
+  Segment { from: @points[side.from], to: @points[side.to] }
+}

@@ -1,0 +1,33 @@
+import /geometry/shapes { point }
+
+fn welded(first: [Point], second: [Point]) -> Network {
+  var network = Network(0.01)
+  network.add_ring(first, 0)
+  network.add_ring(second, 1)
+  network.split_sides()
+  network
+}
+
+fn Network.corners_of(self, polygon: Int) -> List<Int> {
+  @sides.filter(side => side.polygon == polygon).map(side => side.from)
+}
+
+const triangle = [point(0, 0), point(8, 0), point(0, 8)]
+
+test "corners that nearly agree become one, and a repeated point is dropped" {
+  network = welded(triangle, [point(8.01, 0), point(8, 8), point(-0.01, 8), point(8.01, 0)])
+  expect network.corners_of(1) == [1, 3, 2]
+}
+
+test "a side is split, in order, at the corners that lie along it" {
+  network = welded(triangle, [point(6, 0.005), point(2, -0.005), point(4, -3)])
+  expect network.corners_of(0) == [0, 4, 3, 1, 2]
+  expect network.corners_of(1) == [3, 4, 5]
+}
+
+test "sides that cross get a shared point" {
+  network = welded(triangle, [point(2, 2), point(0, -2), point(4, -2)])
+  expect network.corners_of(0).map(at => network.points[at])
+    == [point(0, 0), point(1, 0), point(3, 0), point(8, 0), point(0, 8)]
+  expect network.points.size == 8 and network.corners_of(1).size == 5
+}
