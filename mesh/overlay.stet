@@ -1,0 +1,92 @@
+// Draws all of a design's polygons on one plane, and finds which of them cover each face.
+
+import /design { Problem, Source }
+import /geometry/shapes { Polygon, signed_area }
+import ./plane { Plane, outside, twin }
+import ./welding { Network }
+
+pub data Overlay { plane: Plane, covers: List<List<Source>> }
+
+pub fn Overlay.new(polygons: [(Source, Polygon)], snap: F64) -> Overlay fails Problem {
+  network = weld(polygons, snap)
+  var links = List<(Int, Int)>(), owners = List<List<Source>>()
+  for link, (left, right) in owners_by_link(network) {
+    if left.is_empty() and right.is_empty() { continue }
+    links.push(link)
+    owners.push(left.map(at => polygons[at].0))
+    owners.push(right.map(at => polygons[at].0))
+  }
+
+  drawn = Plane(network.points, links)
+  covers = find_covers(drawn, owners)
+  present = Set.of(covers.flat_map(cover => cover))
+  for (source, _) in polygons {
+    if not present.has(source) { fail :no_area(source) }
+  }
+
+  Overlay { plane: drawn, covers }
+}
+
+// Makes a network in which each side has its polygon on its left.
+fn weld(polygons: [(Source, Polygon)], snap: F64) -> Network fails Problem {
+  var network = Network(snap)
+  for number, (_, polygon) in polygons {
+    for at, ring in polygon.rings() {
+      is_backward = (signed_area(ring) < 0.0) == (at == 0)
+      network.add_ring(if is_backward { ring.reversed() } else { ring }, number)
+    }
+  }
+
+  network.split_sides() catch e { fail :tangled(e.near) }
+  network
+}
+
+// Returns the polygons that have a side along each link, as those on its left and on its right.
+fn owners_by_link(network: Network) -> Map<(Int, Int), (List<Int>, List<Int>)> {
+  var owners = Map<(Int, Int), (List<Int>, List<Int>)>()
+  for side in network.sides {
+    edit pair = owners.get_or_insert((min(side.from, side.to), max(side.from, side.to)), ([], []))
+    if side.from < side.to {
+      add_owner(side.polygon, edit pair.0, edit pair.1)
+    } else {
+      add_owner(side.polygon, edit pair.1, edit pair.0)
+    }
+  }
+
+  owners
+}
+
+// Where a polygon runs out and back along one link, as a spike with no width does, the two cancel.
+fn add_owner(polygon: Int, edit owners: List<Int>, edit opposite: List<Int>) {
+  if opposite.find(polygon) is some(at) { _ = opposite.remove(at) } else { owners.push(polygon) }
+}
+
+// Walks inward from the outside. A step across a dart leaves the polygons that own it, and enters
+// those that own its twin. Only a polygon that crosses itself can be entered twice, or left first.
+fn find_covers(drawn: Plane, owners: [List<Source>]) -> List<List<Source>> fails Problem {
+  var covers = List.filled(drawn.faces.size, List<Source>())
+  var is_reached = List.filled_by(drawn.faces.size, face => face == outside)
+  var waiting: List<Int> = [outside]
+  for _ in 0..drawn.faces.size {
+    face = waiting.pop() else panic("every face can be reached from the outside")
+    for dart in drawn.faces[face].darts() {
+      next = drawn.across(dart)
+      if is_reached[next] { continue }
+      var cover = covers[face]
+      for left in owners[dart] {
+        _ = cover.remove(cover.find(left) else fail :crosses_itself(left))
+      }
+
+      for entered in owners[twin(dart)] {
+        if cover.has(entered) { fail :crosses_itself(entered) }
+        cover.push(entered)
+      }
+
+      covers[next] = cover
+      is_reached[next] = true
+      waiting.push(next)
+    }
+  }
+
+  covers
+}
