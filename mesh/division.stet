@@ -1,0 +1,23 @@
+// Decides which parts of the plane are pieces.
+
+import /design { Design, Problem, Source, polygons_of, snap_of }
+import ./overlay { Overlay }
+import ./plane { Plane }
+
+// What a piece was made from, by position in the design's lists.
+pub type Origin = cells(List<Int>)
+
+// A face that has an origin is a piece. The others are outside the shape, or gaps in it.
+pub data Division { plane: Plane, origins: List<Origin?> }
+
+pub fn Division.new(asked: Design) -> Division fails Problem {
+  drawn = Overlay(polygons_of(asked), snap_of(asked))
+  origins = drawn.covers.map(cover => origin_of(cover))
+  Division { plane: drawn.plane, origins }
+}
+
+fn origin_of(cover: [Source]) -> Origin? fails Problem {
+  cells = cover.filter_map(source => if source is :cell(at) { at } else { none }).sorted()
+  if cells is [first, second, ..] { fail :overlap(:cell(first), :cell(second)) }
+  if cells.is_empty() { none } else { :cells(cells) }
+}
