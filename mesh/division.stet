@@ -16,6 +16,15 @@ pub fn Division.new(asked: Design) -> Division fails Problem {
   Division { plane: drawn.plane, origins }
 }
 
+// Returns each piece's face and origin, in the order of the design's polygons.
+pub fn Division.pieces(self) -> List<(Int, Origin)> {
+  var pieces = List<(Int, Origin)>()
+  for face, origin in @origins { pieces.push((face, origin else continue)) }
+  pieces.sorted_by(((_, origin)) => match origin {
+    :cells(cells) => cells[0]
+  })
+}
+
 fn origin_of(cover: [Source]) -> Origin? fails Problem {
   cells = cover.filter_map(source => if source is :cell(at) { at } else { none }).sorted()
   if cells is [first, second, ..] { fail :overlap(:cell(first), :cell(second)) }

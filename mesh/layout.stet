@@ -21,14 +21,14 @@ pub data Layout { regions: List<Region>, edges: List<Edge> }
 pub fn Layout.new(divided: Division) -> Layout {
   drawn = divided.plane
   is_corner = find_corners(drawn)
+  pieces = divided.pieces()
+  var piece_of = List<Int?>.filled(drawn.faces.size, none)
+  for piece, (face, _) in pieces { piece_of[face] = piece }
 
   // For each piece, this has its rings, each split into the runs of darts that make an edge.
-  var runs = List<List<List<List<Int>>>>(), piece_of = List<Int?>()
-  for face, origin in divided.origins {
-    piece_of.push(if origin is none { none } else { runs.size })
-    if origin is none { continue }
-    runs.push(drawn.faces[face].rings.map(ring => split_at_corners(drawn, ring, is_corner)))
-  }
+  runs = pieces.map(((face, _)) => {
+    drawn.faces[face].rings.map(ring => split_at_corners(drawn, ring, is_corner))
+  })
 
   // A shared edge has a run on each side, and the one from its first piece stands for it.
   var edges = List<Edge>(), edge_starting_with = Map<Int, Int>()
@@ -47,9 +47,8 @@ pub fn Layout.new(divided: Division) -> Layout {
   }
 
   var regions = List<Region>()
-  for face, found in divided.origins {
-    origin = found else continue
-    rings = runs[regions.size].map(ring => ring.map(run => {
+  for piece, (face, origin) in pieces {
+    rings = runs[piece].map(ring => ring.map(run => {
       edge_starting_with.get(run[0]) else panic("both sides of an edge have the same corners")
     }))
 

@@ -1,0 +1,78 @@
+// Some ways to divide a shape, for the demo and the tests.
+
+import jigsaw { Point, Polygon, point, polygon }
+import math { tau }
+import random
+
+pub fn box(left: F64, bottom: F64, right: F64, top: F64) -> Polygon {
+  polygon([(left, bottom), (right, bottom), (right, top), (left, top)])
+}
+
+// Lays bricks that are `size` high and twice as long, with half bricks to end every other row.
+pub fn bricks(columns: Int, rows: Int, size: F64) -> List<Polygon> {
+  var cells = List<Polygon>()
+  for row in 0..rows {
+    for start in -(row % 2)..2 * columns by 2 {
+      (left, right) = (F64(max(start, 0)), F64(min(start + 2, 2 * columns)))
+      cells.push(box(left * size, F64(row) * size, right * size, F64(row + 1) * size))
+    }
+  }
+
+  cells
+}
+
+// Divides a disc around the origin into a hub, and rings of curved cells that are `size` deep.
+pub fn wheel(rings: Int, size: F64) -> List<Polygon> {
+  var cells: List<Polygon> = [Polygon { outline: arc(size, 0, 360) }]
+  for ring in 1..=rings {
+    count = 8 * ring
+    for cell in 0..count {
+      (from, to) = (360 * cell / count, 360 * (cell + 1) / count)
+      outline = arc(F64(ring + 1) * size, from, to) + arc(F64(ring) * size, from, to).reversed()
+      cells.push(Polygon { outline })
+    }
+  }
+
+  cells
+}
+
+// Returns a point for each whole degree.
+fn arc(radius: F64, from: Int, to: Int) -> List<Point> {
+  List.filled_by(to - from + 1, step => {
+    angle = tau * F64(from + step) / 360.0
+    point(angle.cos(), angle.sin()) * radius
+  })
+}
+
+// Makes the Voronoi cells of one random site in each square of a grid.
+pub fn pebbles(columns: Int, rows: Int, size: F64, edit rng: random.Rng) -> List<Polygon> {
+  sites = List.filled_by(columns * rows, at => {
+    point(F64(at % columns) + rng.float(), F64(at / columns) + rng.float()) * size
+  })
+
+  List.filled_by(sites.size, at => {
+    var outline = box(0, 0, F64(columns) * size, F64(rows) * size).outline
+    for row in max(at / columns - 3, 0)..min(at / columns + 4, rows) {
+      for column in max(at % columns - 3, 0)..min(at % columns + 4, columns) {
+        outline = nearer_part(outline, sites[at], sites[row * columns + column])
+      }
+    }
+
+    Polygon { outline }
+  })
+}
+
+// Returns the part of a convex ring that's no farther from `site` than from `rival`.
+fn nearer_part(ring: [Point], site: Point, rival: Point) -> List<Point> {
+  excess = ring.map(corner => (corner - site.mix(rival, 0.5)).dot(rival - site))
+  var kept = List<Point>()
+  for at, corner in ring {
+    next = (at + 1) % ring.size
+    if excess[at] <= 0.0 { kept.push(corner) }
+    if (excess[at] <= 0.0) != (excess[next] <= 0.0) {
+      kept.push(corner.mix(ring[next], excess[at] / (excess[at] - excess[next])))
+    }
+  }
+
+  kept
+}

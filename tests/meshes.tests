@@ -1,0 +1,57 @@
+// Whole puzzles, from meshes of many kinds.
+
+import jigsaw { Design, Polygon, grid, point }
+import random
+import /demo/meshes { box, bricks, pebbles, wheel }
+import ./rules { checked_cut }
+
+fn design_of(take mesh: List<Polygon>) -> Design { Design { mesh, min_neck: 2.0 } }
+
+test "a grid has a cut for each side of a cell, and shared sides count once" {
+  puzzle = checked_cut(design_of(grid(4, 3, 120, 90)))
+  expect puzzle.cuts.count(cut => cut.right is not none) == 3 * 3 + 4 * 2
+  expect puzzle.cuts.count(cut => cut.right is none) == 2 * (4 + 3)
+  expect puzzle.pieces.map(piece => piece.origin)
+    == List.filled_by(12, at => jigsaw.Origin.cells([at]))
+  expect puzzle.pieces[5].neighbors.sorted() == [1, 4, 6, 9]
+}
+
+test "bricks and curved cells" {
+  mesh = each(bricks(3, 3, 24), wheel(2, 30))
+  puzzle = checked_cut(design_of(mesh))
+  expect puzzle.pieces.size == mesh.size
+}
+
+test "cells in any order and direction, with corners that don't quite agree" (seed: u32) {
+  var rng = random.new(seed), mesh = pebbles(3, 2, 30, edit rng)
+  rng.shuffle(edit mesh)
+  for edit cell in mesh {
+    if rng.chance(0.5) { cell.outline.reverse() }
+    for edit corner in cell.outline { corner += point(rng.float(), rng.float()) * 0.005 }
+  }
+
+  puzzle = checked_cut(design_of(mesh))
+  expect puzzle.pieces.map(piece => piece.origin)
+    == List.filled_by(6, at => jigsaw.Origin.cells([at]))
+  expect puzzle.pieces.sum(piece => piece.shape.area()).is_near(90.0 * 60.0, 3.0)
+}
+
+test "a shape may have a gap, and parts that don't touch" {
+  var mesh = grid(3, 3, 90, 90)
+  mesh[4] = box(200, 0, 230, 30)
+  puzzle = checked_cut(design_of(mesh))
+  expect puzzle.cuts.count(cut => cut.right is none) == 12 + 4 + 4
+  expect puzzle.pieces[4].neighbors.is_empty()
+}
+
+test "an empty mesh makes an empty puzzle" {
+  puzzle = checked_cut(design_of(grid(0, 3, 10, 10)))
+  expect puzzle.pieces.is_empty() and puzzle.cuts.is_empty()
+}
+
+test "lengths have to be positive and finite" {
+  bad = each(0.0, -1.0, F64.nan(), F64.infinity())
+  good = design_of(grid(2, 1, 60, 30))
+  expect checked_cut(Design { ..good, min_neck: bad }) fails :bad_min_neck
+  expect checked_cut(Design { ..good, snap: bad }) fails :bad_snap
+}

@@ -1,0 +1,48 @@
+// Slow, plain geometry for judging a puzzle. It shares no code with the package.
+
+import jigsaw { Point, Polygon }
+import math { pi }
+
+pub type Line = (Point, Point)
+
+pub fn lines_along(path: [Point]) -> List<Line> {
+  List.filled_by(path.size - 1, at => (path[at], path[at + 1]))
+}
+
+pub fn lines_around(shape: Polygon) -> List<Line> {
+  ([shape.outline] + shape.holes).flat_map(ring => lines_along(ring + [ring[0]]))
+}
+
+pub fn distance_to(target: Point, lines: [Line]) -> F64 {
+  var least = F64.infinity()
+  for (from, to) in lines {
+    if from == to { continue }
+    part = ((target - from).dot(to - from) / (to - from).length_squared()).clamp(0.0, 1.0)
+    least = min(least, (from.mix(to, part) - target).length())
+  }
+
+  least
+}
+
+pub fn is_inside(target: Point, shape: Polygon) -> Bool {
+  winds_around(shape.outline, target) and not shape.holes.any(hole => winds_around(hole, target))
+}
+
+fn winds_around(ring: [Point], target: Point) -> Bool {
+  var angle = 0.0
+  for at, corner in ring {
+    (from, to) = (corner - target, ring[(at + 1) % ring.size] - target)
+    angle += from.cross(to).atan2(from.dot(to))
+  }
+
+  angle.abs() > pi
+}
+
+pub fn cross(first: Line, second: Line) -> Bool {
+  straddles(first, second) and straddles(second, first)
+}
+
+fn straddles(line: Line, other: Line) -> Bool {
+  step = other.1 - other.0
+  step.cross(line.0 - other.0) * step.cross(line.1 - other.0) < -1e-18
+}
