@@ -2,11 +2,13 @@
 
 pub module
 
+import random
 import ./design
 import ./geometry/shapes
 import ./mesh/division { Division }
 import ./mesh/layout { Layout }
 import ./puzzle
+import ./tabs/growing
 
 pub type Point = shapes.Point
 pub type Polygon = shapes.Polygon
@@ -19,11 +21,15 @@ pub type Puzzle = puzzle.Puzzle
 pub type Piece = puzzle.Piece
 pub type Origin = division.Origin
 pub type Cut = puzzle.Cut
+pub type Joint = puzzle.Joint
+pub type Tab = puzzle.Tab
+pub type PlainReason = puzzle.PlainReason
 
-pub fn cut(asked: Design) -> Puzzle fails Problem {
+// Cuts a design into pieces. The same design and random numbers always give the same puzzle.
+pub fn cut(asked: Design, edit rng: random.Rng) -> Puzzle fails Problem {
   design.check_numbers(asked)
   laid_out = Layout(Division(asked))
-  cuts = laid_out.edges.map(edge => Cut { path: edge.path, left: edge.left, right: edge.right })
+  cuts = growing.grow_tabs(laid_out, asked, edit rng)
   puzzle.assemble(laid_out.regions, cuts)
 }
 

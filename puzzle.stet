@@ -10,6 +10,9 @@ pub data Puzzle {
 
   // The cutting list, with each edge once. The border comes last, so the sheet stays held.
   cuts: List<Cut>,
+
+  // The shared edges that have no tab. Each one's `joint` says why.
+  plain_edges: List<Int>,
 }
 
 pub data Piece {
@@ -24,7 +27,17 @@ pub data Piece {
 
 // One edge, as points to join with straight lines. `left` and `right` are the pieces beside it if y
 // points up. On the shape's border, there's none on the right.
-pub data Cut { path: List<Point>, left: Int, right: Int? }
+pub data Cut { path: List<Point>, left: Int, right: Int?, joint: Joint }
+
+pub type Joint = border | tab(Tab) | plain(PlainReason)
+
+// `owner` is the piece that has the tab, and the other has its socket. `outline` is the tab's part
+// of the cut, running with the owner on its left. The neck is nowhere thinner than `neck`.
+pub data Tab { owner: Int, outline: List<Point>, neck: F64 }
+
+pub type PlainReason =
+  | too_short  // The edge is shorter than 4.5 times `min_neck`.
+  | crowded    // Every tab that was tried came too near a corner, a bend or another cut.
 
 pub fn assemble(regions: [Region], take cuts: List<Cut>) -> Puzzle {
   neighbors = find_neighbors(regions.size, cuts)
@@ -34,7 +47,17 @@ pub fn assemble(regions: [Region], take cuts: List<Cut>) -> Puzzle {
     Piece { origin: regions[piece].origin, shape, neighbors: neighbors[piece] }
   })
 
-  Puzzle { pieces, cuts }
+  plain_edges = find_plain_edges(cuts)
+  Puzzle { pieces, cuts, plain_edges }
+}
+
+fn find_plain_edges(cuts: [Cut]) -> List<Int> {
+  var found = List<Int>()
+  for at, cut in cuts {
+    if cut.joint is :plain(_) { found.push(at) }
+  }
+
+  found
 }
 
 // Joins the cuts around a piece. Both pieces beside a cut get the very same points.

@@ -1,6 +1,6 @@
 // Slow, plain geometry for judging a puzzle. It shares no code with the package.
 
-import jigsaw { Point, Polygon }
+import jigsaw { Point, Polygon, point }
 import math { pi }
 
 pub type Line = (Point, Point)
@@ -45,4 +45,14 @@ pub fn cross(first: Line, second: Line) -> Bool {
 fn straddles(line: Line, other: Line) -> Bool {
   step = other.1 - other.0
   step.cross(line.0 - other.0) * step.cross(line.1 - other.0) < -1e-18
+}
+
+// Turns a tab so that it stands on y = 0, with its feet either side of the origin.
+pub fn upright(outline: [Point]) -> List<Point> {
+  (first, last) = (outline[0], outline[outline.size - 1])
+  across = (first - last) / (first - last).length()
+  outline.map(each => {
+    offset = each - first.mix(last, 0.5)
+    point(across.dot(offset), across.cross(offset))
+  })
 }

@@ -1,15 +1,18 @@
 // The rules in NOTES.md, checked from a design and the puzzle that came back.
 
-import jigsaw { Design, Point, Puzzle, point }
+import jigsaw { Design, Point, Puzzle, Tab, point }
 import random
-import ./ruler { Line, cross, distance_to, is_inside, lines_along, lines_around }
+import ./ruler { Line, cross, distance_to, is_inside, lines_along, lines_around, upright }
 
 // Cuts a puzzle, and checks every rule.
-pub fn checked_cut(design: Design) -> Puzzle {
-  puzzle = jigsaw.cut(design)
+pub fn checked_cut(design: Design, seed: Int = 1) -> Puzzle {
+  var rng = random.new(seed)
+  puzzle = jigsaw.cut(design, edit rng)
   expect_each_edge_cut_once(puzzle)
   expect_no_cuts_cross(puzzle)
   expect_shape_filled(design, puzzle)
+  expect_safe_tabs(design, puzzle)
+  expect_plain_edges_reported(design, puzzle)
   puzzle
 }
 
@@ -78,5 +81,54 @@ fn expect_shape_filled(design: Design, puzzle: Puzzle) {
     if cut.right is not none or step.length() < design.min_neck { continue }
     beyond = cut.path[0] + step / 2.0 + point(step.y, -step.x) * (slack / step.length())
     expect not given.any(shape => is_inside(beyond, shape))
+  }
+}
+
+fn expect_safe_tabs(design: Design, puzzle: Puzzle) {
+  for at, cut in puzzle.cuts {
+    :tab(tab) = cut.joint else continue
+    owner_lines = lines_around(puzzle.pieces[tab.owner].shape)
+    expect lines_along(tab.outline).all(line => owner_lines.has(line) and cut.path.has(line.0))
+    expect tab.neck >= design.min_neck
+    expect_neck_and_lock(tab)
+
+    // No part of a tab is more than 4 necks from its foot.
+    reach = 4.0 * tab.neck + design.min_neck
+    for other_at, other in puzzle.cuts {
+      lines = lines_along(other.path)
+      if other_at == at or distance_to(tab.outline[0], lines) > reach { continue }
+      tab_lines = lines_along(tab.outline)
+      expect tab.outline.all(each => distance_to(each, lines) >= design.min_neck)
+      expect other.path.all(each => distance_to(each, tab_lines) >= design.min_neck)
+    }
+  }
+}
+
+fn expect_neck_and_lock(tab: Tab) {
+  outline = upright(tab.outline)
+  right = flank(outline)
+  left = flank(outline.reversed().map(each => point(-each.x, each.y)))
+  left_lines = lines_along(left.map(each => point(-each.x, each.y)))
+  expect right.all(each => distance_to(each, left_lines) >= 0.9999 * tab.neck)
+  for side in [right, left] {
+    expect side.any(each => each.x < side[side.size - 1].x - 0.2 * tab.neck)
+  }
+}
+
+// Follows a tab from its right foot, in to the neck and out to the widest part of the head.
+fn flank(outline: [Point]) -> List<Point> {
+  var at = 0
+  while outline[at + 1].x < outline[at].x { at += 1 }
+  while outline[at + 1].x > outline[at].x { at += 1 }
+  copy outline[..=at]
+}
+
+fn expect_plain_edges_reported(design: Design, puzzle: Puzzle) {
+  for at, cut in puzzle.cuts {
+    expect puzzle.plain_edges.count(each => each == at)
+      == Int(cut.right is not none and cut.joint is not :tab(_))
+    length = lines_along(cut.path).sum(((from, to)) => (to - from).length())
+    if cut.joint is :plain(:too_short) { expect length < 4.5 * design.min_neck }
+    if cut.joint is :plain(:crowded) { expect length >= 4.5 * design.min_neck }
   }
 }
