@@ -76,3 +76,8 @@ fn nearer_part(ring: [Point], site: Point, rival: Point) -> List<Point> {
 
   kept
 }
+
+pub fn moved(shape: Polygon, x: F64, y: F64) -> Polygon {
+  rings = shape.rings().map(ring => ring.map(corner => corner + point(x, y)))
+  Polygon { outline: rings[0], holes: copy rings[1..] }
+}

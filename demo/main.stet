@@ -1,0 +1,56 @@
+// Cuts a puzzle of about 300 by 210 mm, prints its cutting list as SVG, and logs what to watch for.
+//
+//     demo grid|pebbles|bricks|wheel SEED > puzzle.svg
+
+import jigsaw { Design, Polygon, Puzzle }
+import markup
+import random
+import ./meshes
+
+type Style = grid | pebbles | bricks | wheel
+
+fn main() -> u8 {
+  (style, seed) = read_arguments() else {
+    Log.line("usage: demo grid|pebbles|bricks|wheel SEED")
+    return 2
+  }
+
+  var rng = random.new(seed)
+  design = Design { mesh: style.mesh(edit rng), min_neck: 2.0 }
+  puzzle = jigsaw.cut(design, edit rng)
+  Console.print(drawing(puzzle).text())
+  Log.line("pieces: {puzzle.pieces.size}")
+  Log.line("cuts: {puzzle.cuts.size}")
+  Log.line("plain edges (blue): {puzzle.plain_edges.size}")
+  0
+}
+
+fn read_arguments() -> (Style, Int)? {
+  [style, seed] = Env.args() else return none
+  (try Style.from_name(try style.utf8()), try seed.to_int())
+}
+
+fn Style.mesh(self, edit rng: random.Rng) -> List<Polygon> {
+  match self {
+    :grid => jigsaw.grid(10, 7, 300, 210)
+    :pebbles => meshes.pebbles(10, 7, 30, edit rng)
+    :bricks => meshes.bricks(5, 7, 30)
+    :wheel => meshes.wheel(3, 26).map(cell => meshes.moved(cell, 150, 105))
+  }
+}
+
+fn drawing(puzzle: Puzzle) -> Html {
+  var lines = List<Html>()
+  for cut in puzzle.cuts {
+    points = cut.path.map(each => "{each.x.to_fixed(3)},{each.y.to_fixed(3)}").join(" ")
+    color = if cut.joint is :plain(_) { "blue" } else { "black" }
+    lines.push("<polyline stroke='{color}' points='{points}'/>\n")
+  }
+
+  """
+    <svg xmlns="http://www.w3.org/2000/svg" width="310mm" height="220mm" viewBox="-5 -5 310 220">
+    <g fill="none" stroke-width="0.3" stroke-linejoin="round">
+    {lines}</g>
+    </svg>
+    """
+}
