@@ -2,7 +2,7 @@
 
 import random
 import /design { Design }
-import /geometry/shapes { Bounds, encloses }
+import /geometry/shapes { Bounds, Point, encloses }
 import /mesh/layout { Edge, Layout }
 import /puzzle { Cut, Joint, Tab }
 import ./profile { Profile }
@@ -15,7 +15,7 @@ const shortest_edge = 4.5
 
 // Where there's room, a neck is at least this part of its piece's width, and up to `neck_spread`
 // more than that.
-const usual_neck = 0.085
+const usual_neck = 0.095
 const neck_spread = 0.6
 
 // However thin the material may be, a tab keeps this part of its neck clear, so as not to look
@@ -33,8 +33,11 @@ pub fn grow_tabs(laid_out: Layout, asked: Design, edit rng: random.Rng) -> List<
   tracks = laid_out.edges.map(edge => Track(edge.path))
   var board = Board(laid_out, asked)
 
-  // Short edges go first, since they have the fewest tabs to choose from.
-  for at in List.filled_by(tracks.size, at => at).sorted_by(at => tracks[at].length()) {
+  // Short edges go first, since they have the fewest tabs to choose from. Ties are shuffled, or
+  // balancing would point a whole row of tabs the same way.
+  var order = List.filled_by(tracks.size, at => at)
+  rng.shuffle(edit order)
+  for at in order.sorted_by(at => tracks[at].length()) {
     edge = laid_out.edges[at]
     right = edge.right else continue
     if tracks[at].length() < shortest_edge * asked.min_neck {
@@ -53,7 +56,7 @@ pub fn grow_tabs(laid_out: Layout, asked: Design, edit rng: random.Rng) -> List<
 data Site { at: Int, track: read Track, left: Int, right: Int }
 
 // A tab that's safe to place.
-data Candidate { path: List<shapes.Point>, tab: Tab }
+data Candidate { path: List<Point>, tab: Tab }
 
 type Board {
   laid_out: read Layout,
