@@ -16,6 +16,9 @@ pub data Design {
   // The thinnest material that a tab may have, or leave beside it.
   min_neck: F64,
 
+  // Tabs match if their outlines differ by no more than this. Allow for the width of the cut.
+  tolerance: F64,
+
   // How far a corner may miss the corner or side that it's meant to meet. If this is left out, it's
   // a hundredth of `min_neck`.
   snap: F64? = none,
@@ -26,6 +29,7 @@ pub type Source = cell(Int)
 
 pub type Problem =
   | bad_min_neck
+  | bad_tolerance
   | bad_snap
   | bad_point(Source)
   | no_area(Source)
@@ -45,6 +49,7 @@ pub Problem is Shown {
   fn text(self) -> Text {
     match self {
       :bad_min_neck => "min_neck has to be from {min_length} to {max_length}"
+      :bad_tolerance => "tolerance has to be from 0 to {max_length}"
       :bad_snap => "snap has to be from {min_length} to {max_length}"
       :bad_point(source) =>
         "{source} has a point that isn't finite, or is too far out to place within snap"
@@ -65,6 +70,7 @@ pub fn polygons_of(design: Design) -> List<(Source, Polygon)> {
 
 pub fn check_numbers(design: Design) fails Problem {
   if not min_length <= design.min_neck <= max_length { fail :bad_min_neck }
+  if not 0.0 <= design.tolerance <= max_length { fail :bad_tolerance }
   if design.snap is some(snap) and not min_length <= snap <= max_length { fail :bad_snap }
   reach = snap_of(design) * max_snaps_from_origin
   for (source, polygon) in polygons_of(design) {

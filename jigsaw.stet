@@ -8,6 +8,7 @@ import ./geometry/shapes
 import ./mesh/division { Division }
 import ./mesh/layout { Layout }
 import ./puzzle
+import ./tabs/gauge
 import ./tabs/growing
 
 pub type Point = shapes.Point
@@ -24,13 +25,14 @@ pub type Cut = puzzle.Cut
 pub type Joint = puzzle.Joint
 pub type Tab = puzzle.Tab
 pub type PlainReason = puzzle.PlainReason
+pub type FalseFit = gauge.FalseFit
 
 // Cuts a design into pieces. The same design and random numbers always give the same puzzle.
 pub fn cut(asked: Design, edit rng: random.Rng) -> Puzzle fails Problem {
   design.check_numbers(asked)
   laid_out = Layout(Division(asked))
   cuts = growing.grow_tabs(laid_out, asked, edit rng)
-  puzzle.assemble(laid_out.regions, cuts)
+  puzzle.assemble(laid_out.regions, cuts, asked.tolerance)
 }
 
 pub fn point(x: F64, y: F64) -> Point { shapes.point(x, y) }

@@ -3,6 +3,7 @@
 import /geometry/shapes { Point, Polygon }
 import /mesh/division { Origin }
 import /mesh/layout { Region }
+import /tabs/gauge { FalseFit, Gauge, Gauged, find_false_fits }
 
 // Pieces and cuts are referred to by their positions in these lists.
 pub data Puzzle {
@@ -13,6 +14,9 @@ pub data Puzzle {
 
   // The shared edges that have no tab. Each one's `joint` says why.
   plain_edges: List<Int>,
+
+  // Every pair of tabs that match within the tolerance.
+  false_fits: List<FalseFit>,
 }
 
 pub data Piece {
@@ -39,7 +43,7 @@ pub type PlainReason =
   | too_short  // The edge is shorter than 4.5 times `min_neck`.
   | crowded    // Every tab that was tried came too near a corner, a bend or another cut.
 
-pub fn assemble(regions: [Region], take cuts: List<Cut>) -> Puzzle {
+pub fn assemble(regions: [Region], take cuts: List<Cut>, tolerance: F64) -> Puzzle {
   neighbors = find_neighbors(regions.size, cuts)
   pieces = List.filled_by(regions.size, piece => {
     rings = regions[piece].rings.map(ring => trace_ring(piece, ring, cuts))
@@ -48,7 +52,17 @@ pub fn assemble(regions: [Region], take cuts: List<Cut>) -> Puzzle {
   })
 
   plain_edges = find_plain_edges(cuts)
-  Puzzle { pieces, cuts, plain_edges }
+  false_fits = find_false_fits(gauge_tabs(cuts), tolerance)
+  Puzzle { pieces, cuts, plain_edges, false_fits }
+}
+
+fn gauge_tabs(cuts: [Cut]) -> List<Gauged> {
+  var gauged = List<Gauged>()
+  for at, cut in cuts {
+    if cut.joint is :tab(tab) { gauged.push(Gauged { cut: at, gauge: Gauge(tab.outline) }) }
+  }
+
+  gauged
 }
 
 fn find_plain_edges(cuts: [Cut]) -> List<Int> {

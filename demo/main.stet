@@ -16,7 +16,7 @@ fn main() -> u8 {
   }
 
   var rng = random.new(seed)
-  design = Design { mesh: style.mesh(edit rng), min_neck: 2.0 }
+  design = Design { mesh: style.mesh(edit rng), min_neck: 2.0, tolerance: 0.2 }
   puzzle = jigsaw.cut(design, edit rng)
   Console.print(drawing(puzzle).text())
   Log.line("pieces: {puzzle.pieces.size}")

@@ -7,7 +7,7 @@ fn box(x0: F64, y0: F64, x1: F64, y1: F64) -> Polygon {
 }
 
 fn laid_out(mesh: [Polygon]) -> Layout {
-  Layout(Division(Design { mesh: copy mesh, min_neck: 1.0 }))
+  Layout(Division(Design { mesh: copy mesh, min_neck: 1.0, tolerance: 0.1 }))
 }
 
 fn Layout.shared(self) -> List<(Int, Int)> {

@@ -7,7 +7,7 @@ fn square(x: F64, y: F64, size: F64) -> List<Point> {
 
 // Returns each face's area, with the number of cells that cover it.
 fn layers(mesh: [Polygon]) -> List<(F64, Int)> {
-  asked = Design { mesh: copy mesh, min_neck: 1.0 }
+  asked = Design { mesh: copy mesh, min_neck: 1.0, tolerance: 0.1 }
   check_numbers(asked)
   overlay = Overlay(polygons_of(asked), 0.01)
   List

@@ -5,7 +5,7 @@ import random
 import /demo/meshes { box, bricks, pebbles, wheel }
 import ./rules { checked_cut }
 
-fn design_of(take mesh: List<Polygon>) -> Design { Design { mesh, min_neck: 2.0 } }
+fn design_of(take mesh: List<Polygon>) -> Design { Design { mesh, min_neck: 2.0, tolerance: 0.2 } }
 
 test "a grid has a cut for each side of a cell, and shared sides count once" {
   puzzle = checked_cut(design_of(grid(4, 3, 120, 90)))
@@ -54,4 +54,7 @@ test "lengths have to be positive and finite" {
   good = design_of(grid(2, 1, 60, 30))
   expect checked_cut(Design { ..good, min_neck: bad }) fails :bad_min_neck
   expect checked_cut(Design { ..good, snap: bad }) fails :bad_snap
+  if bad != 0.0 {
+    expect checked_cut(Design { ..good, tolerance: bad }) fails :bad_tolerance
+  }
 }

@@ -56,3 +56,38 @@ pub fn upright(outline: [Point]) -> List<Point> {
     point(across.dot(offset), across.cross(offset))
   })
 }
+
+// Lays one tab on another with their edges in line, slides it to where they agree best, and returns
+// the farthest that either outline then is from the other.
+pub fn mismatch(first: [Point], second: [Point]) -> F64 {
+  (fixed, sliding) = (upright(first), upright(second))
+  var low = -fixed[0].x, high = fixed[0].x
+  for _ in 0..16 {
+    (left, right) = ((2.0 * low + high) / 3.0, (low + 2.0 * high) / 3.0)
+    if mismatch_at(left, fixed, sliding) < mismatch_at(right, fixed, sliding) {
+      high = right
+    } else {
+      low = left
+    }
+  }
+
+  mismatch_at(low, fixed, sliding)
+}
+
+fn mismatch_at(slide: F64, fixed: [Point], sliding: [Point]) -> F64 {
+  slid = sliding.map(each => each + point(slide, 0))
+  max(farthest(fixed, slid), farthest(slid, fixed))
+}
+
+// One side of a neck is only compared with the same side of the other tab.
+fn farthest(points: [Point], tab: [Point]) -> F64 {
+  lines = lines_along([point(1000, 0)] + tab + [point(-1000, 0)])
+  var most = 0.0
+  for at, each in points {
+    start = if at > 3 * points.size / 4 { lines.size / 2 } else { 0 }
+    end = if at < points.size / 4 { lines.size / 2 } else { lines.size }
+    most = max(most, distance_to(each, lines[start..end]))
+  }
+
+  most
+}

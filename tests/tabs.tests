@@ -6,7 +6,7 @@ import /demo/meshes { box, pebbles }
 import ./ruler
 import ./rules { checked_cut }
 
-fn design_of(take mesh: List<Polygon>) -> Design { Design { mesh, min_neck: 2.0 } }
+fn design_of(take mesh: List<Polygon>) -> Design { Design { mesh, min_neck: 2.0, tolerance: 0.2 } }
 
 fn tabs_of(piece: Int, puzzle: Puzzle) -> Int {
   puzzle.cuts.count(cut => cut.joint is :tab(tab) and tab.owner == piece)

@@ -1,0 +1,91 @@
+// Says whether two tabs match.
+//
+// Think of laying one tab on the other with their edges in line, and sliding it along. They match
+// if somewhere their outlines are all within the tolerance of each other. A gauge tests that as
+// calipers would, by how far the head and each shoulder reach in several directions. Outlines that
+// are close reach about as far in every direction, so a gauge errs on the side of a match.
+
+import /geometry/shapes { Point, Segment, point }
+import ./profile { steps_to_crown, steps_to_head }
+
+// Measures the points of an outline from `first` to `last`.
+data Probe { first: Int, last: Int, direction: Point }
+
+const probe_count = 14
+const probes: List<Probe> = probes_from_both_sides()
+
+fn probes_from_both_sides() -> List<Probe> {
+  end = 2 * steps_to_crown
+  head = [-20.0, 0.0, 30.0, 60.0].map(angle => Probe.at(angle, steps_to_head, end - steps_to_head))
+  shoulder = [160.0, 180.0, 225.0].map(angle => Probe.at(angle, 0, steps_to_head))
+  (head + shoulder).flat_map(right => {
+    direction = point(-right.direction.x, right.direction.y)
+    [right, Probe { first: end - right.last, last: end - right.first, direction }]
+  })
+}
+
+fn Probe.at(degrees: F64, first: Int, last: Int) -> Probe {
+  Probe { first, last, direction: point(degrees.to_radians().cos(), degrees.to_radians().sin()) }
+}
+
+// Each probe is a straight jaw that's brought up to the tab, and its reading is where the jaw
+// crosses the edge. So sliding the tab adds the same to every reading.
+pub type Gauge { pub readonly height: F64, readings: [F64; probe_count] }
+
+pub fn Gauge.new(outline: [Point]) -> Gauge {
+  across = Segment { from: outline[outline.size - 1], to: outline[0] }.direction()
+  upright =
+    outline.map(each => point(across.dot(each - outline[0]), across.cross(each - outline[0])))
+  var readings = [0.0; probe_count]
+  for at, probe in probes {
+    var reach = -F64.infinity()
+    for each in upright[probe.first..=probe.last] { reach = max(reach, each.dot(probe.direction)) }
+    readings[at] = reach / probe.direction.x
+  }
+
+  Gauge { height: upright[steps_to_crown].y, readings }
+}
+
+pub fn Gauge.matches(self, other: Gauge, tolerance: F64) -> Bool {
+  @height <= other.height + tolerance
+    and other.height <= @height + tolerance
+    and @can_slide_onto(other, tolerance)
+}
+
+// Each probe allows a range of slides, and some slide has to be in them all.
+fn Gauge.can_slide_onto(self, other: Gauge, tolerance: F64) -> Bool {
+  var least = -F64.infinity(), most = F64.infinity()
+  for at, probe in probes {
+    slide = other.readings[at] - @readings[at]
+    play = tolerance / probe.direction.x.abs()
+    least = max(least, slide - play)
+    most = min(most, slide + play)
+    if least > most { return false }
+  }
+
+  true
+}
+
+// A tab's gauge, with its position in the cutting list.
+pub data Gauged { cut: Int, gauge: Gauge }
+
+// Two cuts whose tabs match, so that each may go into the other's socket. `first` is the earlier.
+pub data FalseFit { first: Int, second: Int }
+
+pub fn find_false_fits(tabs: [Gauged], tolerance: F64) -> List<FalseFit> {
+  rising = tabs.sorted_by(tab => tab.gauge.height)
+  var found = List<FalseFit>()
+  for at, lower in rising {
+    for higher in rising[at + 1..] {
+      if higher.gauge.height > lower.gauge.height + tolerance { break }
+      if lower.gauge.matches(higher.gauge, tolerance) {
+        found.push(FalseFit {
+          first: min(lower.cut, higher.cut),
+          second: max(lower.cut, higher.cut),
+        })
+      }
+    }
+  }
+
+  found
+}
