@@ -12,12 +12,17 @@ import ./profile { steps_to_crown, steps_to_head }
 data Probe { first: Int, last: Int, direction: Point }
 
 const probe_count = 14
+
+// The level probes come first in their groups, and each probe is followed by its mirror image.
+const level_head_probe = 0
+const level_shoulder_probe = 8
+
 const probes: List<Probe> = probes_from_both_sides()
 
 fn probes_from_both_sides() -> List<Probe> {
   end = 2 * steps_to_crown
-  head = [-20.0, 0.0, 30.0, 60.0].map(angle => Probe.at(angle, steps_to_head, end - steps_to_head))
-  shoulder = [160.0, 180.0, 225.0].map(angle => Probe.at(angle, 0, steps_to_head))
+  head = [0.0, -20.0, 30.0, 60.0].map(angle => Probe.at(angle, steps_to_head, end - steps_to_head))
+  shoulder = [180.0, 160.0, 225.0].map(angle => Probe.at(angle, 0, steps_to_head))
   (head + shoulder).flat_map(right => {
     direction = point(-right.direction.x, right.direction.y)
     [right, Probe { first: end - right.last, last: end - right.first, direction }]
@@ -45,6 +50,12 @@ pub fn Gauge.new(outline: [Point]) -> Gauge {
 
   Gauge { height: upright[steps_to_crown].y, readings }
 }
+
+pub fn Gauge.head_width(self) -> F64 { @width_at(level_head_probe) }
+
+pub fn Gauge.neck_width(self) -> F64 { @width_at(level_shoulder_probe) }
+
+fn Gauge.width_at(self, probe: Int) -> F64 { @readings[probe] - @readings[probe + 1] }
 
 pub fn Gauge.matches(self, other: Gauge, tolerance: F64) -> Bool {
   @height <= other.height + tolerance

@@ -5,6 +5,8 @@ import /design { Design }
 import /geometry/shapes { Bounds, Point, encloses }
 import /mesh/layout { Edge, Layout }
 import /puzzle { Cut, Joint, Tab }
+import ./catalog { Catalog }
+import ./gauge { Gauge }
 import ./profile { Profile }
 import ./seating { Proposal, Seated, Track, crowds }
 
@@ -13,10 +15,8 @@ import ./seating { Proposal, Seated, Track, crowds }
 const smallest_neck = 1.02
 const shortest_edge = 4.5
 
-// Where there's room, a neck is at least this part of its piece's width, and up to `neck_spread`
-// more than that.
-const usual_neck = 0.095
-const neck_spread = 0.6
+// Where there's room, a neck is about this part of its piece's width.
+const usual_neck = 0.12
 
 // However thin the material may be, a tab keeps this part of its neck clear, so as not to look
 // crowded.
@@ -64,6 +64,7 @@ type Board {
   cuts: List<Cut>,
   bounds: List<Bounds>,  // Around each cut.
   surplus: List<Int>,    // Each piece's tabs, less its sockets.
+  placed: Catalog,
 }
 
 fn Board.new(laid_out: Layout, asked: Design) -> Board {
@@ -74,26 +75,47 @@ fn Board.new(laid_out: Layout, asked: Design) -> Board {
 
   bounds = cuts.map(cut => Bounds.around(cut.path))
   surplus = List.filled(laid_out.regions.size, 0)
-  Board { laid_out, min_neck: asked.min_neck, cuts, bounds, surplus }
+  Board {
+    laid_out,
+    min_neck: asked.min_neck,
+    cuts,
+    bounds,
+    surplus,
+    placed: Catalog(asked.tolerance),
+  }
 }
 
-// Starts with a tab of the usual size near the middle, on the piece that has fewer. While tabs
-// don't fit, they get smaller, stray farther and change sides.
+// Returns the first safe tab that matches no other, or else the safe one that matches fewest.
+//
+// It starts with a tab of the usual size near the middle, on the piece that has fewer. Later tries
+// vary more, and until one is safe they get smaller and change sides.
 fn Board.choose(self, site: Site, edit rng: random.Rng) -> Candidate? {
   lead = @surplus[site.left] - @surplus[site.right]
   var stands_right = if lead == 0 { rng.chance(0.5) } else { lead < 0 }
   var neck = max(usual_neck * @piece_width(site), smallest_neck * @min_neck)
+  var best: Candidate? = none, fewest_matches = Int.max_value()
   for tries in 0..random_tries {
-    stray = 0.4 + 0.6 * F64(tries) / F64(random_tries)
-    place = 0.5 + stray * (rng.float() - 0.5)
-    wanted = neck * (1.0 + neck_spread * rng.float())
+    spread = 0.4 + 0.6 * F64(tries) / F64(random_tries)
+    place = 0.5 + spread * (rng.float() - 0.5)
+    wanted = neck * (1.0 + spread * (rng.float() - 0.5))
     proposal = @proposal(Profile.random(edit rng), wanted, place, stands_right)
-    if @if_safe(site, proposal) is some(found) { return found }
-    neck *= shrink_per_try
-    stands_right = not stands_right
+    if @if_safe(site, proposal) is some(found) {
+      matches = @placed.count_matches(Gauge(found.tab.outline), fewest_matches)
+      if matches == 0 { return found }
+      if matches < fewest_matches {
+        best = found
+        fewest_matches = matches
+      }
+    } else if best is none {
+      neck *= shrink_per_try
+      stands_right = not stands_right
+    }
+
+    // Once the shapes are used up, every try has many matches, and more tries are slow and futile.
+    if best is not none and tries * fewest_matches > 3 * random_tries { break }
   }
 
-  @last_resort(site)
+  best else @last_resort(site)
 }
 
 fn Board.last_resort(self, site: Site) -> Candidate? {
@@ -156,6 +178,7 @@ fn Board.place(edit self, site: Site, chosen: Candidate) {
   gain = if chosen.tab.owner == site.left { 1 } else { -1 }
   @surplus[site.left] += gain
   @surplus[site.right] -= gain
+  @placed.add(Gauge(chosen.tab.outline))
   @bounds[site.at] = Bounds.around(chosen.path)
   @cuts[site.at].path = chosen.path
   @cuts[site.at].joint = :tab(chosen.tab)

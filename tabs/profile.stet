@@ -16,19 +16,28 @@ const steps_to_cheek = 16
 pub const steps_to_crown = 24
 
 // Two touching arcs. `shoulder` and `cheek` are their radii, and `flare` is the angle by which the
-// flank leans out where they meet. A shoulder of 0.5 makes the socket's lip as thick as the neck.
+// flank leans out where they meet.
 data Flank { shoulder: F64, cheek: F64, flare: F64 }
 
 // The crown is `dome` above the higher cheek, and `lean` of the way from one cheek to the other.
-pub type Profile { right: Flank, left: Flank, dome: F64, lean: F64 }
+// Then every height is multiplied by `stretch`.
+pub type Profile { right: Flank, left: Flank, dome: F64, lean: F64, stretch: F64 }
 
 const slightest = Flank { shoulder: 0.5, cheek: 0.35, flare: F64(42).to_radians() }
-const boldest = Flank { shoulder: 0.7, cheek: 0.8, flare: F64(60).to_radians() }
+const boldest = Flank { shoulder: 0.8, cheek: 1.0, flare: F64(60).to_radians() }
 const lowest_dome = 0.5
-const highest_dome = 0.95
+const highest_dome = 1.0
+const least_stretch = 0.8
+const most_stretch = 1.1
 
 pub fn Profile.smallest() -> Profile {
-  Profile { right: slightest, left: slightest, dome: lowest_dome, lean: 0.5 }
+  Profile {
+    right: slightest,
+    left: slightest,
+    dome: lowest_dome,
+    lean: 0.5,
+    stretch: least_stretch,
+  }
 }
 
 pub fn Profile.random(edit rng: random.Rng) -> Profile {
@@ -36,7 +45,8 @@ pub fn Profile.random(edit rng: random.Rng) -> Profile {
     right: Flank.random(edit rng),
     left: Flank.random(edit rng),
     dome: between(lowest_dome, highest_dome, edit rng),
-    lean: between(0.35, 0.65, edit rng),
+    lean: between(0.3, 0.7, edit rng),
+    stretch: between(least_stretch, most_stretch, edit rng),
   }
 }
 
@@ -61,7 +71,8 @@ pub fn Profile.outline(self, from: Point, to: Point) -> List<Point> {
   upright = right + arch(right_cheek, crown) + [crown] + (left + arch(left_cheek, crown)).reversed()
 
   turn_and_scale = (from - to) / @width()
-  var placed = upright.map(each => from + (each - right[0]).rotate(turn_and_scale))
+  var placed =
+    upright.map(each => from + point(each.x - right[0].x, each.y * @stretch).rotate(turn_and_scale))
   placed[placed.size - 1] = to  // Rounding mustn't lift the foot off its edge.
   placed
 }

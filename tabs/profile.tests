@@ -27,5 +27,5 @@ test "so does the smallest" { expect_sound(Profile.smallest().upright()) }
 test "a tab stands on its feet, to their right" {
   outline = Profile.smallest().outline(point(3, 1), point(3, 5))
   expect outline.first() == point(3, 1) and outline.last() == point(3, 5)
-  expect distance(outline[steps_to_crown], point(6.14, 3)) < 0.01
+  expect distance(outline[steps_to_crown], point(5.51, 3)) < 0.01
 }

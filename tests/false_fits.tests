@@ -1,6 +1,7 @@
 // Matching tabs are reshaped or listed.
 
 import jigsaw { Design, FalseFit, Puzzle, grid }
+import random
 import ./ruler { mismatch }
 import ./rules { checked_cut }
 
@@ -25,4 +26,11 @@ test "the list has every pair of tabs that match, once, and none that are far fr
 test "if all tabs match, each edge still gets one, and every pair is listed" {
   puzzle = small_puzzle(each(50.0, 1e30), 1)
   expect puzzle.plain_edges.is_empty() and puzzle.false_fits.size == 12 * 11 / 2
+}
+
+test "reshaping leaves no false fit in a puzzle of 500 pieces" {
+  var rng = random.new(1)
+  puzzle =
+    jigsaw.cut(Design { mesh: grid(25, 20, 625, 500), min_neck: 2.0, tolerance: 0.2 }, edit rng)
+  expect puzzle.false_fits.size == 0 and puzzle.plain_edges.size == 0
 }

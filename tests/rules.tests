@@ -92,8 +92,8 @@ fn expect_safe_tabs(design: Design, puzzle: Puzzle) {
     expect tab.neck >= design.min_neck
     expect_neck_and_lock(tab)
 
-    // No part of a tab is more than 4 necks from its foot.
-    reach = 4.0 * tab.neck + design.min_neck
+    // No part of a tab is more than 5 necks from its foot.
+    reach = 5.0 * tab.neck + design.min_neck
     for other_at, other in puzzle.cuts {
       lines = lines_along(other.path)
       if other_at == at or distance_to(tab.outline[0], lines) > reach { continue }
