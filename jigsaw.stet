@@ -25,14 +25,16 @@ pub type Cut = puzzle.Cut
 pub type Joint = puzzle.Joint
 pub type Tab = puzzle.Tab
 pub type PlainReason = puzzle.PlainReason
+pub type ThinNeck = division.ThinNeck
 pub type FalseFit = gauge.FalseFit
 
 // Cuts a design into pieces. The same design and random numbers always give the same puzzle.
 pub fn cut(asked: Design, edit rng: random.Rng) -> Puzzle fails Problem {
   design.check_numbers(asked)
-  laid_out = Layout(Division(asked))
+  divided = Division(asked)
+  laid_out = Layout(divided)
   cuts = growing.grow_tabs(laid_out, asked, edit rng)
-  puzzle.assemble(laid_out.regions, cuts, asked.tolerance)
+  puzzle.assemble(laid_out.regions, cuts, divided.thin_necks(asked.min_neck), asked.tolerance)
 }
 
 pub fn point(x: F64, y: F64) -> Point { shapes.point(x, y) }

@@ -1,7 +1,8 @@
 // The finished puzzle: its cutting list, and what follows from that.
 
+import graph { UnionFind }
 import /geometry/shapes { Point, Polygon }
-import /mesh/division { Origin }
+import /mesh/division { Origin, ThinNeck }
 import /mesh/layout { Region }
 import /tabs/gauge { FalseFit, Gauge, Gauged, find_false_fits }
 
@@ -17,6 +18,12 @@ pub data Puzzle {
 
   // Every pair of tabs that match within the tolerance.
   false_fits: List<FalseFit>,
+
+  // Each place where the design itself pinches a piece thinner than `min_neck`.
+  thin_necks: List<ThinNeck>,
+
+  // The pieces that aren't in the largest group that tabs hold together.
+  loose_pieces: List<Int>,
 }
 
 pub data Piece {
@@ -43,7 +50,12 @@ pub type PlainReason =
   | too_short  // The edge is shorter than 4.5 times `min_neck`.
   | crowded    // Every tab that was tried came too near a corner, a bend or another cut.
 
-pub fn assemble(regions: [Region], take cuts: List<Cut>, tolerance: F64) -> Puzzle {
+pub fn assemble(
+  regions: [Region],
+  take cuts: List<Cut>,
+  take thin_necks: List<ThinNeck>,
+  tolerance: F64,
+) -> Puzzle {
   neighbors = find_neighbors(regions.size, cuts)
   pieces = List.filled_by(regions.size, piece => {
     rings = regions[piece].rings.map(ring => trace_ring(piece, ring, cuts))
@@ -53,7 +65,8 @@ pub fn assemble(regions: [Region], take cuts: List<Cut>, tolerance: F64) -> Puzz
 
   plain_edges = find_plain_edges(cuts)
   false_fits = find_false_fits(gauge_tabs(cuts), tolerance)
-  Puzzle { pieces, cuts, plain_edges, false_fits }
+  loose_pieces = find_loose_pieces(regions.size, cuts)
+  Puzzle { pieces, cuts, plain_edges, false_fits, thin_necks, loose_pieces }
 }
 
 fn gauge_tabs(cuts: [Cut]) -> List<Gauged> {
@@ -94,4 +107,17 @@ fn find_neighbors(piece_count: Size, cuts: [Cut]) -> List<List<Int>> {
   }
 
   neighbors
+}
+
+fn find_loose_pieces(piece_count: Size, cuts: [Cut]) -> List<Int> {
+  var locked = UnionFind()
+  for cut in cuts {
+    if cut.joint is :tab(_) and cut.right is some(right) { _ = locked.union(cut.left, right) }
+  }
+
+  group_of = locked.labels(piece_count)
+  var sizes = List.filled(piece_count, 0)
+  for group in group_of { sizes[group] += 1 }
+  largest = sizes.find_max_by(size => size) else return []
+  List.filled_by(piece_count, piece => Int(piece)).filter(piece => group_of[piece] != largest)
 }

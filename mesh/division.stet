@@ -1,11 +1,16 @@
 // Decides which parts of the plane are pieces.
 
 import /design { Design, Problem, Source, polygons_of, snap_of }
+import /geometry/necks { Neck, find_necks }
+import /geometry/shapes { Point }
 import ./overlay { Overlay }
 import ./plane { Plane }
 
 // What a piece was made from, by position in the design's lists.
 pub type Origin = cells(List<Int>)
+
+// A line across a piece, where it's pinched.
+pub data ThinNeck { piece: Int, from: Point, to: Point }
 
 // A face that has an origin is a piece. The others are outside the shape, or gaps in it.
 pub data Division { plane: Plane, origins: List<Origin?> }
@@ -23,6 +28,21 @@ pub fn Division.pieces(self) -> List<(Int, Origin)> {
   pieces.sorted_by(((_, origin)) => match origin {
     :cells(cells) => cells[0]
   })
+}
+
+pub fn Division.thin_necks(self, min_neck: F64) -> List<ThinNeck> {
+  var found = List<ThinNeck>()
+  for piece, (face, _) in @pieces() {
+    for neck in @necks_of(face, min_neck) {
+      found.push(ThinNeck { piece, from: neck.span.from, to: neck.span.to })
+    }
+  }
+
+  found
+}
+
+fn Division.necks_of(self, face: Int, min_neck: F64) -> List<Neck> {
+  find_necks(@plane.faces[face].rings.map(ring => @plane.corners(ring)), min_neck)
 }
 
 fn origin_of(cover: [Source]) -> Origin? fails Problem {

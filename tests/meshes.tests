@@ -41,7 +41,19 @@ test "a shape may have a gap, and parts that don't touch" {
   mesh[4] = box(200, 0, 230, 30)
   puzzle = checked_cut(design_of(mesh))
   expect puzzle.cuts.count(cut => cut.right is none) == 12 + 4 + 4
-  expect puzzle.pieces[4].neighbors.is_empty()
+  expect puzzle.pieces[4].neighbors.is_empty() and puzzle.loose_pieces == [4]
+}
+
+test "a group of pieces is loose if only plain edges join it to the rest" {
+  mesh = grid(3, 1, 90, 30) + [box(85, 30, 115, 60), box(115, 30, 145, 60)]
+  expect checked_cut(design_of(mesh)).loose_pieces == [3, 4]
+}
+
+test "a neck in the mesh itself is reported" {
+  pinched = jigsaw.polygon([(0, 0), (30, 0), (30, 30), (15, 1), (0, 30)])
+  puzzle = checked_cut(design_of([pinched, box(0, -30, 30, 0)]))
+  expect puzzle.thin_necks == [jigsaw.ThinNeck { piece: 0, from: point(15, 1), to: point(15, 0) }]
+  expect puzzle.loose_pieces.is_empty()
 }
 
 test "an empty mesh makes an empty puzzle" {

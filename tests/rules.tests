@@ -2,6 +2,7 @@
 
 import jigsaw { Design, Point, Puzzle, Tab, point }
 import random
+import /geometry/necks { find_necks }
 import ./ruler { Line, cross, distance_to, is_inside, lines_along, lines_around, upright }
 
 // Cuts a puzzle, and checks every rule.
@@ -13,6 +14,7 @@ pub fn checked_cut(design: Design, seed: Int = 1) -> Puzzle {
   expect_shape_filled(design, puzzle)
   expect_safe_tabs(design, puzzle)
   expect_plain_edges_reported(design, puzzle)
+  expect_no_new_necks(design, puzzle)
   puzzle
 }
 
@@ -130,5 +132,17 @@ fn expect_plain_edges_reported(design: Design, puzzle: Puzzle) {
     length = lines_along(cut.path).sum(((from, to)) => (to - from).length())
     if cut.joint is :plain(:too_short) { expect length < 4.5 * design.min_neck }
     if cut.joint is :plain(:crowded) { expect length >= 4.5 * design.min_neck }
+  }
+}
+
+// The package looks for necks before it grows tabs, and keeps tabs safe by other means. So looking
+// again in the finished outlines is a real check of those.
+fn expect_no_new_necks(design: Design, puzzle: Puzzle) {
+  for piece in puzzle.pieces {
+    for neck in find_necks(piece.shape.rings(), design.min_neck) {
+      expect puzzle.thin_necks.any(
+        known => distance_to(neck.span.from, [(known.from, known.to)]) < design.min_neck / 100.0
+      )
+    }
   }
 }
