@@ -13,6 +13,9 @@ pub data Design {
   // Cells that adjoin and don't overlap. Their rings may run either way.
   mesh: List<Polygon>,
 
+  // Special pieces, which are laid over the mesh and carved out of it. They get no tabs or sockets.
+  silhouettes: List<Polygon> = [],
+
   // The thinnest material that a tab may have, or leave beside it.
   min_neck: F64,
 
@@ -25,7 +28,7 @@ pub data Design {
 }
 
 // One of a design's polygons, by its position in its list.
-pub type Source = cell(Int)
+pub type Source = cell(Int) | silhouette(Int)
 
 pub type Problem =
   | bad_min_neck
@@ -41,6 +44,7 @@ pub Source is Shown {
   fn text(self) -> Text {
     match self {
       :cell(number) => "cell {number}"
+      :silhouette(number) => "silhouette {number}"
     }
   }
 }
@@ -63,9 +67,11 @@ pub Problem is Shown {
 
 pub fn snap_of(design: Design) -> F64 { design.snap else (design.min_neck / 100.0) }
 
-// Lists the design's polygons. Other modules know a polygon by its position here.
+// Lists the design's polygons. Other modules know a polygon by its position here. Silhouettes
+// come first, so that it's the mesh that moves where points are merged.
 pub fn polygons_of(design: Design) -> List<(Source, Polygon)> {
-  List.filled_by(design.mesh.size, at => (Source.cell(at), design.mesh[at]))
+  List.filled_by(design.silhouettes.size, at => (Source.silhouette(at), design.silhouettes[at]))
+    + List.filled_by(design.mesh.size, at => (Source.cell(at), design.mesh[at]))
 }
 
 pub fn check_numbers(design: Design) fails Problem {

@@ -22,7 +22,7 @@ pub data Puzzle {
   // Each place where the design itself pinches a piece thinner than `min_neck`.
   thin_necks: List<ThinNeck>,
 
-  // The pieces that aren't in the largest group that tabs hold together.
+  // The pieces, apart from silhouettes, that aren't in the largest group that tabs hold together.
   loose_pieces: List<Int>,
 }
 
@@ -47,8 +47,9 @@ pub type Joint = border | tab(Tab) | plain(PlainReason)
 pub data Tab { owner: Int, outline: List<Point>, neck: F64 }
 
 pub type PlainReason =
-  | too_short  // The edge is shorter than 4.5 times `min_neck`.
-  | crowded    // Every tab that was tried came too near a corner, a bend or another cut.
+  | too_short   // The edge is shorter than 4.5 times `min_neck`.
+  | crowded     // Every tab that was tried came too near a corner, a bend or another cut.
+  | silhouette  // A tab would spoil a silhouette's outline.
 
 pub fn assemble(
   regions: [Region],
@@ -65,7 +66,7 @@ pub fn assemble(
 
   plain_edges = find_plain_edges(cuts)
   false_fits = find_false_fits(gauge_tabs(cuts), tolerance)
-  loose_pieces = find_loose_pieces(regions.size, cuts)
+  loose_pieces = find_loose_pieces(regions, cuts)
   Puzzle { pieces, cuts, plain_edges, false_fits, thin_necks, loose_pieces }
 }
 
@@ -109,7 +110,9 @@ fn find_neighbors(piece_count: Size, cuts: [Cut]) -> List<List<Int>> {
   neighbors
 }
 
-fn find_loose_pieces(piece_count: Size, cuts: [Cut]) -> List<Int> {
+fn find_loose_pieces(regions: [Region], cuts: [Cut]) -> List<Int> {
+  // The silhouettes come last, and have no tabs.
+  piece_count = regions.count(region => region.origin is :cells(_))
   var locked = UnionFind()
   for cut in cuts {
     if cut.joint is :tab(_) and cut.right is some(right) { _ = locked.union(cut.left, right) }

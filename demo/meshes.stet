@@ -81,3 +81,13 @@ pub fn moved(shape: Polygon, x: F64, y: F64) -> Polygon {
   rings = shape.rings().map(ring => ring.map(corner => corner + point(x, y)))
   Polygon { outline: rings[0], holes: copy rings[1..] }
 }
+
+// A star around the origin, with its first tip at the angle `turn`.
+pub fn star(tips: Int, radius: F64, turn: F64) -> Polygon {
+  outline = List.filled_by(2 * tips, at => {
+    angle = turn + tau * F64(at) / F64(2 * tips)
+    point(angle.cos(), angle.sin()) * (if at % 2 == 0 { radius } else { radius / 2.0 })
+  })
+
+  Polygon { outline }
+}

@@ -1,13 +1,14 @@
 // Decides which parts of the plane are pieces.
 
+import graph { UnionFind }
 import /design { Design, Problem, Source, polygons_of, snap_of }
 import /geometry/necks { Neck, find_necks }
 import /geometry/shapes { Point }
 import ./overlay { Overlay }
-import ./plane { Plane }
+import ./plane { Plane, twin }
 
 // What a piece was made from, by position in the design's lists.
-pub type Origin = cells(List<Int>)
+pub type Origin = cells(List<Int>) | silhouette(Int)
 
 // A line across a piece, where it's pinched.
 pub data ThinNeck { piece: Int, from: Point, to: Point }
@@ -18,15 +19,57 @@ pub data Division { plane: Plane, origins: List<Origin?> }
 pub fn Division.new(asked: Design) -> Division fails Problem {
   drawn = Overlay(polygons_of(asked), snap_of(asked))
   origins = drawn.covers.map(cover => origin_of(cover))
-  Division { plane: drawn.plane, origins }
+  overlaid = Division { plane: drawn.plane, origins }
+  overlaid.joined_across(overlaid.darts_inside_silhouettes())
 }
 
-// Returns each piece's face and origin, in the order of the design's polygons.
+fn Division.darts_inside_silhouettes(self) -> List<Int> {
+  var inside = List<Int>()
+  for dart, face in @plane.face_of {
+    if @is_silhouette(face) and @origins[@plane.across(dart)] == @origins[face] {
+      inside.push(dart)
+    }
+  }
+
+  inside
+}
+
+fn Division.is_silhouette(self, face: Int) -> Bool { @origins[face] is some(:silhouette(_)) }
+
+// Joins the two faces beside each dart, and erases every link between faces that are then one.
+fn Division.joined_across(self, darts: [Int]) -> Division {
+  var joined = UnionFind()
+  for dart in darts { _ = joined.union(@plane.face_of[dart], @plane.across(dart)) }
+  group_of = joined.labels(@origins.size)
+  var group_origins = List<Origin?>.filled(@origins.size, none)
+  for face, origin in @origins { group_origins[group_of[face]] = origin }
+
+  // A dart and its twin are kept together, so each one's position here is its new number.
+  var kept = List<Int>(), links = List<(Int, Int)>()
+  for dart in 0..@plane.starts.size by 2 {
+    if group_of[@plane.face_of[dart]] == group_of[@plane.across(dart)] { continue }
+    kept.extend([dart, twin(dart)])
+    links.push((@plane.starts[dart], @plane.starts[twin(dart)]))
+  }
+
+  redrawn = Plane(@plane.points, links)
+  var origins = List<Origin?>.filled(redrawn.faces.size, none)
+  for dart, face in redrawn.face_of {
+    if origins[face] is none {
+      origins[face] = group_origins[group_of[@plane.face_of[kept[dart]]]]
+    }
+  }
+
+  Division { plane: redrawn, origins }
+}
+
+// Returns each piece's face and origin, in the order of the mesh and then of the silhouettes.
 pub fn Division.pieces(self) -> List<(Int, Origin)> {
   var pieces = List<(Int, Origin)>()
   for face, origin in @origins { pieces.push((face, origin else continue)) }
   pieces.sorted_by(((_, origin)) => match origin {
-    :cells(cells) => cells[0]
+    :cells(cells) => (0, cells[0])
+    :silhouette(at) => (1, at)
   })
 }
 
@@ -48,5 +91,8 @@ fn Division.necks_of(self, face: Int, min_neck: F64) -> List<Neck> {
 fn origin_of(cover: [Source]) -> Origin? fails Problem {
   cells = cover.filter_map(source => if source is :cell(at) { at } else { none }).sorted()
   if cells is [first, second, ..] { fail :overlap(:cell(first), :cell(second)) }
+  figures = cover.filter_map(source => if source is :silhouette(at) { at } else { none }).sorted()
+  if figures is [first, second, ..] { fail :overlap(:silhouette(first), :silhouette(second)) }
+  if figures is [figure] { return :silhouette(figure) }
   if cells.is_empty() { none } else { :cells(cells) }
 }

@@ -72,7 +72,7 @@ fn find_covers(drawn: Plane, owners: [List<Source>]) -> List<List<Source>> fails
     for dart in drawn.faces[face].darts() {
       next = drawn.across(dart)
       if is_reached[next] { continue }
-      var cover = covers[face]
+      var cover = copy covers[face]
       for left in owners[dart] {
         _ = cover.remove(cover.find(left) else fail :crosses_itself(left))
       }

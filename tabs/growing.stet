@@ -40,6 +40,11 @@ pub fn grow_tabs(laid_out: Layout, asked: Design, edit rng: random.Rng) -> List<
   for at in order.sorted_by(at => tracks[at].length()) {
     edge = laid_out.edges[at]
     right = edge.right else continue
+    if [edge.left, right].any(piece => laid_out.regions[piece].origin is :silhouette(_)) {
+      board.cuts[at].joint = :plain(:silhouette)
+      continue
+    }
+
     if tracks[at].length() < shortest_edge * asked.min_neck {
       board.cuts[at].joint = :plain(:too_short)
       continue

@@ -15,6 +15,7 @@ pub fn checked_cut(design: Design, seed: Int = 1) -> Puzzle {
   expect_safe_tabs(design, puzzle)
   expect_plain_edges_reported(design, puzzle)
   expect_no_new_necks(design, puzzle)
+  expect_silhouettes_kept(design, puzzle)
   puzzle
 }
 
@@ -66,7 +67,7 @@ fn expect_no_cuts_cross(puzzle: Puzzle) {
 // A spot in the shape is in exactly one piece, and any other is in none. There's also nothing
 // beyond a border cut, or a shared edge would have been cut twice as two borders.
 fn expect_shape_filled(design: Design, puzzle: Puzzle) {
-  given = design.mesh
+  given = design.mesh + design.silhouettes
   given_lines = given.flat_map(shape => lines_around(shape))
   slack = design.min_neck / 20.0
   var rng = random.new(1)
@@ -144,5 +145,16 @@ fn expect_no_new_necks(design: Design, puzzle: Puzzle) {
         known => distance_to(neck.span.from, [(known.from, known.to)]) < design.min_neck / 100.0
       )
     }
+  }
+}
+
+fn expect_silhouettes_kept(design: Design, puzzle: Puzzle) {
+  slack = design.min_neck / 25.0
+  for at, drawn in design.silhouettes {
+    made = puzzle.pieces.filter(piece => piece.origin == :silhouette(at))
+    expect made.size == 1
+    (wanted, got) = (lines_around(drawn), lines_around(made[0].shape))
+    expect wanted.all(line => distance_to(line.0, got) < slack)
+    expect got.all(line => distance_to(line.0, wanted) < slack)
   }
 }

@@ -1,0 +1,52 @@
+// Special pieces, carved out of a mesh.
+
+import jigsaw { Design, Polygon, Puzzle, grid }
+import random
+import /demo/meshes { box, moved, star }
+import ./rules { checked_cut }
+
+// Cuts three rows of three cells, each 30 wide.
+fn carved(take silhouettes: List<Polygon>) -> Puzzle {
+  checked_cut(Design { mesh: grid(3, 3, 90, 90), silhouettes, min_neck: 2.0, tolerance: 0.2 })
+}
+
+test "a silhouette is one piece with plain edges, and takes a bite from each cell under it" {
+  puzzle = carved([box(20, 20, 40, 40)])
+  figure = puzzle.pieces[9]
+  expect figure.origin == :silhouette(0) and figure.shape.area() == 400.0
+  expect figure.neighbors.sorted() == [0, 1, 3, 4]
+  expect puzzle.plain_edges.size == 8 and puzzle.loose_pieces.is_empty()
+  expect puzzle.plain_edges.all(at => puzzle.cuts[at].joint == :plain(:silhouette))
+}
+
+test "a silhouette within one cell leaves a hole in it" {
+  puzzle = carved([box(40, 40, 50, 50)])
+  expect puzzle.pieces[4].shape.holes.size == 1 and puzzle.pieces[9].neighbors == [4]
+}
+
+test "a silhouette may replace a cell, or fill a gap that was left for it" {
+  var mesh = grid(3, 3, 90, 90)
+  middle = if each(true, false) { mesh.remove(4) } else { mesh[4] }
+  puzzle = checked_cut(Design { mesh, silhouettes: [middle], min_neck: 2.0, tolerance: 0.2 })
+  expect puzzle.pieces.size == 9 and puzzle.pieces[8].neighbors.size == 4
+}
+
+test "a silhouette may stick out of the shape, or have a hole" {
+  expect carved([box(80, 20, 110, 40)]).pieces[9].shape.area() == 600.0
+  ringed = carved([Polygon { ..box(20, 20, 70, 70), holes: [box(32, 32, 58, 58).outline] }])
+  expect ringed.pieces[4].neighbors == [9] and ringed.loose_pieces == [4]
+}
+
+test "silhouettes may adjoin, but not overlap" {
+  expect carved([box(20, 20, 40, 40), box(40, 20, 50, 40)]).pieces[9].neighbors.has(10)
+  expect carved([box(20, 20, 40, 40), box(39, 20, 50, 40)]) fails :overlap(
+    :silhouette(0),
+    :silhouette(1),
+  )
+}
+
+test "a star can go anywhere" (seed: u32) {
+  var rng = random.new(seed)
+  figure = star(rng.between(3, 7), 5.0 + 30.0 * rng.float(), rng.float())
+  _ = carved([moved(figure, 90.0 * rng.float(), 90.0 * rng.float())])
+}
