@@ -7,6 +7,7 @@ import ./design
 import ./geometry/shapes
 import ./mesh/division { Division }
 import ./mesh/layout { Layout }
+import ./mesh/offcuts
 import ./puzzle
 import ./tabs/gauge
 import ./tabs/growing
@@ -31,7 +32,7 @@ pub type FalseFit = gauge.FalseFit
 // Cuts a design into pieces. The same design and random numbers always give the same puzzle.
 pub fn cut(asked: Design, edit rng: random.Rng) -> Puzzle fails Problem {
   design.check_numbers(asked)
-  divided = Division(asked)
+  divided = offcuts.absorb(Division(asked), asked)
   laid_out = Layout(divided)
   cuts = growing.grow_tabs(laid_out, asked, edit rng)
   puzzle.assemble(laid_out.regions, cuts, divided.thin_necks(asked.min_neck), asked.tolerance)

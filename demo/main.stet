@@ -9,6 +9,30 @@ import ./meshes
 
 type Style = grid | pebbles | bricks | wheel
 
+const cat = jigsaw.polygon([
+  (4, 0),
+  (10, 6),
+  (16, 6),
+  (22, 0),
+  (24, 12),
+  (20, 20),
+  (29, 28),
+  (34, 39),
+  (34, 48),
+  (40, 45),
+  (41, 33),
+  (44, 30),
+  (47, 33),
+  (46, 48),
+  (36, 55),
+  (3, 55),
+  (3, 51),
+  (7, 49),
+  (4, 32),
+  (7, 20),
+  (2, 12),
+])
+
 fn main() -> u8 {
   (style, seed) = read_arguments() else {
     Log.line("usage: demo grid|pebbles|bricks|wheel SEED")
@@ -16,12 +40,16 @@ fn main() -> u8 {
   }
 
   var rng = random.new(seed)
-  design = Design { mesh: style.mesh(edit rng), min_neck: 2.0, tolerance: 0.2 }
+  silhouettes = [meshes.moved(meshes.star(5, 24, -0.3), 108, 66), meshes.moved(cat, 166, 104)]
+  design = Design { mesh: style.mesh(edit rng), silhouettes, min_neck: 2.0, tolerance: 0.2 }
   puzzle = jigsaw.cut(design, edit rng)
   Console.print(drawing(puzzle).text())
   Log.line("pieces: {puzzle.pieces.size}")
   Log.line("cuts: {puzzle.cuts.size}")
   Log.line("plain edges (blue): {puzzle.plain_edges.size}")
+  Log.line("possible false fits: {puzzle.false_fits.size}")
+  Log.line("thin necks: {puzzle.thin_necks.size}")
+  Log.line("loose pieces: {puzzle.loose_pieces.size}")
   0
 }
 

@@ -7,7 +7,8 @@ import /geometry/shapes { Point }
 import ./overlay { Overlay }
 import ./plane { Plane, twin }
 
-// What a piece was made from, by position in the design's lists.
+// What a piece was made from, by position in the design's lists. Beside a silhouette, a piece may
+// have parts of several cells, and a cell may be in several pieces.
 pub type Origin = cells(List<Int>) | silhouette(Int)
 
 // A line across a piece, where it's pinched.
@@ -34,15 +35,17 @@ fn Division.darts_inside_silhouettes(self) -> List<Int> {
   inside
 }
 
-fn Division.is_silhouette(self, face: Int) -> Bool { @origins[face] is some(:silhouette(_)) }
+pub fn Division.is_silhouette(self, face: Int) -> Bool { @origins[face] is some(:silhouette(_)) }
 
 // Joins the two faces beside each dart, and erases every link between faces that are then one.
-fn Division.joined_across(self, darts: [Int]) -> Division {
+pub fn Division.joined_across(self, darts: [Int]) -> Division {
   var joined = UnionFind()
   for dart in darts { _ = joined.union(@plane.face_of[dart], @plane.across(dart)) }
   group_of = joined.labels(@origins.size)
   var group_origins = List<Origin?>.filled(@origins.size, none)
-  for face, origin in @origins { group_origins[group_of[face]] = origin }
+  for face, origin in @origins {
+    group_origins[group_of[face]] = combined(group_origins[group_of[face]], origin)
+  }
 
   // A dart and its twin are kept together, so each one's position here is its new number.
   var kept = List<Int>(), links = List<(Int, Int)>()
@@ -84,8 +87,13 @@ pub fn Division.thin_necks(self, min_neck: F64) -> List<ThinNeck> {
   found
 }
 
-fn Division.necks_of(self, face: Int, min_neck: F64) -> List<Neck> {
+pub fn Division.necks_of(self, face: Int, min_neck: F64) -> List<Neck> {
   find_necks(@plane.faces[face].rings.map(ring => @plane.corners(ring)), min_neck)
+}
+
+fn combined(so_far: Origin?, added: Origin?) -> Origin? {
+  (some(:cells(known)), some(:cells(more))) = (so_far, added) else return added
+  :cells(Set.of(known + more).keys().sorted())
 }
 
 fn origin_of(cover: [Source]) -> Origin? fails Problem {

@@ -50,3 +50,20 @@ test "a star can go anywhere" (seed: u32) {
   figure = star(rng.between(3, 7), 5.0 + 30.0 * rng.float(), rng.float())
   _ = carved([moved(figure, 90.0 * rng.float(), 90.0 * rng.float())])
 }
+
+test "a scrap joins the neighbor that it shares most with" {
+  puzzle = carved([box(30, 30, 55, 60)])
+  expect puzzle.pieces.size == 9 and puzzle.pieces[4].origin == :cells([4, 5])
+}
+
+test "an edge that would pinch a piece against a silhouette is erased" {
+  puzzle = carved([jigsaw.polygon([(40, 40), (59, 45), (40, 50)])])
+  expect puzzle.pieces[4].origin == :cells([4, 5]) and puzzle.thin_necks.is_empty()
+}
+
+test "a pinch or a crumb at the border can't be mended, and is reported" {
+  expect carved([jigsaw.polygon([(70, 40), (89, 45), (70, 50)])]).thin_necks.map(neck => neck.piece)
+    == [5]
+  crumbled = carved([jigsaw.polygon([(-1, 4), (4, -1), (15, 15)])])
+  expect crumbled.loose_pieces.map(at => crumbled.pieces[at].shape.area()) == [4.5]
+}
