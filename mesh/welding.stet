@@ -10,6 +10,10 @@ import /geometry/shapes { Point, Segment, distance }
 // rounds, unless many sides cross within a few snaps of each other.
 const max_rounds = 64
 
+// A crossing is computed, so it needs far less slack than a drawn corner. With the full snap, a
+// sharp tip that just pokes through a side would be snipped off.
+const crossing_snap = 0.01
+
 // A straight part of a polygon's ring, between two of the network's points.
 pub data Side { from: Int, to: Int, polygon: Int }
 
@@ -56,10 +60,18 @@ fn Network.weld(edit self, place: Point) -> Int {
   added
 }
 
-// Splits the sides wherever they cross, or pass through the end of another.
+// Splits the sides wherever they pass through the end of another, and then wherever they cross.
 pub fn Network.split_sides(edit self) {
+  @split_until_settled(false)
+  var finer = Network { snap: @snap * crossing_snap, sides: @sides }
+  for known in @points { _ = finer.weld(known) }  // None merge, so each keeps its number.
+  finer.split_until_settled(true)
+  self = finer
+}
+
+fn Network.split_until_settled(edit self, at_crossings: Bool) {
   for round in 0..=max_rounds {
-    stops = @find_stops()
+    stops = @find_stops(at_crossings)
     unsplit = stops.first_where(found => not found.is_empty()) else return
     if round == max_rounds { fail Tangled { near: @points[unsplit[0]] } }
     for at, side in replace(edit @sides, []) { @add_in_parts(side, stops[at]) }
@@ -67,7 +79,7 @@ pub fn Network.split_sides(edit self) {
 }
 
 // Returns the points at which each side has to be split.
-fn Network.find_stops(edit self) -> List<List<Int>> {
+fn Network.find_stops(edit self, at_crossings: Bool) -> List<List<Int>> {
   segments = @sides.map(side => @segment(side))
   tree = BoundsTree(segments.map(segment => segment.bounds()))
   var stops = List.filled(segments.size, List<Int>())
@@ -79,7 +91,7 @@ fn Network.find_stops(edit self) -> List<List<Int>> {
       stops[first].extend(on_first)
       stops[second].extend(on_second)
       is_touching = not (on_first.is_empty() and on_second.is_empty())
-      if not is_touching and segment.crossing(segments[second]) is some(place) {
+      if at_crossings and not is_touching and segment.crossing(segments[second]) is some(place) {
         stop = @weld(place)
         stops[first].push(stop)
         stops[second].push(stop)

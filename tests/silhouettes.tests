@@ -67,3 +67,8 @@ test "a pinch or a crumb at the border can't be mended, and is reported" {
   crumbled = carved([jigsaw.polygon([(-1, 4), (4, -1), (15, 15)])])
   expect crumbled.loose_pieces.map(at => crumbled.pieces[at].shape.area()) == [4.5]
 }
+
+test "a sharp tip that just pokes into a cell is kept" {
+  puzzle = carved([jigsaw.polygon([(14.9488, 29.9183), (44.99, 60.1403), (74.9438, 74.8864)])])
+  expect puzzle.pieces[puzzle.pieces.size - 1].shape.outline.has(jigsaw.point(14.9488, 29.9183))
+}
