@@ -31,6 +31,29 @@ pub type FalseFit = gauge.FalseFit
 
 // Cuts a design into pieces. The same design and random numbers always give the same puzzle.
 pub fn cut(asked: Design, edit rng: random.Rng) -> Puzzle fails Problem {
+  // Just the shared edges that have no tab are reported as plain.
+  claim if succeeds {
+    every at, each in result.cuts {
+      result.plain_edges.has(at) == (each.right is not none and each.joint is not :tab(_))
+    }
+  }
+
+  // A piece's neighbors are just those that it shares a cut with.
+  claim if succeeds {
+    every at, piece in result.pieces { puzzle.lists_neighbors(piece.neighbors, at, result.cuts) }
+  }
+
+  // No silhouette has a tab or a socket.
+  claim if succeeds {
+    every each in result.cuts {
+      if each.joint is :tab(_) {
+        result.pieces[each.left].origin is :cells(_)
+          and each.right is some(right)
+          and result.pieces[right].origin is :cells(_)
+      }
+    }
+  }
+
   design.check_numbers(asked)
   divided = offcuts.absorb(Division(asked), asked)
   laid_out = Layout(divided)

@@ -51,12 +51,35 @@ pub type PlainReason =
   | crowded     // Every tab that was tried came too near a corner, a bend or another cut.
   | silhouette  // A tab would spoil a silhouette's outline.
 
+pub spec fn lists_plain_edges(listed: [Int], cuts: [Cut]) -> Bool {
+  every at: Int {
+    listed.has(at) == (0 <= at < cuts.size and cuts[at].joint is :plain(_))
+  }
+}
+
+pub spec fn lists_neighbors(listed: [Int], piece: Int, cuts: [Cut]) -> Bool {
+  every other: Int {
+    listed.has(other) == any cut in cuts { is_between(cut, piece, other) }
+  }
+}
+
+spec fn is_between(cut: Cut, one: Int, other: Int) -> Bool {
+  cut.right is some(right)
+    and ((cut.left == one and right == other) or (cut.left == other and right == one))
+}
+
 pub fn assemble(
   regions: [Region],
   take cuts: List<Cut>,
   take thin_necks: List<ThinNeck>,
   tolerance: F64,
 ) -> Puzzle {
+  claim identical(result.cuts, old cuts)
+  claim result.pieces.size == regions.size
+  claim every at, piece in result.pieces { piece.origin == regions[at].origin }
+  claim every at, piece in result.pieces { lists_neighbors(piece.neighbors, at, result.cuts) }
+  claim lists_plain_edges(result.plain_edges, result.cuts)
+
   neighbors = find_neighbors(regions.size, cuts)
   pieces = List.filled_by(regions.size, piece => {
     rings = regions[piece].rings.map(ring => trace_ring(piece, ring, cuts))
@@ -80,6 +103,8 @@ fn gauge_tabs(cuts: [Cut]) -> List<Gauged> {
 }
 
 fn find_plain_edges(cuts: [Cut]) -> List<Int> {
+  claim lists_plain_edges(result, cuts)
+
   var found = List<Int>()
   for at, cut in cuts {
     if cut.joint is :plain(_) { found.push(at) }
@@ -100,8 +125,13 @@ fn trace_ring(piece: Int, ring: [Int], cuts: [Cut]) -> List<Point> {
 }
 
 fn find_neighbors(piece_count: Size, cuts: [Cut]) -> List<List<Int>> {
+  claim result.size == piece_count
+  claim every piece, listed in result { lists_neighbors(listed, piece, cuts) }
+
   var neighbors = List.filled(piece_count, List<Int>())
-  for cut in cuts {
+  for at, cut in cuts {
+    invariant every piece, listed in neighbors { lists_neighbors(listed, piece, cuts[..at]) }
+
     right = cut.right else continue
     neighbors[cut.left].push_unique(right)
     neighbors[right].push_unique(cut.left)

@@ -20,6 +20,9 @@ pub fn BoundsTree.new(all: [Bounds]) -> BoundsTree {
 }
 
 fn BoundsTree.add_node(edit self, start: Int, end: Int) {
+  claim terminates
+  decreases end - start
+
   var bounds = @entries[start].bounds
   for entry in @entries[start..end] { bounds = bounds.union(entry.bounds) }
   at = @nodes.size
@@ -29,6 +32,8 @@ fn BoundsTree.add_node(edit self, start: Int, end: Int) {
   axis = (bounds.high - bounds.low).dominant_axis()
   @entries[start..end].sort_by(entry => (entry.bounds.low + entry.bounds.high).component(axis))
   middle = start + (end - start) / 2
+
+  // allow(deep-input): each level halves the entries.
   @add_node(start, middle)
   @add_node(middle, end)
   @nodes[at].after = @nodes.size

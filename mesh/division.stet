@@ -55,7 +55,7 @@ pub fn Division.joined_across(self, darts: [Int]) -> Division {
     links.push((@plane.starts[dart], @plane.starts[twin(dart)]))
   }
 
-  redrawn = Plane(@plane.points, links)
+  redrawn = Plane(copy @plane.points, links)
   var origins = List<Origin?>.filled(redrawn.faces.size, none)
   for dart, face in redrawn.face_of {
     if origins[face] is none {

@@ -3,7 +3,7 @@
 import random
 import /design { Design }
 import /geometry/shapes { Bounds, Point, encloses }
-import /mesh/layout { Edge, Layout }
+import /mesh/layout { Edge, Layout, Region }
 import /puzzle { Cut, Joint, Tab }
 import ./catalog { Catalog }
 import ./gauge { Gauge }
@@ -30,6 +30,9 @@ const last_resort_places = 16
 
 // Returns a cut for each edge, in the same order.
 pub fn grow_tabs(laid_out: Layout, asked: Design, edit rng: random.Rng) -> List<Cut> {
+  claim result.size == laid_out.edges.size
+  claim every at, cut in result { is_cut_for(cut, laid_out.edges[at], laid_out.regions) }
+
   tracks = laid_out.edges.map(edge => Track(edge.path))
   var board = Board(laid_out, asked)
 
@@ -38,15 +41,14 @@ pub fn grow_tabs(laid_out: Layout, asked: Design, edit rng: random.Rng) -> List<
   var order = List.filled_by(tracks.size, at => at)
   rng.shuffle(edit order)
   for at in order.sorted_by(at => tracks[at].length()) {
-    edge = laid_out.edges[at]
-    right = edge.right else continue
-    if [edge.left, right].any(piece => laid_out.regions[piece].origin is :silhouette(_)) {
-      board.cuts[at].joint = :plain(:silhouette)
-      continue
+    invariant board.cuts.size == laid_out.edges.size
+    invariant every each, cut in board.cuts {
+      is_cut_for(cut, laid_out.edges[each], laid_out.regions)
     }
 
-    if tracks[at].length() < shortest_edge * asked.min_neck {
-      board.cuts[at].joint = :plain(:too_short)
+    edge = laid_out.edges[at]
+    right = edge.right else continue
+    if joint_without_tab(edge, laid_out.regions, asked.min_neck) is not :plain(:crowded) {
       continue
     }
 
@@ -55,6 +57,34 @@ pub fn grow_tabs(laid_out: Layout, asked: Design, edit rng: random.Rng) -> List<
   }
 
   board.cuts
+}
+
+// An edge that's worth trying counts as crowded until a tab is found for it.
+fn joint_without_tab(edge: Edge, regions: [Region], min_neck: F64) -> Joint {
+  right = edge.right else return :border
+  if regions[edge.left].origin is :silhouette(_) or regions[right].origin is :silhouette(_) {
+    :plain(:silhouette)
+  } else if Track(edge.path).length() < shortest_edge * min_neck {
+    :plain(:too_short)
+  } else {
+    :plain(:crowded)
+  }
+}
+
+// Only a shared edge between ordinary pieces may get a tab. Any other is cut as it was drawn.
+pub spec fn is_cut_for(cut: Cut, edge: Edge, regions: [Region]) -> Bool {
+  cut.left == edge.left
+    and cut.right == edge.right
+    and (cut.joint is :border) == (edge.right is none)
+    and if cut.joint is :tab(_) {
+      edge.right is some(right) and is_ordinary(edge.left, regions) and is_ordinary(right, regions)
+    } else {
+      identical(cut.path, edge.path)
+    }
+}
+
+spec fn is_ordinary(piece: Int, regions: [Region]) -> Bool {
+  0 <= piece < regions.size and regions[piece].origin is :cells(_)
 }
 
 // A shared edge that's looking for a tab.
@@ -74,7 +104,7 @@ type Board {
 
 fn Board.new(laid_out: Layout, asked: Design) -> Board {
   cuts = laid_out.edges.map(edge => {
-    joint: Joint = if edge.right is none { :border } else { :plain(:crowded) }
+    joint = joint_without_tab(edge, laid_out.regions, asked.min_neck)
     Cut { path: edge.path, left: edge.left, right: edge.right, joint }
   })
 
@@ -180,6 +210,14 @@ fn Board.if_safe(self, site: Site, proposal: Proposal) -> Candidate? {
 }
 
 fn Board.place(edit self, site: Site, chosen: Candidate) {
+  claim @cuts.size == old @cuts.size
+  claim every at, cut in @cuts { at == site.at or identical(cut, (old @cuts)[at]) }
+  claim identical(@cuts[site.at], Cut {
+    ..(old @cuts)[site.at],
+    path: chosen.path,
+    joint: :tab(chosen.tab),
+  })
+
   gain = if chosen.tab.owner == site.left { 1 } else { -1 }
   @surplus[site.left] += gain
   @surplus[site.right] -= gain
