@@ -43,6 +43,11 @@ pub fn cut(asked: Design, edit rng: random.Rng) -> Puzzle fails Problem {
     every at, piece in result.pieces { puzzle.lists_neighbors(piece.neighbors, at, result.cuts) }
   }
 
+  // Any two tabs that match are listed.
+  claim if succeeds {
+    puzzle.lists_false_fits(result.false_fits, result.cuts, asked.tolerance)
+  }
+
   // No silhouette has a tab or a socket.
   claim if succeeds {
     every each in result.cuts {

@@ -63,6 +63,18 @@ pub spec fn lists_neighbors(listed: [Int], piece: Int, cuts: [Cut]) -> Bool {
   }
 }
 
+pub spec fn lists_false_fits(listed: [FalseFit], cuts: [Cut], tolerance: F64) -> Bool {
+  every first in 0..cuts.size {
+    every second in first + 1..cuts.size {
+      if cuts[first].joint is :tab(one)
+          and cuts[second].joint is :tab(other)
+          and Gauge(one.outline).matches(Gauge(other.outline), tolerance) {
+        listed.has(FalseFit { first, second })
+      }
+    }
+  }
+}
+
 spec fn is_between(cut: Cut, one: Int, other: Int) -> Bool {
   cut.right is some(right)
     and ((cut.left == one and right == other) or (cut.left == other and right == one))
@@ -79,6 +91,7 @@ pub fn assemble(
   claim every at, piece in result.pieces { piece.origin == regions[at].origin }
   claim every at, piece in result.pieces { lists_neighbors(piece.neighbors, at, result.cuts) }
   claim lists_plain_edges(result.plain_edges, result.cuts)
+  claim lists_false_fits(result.false_fits, result.cuts, tolerance)
 
   neighbors = find_neighbors(regions.size, cuts)
   pieces = List.filled_by(regions.size, piece => {
@@ -94,6 +107,12 @@ pub fn assemble(
 }
 
 fn gauge_tabs(cuts: [Cut]) -> List<Gauged> {
+  claim every at, cut in cuts {
+    if cut.joint is :tab(tab) {
+      any each in result { each.cut == at and identical(each.gauge, Gauge(tab.outline)) }
+    }
+  }
+
   var gauged = List<Gauged>()
   for at, cut in cuts {
     if cut.joint is :tab(tab) { gauged.push(Gauged { cut: at, gauge: Gauge(tab.outline) }) }

@@ -83,18 +83,67 @@ pub data Gauged { cut: Int, gauge: Gauge }
 // Two cuts whose tabs match, so that each may go into the other's socket. `first` is the earlier.
 pub data FalseFit { first: Int, second: Int }
 
+pub spec fn is_listed_if_matching(
+  one: Gauged,
+  other: Gauged,
+  tolerance: F64,
+  listed: [FalseFit],
+) -> Bool {
+  if one.cut < other.cut and one.gauge.matches(other.gauge, tolerance) {
+    listed.has(FalseFit { first: one.cut, second: other.cut })
+  } else {
+    true
+  }
+}
+
+// Sorts the tabs by height, and compares each with those that are within the tolerance above it.
 pub fn find_false_fits(tabs: [Gauged], tolerance: F64) -> List<FalseFit> {
+  claim every one in tabs {
+    every other in tabs { is_listed_if_matching(one, other, tolerance, result) }
+  }
+
   rising = tabs.sorted_by(tab => tab.gauge.height)
   var found = List<FalseFit>()
-  for at, lower in rising {
-    for higher in rising[at + 1..] {
-      if higher.gauge.height > lower.gauge.height + tolerance { break }
-      if lower.gauge.matches(higher.gauge, tolerance) {
-        found.push(FalseFit {
-          first: min(lower.cut, higher.cut),
-          second: max(lower.cut, higher.cut),
-        })
+  for at in 0..rising.size {
+    invariant every i in 0..rising.size {
+      every j in 0..rising.size {
+        if i < at or j < at {
+          is_listed_if_matching(rising[i], rising[j], tolerance, found)
+        }
       }
+    }
+
+    found.extend(fits_above(at, rising, tolerance))
+  }
+
+  found
+}
+
+fn fits_above(at: Int, rising: [Gauged], tolerance: F64) -> List<FalseFit> {
+  proved require 0 <= at < rising.size
+  proved require every i in 0..rising.size {
+    every j in i..rising.size { not rising[j].gauge.height < rising[i].gauge.height }
+  }
+
+  claim every j in at..rising.size {
+    is_listed_if_matching(rising[at], rising[j], tolerance, result)
+      and is_listed_if_matching(rising[j], rising[at], tolerance, result)
+  }
+
+  lower = rising[at]
+  var found = List<FalseFit>()
+  for next in at + 1..rising.size {
+    invariant every j in at..next {
+      is_listed_if_matching(lower, rising[j], tolerance, found)
+        and is_listed_if_matching(rising[j], lower, tolerance, found)
+    }
+
+    higher = rising[next]
+    if higher.gauge.height > lower.gauge.height + tolerance { break }
+    first = if lower.cut < higher.cut { lower } else { higher }
+    second = if lower.cut < higher.cut { higher } else { lower }
+    if first.gauge.matches(second.gauge, tolerance) {
+      found.push(FalseFit { first: first.cut, second: second.cut })
     }
   }
 
