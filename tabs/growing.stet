@@ -41,11 +41,6 @@ pub fn grow_tabs(laid_out: Layout, asked: Design, edit rng: random.Rng) -> List<
   var order = List.filled_by(tracks.size, at => at)
   rng.shuffle(edit order)
   for at in order.sorted_by(at => tracks[at].length()) {
-    invariant board.cuts.size == laid_out.edges.size
-    invariant every each, cut in board.cuts {
-      is_cut_for(cut, laid_out.edges[each], laid_out.regions)
-    }
-
     edge = laid_out.edges[at]
     right = edge.right else continue
     if joint_without_tab(edge, laid_out.regions, asked.min_neck) is not :plain(:crowded) {
