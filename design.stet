@@ -1,6 +1,6 @@
 // What the user asks for, and the ways in which that can be wrong.
 
-import /geometry/shapes { Point, Polygon }
+import ./geometry/shapes { Point, Polygon }
 
 // These limits come from F64. Beyond them, products of lengths could overflow or vanish, and
 // rounding would no longer be tiny beside `snap`.

@@ -1,10 +1,10 @@
 // The finished puzzle: its cutting list, and what follows from that.
 
 import graph { UnionFind }
-import /geometry/shapes { Point, Polygon }
-import /mesh/division { Origin, ThinNeck }
-import /mesh/layout { Region }
-import /tabs/gauge { FalseFit, Gauge, Gauged, find_false_fits }
+import ./geometry/shapes { Point, Polygon }
+import ./mesh/division { Origin, ThinNeck }
+import ./mesh/layout { Region }
+import ./tabs/gauge { FalseFit, Gauge, Gauged, find_false_fits }
 
 // Pieces and cuts are referred to by their positions in these lists.
 pub data Puzzle {

@@ -1,9 +1,9 @@
 // Decides which parts of the plane are pieces.
 
 import graph { UnionFind }
-import /design { Design, Problem, Source, polygons_of, snap_of }
-import /geometry/necks { Neck, find_necks }
-import /geometry/shapes { Point }
+import ../design { Design, Problem, Source, polygons_of, snap_of }
+import ../geometry/necks { Neck, find_necks }
+import ../geometry/shapes { Point }
 import ./overlay { Overlay }
 import ./plane { Plane, twin }
 

@@ -1,6 +1,6 @@
 // Numbers the pieces of a division, and the edges between them.
 
-import /geometry/shapes { Point }
+import ../geometry/shapes { Point }
 import ./division { Division, Origin }
 import ./plane { Plane, twin }
 

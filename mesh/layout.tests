@@ -1,6 +1,6 @@
 import math { tau }
-import /design { Design }
-import /geometry/shapes { Polygon, point }
+import ../design { Design }
+import ../geometry/shapes { Polygon, point }
 
 fn box(x0: F64, y0: F64, x1: F64, y1: F64) -> Polygon {
   Polygon { outline: [point(x0, y0), point(x1, y0), point(x1, y1), point(x0, y1)] }

@@ -1,6 +1,6 @@
 // Mends what carving a silhouette leaves of the cells around it, by joining pieces.
 
-import /design { Design }
+import ../design { Design }
 import ./division { Division }
 
 // What's left of a cell is a piece of its own if it has at least this part of the cell's area.

@@ -1,7 +1,7 @@
 // Draws all of a design's polygons on one plane, and finds which of them cover each face.
 
-import /design { Problem, Source }
-import /geometry/shapes { Polygon, signed_area }
+import ../design { Problem, Source }
+import ../geometry/shapes { Polygon, signed_area }
 import ./plane { Plane, outside, twin }
 import ./welding { Network }
 

@@ -1,5 +1,5 @@
-import /design { Design, check_numbers, polygons_of }
-import /geometry/shapes { Point, point }
+import ../design { Design, check_numbers, polygons_of }
+import ../geometry/shapes { Point, point }
 
 fn square(x: F64, y: F64, size: F64) -> List<Point> {
   [point(x, y), point(x + size, y), point(x + size, y + size), point(x, y + size)]

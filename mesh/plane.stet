@@ -2,8 +2,8 @@
 //
 // Each link is a pair of darts, one each way, and a dart belongs to the face on its left.
 
-import /geometry/bounds_tree { BoundsTree }
-import /geometry/shapes { Bounds, Point, Segment, encloses, signed_area }
+import ../geometry/bounds_tree { BoundsTree }
+import ../geometry/shapes { Bounds, Point, Segment, encloses, signed_area }
 
 // The face that surrounds all the others.
 pub const outside = 0

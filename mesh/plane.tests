@@ -1,4 +1,4 @@
-import /geometry/shapes { point }
+import ../geometry/shapes { point }
 
 test "a square with a diagonal has two faces, and the outside" {
   corners = [point(0, 0), point(2, 0), point(2, 2), point(0, 2)]

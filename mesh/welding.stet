@@ -3,8 +3,8 @@
 // Neighbors in a real mesh often disagree about a corner in its last digits, or one has a corner
 // partway along the other's side, as bricks do.
 
-import /geometry/bounds_tree { BoundsTree }
-import /geometry/shapes { Point, Segment, distance }
+import ../geometry/bounds_tree { BoundsTree }
+import ../geometry/shapes { Point, Segment, distance }
 
 // A split bends a side very slightly, which can call for further splits. That dies out in a few
 // rounds, unless many sides cross within a few snaps of each other.

@@ -1,4 +1,4 @@
-import /geometry/shapes { point }
+import ../geometry/shapes { point }
 
 fn welded(first: [Point], second: [Point]) -> Network {
   var network = Network(0.01)

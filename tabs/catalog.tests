@@ -1,5 +1,5 @@
 import random
-import /geometry/shapes { point }
+import ../geometry/shapes { point }
 import ./profile { Profile }
 
 test "counts just what a plain search does" (seed: u32, hundredths: u8) {

@@ -5,7 +5,7 @@
 // calipers would, by how far the head and each shoulder reach in several directions. Outlines that
 // are close reach about as far in every direction, so a gauge errs on the side of a match.
 
-import /geometry/shapes { Point, Segment, point }
+import ../geometry/shapes { Point, Segment, point }
 import ./profile { steps_to_crown, steps_to_head }
 
 // Measures the points of an outline from `first` to `last`.

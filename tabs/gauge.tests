@@ -1,5 +1,5 @@
 import random
-import /tests/ruler { mismatch }
+import ../tests/ruler { mismatch }
 import ./profile { Profile }
 
 // Draws a tab at a random place and angle.

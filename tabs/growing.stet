@@ -1,10 +1,10 @@
 // Chooses a tab for each shared edge, by trying random ones against all that's been cut so far.
 
 import random
-import /design { Design }
-import /geometry/shapes { Bounds, Point, encloses }
-import /mesh/layout { Edge, Layout, Region }
-import /puzzle { Cut, Joint, Tab }
+import ../design { Design }
+import ../geometry/shapes { Bounds, Point, encloses }
+import ../mesh/layout { Edge, Layout, Region }
+import ../puzzle { Cut, Joint, Tab }
 import ./catalog { Catalog }
 import ./gauge { Gauge }
 import ./profile { Profile }

@@ -7,7 +7,7 @@
 
 import math { pi }
 import random
-import /geometry/shapes { Point, point }
+import ../geometry/shapes { Point, point }
 
 // A flank is drawn as short lines, and these count them from its foot.
 const steps_to_waist = 8

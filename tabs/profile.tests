@@ -1,4 +1,4 @@
-import /geometry/shapes { distance, segment_at }
+import ../geometry/shapes { distance, segment_at }
 
 // Draws a profile upright, with a neck of 1.
 fn Profile.upright(self) -> List<Point> { @outline(point(@width(), 0), point(0, 0)) }

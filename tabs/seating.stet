@@ -1,6 +1,6 @@
 // Sets a tab into an edge, which may be curved.
 
-import /geometry/shapes { Bounds, Point, Segment, distance, segment_at }
+import ../geometry/shapes { Bounds, Point, Segment, distance, segment_at }
 import ./profile { Profile }
 
 // Beside each foot, the edge has to run on for this many clearances before it ends or bends.

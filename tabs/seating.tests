@@ -1,4 +1,4 @@
-import /geometry/shapes { distance, point, signed_area }
+import ../geometry/shapes { distance, point, signed_area }
 
 const middling = Proposal {
   profile: Profile.smallest(),

@@ -2,7 +2,7 @@
 
 import jigsaw { Design, Polygon, grid, point }
 import random
-import /demo/meshes { box, bricks, pebbles, wheel }
+import ../demo/meshes { box, bricks, pebbles, wheel }
 import ./rules { checked_cut }
 
 fn design_of(take mesh: List<Polygon>) -> Design { Design { mesh, min_neck: 2.0, tolerance: 0.2 } }
@@ -69,4 +69,14 @@ test "lengths have to be positive and finite" {
   if bad != 0.0 {
     expect checked_cut(Design { ..good, tolerance: bad }) fails :bad_tolerance
   }
+}
+
+test "a cell that's pinched to a point is two pieces" {
+  pinched = jigsaw.polygon([(0, 0), (30, 0), (30, 30), (15, 0), (0, 30)])
+  expect checked_cut(design_of([pinched])).pieces.map(piece => piece.shape.area()) == [225.0, 225.0]
+}
+
+test "a problem names the polygons at fault" {
+  problem: jigsaw.Problem = :overlap(:cell(0), :cell(3))
+  expect "{problem}" == "cell 0 overlaps cell 3 by more than snap"
 }

@@ -2,7 +2,7 @@
 
 import jigsaw { Design, Point, Puzzle, Tab, point }
 import random
-import /geometry/necks { find_necks }
+import ../geometry/necks { find_necks }
 import ./ruler { Line, cross, distance_to, is_inside, lines_along, lines_around, upright }
 
 // Cuts a puzzle, and checks every rule.

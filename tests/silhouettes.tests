@@ -2,7 +2,7 @@
 
 import jigsaw { Design, Polygon, Puzzle, grid }
 import random
-import /demo/meshes { box, moved, star }
+import ../demo/meshes { box, moved, star }
 import ./rules { checked_cut }
 
 // Cuts three rows of three cells, each 30 wide.

@@ -2,7 +2,7 @@
 
 import jigsaw { Design, Joint, Polygon, Puzzle, grid, point }
 import random
-import /demo/meshes { box, pebbles }
+import ../demo/meshes { box, pebbles }
 import ./ruler
 import ./rules { checked_cut }
 
