@@ -2,7 +2,7 @@
 
 ## Open questions
 - **Is a silhouette one of the mesh's polygons, or laid over them?** It's laid over them and carved out, which covers both: to protect a polygon of the mesh, give it as a silhouette too.
-- **Do silhouettes get tabs?** No, since a tab would spoil the figure. Their edges are reported as plain.
+- **Do silhouettes get tabs?** No, since a tab would spoil the figure. Their edges are reported as plain, and only the pieces around them hold them in.
 - **Do two tabs match if their edges differ?** Yes. Only the tabs are compared, wherever they sit and however long their edges are, because such a tab still goes into the wrong socket. This lists more pairs than comparing whole edges would.
 - **Can a piece be turned face down?** No, so a tab doesn't match its mirror image.
 
@@ -14,3 +14,16 @@
 5. Any two tabs that match within my tolerance are listed as a possible false fit.
 6. A silhouette keeps the outline that I drew.
 7. The same design and the same random numbers give the same puzzle.
+
+## Other rules
+- An edge ends where three or more boundaries meet, or where it turns by more than 25°. It gets at most one tab, however long it is.
+- A tab is sized for the smaller of its two pieces, and goes first to the piece with fewer tabs for its sockets.
+- An edge never goes plain to avoid a false fit. After up to 100 tries, it keeps the safe tab with the fewest matches.
+- Points within twice `snap` are merged, so a detail that narrow may be lost, even from a silhouette.
+- Pieces come in the mesh's order, and then the silhouettes. With no silhouettes, piece n is cell n, unless a cell is pinched to a point, which makes it two pieces.
+- A silhouette may fill a gap in the mesh, or stick out of it.
+- If a silhouette leaves less than a third of a cell, that part joins the ordinary piece that it shares most boundary with. With no such neighbor, it stays a loose piece.
+- If a silhouette pinches a piece against another ordinary piece, the two are joined. Any other pinch is reported.
+- A thin neck is a place that narrows and widens again. A tapering tip isn't reported, and nor is a convex cell that's thin all over.
+- `min_neck` and `snap` are from 1e-30 to 1e30, `tolerance` may also be less or 0, and no coordinate is over 1e12 snaps from the origin. These limits come from F64.
+- If sides cross so densely that they can't be made to meet cleanly, `cut` fails with `:tangled`.
