@@ -32,6 +32,7 @@ const last_resort_places = 16
 pub fn grow_tabs(laid_out: Layout, asked: Design, edit rng: random.Rng) -> List<Cut> {
   claim result.size == laid_out.edges.size
   claim every at, cut in result { is_cut_for(cut, laid_out.edges[at], laid_out.regions) }
+  claim every cut in result { has_sound_joint(cut, asked.min_neck) }
 
   tracks = laid_out.edges.map(edge => Track(edge.path))
   var board = Board(laid_out, asked)
@@ -78,6 +79,11 @@ pub spec fn is_cut_for(cut: Cut, edge: Edge, regions: [Region]) -> Bool {
     }
 }
 
+pub spec fn has_sound_joint(cut: Cut, min_neck: F64) -> Bool {
+  :tab(tab) = cut.joint else return true
+  tab.neck >= min_neck and (tab.owner == cut.left or cut.right == tab.owner)
+}
+
 spec fn is_ordinary(piece: Int, regions: [Region]) -> Bool {
   0 <= piece < regions.size and regions[piece].origin is :cells(_)
 }
@@ -87,6 +93,11 @@ data Site { at: Int, track: read Track, left: Int, right: Int }
 
 // A tab that's safe to place.
 data Candidate { path: List<Point>, tab: Tab }
+
+spec fn suits(found: Candidate?, site: Site, min_neck: F64) -> Bool {
+  chosen = found else return true
+  chosen.tab.neck >= min_neck and (chosen.tab.owner == site.left or chosen.tab.owner == site.right)
+}
 
 type Board {
   laid_out: read Layout,
@@ -120,11 +131,15 @@ fn Board.new(laid_out: Layout, asked: Design) -> Board {
 // It starts with a tab of the usual size near the middle, on the piece that has fewer. Later tries
 // vary more, and until one is safe they get smaller and change sides.
 fn Board.choose(self, site: Site, edit rng: random.Rng) -> Candidate? {
+  claim suits(result, site, @min_neck)
+
   lead = @surplus[site.left] - @surplus[site.right]
   var stands_right = if lead == 0 { rng.chance(0.5) } else { lead < 0 }
   var neck = max(usual_neck * @piece_width(site), smallest_neck * @min_neck)
   var best: Candidate? = none, fewest_matches = Int.max_value()
   for tries in 0..random_tries {
+    invariant suits(best, site, @min_neck)
+
     spread = 0.4 + 0.6 * F64(tries) / F64(random_tries)
     place = 0.5 + spread * (rng.float() - 0.5)
     wanted = neck * (1.0 + spread * (rng.float() - 0.5))
@@ -149,6 +164,8 @@ fn Board.choose(self, site: Site, edit rng: random.Rng) -> Candidate? {
 }
 
 fn Board.last_resort(self, site: Site) -> Candidate? {
+  claim suits(result, site, @min_neck)
+
   for step in 0..=last_resort_places {
     stray = 0.5 * F64(step) / F64(last_resort_places)
     for place in [0.5 - stray, 0.5 + stray] {
@@ -184,6 +201,8 @@ fn Board.proposal(
 // Only the two pieces' own cuts need checking, since all others are behind those. A tab that's
 // grown on one of them later is checked against this one then.
 fn Board.if_safe(self, site: Site, proposal: Proposal) -> Candidate? {
+  claim suits(result, site, @min_neck)
+
   seated = try site.track.seat(proposal)
   if not seated.neck >= @min_neck { return none }
   reach = Bounds.around(seated.footprint).grown(proposal.clearance)

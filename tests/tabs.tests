@@ -45,6 +45,17 @@ test "a tab doesn't swallow a pinhole" {
   }
 }
 
+// Two cells whose shared edge zigzags up, with each side 1 along and `across` to one side.
+fn serrated(sides: Size, across: F64) -> List<Polygon> {
+  edge = List.filled_by(sides + 1, at => point(across * F64(at % 2), F64(at)))
+  [-30.0, 30.0].map(x => Polygon { outline: edge + [point(x, F64(sides)), point(x, 0)] })
+}
+
+test "a serrated edge draws a tab's feet together, but never thins its neck too far" {
+  puzzle = checked_cut(design_of(serrated(14, each(0.19, 0.21))), each(0..8))
+  expect puzzle.cuts[0].joint is :tab(tab) and tab.neck >= 2.0
+}
+
 test "tabs are safe however tight the mesh is" (seed: u32, tightness: u8) {
   var rng = random.new(seed)
   design = design_of(pebbles(3, 2, 20, edit rng))
