@@ -24,7 +24,8 @@ pub fn find_necks(rings: [List<Point>], limit: F64) -> List<Neck> {
   var found = List<Neck>()
   for from_side, corner in corners {
     from = corner.leaving.from
-    for to_side in tree.overlapping(Bounds { low: from, high: from }) {
+    nearby = tree.overlapping(Bounds { low: from, high: from })
+    for to_side in nearby {
       side = corners[to_side].leaving
       span = Segment { from, to: side.nearest(from) }
       if span.length() >= limit or not corner.juts_toward(span.direction()) { continue }
@@ -36,11 +37,20 @@ pub fn find_necks(rings: [List<Point>], limit: F64) -> List<Neck> {
         span.to != side.to and side.direction().cross(span.direction()) < 0.0
       }
 
-      if is_faced { found.push(Neck { span, from_side, to_side }) }
+      if is_faced and not nearby.any(other => interrupts(corners[other].leaving, span)) {
+        found.push(Neck { span, from_side, to_side })
+      }
     }
   }
 
   found
+}
+
+// A span that leaves the polygon on its way, through a notch or a hole, isn't a neck. Its ends are
+// left out, since rounding could put them just beyond the sides that they touch.
+fn interrupts(side: Segment, span: Segment) -> Bool {
+  middle = Segment { from: span.from.mix(span.to, 0.01), to: span.from.mix(span.to, 0.99) }
+  middle.crossing(side) is not none
 }
 
 // Says whether a direction leads into the polygon, and neither side goes any farther that way.

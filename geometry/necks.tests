@@ -1,4 +1,7 @@
-import ./shapes { point }
+import math { tau }
+import random
+import ../tests/ruler { narrows }
+import ./shapes { Polygon, point }
 
 fn ring(corners: [(F64, F64)]) -> List<Point> { corners.map(((x, y)) => point(x, y)) }
 
@@ -24,4 +27,22 @@ test "a sharp tip isn't a neck, and nor is a narrow slot" {
   expect widths([ring([(0, 0), (15, 0), (20, 0), (9, 1), (0, 9)])], 2.0) == []
   slotted = ring([(0, 0), (9, 0), (9, 9), (5, 9), (5, 4), (4, 4), (4, 9), (0, 9)])
   expect widths([slotted], 2.0) == []
+}
+
+test "corners that face each other across a notch make no neck" {
+  notched = ring([(9, -9), (9, 9), (1, 9), (0, 1), (-3, 3), (0.2, 0), (-3, -3), (0, -0.9), (1, -9)])
+  expect widths([notched], 2.0) == []
+}
+
+test "finds just the necks that a plain search does, once each" (seed: u32) {
+  var rng = random.new(seed)
+  outline = List.filled_by(12, at => {
+    angle = tau * (F64(at) + rng.float()) / 12.0
+    point(angle.cos(), angle.sin()) * (0.2 + 5.0 * rng.float())
+  })
+
+  found = find_necks([outline], 2.0).map(neck => neck.span.from.mix(neck.span.to, 0.5))
+  wanted = narrows(Polygon { outline }, 2.0).map(((from, to)) => from.mix(to, 0.5))
+  expect wanted.all(middle => found.count(each => (each - middle).length() < 1e-9) == 1)
+  expect found.all(middle => wanted.any(each => (each - middle).length() < 1e-9))
 }

@@ -15,13 +15,51 @@ pub fn lines_around(shape: Polygon) -> List<Line> {
 
 pub fn distance_to(target: Point, lines: [Line]) -> F64 {
   var least = F64.infinity()
-  for (from, to) in lines {
-    if from == to { continue }
-    part = ((target - from).dot(to - from) / (to - from).length_squared()).clamp(0.0, 1.0)
-    least = min(least, (from.mix(to, part) - target).length())
+  for line in lines {
+    if line.0 != line.1 {
+      least = min(least, (nearest_on(line, target) - target).length())
+    }
   }
 
   least
+}
+
+fn nearest_on(line: Line, target: Point) -> Point {
+  (from, to) = line
+  part = (target - from).dot(to - from) / (to - from).length_squared()
+  if part <= 0.0 { from } else if part >= 1.0 { to } else { from.mix(to, part) }
+}
+
+// Returns the lines across a shape that are shorter than `limit`, and that can't be shortened by
+// moving either end along the boundary. It tries every corner against every side.
+pub fn narrows(shape: Polygon, limit: F64) -> List<Line> {
+  sides = lines_around(shape)
+  var found = List<Line>()
+  for (corner, _) in sides {
+    for side in sides {
+      // Most sides are plainly too far away.
+      if corner.x < min(side.0.x, side.1.x) - limit or corner.x > max(side.0.x, side.1.x) + limit {
+        continue
+      }
+
+      across = nearest_on(side, corner)
+      if not 0.0 < (across - corner).length() < limit { continue }
+      if can_approach(corner, across, sides) or can_approach(across, corner, sides) { continue }
+      if sides.any(other => other != side and cross((corner, across), other)) { continue }
+      if is_inside(corner.mix(across, 0.5), shape) { found.push((corner, across)) }
+    }
+  }
+
+  found
+}
+
+// Says whether some side leads from a corner toward a target. One that's square to it doesn't.
+fn can_approach(corner: Point, target: Point, sides: [Line]) -> Bool {
+  sides.any(((from, to)) => {
+    if from != corner and to != corner { return false }
+    (step, toward) = (if from == corner { to - from } else { from - to }, target - corner)
+    step.dot(toward) > 1e-7 * step.length() * toward.length()
+  })
 }
 
 pub fn is_inside(target: Point, shape: Polygon) -> Bool {

@@ -2,8 +2,7 @@
 
 import jigsaw { Design, Point, Puzzle, Tab, point }
 import random
-import ../geometry/necks { find_necks }
-import ./ruler { Line, cross, distance_to, is_inside, lines_along, lines_around, upright }
+import ./ruler { Line, cross, distance_to, is_inside, lines_along, lines_around, narrows, upright }
 
 // Cuts a puzzle, and checks every rule.
 pub fn checked_cut(design: Design, seed: Int = 1) -> Puzzle {
@@ -14,7 +13,7 @@ pub fn checked_cut(design: Design, seed: Int = 1) -> Puzzle {
   expect_shape_filled(design, puzzle)
   expect_safe_tabs(design, puzzle)
   expect_plain_edges_reported(design, puzzle)
-  expect_no_new_necks(design, puzzle)
+  expect_thin_necks_reported(design, puzzle)
   expect_silhouettes_kept(design, puzzle)
   puzzle
 }
@@ -136,15 +135,22 @@ fn expect_plain_edges_reported(design: Design, puzzle: Puzzle) {
   }
 }
 
-// The package looks for necks before it grows tabs, and keeps tabs safe by other means. So looking
-// again in the finished outlines is a real check of those.
-fn expect_no_new_necks(design: Design, puzzle: Puzzle) {
-  for piece in puzzle.pieces {
-    for neck in find_necks(piece.shape.rings(), design.min_neck) {
-      expect puzzle.thin_necks.any(
-        known => distance_to(neck.span.from, [(known.from, known.to)]) < design.min_neck / 100.0
-      )
+// The package looks for necks before it grows tabs, so a neck that a tab made would show here too.
+fn expect_thin_necks_reported(design: Design, puzzle: Puzzle) {
+  slack = design.min_neck / 100.0
+  for number, piece in puzzle.pieces {
+    reported =
+      puzzle.thin_necks.filter(neck => neck.piece == number).map(neck => (neck.from, neck.to))
+    for (from, to) in narrows(piece.shape, 0.9999 * design.min_neck) {
+      expect distance_to(from.mix(to, 0.5), reported) < slack
     }
+  }
+
+  for neck in puzzle.thin_necks {
+    sides = lines_around(puzzle.pieces[neck.piece].shape)
+    expect (neck.to - neck.from).length() < design.min_neck
+    expect distance_to(neck.from, sides) < slack and distance_to(neck.to, sides) < slack
+    expect is_inside(neck.from.mix(neck.to, 0.5), puzzle.pieces[neck.piece].shape)
   }
 }
 

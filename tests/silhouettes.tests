@@ -72,3 +72,10 @@ test "a sharp tip that just pokes into a cell is kept" {
   puzzle = carved([jigsaw.polygon([(14.9488, 29.9183), (44.99, 60.1403), (74.9438, 74.8864)])])
   expect puzzle.pieces[puzzle.pieces.size - 1].shape.outline.has(jigsaw.point(14.9488, 29.9183))
 }
+
+test "a neck in a silhouette is reported, if it's thinner than was asked" {
+  (waist, count) = each((21.0, 1), (21.99, 1), (22.0, 0))
+  puzzle = carved([jigsaw.polygon([(20, 20), (70, 20), (70, 70), (45, waist), (20, 70)])])
+  (piece, from, to) = (puzzle.pieces.size - 1, jigsaw.point(45, waist), jigsaw.point(45, 20))
+  expect puzzle.thin_necks == List.filled(count, jigsaw.ThinNeck { piece, from, to })
+}
