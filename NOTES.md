@@ -21,6 +21,7 @@
 - An edge never goes plain to avoid a false fit. After up to 100 tries, it keeps the safe tab with the fewest matches.
 - Points within twice `snap` are merged, so a detail that narrow may be lost, even from a silhouette.
 - Pieces come in the mesh's order, and then the silhouettes. With no silhouettes, piece n is cell n, unless a cell is pinched to a point, which makes it two pieces.
+- A silhouette that's pinched to nothing also falls into several pieces. Each is in `thin_necks`, with a neck of no length where it comes apart.
 - A silhouette may fill a gap in the mesh, or stick out of it.
 - If a silhouette leaves less than a third of a cell, that part joins the ordinary piece that it shares most boundary with. With no such neighbor, it stays a loose piece.
 - If a silhouette pinches a piece against another ordinary piece, the two are joined. Any other pinch is reported.

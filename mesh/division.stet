@@ -3,7 +3,7 @@
 import graph { UnionFind }
 import ../design { Design, Problem, Source, polygons_of, snap_of }
 import ../geometry/necks { Neck, find_necks }
-import ../geometry/shapes { Point }
+import ../geometry/shapes { Point, distance }
 import ./overlay { Overlay }
 import ./plane { Plane, twin }
 
@@ -11,7 +11,7 @@ import ./plane { Plane, twin }
 // have parts of several cells, and a cell may be in several pieces.
 pub type Origin = cells(List<Int>) | silhouette(Int)
 
-// A line across a piece, where it's pinched.
+// A line across a piece, where it's pinched. Where a silhouette falls apart, it has no length.
 pub data ThinNeck { piece: Int, from: Point, to: Point }
 
 // A face that has an origin is a piece. The others are outside the shape, or gaps in it.
@@ -77,14 +77,42 @@ pub fn Division.pieces(self) -> List<(Int, Origin)> {
 }
 
 pub fn Division.thin_necks(self, min_neck: F64) -> List<ThinNeck> {
-  var found = List<ThinNeck>()
-  for piece, (face, _) in @pieces() {
+  pieces = @pieces()
+  var parts_of = Map<Int, List<Int>>(), found = List<ThinNeck>()
+  for (face, origin) in pieces {
+    if origin is :silhouette(figure) { parts_of.get_or_insert(figure, []).push(face) }
+  }
+
+  for piece, (face, origin) in pieces {
     for neck in @necks_of(face, min_neck) {
       found.push(ThinNeck { piece, from: neck.span.from, to: neck.span.to })
+    }
+
+    if origin is :silhouette(figure) and parts_of.get(figure) is some(parts) and parts.size > 1 {
+      place = @parting_point(face, parts)
+      found.push(ThinNeck { piece, from: place, to: place })
     }
   }
 
   found
+}
+
+// A silhouette that's pinched to nothing falls into parts. Returns the corner of one that's nearest
+// to the others.
+fn Division.parting_point(self, face: Int, parts: [Int]) -> Point {
+  others = parts.filter(part => part != face).flat_map(part => @corners_of(part))
+  corners = @corners_of(face)
+  corners.min_by(corner => gap_between(corner, others)) else panic("a face has corners")
+}
+
+fn gap_between(corner: Point, others: [Point]) -> F64 {
+  var least = F64.infinity()
+  for other in others { least = min(least, distance(corner, other)) }
+  least
+}
+
+fn Division.corners_of(self, face: Int) -> List<Point> {
+  @plane.corners(@plane.faces[face].darts())
 }
 
 pub fn Division.necks_of(self, face: Int, min_neck: F64) -> List<Neck> {

@@ -4,8 +4,8 @@ import jigsaw { Design, Point, Puzzle, Tab, point }
 import random
 import ./ruler { Line, cross, distance_to, is_inside, lines_along, lines_around, narrows, upright }
 
-// Cuts a puzzle, and checks every rule.
-pub fn checked_cut(design: Design, seed: Int = 1) -> Puzzle {
+// Cuts a puzzle, and checks every rule. Each silhouette should make `parts` pieces.
+pub fn checked_cut(design: Design, seed: Int = 1, parts: Int = 1) -> Puzzle {
   var rng = random.new(seed)
   puzzle = jigsaw.cut(design, edit rng)
   expect_each_edge_cut_once(puzzle)
@@ -14,7 +14,7 @@ pub fn checked_cut(design: Design, seed: Int = 1) -> Puzzle {
   expect_safe_tabs(design, puzzle)
   expect_plain_edges_reported(design, puzzle)
   expect_thin_necks_reported(design, puzzle)
-  expect_silhouettes_kept(design, puzzle)
+  expect_silhouettes_kept(design, puzzle, parts)
   puzzle
 }
 
@@ -147,19 +147,25 @@ fn expect_thin_necks_reported(design: Design, puzzle: Puzzle) {
   }
 
   for neck in puzzle.thin_necks {
-    sides = lines_around(puzzle.pieces[neck.piece].shape)
+    piece = puzzle.pieces[neck.piece]
+    sides = lines_around(piece.shape)
     expect (neck.to - neck.from).length() < design.min_neck
     expect distance_to(neck.from, sides) < slack and distance_to(neck.to, sides) < slack
-    expect is_inside(neck.from.mix(neck.to, 0.5), puzzle.pieces[neck.piece].shape)
+    if neck.from == neck.to {
+      expect piece.origin is :silhouette(_)
+        and puzzle.pieces.count(each => each.origin == piece.origin) > 1
+    } else {
+      expect is_inside(neck.from.mix(neck.to, 0.5), piece.shape)
+    }
   }
 }
 
-fn expect_silhouettes_kept(design: Design, puzzle: Puzzle) {
+fn expect_silhouettes_kept(design: Design, puzzle: Puzzle, parts: Int) {
   slack = design.min_neck / 25.0
   for at, drawn in design.silhouettes {
     made = puzzle.pieces.filter(piece => piece.origin == :silhouette(at))
-    expect made.size == 1
-    (wanted, got) = (lines_around(drawn), lines_around(made[0].shape))
+    expect made.size == parts
+    (wanted, got) = (lines_around(drawn), made.flat_map(piece => lines_around(piece.shape)))
     expect wanted.all(line => distance_to(line.0, got) < slack)
     expect got.all(line => distance_to(line.0, wanted) < slack)
   }

@@ -79,3 +79,26 @@ test "a neck in a silhouette is reported, if it's thinner than was asked" {
   (piece, from, to) = (puzzle.pieces.size - 1, jigsaw.point(45, waist), jigsaw.point(45, 20))
   expect puzzle.thin_necks == List.filled(count, jigsaw.ThinNeck { piece, from, to })
 }
+
+// Returns the places at which a silhouette's two pieces are said to come apart.
+fn partings(figure: Polygon) -> List<(Int, jigsaw.Point)> {
+  design = Design { mesh: grid(3, 3, 90, 90), silhouettes: [figure], min_neck: 2.0, tolerance: 0.2 }
+  puzzle = checked_cut(design, parts: 2)
+  first = puzzle.pieces.size - 2
+  puzzle.thin_necks
+    .filter(neck => neck.from == neck.to)
+    .map(neck => (neck.piece - first, neck.from))
+}
+
+test "a silhouette that's pinched to a point is two pieces, and both are reported" {
+  pinch = jigsaw.point(45, each(20.0, 20.01))
+  figure = jigsaw.polygon([(20, 20), (70, 20), (70, 70), (pinch.x, pinch.y), (20, 70)])
+  expect partings(figure) == [(0, pinch), (1, pinch)]
+}
+
+test "so is one whose halves are joined by a line with no width" {
+  dumbbell =
+    jigsaw.polygon([(40, 45), (20, 65), (20, 25), (40, 45), (50, 45), (70, 25), (70, 65), (50, 45)])
+  expect partings(dumbbell).map(((_, place)) => (place.x, place.y)).sorted()
+    == [(40.0, 45.0), (50.0, 45.0)]
+}
