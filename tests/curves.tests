@@ -1,0 +1,51 @@
+// Silhouettes that are drawn as many short sides.
+
+import jigsaw { Design, Polygon, Puzzle, grid, point }
+import math { tau }
+import random
+import ../demo/meshes { moved, wheel }
+import ./rules { checked_cut }
+
+// A smooth shape around the origin, whose radius swells and shrinks by `depth` at each lobe.
+fn flower(sides: Size, radius: F64, lobes: Int, depth: F64) -> Polygon {
+  outline = List.filled_by(sides, at => {
+    angle = tau * F64(at) / F64(sides)
+    point(angle.cos(), angle.sin()) * radius * (1.0 + depth * (F64(lobes) * angle).cos())
+  })
+
+  Polygon { outline }
+}
+
+fn disc(sides: Size, radius: F64) -> Polygon { flower(sides, radius, 0, 0.0) }
+
+fn carved(take mesh: List<Polygon>, figure: Polygon) -> Puzzle {
+  checked_cut(Design { mesh, silhouettes: [figure], min_neck: 2.0, tolerance: 0.2 })
+}
+
+test "a disc keeps every corner, and shares one edge with each cell under it" {
+  figure = moved(disc(360, 12), 31, 32)
+  puzzle = carved(grid(2, 2, 60, 60), figure)
+  expect figure.outline.all(corner => puzzle.pieces[4].shape.outline.has(corner))
+  expect puzzle.plain_edges.size == 4 and puzzle.thin_necks.is_empty()
+}
+
+test "a disc may just miss, touch or cross the sides of a cell" {
+  radius = 15.0 + each(-0.5, -0.03, -0.01, 0.0, 0.01, 0.03, 0.5)
+  _ = carved(grid(3, 3, 90, 90), moved(disc(each(120, 121), radius), 45, 45))
+}
+
+test "a disc may follow a curved edge, with corners of its own" {
+  _ = carved(wheel(1, 20), disc(each(100, 250), 20.0 + each(-0.05, 0.0, 0.05)))
+}
+
+test "a smooth waist is reported once" {
+  puzzle = carved(grid(2, 2, 60, 60), moved(flower(200, 10, 2, 0.95), 30, 15))
+  expect puzzle.thin_necks.map(neck => puzzle.pieces[neck.piece].origin) == [:silhouette(0)]
+}
+
+test "a flower can go anywhere" (seed: u32) {
+  var rng = random.new(seed)
+  (sides, radius) = (rng.between(40, 200), 3.0 + 20.0 * rng.float())
+  figure = flower(sides, radius, rng.between(2, 6), 0.8 * rng.float())
+  _ = carved(grid(2, 2, 60, 60), moved(figure, 60.0 * rng.float(), 60.0 * rng.float()))
+}
