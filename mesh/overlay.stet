@@ -45,7 +45,7 @@ fn weld(polygons: [(Source, Polygon)], snap: F64) -> Network fails Problem {
 fn owners_by_link(network: Network) -> Map<(Int, Int), (List<Int>, List<Int>)> {
   var owners = Map<(Int, Int), (List<Int>, List<Int>)>()
   for side in network.sides {
-    edit pair = owners.get_or_insert((min(side.from, side.to), max(side.from, side.to)), ([], []))
+    edit pair = owners.get_or_insert(side.link(), ([], []))
     if side.from < side.to {
       add_owner(side.polygon, edit pair.0, edit pair.1)
     } else {

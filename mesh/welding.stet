@@ -10,6 +10,10 @@ import ../geometry/shapes { Point, Segment, distance }
 // rounds, unless many sides cross within a few snaps of each other.
 const max_rounds = 64
 
+// However often a side is split, it stays within this many snaps of where it was drawn. Otherwise
+// each bend could bring it within reach of a fine curve's next point, and so all along the curve.
+const max_stray = 2.0
+
 // A crossing is computed, so it needs far less slack than a drawn corner. With the full snap, a
 // sharp tip that just pokes through a side would be snipped off.
 const crossing_snap = 0.01
@@ -22,13 +26,21 @@ pub data Tangled { near: Point }
 
 pub type Network {
   snap: F64,
+  stray_limit: F64,
   pub readonly points: List<Point> = [],
   pub readonly sides: List<Side> = [],
   points_by_square: Map<(Int, Int), List<Int>> = Map(),
+
+  // The side that each link was first split from. Sides that share a link share this, so they go on
+  // being split alike.
+  drawn_as: Map<(Int, Int), Segment> = Map(),
 }
 
+// The two points that a side joins, whichever way it runs.
+pub fn Side.link(self) -> (Int, Int) { (min(@from, @to), max(@from, @to)) }
+
 // A point within `snap` of a side is taken to be on it, and points within twice that are merged.
-pub fn Network.new(snap: F64) -> Network { Network { snap } }
+pub fn Network.new(snap: F64) -> Network { Network { snap, stray_limit: max_stray * snap } }
 
 pub fn Network.add_ring(edit self, ring: [Point], polygon: Int) {
   corners = ring.map(corner => @weld(corner))
@@ -63,7 +75,9 @@ fn Network.weld(edit self, place: Point) -> Int {
 // Splits the sides wherever they pass through the end of another, and then wherever they cross.
 pub fn Network.split_sides(edit self) {
   @split_until_settled(false)
-  var finer = Network { snap: @snap * crossing_snap, sides: @sides }
+
+  // This pass may refuse no split, since sides that touch have to end up sharing a point.
+  var finer = Network { snap: @snap * crossing_snap, stray_limit: F64.infinity(), sides: @sides }
   for known in @points { _ = finer.weld(known) }  // None merge, so each keeps its number.
   finer.split_until_settled(true)
   self = finer
@@ -105,18 +119,32 @@ fn Network.find_stops(edit self, at_crossings: Bool) -> List<List<Int>> {
 // Returns the ends of `other` that lie partway along `side`.
 fn Network.ends_on(self, side: Side, other: Side) -> List<Int> {
   [other.from, other.to].filter(end => {
-    end != side.from and end != side.to and @segment(side).is_near_point(@points[end], @snap)
+    end != side.from and end != side.to and @can_bend_to(side, @points[end])
   })
 }
 
+fn Network.can_bend_to(self, side: Side, place: Point) -> Bool {
+  if not @segment(side).is_near_point(place, @snap) { return false }
+  drawn = @drawn_as.get(side.link()) else return true
+  drawn.is_near_point(place, @stray_limit)
+}
+
 fn Network.add_in_parts(edit self, side: Side, stops: [Int]) {
+  if stops.is_empty() {
+    @sides.push(side)
+    return
+  }
+
   whole = @segment(side)
+  drawn = @drawn_as.get(side.link()) else whole
   var between = stops.filter(stop => stop != side.from and stop != side.to)
   between.sort_by(stop => ((@points[stop] - whole.from).dot(whole.to - whole.from), stop))
   between.dedup()
   var from = side.from
   for to in between + [side.to] {
-    @sides.push(Side { from, to, polygon: side.polygon })
+    part = Side { from, to, polygon: side.polygon }
+    _ = @drawn_as.get_or_insert(part.link(), drawn)
+    @sides.push(part)
     from = to
   }
 }

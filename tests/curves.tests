@@ -3,7 +3,7 @@
 import jigsaw { Design, Polygon, Puzzle, grid, point }
 import math { tau }
 import random
-import ../demo/meshes { moved, wheel }
+import ../demo/meshes { box, moved, wheel }
 import ./rules { checked_cut }
 
 // A smooth shape around the origin, whose radius swells and shrinks by `depth` at each lobe.
@@ -48,4 +48,14 @@ test "a flower can go anywhere" (seed: u32) {
   (sides, radius) = (rng.between(40, 200), 3.0 + 20.0 * rng.float())
   figure = flower(sides, radius, rng.between(2, 6), 0.8 * rng.float())
   _ = carved(grid(2, 2, 60, 60), moved(figure, 60.0 * rng.float(), 60.0 * rng.float()))
+}
+
+test "a very finely drawn disc may touch the sides of a cell" {
+  expect carved(grid(3, 3, 180, 180), moved(disc(3000, 30), 90, 90)).pieces.size == 9
+}
+
+test "a silhouette's straight side isn't drawn along a fine curve that it grazes" {
+  hub = disc(1500, 30)
+  mesh = [Polygon { ..box(-70, -70, 70, 70), holes: [hub.outline] }, hub]
+  _ = carved(mesh, box(-40, each(29.9, 30.0), 40, 60))
 }

@@ -46,7 +46,11 @@ pub fn narrows(shape: Polygon, limit: F64) -> List<Line> {
       if not 0.0 < (across - corner).length() < limit { continue }
       if can_approach(corner, across, sides) or can_approach(across, corner, sides) { continue }
       if sides.any(other => other != side and cross((corner, across), other)) { continue }
-      if is_inside(corner.mix(across, 0.5), shape) { found.push((corner, across)) }
+
+      // A line could also leave the shape just through a corner, which crosses no side.
+      if [0.1, 0.5, 0.9].all(part => is_inside(corner.mix(across, part), shape)) {
+        found.push((corner, across))
+      }
     }
   }
 
