@@ -67,8 +67,7 @@ pub Problem is Shown {
 
 pub fn snap_of(design: Design) -> F64 { design.snap else (design.min_neck / 100.0) }
 
-// Lists the design's polygons. Other modules know a polygon by its position here. Silhouettes
-// come first, so that it's the mesh that moves where points are merged.
+// Lists the design's polygons. Other modules know a polygon by its position here.
 pub fn polygons_of(design: Design) -> List<(Source, Polygon)> {
   List.filled_by(design.silhouettes.size, at => (Source.silhouette(at), design.silhouettes[at]))
     + List.filled_by(design.mesh.size, at => (Source.cell(at), design.mesh[at]))

@@ -29,15 +29,22 @@ pub fn Overlay.new(polygons: [(Source, Polygon)], snap: F64) -> Overlay fails Pr
 
 // Makes a network in which each side has its polygon on its left.
 fn weld(polygons: [(Source, Polygon)], snap: F64) -> Network fails Problem {
-  var network = Network(snap)
-  for number, (_, polygon) in polygons {
+  var network = Network(snap), mesh = Network(snap)
+  for number, (source, polygon) in polygons {
+    edit layer = if source is :cell(_) { mesh } else { network }
     for at, ring in polygon.rings() {
       is_backward = (signed_area(ring) < 0.0) == (at == 0)
-      network.add_ring(if is_backward { ring.reversed() } else { ring }, number)
+      layer.add_ring(if is_backward { ring.reversed() } else { ring }, number)
     }
   }
 
-  network.split_sides() catch e { fail :tangled(e.near) }
+  {
+    network.add_beneath(mesh)
+    network.split_sides()
+  } catch e {
+    fail :tangled(e.near)
+  }
+
   network
 }
 

@@ -50,6 +50,24 @@ pub fn Network.add_ring(edit self, ring: [Point], polygon: Int) {
   }
 }
 
+// Adds the sides of another network, whose points move to meet this one's. They're first split at
+// each other's corners. Otherwise a corner could be moved off the side that it was drawn on, and
+// leave a crack or an overlap between two cells.
+pub fn Network.add_beneath(edit self, take mesh: Network) {
+  if @points.is_empty() {  // Then nothing can move them.
+    self = mesh
+    return
+  }
+
+  var settled = mesh
+  settled.split_until_settled(false)
+  moved = settled.points.map(place => @weld(place))
+  for side in settled.sides {
+    (from, to) = (moved[side.from], moved[side.to])
+    if from != to { @sides.push(Side { from, to, polygon: side.polygon }) }
+  }
+}
+
 // Returns the point that stands for a place, and adds one if there's none nearby.
 fn Network.weld(edit self, place: Point) -> Int {
   // With points this far apart, both halves of a side that's split at a point beside it are shorter

@@ -2,7 +2,8 @@
 
 import jigsaw { Design, Polygon, Puzzle, grid }
 import random
-import ../demo/meshes { box, moved, star }
+import ../demo/meshes { box, bricks, moved, star }
+import ./ruler { lines_along }
 import ./rules { checked_cut }
 
 // Cuts three rows of three cells, each 30 wide.
@@ -101,4 +102,26 @@ test "so is one whose halves are joined by a line with no width" {
     jigsaw.polygon([(40, 45), (20, 65), (20, 25), (40, 45), (50, 45), (70, 25), (70, 65), (50, 45)])
   expect partings(dumbbell).map(((_, place)) => (place.x, place.y)).sorted()
     == [(40.0, 45.0), (50.0, 45.0)]
+}
+
+// Cuts a row of two bricks under a row of three, and expects no border but the one around them.
+fn expect_bricks_adjoin(take mesh: List<Polygon>, figure: Polygon) {
+  puzzle = checked_cut(Design { mesh, silhouettes: [figure], min_neck: 2.0, tolerance: 0.2 })
+  border = puzzle.cuts.filter(cut => cut.right is none).flat_map(cut => lines_along(cut.path))
+  expect border.sum(((from, to)) => (to - from).length()).is_near(2.0 * (120.0 + 60.0), 0.05)
+}
+
+test "a corner that's merged with a joint between bricks doesn't pull them apart" {
+  figure = jigsaw.polygon([(30, 30.0 + each(-0.03, 0.03)), (50, 50), (40, 55)])
+  expect_bricks_adjoin(bricks(2, 2, 30), figure)
+}
+
+test "nor does any near miss, on bricks whose corners don't quite agree" (seed: u32) {
+  var rng = random.new(seed), mesh = bricks(2, 2, 30)
+  for edit cell in mesh {
+    for edit corner in cell.outline { corner += jigsaw.point(rng.float(), rng.float()) * 0.01 }
+  }
+
+  tip = (F64(rng.between(5, 7)) * 5.0 + 0.05 * rng.float(), 29.95 + 0.1 * rng.float())
+  expect_bricks_adjoin(mesh, jigsaw.polygon([tip, (50, 50), (40, 55)]))
 }
