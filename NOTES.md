@@ -27,4 +27,4 @@
 - If a silhouette pinches a piece against another ordinary piece, the two are joined. Any other pinch is reported.
 - A thin neck is a place that narrows and widens again. A tapering tip isn't reported, and nor is a convex cell that's thin all over.
 - `min_neck` and `snap` are from 1e-30 to 1e30, `tolerance` may also be less or 0, and no coordinate is over 1e12 snaps from the origin. These limits come from F64.
-- If sides cross so densely that they can't be made to meet cleanly, `cut` fails with `:tangled`.
+- If sides cross or graze each other so often that 64 rounds of splitting can't make them meet cleanly, `cut` fails with `:tangled`.

@@ -1,0 +1,74 @@
+// Designs that are refused, and what the user is told.
+
+import jigsaw { Design, Point, Polygon, Problem, grid, point, polygon }
+import random
+import ../demo/meshes { box }
+import ./rules { checked_cut }
+
+// A long straight side that ends at the origin, under a row of corners that close in on that end.
+// Each corner is 0.6 above the line from the one before, and so only in reach once that's been met.
+fn closing_in(corners: Size) -> Design {
+  var row: List<Point> = [point(-2e11, 0)]
+  for at in 0..corners { row.push(row[at] * 0.69 + point(0, 0.6)) }
+  above = Polygon { outline: row[1..] + [point(0, 1e11)] }
+  Design { mesh: [box(-2e11, -1e11, 0, 0), above], min_neck: 1e10, tolerance: 0.0, snap: 1.0 }
+}
+
+test "a side that's still being split after 64 rounds is refused as tangled" {
+  var rng = random.new(1)
+  expect jigsaw.cut(closing_in(64), edit rng).pieces.map(piece => piece.neighbors) == [[1], [0]]
+  tangled = closing_in(65)
+  _ = jigsaw.cut(tangled, edit rng) catch problem {
+    expect problem == :tangled(tangled.mesh[1].outline[64])
+    return
+  }
+
+  panic("it should have been refused")
+}
+
+test "a crack is closed if it's narrower than snap, and is otherwise a gap" {
+  (snap, crack, is_shared) = each((0.5, 0.49, true), (0.5, 0.51, false), (0.02, 0.49, false))
+  mesh: List<Polygon> = [box(0, 0, 30, 40), box(30.0 + crack, 5, 60, 35)]
+  var rng = random.new(1)
+  puzzle = jigsaw.cut(Design { mesh, min_neck: 2.0, tolerance: 0.2, snap }, edit rng)
+  expect puzzle.pieces[0].neighbors.has(1) == is_shared
+}
+
+test "an overlap is refused unless it's within snap, which is a hundredth of min_neck" {
+  design = Design {
+    mesh: [box(0, 0, 30, 40), box(29.981, 5, 60, 35)],
+    min_neck: 2.0,
+    tolerance: 0.2,
+  }
+
+  expect checked_cut(design).pieces[0].neighbors == [1]
+  expect checked_cut(Design { ..design, min_neck: 1.8 }) fails :overlap(:cell(0), :cell(1))
+}
+
+test "a bad silhouette is refused, by its own number" {
+  good = Design { mesh: grid(2, 2, 60, 60), min_neck: 2.0, tolerance: 0.2 }
+  (figure, wanted) = each(
+    (polygon([(20, 20), (40, 40), (40, 20), (20, 40)]), Problem.crosses_itself(:silhouette(1))),
+    (polygon([(20, 20), (40, 40)]), Problem.no_area(:silhouette(1))),
+    (polygon([(20, 20), (40, 40), (F64.nan(), 0)]), Problem.bad_point(:silhouette(1))),
+  )
+
+  _ = checked_cut(Design { ..good, silhouettes: [box(5, 5, 10, 10), figure] }) catch problem {
+    expect problem == wanted
+    return
+  }
+
+  panic("it should have been refused")
+}
+
+fn message(problem: Problem) -> Text { "{problem}" }
+
+test message {
+  :bad_min_neck             => "min_neck has to be from 1e-30 to 1e+30"
+  :bad_tolerance            => "tolerance has to be from 0 to 1e+30"
+  :bad_snap                 => "snap has to be from 1e-30 to 1e+30"
+  :bad_point(:cell(2))      => "cell 2 has a point that isn't finite, or is too far out to place within snap"
+  :no_area(:silhouette(1))  => "silhouette 1 has no area, or is no wider than snap"
+  :crosses_itself(:cell(2)) => "cell 2 crosses itself, or has a hole that isn't inside it"
+  :tangled(point(3, 4.5))   => "too many sides cross within snap of (3, 4.5)"
+}
