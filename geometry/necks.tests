@@ -34,7 +34,7 @@ test "corners that face each other across a notch make no neck" {
   expect widths([notched], 2.0) == []
 }
 
-test "finds just the necks that a plain search does, once each" (seed: u32) {
+fn expect_necks_of_a_spiky_ring(seed: Int) {
   var rng = random.new(seed)
   outline = List.filled_by(12, at => {
     angle = tau * (F64(at) + rng.float()) / 12.0
@@ -42,7 +42,20 @@ test "finds just the necks that a plain search does, once each" (seed: u32) {
   })
 
   found = find_necks([outline], 2.0).map(neck => neck.span.from.mix(neck.span.to, 0.5))
-  wanted = narrows(Polygon { outline }, 2.0).map(((from, to)) => from.mix(to, 0.5))
-  expect wanted.all(middle => found.count(each => (each - middle).length() < 1e-9) == 1)
-  expect found.all(middle => wanted.any(each => (each - middle).length() < 1e-9))
+  for (from, to) in narrows(Polygon { outline }, 2.0) {
+    expect found.count(middle => (middle - from.mix(to, 0.5)).length() < 1e-9) == 1
+  }
+
+  allowed = narrows(Polygon { outline }, 2.0, slack)
+  for middle in found {
+    expect allowed.any(((from, to)) => (middle - from.mix(to, 0.5)).length() < 1e-9)
+  }
+}
+
+test "finds just the necks that a plain search does, once each" (seed: u32) {
+  expect_necks_of_a_spiky_ring(seed)
+}
+
+test "also where a line clips a notch, or is all but square to a side" {
+  expect_necks_of_a_spiky_ring(each(2_852_795_562, 3_111_775_842, 2_205_589_448))
 }

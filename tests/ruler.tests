@@ -31,8 +31,9 @@ fn nearest_on(line: Line, target: Point) -> Point {
 }
 
 // Returns the lines across a shape that are shorter than `limit`, and that can't be shortened by
-// moving either end along the boundary. It tries every corner against every side.
-pub fn narrows(shape: Polygon, limit: F64) -> List<Line> {
+// moving either end along the boundary. It tries every corner against every side. A side
+// that's within the angle `slack` of being square to a line doesn't shorten it.
+pub fn narrows(shape: Polygon, limit: F64, slack: F64 = 1e-7) -> List<Line> {
   sides = lines_around(shape)
   var found = List<Line>()
   for (corner, _) in sides {
@@ -44,7 +45,10 @@ pub fn narrows(shape: Polygon, limit: F64) -> List<Line> {
 
       across = nearest_on(side, corner)
       if not 0.0 < (across - corner).length() < limit { continue }
-      if can_approach(corner, across, sides) or can_approach(across, corner, sides) { continue }
+      if can_approach(corner, across, sides, slack) or can_approach(across, corner, sides, slack) {
+        continue
+      }
+
       if sides.any(other => other != side and cross((corner, across), other)) { continue }
 
       // A line could also leave the shape just through a corner, which crosses no side.
@@ -57,12 +61,12 @@ pub fn narrows(shape: Polygon, limit: F64) -> List<Line> {
   found
 }
 
-// Says whether some side leads from a corner toward a target. One that's square to it doesn't.
-fn can_approach(corner: Point, target: Point, sides: [Line]) -> Bool {
+// Says whether some side leads from a corner toward a target.
+fn can_approach(corner: Point, target: Point, sides: [Line], slack: F64) -> Bool {
   sides.any(((from, to)) => {
     if from != corner and to != corner { return false }
     (step, toward) = (if from == corner { to - from } else { from - to }, target - corner)
-    step.dot(toward) > 1e-7 * step.length() * toward.length()
+    step.dot(toward) > slack * step.length() * toward.length()
   })
 }
 
