@@ -101,9 +101,15 @@ pub fn assemble(
   })
 
   plain_edges = find_plain_edges(cuts)
-  false_fits = find_false_fits(gauge_tabs(cuts), tolerance)
+  false_fits = list_false_fits(cuts, tolerance)
   loose_pieces = find_loose_pieces(regions, cuts)
   Puzzle { pieces, cuts, plain_edges, false_fits, thin_necks, loose_pieces }
+}
+
+fn list_false_fits(cuts: [Cut], tolerance: F64) -> List<FalseFit> {
+  claim lists_false_fits(result, cuts, tolerance)
+
+  find_false_fits(gauge_tabs(cuts), tolerance)
 }
 
 fn gauge_tabs(cuts: [Cut]) -> List<Gauged> {

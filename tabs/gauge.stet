@@ -17,6 +17,9 @@ const probe_count = 14
 const level_head_probe = 0
 const level_shoulder_probe = 8
 
+// Rounding a tab's points changes its measures by less than this part of its largest coordinate.
+const rounding = 32.0 * F64.epsilon()
+
 const probes: List<Probe> = probes_from_both_sides()
 
 fn probes_from_both_sides() -> List<Probe> {
@@ -35,7 +38,9 @@ fn Probe.at(degrees: F64, first: Int, last: Int) -> Probe {
 
 // Each probe is a straight jaw that's brought up to the tab, and its reading is where the jaw
 // crosses the edge. So sliding the tab adds the same to every reading.
-pub type Gauge { pub readonly height: F64, readings: [F64; probe_count] }
+//
+// `blur` is added to the tolerance, or rounding alone could tell two tabs of one shape apart.
+pub type Gauge { pub readonly height: F64, readings: [F64; probe_count], blur: F64 }
 
 pub fn Gauge.new(outline: [Point]) -> Gauge {
   across = Segment { from: outline[outline.size - 1], to: outline[0] }.direction()
@@ -48,8 +53,14 @@ pub fn Gauge.new(outline: [Point]) -> Gauge {
     readings[at] = reach / probe.direction.x
   }
 
-  Gauge { height: upright[steps_to_crown].y, readings }
+  blur =
+    rounding * max(outline[0].max_abs_component(), outline[outline.size - 1].max_abs_component())
+  Gauge { height: upright[steps_to_crown].y, readings, blur }
 }
+
+fn Gauge.least_height(self) -> F64 { @height - @blur }
+
+fn Gauge.most_height(self) -> F64 { @height + @blur }
 
 pub fn Gauge.head_width(self) -> F64 { @width_at(level_head_probe) }
 
@@ -58,9 +69,9 @@ pub fn Gauge.neck_width(self) -> F64 { @width_at(level_shoulder_probe) }
 fn Gauge.width_at(self, probe: Int) -> F64 { @readings[probe] - @readings[probe + 1] }
 
 pub fn Gauge.matches(self, other: Gauge, tolerance: F64) -> Bool {
-  @height <= other.height + tolerance
-    and other.height <= @height + tolerance
-    and @can_slide_onto(other, tolerance)
+  @least_height() <= other.most_height() + tolerance
+    and other.least_height() <= @most_height() + tolerance
+    and @can_slide_onto(other, tolerance + (@blur + other.blur))
 }
 
 // Each probe allows a range of slides, and some slide has to be in them all.
@@ -102,7 +113,7 @@ pub fn find_false_fits(tabs: [Gauged], tolerance: F64) -> List<FalseFit> {
     every other in tabs { is_listed_if_matching(one, other, tolerance, result) }
   }
 
-  rising = tabs.sorted_by(tab => tab.gauge.height)
+  rising = tabs.sorted_by(tab => tab.gauge.least_height())
   var found = List<FalseFit>()
   for at in 0..rising.size {
     invariant every i in 0..rising.size {
@@ -122,7 +133,9 @@ pub fn find_false_fits(tabs: [Gauged], tolerance: F64) -> List<FalseFit> {
 fn fits_above(at: Int, rising: [Gauged], tolerance: F64) -> List<FalseFit> {
   proved require 0 <= at < rising.size
   proved require every i in 0..rising.size {
-    every j in i..rising.size { not rising[j].gauge.height < rising[i].gauge.height }
+    every j in i..rising.size {
+      not rising[j].gauge.least_height() < rising[i].gauge.least_height()
+    }
   }
 
   claim every j in at..rising.size {
@@ -139,7 +152,7 @@ fn fits_above(at: Int, rising: [Gauged], tolerance: F64) -> List<FalseFit> {
     }
 
     higher = rising[next]
-    if higher.gauge.height > lower.gauge.height + tolerance { break }
+    if higher.gauge.least_height() > lower.gauge.most_height() + tolerance { break }
     first = if lower.cut < higher.cut { lower } else { higher }
     second = if lower.cut < higher.cut { higher } else { lower }
     if first.gauge.matches(second.gauge, tolerance) {

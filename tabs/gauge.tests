@@ -19,7 +19,7 @@ test "a tab matches itself, wherever it stands" (seed: u32) {
   var rng = random.new(seed)
   shape = Profile.random(edit rng)
   (first, second) = (drawn(shape, 3.0, edit rng), drawn(shape, 3.0, edit rng))
-  expect Gauge(first).matches(Gauge(second), 1e-9)
+  expect Gauge(first).matches(Gauge(second), 0.0)
 }
 
 fn some_pair(seed: Int) -> (Gauge, Gauge, F64) {
@@ -30,12 +30,12 @@ fn some_pair(seed: Int) -> (Gauge, Gauge, F64) {
 
 test "a gauge misses no match of whole outlines" (seed: u32) {
   (first, second, apart) = some_pair(seed)
-  expect first.matches(second, apart + 1e-9)
+  expect first.matches(second, apart)
 }
 
 test "nor when the tolerance is over half a neck" {
   (first, second, apart) = some_pair(each(23_485, 220_382))
-  expect first.matches(second, apart + 1e-9)
+  expect first.matches(second, apart)
 }
 
 test "tabs that differ by twice the tolerance are told apart" {

@@ -1,6 +1,6 @@
 // Slow, plain geometry for judging a puzzle. It shares no code with the package.
 
-import jigsaw { Point, Polygon, point }
+import jigsaw { Cut, FalseFit, Point, Polygon, point }
 import math { pi }
 
 pub type Line = (Point, Point)
@@ -101,6 +101,19 @@ pub fn upright(outline: [Point]) -> List<Point> {
     offset = each - first.mix(last, 0.5)
     point(across.dot(offset), across.cross(offset))
   })
+}
+
+// Returns each pair of tabs, with how far apart their outlines are.
+pub fn tab_pairs(cuts: [Cut]) -> List<(FalseFit, F64)> {
+  var pairs = List<(FalseFit, F64)>()
+  for second, later in cuts {
+    for first, earlier in cuts[..second] {
+      (:tab(one), :tab(other)) = (earlier.joint, later.joint) else continue
+      pairs.push((FalseFit { first, second }, mismatch(one.outline, other.outline)))
+    }
+  }
+
+  pairs
 }
 
 // Lays one tab on another with their edges in line, slides it to where they agree best, and returns
