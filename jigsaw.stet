@@ -48,6 +48,11 @@ pub fn cut(asked: Design, edit rng: random.Rng) -> Puzzle fails Problem {
     puzzle.lists_false_fits(result.false_fits, result.cuts, asked.tolerance)
   }
 
+  // No other pair is listed, and none is listed twice.
+  claim if succeeds {
+    puzzle.lists_only_false_fits(result.false_fits, result.cuts, asked.tolerance)
+  }
+
   // No tab's neck is thinner than was asked, and each tab belongs to a piece beside its cut.
   claim if succeeds {
     every each in result.cuts { growing.has_sound_joint(each, asked.min_neck) }

@@ -75,6 +75,15 @@ pub spec fn lists_false_fits(listed: [FalseFit], cuts: [Cut], tolerance: F64) ->
   }
 }
 
+pub spec fn lists_only_false_fits(listed: [FalseFit], cuts: [Cut], tolerance: F64) -> Bool {
+  listed.all_distinct(fit => fit) and every fit in listed {
+    0 <= fit.first < fit.second < cuts.size
+      and cuts[fit.first].joint is :tab(one)
+      and cuts[fit.second].joint is :tab(other)
+      and Gauge(one.outline).matches(Gauge(other.outline), tolerance)
+  }
+}
+
 spec fn is_between(cut: Cut, one: Int, other: Int) -> Bool {
   cut.right is some(right)
     and ((cut.left == one and right == other) or (cut.left == other and right == one))
@@ -92,6 +101,7 @@ pub fn assemble(
   claim every at, piece in result.pieces { lists_neighbors(piece.neighbors, at, result.cuts) }
   claim lists_plain_edges(result.plain_edges, result.cuts)
   claim lists_false_fits(result.false_fits, result.cuts, tolerance)
+  claim lists_only_false_fits(result.false_fits, result.cuts, tolerance)
 
   neighbors = find_neighbors(regions.size, cuts)
   pieces = List.filled_by(regions.size, piece => {
@@ -108,8 +118,15 @@ pub fn assemble(
 
 fn list_false_fits(cuts: [Cut], tolerance: F64) -> List<FalseFit> {
   claim lists_false_fits(result, cuts, tolerance)
+  claim lists_only_false_fits(result, cuts, tolerance)
 
   find_false_fits(gauge_tabs(cuts), tolerance)
+}
+
+spec fn is_gauge_of(gauged: Gauged, cuts: [Cut]) -> Bool {
+  0 <= gauged.cut < cuts.size
+    and cuts[gauged.cut].joint is :tab(tab)
+    and identical(gauged.gauge, Gauge(tab.outline))
 }
 
 fn gauge_tabs(cuts: [Cut]) -> List<Gauged> {
@@ -119,8 +136,14 @@ fn gauge_tabs(cuts: [Cut]) -> List<Gauged> {
     }
   }
 
+  claim every each in result { is_gauge_of(each, cuts) }
+  claim result.all_distinct(each => each.cut)
+
   var gauged = List<Gauged>()
   for at, cut in cuts {
+    invariant every each in gauged { each.cut < at and is_gauge_of(each, cuts) }
+    invariant gauged.all_distinct(each => each.cut)
+
     if cut.joint is :tab(tab) { gauged.push(Gauged { cut: at, gauge: Gauge(tab.outline) }) }
   }
 

@@ -69,19 +69,69 @@ pub fn Gauge.neck_width(self) -> F64 { @width_at(level_shoulder_probe) }
 fn Gauge.width_at(self, probe: Int) -> F64 { @readings[probe] - @readings[probe + 1] }
 
 pub fn Gauge.matches(self, other: Gauge, tolerance: F64) -> Bool {
+  spec is_as_tall = @height - @blur <= other.height + other.blur + tolerance
+    and other.height - other.blur <= @height + @blur + tolerance
+  spec allowed = tolerance + (@blur + other.blur)
+
+  // Tabs of about one height match if any slide brings every jaw within the tolerance.
+  claim every slide: F64 {
+    if is_as_tall and @jaws_agree(other, slide, allowed) { result }
+  }
+
+  // They don't if their heights differ, or if two jaws call for different slides.
+  claim if result { is_as_tall and @no_jaws_disagree(other, allowed) }
+
   @least_height() <= other.most_height() + tolerance
     and other.least_height() <= @most_height() + tolerance
     and @can_slide_onto(other, tolerance + (@blur + other.blur))
 }
 
+// The least and the most slide that bring one jaw within the tolerance of the other tab's.
+spec fn Gauge.slides_for(self, other: Gauge, jaw: Int, tolerance: F64) -> (F64, F64) {
+  require 0 <= jaw < probes.size
+
+  (gap, play) = (other.readings[jaw] - @readings[jaw], tolerance / probes[jaw].direction.x.abs())
+  (gap - play, gap + play)
+}
+
+spec fn Gauge.jaws_agree(self, other: Gauge, slide: F64, tolerance: F64) -> Bool {
+  every jaw in 0..probes.size {
+    @slides_for(other, jaw, tolerance).0 <= slide <= @slides_for(other, jaw, tolerance).1
+  }
+}
+
+spec fn Gauge.no_jaws_disagree(self, other: Gauge, tolerance: F64) -> Bool {
+  every jaw in 0..probes.size {
+    every rival in 0..probes.size {
+      not @slides_for(other, jaw, tolerance).0 > @slides_for(other, rival, tolerance).1
+    }
+  }
+}
+
 // Each probe allows a range of slides, and some slide has to be in them all.
 fn Gauge.can_slide_onto(self, other: Gauge, tolerance: F64) -> Bool {
+  claim every slide: F64 {
+    if @jaws_agree(other, slide, tolerance) { result }
+  }
+
+  claim if result { @no_jaws_disagree(other, tolerance) }
+
   var least = -F64.infinity(), most = F64.infinity()
   for at, probe in probes {
+    invariant every slide: F64 {
+      if @jaws_agree(other, slide, tolerance) { least <= slide <= most }
+    }
+
+    invariant least <= most
+    invariant every jaw in 0..at {
+      not @slides_for(other, jaw, tolerance).0 > least
+        and not @slides_for(other, jaw, tolerance).1 < most
+    }
+
     slide = other.readings[at] - @readings[at]
     play = tolerance / probe.direction.x.abs()
-    least = max(least, slide - play)
-    most = min(most, slide + play)
+    if slide - play > least { least = slide - play }
+    if slide + play < most { most = slide + play }
     if least > most { return false }
   }
 
@@ -107,11 +157,32 @@ pub spec fn is_listed_if_matching(
   }
 }
 
+pub spec fn is_pair(fit: FalseFit, one: Gauged, other: Gauged, tolerance: F64) -> Bool {
+  fit.first == one.cut
+    and fit.second == other.cut
+    and one.cut < other.cut
+    and one.gauge.matches(other.gauge, tolerance)
+}
+
+spec fn is_pair_either_way(fit: FalseFit, one: Gauged, other: Gauged, tolerance: F64) -> Bool {
+  is_pair(fit, one, other, tolerance) or is_pair(fit, other, one, tolerance)
+}
+
 // Sorts the tabs by height, and compares each with those that are within the tolerance above it.
 pub fn find_false_fits(tabs: [Gauged], tolerance: F64) -> List<FalseFit> {
+  proved require tabs.all_distinct(tab => tab.cut)
+
   claim every one in tabs {
     every other in tabs { is_listed_if_matching(one, other, tolerance, result) }
   }
+
+  claim every fit in result {
+    any one in tabs {
+      any other in tabs { is_pair(fit, one, other, tolerance) }
+    }
+  }
+
+  claim result.all_distinct(fit => fit)
 
   rising = tabs.sorted_by(tab => tab.gauge.least_height())
   var found = List<FalseFit>()
@@ -124,6 +195,14 @@ pub fn find_false_fits(tabs: [Gauged], tolerance: F64) -> List<FalseFit> {
       }
     }
 
+    invariant every fit in found {
+      any i in 0..at {
+        any j in i + 1..rising.size { is_pair_either_way(fit, rising[i], rising[j], tolerance) }
+      }
+    }
+
+    invariant found.all_distinct(fit => fit)
+
     found.extend(fits_above(at, rising, tolerance))
   }
 
@@ -132,6 +211,7 @@ pub fn find_false_fits(tabs: [Gauged], tolerance: F64) -> List<FalseFit> {
 
 fn fits_above(at: Int, rising: [Gauged], tolerance: F64) -> List<FalseFit> {
   proved require 0 <= at < rising.size
+  proved require rising.all_distinct(tab => tab.cut)
   proved require every i in 0..rising.size {
     every j in i..rising.size {
       not rising[j].gauge.least_height() < rising[i].gauge.least_height()
@@ -143,6 +223,12 @@ fn fits_above(at: Int, rising: [Gauged], tolerance: F64) -> List<FalseFit> {
       and is_listed_if_matching(rising[j], rising[at], tolerance, result)
   }
 
+  claim every fit in result {
+    any j in at + 1..rising.size { is_pair_either_way(fit, rising[at], rising[j], tolerance) }
+  }
+
+  claim result.all_distinct(fit => fit)
+
   lower = rising[at]
   var found = List<FalseFit>()
   for next in at + 1..rising.size {
@@ -150,6 +236,12 @@ fn fits_above(at: Int, rising: [Gauged], tolerance: F64) -> List<FalseFit> {
       is_listed_if_matching(lower, rising[j], tolerance, found)
         and is_listed_if_matching(rising[j], lower, tolerance, found)
     }
+
+    invariant every fit in found {
+      any j in at + 1..next { is_pair_either_way(fit, lower, rising[j], tolerance) }
+    }
+
+    invariant found.all_distinct(fit => fit)
 
     higher = rising[next]
     if higher.gauge.least_height() > lower.gauge.most_height() + tolerance { break }
