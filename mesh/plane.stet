@@ -20,30 +20,140 @@ pub type Plane {
 }
 
 // Returns the dart that goes the other way along the same link.
-pub fn twin(dart: Int) -> Int { dart ^ 1 }
+pub fn twin(dart: Int) -> Int {
+  claim if dart >= 0 {
+    result == if dart % 2 == 0 { dart + 1 } else { dart - 1 }
+  }
+
+  dart ^ 1
+}
+
+// How often a number comes up in some lists.
+pub spec fn times_in(lists: [List<Int>], number: Int) -> Int {
+  claim result >= 0
+
+  lists.sum(list => list.count_of(number))
+}
+
+// Each dart is once in the rings of its own face and in no other, and each ring closes up.
+pub spec fn Plane.is_sound(self) -> Bool {
+  @starts.size % 2 == 0
+    and @face_of.size == @starts.size
+    and every face in @face_of { 0 <= face < @faces.size }
+    and every number, face in @faces {
+      every dart: Int {
+        times_in(face.rings, dart) == Int(0 <= dart < @face_of.size and @face_of[dart] == number)
+      }
+    }
+    and are_closed(@faces, @starts)
+}
+
+// Says whether one dart starts where another ends.
+pub spec fn leads_to(dart: Int, next: Int, starts: [Int]) -> Bool {
+  0 <= dart < starts.size
+    and 0 <= twin(dart) < starts.size
+    and 0 <= next < starts.size
+    and starts[twin(dart)] == starts[next]
+}
+
+pub spec fn is_chain(darts: [Int], starts: [Int]) -> Bool {
+  darts.size > 0
+    and every dart in darts { 0 <= dart < starts.size }
+    and every at in 1..darts.size { leads_to(darts[at - 1], darts[at], starts) }
+}
+
+pub spec fn is_ring(darts: [Int], starts: [Int]) -> Bool {
+  is_chain(darts, starts) and leads_to(darts[darts.size - 1], darts[0], starts)
+}
+
+spec fn are_closed(faces: [Face], starts: [Int]) -> Bool {
+  every face in faces {
+    every ring in face.rings { is_ring(ring, starts) }
+  }
+}
+
+spec fn times_around(faces: [Face], dart: Int) -> Int {
+  faces.sum(face => times_in(face.rings, dart))
+}
 
 // Link n joins two points, and becomes darts 2n and 2n + 1. Links may only meet at their ends, and
 // each has to be part of some ring.
 pub fn Plane.new(take points: List<Point>, links: [(Int, Int)]) -> Plane {
-  var starts = List<Int>()
-  for (from, to) in links { starts.extend([from, to]) }
-  face_of = List.filled(starts.size, outside)
-  var plane = Plane { points, starts, face_of, faces: [Face { rings: [], area: 0.0 }] }
+  claim result.is_sound()
 
+  var starts = List<Int>()
+  for (from, to) in links {
+    invariant starts.size % 2 == 0
+
+    starts.extend([from, to])
+  }
+
+  var plane = Plane { points, starts, face_of: [], faces: [Face { rings: [], area: 0.0 }] }
+
+  rings = plane.trace_rings()
   var holes = List<List<Int>>()
-  for ring in plane.trace_rings() {
+  for at, ring in rings {
+    invariant plane.faces.size > 0
+    invariant are_closed(plane.faces, plane.starts)
+      and every hole in holes { is_ring(hole, plane.starts) }
+    invariant every dart: Int {
+      times_around(plane.faces, dart) + times_in(holes, dart) == times_in(rings[..at], dart)
+    }
+
     area = signed_area(plane.corners(ring))
     if area > 0.0 { plane.faces.push(Face { rings: [ring], area }) } else { holes.push(ring) }
   }
 
   plane.place_holes(holes)
-  for number, face in plane.faces {
-    for ring in face.rings {
-      for dart in ring { plane.face_of[dart] = number }
+  plane.face_of = find_owners(plane.faces, plane.starts.size)
+  plane
+}
+
+// Returns the face that has each dart.
+fn find_owners(faces: [Face], dart_count: Size) -> List<Int> {
+  proved require faces.size > 0
+  proved require every dart: Int { times_around(faces, dart) == Int(0 <= dart < dart_count) }
+
+  claim result.size == dart_count and every face in result { 0 <= face < faces.size }
+  claim every number, face in faces {
+    every dart: Int {
+      times_in(face.rings, dart) == Int(0 <= dart < dart_count and result[dart] == number)
     }
   }
 
-  plane
+  var face_of = List.filled(dart_count, outside)
+  for number, face in faces {
+    invariant face_of.size == dart_count
+    invariant every dart, owner in face_of {
+      0 <= owner < faces.size
+        and (times_around(faces[..number], dart) == 0 or times_in(faces[owner].rings, dart) > 0)
+    }
+
+    for at, ring in face.rings {
+      invariant face_of.size == dart_count
+      invariant every dart, owner in face_of {
+        0 <= owner < faces.size
+          and (times_around(faces[..number], dart) + times_in(face.rings[..at], dart) == 0
+            or times_in(faces[owner].rings, dart) > 0)
+      }
+
+      for done, each in ring {
+        invariant face_of.size == dart_count
+        invariant every dart, owner in face_of {
+          0 <= owner < faces.size
+            and (times_around(faces[..number], dart)
+                  + times_in(face.rings[..at], dart)
+                  + ring[..done].count_of(dart)
+                == 0
+              or times_in(faces[owner].rings, dart) > 0)
+        }
+
+        face_of[each] = number
+      }
+    }
+  }
+
+  face_of
 }
 
 pub fn Plane.segment(self, dart: Int) -> Segment {
@@ -61,45 +171,179 @@ pub fn Plane.across(self, dart: Int) -> Int { @face_of[twin(dart)] }
 pub fn Face.darts(self) -> List<Int> { @rings.flat_map(ring => ring) }
 
 fn Plane.trace_rings(self) -> List<List<Int>> {
+  proved require @starts.size % 2 == 0
+
+  claim every ring in result { is_ring(ring, @starts) }
+  claim every dart: Int { times_in(result, dart) == Int(0 <= dart < @starts.size) }
+
   next = @sharpest_left_turns()
   var rings = List<List<Int>>(), is_traced = List.filled(next.size, false)
   for first in 0..next.size {
-    var ring = List<Int>(), dart = first
-    while not is_traced[dart] {
-      decreases is_traced.count(traced => not traced)
-
-      is_traced[dart] = true
-      ring.push(dart)
-      dart = next[dart]
+    invariant is_traced.size == next.size and every dart in 0..first { is_traced[dart] }
+    invariant every ring in rings { is_ring(ring, @starts) }
+    invariant every dart: Int {
+      times_in(rings, dart) == Int(0 <= dart < next.size and is_traced[dart])
     }
 
-    if not ring.is_empty() { rings.push(ring) }
+    invariant every dart in 0..next.size { is_traced[dart] or not is_traced[next[dart]] }
+
+    if not is_traced[first] { rings.push(trace_ring(first, next, edit is_traced)) }
   }
 
   rings
 }
 
+// Follows darts until it's back at the first. No two lead to the same one, so it can't end
+// elsewhere.
+fn trace_ring(first: Int, next: [Int], edit is_traced: List<Bool>) -> List<Int> {
+  proved require is_traced.size == next.size and 0 <= first < next.size and not is_traced[first]
+  proved require every dart in next { 0 <= dart < next.size } and next.all_distinct(dart => dart)
+  proved require every dart in 0..next.size { is_traced[dart] or not is_traced[next[dart]] }
+
+  claim is_traced.size == next.size and is_traced[first]
+  claim every dart in 0..next.size { is_traced[dart] or not is_traced[next[dart]] }
+  claim every dart: Int {
+    result.count_of(dart)
+      == if 0 <= dart < next.size { Int(is_traced[dart]) - Int((old is_traced)[dart]) } else { 0 }
+  }
+
+  claim result.size > 0 and every dart in result { 0 <= dart < next.size }
+  claim every at in 1..result.size { result[at] == next[result[at - 1]] }
+  claim result[0] == next[result[result.size - 1]]
+
+  var ring = List<Int>(), dart = first
+  while not is_traced[dart] {
+    decreases is_traced.count(traced => not traced)
+    invariant is_traced.size == next.size and 0 <= dart < next.size
+    invariant every each in ring { 0 <= each < next.size and is_traced[each] }
+    invariant every each: Int {
+      ring.count_of(each)
+        == if 0 <= each < next.size { Int(is_traced[each]) - Int((old is_traced)[each]) } else { 0 }
+    }
+
+    invariant every at in 1..ring.size { ring[at] == next[ring[at - 1]] }
+    invariant if ring.size == 0 {
+      dart == first and not is_traced[first]
+    } else {
+      ring[0] == first and dart == next[ring[ring.size - 1]]
+    }
+
+    invariant every each in 0..next.size {
+      is_traced[each] or not is_traced[next[each]] or next[each] == first
+    }
+
+    invariant dart == first or not is_traced[dart]
+
+    is_traced[dart] = true
+    ring.push(dart)
+    dart = next[dart]
+  }
+
+  ring
+}
+
 // Returns the dart that follows each one around its face.
 fn Plane.sharpest_left_turns(self) -> List<Int> {
-  var leaving = List.filled(@points.size, List<Int>()), next = List.filled(@starts.size, 0)
-  for dart, start in @starts { leaving[start].push(dart) }
-  for edit fan in leaving {
-    fan.sort_by(dart => {
-      direction = @segment(dart).direction()
-      direction.y.atan2(direction.x)
-    })
+  proved require @starts.size % 2 == 0
 
-    for at, dart in fan { next[twin(fan[(at + 1) % fan.size])] = dart }
+  claim result.size == @starts.size and result.all_distinct(dart => dart)
+  claim every dart, next in result { leads_to(dart, next, @starts) }
+
+  fans = @fans()
+  var next = List.filled(@starts.size, 0)
+  for start, fan in fans {
+    invariant next.size == @starts.size
+    invariant every done in 0..start { turns_within(fans[done], fans[done].size, next) }
+
+    for at, dart in fan {
+      invariant next.size == @starts.size
+      invariant every done in 0..start { turns_within(fans[done], fans[done].size, next) }
+      invariant turns_within(fan, at, next)
+
+      next[twin(dart)] = fan[if at == 0 { fan.size - 1 } else { at - 1 }]
+    }
+  }
+
+  prove every one in 0..next.size {
+    every other in 0..one { next[one] != next[other] }
+  } by {
+    turns_differ(one, other, fans, @starts, next)
   }
 
   next
 }
 
+proof fn turns_differ(one: Int, other: Int, fans: [List<Int>], starts: [Int], next: [Int]) {
+  require 0 <= other < one < starts.size,
+    next.size == starts.size,
+    starts.size % 2 == 0,
+    starts.size < 1 << 60
+  require are_fans(fans, starts), every fan in fans { turns_within(fan, fan.size, next) }
+
+  claim next[one] != next[other]
+
+  (first, second) = (fans[starts[twin(one)]], fans[starts[twin(other)]])
+  if first.find(twin(one)) is some(i) and second.find(twin(other)) is some(j) {
+    prove next[one] == first[if i == 0 { first.size - 1 } else { i - 1 }]
+    prove next[other] == second[if j == 0 { second.size - 1 } else { j - 1 }]
+  }
+}
+
+spec fn turns_within(fan: [Int], count: Int, next: [Int]) -> Bool {
+  every at in 0..min(count, fan.size) {
+    0 <= twin(fan[at]) < next.size
+      and next[twin(fan[at])] == fan[if at == 0 { fan.size - 1 } else { at - 1 }]
+  }
+}
+
+// Returns the darts that leave each point, counterclockwise.
+fn Plane.fans(self) -> List<List<Int>> {
+  claim are_fans(result, @starts)
+
+  var fans = List.filled(@points.size, List<Int>())
+  for dart, start in @starts {
+    invariant are_fans(fans, @starts[..dart])
+
+    fans[start].push(dart)
+  }
+
+  for at in 0..fans.size {
+    invariant fans.size == @points.size and are_fans(fans, @starts)
+
+    fans[at].sort_by(dart => {
+      direction = @segment(dart).direction()
+      direction.y.atan2(direction.x)
+    })
+  }
+
+  fans
+}
+
+spec fn are_fans(fans: [List<Int>], starts: [Int]) -> Bool {
+  every dart, start in starts { 0 <= start < fans.size and fans[start].has(dart) }
+    and every start, fan in fans {
+      fan.all_distinct(dart => dart)
+        and every dart in fan { 0 <= dart < starts.size and starts[dart] == start }
+    }
+}
+
 // Gives each clockwise ring to the innermost face around it.
 fn Plane.place_holes(edit self, holes: [List<Int>]) {
+  proved require are_closed(@faces, @starts) and every hole in holes { is_ring(hole, @starts) }
+
+  claim @starts == old @starts and @faces.size == old @faces.size and are_closed(@faces, @starts)
+  claim every dart: Int {
+    times_around(@faces, dart) == times_around(old @faces, dart) + times_in(holes, dart)
+  }
+
   outlines = @faces[1..].map(face => @corners(face.rings[0]))
   tree = BoundsTree(outlines.map(outline => Bounds.around(outline)))
-  for hole in holes {
+  for placed, hole in holes {
+    invariant @faces.size == old @faces.size and are_closed(@faces, @starts)
+    invariant every dart: Int {
+      times_around(@faces, dart) == times_around(old @faces, dart) + times_in(holes[..placed], dart)
+    }
+
     corners = @corners(hole)
 
     // An outline that shares a corner with the hole is one of those that fill it.
