@@ -17,7 +17,13 @@ pub data ThinNeck { piece: Int, from: Point, to: Point }
 // A face that has an origin is a piece. The others are outside the shape, or gaps in it.
 pub data Division { plane: Plane, origins: List<Origin?> }
 
+pub spec fn Division.is_sound(self) -> Bool {
+  @plane.is_sound() and @origins.size == @plane.faces.size
+}
+
 pub fn Division.new(asked: Design) -> Division fails Problem {
+  claim if succeeds { result.is_sound() }
+
   drawn = Overlay(polygons_of(asked), snap_of(asked))
   origins = drawn.covers.map(cover => origin_of(cover))
   overlaid = Division { plane: drawn.plane, origins }
@@ -39,6 +45,8 @@ pub fn Division.is_silhouette(self, face: Int) -> Bool { @origins[face] is some(
 
 // Joins the two faces beside each dart, and erases every link between faces that are then one.
 pub fn Division.joined_across(self, darts: [Int]) -> Division {
+  claim result.is_sound()
+
   var joined = UnionFind()
   for dart in darts { _ = joined.union(@plane.face_of[dart], @plane.across(dart)) }
   group_of = joined.labels(@origins.size)
@@ -68,8 +76,28 @@ pub fn Division.joined_across(self, darts: [Int]) -> Division {
 
 // Returns each piece's face and origin, in the order of the mesh and then of the silhouettes.
 pub fn Division.pieces(self) -> List<(Int, Origin)> {
+  claim every piece in result {
+    0 <= piece.0 < @origins.size and @origins[piece.0] == piece.1
+  }
+
+  claim every face, origin in @origins {
+    origin is none or any piece in result { piece.0 == face }
+  }
+
+  claim result.all_distinct(piece => piece.0)
+
   var pieces = List<(Int, Origin)>()
-  for face, origin in @origins { pieces.push((face, origin else continue)) }
+  for face, origin in @origins {
+    invariant every piece in pieces { 0 <= piece.0 < face and @origins[piece.0] == piece.1 }
+    invariant every done in 0..face {
+      @origins[done] is none or any piece in pieces { piece.0 == done }
+    }
+
+    invariant pieces.all_distinct(piece => piece.0)
+
+    pieces.push((face, origin else continue))
+  }
+
   pieces.sorted_by(((_, origin)) => match origin {
     :cells(cells) => (0, cells[0])
     :silhouette(at) => (1, at)

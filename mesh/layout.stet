@@ -2,7 +2,7 @@
 
 import ../geometry/shapes { Point }
 import ./division { Division, Origin }
-import ./plane { Plane, twin }
+import ./plane { Plane, is_chain, is_ring, times_in, twin }
 
 // A boundary that turns by more than this has a corner. Gentler turns are taken as part of a curve,
 // whose sides may each be far too short for a tab.
@@ -10,7 +10,7 @@ const corner_turn = F64(25).to_radians()
 
 // A stretch of boundary from one corner to the next. `left` and `right` are the pieces beside its
 // path, and an edge on the shape's border has none on its right.
-pub data Edge { path: List<Point>, left: Int, right: Int? }
+pub data Edge { darts: List<Int>, path: List<Point>, left: Int, right: Int? }
 
 // A piece before it has tabs. Each ring lists edges in order, and the first ring is the outline.
 pub data Region { origin: Origin, area: F64, rings: List<List<Int>> }
@@ -18,32 +18,78 @@ pub data Region { origin: Origin, area: F64, rings: List<List<Int>> }
 // The shared edges come before those on the border.
 pub data Layout { regions: List<Region>, edges: List<Edge> }
 
+// A piece's rings, each split into the runs of darts that make an edge.
+type Runs = List<List<List<Int>>>
+
+// Every link that bounds a piece is in just one edge, one way or the other, and no other link is.
+pub spec fn has_each_link_once(edges: [Edge], divided: Division) -> Bool {
+  divided.is_sound() and every dart, face in divided.plane.face_of {
+    spec across = divided.plane.face_of[twin(dart)]
+    face == across
+      or times_in_edges(edges, dart) + times_in_edges(edges, twin(dart))
+        == Int(divided.origins[face] is not none or divided.origins[across] is not none)
+  }
+}
+
+spec fn times_in_edges(edges: [Edge], dart: Int) -> Int {
+  edges.sum(edge => edge.darts.count_of(dart))
+}
+
+// An edge's path is its darts laid end to end, and each of those is between the edge's own pieces.
+pub spec fn follows_plane(edge: Edge, drawn: Plane, piece_of: [Int?]) -> Bool {
+  edge.darts.size > 0 and edge.path.size == edge.darts.size + 1 and every at, dart in edge.darts {
+    piece_beside(dart, drawn, piece_of) == edge.left
+      and piece_beside(twin(dart), drawn, piece_of) == edge.right
+      and starts_at(dart, edge.path[at], drawn)
+      and starts_at(twin(dart), edge.path[at + 1], drawn)
+  }
+}
+
+spec fn piece_beside(dart: Int, drawn: Plane, piece_of: [Int?]) -> Int? {
+  try piece_of.get(try drawn.face_of.get(dart))
+}
+
+spec fn starts_at(dart: Int, place: Point, drawn: Plane) -> Bool {
+  drawn.starts.get(dart) is some(start)
+    and drawn.points.get(start) is some(found)
+    and identical(found, place)
+}
+
 pub fn Layout.new(divided: Division) -> Layout {
+  proved require divided.is_sound()
+
+  claim has_each_link_once(result.edges, divided)
+  claim every edge in result.edges { follows_plane(edge, divided.plane, number_pieces(divided)) }
+  claim every at in 1..result.edges.size {
+    result.edges[at].right is none or result.edges[at - 1].right is not none
+  }
+
   drawn = divided.plane
   is_corner = find_corners(drawn)
   pieces = divided.pieces()
-  var piece_of = List<Int?>.filled(drawn.faces.size, none)
-  for piece, (face, _) in pieces { piece_of[face] = piece }
+  piece_of = number_pieces(divided)
+  runs = pieces.map(((face, _)) => split_face(drawn, face, is_corner))
 
-  // For each piece, this has its rings, each split into the runs of darts that make an edge.
-  runs = pieces.map(((face, _)) => {
-    drawn.faces[face].rings.map(ring => split_at_corners(drawn, ring, is_corner))
-  })
-
-  // A shared edge has a run on each side, and the one from its first piece stands for it.
-  var edges = List<Edge>(), edge_starting_with = Map<Int, Int>()
-  for wants_shared in [true, false] {
-    for left, rings in runs {
-      for run in rings.flat_map(ring => ring) {
-        right = piece_of[drawn.across(run[0])]
-        if (right is not none) != wants_shared { continue }
-        if right is some(other) and other < left { continue }
-        back = twin(run[run.size - 1])
-        edge_starting_with[run[0]] = edges.size
-        edge_starting_with[back] = edges.size
-        edges.push(Edge { path: drawn.corners(run + [back]), left, right })
-      }
+  var found = List<Edge>()
+  for left, rings in runs {
+    invariant every edge in found { follows_plane(edge, drawn, piece_of) }
+    invariant every dart: Int {
+      times_in_edges(found, dart) == Int(
+        stands_for_link(dart, drawn, piece_of)
+          and piece_beside(dart, drawn, piece_of) is some(piece)
+          and piece < left
+      )
     }
+
+    found.append(edges_along(left, rings, drawn, piece_of))
+  }
+
+  edges = found.sorted_by(edge => edge.right is none)
+
+  var edge_starting_with = Map<Int, Int>()
+  for at, edge in edges {
+    edge_starting_with[edge.darts[0]] = at
+    edge_starting_with[twin(edge.darts[edge.darts.size - 1])] = at
   }
 
   var regions = List<Region>()
@@ -58,6 +104,94 @@ pub fn Layout.new(divided: Division) -> Layout {
   Layout { regions, edges }
 }
 
+// Returns the piece that each face is, if it's one.
+pub fn number_pieces(divided: Division) -> List<Int?> {
+  claim result.size == divided.origins.size
+  claim every face, origin in divided.origins { (result[face] is none) == (origin is none) }
+  claim every face, piece in result {
+    if piece is some(at) {
+      0 <= at < divided.pieces().size and divided.pieces()[at].0 == face
+    }
+  }
+
+  claim every at, piece in divided.pieces() { result[piece.0] == at }
+
+  pieces = divided.pieces()
+  var piece_of = List<Int?>.filled(divided.origins.size, none)
+  for piece, (face, _) in pieces {
+    invariant piece_of.size == divided.origins.size
+    invariant every done in 0..piece { piece_of[pieces[done].0] == done }
+    invariant every each, number in piece_of {
+      if number is some(at) { 0 <= at < piece and pieces[at].0 == each }
+    }
+
+    piece_of[face] = piece
+  }
+
+  piece_of
+}
+
+spec fn stands_for_link(dart: Int, drawn: Plane, piece_of: [Int?]) -> Bool {
+  left = piece_beside(dart, drawn, piece_of) else return false
+  right = piece_beside(twin(dart), drawn, piece_of) else return true
+  left <= right
+}
+
+// A shared edge has a run on each side, and the one from its first piece stands for it.
+fn edges_along(left: Int, rings: Runs, drawn: Plane, piece_of: [Int?]) -> List<Edge> {
+  proved require drawn.is_sound()
+  proved require every runs in rings {
+    every run in runs { is_run(run, drawn) }
+  }
+
+  proved require every dart: Int {
+    times_in_runs(rings, dart) == Int(piece_beside(dart, drawn, piece_of) == left)
+  }
+
+  claim every edge in result { follows_plane(edge, drawn, piece_of) }
+  claim every dart: Int {
+    times_in_edges(result, dart)
+      == if stands_for_link(dart, drawn, piece_of) { times_in_runs(rings, dart) } else { 0 }
+  }
+
+  var edges = List<Edge>()
+  for ring, runs in rings {
+    invariant every edge in edges { follows_plane(edge, drawn, piece_of) }
+    invariant every dart: Int {
+      times_in_edges(edges, dart)
+        == if stands_for_link(dart, drawn, piece_of) {
+          times_in_runs(rings[..ring], dart)
+        } else {
+          0
+        }
+    }
+
+    for at, run in runs {
+      invariant every edge in edges { follows_plane(edge, drawn, piece_of) }
+      invariant every dart: Int {
+        times_in_edges(edges, dart)
+          == if stands_for_link(dart, drawn, piece_of) {
+            times_in_runs(rings[..ring], dart) + times_in(runs[..at], dart)
+          } else {
+            0
+          }
+      }
+
+      prove every dart in run { times_in(runs, dart) > 0 }
+      prove every dart in run { times_in_runs(rings, dart) > 0 }
+      prove every dart in run { piece_beside(dart, drawn, piece_of) == left }
+      right = piece_of[drawn.across(run[0])]
+      prove every dart in run { piece_beside(twin(dart), drawn, piece_of) == right }
+      if right is some(other) and other < left { continue }
+      path = drawn.corners(run + [twin(run[run.size - 1])])
+      prove follows_plane(Edge { darts: run, path, left, right }, drawn, piece_of)
+      edges.push(Edge { darts: run, path, left, right })
+    }
+  }
+
+  edges
+}
+
 // Says of each point whether edges end there, because boundaries meet or one turns sharply.
 fn find_corners(drawn: Plane) -> List<Bool> {
   var directions = List.filled(drawn.points.size, List<Point>())
@@ -65,15 +199,75 @@ fn find_corners(drawn: Plane) -> List<Bool> {
   directions.map(fan => fan.size != 2 or -fan[0].dot(fan[1]) < corner_turn.cos())
 }
 
+// A run's darts lead on from each other, and all have the same face on their right.
+spec fn is_run(darts: [Int], drawn: Plane) -> Bool {
+  is_chain(darts, drawn.starts) and every dart in darts {
+    drawn.face_of.get(twin(dart)) == drawn.face_of.get(twin(darts[0]))
+  }
+}
+
+spec fn times_in_runs(rings: Runs, dart: Int) -> Int {
+  claim result >= 0
+
+  rings.sum(runs => times_in(runs, dart))
+}
+
+fn split_face(drawn: Plane, face: Int, is_corner: [Bool]) -> Runs {
+  proved require drawn.is_sound() and 0 <= face < drawn.faces.size
+
+  claim every runs in result {
+    every run in runs { is_run(run, drawn) }
+  }
+
+  claim every dart: Int {
+    times_in_runs(result, dart) == Int(drawn.face_of.get(dart) == face)
+  }
+
+  rings = drawn.faces[face].rings
+  var split = Runs()
+  for at, ring in rings {
+    invariant every runs in split {
+      every run in runs { is_run(run, drawn) }
+    }
+
+    invariant every dart: Int { times_in_runs(split, dart) == times_in(rings[..at], dart) }
+
+    split.push(split_at_corners(drawn, ring, is_corner))
+  }
+
+  split
+}
+
 fn split_at_corners(drawn: Plane, ring: [Int], is_corner: [Bool]) -> List<List<Int>> {
+  proved require is_ring(ring, drawn.starts)
+
+  claim every run in result { is_run(run, drawn) }
+  claim every dart: Int { times_in(result, dart) == ring.count_of(dart) }
+
   // A ring with no corner starts at its lowest-numbered point, so that both its sides agree.
   first = ring.find_min_by(dart => (not is_corner[drawn.starts[dart]], drawn.starts[dart]))
     else panic("a ring has darts")
 
-  var runs = List<List<Int>>()
-  for dart in ring[first..] + ring[..first] {
-    if runs.is_empty() or is_corner[drawn.starts[dart]] { runs.push([]) }
-    runs[runs.size - 1].push(dart)
+  darts = ring[first..] + ring[..first]
+  prove is_chain(darts, drawn.starts)
+  prove every dart: Int { darts.count_of(dart) == ring.count_of(dart) }
+  var runs = List<List<Int>>(), start = 0
+  for end in 1..=darts.size {
+    invariant 0 <= start < end
+    invariant every run in runs { is_run(run, drawn) }
+    invariant every dart: Int { times_in(runs, dart) == darts[..start].count_of(dart) }
+    invariant every at in start..end {
+      drawn.face_of.get(twin(darts[at])) == drawn.face_of.get(twin(darts[start]))
+    }
+
+    if end < darts.size
+        and not is_corner[drawn.starts[darts[end]]]
+        and drawn.across(darts[end]) == drawn.across(darts[start]) {
+      continue
+    }
+
+    runs.push(copy darts[start..end])
+    start = end
   }
 
   runs

@@ -18,7 +18,9 @@ test "a brick shares an edge with each of the two below it" {
   layout = laid_out([box(0, 0, 4, 2), box(4, 0, 8, 2), box(2, 2, 6, 4)])
   expect layout.shared().sorted() == [(0, 1), (0, 2), (1, 2)]
   expect layout.edges.size == 12 and layout.edges[3..].all(edge => edge.right is none)
-  expect layout.edges.has(Edge { path: [point(4, 2), point(2, 2)], left: 0, right: 2 })
+  expect layout.edges.any(
+    edge => edge.path == [point(4, 2), point(2, 2)] and edge.left == 0 and edge.right == 2
+  )
 }
 
 test "a round island has one edge, and an octagon has eight" {

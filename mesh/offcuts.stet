@@ -7,10 +7,14 @@ import ./division { Division }
 const least_share = 1.0 / 3.0
 
 pub fn absorb(take carved: Division, asked: Design) -> Division {
+  claim if (old carved).is_sound() { result.is_sound() }
+
   var divided = carved
 
   // Each round leaves fewer faces, so there can't be more rounds than faces.
   for _ in 0..divided.origins.size {
+    invariant if (old carved).is_sound() { divided.is_sound() }
+
     bitten = divided.pieces().filter_map(((face, origin)) => {
       :cells(cells) = origin else return none
       if touches_silhouette(divided, face) { (face, cells) } else { none }
