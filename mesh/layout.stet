@@ -2,7 +2,7 @@
 
 import ../geometry/shapes { Point }
 import ./division { Division, Origin }
-import ./plane { Plane, is_chain, is_ring, times_in, twin }
+import ./plane { Plane, is_chain, is_ring, leads_to, times_in, twin }
 
 // A boundary that turns by more than this has a corner. Gentler turns are taken as part of a curve,
 // whose sides may each be far too short for a tab.
@@ -25,9 +25,8 @@ type Runs = List<List<List<Int>>>
 pub spec fn has_each_link_once(edges: [Edge], divided: Division) -> Bool {
   divided.is_sound() and every dart, face in divided.plane.face_of {
     spec across = divided.plane.face_of[twin(dart)]
-    face == across
-      or times_in_edges(edges, dart) + times_in_edges(edges, twin(dart))
-        == Int(divided.origins[face] is not none or divided.origins[across] is not none)
+    times_in_edges(edges, dart) + times_in_edges(edges, twin(dart))
+      == Int(divided.origins[face] is not none or divided.origins[across] is not none)
   }
 }
 
@@ -45,14 +44,38 @@ pub spec fn follows_plane(edge: Edge, drawn: Plane, piece_of: [Int?]) -> Bool {
   }
 }
 
+// A piece's rings have each edge beside it once, and no other, and the edges join end to end.
+pub spec fn surrounds(rings: [List<Int>], piece: Int, edges: [Edge]) -> Bool {
+  every at, edge in edges {
+    times_in(rings, at) == Int(edge.left == piece or edge.right == piece)
+  } and every ring in rings { joins_up(ring, piece, edges) }
+}
+
+spec fn joins_up(ring: [Int], piece: Int, edges: [Edge]) -> Bool {
+  every at in ring { 0 <= at < edges.size } and every k, at in ring {
+    identical(
+      edges[ring[if k == 0 { ring.size - 1 } else { k - 1 }]].end_for(piece),
+      edges[at].start_for(piece),
+    )
+  }
+}
+
+spec fn Edge.start_for(self, piece: Int) -> Point? {
+  if @left == piece { @path.first() } else { @path.last() }
+}
+
+spec fn Edge.end_for(self, piece: Int) -> Point? {
+  if @left == piece { @path.last() } else { @path.first() }
+}
+
 spec fn piece_beside(dart: Int, drawn: Plane, piece_of: [Int?]) -> Int? {
   try piece_of.get(try drawn.face_of.get(dart))
 }
 
-spec fn starts_at(dart: Int, place: Point, drawn: Plane) -> Bool {
+spec fn starts_at(dart: Int, place: Point?, drawn: Plane) -> Bool {
   drawn.starts.get(dart) is some(start)
     and drawn.points.get(start) is some(found)
-    and identical(found, place)
+    and identical(some(found), place)
 }
 
 pub fn Layout.new(divided: Division) -> Layout {
@@ -64,6 +87,11 @@ pub fn Layout.new(divided: Division) -> Layout {
     result.edges[at].right is none or result.edges[at - 1].right is not none
   }
 
+  claim result.regions.size == divided.pieces().size
+  claim every piece, region in result.regions {
+    region.origin == divided.pieces()[piece].1 and surrounds(region.rings, piece, result.edges)
+  }
+
   drawn = divided.plane
   is_corner = find_corners(drawn)
   pieces = divided.pieces()
@@ -72,6 +100,12 @@ pub fn Layout.new(divided: Division) -> Layout {
 
   var found = List<Edge>()
   for left, rings in runs {
+    invariant every dart: Size {
+      if piece_beside(dart, drawn, piece_of) is some(piece) and piece < left {
+        piece_beside(twin(dart), drawn, piece_of) != piece
+      }
+    }
+
     invariant every edge in found { follows_plane(edge, drawn, piece_of) }
     invariant every dart: Int {
       times_in_edges(found, dart) == Int(
@@ -86,22 +120,153 @@ pub fn Layout.new(divided: Division) -> Layout {
 
   edges = found.sorted_by(edge => edge.right is none)
 
-  var edge_starting_with = Map<Int, Int>()
-  for at, edge in edges {
-    edge_starting_with[edge.darts[0]] = at
-    edge_starting_with[twin(edge.darts[edge.darts.size - 1])] = at
-  }
-
+  starting_with = index_by_first_dart(edges)
   var regions = List<Region>()
   for piece, (face, origin) in pieces {
-    rings = runs[piece].map(ring => ring.map(run => {
-      edge_starting_with.get(run[0]) else panic("both sides of an edge have the same corners")
-    }))
+    invariant regions.size == piece
+    invariant every done, region in regions {
+      region.origin == pieces[done].1 and surrounds(region.rings, done, edges)
+    }
 
+    rings = edges_around(
+      piece,
+      runs[piece],
+      edges,
+      starting_with,
+      proof_only(drawn),
+      proof_only(piece_of),
+    )
     regions.push(Region { origin, area: drawn.faces[face].area, rings })
   }
 
   Layout { regions, edges }
+}
+
+// An edge has a first dart in each direction.
+fn index_by_first_dart(edges: [Edge]) -> Map<Int, Int> {
+  var starting_with = Map<Int, Int>()
+  for at, edge in edges {
+    starting_with[edge.darts[0]] = at
+    starting_with[twin(edge.darts[edge.darts.size - 1])] = at
+  }
+
+  starting_with
+}
+
+// The first of an edge's links, as the dart that has a given piece on its left.
+spec fn Edge.marker(self, piece: Int) -> Int {
+  dart = @darts.first() else return -1
+  if @left == piece { dart } else if @right == piece { twin(dart) } else { -1 }
+}
+
+spec fn are_distinct(edges: [Edge]) -> Bool {
+  every dart: Size {
+    times_in_edges(edges, dart) + times_in_edges(edges, twin(dart)) <= 1
+  }
+}
+
+fn edges_around(
+  piece: Int,
+  rings: Runs,
+  edges: [Edge],
+  starting_with: Map<Int, Int>,
+  drawn: ProofOnly<Plane>,
+  piece_of: ProofOnly<List<Int?>>,
+) -> List<List<Int>> {
+  proved require drawn.is_sound() and are_distinct(edges)
+  proved require every edge in edges { follows_plane(edge, drawn, piece_of) }
+  proved require every runs in rings { closes_up(runs, drawn) }
+  proved require every dart: Int {
+    times_in_runs(rings, dart) == Int(piece_beside(dart, drawn, piece_of) == piece)
+  }
+
+  claim surrounds(result, piece, edges)
+
+  var found = List<List<Int>>()
+  for number, runs in rings {
+    invariant every ring in found { joins_up(ring, piece, edges) }
+    invariant every at, edge in edges {
+      times_in(found, at) == times_in_runs(rings[..number], edge.marker(piece))
+    }
+
+    var ring = List<Int>()
+    for done, run in runs {
+      invariant ring.size == done
+        and every k, at in ring { 0 <= at < edges.size and edges[at].is_along(runs[k], piece) }
+      invariant every at, edge in edges {
+        ring.count_of(at) == times_in(runs[..done], edge.marker(piece))
+      }
+
+      at = starting_with.get(run[0]) else panic("both sides of an edge have the same corners")
+      if not edges[at].is_along(run, piece) { panic("both sides of an edge have the same links") }
+      prove every dart: Int { run.count_of(dart) <= times_in(runs, dart) }
+      prove every dart: Int { times_in(runs, dart) <= times_in_runs(rings, dart) }
+      prove every other, edge in edges { run.count_of(edge.marker(piece)) == Int(other == at) } by {
+        marks_one_run(other, at, run, piece, edges, drawn, piece_of)
+      }
+
+      ring.push(at)
+    }
+
+    prove every k, at in ring {
+      starts_at(runs[k][0], edges[at].start_for(piece), drawn)
+        and starts_at(twin(runs[k][runs[k].size - 1]), edges[at].end_for(piece), drawn)
+    } by {
+      has_ends_of(edges[at], runs[k], piece, drawn, piece_of)
+    }
+
+    prove joins_up(ring, piece, edges)
+    found.push(ring)
+  }
+
+  found
+}
+
+proof fn has_ends_of(edge: Edge, run: [Int], piece: Int, drawn: Plane, piece_of: [Int?]) {
+  require follows_plane(edge, drawn, piece_of), edge.is_along(run, piece), run.size > 0
+
+  claim starts_at(run[0], edge.start_for(piece), drawn)
+  claim starts_at(twin(run[run.size - 1]), edge.end_for(piece), drawn)
+
+  prove starts_at(edge.darts[0], edge.path[0], drawn)
+  prove starts_at(twin(edge.darts[run.size - 1]), edge.path[run.size], drawn)
+}
+
+proof fn marks_one_run(
+  other: Int,
+  at: Int,
+  run: [Int],
+  piece: Int,
+  edges: [Edge],
+  drawn: Plane,
+  piece_of: [Int?],
+) {
+  require 0 <= other < edges.size, 0 <= at < edges.size, are_distinct(edges)
+  require follows_plane(edges[at], drawn, piece_of), follows_plane(edges[other], drawn, piece_of)
+  require edges[at].is_along(run, piece), every dart: Int { run.count_of(dart) <= 1 }
+
+  claim run.count_of(edges[other].marker(piece)) == Int(other == at)
+
+  dart = edges[other].darts[0]
+  if other == at {
+    prove run[if edges[at].left == piece { 0 } else { run.size - 1 }] == edges[at].marker(piece)
+  } else {
+    prove 0 <= dart < drawn.face_of.size
+    prove edges[other].darts.count_of(dart) > 0
+    prove edges[at].darts.count_of(dart) + edges[other].darts.count_of(dart)
+      <= times_in_edges(edges, dart)
+    prove edges[at].darts.count_of(twin(dart)) <= times_in_edges(edges, twin(dart))
+    prove not edges[at].darts.has(dart) and not edges[at].darts.has(twin(dart))
+    prove not run.has(edges[other].marker(piece))
+  }
+}
+
+// Says whether a run of a piece's darts is just this edge, seen from that piece's side.
+fn Edge.is_along(self, run: [Int], piece: Int) -> Bool {
+  if @left == piece { return run == @darts }
+  @right == piece
+    and run.size == @darts.size
+    and every at in 0..run.size { run[at] == twin(@darts[run.size - 1 - at]) }
 }
 
 // Returns the piece that each face is, if it's one.
@@ -134,7 +299,7 @@ pub fn number_pieces(divided: Division) -> List<Int?> {
 spec fn stands_for_link(dart: Int, drawn: Plane, piece_of: [Int?]) -> Bool {
   left = piece_beside(dart, drawn, piece_of) else return false
   right = piece_beside(twin(dart), drawn, piece_of) else return true
-  left <= right
+  left < right
 }
 
 // A shared edge has a run on each side, and the one from its first piece stands for it.
@@ -154,8 +319,16 @@ fn edges_along(left: Int, rings: Runs, drawn: Plane, piece_of: [Int?]) -> List<E
       == if stands_for_link(dart, drawn, piece_of) { times_in_runs(rings, dart) } else { 0 }
   }
 
+  claim every dart: Size {
+    times_in_runs(rings, dart) == 0 or piece_beside(twin(dart), drawn, piece_of) != left
+  }
+
   var edges = List<Edge>()
   for ring, runs in rings {
+    invariant every dart: Size {
+      times_in_runs(rings[..ring], dart) == 0 or piece_beside(twin(dart), drawn, piece_of) != left
+    }
+
     invariant every edge in edges { follows_plane(edge, drawn, piece_of) }
     invariant every dart: Int {
       times_in_edges(edges, dart)
@@ -167,6 +340,10 @@ fn edges_along(left: Int, rings: Runs, drawn: Plane, piece_of: [Int?]) -> List<E
     }
 
     for at, run in runs {
+      invariant every dart: Size {
+        times_in(runs[..at], dart) == 0 or piece_beside(twin(dart), drawn, piece_of) != left
+      }
+
       invariant every edge in edges { follows_plane(edge, drawn, piece_of) }
       invariant every dart: Int {
         times_in_edges(edges, dart)
@@ -182,6 +359,7 @@ fn edges_along(left: Int, rings: Runs, drawn: Plane, piece_of: [Int?]) -> List<E
       prove every dart in run { piece_beside(dart, drawn, piece_of) == left }
       right = piece_of[drawn.across(run[0])]
       prove every dart in run { piece_beside(twin(dart), drawn, piece_of) == right }
+      if right == left { panic("no link has the same face on both sides") }
       if right is some(other) and other < left { continue }
       path = drawn.corners(run + [twin(run[run.size - 1])])
       prove follows_plane(Edge { darts: run, path, left, right }, drawn, piece_of)
@@ -206,6 +384,13 @@ spec fn is_run(darts: [Int], drawn: Plane) -> Bool {
   }
 }
 
+spec fn closes_up(runs: [List<Int>], drawn: Plane) -> Bool {
+  every run in runs { is_run(run, drawn) } and every at, run in runs {
+    spec before = runs[if at == 0 { runs.size - 1 } else { at - 1 }]
+    leads_to(before[before.size - 1], run[0], drawn.starts)
+  }
+}
+
 spec fn times_in_runs(rings: Runs, dart: Int) -> Int {
   claim result >= 0
 
@@ -215,9 +400,7 @@ spec fn times_in_runs(rings: Runs, dart: Int) -> Int {
 fn split_face(drawn: Plane, face: Int, is_corner: [Bool]) -> Runs {
   proved require drawn.is_sound() and 0 <= face < drawn.faces.size
 
-  claim every runs in result {
-    every run in runs { is_run(run, drawn) }
-  }
+  claim every runs in result { closes_up(runs, drawn) }
 
   claim every dart: Int {
     times_in_runs(result, dart) == Int(drawn.face_of.get(dart) == face)
@@ -226,9 +409,7 @@ fn split_face(drawn: Plane, face: Int, is_corner: [Bool]) -> Runs {
   rings = drawn.faces[face].rings
   var split = Runs()
   for at, ring in rings {
-    invariant every runs in split {
-      every run in runs { is_run(run, drawn) }
-    }
+    invariant every runs in split { closes_up(runs, drawn) }
 
     invariant every dart: Int { times_in_runs(split, dart) == times_in(rings[..at], dart) }
 
@@ -241,7 +422,7 @@ fn split_face(drawn: Plane, face: Int, is_corner: [Bool]) -> Runs {
 fn split_at_corners(drawn: Plane, ring: [Int], is_corner: [Bool]) -> List<List<Int>> {
   proved require is_ring(ring, drawn.starts)
 
-  claim every run in result { is_run(run, drawn) }
+  claim closes_up(result, drawn)
   claim every dart: Int { times_in(result, dart) == ring.count_of(dart) }
 
   // A ring with no corner starts at its lowest-numbered point, so that both its sides agree.
@@ -249,11 +430,23 @@ fn split_at_corners(drawn: Plane, ring: [Int], is_corner: [Bool]) -> List<List<I
     else panic("a ring has darts")
 
   darts = ring[first..] + ring[..first]
-  prove is_chain(darts, drawn.starts)
+  prove is_ring(darts, drawn.starts)
   prove every dart: Int { darts.count_of(dart) == ring.count_of(dart) }
   var runs = List<List<Int>>(), start = 0
   for end in 1..=darts.size {
     invariant 0 <= start < end
+    invariant if runs.size == 0 {
+      start == 0
+    } else {
+      start > 0 and runs[0].first() == darts[0] and runs[runs.size - 1].last() == darts[start - 1]
+    }
+
+    invariant every at in 1..runs.size {
+      runs[at - 1].last() is some(last)
+        and runs[at].first() is some(next)
+        and leads_to(last, next, drawn.starts)
+    }
+
     invariant every run in runs { is_run(run, drawn) }
     invariant every dart: Int { times_in(runs, dart) == darts[..start].count_of(dart) }
     invariant every at in start..end {
