@@ -31,6 +31,38 @@ pub type FalseFit = gauge.FalseFit
 
 // Cuts a design into pieces. The same design and random numbers always give the same puzzle.
 pub fn cut(asked: Design, edit rng: random.Rng) -> Puzzle fails Problem {
+  // Each link that bounds a piece is in just one edge, and each edge has just one cut.
+  claim if succeeds {
+    if divide(asked) returns divided {
+      spec laid_out = Layout(divided)
+      layout.has_each_link_once(laid_out.edges, divided)
+        and every edge in laid_out.edges {
+          layout.follows_plane(edge, divided.plane, layout.number_pieces(divided))
+        }
+        and result.cuts.size == laid_out.edges.size
+        and every at, each in result.cuts {
+          growing.is_cut_for(each, laid_out.edges[at], laid_out.regions)
+        }
+    }
+  }
+
+  // A piece's outline and holes are just the cuts beside it, each once, joined end to end.
+  claim if succeeds {
+    every at, piece in result.pieces {
+      any rings: List<List<Int>> {
+        puzzle.go_around(rings, at, result.cuts)
+          and puzzle.is_made_by(piece.shape, rings, at, result.cuts)
+      }
+    }
+  }
+
+  // The border is cut last.
+  claim if succeeds {
+    every at in 1..result.cuts.size {
+      result.cuts[at].right is none or result.cuts[at - 1].right is not none
+    }
+  }
+
   // Just the shared edges that have no tab are reported as plain.
   claim if succeeds {
     every at, each in result.cuts {
@@ -69,11 +101,18 @@ pub fn cut(asked: Design, edit rng: random.Rng) -> Puzzle fails Problem {
     }
   }
 
-  design.check_numbers(asked)
-  divided = offcuts.absorb(Division(asked), asked)
+  divided = divide(asked)
   laid_out = Layout(divided)
   cuts = growing.grow_tabs(laid_out, asked, edit rng)
+  prove every at, region in laid_out.regions { puzzle.go_around(region.rings, at, cuts) }
   puzzle.assemble(laid_out.regions, cuts, divided.thin_necks(asked.min_neck), asked.tolerance)
+}
+
+fn divide(asked: Design) -> Division fails Problem {
+  claim if succeeds { result.is_sound() }
+
+  design.check_numbers(asked)
+  offcuts.absorb(Division(asked), asked)
 }
 
 pub fn point(x: F64, y: F64) -> Point { shapes.point(x, y) }

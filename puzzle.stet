@@ -1,9 +1,10 @@
 // The finished puzzle: its cutting list, and what follows from that.
 
 import graph { UnionFind }
-import ./geometry/shapes { Point, Polygon }
+import ./geometry/shapes { Point, Polygon, is_same_place }
 import ./mesh/division { Origin, ThinNeck }
 import ./mesh/layout { Region }
+import ./mesh/plane { times_in }
 import ./tabs/gauge { FalseFit, Gauge, Gauged, find_false_fits }
 
 // Pieces and cuts are referred to by their positions in these lists.
@@ -84,6 +85,40 @@ pub spec fn lists_only_false_fits(listed: [FalseFit], cuts: [Cut], tolerance: F6
   }
 }
 
+// The rings have each cut that's beside a piece once, and no other, and the cuts join end to end.
+pub spec fn go_around(rings: [List<Int>], piece: Int, cuts: [Cut]) -> Bool {
+  every at, cut in cuts {
+    times_in(rings, at) == Int(cut.left == piece or cut.right == piece)
+  }
+    and every ring in rings {
+      every at in ring { 0 <= at < cuts.size } and every k, at in ring {
+        spec before = ring[if k == 0 { ring.size - 1 } else { k - 1 }]
+        is_same_place(seen_from(piece, cuts[before]).last(), seen_from(piece, cuts[at]).first())
+      }
+    }
+}
+
+// A shape's rings are the paths of some rings of cuts, with each shared end given once.
+pub spec fn is_made_by(shape: Polygon, rings: [List<Int>], piece: Int, cuts: [Cut]) -> Bool {
+  rings.size == 1 + shape.holes.size
+    and identical(shape.outline, joined(rings[0], piece, cuts))
+    and every at, hole in shape.holes { identical(hole, joined(rings[at + 1], piece, cuts)) }
+}
+
+spec fn joined(ring: [Int], piece: Int, cuts: [Cut]) -> [Point] {
+  ring.flat_map(at => share_of(at, piece, cuts))
+}
+
+spec fn share_of(at: Int, piece: Int, cuts: [Cut]) -> [Point] {
+  cut = cuts.get(at) else return []
+  path = seen_from(piece, cut)
+  path[..max(path.size - 1, 0)]
+}
+
+spec fn seen_from(piece: Int, cut: Cut) -> [Point] {
+  if cut.left == piece { cut.path } else { cut.path.reversed() }
+}
+
 spec fn is_between(cut: Cut, one: Int, other: Int) -> Bool {
   cut.right is some(right)
     and ((cut.left == one and right == other) or (cut.left == other and right == one))
@@ -99,14 +134,18 @@ pub fn assemble(
   claim result.pieces.size == regions.size
   claim every at, piece in result.pieces { piece.origin == regions[at].origin }
   claim every at, piece in result.pieces { lists_neighbors(piece.neighbors, at, result.cuts) }
+  claim every at, piece in result.pieces {
+    is_made_by(piece.shape, regions[at].rings, at, result.cuts)
+  }
+
+  claim identical(result.thin_necks, old thin_necks)
   claim lists_plain_edges(result.plain_edges, result.cuts)
   claim lists_false_fits(result.false_fits, result.cuts, tolerance)
   claim lists_only_false_fits(result.false_fits, result.cuts, tolerance)
 
   neighbors = find_neighbors(regions.size, cuts)
   pieces = List.filled_by(regions.size, piece => {
-    rings = regions[piece].rings.map(ring => trace_ring(piece, ring, cuts))
-    shape = Polygon { outline: rings[0], holes: copy rings[1..] }
+    shape = trace_shape(piece, regions[piece].rings, cuts)
     Piece { origin: regions[piece].origin, shape, neighbors: neighbors[piece] }
   })
 
@@ -161,10 +200,21 @@ fn find_plain_edges(cuts: [Cut]) -> List<Int> {
   found
 }
 
+fn trace_shape(piece: Int, rings: [List<Int>], cuts: [Cut]) -> Polygon {
+  claim is_made_by(result, rings, piece, cuts)
+
+  outline = trace_ring(piece, rings[0], cuts)
+  Polygon { outline, holes: rings[1..].map(ring => trace_ring(piece, ring, cuts)) }
+}
+
 // Joins the cuts around a piece. Both pieces beside a cut get the very same points.
 fn trace_ring(piece: Int, ring: [Int], cuts: [Cut]) -> List<Point> {
+  claim identical(result, joined(ring, piece, cuts))
+
   var points = List<Point>()
-  for at in ring {
+  for done, at in ring {
+    invariant identical(points, joined(ring[..done], piece, cuts))
+
     path = if cuts[at].left == piece { cuts[at].path } else { cuts[at].path.reversed() }
     points.extend(path[..path.size - 1])
   }

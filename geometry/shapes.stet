@@ -11,6 +11,15 @@ pub fn point(x: F64, y: F64) -> Point { vec2(x, y) }
 
 pub fn distance(a: Point, b: Point) -> F64 { (b - a).length() }
 
+// Says whether two paths run between the same two places.
+pub spec fn have_same_ends(one: [Point], other: [Point]) -> Bool {
+  is_same_place(one.first(), other.first()) and is_same_place(one.last(), other.last())
+}
+
+pub spec fn is_same_place(one: Point?, other: Point?) -> Bool {
+  one is some(a) and other is some(b) and (identical(a, b) or a == b)
+}
+
 pub data Segment { from: Point, to: Point }
 
 pub fn Segment.length(self) -> F64 { distance(@from, @to) }

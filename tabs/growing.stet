@@ -2,7 +2,7 @@
 
 import random
 import ../design { Design }
-import ../geometry/shapes { Bounds, Point, encloses }
+import ../geometry/shapes { Bounds, Point, encloses, have_same_ends }
 import ../mesh/layout { Edge, Layout, Region }
 import ../puzzle { Cut, Joint, Tab }
 import ./catalog { Catalog }
@@ -67,13 +67,17 @@ fn joint_without_tab(edge: Edge, regions: [Region], min_neck: F64) -> Joint {
   }
 }
 
-// Only a shared edge between ordinary pieces may get a tab. Any other is cut as it was drawn.
+// Only a shared edge between ordinary pieces may get a tab. A tab doesn't move its edge's ends, and
+// any other edge is cut as it was drawn.
 pub spec fn is_cut_for(cut: Cut, edge: Edge, regions: [Region]) -> Bool {
   cut.left == edge.left
     and cut.right == edge.right
     and (cut.joint is :border) == (edge.right is none)
     and if cut.joint is :tab(_) {
-      edge.right is some(right) and is_ordinary(edge.left, regions) and is_ordinary(right, regions)
+      edge.right is some(right)
+        and is_ordinary(edge.left, regions)
+        and is_ordinary(right, regions)
+        and have_same_ends(cut.path, edge.path)
     } else {
       identical(cut.path, edge.path)
     }
@@ -96,7 +100,9 @@ data Candidate { path: List<Point>, tab: Tab }
 
 spec fn suits(found: Candidate?, site: Site, min_neck: F64) -> Bool {
   chosen = found else return true
-  chosen.tab.neck >= min_neck and (chosen.tab.owner == site.left or chosen.tab.owner == site.right)
+  chosen.tab.neck >= min_neck
+    and (chosen.tab.owner == site.left or chosen.tab.owner == site.right)
+    and have_same_ends(chosen.path, site.track.path)
 }
 
 type Board {

@@ -1,6 +1,6 @@
 // Sets a tab into an edge, which may be curved.
 
-import ../geometry/shapes { Bounds, Point, Segment, distance, segment_at }
+import ../geometry/shapes { Bounds, Point, Segment, distance, have_same_ends, segment_at }
 import ./profile { Profile }
 
 // Beside each foot, the edge has to run on for this many clearances before it ends or bends.
@@ -29,9 +29,12 @@ pub data Seated {
 }
 
 // An edge's path, with the distance along it to each point.
-pub type Track { path: List<Point>, distances: List<F64> }
+pub type Track { pub readonly path: List<Point>, distances: List<F64> }
+  claim @distances.size == max(@path.size, 1)
 
 pub fn Track.new(take path: List<Point>) -> Track {
+  claim identical(result.path, old path)
+
   var distances: List<F64> = [0.0]
   for at in 0..path.size - 1 {
     distances.push(distances[at] + segment_at(path, at).length())
@@ -44,6 +47,8 @@ pub fn Track.length(self) -> F64 { @distances[@distances.size - 1] }
 
 // Returns none if the tab would crowd a corner, a bend or another part of this edge.
 pub fn Track.seat(self, proposal: Proposal) -> Seated? {
+  claim if result is some(seated) { have_same_ends(seated.path, @path) }
+
   width = proposal.neck * proposal.profile.width()
   beside = margin * proposal.clearance
   spare = @length() - width - 2.0 * beside
@@ -63,14 +68,26 @@ pub fn Track.seat(self, proposal: Proposal) -> Seated? {
 
   forward = if proposal.stands_right { outline } else { outline.reversed() }
   replaced = @path[@segment_number(start) + 1..@segment_number(end) + 1]
-  var path = @before(start) + forward + @after(end)
-  path.dedup()
+  path = @with_detour(start, end, forward)
   neck = feet.length() / proposal.profile.width()
   Seated { path, outline, footprint: forward + replaced.reversed(), neck }
 }
 
+// Returns the edge's path, with a stretch of it replaced.
+fn Track.with_detour(self, start: F64, end: F64, detour: [Point]) -> List<Point> {
+  claim have_same_ends(result, @path)
+
+  var path = @before(start) + detour + @after(end)
+  prove identical(path.first(), @path.first()) and identical(path.last(), @path.last())
+  path.dedup()
+  prove identical(path.first(), @path.first())
+  path
+}
+
 // Returns the segment that's a given distance along the edge.
 fn Track.segment_number(self, along: F64) -> Int {
+  claim 0 <= result < @path.size - 1
+
   @distances[1..@distances.size - 1].partition_point(each => each <= along)
 }
 
