@@ -85,6 +85,11 @@ pub fn cut(asked: Design, edit rng: random.Rng) -> Puzzle fails Problem {
     puzzle.lists_only_false_fits(result.false_fits, result.cuts, asked.tolerance)
   }
 
+  // Tabs hold together all the ordinary pieces that aren't listed as loose.
+  claim if succeeds {
+    puzzle.lists_loose_pieces(result.loose_pieces, result.pieces, result.cuts)
+  }
+
   // No tab's neck is thinner than was asked, and each tab belongs to a piece beside its cut.
   claim if succeeds {
     every each in result.cuts { growing.has_sound_joint(each, asked.min_neck) }

@@ -119,6 +119,35 @@ spec fn seen_from(piece: Int, cut: Cut) -> [Point] {
   if cut.left == piece { cut.path } else { cut.path.reversed() }
 }
 
+// No tab joins a piece in the group to one outside it.
+pub spec fn comes_away(group: [Int], cuts: [Cut]) -> Bool {
+  every cut in cuts {
+    if cut.joint is :tab(_) and cut.right is some(right) { group.has(cut.left) == group.has(right) }
+  }
+}
+
+// Whatever group is lifted away, the ordinary pieces that aren't listed all go or all stay.
+pub spec fn lists_loose_pieces(listed: [Int], pieces: [Piece], cuts: [Cut]) -> Bool {
+  every piece in listed {
+    0 <= piece < pieces.size and pieces[piece].origin is :cells(_)
+  }
+    and every group: List<Int> {
+      if comes_away(group, cuts) {
+        every one in 0..pieces.size {
+          every other in 0..pieces.size {
+            if is_held(one, listed, pieces) and is_held(other, listed, pieces) {
+              group.has(one) == group.has(other)
+            }
+          }
+        }
+      }
+    }
+}
+
+spec fn is_held(at: Int, loose: [Int], pieces: [Piece]) -> Bool {
+  pieces.get(at) is some(piece) and piece.origin is :cells(_) and not loose.has(at)
+}
+
 spec fn is_between(cut: Cut, one: Int, other: Int) -> Bool {
   cut.right is some(right)
     and ((cut.left == one and right == other) or (cut.left == other and right == one))
@@ -139,6 +168,7 @@ pub fn assemble(
   }
 
   claim identical(result.thin_necks, old thin_necks)
+  claim lists_loose_pieces(result.loose_pieces, result.pieces, result.cuts)
   claim lists_plain_edges(result.plain_edges, result.cuts)
   claim lists_false_fits(result.false_fits, result.cuts, tolerance)
   claim lists_only_false_fits(result.false_fits, result.cuts, tolerance)
@@ -151,7 +181,7 @@ pub fn assemble(
 
   plain_edges = find_plain_edges(cuts)
   false_fits = list_false_fits(cuts, tolerance)
-  loose_pieces = find_loose_pieces(regions, cuts)
+  loose_pieces = find_loose_pieces(pieces, cuts)
   Puzzle { pieces, cuts, plain_edges, false_fits, thin_necks, loose_pieces }
 }
 
@@ -238,17 +268,26 @@ fn find_neighbors(piece_count: Size, cuts: [Cut]) -> List<List<Int>> {
   neighbors
 }
 
-fn find_loose_pieces(regions: [Region], cuts: [Cut]) -> List<Int> {
-  // The silhouettes come last, and have no tabs.
-  piece_count = regions.count(region => region.origin is :cells(_))
+fn find_loose_pieces(pieces: [Piece], cuts: [Cut]) -> List<Int> {
+  claim lists_loose_pieces(result, pieces, cuts)
+
   var locked = UnionFind()
   for cut in cuts {
+    invariant every group: List<Int> {
+      if comes_away(group, cuts) {
+        every piece: Int { group.has(piece) == group.has(locked.smallest_in_set(piece)) }
+      }
+    }
+
     if cut.joint is :tab(_) and cut.right is some(right) { _ = locked.union(cut.left, right) }
   }
 
-  group_of = locked.labels(piece_count)
-  var sizes = List.filled(piece_count, 0)
-  for group in group_of { sizes[group] += 1 }
+  group_of = locked.labels(pieces.size)
+  ordinary = List
+    .filled_by(pieces.size, piece => Int(piece))
+    .filter(piece => pieces[piece].origin is :cells(_))
+  var sizes = List.filled(pieces.size, 0)
+  for piece in ordinary { sizes[group_of[piece]] += 1 }
   largest = sizes.find_max_by(size => size) else return []
-  List.filled_by(piece_count, piece => Int(piece)).filter(piece => group_of[piece] != largest)
+  ordinary.filter(piece => group_of[piece] != largest)
 }

@@ -49,6 +49,12 @@ test "a group of pieces is loose if only plain edges join it to the rest" {
   expect checked_cut(design_of(mesh)).loose_pieces == [3, 4]
 }
 
+test "a grid with cells missing falls into groups, and all but a largest are loose" (seed: u32) {
+  var rng = random.new(seed)
+  mesh = rng.sample(grid(4, 3, 120, 90), rng.between(1, 9))
+  _ = checked_cut(design_of(mesh))
+}
+
 test "a neck in the mesh itself is reported" {
   pinched = jigsaw.polygon([(0, 0), (30, 0), (30, 30), (15, 1), (0, 30)])
   puzzle = checked_cut(design_of([pinched, box(0, -30, 30, 0)]))

@@ -14,6 +14,7 @@ pub fn checked_cut(design: Design, seed: Int = 1, parts: Int = 1) -> Puzzle {
   expect_safe_tabs(design, puzzle)
   expect_plain_edges_reported(design, puzzle)
   expect_thin_necks_reported(design, puzzle)
+  expect_loose_pieces_reported(puzzle)
   expect_silhouettes_kept(design, puzzle, parts)
   puzzle
 }
@@ -158,6 +159,33 @@ fn expect_thin_necks_reported(design: Design, puzzle: Puzzle) {
       expect is_inside(neck.from.mix(neck.to, 0.5), piece.shape)
     }
   }
+}
+
+// What isn't listed is one whole group, and no other group is larger.
+fn expect_loose_pieces_reported(puzzle: Puzzle) {
+  ordinary = List
+    .filled_by(puzzle.pieces.size, at => Int(at))
+    .filter(at => puzzle.pieces[at].origin is :cells(_))
+  held = ordinary.filter(piece => not puzzle.loose_pieces.has(piece))
+  expect (held + puzzle.loose_pieces).sorted() == ordinary
+  for piece in ordinary {
+    group = lifted_with(piece, puzzle)
+    if held.has(piece) { expect group == held } else { expect group.size <= held.size }
+  }
+}
+
+// Returns a piece and all that tabs would pull up with it.
+fn lifted_with(piece: Int, puzzle: Puzzle) -> List<Int> {
+  var group: List<Int> = [piece]
+  for _ in puzzle.pieces {
+    for cut in puzzle.cuts {
+      (:tab(_), some(right)) = (cut.joint, cut.right) else continue
+      if group.has(cut.left) { group.push_unique(right) }
+      if group.has(right) { group.push_unique(cut.left) }
+    }
+  }
+
+  group.sorted()
 }
 
 fn expect_silhouettes_kept(design: Design, puzzle: Puzzle, parts: Int) {
