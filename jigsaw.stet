@@ -85,6 +85,16 @@ pub fn cut(asked: Design, edit rng: random.Rng) -> Puzzle fails Problem {
     puzzle.lists_only_false_fits(result.false_fits, result.cuts, asked.tolerance)
   }
 
+  // Every piece is searched for necks, even a silhouette, and each that's found is listed.
+  claim if succeeds {
+    if divide(asked) returns divided {
+      result.pieces.size == divided.pieces().size and every at, piece in divided.pieces() {
+        result.pieces[at].origin == piece.1
+          and division.lists_necks(result.thin_necks, at, divided.necks_of(piece.0, asked.min_neck))
+      }
+    }
+  }
+
   // Tabs hold together all the ordinary pieces that aren't listed as loose.
   claim if succeeds {
     puzzle.lists_loose_pieces(result.loose_pieces, result.pieces, result.cuts)

@@ -104,7 +104,19 @@ pub fn Division.pieces(self) -> List<(Int, Origin)> {
   })
 }
 
+pub spec fn lists_necks(listed: [ThinNeck], piece: Int, necks: [Neck]) -> Bool {
+  every neck in necks {
+    any each in listed {
+      each.piece == piece
+        and identical(each.from, neck.span.from)
+        and identical(each.to, neck.span.to)
+    }
+  }
+}
+
 pub fn Division.thin_necks(self, min_neck: F64) -> List<ThinNeck> {
+  claim every at, piece in @pieces() { lists_necks(result, at, @necks_of(piece.0, min_neck)) }
+
   pieces = @pieces()
   var parts_of = Map<Int, List<Int>>(), found = List<ThinNeck>()
   for (face, origin) in pieces {
@@ -112,7 +124,13 @@ pub fn Division.thin_necks(self, min_neck: F64) -> List<ThinNeck> {
   }
 
   for piece, (face, origin) in pieces {
-    for neck in @necks_of(face, min_neck) {
+    invariant every at in 0..piece { lists_necks(found, at, @necks_of(pieces[at].0, min_neck)) }
+
+    necks = @necks_of(face, min_neck)
+    for done, neck in necks {
+      invariant every at in 0..piece { lists_necks(found, at, @necks_of(pieces[at].0, min_neck)) }
+      invariant lists_necks(found, piece, necks[..done])
+
       found.push(ThinNeck { piece, from: neck.span.from, to: neck.span.to })
     }
 
