@@ -23,8 +23,8 @@ test "a brick shares an edge with each of the two below it" {
   )
 }
 
-test "a round island has one edge, and an octagon has eight" {
-  (sides, edge_count) = each((40, 1), (8, 8))
+test "an island has one edge, unless its sides turn by more than 25 degrees" {
+  (sides, edge_count) = each((40, 1), (15, 1), (14, 14), (8, 8))
   ring = List.filled_by(sides, at => {
     angle = tau * F64(at) / F64(sides)
     point(angle.cos(), angle.sin()) * 5.0

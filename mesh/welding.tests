@@ -31,3 +31,14 @@ test "sides that cross get a shared point" {
     == [point(0, 0), point(1, 0), point(3, 0), point(8, 0), point(0, 8)]
   expect network.points.size == 8 and network.corners_of(1).size == 5
 }
+
+test "points are merged within two snaps, and no farther" {
+  (miss, count) = each((0.0199, 5), (0.0201, 6))
+  expect welded(triangle, [point(8.0 + miss, 0), point(12, 0), point(12, 4)]).points.size == count
+}
+
+test "a side follows a fine curve that leaves it for just two snaps" {
+  curve = List.filled_by(20, at => point(1.0 + 0.1 * F64(at), -0.0039 * F64(at)))
+  network = welded(triangle, curve + [point(1, -3)])
+  expect network.corners_of(0) == [0, 3, 4, 5, 6, 7, 8, 1, 2]
+}

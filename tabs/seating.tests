@@ -32,6 +32,12 @@ test "a tab bridges a gentle bend, but not a sharp one" {
   expect track([(0, 0), (5, 2), (10, 0)]).seat(middling) is none
 }
 
+test "nor may the edge bend sharply within a margin" {
+  (bend, fits) = each((7.1, false), (7.3, true))
+  bent = track([(0, 0), (bend, 0), (bend, bend - 10.0)])
+  expect (bent.seat(middling) is not none) == fits
+}
+
 test "a tab keeps clear of its own edge, where that doubles back" {
   hairpin = track([(0, 0), (20, 0), (20, 2), (0, 2)])
   place = each(0.2, 0.8)

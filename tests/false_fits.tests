@@ -54,3 +54,11 @@ test "reshaping leaves no false fit in a puzzle of 500 pieces" {
     jigsaw.cut(Design { mesh: grid(25, 20, 625, 500), min_neck: 2.0, tolerance: 0.2 }, edit rng)
   expect puzzle.false_fits.size == 0 and puzzle.plain_edges.size == 0
 }
+
+test "where some match can't be avoided, the tab with the fewest is kept" {
+  var rng = random.new(each(1..=4))
+  design = Design { mesh: grid(6, 6, 150, 150), min_neck: 2.0, tolerance: 0.7 }
+
+  // This leaves about 20. Keeping the last tab that was tried would leave about 80.
+  expect 0 < jigsaw.cut(design, edit rng).false_fits.size < 35
+}

@@ -61,6 +61,27 @@ test "a bad silhouette is refused, by its own number" {
   panic("it should have been refused")
 }
 
+test "numbers are accepted up to their limits, and no farther" {
+  good = Design { mesh: [], min_neck: 2.0, tolerance: 0.2 }
+  (limit, beyond) = each((1e-30, 0.9e-30), (1e30, 1.1e30))
+  expect checked_cut(Design { ..good, min_neck: limit, tolerance: limit, snap: limit }) succeeds
+  expect checked_cut(Design { ..good, min_neck: beyond }) fails :bad_min_neck
+  expect checked_cut(Design { ..good, snap: beyond }) fails :bad_snap
+  expect checked_cut(Design { ..good, tolerance: 1.1e30 }) fails :bad_tolerance
+
+  near = Design { ..good, mesh: [box(0, 0, 30, 1e12)], snap: 1.0 }
+  expect checked_cut(near).pieces.size == 1
+  expect checked_cut(Design { ..near, snap: 0.99 }) fails :bad_point(:cell(0))
+}
+
+test "a puzzle can be cut at the smallest and the largest scale" {
+  unit = each(1e-30, 1e30)
+  mesh = grid(2, 2, 30.0 * unit, 30.0 * unit)
+  var rng = random.new(1)
+  puzzle = jigsaw.cut(Design { mesh, min_neck: unit, tolerance: 0.0 }, edit rng)
+  expect puzzle.pieces.size == 4 and puzzle.plain_edges.is_empty() and puzzle.false_fits.is_empty()
+}
+
 fn message(problem: Problem) -> Text { "{problem}" }
 
 test message {

@@ -11,6 +11,7 @@ pub fn checked_cut(design: Design, seed: Int = 1, parts: Int = 1) -> Puzzle {
   expect_each_edge_cut_once(puzzle)
   expect_no_cuts_cross(puzzle)
   expect_shape_filled(design, puzzle)
+  expect_pieces_in_order(puzzle)
   expect_safe_tabs(design, puzzle)
   expect_plain_edges_reported(design, puzzle)
   expect_thin_necks_reported(design, puzzle)
@@ -87,6 +88,20 @@ fn expect_shape_filled(design: Design, puzzle: Puzzle) {
   }
 }
 
+fn expect_pieces_in_order(puzzle: Puzzle) {
+  places = puzzle.pieces.map(piece => match piece.origin {
+    :cells(cells) => (0, cells[0])
+    :silhouette(at) => (1, at)
+  })
+
+  expect places.is_sorted()
+  for piece in puzzle.pieces {
+    if piece.origin is :cells(cells) {
+      expect every at in 1..cells.size { cells[at - 1] < cells[at] }
+    }
+  }
+}
+
 fn expect_safe_tabs(design: Design, puzzle: Puzzle) {
   for at, cut in puzzle.cuts {
     :tab(tab) = cut.joint else continue
@@ -130,6 +145,12 @@ fn expect_plain_edges_reported(design: Design, puzzle: Puzzle) {
   for at, cut in puzzle.cuts {
     expect puzzle.plain_edges.count(each => each == at)
       == Int(cut.right is not none and cut.joint is not :tab(_))
+    if cut.right is some(right) {
+      is_beside_silhouette =
+        [cut.left, right].any(piece => puzzle.pieces[piece].origin is :silhouette(_))
+      expect (cut.joint == :plain(:silhouette)) == is_beside_silhouette
+    }
+
     length = lines_along(cut.path).sum(((from, to)) => (to - from).length())
     if cut.joint is :plain(:too_short) { expect length < 4.5 * design.min_neck }
     if cut.joint is :plain(:crowded) { expect length >= 4.5 * design.min_neck }

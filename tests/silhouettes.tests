@@ -57,6 +57,19 @@ test "a scrap joins the neighbor that it shares most with" {
   expect puzzle.pieces.size == 9 and puzzle.pieces[4].origin == :cells([4, 5])
 }
 
+test "what's left of a cell is a scrap if it's under a third" {
+  (width, origin) = each((9.9, jigsaw.Origin.cells([4, 5])), (10.1, jigsaw.Origin.cells([4])))
+  expect carved([box(30, 30, 60.0 - width, 60)]).pieces[4].origin == origin
+}
+
+test "a neck that the silhouette didn't make is reported, and joins no pieces" {
+  pinched = jigsaw.polygon([(0, 0), (60, 0), (60, 30), (15, 1), (0, 30)])
+  mesh: List<Polygon> = [pinched, box(0, -30, 60, 0)]
+  puzzle =
+    checked_cut(Design { mesh, silhouettes: [box(50, 8, 55, 13)], min_neck: 2.0, tolerance: 0.2 })
+  expect puzzle.pieces.size == 3 and puzzle.thin_necks.map(neck => neck.piece) == [0]
+}
+
 test "an edge that would pinch a piece against a silhouette is erased" {
   puzzle = carved([jigsaw.polygon([(40, 40), (59, 45), (40, 50)])])
   expect puzzle.pieces[4].origin == :cells([4, 5]) and puzzle.thin_necks.is_empty()

@@ -31,6 +31,14 @@ test "a piece that's too thin for a socket gets the tab" {
   expect tabs_of(0, puzzle) == 1
 }
 
+test "a tab is sized for the smaller of its pieces" {
+  mesh: List<Polygon> = [box(0, 0, 15, 60), box(15, 0, 300, 60)]
+  puzzle = checked_cut(Design { ..design_of(mesh), min_neck: 0.1 }, each(0..8))
+
+  // The smaller is as large as a square that's 30 wide.
+  expect puzzle.cuts[0].joint is :tab(tab) and 0.09 * 30.0 < tab.neck < 0.15 * 30.0
+}
+
 test "an edge stays plain if neither piece has room for a socket" {
   puzzle = checked_cut(design_of(grid(2, 1, 8, 30)))
   expect puzzle.plain_edges == [0] and puzzle.cuts[0].joint == :plain(:crowded)
