@@ -210,9 +210,6 @@ fn gauge_tabs(cuts: [Cut]) -> List<Gauged> {
 
   var gauged = List<Gauged>()
   for at, cut in cuts {
-    invariant every each in gauged { each.cut < at and is_gauge_of(each, cuts) }
-    invariant gauged.all_distinct(each => each.cut)
-
     if cut.joint is :tab(tab) { gauged.push(Gauged { cut: at, gauge: Gauge(tab.outline) }) }
   }
 
@@ -242,9 +239,7 @@ fn trace_ring(piece: Int, ring: [Int], cuts: [Cut]) -> List<Point> {
   claim identical(result, joined(ring, piece, cuts))
 
   var points = List<Point>()
-  for done, at in ring {
-    invariant identical(points, joined(ring[..done], piece, cuts))
-
+  for at in ring {
     path = if cuts[at].left == piece { cuts[at].path } else { cuts[at].path.reversed() }
     points.extend(path[..path.size - 1])
   }

@@ -87,16 +87,7 @@ pub fn Division.pieces(self) -> List<(Int, Origin)> {
   claim result.all_distinct(piece => piece.0)
 
   var pieces = List<(Int, Origin)>()
-  for face, origin in @origins {
-    invariant every piece in pieces { 0 <= piece.0 < face and @origins[piece.0] == piece.1 }
-    invariant every done in 0..face {
-      @origins[done] is none or any piece in pieces { piece.0 == done }
-    }
-
-    invariant pieces.all_distinct(piece => piece.0)
-
-    pieces.push((face, origin else continue))
-  }
+  for face, origin in @origins { pieces.push((face, origin else continue)) }
 
   pieces.sorted_by(((_, origin)) => match origin {
     :cells(cells) => (0, cells[0])

@@ -124,9 +124,6 @@ pub fn Layout.new(divided: Division) -> Layout {
   var regions = List<Region>()
   for piece, (face, origin) in pieces {
     invariant regions.size == piece
-    invariant every done, region in regions {
-      region.origin == pieces[done].1 and surrounds(region.rings, done, edges)
-    }
 
     rings = edges_around(
       piece,
@@ -184,7 +181,6 @@ fn edges_around(
 
   var found = List<List<Int>>()
   for number, runs in rings {
-    invariant every ring in found { joins_up(ring, piece, edges) }
     invariant every at, edge in edges {
       times_in(found, at) == times_in_runs(rings[..number], edge.marker(piece))
     }
@@ -200,7 +196,6 @@ fn edges_around(
       at = starting_with.get(run[0]) else panic("both sides of an edge have the same corners")
       if not edges[at].is_along(run, piece) { panic("both sides of an edge have the same links") }
       prove every dart: Int { run.count_of(dart) <= times_in(runs, dart) }
-      prove every dart: Int { times_in(runs, dart) <= times_in_runs(rings, dart) }
       prove every other, edge in edges { run.count_of(edge.marker(piece)) == Int(other == at) } by {
         marks_one_run(other, at, run, piece, edges, drawn, piece_of)
       }
@@ -227,9 +222,6 @@ proof fn has_ends_of(edge: Edge, run: [Int], piece: Int, drawn: Plane, piece_of:
 
   claim starts_at(run[0], edge.start_for(piece), drawn)
   claim starts_at(twin(run[run.size - 1]), edge.end_for(piece), drawn)
-
-  prove starts_at(edge.darts[0], edge.path[0], drawn)
-  prove starts_at(twin(edge.darts[run.size - 1]), edge.path[run.size], drawn)
 }
 
 proof fn marks_one_run(
@@ -283,15 +275,7 @@ pub fn number_pieces(divided: Division) -> List<Int?> {
 
   pieces = divided.pieces()
   var piece_of = List<Int?>.filled(divided.origins.size, none)
-  for piece, (face, _) in pieces {
-    invariant piece_of.size == divided.origins.size
-    invariant every done in 0..piece { piece_of[pieces[done].0] == done }
-    invariant every each, number in piece_of {
-      if number is some(at) { 0 <= at < piece and pieces[at].0 == each }
-    }
-
-    piece_of[face] = piece
-  }
+  for piece, (face, _) in pieces { piece_of[face] = piece }
 
   piece_of
 }
@@ -329,22 +313,11 @@ fn edges_along(left: Int, rings: Runs, drawn: Plane, piece_of: [Int?]) -> List<E
       times_in_runs(rings[..ring], dart) == 0 or piece_beside(twin(dart), drawn, piece_of) != left
     }
 
-    invariant every edge in edges { follows_plane(edge, drawn, piece_of) }
-    invariant every dart: Int {
-      times_in_edges(edges, dart)
-        == if stands_for_link(dart, drawn, piece_of) {
-          times_in_runs(rings[..ring], dart)
-        } else {
-          0
-        }
-    }
-
     for at, run in runs {
       invariant every dart: Size {
         times_in(runs[..at], dart) == 0 or piece_beside(twin(dart), drawn, piece_of) != left
       }
 
-      invariant every edge in edges { follows_plane(edge, drawn, piece_of) }
       invariant every dart: Int {
         times_in_edges(edges, dart)
           == if stands_for_link(dart, drawn, piece_of) {
@@ -355,7 +328,6 @@ fn edges_along(left: Int, rings: Runs, drawn: Plane, piece_of: [Int?]) -> List<E
       }
 
       prove every dart in run { times_in(runs, dart) > 0 }
-      prove every dart in run { times_in_runs(rings, dart) > 0 }
       prove every dart in run { piece_beside(dart, drawn, piece_of) == left }
       right = piece_of[drawn.across(run[0])]
       prove every dart in run { piece_beside(twin(dart), drawn, piece_of) == right }
@@ -409,8 +381,6 @@ fn split_face(drawn: Plane, face: Int, is_corner: [Bool]) -> Runs {
   rings = drawn.faces[face].rings
   var split = Runs()
   for at, ring in rings {
-    invariant every runs in split { closes_up(runs, drawn) }
-
     invariant every dart: Int { times_in_runs(split, dart) == times_in(rings[..at], dart) }
 
     split.push(split_at_corners(drawn, ring, is_corner))

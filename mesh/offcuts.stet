@@ -13,8 +13,6 @@ pub fn absorb(take carved: Division, asked: Design) -> Division {
 
   // Each round leaves fewer faces, so there can't be more rounds than faces.
   for _ in 0..divided.origins.size {
-    invariant if (old carved).is_sound() { divided.is_sound() }
-
     bitten = divided.pieces().filter_map(((face, origin)) => {
       :cells(cells) = origin else return none
       if touches_silhouette(divided, face) { (face, cells) } else { none }

@@ -82,20 +82,13 @@ pub fn Plane.new(take points: List<Point>, links: [(Int, Int)]) -> Plane {
   claim result.is_sound()
 
   var starts = List<Int>()
-  for (from, to) in links {
-    invariant starts.size % 2 == 0
-
-    starts.extend([from, to])
-  }
+  for (from, to) in links { starts.extend([from, to]) }
 
   var plane = Plane { points, starts, face_of: [], faces: [Face { rings: [], area: 0.0 }] }
 
   rings = plane.trace_rings()
   var holes = List<List<Int>>()
   for at, ring in rings {
-    invariant plane.faces.size > 0
-    invariant are_closed(plane.faces, plane.starts)
-      and every hole in holes { is_ring(hole, plane.starts) }
     invariant every dart: Int {
       times_around(plane.faces, dart) + times_in(holes, dart) == times_in(rings[..at], dart)
     }
@@ -123,22 +116,13 @@ fn find_owners(faces: [Face], dart_count: Size) -> List<Int> {
 
   var face_of = List.filled(dart_count, outside)
   for number, face in faces {
-    invariant face_of.size == dart_count
     invariant every dart, owner in face_of {
       0 <= owner < faces.size
         and (times_around(faces[..number], dart) == 0 or times_in(faces[owner].rings, dart) > 0)
     }
 
     for at, ring in face.rings {
-      invariant face_of.size == dart_count
-      invariant every dart, owner in face_of {
-        0 <= owner < faces.size
-          and (times_around(faces[..number], dart) + times_in(face.rings[..at], dart) == 0
-            or times_in(faces[owner].rings, dart) > 0)
-      }
-
       for done, each in ring {
-        invariant face_of.size == dart_count
         invariant every dart, owner in face_of {
           0 <= owner < faces.size
             and (times_around(faces[..number], dart)
@@ -180,12 +164,9 @@ fn Plane.trace_rings(self) -> List<List<Int>> {
   var rings = List<List<Int>>(), is_traced = List.filled(next.size, false)
   for first in 0..next.size {
     invariant is_traced.size == next.size and every dart in 0..first { is_traced[dart] }
-    invariant every ring in rings { is_ring(ring, @starts) }
     invariant every dart: Int {
       times_in(rings, dart) == Int(0 <= dart < next.size and is_traced[dart])
     }
-
-    invariant every dart in 0..next.size { is_traced[dart] or not is_traced[next[dart]] }
 
     if not is_traced[first] { rings.push(trace_ring(first, next, edit is_traced)) }
   }
@@ -214,20 +195,14 @@ fn trace_ring(first: Int, next: [Int], edit is_traced: List<Bool>) -> List<Int> 
   var ring = List<Int>(), dart = first
   while not is_traced[dart] {
     decreases is_traced.count(traced => not traced)
-    invariant is_traced.size == next.size and 0 <= dart < next.size
-    invariant every each in ring { 0 <= each < next.size and is_traced[each] }
-    invariant every each: Int {
-      ring.count_of(each)
-        == if 0 <= each < next.size { Int(is_traced[each]) - Int((old is_traced)[each]) } else { 0 }
-    }
 
-    invariant every at in 1..ring.size { ring[at] == next[ring[at - 1]] }
     invariant if ring.size == 0 {
       dart == first and not is_traced[first]
     } else {
       ring[0] == first and dart == next[ring[ring.size - 1]]
     }
 
+    // Only the first dart has been reached from one that isn't traced yet.
     invariant every each in 0..next.size {
       is_traced[each] or not is_traced[next[each]] or next[each] == first
     }
@@ -252,11 +227,9 @@ fn Plane.sharpest_left_turns(self) -> List<Int> {
   fans = @fans()
   var next = List.filled(@starts.size, 0)
   for start, fan in fans {
-    invariant next.size == @starts.size
     invariant every done in 0..start { turns_within(fans[done], fans[done].size, next) }
 
     for at, dart in fan {
-      invariant next.size == @starts.size
       invariant every done in 0..start { turns_within(fans[done], fans[done].size, next) }
       invariant turns_within(fan, at, next)
 
@@ -285,7 +258,6 @@ proof fn turns_differ(one: Int, other: Int, fans: [List<Int>], starts: [Int], ne
   (first, second) = (fans[starts[twin(one)]], fans[starts[twin(other)]])
   if first.find(twin(one)) is some(i) and second.find(twin(other)) is some(j) {
     prove next[one] == first[if i == 0 { first.size - 1 } else { i - 1 }]
-    prove next[other] == second[if j == 0 { second.size - 1 } else { j - 1 }]
   }
 }
 
@@ -308,8 +280,6 @@ fn Plane.fans(self) -> List<List<Int>> {
   }
 
   for at in 0..fans.size {
-    invariant fans.size == @points.size and are_fans(fans, @starts)
-
     fans[at].sort_by(dart => {
       direction = @segment(dart).direction()
       direction.y.atan2(direction.x)

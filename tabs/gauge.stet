@@ -201,8 +201,6 @@ pub fn find_false_fits(tabs: [Gauged], tolerance: F64) -> List<FalseFit> {
       }
     }
 
-    invariant found.all_distinct(fit => fit)
-
     found.extend(fits_above(at, rising, tolerance))
   }
 
@@ -232,16 +230,9 @@ fn fits_above(at: Int, rising: [Gauged], tolerance: F64) -> List<FalseFit> {
   lower = rising[at]
   var found = List<FalseFit>()
   for next in at + 1..rising.size {
-    invariant every j in at..next {
-      is_listed_if_matching(lower, rising[j], tolerance, found)
-        and is_listed_if_matching(rising[j], lower, tolerance, found)
-    }
-
     invariant every fit in found {
       any j in at + 1..next { is_pair_either_way(fit, lower, rising[j], tolerance) }
     }
-
-    invariant found.all_distinct(fit => fit)
 
     higher = rising[next]
     if higher.gauge.least_height() > lower.gauge.most_height() + tolerance { break }

@@ -144,8 +144,6 @@ fn Board.choose(self, site: Site, edit rng: random.Rng) -> Candidate? {
   var neck = max(usual_neck * @piece_width(site), smallest_neck * @min_neck)
   var best: Candidate? = none, fewest_matches = Int.max_value()
   for tries in 0..random_tries {
-    invariant suits(best, site, @min_neck)
-
     spread = 0.4 + 0.6 * F64(tries) / F64(random_tries)
     place = 0.5 + spread * (rng.float() - 0.5)
     wanted = neck * (1.0 + spread * (rng.float() - 0.5))

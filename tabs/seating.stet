@@ -78,7 +78,6 @@ fn Track.with_detour(self, start: F64, end: F64, detour: [Point]) -> List<Point>
   claim have_same_ends(result, @path)
 
   var path = @before(start) + detour + @after(end)
-  prove identical(path.first(), @path.first()) and identical(path.last(), @path.last())
   path.dedup()
   prove identical(path.first(), @path.first())
   path
