@@ -1,5 +1,7 @@
 // Numbers the pieces of a division, and the edges between them.
 
+part proofs/layout
+
 import ../geometry/shapes { Point }
 import ./division { Division, Origin }
 import ./plane { Plane, is_chain, is_ring, leads_to, times_in, twin }
@@ -9,7 +11,7 @@ import ./plane { Plane, is_chain, is_ring, leads_to, times_in, twin }
 const corner_turn = F64(25).to_radians()
 
 // A stretch of boundary from one corner to the next. `left` and `right` are the pieces beside its
-// path, and an edge on the shape's border has none on its right.
+// path, and an edge on the shape's border has none on its right. `darts` are the path's lines.
 pub data Edge { darts: List<Int>, path: List<Point>, left: Int, right: Int? }
 
 // A piece before it has tabs. Each ring lists edges in order, and the first ring is the outline.
@@ -150,18 +152,7 @@ fn index_by_first_dart(edges: [Edge]) -> Map<Int, Int> {
   starting_with
 }
 
-// The first of an edge's links, as the dart that has a given piece on its left.
-spec fn Edge.marker(self, piece: Int) -> Int {
-  dart = @darts.first() else return -1
-  if @left == piece { dart } else if @right == piece { twin(dart) } else { -1 }
-}
-
-spec fn are_distinct(edges: [Edge]) -> Bool {
-  every dart: Size {
-    times_in_edges(edges, dart) + times_in_edges(edges, twin(dart)) <= 1
-  }
-}
-
+// Returns a piece's rings, with each run replaced by the edge that's along it.
 fn edges_around(
   piece: Int,
   rings: Runs,
@@ -217,42 +208,6 @@ fn edges_around(
   found
 }
 
-proof fn has_ends_of(edge: Edge, run: [Int], piece: Int, drawn: Plane, piece_of: [Int?]) {
-  require follows_plane(edge, drawn, piece_of), edge.is_along(run, piece), run.size > 0
-
-  claim starts_at(run[0], edge.start_for(piece), drawn)
-  claim starts_at(twin(run[run.size - 1]), edge.end_for(piece), drawn)
-}
-
-proof fn marks_one_run(
-  other: Int,
-  at: Int,
-  run: [Int],
-  piece: Int,
-  edges: [Edge],
-  drawn: Plane,
-  piece_of: [Int?],
-) {
-  require 0 <= other < edges.size, 0 <= at < edges.size, are_distinct(edges)
-  require follows_plane(edges[at], drawn, piece_of), follows_plane(edges[other], drawn, piece_of)
-  require edges[at].is_along(run, piece), every dart: Int { run.count_of(dart) <= 1 }
-
-  claim run.count_of(edges[other].marker(piece)) == Int(other == at)
-
-  dart = edges[other].darts[0]
-  if other == at {
-    prove run[if edges[at].left == piece { 0 } else { run.size - 1 }] == edges[at].marker(piece)
-  } else {
-    prove 0 <= dart < drawn.face_of.size
-    prove edges[other].darts.count_of(dart) > 0
-    prove edges[at].darts.count_of(dart) + edges[other].darts.count_of(dart)
-      <= times_in_edges(edges, dart)
-    prove edges[at].darts.count_of(twin(dart)) <= times_in_edges(edges, twin(dart))
-    prove not edges[at].darts.has(dart) and not edges[at].darts.has(twin(dart))
-    prove not run.has(edges[other].marker(piece))
-  }
-}
-
 // Says whether a run of a piece's darts is just this edge, seen from that piece's side.
 fn Edge.is_along(self, run: [Int], piece: Int) -> Bool {
   if @left == piece { return run == @darts }
@@ -278,12 +233,6 @@ pub fn number_pieces(divided: Division) -> List<Int?> {
   for piece, (face, _) in pieces { piece_of[face] = piece }
 
   piece_of
-}
-
-spec fn stands_for_link(dart: Int, drawn: Plane, piece_of: [Int?]) -> Bool {
-  left = piece_beside(dart, drawn, piece_of) else return false
-  right = piece_beside(twin(dart), drawn, piece_of) else return true
-  left < right
 }
 
 // A shared edge has a run on each side, and the one from its first piece stands for it.
@@ -349,26 +298,6 @@ fn find_corners(drawn: Plane) -> List<Bool> {
   directions.map(fan => fan.size != 2 or -fan[0].dot(fan[1]) < corner_turn.cos())
 }
 
-// A run's darts lead on from each other, and all have the same face on their right.
-spec fn is_run(darts: [Int], drawn: Plane) -> Bool {
-  is_chain(darts, drawn.starts) and every dart in darts {
-    drawn.face_of.get(twin(dart)) == drawn.face_of.get(twin(darts[0]))
-  }
-}
-
-spec fn closes_up(runs: [List<Int>], drawn: Plane) -> Bool {
-  every run in runs { is_run(run, drawn) } and every at, run in runs {
-    spec before = runs[if at == 0 { runs.size - 1 } else { at - 1 }]
-    leads_to(before[before.size - 1], run[0], drawn.starts)
-  }
-}
-
-spec fn times_in_runs(rings: Runs, dart: Int) -> Int {
-  claim result >= 0
-
-  rings.sum(runs => times_in(runs, dart))
-}
-
 fn split_face(drawn: Plane, face: Int, is_corner: [Bool]) -> Runs {
   proved require drawn.is_sound() and 0 <= face < drawn.faces.size
 
@@ -423,6 +352,8 @@ fn split_at_corners(drawn: Plane, ring: [Int], is_corner: [Bool]) -> List<List<I
       drawn.face_of.get(twin(darts[at])) == drawn.face_of.get(twin(darts[start]))
     }
 
+    // The face on the right should only change at a corner, but the proof doesn't have to know
+    // that.
     if end < darts.size
         and not is_corner[drawn.starts[darts[end]]]
         and drawn.across(darts[end]) == drawn.across(darts[start]) {

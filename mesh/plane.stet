@@ -2,6 +2,8 @@
 //
 // Each link is a pair of darts, one each way, and a dart belongs to the face on its left.
 
+part proofs/plane
+
 import ../geometry/bounds_tree { BoundsTree }
 import ../geometry/shapes { Bounds, Point, Segment, encloses, signed_area }
 
@@ -70,10 +72,6 @@ spec fn are_closed(faces: [Face], starts: [Int]) -> Bool {
   every face in faces {
     every ring in face.rings { is_ring(ring, starts) }
   }
-}
-
-spec fn times_around(faces: [Face], dart: Int) -> Int {
-  faces.sum(face => times_in(face.rings, dart))
 }
 
 // Link n joins two points, and becomes darts 2n and 2n + 1. Links may only meet at their ends, and
@@ -246,28 +244,6 @@ fn Plane.sharpest_left_turns(self) -> List<Int> {
   next
 }
 
-proof fn turns_differ(one: Int, other: Int, fans: [List<Int>], starts: [Int], next: [Int]) {
-  require 0 <= other < one < starts.size,
-    next.size == starts.size,
-    starts.size % 2 == 0,
-    starts.size < 1 << 60
-  require are_fans(fans, starts), every fan in fans { turns_within(fan, fan.size, next) }
-
-  claim next[one] != next[other]
-
-  (first, second) = (fans[starts[twin(one)]], fans[starts[twin(other)]])
-  if first.find(twin(one)) is some(i) and second.find(twin(other)) is some(j) {
-    prove next[one] == first[if i == 0 { first.size - 1 } else { i - 1 }]
-  }
-}
-
-spec fn turns_within(fan: [Int], count: Int, next: [Int]) -> Bool {
-  every at in 0..min(count, fan.size) {
-    0 <= twin(fan[at]) < next.size
-      and next[twin(fan[at])] == fan[if at == 0 { fan.size - 1 } else { at - 1 }]
-  }
-}
-
 // Returns the darts that leave each point, counterclockwise.
 fn Plane.fans(self) -> List<List<Int>> {
   claim are_fans(result, @starts)
@@ -287,14 +263,6 @@ fn Plane.fans(self) -> List<List<Int>> {
   }
 
   fans
-}
-
-spec fn are_fans(fans: [List<Int>], starts: [Int]) -> Bool {
-  every dart, start in starts { 0 <= start < fans.size and fans[start].has(dart) }
-    and every start, fan in fans {
-      fan.all_distinct(dart => dart)
-        and every dart in fan { 0 <= dart < starts.size and starts[dart] == start }
-    }
 }
 
 // Gives each clockwise ring to the innermost face around it.
