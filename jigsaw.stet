@@ -30,7 +30,7 @@ pub type ThinNeck = division.ThinNeck
 pub type FalseFit = gauge.FalseFit
 
 // Cuts a design into pieces. The same design and random numbers always give the same puzzle.
-pub fn cut(asked: Design, edit rng: random.Rng) -> Puzzle fails Problem {
+pub fn cut(asked: Design, edit rng: random.Rng) -> Puzzle fails Problem uses nothing {
   // Each link that bounds a piece is in just one edge, and each edge has just one cut.
   claim if succeeds {
     if divide(asked) returns divided {
