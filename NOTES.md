@@ -3,6 +3,7 @@
 ## Open questions
 - **Is a silhouette one of the mesh's polygons, or laid over them?** It's laid over them and carved out, which covers both: to protect a polygon of the mesh, give it as a silhouette too.
 - **Do silhouettes get tabs?** No, since a tab would spoil the figure. Their edges are reported as plain, and only the pieces around them hold them in.
+- **Is a silhouette that's pinched to nothing refused?** No. It's cut as drawn, so it falls into several pieces, and it's reported, as a wider pinch is.
 - **Do two tabs match if their edges differ?** Yes. Only the tabs are compared, wherever they sit and however long their edges are, because such a tab still goes into the wrong socket. This lists more pairs than comparing whole edges would.
 - **Can a piece be turned face down?** No, so a tab doesn't match its mirror image.
 
@@ -18,13 +19,14 @@
 ## Other rules
 - An edge ends where three or more boundaries meet, or where it turns by more than 25°. It gets at most one tab, however long it is.
 - A tab is sized for the smaller of its two pieces, and goes first to the piece with fewer tabs for its sockets.
+- Tabs that differ only by rounding match, even with a tolerance of 0.
 - An edge never goes plain to avoid a false fit. After up to 100 tries, it keeps the safe tab with the fewest matches.
 - Points within twice `snap` are merged, so a detail that narrow may be lost, even from a silhouette. A side bends to meet a corner within `snap` of it, and so may end up about twice `snap` from where it was drawn.
 - Pieces come in the mesh's order, and then the silhouettes. With no silhouettes, piece n is cell n, unless a cell is pinched to a point, which makes it two pieces.
-- A silhouette that's pinched to nothing also falls into several pieces. Each is in `thin_necks`, with a neck of no length where it comes apart.
+- Each part of a silhouette that falls apart is in `thin_necks`, with a neck of no length where it comes apart.
 - A silhouette may fill a gap in the mesh, or stick out of it.
 - If a silhouette leaves less than a third of a cell, that part joins the ordinary piece that it shares most boundary with. With no such neighbor, it stays a loose piece.
 - If a silhouette pinches a piece against another ordinary piece, the two are joined. Any other pinch is reported.
-- A thin neck is a place that narrows and widens again. A tapering tip isn't reported, and nor is a convex cell that's thin all over.
+- A thin neck is a place that narrows and widens again. A tapering tip isn't reported, and nor is a convex cell that's thin all over, or a place where a hole just touches its outline.
 - `min_neck` and `snap` are from 1e-30 to 1e30, `tolerance` may also be less or 0, and no coordinate is over 1e12 snaps from the origin. These limits come from F64.
 - If sides cross or graze each other so often that 64 rounds of splitting can't make them meet cleanly, `cut` fails with `:tangled`.

@@ -42,7 +42,7 @@ demo/ is a program to start from. It draws a `grid`, `pebbles`, `bricks` or `whe
 | `tolerance` | Two tabs match if one can be laid on the other, with their edges in line, so that their outlines are nowhere farther apart than this. A near miss may count as a match. |
 | `snap` | How far a corner may miss what it's meant to meet. A wider crack is a gap in the shape. The default is `min_neck / 100`. |
 
-`cut` fails with a `Problem` if cells overlap, silhouettes overlap, a polygon crosses itself or has no area, or a number is out of range.
+`cut` fails with a `Problem` if cells overlap, silhouettes overlap, a polygon crosses itself or has no area, a number is out of range, or sides are too tangled to be made to meet.
 
 ### What comes out
 | `Puzzle` | |
@@ -51,7 +51,7 @@ demo/ is a program to start from. It draws a `grid`, `pebbles`, `bricks` or `whe
 | `cuts` | The cutting list, with each edge once and the border last. A cut has a `path`, the pieces on its `left` and `right`, and a `joint`. |
 | `plain_edges` | The shared edges with no tab. Their `joint` says why: `:too_short` (under 4.5 necks), `:crowded` or `:silhouette`. |
 | `false_fits` | The pairs of tabs that still match after reshaping. |
-| `thin_necks` | Where the mesh or a silhouette itself pinches a piece thinner than `min_neck`. |
+| `thin_necks` | Where the mesh or a silhouette itself pinches a piece thinner than `min_neck`. A neck with no length is where a silhouette falls apart. |
 | `loose_pieces` | The pieces, apart from silhouettes, that aren't in the largest group that tabs hold together. |
 
 ### How large a puzzle can be
@@ -66,18 +66,31 @@ Only so many tabs of one size differ by a given tolerance. Past that, false fits
 | 50,176 | 0.2 mm | 190,000 | 50 s |
 
 ## What's proved
-For every puzzle that `cut` returns:
-- Growing tabs makes exactly one cut for each edge that was found, and an edge with no tab keeps its path. Finding the edges is only tested.
-- `plain_edges` has just the shared cuts that have no tab.
+`cut` first works out which areas are pieces, and the straight lines that bound them. That step is geometry, and is only tested. From there on, for every puzzle that `cut` returns:
+- Each of those lines is in exactly one edge, and each edge has exactly one cut, which names the pieces beside it. A cut with no tab is just those lines, and one with a tab has the same two ends. The border comes last.
+- A piece's outline and holes are just the cuts beside it, each used once and joined end to end.
 - A piece's neighbors are just the pieces that it shares a cut with.
+- `plain_edges` has just the shared cuts that have no tab. Their reasons are only tested.
 - No silhouette has a tab or a socket.
-- Any two tabs that measure alike are in `false_fits`. The measure is a tab's height and its reach in 14 directions. That matching outlines always measure alike is only tested.
+- Every tab belongs to a piece beside its cut, and its `neck` is at least `min_neck`. That the cut has the tab's outline, and that the outline is as thick as `neck` says, are only tested.
+- `false_fits` has each pair of tabs that measure alike, once, and no other pair. They measure alike if their heights agree within the tolerance, and some slide makes their reach agree in 14 directions. They don't if their heights differ, or two directions call for different slides. Taking those measures and allowing for rounding are only tested, and so is that matching outlines always measure alike.
+- Every piece, even a silhouette, is searched for thin necks, and each that's found is listed. Finding them is only tested.
+- Tabs hold together all the pieces that aren't silhouettes or in `loose_pieces`. That they're the largest such group is only tested.
+
+The compiler also checks that `cut` reads nothing but the design and the random numbers.
+
+No proof says that `cut` accepts a good design, that an edge gets a tab, or that `cut` never panics.
+
+## What's checked on every call
+- No line has the same piece on both sides, and the two pieces beside an edge agree on its lines. The first two proofs rest on this. If it were false, `cut` would panic and return no puzzle.
+- A tab is only placed if its neck is thick enough, and it keeps `min_neck` from corners and from its pieces' other cuts.
+- Indexes and sums are in range.
 
 ## What's only tested
-The geometry is tested on grids, bricks, curved cells and random Voronoi meshes, by the checks in tests/rules.tests:
-- Every line of every outline is cut exactly once, no cuts cross, and the pieces fill the shape.
-- Every tab overhangs its neck on both sides, and that neck is at least `min_neck`.
-- Every tab keeps `min_neck` from corners and other cuts. This is also checked as each one is placed.
-- Silhouettes keep their outlines, and the same random numbers give the same puzzle.
+The geometry is tested on grids, bricks, curved and serrated cells and random Voronoi meshes, with straight and curved silhouettes. The checks are in tests/rules.tests, and they measure with tests/ruler.tests, which shares no code with the package:
+- No cuts cross, the pieces fill the shape, and no shared edge has become two borders.
+- Every tab overhangs its neck on both sides, is as thick as it says, and keeps `min_neck` from corners and other cuts.
+- The thin necks and the loose pieces are those that a plain search finds.
+- Silhouettes keep their outlines, to within four times the default `snap`.
 
-The reports of thin necks and loose pieces, and the refusal of bad designs, are tested by examples. Indexes and sums are checked at run time.
+False fits are compared with the tabs' real outlines, on straight and curved edges, and just at the tolerance. Examples test the refusal of bad designs, the joining of scraps, the report of a silhouette that falls apart, and that the same random numbers give the same puzzle.
