@@ -93,4 +93,4 @@ The geometry is tested on grids, bricks, curved and serrated cells and random Vo
 - The thin necks and the loose pieces are those that a plain search finds.
 - Silhouettes keep their outlines, to within four times the default `snap`.
 
-False fits are compared with the tabs' real outlines, on straight and curved edges, and just at the tolerance. Examples test the refusal of bad designs, the joining of scraps, the report of a silhouette that falls apart, and that the same random numbers give the same puzzle.
+False fits are compared with the tabs' real outlines, on straight and curved edges, and just at the tolerance. Examples test the refusal of bad designs, the joining of scraps, the report of a silhouette that falls apart, and that the same random numbers give the same puzzle. A script in test/ adds the package to a new program, and proves and runs the example above there.

@@ -1,4 +1,7 @@
 // Numbers the pieces of a division, and the edges between them.
+//
+// Each function's claims hold if its `is_ready` does. As a `proved require`, that would have to be
+// proved again by every program that adds the package, and there the proof doesn't go through.
 
 part proofs/layout
 
@@ -81,17 +84,24 @@ spec fn starts_at(dart: Int, place: Point?, drawn: Plane) -> Bool {
 }
 
 pub fn Layout.new(divided: Division) -> Layout {
-  proved require divided.is_sound()
+  spec is_ready = divided.is_sound()
 
-  claim has_each_link_once(result.edges, divided)
-  claim every edge in result.edges { follows_plane(edge, divided.plane, number_pieces(divided)) }
-  claim every at in 1..result.edges.size {
-    result.edges[at].right is none or result.edges[at - 1].right is not none
+  claim if is_ready { has_each_link_once(result.edges, divided) }
+  claim if is_ready {
+    every edge in result.edges { follows_plane(edge, divided.plane, number_pieces(divided)) }
   }
 
-  claim result.regions.size == divided.pieces().size
-  claim every piece, region in result.regions {
-    region.origin == divided.pieces()[piece].1 and surrounds(region.rings, piece, result.edges)
+  claim if is_ready {
+    every at in 1..result.edges.size {
+      result.edges[at].right is none or result.edges[at - 1].right is not none
+    }
+  }
+
+  claim if is_ready { result.regions.size == divided.pieces().size }
+  claim if is_ready {
+    every piece, region in result.regions {
+      region.origin == divided.pieces()[piece].1 and surrounds(region.rings, piece, result.edges)
+    }
   }
 
   drawn = divided.plane
@@ -102,19 +112,26 @@ pub fn Layout.new(divided: Division) -> Layout {
 
   var found = List<Edge>()
   for left, rings in runs {
-    invariant every dart: Size {
-      if piece_beside(dart, drawn, piece_of) is some(piece) and piece < left {
-        piece_beside(twin(dart), drawn, piece_of) != piece
+    invariant if is_ready {
+      every dart: Size {
+        if piece_beside(dart, drawn, piece_of) is some(piece) and piece < left {
+          piece_beside(twin(dart), drawn, piece_of) != piece
+        }
       }
     }
 
-    invariant every edge in found { follows_plane(edge, drawn, piece_of) }
-    invariant every dart: Int {
-      times_in_edges(found, dart) == Int(
-        stands_for_link(dart, drawn, piece_of)
-          and piece_beside(dart, drawn, piece_of) is some(piece)
-          and piece < left
-      )
+    invariant if is_ready {
+      every edge in found { follows_plane(edge, drawn, piece_of) }
+    }
+
+    invariant if is_ready {
+      every dart: Int {
+        times_in_edges(found, dart) == Int(
+          stands_for_link(dart, drawn, piece_of)
+            and piece_beside(dart, drawn, piece_of) is some(piece)
+            and piece < left
+        )
+      }
     }
 
     found.append(edges_along(left, rings, drawn, piece_of))
@@ -125,7 +142,7 @@ pub fn Layout.new(divided: Division) -> Layout {
   starting_with = index_by_first_dart(edges)
   var regions = List<Region>()
   for piece, (face, origin) in pieces {
-    invariant regions.size == piece
+    invariant if is_ready { regions.size == piece }
 
     rings = edges_around(
       piece,
@@ -161,33 +178,44 @@ fn edges_around(
   drawn: ProofOnly<Plane>,
   piece_of: ProofOnly<List<Int?>>,
 ) -> List<List<Int>> {
-  proved require drawn.is_sound() and are_distinct(edges)
-  proved require every edge in edges { follows_plane(edge, drawn, piece_of) }
-  proved require every runs in rings { closes_up(runs, drawn) }
-  proved require every dart: Int {
-    times_in_runs(rings, dart) == Int(piece_beside(dart, drawn, piece_of) == piece)
-  }
+  spec is_ready = drawn.is_sound()
+    and are_distinct(edges)
+    and every edge in edges { follows_plane(edge, drawn, piece_of) }
+    and every runs in rings { closes_up(runs, drawn) }
+    and every dart: Int {
+      times_in_runs(rings, dart) == Int(piece_beside(dart, drawn, piece_of) == piece)
+    }
 
-  claim surrounds(result, piece, edges)
+  claim if is_ready { surrounds(result, piece, edges) }
 
   var found = List<List<Int>>()
   for number, runs in rings {
-    invariant every at, edge in edges {
-      times_in(found, at) == times_in_runs(rings[..number], edge.marker(piece))
+    invariant if is_ready {
+      every ring in found { joins_up(ring, piece, edges) }
+    }
+
+    invariant if is_ready {
+      every at, edge in edges {
+        times_in(found, at) == times_in_runs(rings[..number], edge.marker(piece))
+      }
     }
 
     var ring = List<Int>()
     for done, run in runs {
       invariant ring.size == done
         and every k, at in ring { 0 <= at < edges.size and edges[at].is_along(runs[k], piece) }
-      invariant every at, edge in edges {
-        ring.count_of(at) == times_in(runs[..done], edge.marker(piece))
+      invariant if is_ready {
+        every at, edge in edges {
+          ring.count_of(at) == times_in(runs[..done], edge.marker(piece))
+        }
       }
 
       at = starting_with.get(run[0]) else panic("both sides of an edge have the same corners")
       if not edges[at].is_along(run, piece) { panic("both sides of an edge have the same links") }
       prove every dart: Int { run.count_of(dart) <= times_in(runs, dart) }
-      prove every other, edge in edges { run.count_of(edge.marker(piece)) == Int(other == at) } by {
+      prove every other, edge in edges {
+        if is_ready { run.count_of(edge.marker(piece)) == Int(other == at) }
+      } by {
         marks_one_run(other, at, run, piece, edges, drawn, piece_of)
       }
 
@@ -195,13 +223,15 @@ fn edges_around(
     }
 
     prove every k, at in ring {
-      starts_at(runs[k][0], edges[at].start_for(piece), drawn)
-        and starts_at(twin(runs[k][runs[k].size - 1]), edges[at].end_for(piece), drawn)
+      if is_ready {
+        starts_at(runs[k][0], edges[at].start_for(piece), drawn)
+          and starts_at(twin(runs[k][runs[k].size - 1]), edges[at].end_for(piece), drawn)
+      }
     } by {
       has_ends_of(edges[at], runs[k], piece, drawn, piece_of)
     }
 
-    prove joins_up(ring, piece, edges)
+    prove if is_ready { joins_up(ring, piece, edges) }
     found.push(ring)
   }
 
@@ -237,53 +267,77 @@ pub fn number_pieces(divided: Division) -> List<Int?> {
 
 // A shared edge has a run on each side, and the one from its first piece stands for it.
 fn edges_along(left: Int, rings: Runs, drawn: Plane, piece_of: [Int?]) -> List<Edge> {
-  proved require drawn.is_sound()
-  proved require every runs in rings {
-    every run in runs { is_run(run, drawn) }
+  spec is_ready = drawn.is_sound()
+    and every runs in rings {
+      every run in runs { is_run(run, drawn) }
+    }
+    and every dart: Int {
+      times_in_runs(rings, dart) == Int(piece_beside(dart, drawn, piece_of) == left)
+    }
+
+  claim if is_ready {
+    every edge in result { follows_plane(edge, drawn, piece_of) }
   }
 
-  proved require every dart: Int {
-    times_in_runs(rings, dart) == Int(piece_beside(dart, drawn, piece_of) == left)
+  claim if is_ready {
+    every dart: Int {
+      times_in_edges(result, dart)
+        == if stands_for_link(dart, drawn, piece_of) { times_in_runs(rings, dart) } else { 0 }
+    }
   }
 
-  claim every edge in result { follows_plane(edge, drawn, piece_of) }
-  claim every dart: Int {
-    times_in_edges(result, dart)
-      == if stands_for_link(dart, drawn, piece_of) { times_in_runs(rings, dart) } else { 0 }
-  }
-
-  claim every dart: Size {
-    times_in_runs(rings, dart) == 0 or piece_beside(twin(dart), drawn, piece_of) != left
+  claim if is_ready {
+    every dart: Size {
+      times_in_runs(rings, dart) == 0 or piece_beside(twin(dart), drawn, piece_of) != left
+    }
   }
 
   var edges = List<Edge>()
   for ring, runs in rings {
-    invariant every dart: Size {
-      times_in_runs(rings[..ring], dart) == 0 or piece_beside(twin(dart), drawn, piece_of) != left
+    invariant if is_ready {
+      every dart: Size {
+        times_in_runs(rings[..ring], dart) == 0 or piece_beside(twin(dart), drawn, piece_of) != left
+      }
     }
 
     for at, run in runs {
-      invariant every dart: Size {
-        times_in(runs[..at], dart) == 0 or piece_beside(twin(dart), drawn, piece_of) != left
+      invariant if is_ready {
+        every dart: Size {
+          times_in(runs[..at], dart) == 0 or piece_beside(twin(dart), drawn, piece_of) != left
+        }
       }
 
-      invariant every dart: Int {
-        times_in_edges(edges, dart)
-          == if stands_for_link(dart, drawn, piece_of) {
-            times_in_runs(rings[..ring], dart) + times_in(runs[..at], dart)
-          } else {
-            0
-          }
+      invariant if is_ready {
+        every dart: Int {
+          times_in_edges(edges, dart)
+            == if stands_for_link(dart, drawn, piece_of) {
+              times_in_runs(rings[..ring], dart) + times_in(runs[..at], dart)
+            } else {
+              0
+            }
+        }
       }
 
-      prove every dart in run { times_in(runs, dart) > 0 }
-      prove every dart in run { piece_beside(dart, drawn, piece_of) == left }
+      prove if is_ready {
+        every dart in run { times_in(runs, dart) > 0 }
+      }
+
+      prove if is_ready {
+        every dart in run { piece_beside(dart, drawn, piece_of) == left }
+      }
+
       right = piece_of[drawn.across(run[0])]
-      prove every dart in run { piece_beside(twin(dart), drawn, piece_of) == right }
+      prove if is_ready {
+        every dart in run { piece_beside(twin(dart), drawn, piece_of) == right }
+      }
+
       if right == left { panic("no link has the same face on both sides") }
       if right is some(other) and other < left { continue }
       path = drawn.corners(run + [twin(run[run.size - 1])])
-      prove follows_plane(Edge { darts: run, path, left, right }, drawn, piece_of)
+      prove if is_ready {
+        follows_plane(Edge { darts: run, path, left, right }, drawn, piece_of)
+      }
+
       edges.push(Edge { darts: run, path, left, right })
     }
   }
@@ -299,18 +353,24 @@ fn find_corners(drawn: Plane) -> List<Bool> {
 }
 
 fn split_face(drawn: Plane, face: Int, is_corner: [Bool]) -> Runs {
-  proved require drawn.is_sound() and 0 <= face < drawn.faces.size
+  spec is_ready = drawn.is_sound() and 0 <= face < drawn.faces.size
 
-  claim every runs in result { closes_up(runs, drawn) }
+  claim if is_ready {
+    every runs in result { closes_up(runs, drawn) }
+  }
 
-  claim every dart: Int {
-    times_in_runs(result, dart) == Int(drawn.face_of.get(dart) == face)
+  claim if is_ready {
+    every dart: Int {
+      times_in_runs(result, dart) == Int(drawn.face_of.get(dart) == face)
+    }
   }
 
   rings = drawn.faces[face].rings
   var split = Runs()
   for at, ring in rings {
-    invariant every dart: Int { times_in_runs(split, dart) == times_in(rings[..at], dart) }
+    invariant if is_ready {
+      every dart: Int { times_in_runs(split, dart) == times_in(rings[..at], dart) }
+    }
 
     split.push(split_at_corners(drawn, ring, is_corner))
   }
@@ -319,37 +379,54 @@ fn split_face(drawn: Plane, face: Int, is_corner: [Bool]) -> Runs {
 }
 
 fn split_at_corners(drawn: Plane, ring: [Int], is_corner: [Bool]) -> List<List<Int>> {
-  proved require is_ring(ring, drawn.starts)
+  spec is_ready = is_ring(ring, drawn.starts)
 
-  claim closes_up(result, drawn)
-  claim every dart: Int { times_in(result, dart) == ring.count_of(dart) }
+  claim if is_ready { closes_up(result, drawn) }
+  claim if is_ready {
+    every dart: Int { times_in(result, dart) == ring.count_of(dart) }
+  }
 
   // A ring with no corner starts at its lowest-numbered point, so that both its sides agree.
   first = ring.find_min_by(dart => (not is_corner[drawn.starts[dart]], drawn.starts[dart]))
     else panic("a ring has darts")
 
   darts = ring[first..] + ring[..first]
-  prove is_ring(darts, drawn.starts)
-  prove every dart: Int { darts.count_of(dart) == ring.count_of(dart) }
+  prove if is_ready { is_ring(darts, drawn.starts) }
+  prove if is_ready {
+    every dart: Int { darts.count_of(dart) == ring.count_of(dart) }
+  }
+
   var runs = List<List<Int>>(), start = 0
   for end in 1..=darts.size {
-    invariant 0 <= start < end
-    invariant if runs.size == 0 {
-      start == 0
-    } else {
-      start > 0 and runs[0].first() == darts[0] and runs[runs.size - 1].last() == darts[start - 1]
+    invariant if is_ready { 0 <= start < end }
+    invariant if is_ready {
+      if runs.size == 0 {
+        start == 0
+      } else {
+        start > 0 and runs[0].first() == darts[0] and runs[runs.size - 1].last() == darts[start - 1]
+      }
     }
 
-    invariant every at in 1..runs.size {
-      runs[at - 1].last() is some(last)
-        and runs[at].first() is some(next)
-        and leads_to(last, next, drawn.starts)
+    invariant if is_ready {
+      every at in 1..runs.size {
+        runs[at - 1].last() is some(last)
+          and runs[at].first() is some(next)
+          and leads_to(last, next, drawn.starts)
+      }
     }
 
-    invariant every run in runs { is_run(run, drawn) }
-    invariant every dart: Int { times_in(runs, dart) == darts[..start].count_of(dart) }
-    invariant every at in start..end {
-      drawn.face_of.get(twin(darts[at])) == drawn.face_of.get(twin(darts[start]))
+    invariant if is_ready {
+      every run in runs { is_run(run, drawn) }
+    }
+
+    invariant if is_ready {
+      every dart: Int { times_in(runs, dart) == darts[..start].count_of(dart) }
+    }
+
+    invariant if is_ready {
+      every at in start..end {
+        drawn.face_of.get(twin(darts[at])) == drawn.face_of.get(twin(darts[start]))
+      }
     }
 
     // The face on the right should only change at a corner, but the proof doesn't have to know

@@ -1,0 +1,18 @@
+#!/bin/sh
+# Adds the package to a new program, and proves and runs the README's example there. That can fail
+# where this project's own checks pass, as when an import starts with `/`.
+set -eu
+package=$(cd "$(dirname "$0")/.." && pwd)
+program=$(mktemp -d)
+trap 'rm -rf "$program"' EXIT
+cd "$program"
+
+stet new . tool empty
+stet add "$package" puzzles/jigsaw
+rm -f src/*.tests
+sed -n '/^```stet$/,/^```$/p' "$package/README.md" | grep -v '^```' > src/main.stet
+stet prove --thorough
+stet run src/main.stet > cuts.txt
+
+# A 6 by 4 grid has 58 edges. The silhouette divides none of them, and adds 4 of its own.
+test "$(wc -l < cuts.txt)" -eq 62
