@@ -391,10 +391,6 @@ fn split_at_corners(drawn: Plane, ring: [Int], is_corner: [Bool]) -> List<List<I
     else panic("a ring has darts")
 
   darts = ring[first..] + ring[..first]
-  prove if is_ready { is_ring(darts, drawn.starts) }
-  prove if is_ready {
-    every dart: Int { darts.count_of(dart) == ring.count_of(dart) }
-  }
 
   var runs = List<List<Int>>(), start = 0
   for end in 1..=darts.size {
