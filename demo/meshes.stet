@@ -63,7 +63,7 @@ pub fn pebbles(columns: Int, rows: Int, size: F64, edit rng: random.Rng) -> List
 }
 
 // Returns the part of a convex ring that's no farther from `site` than from `rival`.
-fn nearer_part(ring: [Point], site: Point, rival: Point) -> List<Point> {
+pub fn nearer_part(ring: [Point], site: Point, rival: Point) -> List<Point> {
   excess = ring.map(corner => (corner - site.mix(rival, 0.5)).dot(rival - site))
   var kept = List<Point>()
   for at, corner in ring {
