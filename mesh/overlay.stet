@@ -3,7 +3,7 @@
 import ../design { Problem, Source }
 import ../geometry/shapes { Polygon, signed_area }
 import ./plane { Plane, outside, twin }
-import ./welding { Network }
+import ./welding { Network, Stroke, strokes_around }
 
 pub data Overlay { plane: Plane, covers: List<List<Source>> }
 
@@ -29,15 +29,17 @@ pub fn Overlay.new(polygons: [(Source, Polygon)], snap: F64) -> Overlay fails Pr
 
 // Makes a network in which each side has its polygon on its left.
 fn weld(polygons: [(Source, Polygon)], snap: F64) -> Network fails Problem {
-  var network = Network(snap), mesh = Network(snap)
+  var figures = List<Stroke>(), mesh = List<Stroke>()
   for number, (source, polygon) in polygons {
-    edit layer = if source is :cell(_) { mesh } else { network }
+    edit layer = if source is :cell(_) { mesh } else { figures }
     for at, ring in polygon.rings() {
       is_backward = (signed_area(ring) < 0.0) == (at == 0)
-      layer.add_ring(if is_backward { ring.reversed() } else { ring }, number)
+      layer.append(strokes_around(if is_backward { ring.reversed() } else { ring }, number))
     }
   }
 
+  var network = Network(snap)
+  network.add(figures)
   {
     network.add_beneath(mesh)
     network.split_sides()

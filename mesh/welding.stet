@@ -4,7 +4,7 @@
 // partway along the other's side, as bricks do.
 
 import ../geometry/bounds_tree { BoundsTree }
-import ../geometry/shapes { Point, Segment, distance }
+import ../geometry/shapes { Point, Segment, distance, side_at }
 
 // A split bends a side very slightly, which can call for further splits. That dies out in a few
 // rounds, unless many sides cross within a few snaps of each other.
@@ -17,6 +17,9 @@ const max_stray = 2.0
 // A crossing is computed, so it needs far less slack than a drawn corner. With the full snap, a
 // sharp tip that just pokes through a side would be snipped off.
 const crossing_snap = 0.01
+
+// A straight part of a polygon's ring, as it was drawn.
+pub data Stroke { segment: Segment, polygon: Int }
 
 // A straight part of a polygon's ring, between two of the network's points.
 pub data Side { from: Int, to: Int, polygon: Int }
@@ -36,52 +39,57 @@ pub type Network {
   drawn_as: Map<(Int, Int), Segment> = Map(),
 }
 
+pub fn strokes_around(ring: [Point], polygon: Int) -> List<Stroke> {
+  List.filled_by(ring.size, at => Stroke { segment: side_at(ring, at), polygon })
+}
+
 // The two points that a side joins, whichever way it runs.
 pub fn Side.link(self) -> (Int, Int) { (min(@from, @to), max(@from, @to)) }
 
 // A point within `snap` of a side is taken to be on it, and points within twice that are merged.
 pub fn Network.new(snap: F64) -> Network { Network { snap, stray_limit: max_stray * snap } }
 
-pub fn Network.add_ring(edit self, ring: [Point], polygon: Int) {
-  corners = ring.map(corner => @weld(corner))
-  for at, from in corners {
-    to = corners[(at + 1) % corners.size]
-    if from != to { @sides.push(Side { from, to, polygon }) }
+// Adds the strokes of some whole rings. All the points are chosen before any corner is moved to its
+// nearest, so that every ring that has a corner gets the same point for it.
+pub fn Network.add(edit self, strokes: [Stroke]) {
+  for stroke in strokes { _ = @weld(stroke.segment.from) }
+  for stroke in strokes {
+    from = @weld(stroke.segment.from)
+    to = @weld(stroke.segment.to)
+    if from != to { @sides.push(Side { from, to, polygon: stroke.polygon }) }
   }
 }
 
-// Adds the sides of another network, whose points move to meet this one's. They're first split at
-// each other's corners. Otherwise a corner could be moved off the side that it was drawn on, and
-// leave a crack or an overlap between two cells.
-pub fn Network.add_beneath(edit self, take mesh: Network) {
+// Adds strokes whose corners move to meet the points that are here. They're first split at each
+// other's corners. Otherwise a corner could be moved off the side that it was drawn on, and leave a
+// crack or an overlap between two cells.
+pub fn Network.add_beneath(edit self, mesh: [Stroke]) {
   if @points.is_empty() {  // Then nothing can move them.
-    self = mesh
+    @add(mesh)
     return
   }
 
-  var settled = mesh
+  var settled = Network(@snap)
+  settled.add(mesh)
   settled.split_until_settled(false)
-  moved = settled.points.map(place => @weld(place))
-  for side in settled.sides {
-    (from, to) = (moved[side.from], moved[side.to])
-    if from != to { @sides.push(Side { from, to, polygon: side.polygon }) }
-  }
+  @add(settled.sides.map(side => Stroke { segment: settled.segment(side), polygon: side.polygon }))
 }
 
-// Returns the point that stands for a place, and adds one if there's none nearby.
+// Returns the nearest point that can stand for a place, and adds one if there's none.
 fn Network.weld(edit self, place: Point) -> Int {
   // With points this far apart, both halves of a side that's split at a point beside it are shorter
   // than the whole. Otherwise three points could split each other's sides forever.
   reach = 2.0 * @snap
   column = (place.x / reach).floor().to_int() else panic("coordinates are checked on the way in")
   row = (place.y / reach).floor().to_int() else panic("coordinates are checked on the way in")
+  var nearby = List<Int>()
   for x in column - 1..=column + 1 {
-    for y in row - 1..=row + 1 {
-      nearby = @points_by_square.get((x, y)) else continue
-      for known in nearby {
-        if distance(@points[known], place) <= reach { return known }
-      }
-    }
+    for y in row - 1..=row + 1 { nearby.extend(@points_by_square.get((x, y)) else continue) }
+  }
+
+  if nearby.min_by(known => distance(@points[known], place)) is some(nearest)
+      and distance(@points[nearest], place) <= reach {
+    return nearest
   }
 
   added = @points.size

@@ -2,8 +2,7 @@ import ../geometry/shapes { point }
 
 fn welded(first: [Point], second: [Point]) -> Network {
   var network = Network(0.01)
-  network.add_ring(first, 0)
-  network.add_ring(second, 1)
+  network.add(strokes_around(first, 0) + strokes_around(second, 1))
   network.split_sides()
   network
 }
@@ -41,4 +40,10 @@ test "a side follows a fine curve that leaves it for just two snaps" {
   curve = List.filled_by(20, at => point(1.0 + 0.1 * F64(at), -0.0039 * F64(at)))
   network = welded(triangle, curve + [point(1, -3)])
   expect network.corners_of(0) == [0, 3, 4, 5, 6, 7, 8, 1, 2]
+}
+
+test "a corner goes to its nearest point, even one that's drawn later" {
+  second = [point(8.015, 0), point(12, -4), point(12, 4), point(8.021, 0.001)]
+  network = welded(triangle, second)
+  expect network.points[network.corners_of(1)[0]] == second[3]
 }
