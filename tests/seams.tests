@@ -43,3 +43,9 @@ test "cells that meet corner to corner have no crack or overlap" (seed: u32) {
   var rng = random.new(seed)
   expect_seamless(slices(edit rng))
 }
+
+test "cells stay joined along a side whose end is merged with another corner" {
+  end = each(point(30, -0.03), point(29.98, -0.03))
+  below = Polygon { outline: [point(-30, -30), point(30, -30), end, point(30, 0), point(-30, 0)] }
+  expect_seamless([below, box(-30, 0, 25, 30), box(25, 0, 30, 30)])
+}
