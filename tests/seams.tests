@@ -1,9 +1,9 @@
 // Cells that adjoin share their edges, however closely their corners crowd together.
 
-import jigsaw { Design, Point, Polygon, point, polygon }
+import jigsaw { Design, Point, Polygon, grid, point, polygon }
 import math { tau }
 import random
-import ../demo/meshes { box, nearer_part }
+import ../demo/meshes { box, moved, nearer_part }
 import ./ruler { lines_along }
 import ./rules { checked_cut }
 
@@ -12,8 +12,8 @@ const square = box(-30, -30, 30, 30)
 fn toward(angle: F64) -> Point { point(angle.cos(), angle.sin()) }
 
 // Cuts a mesh that fills the square, and expects no border inside that.
-fn expect_seamless(take mesh: List<Polygon>) {
-  puzzle = checked_cut(Design { mesh, min_neck: 2.0, tolerance: 0.2 })
+fn expect_seamless(take mesh: List<Polygon>, take silhouettes: List<Polygon> = []) {
+  puzzle = checked_cut(Design { mesh, silhouettes, min_neck: 2.0, tolerance: 0.2 })
   border = puzzle.cuts.filter(cut => cut.right is none).flat_map(cut => lines_along(cut.path))
   expect border.all(((from, to)) => from.mix(to, 0.5).max_abs_component() > 29.9)
 }
@@ -48,4 +48,52 @@ test "cells stay joined along a side whose end is merged with another corner" {
   end = each(point(30, -0.03), point(29.98, -0.03))
   below = Polygon { outline: [point(-30, -30), point(30, -30), end, point(30, 0), point(-30, 0)] }
   expect_seamless([below, box(-30, 0, 25, 30), box(25, 0, 30, 30)])
+}
+
+// Splits the square again and again, by lines that all pass within a few snaps of its middle. Each
+// ends partway along an earlier one. In half the meshes, every corner then misses by up to a snap.
+fn shards(edit rng: random.Rng) -> List<Polygon> {
+  var cells: List<Polygon> = [square]
+  for _ in 0..10 {
+    (at, through, across) =
+      (rng.below(cells.size), near_middle(edit rng), toward(tau * rng.float()))
+    parts = [across, -across].map(step => Polygon {
+      outline: nearer_part(cells[at].outline, through - step, through + step),
+    })
+
+    if parts.all(part => part.area() > 150.0) {
+      _ = cells.remove(at)
+      cells.append(parts)
+    }
+  }
+
+  rng.shuffle(edit cells)
+  miss = if rng.chance(0.5) { 0.014 } else { 0.0 }
+  for edit cell in cells {
+    for edit corner in cell.outline { corner += point(rng.float(), rng.float()) * miss }
+  }
+
+  cells
+}
+
+fn near_middle(edit rng: random.Rng) -> Point { toward(tau * rng.float()) * 0.06 * rng.float() }
+
+test "nor do cells that meet partway along their sides" (seed: u32) {
+  var rng = random.new(seed)
+  expect_seamless(shards(edit rng))
+}
+
+test "nor when a silhouette has a corner there too" (seed: u32) {
+  var rng = random.new(seed)
+  (tip, turn) = (near_middle(edit rng), tau * rng.float())
+  figure = Polygon { outline: [tip, toward(turn) * 15.0, toward(turn + 1.0) * 15.0] }
+  expect_seamless(shards(edit rng), [figure])
+}
+
+test "silhouettes that adjoin like that have no cell showing between them" (seed: u32) {
+  var rng = random.new(seed)
+  (silhouettes, middle) = (shards(edit rng), near_middle(edit rng))
+  mesh = grid(2, 2, 100, 100).map(cell => moved(cell, middle.x - 50.0, middle.y - 50.0))
+  puzzle = jigsaw.cut(Design { mesh, silhouettes, min_neck: 2.0, tolerance: 0.2 }, edit rng)
+  expect puzzle.pieces.size == mesh.size + silhouettes.size
 }
