@@ -10,9 +10,12 @@ import ../geometry/shapes { Point, Segment, distance, side_at }
 // rounds, unless many sides cross within a few snaps of each other.
 const max_rounds = 64
 
-// However often a side is split, it stays within this many snaps of where it was drawn. Otherwise
-// each bend could bring it within reach of a fine curve's next point, and so all along the curve.
+// A side that has moved only meets new points within this many snaps of where it was drawn.
+// Otherwise each bend could bring it within reach of a fine curve's next point, and so on.
 const max_stray = 2.0
+
+// A side that was drawn within a snap of a corner follows it, though merging moves it two more.
+const max_follow = 3.0
 
 // A crossing is computed, so it needs far less slack than a drawn corner. With the full snap, a
 // sharp tip that just pokes through a side would be snipped off.
@@ -21,8 +24,8 @@ const crossing_snap = 0.01
 // A straight part of a polygon's ring, as it was drawn.
 pub data Stroke { segment: Segment, polygon: Int }
 
-// A straight part of a polygon's ring, between two of the network's points.
-pub data Side { from: Int, to: Int, polygon: Int }
+// A stroke, or a part of one, between two of the network's points. `drawn` is the whole stroke.
+pub data Side { from: Int, to: Int, polygon: Int, drawn: Segment }
 
 // The sides around a place couldn't be made to meet cleanly.
 pub data Tangled { near: Point }
@@ -34,7 +37,7 @@ pub type Network {
   pub readonly sides: List<Side> = [],
   points_by_square: Map<(Int, Int), List<Int>> = Map(),
 
-  // The side that each link was first split from. Sides that share a link share this, so they go on
+  // The stroke that each link first came from. Sides that share a link share this, so they go on
   // being split alike.
   drawn_as: Map<(Int, Int), Segment> = Map(),
 }
@@ -56,8 +59,15 @@ pub fn Network.add(edit self, strokes: [Stroke]) {
   for stroke in strokes {
     from = @weld(stroke.segment.from)
     to = @weld(stroke.segment.to)
-    if from != to { @sides.push(Side { from, to, polygon: stroke.polygon }) }
+    if from != to {
+      @add_side(Side { from, to, polygon: stroke.polygon, drawn: stroke.segment })
+    }
   }
+}
+
+fn Network.add_side(edit self, side: Side) {
+  _ = @drawn_as.get_or_insert(side.link(), side.drawn)
+  @sides.push(side)
 }
 
 // Adds strokes whose corners move to meet the points that are here. They're first split at each
@@ -77,8 +87,8 @@ pub fn Network.add_beneath(edit self, mesh: [Stroke]) {
 
 // Returns the nearest point that can stand for a place, and adds one if there's none.
 fn Network.weld(edit self, place: Point) -> Int {
-  // With points this far apart, both halves of a side that's split at a point beside it are shorter
-  // than the whole. Otherwise three points could split each other's sides forever.
+  // With points this far apart, a side can always be split at a point beside it, since both halves
+  // are shorter than the whole.
   reach = 2.0 * @snap
   column = (place.x / reach).floor().to_int() else panic("coordinates are checked on the way in")
   row = (place.y / reach).floor().to_int() else panic("coordinates are checked on the way in")
@@ -103,8 +113,9 @@ pub fn Network.split_sides(edit self) {
   @split_until_settled(false)
 
   // This pass may refuse no split, since sides that touch have to end up sharing a point.
-  var finer = Network { snap: @snap * crossing_snap, stray_limit: F64.infinity(), sides: @sides }
+  var finer = Network { snap: @snap * crossing_snap, stray_limit: F64.infinity() }
   for known in @points { _ = finer.weld(known) }  // None merge, so each keeps its number.
+  for side in @sides { finer.add_side(Side { ..side, drawn: @segment(side) }) }
   finer.split_until_settled(true)
   self = finer
 }
@@ -123,8 +134,11 @@ fn Network.find_stops(edit self, at_crossings: Bool) -> List<List<Int>> {
   segments = @sides.map(side => @segment(side))
   tree = BoundsTree(segments.map(segment => segment.bounds()))
   var stops = List.filled(segments.size, List<Int>())
+
+  // A side, and a point that it has to meet, may each have moved from where they were drawn.
+  reach = 2.0 * max_follow * @snap
   for first, segment in segments {
-    for second in tree.overlapping(segment.bounds().grown(@snap)) {
+    for second in tree.overlapping(segment.bounds().grown(reach)) {
       if second <= first { continue }
       on_first = @ends_on(@sides[first], @sides[second])
       on_second = @ends_on(@sides[second], @sides[first])
@@ -145,14 +159,30 @@ fn Network.find_stops(edit self, at_crossings: Bool) -> List<List<Int>> {
 // Returns the ends of `other` that lie partway along `side`.
 fn Network.ends_on(self, side: Side, other: Side) -> List<Int> {
   [other.from, other.to].filter(end => {
-    end != side.from and end != side.to and @can_bend_to(side, @points[end])
+    @shortens(side, [end]) and @has_to_meet(side, other, @points[end])
   })
 }
 
-fn Network.can_bend_to(self, side: Side, place: Point) -> Bool {
-  if not @segment(side).is_near_point(place, @snap) { return false }
-  drawn = @drawn_as.get(side.link()) else return true
-  drawn.is_near_point(place, @stray_limit)
+// Says whether every part of a side that's split at some points is shorter than the whole. Without
+// that, three points could split each other's sides forever.
+fn Network.shortens(self, side: Side, stops: [Int]) -> Bool {
+  whole = @segment(side).length()
+  var from = @points[side.from]
+  for stop in stops {
+    if distance(from, @points[stop]) >= whole { return false }
+    from = @points[stop]
+  }
+
+  distance(from, @points[side.to]) < whole
+}
+
+// A side meets the end of another if they touch there, or if they did before they were moved.
+fn Network.has_to_meet(self, side: Side, other: Side, end: Point) -> Bool {
+  drawn = @drawn_as.get(side.link()) else panic("a link is noted as its first side is added")
+  touches = @segment(side).is_near_point(end, @snap)
+  touched = drawn.is_near_point(other.drawn.nearest(end), @snap)
+  (touches and drawn.is_near_point(end, @stray_limit))
+    or (touched and drawn.is_near_point(end, max_follow * @snap))
 }
 
 fn Network.add_in_parts(edit self, side: Side, stops: [Int]) {
@@ -161,18 +191,26 @@ fn Network.add_in_parts(edit self, side: Side, stops: [Int]) {
     return
   }
 
-  whole = @segment(side)
-  drawn = @drawn_as.get(side.link()) else whole
-  var between = stops.filter(stop => stop != side.from and stop != side.to)
-  between.sort_by(stop => ((@points[stop] - whole.from).dot(whole.to - whole.from), stop))
-  between.dedup()
   var from = side.from
-  for to in between + [side.to] {
-    part = Side { from, to, polygon: side.polygon }
-    _ = @drawn_as.get_or_insert(part.link(), drawn)
-    @sides.push(part)
+  for to in @route(side, stops) + [side.to] {
+    @add_side(Side { ..side, from, to })
     from = to
   }
+}
+
+// Puts a side's stops in order. Sides that share a link get the same route, whichever way they run.
+fn Network.route(self, side: Side, stops: [Int]) -> List<Int> {
+  (from, to) = side.link()
+  forward = Side { ..side, from, to }
+  whole = @segment(forward)
+  var between = stops.filter(stop => stop != from and stop != to)
+  between.sort_by(stop => ((@points[stop] - whole.from).dot(whole.to - whole.from), stop))
+  between.dedup()
+
+  // On a very short side, two stops may be too far apart. Then the rest wait for the next round.
+  if not @shortens(forward, between) { between.truncate(1) }
+  if side != forward { between.reverse() }
+  between
 }
 
 fn Network.segment(self, side: Side) -> Segment {

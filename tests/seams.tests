@@ -90,10 +90,18 @@ test "nor when a silhouette has a corner there too" (seed: u32) {
   expect_seamless(shards(edit rng), [figure])
 }
 
-test "silhouettes that adjoin like that have no cell showing between them" (seed: u32) {
+fn expect_silhouettes_adjoin(seed: Int) {
   var rng = random.new(seed)
   (silhouettes, middle) = (shards(edit rng), near_middle(edit rng))
   mesh = grid(2, 2, 100, 100).map(cell => moved(cell, middle.x - 50.0, middle.y - 50.0))
   puzzle = jigsaw.cut(Design { mesh, silhouettes, min_neck: 2.0, tolerance: 0.2 }, edit rng)
   expect puzzle.pieces.size == mesh.size + silhouettes.size
+}
+
+test "silhouettes that adjoin like that have no cell showing between them" (seed: u32) {
+  expect_silhouettes_adjoin(seed)
+}
+
+test "nor where a side has to follow the second of two that were joined" {
+  expect_silhouettes_adjoin(2_614_584_575)
 }
