@@ -59,3 +59,15 @@ test "a silhouette's straight side isn't drawn along a fine curve that it grazes
   mesh = [Polygon { ..box(-70, -70, 70, 70), holes: [hub.outline] }, hub]
   _ = carved(mesh, box(-40, each(29.9, 30.0), 40, 60))
 }
+
+// What's left of a disc when a smaller one that touches its rim is taken out.
+fn crescent(sides: Size, bite_sides: Size, bite_radius: F64) -> Polygon {
+  bite = moved(disc(bite_sides, bite_radius), 15.0 - bite_radius, 0)
+  Polygon { ..disc(sides, 15), holes: [bite.outline] }
+}
+
+test "a crescent is one piece" {
+  mesh: List<Polygon> = [crescent(360, 360, each(8.0, 10.0, 12.0)), box(20, 0, 50, 30)]
+  puzzle = checked_cut(Design { mesh, min_neck: 2.0, tolerance: 0.2 })
+  expect puzzle.pieces.map(piece => piece.origin) == [:cells([0]), :cells([1])]
+}
