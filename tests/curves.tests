@@ -71,3 +71,15 @@ test "a crescent is one piece" {
   puzzle = checked_cut(Design { mesh, min_neck: 2.0, tolerance: 0.2 })
   expect puzzle.pieces.map(piece => piece.origin) == [:cells([0]), :cells([1])]
 }
+
+test "a shape that only tapers is one piece, as a cell or as a silhouette" (seed: u32) {
+  var rng = random.new(seed)
+  moon = crescent(rng.between(130, 600), rng.between(130, 600), 8.0 + 5.0 * rng.float())
+  plain = Design { mesh: [moon], min_neck: 2.0, tolerance: 0.2 }
+  figure = Design { ..plain, mesh: [box(-30, -30, 30, 30)], silhouettes: [moon] }
+  for design in [plain, figure] {
+    puzzle = jigsaw.cut(design, edit rng)
+    expect puzzle.pieces.size == design.mesh.size + design.silhouettes.size
+    expect puzzle.loose_pieces.is_empty() and puzzle.thin_necks.all(neck => neck.from != neck.to)
+  }
+}

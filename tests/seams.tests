@@ -105,3 +105,5 @@ test "silhouettes that adjoin like that have no cell showing between them" (seed
 test "nor where a side has to follow the second of two that were joined" {
   expect_silhouettes_adjoin(2_614_584_575)
 }
+
+test "a sharp tip among them leaves no extra piece" { expect_silhouettes_adjoin(2_095_855_571) }
