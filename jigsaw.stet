@@ -127,7 +127,7 @@ fn divide(asked: Design) -> Division fails Problem {
   claim if succeeds { result.is_sound() }
 
   design.check_numbers(asked)
-  offcuts.absorb(Division(asked), asked)
+  offcuts.absorb(offcuts.sweep_crumbs(Division(asked), design.snap_of(asked)), asked)
 }
 
 pub fn point(x: F64, y: F64) -> Point { shapes.point(x, y) }

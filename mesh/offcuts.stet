@@ -1,10 +1,48 @@
-// Mends what carving a silhouette leaves of the cells around it, by joining pieces.
+// Mends what welding and carving leave of the polygons that were drawn, by joining pieces.
 
 import ../design { Design }
-import ./division { Division }
+import ./division { Division, Origin }
 
 // What's left of a cell is a piece of its own if it has at least this part of the cell's area.
 const least_share = 1.0 / 3.0
+
+// Where a tip tapers to under two snaps, its sides are welded together here and there, which cuts
+// off crumbs. Each is given to a face beside it.
+pub fn sweep_crumbs(take welded: Division, snap: F64) -> Division {
+  claim if (old welded).is_sound() { result.is_sound() }
+
+  crumbs = find_crumbs(welded, snap)
+  erased = crumbs.filter_map(crumb => toward_heir(welded, crumb, crumbs))
+  if erased.is_empty() { return welded }
+  var swept = welded
+  for dart in erased {
+    swept.origins[swept.plane.face_of[dart]] = swept.origins[swept.plane.across(dart)]
+  }
+
+  swept.joined_across(erased)
+}
+
+// A crumb averages under two snaps wide, and isn't the largest part of its polygon.
+fn find_crumbs(welded: Division, snap: F64) -> Set<Int> {
+  faces = welded.plane.faces
+  var seen = Set<Origin>(), crumbs = Set<Int>()
+  for (face, origin) in welded.pieces().sorted_by(((face, _)) => -faces[face].area) {
+    perimeter = faces[face].darts().sum(dart => welded.plane.segment(dart).length())
+    if seen.has(origin) and faces[face].area < snap * perimeter { crumbs.add(face) }
+    seen.add(origin)
+  }
+
+  crumbs
+}
+
+// A silhouette should keep its outline, so it only gets a crumb that nothing else can take.
+fn toward_heir(welded: Division, crumb: Int, crumbs: Set<Int>) -> Int? {
+  best = toward_main_neighbor(welded, crumb, face => {
+    not crumbs.has(face) and not welded.is_silhouette(face)
+  })
+
+  best else toward_main_neighbor(welded, crumb, face => not crumbs.has(face))
+}
 
 pub fn absorb(take carved: Division, asked: Design) -> Division {
   claim if (old carved).is_sound() { result.is_sound() }
@@ -21,7 +59,10 @@ pub fn absorb(take carved: Division, asked: Design) -> Division {
     // Scraps go first, since joining them removes many necks too.
     scraps =
       bitten.filter(((face, cells)) => is_scrap(divided.plane.faces[face].area, cells, asked))
-    var erased = scraps.filter_map(((face, _)) => toward_main_neighbor(divided, face))
+    var erased = scraps.filter_map(((face, _)) => {
+      toward_main_neighbor(divided, face, other => is_ordinary(divided, other))
+    })
+
     if erased.is_empty() {
       erased = bitten.filter_map(((face, _)) => beside_thin_neck(divided, face, asked.min_neck))
     }
@@ -45,15 +86,13 @@ fn faces_silhouette(divided: Division, dart: Int) -> Bool {
   divided.is_silhouette(divided.plane.across(dart))
 }
 
-fn can_erase(divided: Division, dart: Int) -> Bool {
-  divided.origins[divided.plane.across(dart)] is some(:cells(_))
-}
+fn is_ordinary(divided: Division, face: Int) -> Bool { divided.origins[face] is some(:cells(_)) }
 
-// Returns a dart beside the ordinary piece that shares the most boundary with a face.
-fn toward_main_neighbor(divided: Division, face: Int) -> Int? {
+// Returns a dart beside the face that shares the most boundary with this one, of those it may join.
+fn toward_main_neighbor(divided: Division, face: Int, may_join: fn(Int) -> Bool) -> Int? {
   var shared = Map<Int, (Int, F64)>()
   for dart in divided.plane.faces[face].darts() {
-    if not can_erase(divided, dart) { continue }
+    if not may_join(divided.plane.across(dart)) { continue }
     shared.get_or_insert(divided.plane.across(dart), (dart, 0.0)).1 += divided.plane.segment(dart)
       .length()
   }
@@ -68,7 +107,9 @@ fn beside_thin_neck(divided: Division, face: Int, min_neck: F64) -> Int? {
   for neck in divided.necks_of(face, min_neck) {
     sides = [darts[neck.from_side], darts[neck.to_side]]
     if not sides.any(dart => faces_silhouette(divided, dart)) { continue }
-    if sides.first_where(dart => can_erase(divided, dart)) is some(dart) { return dart }
+    if sides.first_where(dart => is_ordinary(divided, divided.plane.across(dart))) is some(dart) {
+      return dart
+    }
   }
 
   none

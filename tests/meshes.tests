@@ -86,3 +86,12 @@ test "a problem names the polygons at fault" {
   problem: jigsaw.Problem = :overlap(:cell(0), :cell(3))
   expect "{problem}" == "cell 0 overlaps cell 3 by more than snap"
 }
+
+test "a cell's smaller part is a piece if it averages two snaps wide, and its only part always is" {
+  (side, count) = each((0.079, 1), (0.081, 2))
+  speck = box(-side, -side, 0, 0)
+  cell = Polygon { outline: box(0, 0, 30, 30).outline + speck.outline[2..] + speck.outline[..2] }
+  var rng = random.new(1)
+  expect jigsaw.cut(design_of([cell]), edit rng).pieces.size == count
+  expect jigsaw.cut(design_of([box(0, 0, 30, 30), speck]), edit rng).pieces.size == 2
+}

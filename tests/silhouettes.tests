@@ -138,3 +138,9 @@ test "nor does any near miss, on bricks whose corners don't quite agree" (seed: 
   tip = (F64(rng.between(5, 7)) * 5.0 + 0.05 * rng.float(), 29.95 + 0.1 * rng.float())
   expect_bricks_adjoin(mesh, jigsaw.polygon([tip, (50, 50), (40, 55)]))
 }
+
+test "a hair that a silhouette leaves at the border is dropped, and doesn't widen the silhouette" {
+  figure = jigsaw.polygon([(40, -5), (41, 0.03), (49, 0.03), (50, -5), (50, 10), (40, 10)])
+  puzzle = carved([figure])
+  expect puzzle.pieces.size == 10 and puzzle.pieces[9].shape.area().is_near(figure.area(), 0.01)
+}
