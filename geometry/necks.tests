@@ -59,3 +59,16 @@ test "finds just the necks that a plain search does, once each" (seed: u32) {
 test "also where a line clips a notch, or is all but square to a side" {
   expect_necks_of_a_spiky_ring(each(2_852_795_562, 3_111_775_842, 2_205_589_448))
 }
+
+// Two blocks, joined by a straight bridge that's `width` across.
+fn dumbbell(width: F64, length: F64, angle: F64, offset: F64) -> List<Point> {
+  (x, y) = (length / 2.0, width / 2.0)
+  half = ring([(-20, -9), (-x, -9), (-x, -y), (x, -y), (x, -9), (20, -9)])
+  (half + half.map(corner => -corner)).map(corner => {
+    corner.rotate(point(angle.cos(), angle.sin())) + point(offset, offset)
+  })
+}
+
+test "a neck is found far from the origin" {
+  expect not widths([dumbbell(0.1, 2.0, F64(each(1..=9)), 1e10)], 2.0).is_empty()
+}
