@@ -72,3 +72,11 @@ fn dumbbell(width: F64, length: F64, angle: F64, offset: F64) -> List<Point> {
 test "a neck is found far from the origin" {
   expect not widths([dumbbell(0.1, 2.0, F64(each(1..=9)), 1e10)], 2.0).is_empty()
 }
+
+test "a thin bridge is found, however it's turned and wherever it is" (seed: u32) {
+  var rng = random.new(seed)
+  (width, length) = (0.05 + 1.9 * rng.float().powi(2), 0.1 + 5.0 * rng.float())
+  offset = 2e10 * F64(0.1).powi(rng.below(4)) * rng.float()
+  found = widths([dumbbell(width, length, tau * rng.float(), offset)], 2.0)
+  expect not found.is_empty() and found.all(each => each.is_near(width, 1e-4))
+}
