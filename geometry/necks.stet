@@ -2,7 +2,7 @@
 // isn't a neck, since every corner does that.
 
 import ./bounds_tree { BoundsTree }
-import ./shapes { Bounds, Point, Segment, side_at }
+import ./shapes { Bounds, Point, Segment, point, side_at }
 
 // Allows for rounding where a neck's two sides are parallel.
 const slack = 1e-6
@@ -28,13 +28,19 @@ pub fn find_necks(rings: [List<Point>], limit: F64) -> List<Neck> {
     for to_side in nearby {
       side = corners[to_side].leaving
       span = Segment { from, to: side.nearest(from) }
-      if span.length() >= limit or not corner.juts_toward(span.direction()) { continue }
+      if span.length() >= limit { continue }
+
+      // Far from the origin, the span's end is rounded too much to give its direction.
+      shifted = Segment { from: side.from - from, to: side.to - from }
+      across = shifted.nearest(point(0, 0))
+      direction = across.normalize_or_zero()
+      if not corner.juts_toward(direction) { continue }
 
       // A neck between two corners is found four times, and kept once.
-      is_faced = if span.to == side.from {
-        from_side < to_side and corners[to_side].juts_toward(-span.direction())
+      is_faced = if across == shifted.from {
+        from_side < to_side and corners[to_side].juts_toward(-direction)
       } else {
-        span.to != side.to and side.direction().cross(span.direction()) < 0.0
+        across != shifted.to and side.direction().cross(direction) < 0.0
       }
 
       if is_faced and not nearby.any(other => interrupts(corners[other].leaving, span)) {
