@@ -15,6 +15,15 @@ fn some_tab(edit rng: random.Rng) -> List<Point> {
 
 expect probes.size == probe_count
 
+test "a gauge measures in 14 directions, which are well apart" {
+  expect probes.size == 14
+  for probe in probes {
+    expect probes.count(
+      other => other.first == probe.first and other.direction.dot(probe.direction) > 0.99
+    ) == 1
+  }
+}
+
 test "a tab matches itself, wherever it stands" (seed: u32) {
   var rng = random.new(seed)
   shape = Profile.random(edit rng)

@@ -144,3 +144,10 @@ test "a hair that a silhouette leaves at the border is dropped, and doesn't wide
   puzzle = carved([figure])
   expect puzzle.pieces.size == 10 and puzzle.pieces[9].shape.area().is_near(figure.area(), 0.01)
 }
+
+test "a small piece that takes in a large cell's scrap doesn't become a scrap itself" {
+  mesh: List<Polygon> = [box(0, 0, 60, 60), box(60, 0, 80, 40), box(60, 40, 80, 60)]
+  puzzle =
+    checked_cut(Design { mesh, silhouettes: [box(0, 0, 55, 60)], min_neck: 2.0, tolerance: 0.2 })
+  expect puzzle.pieces.map(piece => piece.origin) == [:cells([0, 1]), :cells([2]), :silhouette(0)]
+}
