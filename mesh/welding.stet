@@ -82,6 +82,7 @@ pub fn Network.add_beneath(edit self, mesh: [Stroke]) {
   var settled = Network(@snap)
   settled.add(mesh)
   settled.split_until_settled(false)
+  for place in settled.points { _ = @weld(place) }  // This numbers them in the order of drawing.
   @add(settled.sides.map(side => Stroke { segment: settled.segment(side), polygon: side.polygon }))
 }
 
