@@ -107,3 +107,7 @@ test "nor where a side has to follow the second of two that were joined" {
 }
 
 test "a sharp tip among them leaves no extra piece" { expect_silhouettes_adjoin(2_095_855_571) }
+
+test "a side that's bent past a corner meets it, so that no silhouette seems to cross itself" {
+  expect_silhouettes_adjoin(3_088_685_014)
+}
