@@ -177,13 +177,16 @@ fn Network.shortens(self, side: Side, stops: [Int]) -> Bool {
   distance(from, @points[side.to]) < whole
 }
 
-// A side meets the end of another if they touch there, or if they did before they were moved.
+// A side meets the end of another if they touch there, if they did before they were moved, or if it
+// has been moved right past that end.
 fn Network.has_to_meet(self, side: Side, other: Side, end: Point) -> Bool {
+  now = @segment(side)
   drawn = @drawn_as.get(side.link()) else panic("a link is noted as its first side is added")
-  touches = @segment(side).is_near_point(end, @snap)
+  touches = now.is_near_point(end, @snap)
   touched = drawn.is_near_point(other.drawn.nearest(end), @snap)
+  passed = (now.nearest(end) - end).dot(drawn.nearest(end) - end) < 0.0
   (touches and drawn.is_near_point(end, @stray_limit))
-    or (touched and drawn.is_near_point(end, max_follow * @snap))
+    or ((touched or passed) and drawn.is_near_point(end, max_follow * @snap))
 }
 
 fn Network.add_in_parts(edit self, side: Side, stops: [Int]) {
