@@ -83,6 +83,11 @@ test "nor do cells that meet partway along their sides" (seed: u32) {
   expect_seamless(shards(edit rng))
 }
 
+test "nor where the cells' copies of one corner are merged with three different points" {
+  var rng = random.new(3_565_182_778)
+  expect_seamless(shards(edit rng))
+}
+
 test "nor when a silhouette has a corner there too" (seed: u32) {
   var rng = random.new(seed)
   (tip, turn) = (near_middle(edit rng), tau * rng.float())
