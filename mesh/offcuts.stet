@@ -2,12 +2,13 @@
 
 import ../design { Design }
 import ./division { Division, Origin }
+import ./plane { outside }
 
 // What's left of a cell is a piece of its own if it has at least this part of the cell's area.
 const least_share = 1.0 / 3.0
 
 // Where a tip tapers to under two snaps, its sides are welded together here and there, which cuts
-// off crumbs. Each is given to a face beside it.
+// off crumbs. Merging corners can open a pinhole, too. Each is given to a face beside it.
 pub fn sweep_crumbs(take welded: Division, snap: F64) -> Division {
   claim if (old welded).is_sound() { result.is_sound() }
 
@@ -22,14 +23,19 @@ pub fn sweep_crumbs(take welded: Division, snap: F64) -> Division {
   swept.joined_across(erased)
 }
 
-// A crumb averages under two snaps wide, and isn't the largest part of its polygon.
+// A crumb averages under two snaps wide, and is a gap or isn't the largest part of its polygon.
 fn find_crumbs(welded: Division, snap: F64) -> Set<Int> {
   faces = welded.plane.faces
   var seen = Set<Origin>(), crumbs = Set<Int>()
-  for (face, origin) in welded.pieces().sorted_by(((face, _)) => -faces[face].area) {
+  for face in List.filled_by(faces.size, face => face).sorted_by(face => -faces[face].area) {
+    if face == outside { continue }
+    if welded.origins[face] is some(origin) and not seen.has(origin) {
+      seen.add(origin)
+      continue
+    }
+
     perimeter = faces[face].darts().sum(dart => welded.plane.segment(dart).length())
-    if seen.has(origin) and faces[face].area < snap * perimeter { crumbs.add(face) }
-    seen.add(origin)
+    if faces[face].area < snap * perimeter { crumbs.add(face) }
   }
 
   crumbs
