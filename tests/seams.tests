@@ -116,3 +116,7 @@ test "a sharp tip among them leaves no extra piece" { expect_silhouettes_adjoin(
 test "a side that's bent past a corner meets it, so that no silhouette seems to cross itself" {
   expect_silhouettes_adjoin(3_088_685_014)
 }
+
+test "corners that are merged past each other aren't taken for an overlap" {
+  expect_silhouettes_adjoin(3_649_999_518)
+}
