@@ -34,8 +34,7 @@ fn find_crumbs(welded: Division, snap: F64) -> Set<Int> {
       continue
     }
 
-    perimeter = faces[face].darts().sum(dart => welded.plane.segment(dart).length())
-    if faces[face].area < snap * perimeter { crumbs.add(face) }
+    if faces[face].area < snap * welded.plane.perimeter(face) { crumbs.add(face) }
   }
 
   crumbs

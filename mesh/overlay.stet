@@ -5,6 +5,12 @@ import ../geometry/shapes { Polygon, signed_area }
 import ./plane { Plane, outside, twin }
 import ./welding { Network, Stroke, strokes_around }
 
+// Merging corners can turn a face inside out, if it's no more than this many snaps around.
+const max_speck = 12.0
+
+// How often each polygon winds around a face, if it does. In a sound design, that's once.
+type Windings = Map<Source, Int>
+
 pub data Overlay { plane: Plane, covers: List<List<Source>> }
 
 pub fn Overlay.new(polygons: [(Source, Polygon)], snap: F64) -> Overlay fails Problem {
@@ -18,7 +24,11 @@ pub fn Overlay.new(polygons: [(Source, Polygon)], snap: F64) -> Overlay fails Pr
   }
 
   drawn = Plane(network.points, links)
-  covers = find_covers(drawn, owners)
+  var covers = List<List<Source>>()
+  for face, windings in find_windings(drawn, owners) {
+    covers.push(cover_of(windings, drawn.perimeter(face) <= max_speck * snap))
+  }
+
   present = Set.of(covers.flat_map(cover => cover))
   for (source, _) in polygons {
     if not present.has(source) { fail :no_area(source) }
@@ -71,9 +81,9 @@ fn add_owner(polygon: Int, edit owners: List<Int>, edit opposite: List<Int>) {
 }
 
 // Walks inward from the outside. A step across a dart leaves the polygons that own it, and enters
-// those that own its twin. Only a polygon that crosses itself can be entered twice, or left first.
-fn find_covers(drawn: Plane, owners: [List<Source>]) -> List<List<Source>> fails Problem {
-  var covers = List.filled(drawn.faces.size, List<Source>())
+// those that own its twin.
+fn find_windings(drawn: Plane, owners: [List<Source>]) -> List<Windings> {
+  var found = List.filled(drawn.faces.size, Windings())
   var is_reached = List.filled_by(drawn.faces.size, face => face == outside)
   var waiting: List<Int> = [outside]
   for _ in 0..drawn.faces.size {
@@ -81,21 +91,26 @@ fn find_covers(drawn: Plane, owners: [List<Source>]) -> List<List<Source>> fails
     for dart in drawn.faces[face].darts() {
       next = drawn.across(dart)
       if is_reached[next] { continue }
-      var cover = copy covers[face]
-      for left in owners[dart] {
-        _ = cover.remove(cover.find(left) else fail :crosses_itself(left))
-      }
-
-      for entered in owners[twin(dart)] {
-        if cover.has(entered) { fail :crosses_itself(entered) }
-        cover.push(entered)
-      }
-
-      covers[next] = cover
+      var windings = copy found[face]
+      for left in owners[dart] { windings.get_or_insert(left, 0) -= 1 }
+      for entered in owners[twin(dart)] { windings.get_or_insert(entered, 0) += 1 }
+      windings.retain((_, count) => count != 0)
+      found[next] = windings
       is_reached[next] = true
       waiting.push(next)
     }
   }
 
-  covers
+  found
+}
+
+// Returns the polygons that cover a face. A speck that's covered wrongly may be no fault of the
+// design's, so it's left as a gap, which is filled later.
+fn cover_of(windings: Windings, is_speck: Bool) -> List<Source> fails Problem {
+  cover = windings.keys()
+  crossed = cover.first_where(source => windings.get(source) != 1)
+  cells = cover.count(source => source is :cell(_))
+  if is_speck and (crossed is not none or cells > 1 or cover.size - cells > 1) { return [] }
+  if crossed is some(source) { fail :crosses_itself(source) }
+  cover
 }

@@ -150,6 +150,10 @@ pub fn Plane.corners(self, darts: [Int]) -> List<Point> {
 // Returns the face on a dart's right.
 pub fn Plane.across(self, dart: Int) -> Int { @face_of[twin(dart)] }
 
+pub fn Plane.perimeter(self, face: Int) -> F64 {
+  @faces[face].darts().sum(dart => @segment(dart).length())
+}
+
 pub fn Face.darts(self) -> List<Int> { @rings.flat_map(ring => ring) }
 
 fn Plane.trace_rings(self) -> List<List<Int>> {

@@ -93,3 +93,14 @@ test message {
   :crosses_itself(:cell(2)) => "cell 2 crosses itself, or has a hole that isn't inside it"
   :tangled(point(3, 4.5))   => "too many sides cross within snap of (3, 4.5)"
 }
+
+test "a corner may poke into another cell, if the overlap is at most 12 snaps around" {
+  (depth, is_accepted) = each((0.049, true), (0.051, false))
+  poking = polygon([(30.0 - depth, 15), (45.0 - depth, 0), (45.0 - depth, 30)])
+  design = Design { mesh: [box(0, 0, 30, 30), poking], min_neck: 2.0, tolerance: 0.2 }
+  if is_accepted {
+    expect checked_cut(design).pieces.size == 2
+  } else {
+    expect checked_cut(design) fails :overlap(:cell(0), :cell(1))
+  }
+}
