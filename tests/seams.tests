@@ -120,3 +120,7 @@ test "a side that's bent past a corner meets it, so that no silhouette seems to 
 test "corners that are merged past each other aren't taken for an overlap" {
   expect_silhouettes_adjoin(3_649_999_518)
 }
+
+test "nor for a crossing, where that makes a sliver at a sharp tip" {
+  expect_silhouettes_adjoin(172_876_836)
+}
