@@ -24,7 +24,7 @@
 - Points within twice `snap` are merged, so a detail that narrow may be lost, even from a silhouette. A side bends to meet a corner that was drawn within `snap` of it, even one that was then merged, and so may end up about three times `snap` from where it was drawn.
 - If a polygon comes apart, any part but its largest that averages under twice `snap` wide is no piece. It goes to what's beside it, which may be the outside, and is a silhouette only if nothing else is there.
 - A gap that's that narrow is filled in the same way, if pieces surround it.
-- An overlap or a self-crossing that's at most 12 times `snap` around isn't refused, since merging can make one. It's filled as such a gap is.
+- An overlap or a self-crossing that's that narrow, and at most 100 times `snap` around, isn't refused, since merging can make one. It's filled as such a gap is.
 - Pieces come in the mesh's order, and then the silhouettes. With no silhouettes, piece n is cell n, unless a cell is pinched to a point, which makes it two pieces.
 - Each part of a silhouette that falls apart is in `thin_necks`, with a neck of no length where it comes apart.
 - A silhouette may fill a gap in the mesh, or stick out of it.

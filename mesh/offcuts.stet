@@ -2,7 +2,6 @@
 
 import ../design { Design }
 import ./division { Division, Origin }
-import ./plane { outside }
 
 // What's left of a cell is a piece of its own if it has at least this part of the cell's area.
 const least_share = 1.0 / 3.0
@@ -28,13 +27,11 @@ fn find_crumbs(welded: Division, snap: F64) -> Set<Int> {
   faces = welded.plane.faces
   var seen = Set<Origin>(), crumbs = Set<Int>()
   for face in List.filled_by(faces.size, face => face).sorted_by(face => -faces[face].area) {
-    if face == outside { continue }
     if welded.origins[face] is some(origin) and not seen.has(origin) {
       seen.add(origin)
-      continue
+    } else if welded.plane.is_narrow(face, 2.0 * snap) {
+      crumbs.add(face)
     }
-
-    if faces[face].area < snap * welded.plane.perimeter(face) { crumbs.add(face) }
   }
 
   crumbs

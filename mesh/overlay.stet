@@ -5,8 +5,9 @@ import ../geometry/shapes { Polygon, signed_area }
 import ./plane { Plane, outside, twin }
 import ./welding { Network, Stroke, strokes_around }
 
-// Merging corners can turn a face inside out, if it's no more than this many snaps around.
-const max_speck = 12.0
+// Merging corners can turn a narrow face inside out, and the sharper a tip is, the longer that
+// face. This many snaps around allows for a tip of about 3 degrees.
+const max_speck = 100.0
 
 // How often each polygon winds around a face, if it does. In a sound design, that's once.
 type Windings = Map<Source, Int>
@@ -26,7 +27,8 @@ pub fn Overlay.new(polygons: [(Source, Polygon)], snap: F64) -> Overlay fails Pr
   drawn = Plane(network.points, links)
   var covers = List<List<Source>>()
   for face, windings in find_windings(drawn, owners) {
-    covers.push(cover_of(windings, drawn.perimeter(face) <= max_speck * snap))
+    is_speck = drawn.is_narrow(face, 2.0 * snap) and drawn.perimeter(face) <= max_speck * snap
+    covers.push(cover_of(windings, is_speck))
   }
 
   present = Set.of(covers.flat_map(cover => cover))

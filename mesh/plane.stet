@@ -154,6 +154,11 @@ pub fn Plane.perimeter(self, face: Int) -> F64 {
   @faces[face].darts().sum(dart => @segment(dart).length())
 }
 
+// Says whether a face averages less than some width.
+pub fn Plane.is_narrow(self, face: Int, width: F64) -> Bool {
+  face != outside and 2.0 * @faces[face].area < width * @perimeter(face)
+}
+
 pub fn Face.darts(self) -> List<Int> { @rings.flat_map(ring => ring) }
 
 fn Plane.trace_rings(self) -> List<List<Int>> {

@@ -94,9 +94,18 @@ test message {
   :tangled(point(3, 4.5))   => "too many sides cross within snap of (3, 4.5)"
 }
 
-test "a corner may poke into another cell, if the overlap is at most 12 snaps around" {
-  (depth, is_accepted) = each((0.049, true), (0.051, false))
-  poking = polygon([(30.0 - depth, 15), (45.0 - depth, 0), (45.0 - depth, 30)])
+fn wedge(depth: F64) -> Polygon {
+  polygon([(30.0 - depth, 15), (45.0 - depth, 0), (45.0 - depth, 30)])
+}
+
+test "an overlap is mended if it averages under two snaps wide, and is at most 100 around" {
+  (poking, is_accepted) = each(
+    (wedge(0.096), true),
+    (wedge(0.097), false),
+    (box(29.97, 10, 60, 10.96), true),
+    (box(29.97, 10, 60, 10.98), false),
+  )
+
   design = Design { mesh: [box(0, 0, 30, 30), poking], min_neck: 2.0, tolerance: 0.2 }
   if is_accepted {
     expect checked_cut(design).pieces.size == 2
