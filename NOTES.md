@@ -6,6 +6,10 @@
 - **Is a silhouette that's pinched to nothing refused?** No. It's cut as drawn, so it falls into several pieces, and it's reported, as a wider pinch is.
 - **Do two tabs match if their edges differ?** Yes. Only the tabs are compared, wherever they sit and however long their edges are, because such a tab still goes into the wrong socket. This lists more pairs than comparing whole edges would.
 - **Can a piece be turned face down?** No, so a tab doesn't match its mirror image.
+- **Should material be reported if it's thin but isn't a neck?** It isn't today, though it can break. A silhouette 0.5 by 20 mm is in no list, with a 2 mm neck. Nor is the 25 mm spike, under 0.8 mm thick, that a silhouette leaves where it meets a side at a shallow angle. Every corner tapers, so a report needs a length from the owner, such as "thinner than `min_neck` for over three necks".
+- **Should a ring that's pinched to nothing be reported?** It isn't today. If a hole is 0.03 mm from its outline, that's a thin neck. At 0.01 mm the two touch, the ring is cut open and stays one piece, and nothing is listed. It could get a neck of no length, as a silhouette that falls apart does.
+- **Should a crack just wider than `snap` be reported?** It isn't today, since it's a gap. Two cells that are 0.05 mm apart get two border cuts and no tab, and are only listed if that leaves one loose. `cut` could list such cracks, or close them by default.
+- **Should a tab stand on a tight curve?** It can't today. With a 2 mm neck, a round piece under about 25 mm across gets none, and is listed as `:crowded` and loose. A tab that bent with its edge would fit, but would be harder to compare with others.
 
 ## Rules that must always hold
 1. Every shared edge is in the cutting list exactly once.
@@ -22,9 +26,8 @@
 - Tabs that differ only by rounding match, even with a tolerance of 0.
 - An edge never goes plain to avoid a false fit. After up to 100 tries, it keeps the safe tab with the fewest matches.
 - Points within twice `snap` are merged, so a detail that narrow may be lost, even from a silhouette. A side bends to meet a corner that was drawn within `snap` of it, even one that was then merged, and so may end up about three times `snap` from where it was drawn.
-- If a polygon comes apart, any part but its largest that averages under twice `snap` wide is no piece. It goes to what's beside it, which may be the outside, and is a silhouette only if nothing else is there.
-- A gap that's that narrow is filled in the same way, if pieces surround it.
-- An overlap or a self-crossing that's that narrow, and at most 100 times `snap` around, isn't refused, since merging can make one. It's filled as such a gap is.
+- A crumb is an area that averages under twice `snap` wide, and is an enclosed gap or a polygon's lesser part. It goes to what's beside it, which may be the outside, and is a silhouette only if nothing else is there. So a sharp tip may be shortened, but leaves no extra piece.
+- An overlap or a self-crossing that's as narrow as a crumb, and at most 100 times `snap` around, is treated as one and isn't refused. Merging can make those.
 - Pieces come in the mesh's order, and then the silhouettes. With no silhouettes, piece n is cell n, unless a cell is pinched to a point, which makes it two pieces.
 - Each part of a silhouette that falls apart is in `thin_necks`, with a neck of no length where it comes apart.
 - A silhouette may fill a gap in the mesh, or stick out of it.

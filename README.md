@@ -40,9 +40,11 @@ demo/ is a program to start from. It draws a `grid`, `pebbles`, `bricks` or `whe
 | `silhouettes` | Special pieces, which are carved out of the mesh and get no tabs. The scraps that they leave are joined to neighboring pieces. |
 | `min_neck` | The thinnest material that a tab may have, or leave beside it. Add the width of your cut. |
 | `tolerance` | Two tabs match if one can be laid on the other, with their edges in line, so that their outlines are nowhere farther apart than this. A near miss may count as a match. |
-| `snap` | How far a corner may miss what it's meant to meet. A wider crack is a gap in the shape. The default is `min_neck / 100`. |
+| `snap` | How far a corner may miss what it's meant to meet. A wider crack is a gap in the shape, and a detail under twice as wide may be lost. The default is `min_neck / 100`. |
 
 `cut` fails with a `Problem` if cells overlap, silhouettes overlap, a polygon crosses itself or has no area, a number is out of range, or sides are too tangled to be made to meet.
+
+Very rarely, a sound design is refused as overlapping, where several corners lie within a few snaps of each other and each misses by up to a snap. Try a larger `snap`.
 
 ### What comes out
 | `Puzzle` | |
@@ -51,7 +53,7 @@ demo/ is a program to start from. It draws a `grid`, `pebbles`, `bricks` or `whe
 | `cuts` | The cutting list, with each edge once and the border last. A cut has a `path`, the pieces on its `left` and `right`, and a `joint`. |
 | `plain_edges` | The shared edges with no tab. Their `joint` says why: `:too_short` (under 4.5 necks), `:crowded` or `:silhouette`. |
 | `false_fits` | The pairs of tabs that still match after reshaping. |
-| `thin_necks` | Where the mesh or a silhouette itself pinches a piece thinner than `min_neck`. A neck with no length is where a silhouette falls apart. |
+| `thin_necks` | Where the mesh or a silhouette itself pinches a piece thinner than `min_neck`. A neck with no length is where a silhouette falls apart. A tapering tip, or a piece that's thin all over, may not be listed. |
 | `loose_pieces` | The pieces, apart from silhouettes, that aren't in the largest group that tabs hold together. |
 
 ### How large a puzzle can be
@@ -87,10 +89,10 @@ No proof says that `cut` accepts a good design, that an edge gets a tab, or that
 - Indexes and sums are in range.
 
 ## What's only tested
-The geometry is tested on grids, bricks, curved and serrated cells and random Voronoi meshes, with straight and curved silhouettes. The checks are in tests/rules.tests, and they measure with tests/ruler.tests, which shares no code with the package:
+The geometry is tested on grids, bricks, curved and serrated cells, random Voronoi meshes and meshes whose corners crowd within a few snaps, with straight and curved silhouettes. The checks are in tests/rules.tests, and they measure with tests/ruler.tests, which shares no code with the package:
 - No cuts cross, the pieces fill the shape, and no shared edge has become two borders.
 - Every tab overhangs its neck on both sides, is as thick as it says, and keeps `min_neck` from corners and other cuts.
 - The thin necks and the loose pieces are those that a plain search finds.
 - Silhouettes keep their outlines, to within four times the default `snap`.
 
-False fits are compared with the tabs' real outlines, on straight and curved edges, and just at the tolerance. Examples test the refusal of bad designs, the joining of scraps, the report of a silhouette that falls apart, and that the same random numbers give the same puzzle. A script in test/ adds the package to a new program, and proves and runs the example above there.
+Crescents are tested to stay in one piece, and necks to be found far from the origin. False fits are compared with the tabs' real outlines, on straight and curved edges, and just at the tolerance. Examples test the refusal of bad designs, the joining of scraps and crumbs, the report of a silhouette that falls apart, and that the same random numbers give the same puzzle. A script in test/ adds the package to a new program, and proves and runs the example above there.
