@@ -124,3 +124,19 @@ test "corners that are merged past each other aren't taken for an overlap" {
 test "nor for a crossing, where that makes a sliver at a sharp tip" {
   expect_silhouettes_adjoin(172_876_836)
 }
+
+test "a side isn't taken for an overlap where its two copies end at different points" {
+  mesh: List<Polygon> = [
+    polygon([(-17, -30), (23, -30), (0.039, -0.046), (-0.028, -0.048)]),
+    polygon([(-30, -30), (-17, -30), (-0.039, -0.052), (-30, -3)]),
+    polygon([(23, -30), (30, -30), (30, 2), (0.04, -0.037)]),
+    polygon([(1, 30), (-30, 30), (-30, -3), (0.007, -0.053)]),
+    polygon([(30, 2), (30, 14), (0.011, -0.018), (0.006, -0.053)]),
+    polygon([(30, 14), (30, 30), (1, 30), (-0.001, -0.023)]),
+  ]
+
+  puzzle = checked_cut(Design { mesh, min_neck: 2.0, tolerance: 0.2 })
+  expect puzzle.pieces.map(piece => piece.origin)
+    == List.filled_by(6, at => jigsaw.Origin.cells([at]))
+  expect_seamless(mesh)
+}
