@@ -45,6 +45,12 @@ test "an overlap is refused unless it's within snap, which is a hundredth of min
   expect checked_cut(Design { ..design, min_neck: 1.8 }) fails :overlap(:cell(0), :cell(1))
 }
 
+test "a long overlap is refused, though it's only a few snaps wide" {
+  mesh: List<Polygon> = [box(0, 0, 30.1, 30), box(30, 0, 60, 30)]
+  design = Design { mesh, min_neck: 2.0, tolerance: 0.2 }
+  expect checked_cut(design) fails :overlap(:cell(0), :cell(1))
+}
+
 test "a bad silhouette is refused, by its own number" {
   good = Design { mesh: grid(2, 2, 60, 60), min_neck: 2.0, tolerance: 0.2 }
   (figure, wanted) = each(

@@ -140,3 +140,36 @@ test "a side isn't taken for an overlap where its two copies end at different po
     == List.filled_by(6, at => jigsaw.Origin.cells([at]))
   expect_seamless(mesh)
 }
+
+// A side that rises from the middle, with one cell on its left and two on its right. The cell below
+// has a corner just to either side of its foot, and every corner misses by up to half a snap. The
+// last cell's top corner then reaches `overlap` into the left one.
+fn fork(edit rng: random.Rng, overlap: F64 = 0.0) -> List<Polygon> {
+  (left, right) = (-0.025 - 0.01 * rng.float(), 0.025 + 0.01 * rng.float())
+  branch = (0.0, 0.02 + 0.01 * rng.float())
+  var cells: List<Polygon> = [
+    polygon([(-30, -30), (30, -30), (30, 0), (right, 0), (left, 0), (-30, 0)]),
+    polygon([(-30, 0), (0, 0), (0, 30), (-30, 30)]),
+    polygon([(0, 0), (30, 0), (30, 20), branch]),
+    polygon([branch, (30, 20), (30, 30), (-overlap, 30)]),
+  ]
+
+  rng.shuffle(edit cells[1..])
+  for edit cell in cells {
+    for edit corner in cell.outline { corner += toward(tau * rng.float()) * 0.0099 }
+  }
+
+  cells
+}
+
+test "cells that were drawn along one side share it, wherever its ends are merged" (seed: u32) {
+  var rng = random.new(seed)
+  for _ in 0..3 { expect_seamless(fork(edit rng)) }
+}
+
+test "but they're refused if they really overlap along it" (seed: u32) {
+  var rng = random.new(seed)
+  overlap = 0.06 + 0.2 * rng.float()
+  design = Design { mesh: fork(edit rng, overlap), min_neck: 2.0, tolerance: 0.2 }
+  expect jigsaw.cut(design, edit rng) fails :overlap(_, _)
+}
