@@ -28,6 +28,7 @@
 - Points within twice `snap` are merged, so a detail that narrow may be lost, even from a silhouette. A side bends to meet a corner that was drawn within `snap` of it, even one that was then merged, and so may end up about three times `snap` from where it was drawn.
 - A crumb is an area that averages under twice `snap` wide, and is an enclosed gap or a polygon's lesser part. It goes to what's beside it, which may be the outside, and is a silhouette only if nothing else is there. So a sharp tip may be shortened, but leaves no extra piece.
 - An overlap or a self-crossing that's as narrow as a crumb, and at most 100 times `snap` around, is treated as one and isn't refused. Merging can make those.
+- Sides that were drawn within `snap` of each other stay one edge, even if merging parts them. The sliver between them goes to what's beyond its longest side. That holds if it averages under six times `snap` wide, and no more than 20 times `snap` of its outline was drawn apart.
 - Pieces come in the mesh's order, and then the silhouettes. With no silhouettes, piece n is cell n, unless a cell is pinched to a point, which makes it two pieces.
 - Each part of a silhouette that falls apart is in `thin_necks`, with a neck of no length where it comes apart.
 - A silhouette may fill a gap in the mesh, or stick out of it.

@@ -44,7 +44,7 @@ demo/ is a program to start from. It draws a `grid`, `pebbles`, `bricks` or `whe
 
 `cut` fails with a `Problem` if cells overlap, silhouettes overlap, a polygon crosses itself or has no area, a number is out of range, or sides are too tangled to be made to meet.
 
-Very rarely, a sound design is refused as overlapping, where several corners lie within a few snaps of each other and each misses by up to a snap. Try a larger `snap`.
+Rarely, a sound design is still refused as overlapping. That takes several corners within a few snaps of each other, each missing by up to a snap, and a silhouette's side that runs from there almost along a cell's. Try a larger `snap`.
 
 ### What comes out
 | `Puzzle` | |

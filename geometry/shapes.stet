@@ -26,6 +26,12 @@ pub fn Segment.length(self) -> F64 { distance(@from, @to) }
 
 pub fn Segment.direction(self) -> Point { (@to - @from).normalize_or_zero() }
 
+// Returns the direction straight to the segment's left.
+pub fn Segment.normal(self) -> Point {
+  along = @direction()
+  point(-along.y, along.x)
+}
+
 pub fn Segment.bounds(self) -> Bounds { Bounds { low: @from.min(@to), high: @from.max(@to) } }
 
 // Returns the point of the segment that is nearest to `target`.
@@ -66,6 +72,50 @@ pub fn Segment.is_near(self, other: Segment, limit: F64) -> Bool {
     or other.is_near_point(@from, limit)
     or other.is_near_point(@to, limit)
     or @crossing(other) is not none
+}
+
+// Some of a segment, by distance from where the segment starts.
+pub data Part { start: F64, end: F64 }
+
+// Returns the parts of the segment that are less than `limit` from any of the others, in order.
+pub fn Segment.parts_near(self, others: [Segment], limit: F64) -> List<Part> {
+  found = others.filter_map(other => @part_near(other, limit))
+  var merged = List<Part>()
+  for each in found.sorted_by(each => each.start) {
+    if edit merged.last() is some(last) and each.start <= last.end {
+      last.end = max(last.end, each.end)
+    } else {
+      merged.push(each)
+    }
+  }
+
+  merged
+}
+
+// What's near `other` is bounded by a circle around each of its ends, and a line along each side.
+fn Segment.part_near(self, other: Segment, limit: F64) -> Part? {
+  // From here on, this segment runs along the x axis from the origin.
+  axis = (@to - @from).normalize() else point(1, 0)
+  from = point(axis.dot(other.from - @from), axis.cross(other.from - @from))
+  to = point(axis.dot(other.to - @from), axis.cross(other.to - @from))
+  var start = F64.infinity(), end = -F64.infinity()
+  for center in [from, to] {
+    if center.y.abs() >= limit { continue }
+    reach = (limit * limit - center.y * center.y).sqrt()
+    start = min(start, center.x - reach)
+    end = max(end, center.x + reach)
+  }
+
+  aside = Segment { from, to }.normal() * limit
+  for (first, last) in [(from + aside, to + aside), (from - aside, to - aside)] {
+    if (first.y < 0.0) == (last.y < 0.0) { continue }
+    x = first.x + (last.x - first.x) * (first.y / (first.y - last.y))
+    start = min(start, x)
+    end = max(end, x)
+  }
+
+  if end <= 0.0 or start >= @length() { return none }
+  Part { start: max(start, 0.0), end: min(end, @length()) }
 }
 
 // Returns the segment that starts at a path's point.

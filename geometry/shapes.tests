@@ -19,6 +19,19 @@ test "segments are near at their ends, or where they cross" {
   expect not level.is_near(segment(20, 9, 20, 2), 2.0)
 }
 
+test "the parts of a segment that are near others are merged, and in order" {
+  others = [
+    segment(50, 3, 36, 3),
+    segment(10, -9, 10, 9),
+    segment(17, 4, 17, 9),
+    segment(0, 5, 40, 5),
+  ]
+  expect segment(0, 0, 40, 0).parts_near(others, 5.0)
+    == [Part { start: 5.0, end: 20.0 }, Part { start: 32.0, end: 40.0 }]
+  expect segment(11, 0, 11, 0).parts_near(others, 5.0) == [Part { start: 0.0, end: 0.0 }]
+  expect segment(25, 0, 25, 0).parts_near(others, 5.0) == []
+}
+
 test "a ring's area and inside, whichever way it runs" {
   dart = [point(0, 0), point(4, 2), point(0, 4), point(2, 2)]
   expect signed_area(dart) == 4.0 and signed_area(dart.reversed()) == -4.0

@@ -27,13 +27,14 @@ pub fn Division.new(asked: Design) -> Division fails Problem {
   drawn = Overlay(polygons_of(asked), snap_of(asked))
   origins = drawn.covers.map(cover => origin_of(cover))
   overlaid = Division { plane: drawn.plane, origins }
-  overlaid.joined_across(overlaid.darts_inside_silhouettes())
+  overlaid.joined_across(overlaid.darts_inside_polygons())
 }
 
-fn Division.darts_inside_silhouettes(self) -> List<Int> {
+// The mesh's sides run on under a silhouette, and a seam leaves a side inside the polygon it joins.
+fn Division.darts_inside_polygons(self) -> List<Int> {
   var inside = List<Int>()
   for dart, face in @plane.face_of {
-    if @is_silhouette(face) and @origins[@plane.across(dart)] == @origins[face] {
+    if @origins[face] is not none and @origins[@plane.across(dart)] == @origins[face] {
       inside.push(dart)
     }
   }

@@ -1,13 +1,20 @@
 // Draws all of a design's polygons on one plane, and finds which of them cover each face.
 
 import ../design { Problem, Source }
-import ../geometry/shapes { Polygon, signed_area }
+import ../geometry/shapes { Polygon, Segment, signed_area }
 import ./plane { Plane, outside, twin }
-import ./welding { Network, Stroke, strokes_around }
+import ./welding { Network, Side, Stroke, strokes_around }
 
 // Merging corners can turn a narrow face inside out, and the sharper a tip is, the longer that
 // face. This many snaps around allows for a tip of about 3 degrees.
 const max_speck = 100.0
+
+// Each side of a seam may have moved by about three snaps.
+const max_seam_width = 6.0
+
+// A seam's ends weren't drawn beside anything. They may take this many snaps of the way around it,
+// or a quarter if that's less.
+const max_seam_ends = 20.0
 
 // How often each polygon winds around a face, if it does. In a sound design, that's once.
 type Windings = Map<Source, Int>
@@ -16,19 +23,34 @@ pub data Overlay { plane: Plane, covers: List<List<Source>> }
 
 pub fn Overlay.new(polygons: [(Source, Polygon)], snap: F64) -> Overlay fails Problem {
   network = weld(polygons, snap)
-  var links = List<(Int, Int)>(), owners = List<List<Source>>()
+  var links = List<(Int, Int)>(), owners = List<List<Source>>(), given = List<List<Segment>>()
   for link, (left, right) in owners_by_link(network) {
     if left.is_empty() and right.is_empty() { continue }
     links.push(link)
-    owners.push(left.map(at => polygons[at].0))
-    owners.push(right.map(at => polygons[at].0))
+    owners.push(left.map(side => polygons[side.polygon].0))
+    owners.push(right.map(side => polygons[side.polygon].0))
+    given.push((left + right).map(side => side.given))
   }
 
   drawn = Plane(network.points, links)
-  var covers = List<List<Source>>()
+  var covers = List<List<Source>>(), seams = List<Int>()
   for face, windings in find_windings(drawn, owners) {
-    is_speck = drawn.is_narrow(face, 2.0 * snap) and drawn.perimeter(face) <= max_speck * snap
-    covers.push(cover_of(windings, is_speck))
+    is_crumb = drawn.is_narrow(face, 2.0 * snap)
+    is_speck = is_crumb and drawn.perimeter(face) <= max_speck * snap
+    is_swept_later = is_speck or (is_crumb and not is_covered_wrongly(windings))
+    if not is_swept_later and is_seam(drawn, face, given, snap) {
+      seams.push(face)
+      covers.push([])
+    } else {
+      covers.push(cover_of(windings, is_speck))
+    }
+  }
+
+  // A seam is closed by giving it to what's beyond its longest side.
+  for seam in seams {
+    darts = drawn.faces[seam].darts()
+    longest = darts.max_by(dart => drawn.segment(dart).length()) else panic("a face has sides")
+    covers[seam] = covers[drawn.across(longest)]
   }
 
   present = Set.of(covers.flat_map(cover => cover))
@@ -62,15 +84,15 @@ fn weld(polygons: [(Source, Polygon)], snap: F64) -> Network fails Problem {
   network
 }
 
-// Returns the polygons that have a side along each link, as those on its left and on its right.
-fn owners_by_link(network: Network) -> Map<(Int, Int), (List<Int>, List<Int>)> {
-  var owners = Map<(Int, Int), (List<Int>, List<Int>)>()
+// Returns the sides along each link, as those of the polygons on its left and on its right.
+fn owners_by_link(network: Network) -> Map<(Int, Int), (List<Side>, List<Side>)> {
+  var owners = Map<(Int, Int), (List<Side>, List<Side>)>()
   for side in network.sides {
     edit pair = owners.get_or_insert(side.link(), ([], []))
     if side.from < side.to {
-      add_owner(side.polygon, edit pair.0, edit pair.1)
+      add_owner(side, edit pair.0, edit pair.1)
     } else {
-      add_owner(side.polygon, edit pair.1, edit pair.0)
+      add_owner(side, edit pair.1, edit pair.0)
     }
   }
 
@@ -78,8 +100,36 @@ fn owners_by_link(network: Network) -> Map<(Int, Int), (List<Int>, List<Int>)> {
 }
 
 // Where a polygon runs out and back along one link, as a spike with no width does, the two cancel.
-fn add_owner(polygon: Int, edit owners: List<Int>, edit opposite: List<Int>) {
-  if opposite.find(polygon) is some(at) { _ = opposite.remove(at) } else { owners.push(polygon) }
+fn add_owner(side: Side, edit owners: List<Side>, edit opposite: List<Side>) {
+  if opposite.find_where(other => other.polygon == side.polygon) is some(at) {
+    _ = opposite.remove(at)
+  } else {
+    owners.push(side)
+  }
+}
+
+// A seam is a sliver between sides that the design has within a snap of each other. They part if
+// their ends are merged with different points, so however it's covered, that's no fault of the
+// design's. `given` has the design's sides along each link.
+fn is_seam(drawn: Plane, face: Int, given: [List<Segment>], snap: F64) -> Bool {
+  if not drawn.is_narrow(face, max_seam_width * snap) { return false }
+  darts = drawn.faces[face].darts()
+  var allowed = min(max_seam_ends * snap, drawn.perimeter(face) / 4.0)
+  for dart in darts {
+    (link, own) = (drawn.segment(dart), given[dart / 2])
+    facing = darts.filter(other => drawn.segment(other).direction().dot(link.direction()) < 0.0)
+    others = facing.flat_map(other => given[other / 2]).filter(side => not own.has(side))
+    var together = 0.0
+    for side in own {
+      along = Segment { from: side.nearest(link.from), to: side.nearest(link.to) }
+      together = max(together, along.parts_near(others, snap).sum(near => near.end - near.start))
+    }
+
+    allowed -= link.length() - together
+    if allowed < 0.0 { return false }
+  }
+
+  true
 }
 
 // Walks inward from the outside. A step across a dart leaves the polygons that own it, and enters
@@ -109,10 +159,15 @@ fn find_windings(drawn: Plane, owners: [List<Source>]) -> List<Windings> {
 // Returns the polygons that cover a face. A speck that's covered wrongly may be no fault of the
 // design's, so it's left as a gap, which is filled later.
 fn cover_of(windings: Windings, is_speck: Bool) -> List<Source> fails Problem {
-  cover = windings.keys()
-  crossed = cover.first_where(source => windings.get(source) != 1)
-  cells = cover.count(source => source is :cell(_))
-  if is_speck and (crossed is not none or cells > 1 or cover.size - cells > 1) { return [] }
-  if crossed is some(source) { fail :crosses_itself(source) }
-  cover
+  if is_speck and is_covered_wrongly(windings) { return [] }
+  for source, count in windings {
+    if count != 1 { fail :crosses_itself(source) }
+  }
+
+  windings.keys()
+}
+
+fn is_covered_wrongly(windings: Windings) -> Bool {
+  cells = windings.count((source, _) => source is :cell(_))
+  windings.any((_, count) => count != 1) or cells > 1 or windings.size - cells > 1
 }

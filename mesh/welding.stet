@@ -21,11 +21,12 @@ const max_follow = 3.0
 // sharp tip that just pokes through a side would be snipped off.
 const crossing_snap = 0.01
 
-// A straight part of a polygon's ring, as it was drawn.
-pub data Stroke { segment: Segment, polygon: Int }
+// A straight part of a polygon's ring, as it was drawn. `given` is the design's own side, which
+// `segment` may be a moved part of.
+pub data Stroke { segment: Segment, polygon: Int, given: Segment }
 
 // A stroke, or a part of one, between two of the network's points. `drawn` is the whole stroke.
-pub data Side { from: Int, to: Int, polygon: Int, drawn: Segment }
+pub data Side { from: Int, to: Int, polygon: Int, drawn: Segment, given: Segment }
 
 // The sides around a place couldn't be made to meet cleanly.
 pub data Tangled { near: Point }
@@ -43,7 +44,10 @@ pub type Network {
 }
 
 pub fn strokes_around(ring: [Point], polygon: Int) -> List<Stroke> {
-  List.filled_by(ring.size, at => Stroke { segment: side_at(ring, at), polygon })
+  List.filled_by(ring.size, at => {
+    segment = side_at(ring, at)
+    Stroke { segment, polygon, given: segment }
+  })
 }
 
 // The two points that a side joins, whichever way it runs.
@@ -60,7 +64,13 @@ pub fn Network.add(edit self, strokes: [Stroke]) {
     from = @weld(stroke.segment.from)
     to = @weld(stroke.segment.to)
     if from != to {
-      @add_side(Side { from, to, polygon: stroke.polygon, drawn: stroke.segment })
+      @add_side(Side {
+        from,
+        to,
+        polygon: stroke.polygon,
+        drawn: stroke.segment,
+        given: stroke.given,
+      })
     }
   }
 }
@@ -83,7 +93,9 @@ pub fn Network.add_beneath(edit self, mesh: [Stroke]) {
   settled.add(mesh)
   settled.split_until_settled(false)
   for place in settled.points { _ = @weld(place) }  // This numbers them in the order of drawing.
-  @add(settled.sides.map(side => Stroke { segment: settled.segment(side), polygon: side.polygon }))
+  @add(settled.sides.map(side => {
+    Stroke { segment: settled.segment(side), polygon: side.polygon, given: side.given }
+  }))
 }
 
 // Returns the nearest point that can stand for a place, and adds one if there's none.

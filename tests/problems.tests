@@ -51,6 +51,20 @@ test "a long overlap is refused, though it's only a few snaps wide" {
   expect checked_cut(design) fails :overlap(:cell(0), :cell(1))
 }
 
+test "so is one that's drawn as sides no longer than a snap or two" {
+  sides = each(100, 400)
+  edge = List.filled_by(sides + 1, at => point(0, 4.0 * F64(at) / F64(sides)))
+  mesh = [-1.0, 1.0].map(way => Polygon {
+    outline: edge.map(each => each - point(0.04 * way, 0))
+      + [point(9.0 * way, 4), point(9.0 * way, 0)],
+  })
+
+  expect checked_cut(Design { mesh, min_neck: 2.0, tolerance: 0.2 }) fails :overlap(
+    :cell(0),
+    :cell(1),
+  )
+}
+
 test "a bad silhouette is refused, by its own number" {
   good = Design { mesh: grid(2, 2, 60, 60), min_neck: 2.0, tolerance: 0.2 }
   (figure, wanted) = each(
