@@ -1,15 +1,7 @@
 # Notes
 
 ## Open questions
-- **Is a silhouette one of the mesh's polygons, or laid over them?** It's laid over them and carved out, which covers both: to protect a polygon of the mesh, give it as a silhouette too.
-- **Do silhouettes get tabs?** No, since a tab would spoil the figure. Their edges are reported as plain, and only the pieces around them hold them in.
-- **Is a silhouette that's pinched to nothing refused?** No. It's cut as drawn, so it falls into several pieces, and it's reported, as a wider pinch is.
-- **Do two tabs match if their edges differ?** Yes. Only the tabs are compared, wherever they sit and however long their edges are, because such a tab still goes into the wrong socket. This lists more pairs than comparing whole edges would.
-- **Can a piece be turned face down?** No, so a tab doesn't match its mirror image.
-- **Should material be reported if it's thin but isn't a neck?** It isn't today, though it can break. A silhouette 0.5 by 20 mm is in no list, with a 2 mm neck. Nor is the 25 mm spike, under 0.8 mm thick, that a silhouette leaves where it meets a side at a shallow angle. Every corner tapers, so a report needs a length from the owner, such as "thinner than `min_neck` for over three necks".
-- **Should a ring that's pinched to nothing be reported?** It isn't today. If a hole is 0.03 mm from its outline, that's a thin neck. At 0.01 mm the two touch, the ring is cut open and stays one piece, and nothing is listed. It could get a neck of no length, as a silhouette that falls apart does.
-- **Should a crack just wider than `snap` be reported?** It isn't today, since it's a gap. Two cells that are 0.05 mm apart get two border cuts and no tab, and are only listed if that leaves one loose. `cut` could list such cracks, or close them by default.
-- **Should a tab stand on a tight curve?** It can't today. With a 2 mm neck, a round piece under about 25 mm across gets none, and is listed as `:crowded` and loose. A tab that bent with its edge would fit, but would be harder to compare with others.
+None.
 
 ## Rules that must always hold
 1. Every shared edge is in the cutting list exactly once.
@@ -19,8 +11,14 @@
 5. Any two tabs that match within my tolerance are listed as a possible false fit.
 6. A silhouette keeps the outline that I drew.
 7. The same design and the same random numbers give the same puzzle.
+8. I'm told of all material that stays thinner than my thinnest neck for over three and a half necks, and of every place where a piece touches itself.
+9. I'm told of every crack of that length between two pieces.
 
 ## Other rules
+- Silhouettes are laid over the mesh and carved out. To protect a polygon of the mesh, give it as a silhouette too.
+- Silhouettes get no tabs, since a tab would spoil the figure. Only the pieces around them hold them in.
+- Tabs are compared without their edges, wherever they sit and however long those are, because such a tab still goes into the wrong socket. A tab doesn't match its mirror image, since pieces aren't turned face down.
+- A curve that's too tight for a tab stays plain, and is reported as `:crowded`. With a 2 mm neck, that's a round piece under about 25 mm across.
 - An edge ends where three or more boundaries meet, or where it turns by more than 25°. It gets at most one tab, however long it is.
 - A tab is sized for the smaller of its two pieces, and goes first to the piece with fewer tabs for its sockets.
 - Tabs that differ only by rounding match, even with a tolerance of 0.
@@ -30,10 +28,15 @@
 - An overlap or a self-crossing that's as narrow as a crumb, and at most 100 times `snap` around, is treated as one and isn't refused. Merging can make those.
 - Sides that were drawn within `snap` of each other stay one edge, even if merging parts them. The sliver between them goes to what's beyond its longest side. That holds if it averages under six times `snap` wide, and no more than 20 times `snap` of its outline was drawn apart.
 - Pieces come in the mesh's order, and then the silhouettes. With no silhouettes, piece n is cell n, unless a cell is pinched to a point, which makes it two pieces.
-- Each part of a silhouette that falls apart is in `thin_necks`, with a neck of no length where it comes apart.
+- A silhouette that's pinched to nothing is cut as drawn, so it falls apart. Each part is in `thin_necks`, with a neck of no length where it comes apart.
 - A silhouette may fill a gap in the mesh, or stick out of it.
 - If a silhouette leaves less than a third of a cell, that part joins the ordinary piece that it shares most boundary with. With no such neighbor, it stays a loose piece.
 - If a silhouette pinches a piece against another ordinary piece, the two are joined. Any other pinch is reported.
-- A thin neck is a place that narrows and widens again. A tapering tip isn't reported, and nor is a convex cell that's thin all over, or a place where a hole just touches its outline.
+- A neck is a place that narrows and widens again. Each that's thinner than `min_neck` is in `thin_necks`, however short.
+- So is each stretch of a piece that stays thinner than `min_neck` for over three necks, measured along it. It gets one entry, a line across it that's shorter than `min_neck`, unless a neck in it is listed.
+- A piece that touches itself stays one piece, and has a neck of no length there.
+- Two pieces have a crack if empty space between them stays narrower than `min_neck` for over three necks. Each pair is listed once, with the lower piece first, in order.
+- A stretch or a crack from two and a half to three and a half necks long may be listed or not. A shorter one never is.
+- Stretches, touches and cracks are only reported. No piece is joined, and no cut changes, because of them.
 - `min_neck` and `snap` are from 1e-30 to 1e30, `tolerance` may also be less or 0, and no coordinate is over 1e12 snaps from the origin. These limits come from F64.
 - If sides cross or graze each other so often that 64 rounds of splitting can't make them meet cleanly, `cut` fails with `:tangled`.
