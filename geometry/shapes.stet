@@ -24,6 +24,8 @@ pub data Segment { from: Point, to: Point }
 
 pub fn Segment.length(self) -> F64 { distance(@from, @to) }
 
+pub fn Segment.middle(self) -> Point { @from.mix(@to, 0.5) }
+
 pub fn Segment.direction(self) -> Point { (@to - @from).normalize_or_zero() }
 
 // Returns the direction straight to the segment's left.
