@@ -20,7 +20,8 @@ pub data Puzzle {
   // Every pair of tabs that match within the tolerance.
   false_fits: List<FalseFit>,
 
-  // Each place where the design itself pinches a piece thinner than `min_neck`.
+  // Each place where the design itself pinches a piece thinner than `min_neck`, or leaves it that
+  // thin for over three necks.
   thin_necks: List<ThinNeck>,
 
   // The pieces, apart from silhouettes, that aren't in the largest group that tabs hold together.

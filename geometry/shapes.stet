@@ -79,6 +79,15 @@ pub fn Segment.is_near(self, other: Segment, limit: F64) -> Bool {
 // Some of a segment, by distance from where the segment starts.
 pub data Part { start: F64, end: F64 }
 
+pub fn Segment.part(self, part: Part) -> Segment {
+  Segment { from: @point_at(part.start), to: @point_at(part.end) }
+}
+
+// Returns the point that's some distance along the segment.
+pub fn Segment.point_at(self, along: F64) -> Point {
+  if along >= @length() { @to } else { @from + @direction() * along }
+}
+
 // Returns the parts of the segment that are less than `limit` from any of the others, in order.
 pub fn Segment.parts_near(self, others: [Segment], limit: F64) -> List<Part> {
   found = others.filter_map(other => @part_near(other, limit))
@@ -128,6 +137,10 @@ pub fn segment_at(path: [Point], at: Int) -> Segment {
 // Returns the segment that starts at a ring's point.
 pub fn side_at(ring: [Point], at: Int) -> Segment {
   Segment { from: ring[at], to: ring[(at + 1) % ring.size] }
+}
+
+pub fn sides_around(ring: [Point]) -> List<Segment> {
+  List.filled_by(ring.size, at => side_at(ring, at))
 }
 
 // This is positive for a ring that runs counterclockwise.

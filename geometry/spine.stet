@@ -21,6 +21,15 @@ data Corner { place: Point, trail: Trail, is_fixed: Bool }
 // mouth. The time grows with the square of the bank's length in widths.
 pub fn length_along(bank: [Point], width: F64) -> F64 {
   var corners = corners_along(bank, width), longest = 0.0
+
+  // From a round end, the trail that's kept may start off to one side. The straight way makes up
+  // for that.
+  for one in corners {
+    for other in corners {
+      longest = max(longest, one.trail.length_to(other.trail.behind))
+    }
+  }
+
   while corners.size > 2 {
     ear = narrowest_ear(corners) else return longest
     (before, after) = beside(ear, corners.size)
@@ -56,15 +65,16 @@ fn corners_along(bank: [Point], width: F64) -> List<Corner> {
   })
 }
 
-// Returns the corner that juts out between the two that are closest together.
+// Returns the corner that juts out, and lies on the smallest circle with the two beside it.
 fn narrowest_ear(corners: [Corner]) -> Int? {
   var found: Int? = none, least = F64.infinity()
   for at, corner in corners {
     (before, after) = beside(at, corners.size)
     (from, to) = (corners[before].place - corner.place, corners[after].place - corner.place)
-    if not corner.is_fixed and to.cross(from) >= 0.0 and (to - from).length_squared() < least {
+    diameter = from.length() * to.length() * (to - from).length() / to.cross(from)
+    if not corner.is_fixed and 0.0 < diameter < least {
       found = at
-      least = (to - from).length_squared()
+      least = diameter
     }
   }
 

@@ -16,6 +16,16 @@ test "a strip is measured from end to end, and its width adds under half a width
   expect length - 0.2 < found < length + 0.9
 }
 
+test "a round end counts in full" {
+  turn = F64(each(0..6))
+  half = List.filled_by(21, at => {
+    angle = tau * (F64(at) / 40.0 - 0.25)
+    (point(angle.cos(), angle.sin()) * 0.99 + point(2.51, 0)).rotate(point(turn.cos(), turn.sin()))
+  })
+
+  expect length_along(half + half.map(each => -each) + [half[0]], 2.0).is_near(7.0, 0.2)
+}
+
 test "a horn is measured around its curve" {
   (radius, length) = (each(1.5, 2.0, 5.0), 7.0)
   sides = [1.0, -1.0].map(way => List.filled_by(61, at => {

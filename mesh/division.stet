@@ -3,7 +3,8 @@
 import graph { UnionFind }
 import ../design { Design, Problem, Source, polygons_of, snap_of }
 import ../geometry/necks { Neck, find_necks }
-import ../geometry/shapes { Point, distance }
+import ../geometry/shapes { Point, Segment, distance }
+import ../geometry/stretches { find_stretches }
 import ./overlay { Overlay }
 import ./plane { Plane, twin }
 
@@ -11,7 +12,8 @@ import ./plane { Plane, twin }
 // have parts of several cells, and a cell may be in several pieces.
 pub type Origin = cells(List<Int>) | silhouette(Int)
 
-// A line across a piece, where it's pinched. Where a silhouette falls apart, it has no length.
+// A line across a piece, where it's pinched or stays thin. Where a silhouette falls apart, it has
+// no length.
 pub data ThinNeck { piece: Int, from: Point, to: Point }
 
 // A face that has an origin is a piece. The others are outside the shape, or gaps in it.
@@ -126,10 +128,14 @@ pub fn Division.thin_necks(self, min_neck: F64) -> List<ThinNeck> {
       found.push(ThinNeck { piece, from: neck.span.from, to: neck.span.to })
     }
 
+    var breaks = List<Segment>()
     if origin is :silhouette(figure) and parts_of.get(figure) is some(parts) and parts.size > 1 {
       place = @parting_point(face, parts)
-      found.push(ThinNeck { piece, from: place, to: place })
+      breaks.push(Segment { from: place, to: place })
     }
+
+    stretches = find_stretches(@rings_of(face), min_neck, necks.map(neck => neck.span) + breaks)
+    found.append((breaks + stretches).map(span => ThinNeck { piece, from: span.from, to: span.to }))
   }
 
   found
@@ -154,7 +160,11 @@ fn Division.corners_of(self, face: Int) -> List<Point> {
 }
 
 pub fn Division.necks_of(self, face: Int, min_neck: F64) -> List<Neck> {
-  find_necks(@plane.faces[face].rings.map(ring => @plane.corners(ring)), min_neck)
+  find_necks(@rings_of(face), min_neck)
+}
+
+fn Division.rings_of(self, face: Int) -> List<List<Point>> {
+  @plane.faces[face].rings.map(ring => @plane.corners(ring))
 }
 
 fn combined(so_far: Origin?, added: Origin?) -> Origin? {

@@ -61,6 +61,29 @@ pub fn narrows(shape: Polygon, limit: F64, slack: F64 = 1e-7) -> List<Line> {
   found
 }
 
+// Returns how far a side goes with one of some others straight across from it, on its left and
+// under `limit` away. It only looks at sides that are three limits long, and may fall half a limit
+// short.
+pub fn longest_thin_run(side: Line, others: [Line], limit: F64) -> F64 {
+  length = (side.1 - side.0).length()
+  if not 3.0 * limit < length < 1000.0 * limit { return 0.0 }
+  along = (side.1 - side.0) / length
+  var longest = 0.0, start = 0.0, done = 0.0
+  while done < length {
+    from = side.0 + along * done
+    probe = (from, from + point(-along.y, along.x) * limit)
+    if others.any(other => other != side and cross(probe, other)) {
+      longest = max(longest, done - start)
+    } else {
+      start = done + limit / 4.0
+    }
+
+    done += limit / 4.0
+  }
+
+  longest
+}
+
 // Says whether some side leads from a corner toward a target.
 fn can_approach(corner: Point, target: Point, sides: [Line], slack: F64) -> Bool {
   sides.any(((from, to)) => {

@@ -2,7 +2,10 @@
 
 import jigsaw { Design, Point, Puzzle, Tab, point }
 import random
-import ./ruler { Line, cross, distance_to, is_inside, lines_along, lines_around, narrows, upright }
+import ./ruler {
+  Line, cross, distance_to, is_inside, lines_along, lines_around, longest_thin_run, narrows,
+  upright,
+}
 
 // Cuts a puzzle, and checks every rule. Each silhouette should make `parts` pieces.
 pub fn checked_cut(design: Design, seed: Int = 1, parts: Int = 1) -> Puzzle {
@@ -165,6 +168,12 @@ fn expect_thin_necks_reported(design: Design, puzzle: Puzzle) {
       puzzle.thin_necks.filter(neck => neck.piece == number).map(neck => (neck.from, neck.to))
     for (from, to) in narrows(piece.shape, 0.9999 * design.min_neck) {
       expect distance_to(from.mix(to, 0.5), reported) < slack
+    }
+
+    if reported.is_empty() {
+      sides = lines_around(piece.shape)
+      limit = 0.99 * design.min_neck
+      expect sides.all(side => longest_thin_run(side, sides, limit) <= 3.5 * design.min_neck)
     }
   }
 

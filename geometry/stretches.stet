@@ -1,0 +1,144 @@
+// Finds where a polygon stays thin for a long way, as a spike or a sliver does.
+//
+// A disc as wide as the limit is rolled around the inside. A bank is a run of the boundary that it
+// can't touch. A thin stretch that has several banks also has a neck between them, so the stretches
+// that are left to find have one bank each.
+
+import math { tau }
+import ./bounds_tree { BoundsTree }
+import ./shapes { Bounds, Part, Point, Segment, distance, point, sides_around }
+import ./spine
+
+// Something is long if it stays thin for more than this many times the limit.
+pub const long_stretch = 3.0
+
+// Allows for rounding where the disc just fits.
+const slack = 1e-6
+
+// The disc turns around a corner in steps of at most this angle.
+const max_turn = tau / 72.0
+
+// As the disc touches `side` along `foot`, its center moves along `track`. While it turns around
+// the side's first corner, the foot stays still.
+data Step { side: Segment, foot: Segment, track: Segment }
+
+data Bank { steps: List<Step>, is_closed: Bool }
+
+type Disc { width: F64, sides: List<Segment>, tree: BoundsTree }
+
+// Returns a line across each long stretch that's thinner than `limit`, unless it has one of the
+// `known` necks. Each ring has the polygon on its left.
+pub fn find_stretches(rings: [List<Point>], limit: F64, known: [Segment]) -> List<Segment> {
+  sides = rings.flat_map(ring => sides_around(ring))
+  disc = Disc { width: limit, sides, tree: BoundsTree(sides.map(side => side.bounds())) }
+  rings.flat_map(ring => disc.banks_along(ring)).filter_map(bank => {
+    if bank.is_long(limit) and not known.any(neck => bank.has_neck(neck, limit)) {
+      disc.line_across(bank)
+    } else {
+      none
+    }
+  })
+}
+
+// Returns the other sides that the disc could meet while it touches this one.
+fn Disc.sides_near(self, side: Segment) -> List<Segment> {
+  @tree.overlapping(side.bounds().grown(@width)).map(at => @sides[at]).filter(each => each != side)
+}
+
+fn Disc.banks_along(self, ring: [Point]) -> List<Bank> {
+  sides = sides_around(ring)
+  var runs: List<List<Step>> = [[]]
+  for at, side in sides {
+    near = @sides_near(side)
+    for step in steps_along(sides[(at - 1).floor_mod(sides.size)], side, @width / 2.0) {
+      blocked = step.track.parts_near(near, @width / 2.0 * (1.0 - slack))
+      for part in blocked {
+        if part.start > 0.0 { runs.push([]) }
+        runs[runs.size - 1].push(step.part(part))
+      }
+
+      if blocked.last()?.end != step.track.length() { runs.push([]) }
+    }
+  }
+
+  // The ring's first corner may be partway along a bank.
+  is_closed = runs.size == 1
+  if not is_closed { runs[0] = runs.remove(runs.size - 1) + runs[0] }
+  runs.filter_map(steps => if steps.is_empty() { none } else { Bank { steps, is_closed } })
+}
+
+// Rolls around the corner that a side starts at, if that juts into the polygon, and then along it.
+fn steps_along(before: Segment, side: Segment, radius: F64) -> List<Step> {
+  (from, to) = (before.normal(), side.normal())
+  turn = min(from.cross(to).atan2(from.dot(to)), 0.0)
+  count = (-turn / max_turn).ceil().to_int() else panic("an angle is finite")
+  var steps = List<Step>()
+  for at in 0..count {
+    // The track goes outside the true arc, or the corner itself would block it.
+    angle = turn / F64(count)
+    reach = from * (radius / (angle / 2.0).cos())
+    ends = [at, at + 1].map(done => side.from + turned(reach, angle * F64(done)))
+    foot = Segment { from: side.from, to: side.from }
+    steps.push(Step { side, foot, track: Segment { from: ends[0], to: ends[1] } })
+  }
+
+  track = Segment { from: side.from + to * radius, to: side.to + to * radius }
+  steps + [Step { side, foot: side, track }]
+}
+
+fn turned(arrow: Point, angle: F64) -> Point { arrow.rotate(point(angle.cos(), angle.sin())) }
+
+fn Step.part(self, part: Part) -> Step {
+  Step { ..self, foot: @foot.part(part), track: @track.part(part) }
+}
+
+fn Bank.is_long(self, limit: F64) -> Bool {
+  // A bank goes along a stretch and back, so this rules out an ordinary corner.
+  if @steps.sum(step => step.foot.length()) <= 2.0 * long_stretch * limit { return false }
+  starts = @steps.map(step => step.foot.from)
+  path = starts + [if @is_closed { starts[0] } else { @steps[@steps.size - 1].foot.to }]
+
+  // What's plainly long isn't measured, which would be slow.
+  bounds = Bounds.around(path)
+  (bounds.high - bounds.low).max_abs_component() > (long_stretch + 1.0) * limit
+    or spine.length_along(path, limit) > long_stretch * limit
+}
+
+// A corner may be on two banks, so this also asks which way the neck leaves it.
+fn Bank.has_neck(self, neck: Segment, limit: F64) -> Bool {
+  margin = limit / 100.0
+  [neck, Segment { from: neck.to, to: neck.from }].any(span => {
+    center = span.from + span.direction() * (limit / 2.0)
+    @steps.any(step => {
+      step.foot.is_near_point(span.from, margin)
+        and (span.from == span.to or step.track.is_near_point(center, margin))
+    })
+  })
+}
+
+// Returns the squarest of the lines that cross a stretch from the middles of its bank's sides.
+fn Disc.line_across(self, bank: Bank) -> Segment? {
+  lines = bank.steps.filter_map(step => {
+    if step.foot.from == step.foot.to { return none }
+    span = try @line_from(step.foot.middle(), step.side)
+    (span, span.direction().dot(step.side.normal()))
+  })
+
+  (try lines.max_by(((_, squareness)) => squareness)).0
+}
+
+// Shrinks the disc at a place on a side until it fits, and joins the two places that it touches.
+fn Disc.line_from(self, from: Point, side: Segment) -> Segment? {
+  (inward, near) = (side.normal(), @sides_near(side))
+  var found: Segment? = none, radius = @width / 2.0
+  loop {
+    center = from + inward * radius
+    to = near.map(each => each.nearest(center)).min_by(each => distance(each, center)) else break
+    smaller = (to - from).length_squared() / (2.0 * (to - from).dot(inward))
+    if not 0.0 < smaller < radius * (1.0 - slack) { break }
+    found = Segment { from, to }
+    radius = smaller
+  }
+
+  found
+}
