@@ -12,8 +12,8 @@ import ./plane { Plane, twin }
 // have parts of several cells, and a cell may be in several pieces.
 pub type Origin = cells(List<Int>) | silhouette(Int)
 
-// A line across a piece, where it's pinched or stays thin. Where a silhouette falls apart, it has
-// no length.
+// A line across a piece, where it's pinched or stays thin. Where a silhouette falls apart, or a
+// piece touches itself, it has no length.
 pub data ThinNeck { piece: Int, from: Point, to: Point }
 
 // A face that has an origin is a piece. The others are outside the shape, or gaps in it.
@@ -128,17 +128,24 @@ pub fn Division.thin_necks(self, min_neck: F64) -> List<ThinNeck> {
       found.push(ThinNeck { piece, from: neck.span.from, to: neck.span.to })
     }
 
-    var breaks = List<Segment>()
+    var places = @touches_of(face)
     if origin is :silhouette(figure) and parts_of.get(figure) is some(parts) and parts.size > 1 {
-      place = @parting_point(face, parts)
-      breaks.push(Segment { from: place, to: place })
+      places.push_unique(@parting_point(face, parts))
     }
 
+    breaks = places.map(place => Segment { from: place, to: place })
     stretches = find_stretches(@rings_of(face), min_neck, necks.map(neck => neck.span) + breaks)
     found.append((breaks + stretches).map(span => ThinNeck { piece, from: span.from, to: span.to }))
   }
 
   found
+}
+
+// Returns the points that a face's boundary passes through more than once.
+fn Division.touches_of(self, face: Int) -> List<Point> {
+  var visits = Map<Int, Int>()
+  for dart in @plane.faces[face].darts() { visits.increment(@plane.starts[dart]) }
+  visits.filter_map((start, count) => if count > 1 { @plane.points[start] } else { none })
 }
 
 // A silhouette that's pinched to nothing falls into parts. Returns the corner of one that's nearest

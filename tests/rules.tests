@@ -170,8 +170,12 @@ fn expect_thin_necks_reported(design: Design, puzzle: Puzzle) {
       expect distance_to(from.mix(to, 0.5), reported) < slack
     }
 
+    sides = lines_around(piece.shape)
+    for corner in repeated_corners(sides) {
+      expect reported.count(line => line == (corner, corner)) == 1
+    }
+
     if reported.is_empty() {
-      sides = lines_around(piece.shape)
       limit = 0.99 * design.min_neck
       expect sides.all(side => longest_thin_run(side, sides, limit) <= 3.5 * design.min_neck)
     }
@@ -183,12 +187,23 @@ fn expect_thin_necks_reported(design: Design, puzzle: Puzzle) {
     expect (neck.to - neck.from).length() < design.min_neck
     expect distance_to(neck.from, sides) < slack and distance_to(neck.to, sides) < slack
     if neck.from == neck.to {
-      expect piece.origin is :silhouette(_)
+      falls_apart = piece.origin is :silhouette(_)
         and puzzle.pieces.count(each => each.origin == piece.origin) > 1
+      expect falls_apart or repeated_corners(sides).has(neck.from)
     } else {
       expect is_inside(neck.from.mix(neck.to, 0.5), piece.shape)
     }
   }
+}
+
+fn repeated_corners(sides: [Line]) -> List<Point> {
+  var seen = Set<LineKey>(), repeated = List<Point>()
+  for (corner, _) in sides {
+    if seen.has(key(corner, corner)) { repeated.push(corner) }
+    seen.add(key(corner, corner))
+  }
+
+  repeated
 }
 
 // What isn't listed is one whole group, and no other group is larger.

@@ -1,0 +1,59 @@
+// Rings that are pinched to nothing.
+
+import jigsaw { Design, Point, Polygon, grid, point, polygon }
+import random
+import ../demo/meshes { box }
+import ./rules { checked_cut }
+
+// Cuts a design, expects a piece for each polygon and only necks of no length, and returns those.
+fn touches(take mesh: List<Polygon>, take silhouettes: List<Polygon> = []) -> List<(Int, Point)> {
+  count = mesh.size + silhouettes.size
+  puzzle = checked_cut(Design { mesh, silhouettes, min_neck: 2.0, tolerance: 0.2 })
+  expect puzzle.pieces.size == count and puzzle.thin_necks.all(neck => neck.from == neck.to)
+  puzzle.thin_necks.map(neck => (neck.piece, neck.from))
+}
+
+fn square_with(holes: [Polygon]) -> Polygon {
+  Polygon { ..box(0, 0, 30, 30), holes: holes.map(hole => hole.outline) }
+}
+
+// Stands on its lowest corner.
+fn diamond(x: F64, y: F64, size: F64) -> Polygon {
+  polygon([(x, y), (x + size, y + size), (x, y + 2.0 * size), (x - size, y + size)])
+}
+
+test "a hole that touches its outline is reported there, in a cell or a silhouette" {
+  ring = square_with([polygon([(15, 0.01), (25, 15), (15, 25), (5, 15)])])
+  expect (if each(true, false) { touches([ring]) } else { touches([], [ring]) })
+    == [(0, point(15, 0.01))]
+}
+
+test "so is a hole that touches another" {
+  expect touches([square_with([diamond(15, 5, 5), diamond(15, 15, 5)])]) == [(0, point(15, 15))]
+}
+
+test "and a silhouette that touches a cell's side, which joins no pieces" {
+  expect touches(grid(1, 2, 30, 60), [diamond(15, 30, 8)]) == [(1, point(15, 30))]
+}
+
+test "a place is listed once, however many holes meet there" {
+  holes = [polygon([(15, 0), (8, 15), (4, 9)]), polygon([(15, 0), (26, 9), (22, 15)])]
+  expect touches([square_with(holes)]) == [(0, point(15, 0))]
+}
+
+test "a touch stands for the sharp tips that meet at it" {
+  flat = polygon([(15, 0), (26, 2), (15, 20), (4, 2)])
+  expect touches([square_with([flat])]) == [(0, point(15, 0))]
+}
+
+test "pieces that only touch each other aren't reported" {
+  expect touches([box(0, 0, 30, 30), box(30, 30, 60, 60)]).is_empty()
+}
+
+test "a ring is reported once, however nearly it's pinched" (seed: u32) {
+  var rng = random.new(seed)
+  (x, gap) = (10.0 + 10.0 * rng.float(), 0.08 * rng.float() - 0.019)
+  ring = square_with([diamond(x, gap, 7)])
+  puzzle = checked_cut(Design { mesh: [ring], min_neck: 2.0, tolerance: 0.2 })
+  expect puzzle.thin_necks.map(neck => neck.from) == [point(x, gap)]
+}
