@@ -73,6 +73,13 @@ pub fn polygons_of(design: Design) -> List<(Source, Polygon)> {
     + List.filled_by(design.mesh.size, at => (Source.cell(at), design.mesh[at]))
 }
 
+pub fn polygon_of(design: Design, source: Source) -> read Polygon {
+  match source {
+    :cell(at) => design.mesh[at]
+    :silhouette(at) => design.silhouettes[at]
+  }
+}
+
 pub fn check_numbers(design: Design) fails Problem {
   if not min_length <= design.min_neck <= max_length { fail :bad_min_neck }
   if not 0.0 <= design.tolerance <= max_length { fail :bad_tolerance }

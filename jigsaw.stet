@@ -120,7 +120,7 @@ pub fn cut(asked: Design, edit rng: random.Rng) -> Puzzle fails Problem uses not
   laid_out = Layout(divided)
   cuts = growing.grow_tabs(laid_out, asked, edit rng)
   prove every at, region in laid_out.regions { puzzle.go_around(region.rings, at, cuts) }
-  puzzle.assemble(laid_out.regions, cuts, divided.thin_necks(asked.min_neck), asked.tolerance)
+  puzzle.assemble(laid_out.regions, cuts, divided.thin_necks(asked), asked.tolerance)
 }
 
 fn divide(asked: Design) -> Division fails Problem {

@@ -26,17 +26,17 @@ data Bank { steps: List<Step>, is_closed: Bool }
 
 type Disc { width: F64, sides: List<Segment>, tree: BoundsTree }
 
-// Returns a line across each long stretch that's thinner than `limit`, unless it has one of the
-// `known` necks. Each ring has the polygon on its left.
-pub fn find_stretches(rings: [List<Point>], limit: F64, known: [Segment]) -> List<Segment> {
+// `corners` are those of the stretch's bank. `line` crosses it, unless it has a known neck.
+pub data Stretch { corners: List<Point>, line: Segment? }
+
+// Returns the long stretches that are thinner than `limit`. Each ring has the polygon on its left.
+pub fn find_stretches(rings: [List<Point>], limit: F64, known: [Segment]) -> List<Stretch> {
   sides = rings.flat_map(ring => sides_around(ring))
   disc = Disc { width: limit, sides, tree: BoundsTree(sides.map(side => side.bounds())) }
   rings.flat_map(ring => disc.banks_along(ring)).filter_map(bank => {
-    if bank.is_long(limit) and not known.any(neck => bank.has_neck(neck, limit)) {
-      disc.line_across(bank)
-    } else {
-      none
-    }
+    if not bank.is_long(limit) { return none }
+    has_neck = known.any(neck => bank.has_neck(neck, limit))
+    Stretch { corners: bank.path(), line: if has_neck { none } else { disc.line_across(bank) } }
   })
 }
 
@@ -92,11 +92,15 @@ fn Step.part(self, part: Part) -> Step {
   Step { ..self, foot: @foot.part(part), track: @track.part(part) }
 }
 
+fn Bank.path(self) -> List<Point> {
+  starts = @steps.map(step => step.foot.from)
+  starts + [if @is_closed { starts[0] } else { @steps[@steps.size - 1].foot.to }]
+}
+
 fn Bank.is_long(self, limit: F64) -> Bool {
   // A bank goes along a stretch and back, so this rules out an ordinary corner.
   if @steps.sum(step => step.foot.length()) <= 2.0 * long_stretch * limit { return false }
-  starts = @steps.map(step => step.foot.from)
-  path = starts + [if @is_closed { starts[0] } else { @steps[@steps.size - 1].foot.to }]
+  path = @path()
 
   // What's plainly long isn't measured, which would be slow.
   bounds = Bounds.around(path)

@@ -1,8 +1,9 @@
 // Decides which parts of the plane are pieces.
 
 import graph { UnionFind }
-import ../design { Design, Problem, Source, polygons_of, snap_of }
+import ../design { Design, Problem, Source, polygon_of, polygons_of, snap_of }
 import ../geometry/necks { Neck, find_necks }
+import ../geometry/openings { find_openings }
 import ../geometry/shapes { Point, Segment, distance }
 import ../geometry/stretches { find_stretches }
 import ./overlay { Overlay }
@@ -108,13 +109,13 @@ pub spec fn lists_necks(listed: [ThinNeck], piece: Int, necks: [Neck]) -> Bool {
   }
 }
 
-pub fn Division.thin_necks(self, min_neck: F64) -> List<ThinNeck> {
-  claim every at, piece in @pieces() { lists_necks(result, at, @necks_of(piece.0, min_neck)) }
+pub fn Division.thin_necks(self, asked: Design) -> List<ThinNeck> {
+  claim every at, piece in @pieces() { lists_necks(result, at, @necks_of(piece.0, asked.min_neck)) }
 
-  pieces = @pieces()
-  var parts_of = Map<Int, List<Int>>(), found = List<ThinNeck>()
+  (pieces, min_neck) = (@pieces(), asked.min_neck)
+  var parts_of = Map<Source, List<Int>>(), found = List<ThinNeck>()
   for (face, origin) in pieces {
-    if origin is :silhouette(figure) { parts_of.get_or_insert(figure, []).push(face) }
+    for source in sources_of(origin) { parts_of.get_or_insert(source, []).push(face) }
   }
 
   for piece, (face, origin) in pieces {
@@ -128,17 +129,59 @@ pub fn Division.thin_necks(self, min_neck: F64) -> List<ThinNeck> {
       found.push(ThinNeck { piece, from: neck.span.from, to: neck.span.to })
     }
 
-    var places = @touches_of(face)
-    if origin is :silhouette(figure) and parts_of.get(figure) is some(parts) and parts.size > 1 {
-      places.push_unique(@parting_point(face, parts))
-    }
-
-    breaks = places.map(place => Segment { from: place, to: place })
-    stretches = find_stretches(@rings_of(face), min_neck, necks.map(neck => neck.span) + breaks)
-    found.append((breaks + stretches).map(span => ThinNeck { piece, from: span.from, to: span.to }))
+    others = @other_weak_places(face, origin, necks, parts_of, asked)
+    found.append(others.map(span => ThinNeck { piece, from: span.from, to: span.to }))
   }
 
   found
+}
+
+// Returns what has to be listed for a piece besides its necks. `parts_of` has the faces that each
+// of the design's polygons is in.
+fn Division.other_weak_places(
+  self,
+  face: Int,
+  origin: Origin,
+  necks: [Neck],
+  parts_of: Map<Source, List<Int>>,
+  asked: Design,
+) -> List<Segment> {
+  var places = @touches_of(face), openings = List<List<Point>>()
+  rings = @rings_of(face)
+  for source in sources_of(origin) {
+    parts = parts_of.get(source) else panic("every piece's polygons were noted")
+    if parts.size == 1 {
+      figures = if source is :cell(_) { @silhouettes_beside(face, asked) } else { [] }
+      openings.append(find_openings(rings, polygon_of(asked, source), figures, snap_of(asked)))
+    } else if source is :silhouette(_) {
+      places.push_unique(@parting_point(face, parts))
+    }
+  }
+
+  var listed =
+    necks.map(neck => neck.span) + places.map(place => Segment { from: place, to: place })
+  stretches = find_stretches(rings, asked.min_neck, listed)
+
+  // An opening is already told of if one of its tips ends a stretch, or has a neck beside it.
+  for tips in openings {
+    is_told = tips.any(tip => {
+      stretches.any(stretch => stretch.corners.has(tip))
+        or listed.any(span => span.is_near_point(tip, asked.min_neck))
+    })
+
+    if not is_told { listed.push(Segment { from: tips[0], to: tips[0] }) }
+  }
+
+  listed[necks.size..] + stretches.filter_map(stretch => stretch.line)
+}
+
+// Returns their outlines, as they were drawn.
+fn Division.silhouettes_beside(self, face: Int, asked: Design) -> List<List<Point>> {
+  figures = @plane.faces[face].darts().filter_map(dart => {
+    if @origins[@plane.across(dart)] is some(:silhouette(figure)) { figure } else { none }
+  })
+
+  Set.of(figures).map(figure => asked.silhouettes[figure].outline)
 }
 
 // Returns the points that a face's boundary passes through more than once.
@@ -172,6 +215,13 @@ pub fn Division.necks_of(self, face: Int, min_neck: F64) -> List<Neck> {
 
 fn Division.rings_of(self, face: Int) -> List<List<Point>> {
   @plane.faces[face].rings.map(ring => @plane.corners(ring))
+}
+
+fn sources_of(origin: Origin) -> List<Source> {
+  match origin {
+    :cells(cells) => cells.map(cell => Source.cell(cell))
+    :silhouette(figure) => [:silhouette(figure)]
+  }
 }
 
 fn combined(so_far: Origin?, added: Origin?) -> Origin? {

@@ -1,6 +1,6 @@
 // The rules in NOTES.md, checked from a design and the puzzle that came back.
 
-import jigsaw { Design, Point, Puzzle, Tab, point }
+import jigsaw { Design, Point, Polygon, Puzzle, Tab, point }
 import random
 import ./ruler {
   Line, cross, distance_to, is_inside, lines_along, lines_around, longest_thin_run, narrows,
@@ -189,7 +189,13 @@ fn expect_thin_necks_reported(design: Design, puzzle: Puzzle) {
     if neck.from == neck.to {
       falls_apart = piece.origin is :silhouette(_)
         and puzzle.pieces.count(each => each.origin == piece.origin) > 1
-      expect falls_apart or repeated_corners(sides).has(neck.from)
+      drawn = (design.mesh + design.silhouettes).flat_map(shape => shape.rings())
+      meeting = drawn.count(
+        outline => distance_to(neck.from, lines_around(Polygon { outline })) < 3.0 * slack
+      )
+      expect falls_apart
+        or repeated_corners(sides).has(neck.from)
+        or (meeting > 1 and sides.any(side => side.0 == neck.from))
     } else {
       expect is_inside(neck.from.mix(neck.to, 0.5), piece.shape)
     }

@@ -1,6 +1,7 @@
 // Rings that are pinched to nothing.
 
 import jigsaw { Design, Point, Polygon, grid, point, polygon }
+import math { tau }
 import random
 import ../demo/meshes { box }
 import ./rules { checked_cut }
@@ -56,4 +57,49 @@ test "a ring is reported once, however nearly it's pinched" (seed: u32) {
   ring = square_with([diamond(x, gap, 7)])
   puzzle = checked_cut(Design { mesh: [ring], min_neck: 2.0, tolerance: 0.2 })
   expect puzzle.thin_necks.map(neck => neck.from) == [point(x, gap)]
+}
+
+test "a hole that touches along a flat side is reported once" {
+  found = touches([square_with([box(10, each(0.0, 0.01), 20, 10)])])
+  expect found.map(((piece, place)) => (piece, (place.x - 15.0).abs())) == [(0, 5.0)]
+  expect touches([square_with([box(5, 5, 15, 15), box(10, 15, 20, 25)])]).size == 1
+}
+
+// Stands on its lowest point.
+fn disc(x: F64, y: F64, radius: F64, sides: Size) -> Polygon {
+  outline = List.filled_by(sides, at => {
+    angle = tau * F64(at) / F64(sides)
+    point(x + radius * angle.sin(), y + radius * (1.0 - angle.cos()))
+  })
+
+  Polygon { outline }
+}
+
+test "so is a round hole or silhouette, however finely it's drawn" (seed: u32) {
+  var rng = random.new(seed)
+  round = disc(15, 0.03 * rng.float() - 0.015, 1.0 + 4.0 * rng.float(), rng.between(12, 200))
+  found = if rng.chance(0.5) {
+    touches([square_with([round])])
+  } else {
+    touches([box(0, 0, 30, 30)], [round])
+  }
+
+  expect found.map(((piece, place)) => (piece, (place - point(15, 0)).length() < 1.0))
+    == [(0, true)]
+}
+
+test "a silhouette that lies flat along a side, or crosses it, only takes a bite" {
+  figure = each(box(10, 0, 20, 10), box(0, 0, 3, 3), disc(15, -0.1, 3, 100))
+  expect touches([box(0, 0, 30, 30)], [figure]).is_empty()
+}
+
+test "a silhouette that just fills a hole opens nothing" {
+  notched = polygon([(8, 8), (22, 8), (22, 22), (17, 22), (15, 15), (13, 22), (8, 22)])
+  expect touches([square_with([notched])], [notched]).is_empty()
+}
+
+test "a crescent's horns stand for the place where they part" {
+  moon = Polygon { ..disc(0, 0, 15, 360), holes: [disc(0, 0, 10, 360).outline] }
+  necks = checked_cut(Design { mesh: [moon], min_neck: 2.0, tolerance: 0.2 }).thin_necks
+  expect necks.map(neck => neck.from.x > 0.0).sorted() == [false, true]
 }

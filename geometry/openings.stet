@@ -1,0 +1,77 @@
+// Finds where a ring of material has been opened along a length.
+//
+// A hole that touches its outline with a flat side, or with a fine curve, is welded to it at
+// several points. What's left never passes through a point twice, so only the drawing shows the
+// touch.
+
+import ./bounds_tree { BoundsTree }
+import ./shapes { Bounds, Point, Polygon, Segment, encloses, side_at, sides_around }
+
+// Welding may leave a corner this many snaps from a side that it was drawn on.
+const max_moved = 3.0
+
+// A curve that touches a side leaves sharp tips. A figure that leaves none just takes a bite.
+const sharp_tip = F64(40).to_radians()
+
+// `rings` bound what's left of `drawn`, which has had `figures` carved from it. Returns the tips
+// that are left wherever a hole, or a figure that's inside, met the outline or another of them.
+pub fn find_openings(
+  rings: [List<Point>],
+  drawn: Polygon,
+  figures: [List<Point>],
+  snap: F64,
+) -> List<List<Point>> {
+  (own, reach) = (drawn.rings().size, max_moved * snap)
+  if own + figures.size < 2 { return [] }
+  all = Drawing(drawn.rings() + figures)
+  var tips_by_pair = Map<(Int, Int), List<Point>>()
+  for ring in rings {
+    for at, corner in ring {
+      arriving = side_at(ring, (at - 1).floor_mod(ring.size)).direction()
+      leaving = side_at(ring, at).direction()
+      if arriving.cross(leaving) <= 0.0 { continue }
+      is_sharp = -arriving.dot(leaving) > sharp_tip.cos()
+      near = all.rings_near(corner, reach).filter(number => number < own or is_sharp)
+      for count, second in near {
+        for first in near[..count] { tips_by_pair.get_or_insert((first, second), []).push(corner) }
+      }
+    }
+  }
+
+  tips_by_pair.retain(((first, second), _) => {
+    [first, second].all(number => number < own or is_inside(figures[number - own], drawn, snap))
+  })
+
+  tips_by_pair.values()
+}
+
+// Each side is kept with the number of its ring.
+type Drawing { sides: List<(Int, Segment)>, tree: BoundsTree }
+
+fn Drawing.new(rings: [List<Point>]) -> Drawing {
+  var sides = List<(Int, Segment)>()
+  for number, ring in rings {
+    sides.append(sides_around(ring).map(side => (Int(number), side)))
+  }
+
+  Drawing { sides, tree: BoundsTree(sides.map(((_, side)) => side.bounds())) }
+}
+
+// Returns the rings that pass within `limit` of a place, in order.
+fn Drawing.rings_near(self, place: Point, limit: F64) -> List<Int> {
+  near = @tree.overlapping(Bounds { low: place, high: place }.grown(limit)).filter_map(at => {
+    (number, side) = @sides[at]
+    if side.is_near_point(place, limit) { number } else { none }
+  })
+
+  Set.of(near).keys().sorted()
+}
+
+// Says whether a figure is in a polygon, apart from corners that are on its boundary.
+fn is_inside(figure: [Point], drawn: Polygon, snap: F64) -> Bool {
+  boundary = Drawing(drawn.rings())
+  clear = figure.filter(corner => boundary.rings_near(corner, snap).is_empty())
+  not clear.is_empty() and clear.all(corner => {
+    encloses(drawn.outline, corner) and not drawn.holes.any(hole => encloses(hole, corner))
+  })
+}
