@@ -24,6 +24,7 @@ fn main() {
   for at in puzzle.plain_edges { Log.line("cut {at} has no tab") }
   for fit in puzzle.false_fits { Log.line("cuts {fit.first} and {fit.second} may fit each other") }
   for neck in puzzle.thin_necks { Log.line("piece {neck.piece} may break") }
+  for crack in puzzle.cracks { Log.line("pieces {crack.first} and {crack.second} don't quite meet") }
   for piece in puzzle.loose_pieces { Log.line("piece {piece} isn't locked to the rest") }
 }
 ```

@@ -5,6 +5,7 @@ pub module
 import random
 import ./design
 import ./geometry/shapes
+import ./mesh/cracks
 import ./mesh/division { Division }
 import ./mesh/layout { Layout }
 import ./mesh/offcuts
@@ -27,6 +28,7 @@ pub type Joint = puzzle.Joint
 pub type Tab = puzzle.Tab
 pub type PlainReason = puzzle.PlainReason
 pub type ThinNeck = division.ThinNeck
+pub type Crack = cracks.Crack
 pub type FalseFit = gauge.FalseFit
 
 // Cuts a design into pieces. The same design and random numbers always give the same puzzle.
@@ -95,6 +97,15 @@ pub fn cut(asked: Design, edit rng: random.Rng) -> Puzzle fails Problem uses not
     }
   }
 
+  // The cracks that are found are listed. Each names two pieces, the lower first, and each pair
+  // comes once, in order.
+  claim if succeeds {
+    cracks.are_in_order(result.cracks, result.pieces.size)
+      and if divide(asked) returns divided {
+        identical(result.cracks, cracks.find_cracks(divided, asked.min_neck))
+      }
+  }
+
   // Tabs hold together all the ordinary pieces that aren't listed as loose.
   claim if succeeds {
     puzzle.lists_loose_pieces(result.loose_pieces, result.pieces, result.cuts)
@@ -120,7 +131,8 @@ pub fn cut(asked: Design, edit rng: random.Rng) -> Puzzle fails Problem uses not
   laid_out = Layout(divided)
   cuts = growing.grow_tabs(laid_out, asked, edit rng)
   prove every at, region in laid_out.regions { puzzle.go_around(region.rings, at, cuts) }
-  puzzle.assemble(laid_out.regions, cuts, divided.thin_necks(asked), asked.tolerance)
+  found_cracks = cracks.find_cracks(divided, asked.min_neck)
+  puzzle.assemble(laid_out.regions, cuts, divided.thin_necks(asked), found_cracks, asked.tolerance)
 }
 
 fn divide(asked: Design) -> Division fails Problem {

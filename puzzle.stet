@@ -2,6 +2,7 @@
 
 import graph { UnionFind }
 import ./geometry/shapes { Point, Polygon, is_same_place }
+import ./mesh/cracks { Crack }
 import ./mesh/division { Origin, ThinNeck }
 import ./mesh/layout { Region }
 import ./mesh/plane { times_in }
@@ -21,8 +22,12 @@ pub data Puzzle {
   false_fits: List<FalseFit>,
 
   // Each place where the design itself pinches a piece thinner than `min_neck`, or leaves it that
-  // thin for over three necks.
+  // thin for over three necks, or has it touch itself.
   thin_necks: List<ThinNeck>,
+
+  // Each pair of pieces with empty space between them that stays narrower than `min_neck` for over
+  // three necks, in order. Both its sides are cut, and it has no tab.
+  cracks: List<Crack>,
 
   // The pieces, apart from silhouettes, that aren't in the largest group that tabs hold together.
   loose_pieces: List<Int>,
@@ -158,6 +163,7 @@ pub fn assemble(
   regions: [Region],
   take cuts: List<Cut>,
   take thin_necks: List<ThinNeck>,
+  take cracks: List<Crack>,
   tolerance: F64,
 ) -> Puzzle {
   claim identical(result.cuts, old cuts)
@@ -169,6 +175,7 @@ pub fn assemble(
   }
 
   claim identical(result.thin_necks, old thin_necks)
+  claim identical(result.cracks, old cracks)
   claim lists_loose_pieces(result.loose_pieces, result.pieces, result.cuts)
   claim lists_plain_edges(result.plain_edges, result.cuts)
   claim lists_false_fits(result.false_fits, result.cuts, tolerance)
@@ -183,7 +190,7 @@ pub fn assemble(
   plain_edges = find_plain_edges(cuts)
   false_fits = list_false_fits(cuts, tolerance)
   loose_pieces = find_loose_pieces(pieces, cuts)
-  Puzzle { pieces, cuts, plain_edges, false_fits, thin_necks, loose_pieces }
+  Puzzle { pieces, cuts, plain_edges, false_fits, thin_necks, cracks, loose_pieces }
 }
 
 fn list_false_fits(cuts: [Cut], tolerance: F64) -> List<FalseFit> {

@@ -49,6 +49,7 @@ fn main() -> u8 {
   Log.line("plain edges (blue): {puzzle.plain_edges.size}")
   Log.line("possible false fits: {puzzle.false_fits.size}")
   Log.line("thin necks: {puzzle.thin_necks.size}")
+  Log.line("cracks: {puzzle.cracks.size}")
   Log.line("loose pieces: {puzzle.loose_pieces.size}")
   0
 }

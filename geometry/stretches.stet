@@ -63,7 +63,11 @@ fn Disc.banks_along(self, ring: [Point]) -> List<Bank> {
 
   // The ring's first corner may be partway along a bank.
   is_closed = runs.size == 1
-  if not is_closed { runs[0] = runs.remove(runs.size - 1) + runs[0] }
+  if not is_closed {
+    first = runs.swap_remove(0)
+    runs[0].append(first)
+  }
+
   runs.filter_map(steps => if steps.is_empty() { none } else { Bank { steps, is_closed } })
 }
 

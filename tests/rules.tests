@@ -18,6 +18,7 @@ pub fn checked_cut(design: Design, seed: Int = 1, parts: Int = 1) -> Puzzle {
   expect_safe_tabs(design, puzzle)
   expect_plain_edges_reported(design, puzzle)
   expect_thin_necks_reported(design, puzzle)
+  expect_cracks_reported(design, puzzle)
   expect_loose_pieces_reported(puzzle)
   expect_silhouettes_kept(design, puzzle, parts)
   puzzle
@@ -69,11 +70,12 @@ fn expect_no_cuts_cross(puzzle: Puzzle) {
 }
 
 // A spot in the shape is in exactly one piece, and any other is in none. There's also nothing
-// beyond a border cut, or a shared edge would have been cut twice as two borders.
+// beyond a border cut, or a shared edge would have been cut twice as two borders, unless a crack
+// was drawn there that's wider than snap.
 fn expect_shape_filled(design: Design, puzzle: Puzzle) {
   given = design.mesh + design.silhouettes
   given_lines = given.flat_map(shape => lines_around(shape))
-  slack = design.min_neck / 20.0
+  (slack, snap) = (design.min_neck / 20.0, design.snap else (design.min_neck / 100.0))
   var rng = random.new(1)
   for piece in puzzle.pieces {
     corners = rng.sample(piece.shape.outline, 2)
@@ -86,8 +88,12 @@ fn expect_shape_filled(design: Design, puzzle: Puzzle) {
   for cut in puzzle.cuts {
     step = cut.path[1] - cut.path[0]
     if cut.right is not none or step.length() < design.min_neck { continue }
-    beyond = cut.path[0] + step / 2.0 + point(step.y, -step.x) * (slack / step.length())
-    expect not given.any(shape => is_inside(beyond, shape))
+    is_clear = [slack, 0.1 * snap, 1.2 * snap].map(away => {
+      beyond = cut.path[0] + step / 2.0 + point(step.y, -step.x) * (away / step.length())
+      not given.any(shape => is_inside(beyond, shape))
+    })
+
+    expect is_clear[0] or (is_clear[1] and is_clear[2])
   }
 }
 
@@ -210,6 +216,37 @@ fn repeated_corners(sides: [Line]) -> List<Point> {
   }
 
   repeated
+}
+
+// A crack's line crosses empty space between its pieces' borders. No long one is missed along a
+// straight side, unless a third piece could be in the way.
+fn expect_cracks_reported(design: Design, puzzle: Puzzle) {
+  var borders = List.filled(puzzle.pieces.size, List<Line>())
+  for cut in puzzle.cuts {
+    if cut.right is none { borders[cut.left].append(lines_along(cut.path.reversed())) }
+  }
+
+  slack = design.min_neck / 1000.0
+  for crack in puzzle.cracks {
+    expect 0.0 < (crack.to - crack.from).length() < design.min_neck
+    expect distance_to(crack.from, borders[crack.first]) < slack
+    expect distance_to(crack.to, borders[crack.second]) < slack
+    expect not puzzle.pieces.any(piece => is_inside(crack.from.mix(crack.to, 0.5), piece.shape))
+  }
+
+  limit = 0.99 * design.min_neck
+  for piece, sides in borders {
+    for side in sides {
+      runs = borders.map(others => longest_thin_run(side, others, limit))
+      other = runs.find_max_by(run => run) else continue
+      if other != piece
+          and runs[other] > 3.5 * design.min_neck
+          and runs.count(run => run > 0.0) == 1 {
+        pair = (min(piece, other), max(piece, other))
+        expect puzzle.cracks.any(crack => (crack.first, crack.second) == pair)
+      }
+    }
+  }
 }
 
 // What isn't listed is one whole group, and no other group is larger.

@@ -16,6 +16,7 @@ fn expect_seamless(take mesh: List<Polygon>, take silhouettes: List<Polygon> = [
   puzzle = checked_cut(Design { mesh, silhouettes, min_neck: 2.0, tolerance: 0.2 })
   border = puzzle.cuts.filter(cut => cut.right is none).flat_map(cut => lines_along(cut.path))
   expect border.all(((from, to)) => from.mix(to, 0.5).max_abs_component() > 29.9)
+  expect puzzle.cracks.is_empty()
 }
 
 test "a shared corner stays shared, though each cell has another just beside it" {
