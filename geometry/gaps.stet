@@ -4,11 +4,14 @@
 // another. A gap's length is how far the rungs' middles move sideways, so a rough bank adds little.
 
 import ./bounds_tree { BoundsTree }
-import ./shapes { Point, Segment, distance }
+import ./shapes { Bounds, Part, Point, Segment, distance }
 import ./stretches { long_stretch }
 
 // Allows for rounding where a gap is just as wide as the limit.
 const slack = 1e-6
+
+// A wall isn't split into parts that are shorter than this much of the limit.
+const least_part = 1.0 / 32.0
 
 // A side of a piece, with empty space on its left.
 pub data Wall { piece: Int, side: Segment }
@@ -69,27 +72,14 @@ fn runs_of<T: Copy + Owned>(
   runs
 }
 
-// Returns the other walls that come near some of this one.
-fn Space.walls_near(self, wall: Wall, part: Segment) -> List<Wall> {
-  near = @tree.overlapping(part.bounds().grown(@limit)).map(at => @walls[at])
-  near.filter(other => other != wall and other.side.is_near(part, @limit))
+// Returns the other walls that may come near some bounds.
+fn Space.walls_near(self, wall: Wall, bounds: Bounds) -> List<Wall> {
+  @tree.overlapping(bounds.grown(@limit)).map(at => @walls[at]).filter(other => other != wall)
 }
 
-// What a wall faces can only change opposite a corner, or where a side comes into reach.
 fn Space.slats_along(self, wall: Wall) -> List<Slat> {
-  (side, near) = (wall.side, @walls_near(wall, wall.side))
-  if near.all(other => other.piece == wall.piece) { return [] }
-  var stops: List<F64> = [0.0, side.length()]
-  for other in near {
-    for part in side.parts_near([other.side], @limit) { stops.extend([part.start, part.end]) }
-    stops.push(distance(side.from, side.nearest(other.side.from)))
-  }
-
-  stops.sort_by(stop => stop)
-  stops.dedup()
   var slats = List<Slat>()
-  for at in 1..stops.size {
-    part = Segment { from: side.point_at(stops[at - 1]), to: side.point_at(stops[at]) }
+  for part in @parts_of(wall) {
     for faced in @faced_from(wall, part.middle()) {
       (start, end) = (rung(part.from, faced), rung(part.to, faced))
       slats.push(Slat { piece: faced.piece, start, middle: rung(part.middle(), faced), end })
@@ -99,15 +89,43 @@ fn Space.slats_along(self, wall: Wall) -> List<Slat> {
   slats
 }
 
+// Splits a wall wherever what it faces may change: opposite a corner, or where a side comes into
+// reach. Returns no parts if no other piece is near.
+fn Space.parts_of(self, wall: Wall) -> List<Segment> {
+  side = wall.side
+  near = @walls_near(wall, side.bounds())
+  if near.all(other => other.piece == wall.piece) { return [] }
+  var stops = List<F64>()
+  for other in near {
+    for part in side.parts_near([other.side], @limit) {
+      stops.extend([part.start, part.end, distance(side.from, side.nearest(other.side.from))])
+    }
+  }
+
+  var parts = List<Segment>(), start = 0.0
+  for end in stops.sorted_by(stop => stop) {
+    if min(end - start, side.length() - end) < least_part * @limit { continue }
+    parts.push(side.part(Part { start, end }))
+    start = end
+  }
+
+  parts + [side.part(Part { start, end: side.length() })]
+}
+
 // Returns each other piece's nearest wall, of those that can be seen from a place on this one.
 fn Space.faced_from(self, wall: Wall, place: Point) -> List<Wall> {
-  near = @walls_near(wall, Segment { from: place, to: place })
+  var near = @walls_near(wall, Bounds { low: place, high: place }).filter_map(other => {
+    away = rung(place, other).length()
+    if away < @limit { (away, other) } else { none }
+  })
+
+  near.sort_by(((away, _)) => away)
   var faced = List<Wall>()
-  for other in near.sorted_by(each => rung(place, each).length()) {
+  for at, (_, other) in near {
     if other.piece == wall.piece or faced.any(each => each.piece == other.piece) { continue }
     line = rung(place, other)
-    is_hidden = line.direction().dot(wall.side.normal()) <= 0.0
-      or near.any(each => each != other and line.crossing(each.side) is not none)
+    is_hidden = (line.to - line.from).dot(wall.side.normal()) <= 0.0
+      or near[..at].any(((_, nearer)) => line.crossing(nearer.side) is not none)
     if not is_hidden { faced.push(other) }
   }
 

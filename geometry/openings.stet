@@ -13,15 +13,18 @@ const max_moved = 3.0
 // A curve that touches a side leaves sharp tips. A figure that leaves none just takes a bite.
 const sharp_tip = F64(40).to_radians()
 
-// `rings` bound what's left of `drawn`, which has had `figures` carved from it. Returns the tips
+// `rings` bound what's left of `drawn`, which has had some figures carved from it. Returns the tips
 // that are left wherever a hole, or a figure that's inside, met the outline or another of them.
 pub fn find_openings(
   rings: [List<Point>],
   drawn: Polygon,
-  figures: [List<Point>],
+  carved: [List<Point>],
   snap: F64,
 ) -> List<List<Point>> {
   (own, reach) = (drawn.rings().size, max_moved * snap)
+  bounds = Bounds.around(drawn.outline).grown(snap)
+  figures =
+    carved.filter(figure => figure.all(each => bounds.overlaps(Bounds { low: each, high: each })))
   if own + figures.size < 2 { return [] }
   all = Drawing(drawn.rings() + figures)
   var tips_by_pair = Map<(Int, Int), List<Point>>()

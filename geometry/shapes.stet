@@ -90,7 +90,17 @@ pub fn Segment.point_at(self, along: F64) -> Point {
 
 // Returns the parts of the segment that are less than `limit` from any of the others, in order.
 pub fn Segment.parts_near(self, others: [Segment], limit: F64) -> List<Part> {
-  found = others.filter_map(other => @part_near(other, limit))
+  (axis, length) = ((@to - @from).normalize() else point(1, 0), @length())
+  found = others.filter_map(other => {
+    (from, to) = (other.from - @from, other.to - @from)
+    seen = Segment {
+      from: point(axis.dot(from), axis.cross(from)),
+      to: point(axis.dot(to), axis.cross(to)),
+    }
+
+    part_of_axis_near(seen, length, limit)
+  })
+
   var merged = List<Part>()
   for each in found.sorted_by(each => each.start) {
     if edit merged.last() is some(last) and each.start <= last.end {
@@ -103,12 +113,11 @@ pub fn Segment.parts_near(self, others: [Segment], limit: F64) -> List<Part> {
   merged
 }
 
-// What's near `other` is bounded by a circle around each of its ends, and a line along each side.
-fn Segment.part_near(self, other: Segment, limit: F64) -> Part? {
-  // From here on, this segment runs along the x axis from the origin.
-  axis = (@to - @from).normalize() else point(1, 0)
-  from = point(axis.dot(other.from - @from), axis.cross(other.from - @from))
-  to = point(axis.dot(other.to - @from), axis.cross(other.to - @from))
+// Returns the part of the x axis, from 0 to `length`, that's near a segment. What's near it is
+// bounded by a circle around each of its ends, and a line along each side.
+fn part_of_axis_near(other: Segment, length: F64, limit: F64) -> Part? {
+  (from, to) = (other.from, other.to)
+  if min(from.y, to.y) >= limit or max(from.y, to.y) <= -limit { return none }
   var start = F64.infinity(), end = -F64.infinity()
   for center in [from, to] {
     if center.y.abs() >= limit { continue }
@@ -117,7 +126,7 @@ fn Segment.part_near(self, other: Segment, limit: F64) -> Part? {
     end = max(end, center.x + reach)
   }
 
-  aside = Segment { from, to }.normal() * limit
+  aside = other.normal() * limit
   for (first, last) in [(from + aside, to + aside), (from - aside, to - aside)] {
     if (first.y < 0.0) == (last.y < 0.0) { continue }
     x = first.x + (last.x - first.x) * (first.y / (first.y - last.y))
@@ -125,8 +134,8 @@ fn Segment.part_near(self, other: Segment, limit: F64) -> Part? {
     end = max(end, x)
   }
 
-  if end <= 0.0 or start >= @length() { return none }
-  Part { start: max(start, 0.0), end: min(end, @length()) }
+  if end <= 0.0 or start >= length { return none }
+  Part { start: max(start, 0.0), end: min(end, length) }
 }
 
 // Returns the segment that starts at a path's point.

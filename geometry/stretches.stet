@@ -15,6 +15,9 @@ pub const long_stretch = 3.0
 // Allows for rounding where the disc just fits.
 const slack = 1e-6
 
+// A neck is on a bank if it's within this part of the limit.
+const margin = 0.01
+
 // The disc turns around a corner in steps of at most this angle.
 const max_turn = tau / 72.0
 
@@ -33,9 +36,17 @@ pub data Stretch { corners: List<Point>, line: Segment? }
 pub fn find_stretches(rings: [List<Point>], limit: F64, known: [Segment]) -> List<Stretch> {
   sides = rings.flat_map(ring => sides_around(ring))
   disc = Disc { width: limit, sides, tree: BoundsTree(sides.map(side => side.bounds())) }
+
+  // Each neck is looked up by either end.
+  ends = known.flat_map(neck => [neck, Segment { from: neck.to, to: neck.from }])
+  by_end =
+    BoundsTree(ends.map(end => Bounds { low: end.from, high: end.from }.grown(margin * limit)))
   rings.flat_map(ring => disc.banks_along(ring)).filter_map(bank => {
     if not bank.is_long(limit) { return none }
-    has_neck = known.any(neck => bank.has_neck(neck, limit))
+    has_neck = bank.steps.any(step => {
+      by_end.overlapping(step.foot.bounds()).any(at => step.meets(ends[at], limit))
+    })
+
     Stretch { corners: bank.path(), line: if has_neck { none } else { disc.line_across(bank) } }
   })
 }
@@ -112,16 +123,12 @@ fn Bank.is_long(self, limit: F64) -> Bool {
     or spine.length_along(path, limit) > long_stretch * limit
 }
 
-// A corner may be on two banks, so this also asks which way the neck leaves it.
-fn Bank.has_neck(self, neck: Segment, limit: F64) -> Bool {
-  margin = limit / 100.0
-  [neck, Segment { from: neck.to, to: neck.from }].any(span => {
-    center = span.from + span.direction() * (limit / 2.0)
-    @steps.any(step => {
-      step.foot.is_near_point(span.from, margin)
-        and (span.from == span.to or step.track.is_near_point(center, margin))
-    })
-  })
+// Says whether a neck starts here. A corner may be on two banks, so this also asks which way it
+// goes.
+fn Step.meets(self, neck: Segment, limit: F64) -> Bool {
+  center = neck.from + neck.direction() * (limit / 2.0)
+  @foot.is_near_point(neck.from, margin * limit)
+    and (neck.from == neck.to or @track.is_near_point(center, margin * limit))
 }
 
 // Returns the squarest of the lines that cross a stretch from the middles of its bank's sides.
