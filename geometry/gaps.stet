@@ -121,12 +121,20 @@ fn Space.faced_from(self, wall: Wall, place: Point) -> List<Wall> {
 
   near.sort_by(((away, _)) => away)
   var faced = List<Wall>()
-  for at, (_, other) in near {
+  for at, (away, other) in near {
     if other.piece == wall.piece or faced.any(each => each.piece == other.piece) { continue }
     line = rung(place, other)
     is_hidden = (line.to - line.from).dot(wall.side.normal()) <= 0.0
       or near[..at].any(((_, nearer)) => line.crossing(nearer.side) is not none)
-    if not is_hidden { faced.push(other) }
+
+    // Past a corner, the piece may come nearer where it's hidden. Then this isn't across from it.
+    is_aside = near[..at].any(((less, nearer)) => {
+      less < away
+        and nearer.piece == other.piece
+        and [nearer.side.from, nearer.side.to].has(line.to)
+    })
+
+    if not (is_hidden or is_aside) { faced.push(other) }
   }
 
   faced

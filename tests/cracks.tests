@@ -82,6 +82,10 @@ test "short gaps don't add up across a wide place, a shared edge or a touch" {
   expect cut(if each(true, false) { mesh } else { mesh.reversed() }).cracks.is_empty()
 }
 
+test "a short gap isn't lengthened by a corner that can be seen from around its end" {
+  expect cut([box(0, 4.54, 5, 10.85), box(5.53, 2.76, 10.53, 9.535)]).cracks.is_empty()
+}
+
 test "a wedge is a crack if it's sharp" {
   (height, count) = each((8.0, 1), (13.0, 0))
   expect cut([box(0, -20, 30, 0), polygon([(0, 0), (30, height), (0, 30)])]).cracks.size == count
