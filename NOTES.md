@@ -33,9 +33,12 @@ None.
 - If a silhouette leaves less than a third of a cell, that part joins the ordinary piece that it shares most boundary with. With no such neighbor, it stays a loose piece.
 - If a silhouette pinches a piece against another ordinary piece, the two are joined. Any other pinch is reported.
 - A neck is a place that narrows and widens again. Each that's thinner than `min_neck` is in `thin_necks`, however short.
-- So is each stretch of a piece that stays thinner than `min_neck` for over three necks, measured along it. It gets one entry, a line across it that's shorter than `min_neck`, unless a neck in it is listed.
+- So is each stretch of a piece that stays thinner than `min_neck` for over three necks, measured along it. It gets one entry, a line across it that's shorter than `min_neck`, unless a neck in it is listed. All its necks are listed, so a strip with corners along its parallel sides may have many.
+- Material is thin where a disc as wide as `min_neck` can't reach. A stretch that branches is as long as the longest way through it.
 - A piece that touches itself stays one piece, and has a neck of no length there.
+- If a hole meets its outline or another hole along a length, the neck of no length is at one end of that. So it is for a silhouette inside a cell, if it leaves a tip sharper than 40°, as a curve does. One that doesn't, or that crosses the cell's side, only takes a bite. Such a neck is left out if the tip is part of a listed stretch, if a neck is listed beside it, or if the polygon is in several pieces.
 - Two pieces have a crack if empty space between them stays narrower than `min_neck` for over three necks. Each pair is listed once, with the lower piece first, in order.
+- A crack goes on around bends, and past a notch narrower than `min_neck`. It ends where its pieces touch, or another comes between them. A slot in one piece isn't a crack.
 - A stretch or a crack from two and a half to three and a half necks long may be listed or not. A shorter one never is.
 - Stretches, touches and cracks are only reported. No piece is joined, and no cut changes, because of them.
 - `min_neck` and `snap` are from 1e-30 to 1e30, `tolerance` may also be less or 0, and no coordinate is over 1e12 snaps from the origin. These limits come from F64.

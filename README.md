@@ -41,7 +41,7 @@ demo/ is a program to start from. It draws a `grid`, `pebbles`, `bricks` or `whe
 | `silhouettes` | Special pieces, which are carved out of the mesh and get no tabs. The scraps that they leave are joined to neighboring pieces. |
 | `min_neck` | The thinnest material that a tab may have, or leave beside it. Add the width of your cut. |
 | `tolerance` | Two tabs match if one can be laid on the other, with their edges in line, so that their outlines are nowhere farther apart than this. A near miss may count as a match. |
-| `snap` | How far a corner may miss what it's meant to meet. A wider crack is a gap in the shape, and a detail under twice as wide may be lost. The default is `min_neck / 100`. |
+| `snap` | How far a corner may miss what it's meant to meet. A wider crack is a gap in the shape, and is listed in `cracks`. A detail under twice as wide may be lost. The default is `min_neck / 100`. |
 
 `cut` fails with a `Problem` if cells overlap, silhouettes overlap, a polygon crosses itself or has no area, a number is out of range, or sides are too tangled to be made to meet.
 
@@ -54,8 +54,11 @@ Rarely, a sound design is still refused as overlapping. That takes several corne
 | `cuts` | The cutting list, with each edge once and the border last. A cut has a `path`, the pieces on its `left` and `right`, and a `joint`. |
 | `plain_edges` | The shared edges with no tab. Their `joint` says why: `:too_short` (under 4.5 necks), `:crowded` or `:silhouette`. |
 | `false_fits` | The pairs of tabs that still match after reshaping. |
-| `thin_necks` | Where the mesh or a silhouette itself pinches a piece thinner than `min_neck`. A neck with no length is where a silhouette falls apart. A tapering tip, or a piece that's thin all over, may not be listed. |
+| `thin_necks` | Lines across a `piece`, where the mesh or a silhouette itself pinches it thinner than `min_neck`, or leaves it that thin for over three necks. That takes in spikes, tips sharper than about 19° and pieces that are thin all over. A neck with no length is where a piece touches itself, or a silhouette falls apart. |
+| `cracks` | The pairs of pieces, `first` and `second`, with empty space between them that stays narrower than `min_neck` for over three necks, and a line across it. A crack isn't closed, so it gets two cuts and no tab. A larger `snap` closes one. |
 | `loose_pieces` | The pieces, apart from silhouettes, that aren't in the largest group that tabs hold together. |
+
+A thin stretch or a crack is always listed if it's over three and a half necks long, and never if it's under two and a half.
 
 ### How large a puzzle can be
 Only so many tabs of one size differ by a given tolerance. Past that, false fits and time both grow quickly. These are for a grid of 25 mm pieces, with a 2 mm neck:
@@ -68,6 +71,8 @@ Only so many tabs of one size differ by a given tolerance. Past that, false fits
 | 50,176 | 0.1 mm | 0 | 5 s |
 | 50,176 | 0.2 mm | 190,000 | 50 s |
 
+Looking for cracks adds about 1.5 s if all 50,176 pieces stand apart. It's slow where hundreds of separate pieces lie within one neck: 1,000 spokes with gaps between them take 10 s.
+
 ## What's proved
 `cut` first works out which areas are pieces, and the straight lines that bound them. That step is geometry, and is only tested. From there on, for every puzzle that `cut` returns:
 - Each of those lines is in exactly one edge, and each edge has exactly one cut, which names the pieces beside it. A cut with no tab is just those lines, and one with a tab has the same two ends. The border comes last.
@@ -77,7 +82,8 @@ Only so many tabs of one size differ by a given tolerance. Past that, false fits
 - No silhouette has a tab or a socket.
 - Every tab belongs to a piece beside its cut, and its `neck` is at least `min_neck`. That the cut has the tab's outline, and that the outline is as thick as `neck` says, are only tested.
 - `false_fits` has each pair of tabs that measure alike, once, and no other pair. They measure alike if their heights agree within the tolerance, and some slide makes their reach agree in 14 directions. They don't if their heights differ, or two directions call for different slides. Taking those measures and allowing for rounding are only tested, and so is that matching outlines always measure alike.
-- Every piece, even a silhouette, is searched for thin necks, and each that's found is listed. Finding them is only tested.
+- Every piece, even a silhouette, is searched for places where it narrows and widens again, and each that's found is listed. Finding them is only tested. So are finding and listing thin stretches, and places where a piece touches itself.
+- Each entry in `cracks` names two different pieces, the lower first, and the pairs are in order, each once. Finding the cracks and their lines is only tested.
 - Tabs hold together all the pieces that aren't silhouettes or in `loose_pieces`. That they're the largest such group is only tested.
 
 The compiler also checks that `cut` reads nothing but the design and the random numbers.
@@ -93,7 +99,8 @@ No proof says that `cut` accepts a good design, that an edge gets a tab, or that
 The geometry is tested on grids, bricks, curved and serrated cells, random Voronoi meshes and meshes whose corners crowd within a few snaps, with straight and curved silhouettes. The checks are in tests/rules.tests, and they measure with tests/ruler.tests, which shares no code with the package:
 - No cuts cross, the pieces fill the shape, and no shared edge has become two borders.
 - Every tab overhangs its neck on both sides, is as thick as it says, and keeps `min_neck` from corners and other cuts.
-- The thin necks and the loose pieces are those that a plain search finds.
+- The thin necks, the points where a piece touches itself and the loose pieces are those that a plain search finds.
+- A piece that stays thin along a straight side has an entry, and so does a crack along one. Each entry's line crosses its piece or its gap.
 - Silhouettes keep their outlines, to within four times the default `snap`.
 
-Crescents are tested to stay in one piece, and necks to be found far from the origin. False fits are compared with the tabs' real outlines, on straight and curved edges, and just at the tolerance. Examples test the refusal of bad designs, the joining of scraps and crumbs, the report of a silhouette that falls apart, and that the same random numbers give the same puzzle. A script in test/ adds the package to a new program, and proves and runs the example above there.
+Bent spikes, thin pieces and curved or toothed cracks are drawn at random, on both sides of the limit of length, and have to get just one entry or none. Crescents are tested to stay in one piece, and necks to be found far from the origin. False fits are compared with the tabs' real outlines, on straight and curved edges, and just at the tolerance. Examples test the refusal of bad designs, the joining of scraps and crumbs, the reports of a silhouette that falls apart and of a ring that's pinched, and that the same random numbers give the same puzzle. A script in test/ adds the package to a new program, and proves and runs the example above there.

@@ -97,6 +97,17 @@ test "a crack goes on around a corner" {
   expect pairs(cut([box(0, 0, 20, 20), corner])) == [(0, 1)]
 }
 
+test "and along a zigzag, however fine its teeth are" {
+  (pitch, gap) = (each(0.25, 1.0, 4.0), each(0.1, 1.0, 1.9))
+  edge = List.filled_by(
+    (8.0 / pitch).to_int_clamped(2, 32) + 1,
+    at => point(F64(at), F64(at % 2)) * pitch,
+  )
+  above = Polygon { outline: edge.map(each => each + point(0, gap)) + [point(8, 20), point(0, 20)] }
+  below = Polygon { outline: edge + [point(8, -9), point(0, -9)] }
+  expect pairs(cut([above, below])) == [(0, 1)]
+}
+
 test "a very long crack is found" {
   expect pairs(cut([box(0, 0, 30, 1e10), box(31, 0, 60, 1e10)])) == [(0, 1)]
 }
@@ -109,6 +120,12 @@ fn band(length: F64, radius: F64, near: F64, far: F64, sides: Size, teeth: F64) 
   spokes = List.filled_by(sides + 1, at => toward(length / radius * (F64(at) / F64(sides) - 0.5)))
   edge = List.filled_by(sides + 1, at => spokes[at] * (radius + near + teeth * F64(at % 2)))
   Polygon { outline: edge + spokes.reversed().map(spoke => spoke * (radius + far)) }
+}
+
+test "round pieces that almost touch have a crack if they're large" {
+  (radius, count) = each((3.5, 0), (7.0, 1))
+  disc = Polygon { outline: List.filled_by(90, at => toward(tau * F64(at) / 90.0) * radius) }
+  expect cut([disc, moved(disc, 2.0 * radius + 0.05, 0)]).cracks.size == count
 }
 
 test "a long crack is listed and a short one isn't, however it's drawn and wherever it is" (
