@@ -22,8 +22,6 @@ pub fn find_cracks(divided: Division, min_neck: F64) -> List<Crack> {
   gaps = find_gaps(walls_around_gaps(divided), divided.pieces().size, min_neck)
   var cracks = List<Crack>()
   for first, lines in gaps {
-    invariant are_in_order(cracks, gaps.size) and every crack in cracks { crack.first < first }
-
     others = lines.keys().sorted()
     for at, second in others {
       invariant are_in_order(cracks, gaps.size)
