@@ -126,6 +126,7 @@ fn Space.faced_from(self, wall: Wall, place: Point) -> List<Wall> {
     line = rung(place, other)
     is_hidden = (line.to - line.from).dot(wall.side.normal()) <= 0.0
       or near[..at].any(((_, nearer)) => line.crossing(nearer.side) is not none)
+    if is_hidden { continue }
 
     // Past a corner, the piece may come nearer where it's hidden. Then this isn't across from it.
     is_aside = near[..at].any(((less, nearer)) => {
@@ -134,7 +135,7 @@ fn Space.faced_from(self, wall: Wall, place: Point) -> List<Wall> {
         and [nearer.side.from, nearer.side.to].has(line.to)
     })
 
-    if not (is_hidden or is_aside) { faced.push(other) }
+    if not is_aside { faced.push(other) }
   }
 
   faced
