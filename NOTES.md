@@ -13,6 +13,8 @@ None.
 7. The same design and the same random numbers give the same puzzle.
 8. I'm told of all material that stays thinner than my thinnest neck for over three and a half necks, and of every place where a piece touches itself.
 9. I'm told of every crack of that length between two pieces.
+10. The machine never cuts material that has already come free of the sheet.
+11. The plan makes every cut exactly once, and cuts nothing else.
 
 ## Other rules
 - Silhouettes are laid over the mesh and carved out. To protect a polygon of the mesh, give it as a silhouette too.
@@ -43,3 +45,11 @@ None.
 - Stretches, touches and cracks are only reported. No piece is joined, and no cut changes, because of them.
 - `min_neck` and `snap` are from 1e-30 to 1e30, `tolerance` may also be less or 0, and no coordinate is over 1e12 snaps from the origin. These limits come from F64.
 - If sides cross or graze each other so often that 64 rounds of splitting can't make them meet cleanly, `cut` fails with `:tangled`.
+- The sheet is the material all around the shape, and it's clamped. Material is held while it's joined to the sheet across cuts that haven't been made yet, through any pieces or waste. Touching at a point holds nothing.
+- The waste in an enclosed gap isn't the sheet, even if the gap meets the outside at points. It comes free as a piece does, and so do the pieces inside it.
+- The outer border is the cuts that have the sheet beside them, and it comes last in a plan. Each of its loops is one closed stroke, with no other cuts. Loops that touch at a point share one.
+- No stroke begins where the one before it ended, unless it's a stroke of the outer border.
+- On the package's own grid, with no silhouettes, each inner line from border to border is one stroke, whatever order the cells are in.
+- A hundred or more bricks, hexagons, Voronoi cells or wavy squares of like size, with a few silhouettes or none, take at most 1.25 strokes a piece. Their idle travel is under half the length that's cut, with tabs or without.
+- Planning 10,000 pieces takes under two seconds. The same puzzle always gives the same plan.
+- A drawing is at true size, on a page that's just the puzzle's bounding box, and each point is within 0.001 mm of its place. A puzzle with no pieces gets a page of no size.
