@@ -1,4 +1,5 @@
 // Turns any division of a shape into jigsaw pieces. Describe it in a `Design`, and call `cut`.
+// Then `plan` tells a machine how to cut them out.
 
 pub module
 
@@ -9,6 +10,8 @@ import ./mesh/cracks
 import ./mesh/division { Division }
 import ./mesh/layout { Layout }
 import ./mesh/offcuts
+import ./plan/schedule
+import ./plan/strokes
 import ./puzzle
 import ./tabs/gauge
 import ./tabs/growing
@@ -30,6 +33,10 @@ pub type PlainReason = puzzle.PlainReason
 pub type ThinNeck = division.ThinNeck
 pub type Crack = cracks.Crack
 pub type FalseFit = gauge.FalseFit
+
+pub type Plan = strokes.Plan
+pub type Stroke = strokes.Stroke
+pub type Step = schedule.Step
 
 // Cuts a design into pieces. The same design and random numbers always give the same puzzle.
 pub fn cut(asked: Design, edit rng: random.Rng) -> Puzzle fails Problem uses nothing {
@@ -141,6 +148,9 @@ fn divide(asked: Design) -> Division fails Problem {
   design.check_numbers(asked)
   offcuts.absorb(offcuts.sweep_crumbs(Division(asked), design.snap_of(asked)), asked)
 }
+
+// Puts the cuts of a puzzle that `cut` returned into an order that a machine can follow.
+pub fn plan(cut_out: Puzzle) -> Plan uses nothing { Plan(cut_out) }
 
 pub fn point(x: F64, y: F64) -> Point { shapes.point(x, y) }
 

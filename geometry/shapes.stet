@@ -143,6 +143,12 @@ pub fn segment_at(path: [Point], at: Int) -> Segment {
   Segment { from: path[at], to: path[at + 1] }
 }
 
+pub fn path_length(path: [Point]) -> F64 {
+  var length = 0.0
+  for at in 1..path.size { length += distance(path[at - 1], path[at]) }
+  length
+}
+
 // Returns the segment that starts at a ring's point.
 pub fn side_at(ring: [Point], at: Int) -> Segment {
   Segment { from: ring[at], to: ring[(at + 1) % ring.size] }

@@ -2,6 +2,7 @@
 
 import jigsaw { Design, Point, Polygon, Puzzle, Tab, point }
 import random
+import ./machine { checked_plan }
 import ./ruler {
   Line, cross, distance_to, is_inside, lines_along, lines_around, longest_thin_run, narrows,
   upright,
@@ -21,6 +22,7 @@ pub fn checked_cut(design: Design, seed: Int = 1, parts: Int = 1) -> Puzzle {
   expect_cracks_reported(design, puzzle)
   expect_loose_pieces_reported(puzzle)
   expect_silhouettes_kept(design, puzzle, parts)
+  _ = checked_plan(puzzle)
   puzzle
 }
 
