@@ -21,6 +21,29 @@ pub fn bricks(columns: Int, rows: Int, size: F64) -> List<Polygon> {
   cells
 }
 
+// Lays rows of regular hexagons, each with a corner at the top.
+pub fn hexagons(columns: Int, rows: Int, side: F64) -> List<Polygon> {
+  steps = [(1, 1), (0, 2), (-1, 1), (-1, -1), (0, -2), (1, -1)]
+  (across, up) = (side * F64(3).sqrt() / 2.0, side / 2.0)
+  List.filled_by(columns * rows, at => {
+    (column, row) = (at % columns, at / columns)
+    (x, y) = (2 * column + row % 2, 3 * row)
+    polygon(steps.map(step => (F64(x + step.0) * across, F64(y + step.1) * up)))
+  })
+}
+
+// Makes a grid whose lines each have one wave for every cell, which strays by `depth` of its size.
+pub fn wavy_squares(columns: Int, rows: Int, size: F64, depth: F64) -> List<Polygon> {
+  jigsaw.grid(columns, rows, F64(columns), F64(rows)).map(cell => {
+    outline = List.filled_by(4 * 16, at => {
+      flat = cell.outline[at / 16].mix(cell.outline[(at / 16 + 1) % 4], F64(at % 16) / 16.0)
+      (flat + point((tau * flat.y).sin(), (tau * flat.x).sin()) * depth) * size
+    })
+
+    Polygon { outline }
+  })
+}
+
 // Divides a disc around the origin into a hub, and rings of curved cells that are `size` deep.
 pub fn wheel(rings: Int, size: F64) -> List<Polygon> {
   var cells: List<Polygon> = [Polygon { outline: arc(size, 0, 360) }]

@@ -29,7 +29,7 @@ pub data Stroke {
 
 pub fn Plan.new(cut_out: Puzzle) -> Plan {
   found = Materials(cut_out)
-  strokes = join_steps(find_route(found), cut_out.cuts, found.beside)
+  strokes = join_steps(find_route(cut_out.cuts, found), cut_out.cuts, found.beside)
   cut_length = strokes.sum(stroke => path_length(stroke.path))
   var idle_travel = 0.0
   for at in 1..strokes.size {

@@ -1,0 +1,100 @@
+// A plan has few starts and little idle travel.
+
+import jigsaw { Design, Plan, Polygon, Puzzle, grid, point }
+import random
+import ../demo/meshes { bricks, hexagons, moved, pebbles, star, wavy_squares }
+import ./machine { checked_plan }
+
+// With a neck this thick, no edge in these tests gets a tab, and so there's the least to cut.
+const no_tabs = 8.0
+
+fn cut_out(
+  take mesh: List<Polygon>,
+  take silhouettes: List<Polygon> = [],
+  min_neck: F64 = 2.0,
+) -> Puzzle {
+  var rng = random.new(1)
+  jigsaw.cut(Design { mesh, silhouettes, min_neck, tolerance: 0.2 }, edit rng)
+}
+
+fn shuffled(take mesh: List<Polygon>, seed: Int) -> List<Polygon> {
+  var rng = random.new(seed)
+  rng.shuffle(edit mesh)
+  mesh
+}
+
+test "a small grid is its three inner lines, and then its border" {
+  puzzle = cut_out(grid(3, 2, 90, 60))
+  strokes = checked_plan(puzzle).strokes
+  expect puzzle.cuts.size == 17 and strokes.size == 4
+  expect strokes[..3].map(stroke => stroke.steps.size).sorted() == [2, 2, 3]
+  expect strokes[3].steps.size == 10 and strokes[3].path.first() == strokes[3].path.last()
+}
+
+test "a grid of 1,000 pieces has 64 strokes, however its cells are ordered" {
+  cells = grid(40, 25, 680, 480)
+  plan = checked_plan(cut_out(if each(false, true) { shuffled(cells, 1) } else { cells }))
+  expect plan.strokes.size == 64 and plan.idle_travel < 3000.0
+}
+
+test "each inner line of any grid is one stroke" (seed: u32) {
+  var rng = random.new(seed)
+  (columns, rows) = (rng.between(1, 9), rng.between(1, 9))
+  (width, height) = (20.0 * F64(30).pow(rng.float()), 20.0 * F64(30).pow(rng.float()))
+  plan = checked_plan(cut_out(shuffled(grid(columns, rows, width, height), seed)))
+  expect plan.strokes.size == columns + rows - 1
+  for stroke in plan.strokes[..columns + rows - 2] {
+    span = stroke.path[stroke.path.size - 1] - stroke.path[0]
+    is_row = span.y == 0.0 and stroke.steps.size == columns and span.x.abs().is_near(width, 1e-9)
+    is_column = span.x == 0.0 and stroke.steps.size == rows and span.y.abs().is_near(height, 1e-9)
+    expect is_row or is_column
+  }
+}
+
+test "108 hexagons take at most 135 strokes" {
+  puzzle = cut_out(hexagons(12, 9, 13))
+  plan = checked_plan(puzzle)
+  expect puzzle.cuts.size == 365 and plan.strokes.size <= 135
+  expect plan.idle_travel < plan.cut_length / 2.0
+}
+
+fn some_mesh(columns: Int, rows: Int, edit rng: random.Rng) -> List<Polygon> {
+  match rng.below(4) {
+    0 => bricks(columns, rows, 16)
+    1 => hexagons(columns, rows, 13)
+    2 => pebbles(columns, rows, 22, edit rng)
+    else => wavy_squares(columns, rows, 22, 0.15 * rng.float())
+  }
+}
+
+// Returns up to three, which don't overlap.
+fn some_silhouettes(mesh: [Polygon], edit rng: random.Rng) -> List<Polygon> {
+  var figures = List<Polygon>()
+  for cell in rng.sample(mesh, rng.below(4)) {
+    middle = cell.outline[0] + point(rng.float(), rng.float()) * 10.0
+    if figures.any(other => (other.outline[0] - middle).length() < 95.0) { continue }
+    figures.push(moved(star(5, 4.0 + 26.0 * rng.float(), rng.float()), middle.x, middle.y))
+  }
+
+  figures
+}
+
+fn expect_brisk_plan(columns: Int, rows: Int, edit rng: random.Rng) {
+  mesh = shuffled(some_mesh(columns, rows, edit rng), rng.below(1000))
+  silhouettes = some_silhouettes(mesh, edit rng)
+  puzzle = cut_out(mesh, silhouettes, if rng.chance(0.2) { 2.0 } else { no_tabs })
+  plan = checked_plan(puzzle)
+  expect 4 * plan.strokes.size <= 5 * puzzle.pieces.size
+  expect plan.idle_travel < plan.cut_length / 2.0
+}
+
+test "a hundred like cells take few strokes and little travel" (seed: u32) {
+  var rng = random.new(seed)
+  expect_brisk_plan(rng.between(10, 12), rng.between(10, 12), edit rng)
+}
+
+test "the same puzzle always gives the same plan" {
+  var rng = random.new(1)
+  puzzle = cut_out(pebbles(6, 6, 22, edit rng))
+  expect jigsaw.plan(puzzle) == jigsaw.plan(puzzle)
+}
