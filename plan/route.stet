@@ -14,8 +14,9 @@ import ../puzzle { Cut }
 import ./materials { Materials }
 import ./places { Places }
 import ./schedule { Schedule, Step }
+import ./stragglers { Trail, gather_stragglers }
 
-// Returns the steps in the order that they're cut.
+// Returns the steps, from the last that's cut to the first.
 pub fn find_route(cuts: [Cut], found: Materials) -> List<Step> {
   if cuts.is_empty() { return [] }
   var pen = Pen(cuts, found)
@@ -23,14 +24,21 @@ pub fn find_route(cuts: [Cut], found: Materials) -> List<Step> {
   // Starting at one end of the shape saves coming back for it.
   var here = pen.places.max_by(place => distance(place, pen.places[0])) else panic("cuts have ends")
   for cut in tour_loops(found.outer_loops, cuts, here).reversed() { pen.draw(twin(2 * cut)) }
+  var trails: List<Trail> = [Trail { steps: pen.planned.last_first, from: here, to: here }]
   while not pen.planned.is_complete() {
     start = pen.odd_starts.nearest(here)
       else pen.starts.nearest(here)
       else panic("every material is joined to the sheet before it's cut")
+    drawn = pen.planned.last_first.size
     here = pen.places[pen.draw_trail(start)]
+    trails.push(Trail {
+      steps: copy pen.planned.last_first[drawn..],
+      from: pen.places[start],
+      to: here,
+    })
   }
 
-  pen.planned.last_first.reversed()
+  gather_stragglers(trails, found).flat_map(trail => trail.steps)
 }
 
 // Returns the cuts of some loops, going around each from the nearest corner of any that's left.

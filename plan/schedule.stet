@@ -42,3 +42,11 @@ pub fn Schedule.add(edit self, step: Step) {
 }
 
 pub fn Schedule.is_complete(self) -> Bool { @last_first.size == @beside.size }
+
+// Returns a route's steps in the order that they're cut, having checked that it's a whole schedule.
+pub fn cutting_order(last_first: [Step], found: Materials) -> List<Step> {
+  var checked = Schedule(found)
+  for step in last_first { checked.add(step) }
+  if not checked.is_complete() { panic("a route has every cut") }
+  checked.last_first.reversed()
+}

@@ -4,7 +4,7 @@ import ../geometry/shapes { Point, distance, path_length }
 import ../puzzle { Cut, Puzzle }
 import ./materials { Materials, Sides, sheet }
 import ./route { find_route }
-import ./schedule { Step }
+import ./schedule { Step, cutting_order }
 
 pub data Plan {
   // In the order that they're cut.
@@ -29,7 +29,8 @@ pub data Stroke {
 
 pub fn Plan.new(cut_out: Puzzle) -> Plan {
   found = Materials(cut_out)
-  strokes = join_steps(find_route(cut_out.cuts, found), cut_out.cuts, found.beside)
+  steps = cutting_order(find_route(cut_out.cuts, found), found)
+  strokes = join_steps(steps, cut_out.cuts, found.beside)
   cut_length = strokes.sum(stroke => path_length(stroke.path))
   var idle_travel = 0.0
   for at in 1..strokes.size {

@@ -71,7 +71,7 @@ fn some_mesh(columns: Int, rows: Int, edit rng: random.Rng) -> List<Polygon> {
 fn some_silhouettes(mesh: [Polygon], edit rng: random.Rng) -> List<Polygon> {
   var figures = List<Polygon>()
   for cell in rng.sample(mesh, rng.below(4)) {
-    middle = cell.outline[0] + point(rng.float(), rng.float()) * 10.0
+    middle = cell.outline[0].mix(cell.outline[cell.outline.size / 2], rng.float())
     if figures.any(other => (other.outline[0] - middle).length() < 95.0) { continue }
     figures.push(moved(star(5, 4.0 + 26.0 * rng.float(), rng.float()), middle.x, middle.y))
   }
@@ -91,6 +91,18 @@ fn expect_brisk_plan(columns: Int, rows: Int, edit rng: random.Rng) {
 test "a hundred like cells take few strokes and little travel" (seed: u32) {
   var rng = random.new(seed)
   expect_brisk_plan(rng.between(10, 12), rng.between(10, 12), edit rng)
+}
+
+test "so do those in a long, narrow strip, where going back for a cut would double the travel" (
+  seed: u32,
+) {
+  var rng = random.new(seed)
+  (long, short) = (rng.between(50, 60), rng.between(2, 3))
+  if rng.chance(0.5) {
+    expect_brisk_plan(long, short, edit rng)
+  } else {
+    expect_brisk_plan(short, long, edit rng)
+  }
 }
 
 test "the same puzzle always gives the same plan" {
