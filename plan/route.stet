@@ -19,10 +19,29 @@ import ./stragglers { Trail, gather_stragglers }
 // Returns the steps, from the last that's cut to the first.
 pub fn find_route(cuts: [Cut], found: Materials) -> List<Step> {
   if cuts.is_empty() { return [] }
-  var pen = Pen(cuts, found)
 
-  // Starting at one end of the shape saves coming back for it.
-  var here = pen.places.max_by(place => distance(place, pen.places[0])) else panic("cuts have ends")
+  // Starting at one end of the shape saves coming back for it. Either end may be much the better.
+  pen = Pen(cuts, found)
+  one_end = farthest(pen.places, pen.places[0])
+  routes = [one_end, farthest(pen.places, one_end)].map(end => route_from(end, pen, cuts, found))
+  if idle_travel(routes[0], cuts) <= idle_travel(routes[1], cuts) { routes[0] } else { routes[1] }
+}
+
+fn farthest(places: [Point], from: Point) -> Point {
+  places.max_by(place => distance(place, from)) else panic("cuts have ends")
+}
+
+fn idle_travel(last_first: [Step], cuts: [Cut]) -> F64 {
+  var total = 0.0
+  for at in 1..last_first.size {
+    total += distance(last_first[at].end(cuts), last_first[at - 1].start(cuts))
+  }
+
+  total
+}
+
+fn route_from(home: Point, take pen: Pen, cuts: [Cut], found: Materials) -> List<Step> {
+  var here = home
   for cut in tour_loops(found.outer_loops, cuts, here).reversed() { pen.draw(twin(2 * cut)) }
   var trails: List<Trail> = [Trail { steps: pen.planned.last_first, from: here, to: here }]
   while not pen.planned.is_complete() {

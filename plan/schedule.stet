@@ -4,10 +4,22 @@
 // cut can come before all those that are planned if they hold the material on one of its sides.
 // Adding one only holds more, so no choice leads to a dead end.
 
+import ../geometry/shapes { Point }
+import ../puzzle { Cut }
 import ./materials { Materials, Sides, sheet }
 
 // A cut, by its place in the cutting list, and which way it's followed.
 pub data Step { cut: Int, is_reversed: Bool }
+
+internal fn Step.start(self, cuts: [Cut]) -> Point {
+  path = cuts[@cut].path
+  path[if @is_reversed { path.size - 1 } else { 0 }]
+}
+
+internal fn Step.end(self, cuts: [Cut]) -> Point {
+  path = cuts[@cut].path
+  path[if @is_reversed { 0 } else { path.size - 1 }]
+}
 
 pub type Schedule {
   pub readonly beside: List<Sides>,

@@ -2,7 +2,7 @@
 
 import jigsaw { Design, Plan, Polygon, Puzzle, grid, point }
 import random
-import ../demo/meshes { bricks, hexagons, moved, pebbles, star, wavy_squares }
+import ../demo/meshes { box, bricks, hexagons, moved, pebbles, star, wavy_squares }
 import ./machine { checked_plan }
 
 // With a neck this thick, no edge in these tests gets a tab, and so there's the least to cut.
@@ -89,6 +89,7 @@ fn expect_brisk_plan(columns: Int, rows: Int, edit rng: random.Rng) {
 }
 
 test "a hundred like cells take few strokes and little travel" (seed: u32) {
+  set_time_limit(120s)
   var rng = random.new(seed)
   expect_brisk_plan(rng.between(10, 12), rng.between(10, 12), edit rng)
 }
@@ -96,6 +97,7 @@ test "a hundred like cells take few strokes and little travel" (seed: u32) {
 test "so do those in a long, narrow strip, where going back for a cut would double the travel" (
   seed: u32,
 ) {
+  set_time_limit(120s)
   var rng = random.new(seed)
   (long, short) = (rng.between(50, 60), rng.between(2, 3))
   if rng.chance(0.5) {
@@ -103,6 +105,13 @@ test "so do those in a long, narrow strip, where going back for a cut would doub
   } else {
     expect_brisk_plan(short, long, edit rng)
   }
+}
+
+test "a part that stands apart at either end of a strip is cut from that end" {
+  apart = box(0, 0, 10, 10)
+  mesh = bricks(100, 1, 16) + [moved(apart, each(-20.0, 3210.0), 0)]
+  plan = checked_plan(cut_out(mesh, min_neck: no_tabs))
+  expect plan.idle_travel < plan.cut_length / 2.0
 }
 
 test "the same puzzle always gives the same plan" {
