@@ -18,7 +18,10 @@ fn main() {
 
   var rng = random.new(7)
   puzzle = jigsaw.cut(design, edit rng)
-  for cut in puzzle.cuts { Console.print(cut.path.map(point => "{point.x},{point.y}").join(" ")) }
+  plan = jigsaw.plan(puzzle)
+  Console.print(jigsaw.drawing(plan, :millimeter, :up))  // Or :inch, and :down.
+  Log.line("{puzzle.cuts.size} cuts in {plan.strokes.size} strokes")
+  Log.line("{plan.cut_length.round()} mm cut, {plan.idle_travel.round()} mm idle")
 
   // Look at these before you cut anything.
   for at in puzzle.plain_edges { Log.line("cut {at} has no tab") }

@@ -1,5 +1,5 @@
 // Turns any division of a shape into jigsaw pieces. Describe it in a `Design`, and call `cut`.
-// Then `plan` tells a machine how to cut them out.
+// Then `plan` tells a machine how to cut them out, and `drawing` writes that as SVG.
 
 pub module
 
@@ -10,6 +10,7 @@ import ./mesh/cracks
 import ./mesh/division { Division }
 import ./mesh/layout { Layout }
 import ./mesh/offcuts
+import ./plan/drawing as svg
 import ./plan/schedule
 import ./plan/strokes
 import ./puzzle
@@ -37,6 +38,8 @@ pub type FalseFit = gauge.FalseFit
 pub type Plan = strokes.Plan
 pub type Stroke = strokes.Stroke
 pub type Step = schedule.Step
+pub type Unit = svg.Unit
+pub type YAxis = svg.YAxis
 
 // Cuts a design into pieces. The same design and random numbers always give the same puzzle.
 pub fn cut(asked: Design, edit rng: random.Rng) -> Puzzle fails Problem uses nothing {
@@ -151,6 +154,11 @@ fn divide(asked: Design) -> Division fails Problem {
 
 // Puts the cuts of a puzzle that `cut` returned into an order that a machine can follow.
 pub fn plan(cut_out: Puzzle) -> Plan uses nothing { Plan(cut_out) }
+
+// Draws a plan as SVG text, at true size. The outer border is red, and the other strokes are black.
+pub fn drawing(planned: Plan, unit: Unit, y_axis: YAxis) -> Text uses nothing {
+  svg.draw(planned, unit, y_axis)
+}
 
 pub fn point(x: F64, y: F64) -> Point { shapes.point(x, y) }
 

@@ -12,7 +12,12 @@ stet add "$package" puzzles/jigsaw
 rm -f src/*.tests
 sed -n '/^```stet$/,/^```$/p' "$package/README.md" | grep -v '^```' > src/main.stet
 stet prove --thorough
-stet run src/main.stet > cuts.txt
+stet run src/main.stet > puzzle.svg 2> log.txt
 
 # A 6 by 4 grid has 58 edges. The silhouette divides none of them, and adds 4 of its own.
-test "$(wc -l < cuts.txt)" -eq 62
+grep -q '\<62 cuts in ' log.txt
+
+# The drawing has a path for each stroke, and the last is the border.
+grep -q 'width="180mm" height="120mm"' puzzle.svg
+grep -q " in $(grep -c '<path ' puzzle.svg) strokes" log.txt
+grep '<path ' puzzle.svg | tail -n 1 | grep -q 'stroke="red"'
