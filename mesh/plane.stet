@@ -284,6 +284,7 @@ fn Plane.place_holes(edit self, holes: [List<Int>]) {
   }
 
   outlines = @faces[1..].map(face => @corners(face.rings[0]))
+  areas = outlines.map(outline => signed_area(outline))
   tree = BoundsTree(outlines.map(outline => Bounds.around(outline)))
   for placed, hole in holes {
     invariant @faces.size == old @faces.size and are_closed(@faces, @starts)
@@ -294,15 +295,12 @@ fn Plane.place_holes(edit self, holes: [List<Int>]) {
     corners = @corners(hole)
 
     // An outline that shares a corner with the hole is one of those that fill it.
-    around = tree.overlapping(Bounds.around(corners[..1])).filter(at => {
+    smallest_first = tree.overlapping(Bounds.around(corners[..1])).sorted_by(at => areas[at])
+    around = smallest_first.first_where(at => {
       not outlines[at].has(corners[0]) and encloses(outlines[at], corners[0])
     })
 
-    face = if around.min_by(at => signed_area(outlines[at])) is some(innermost) {
-      innermost + 1
-    } else {
-      outside
-    }
+    face = if around is some(innermost) { innermost + 1 } else { outside }
 
     @faces[face].rings.push(hole)
     if face != outside { @faces[face].area += signed_area(corners) }
