@@ -11,6 +11,7 @@ import ./mesh/division { Division }
 import ./mesh/layout { Layout }
 import ./mesh/offcuts
 import ./plan/drawing as svg
+import ./plan/materials { Materials }
 import ./plan/schedule
 import ./plan/strokes
 import ./puzzle
@@ -153,7 +154,18 @@ fn divide(asked: Design) -> Division fails Problem {
 }
 
 // Puts the cuts of a puzzle that `cut` returned into an order that a machine can follow.
-pub fn plan(cut_out: Puzzle) -> Plan uses nothing { Plan(cut_out) }
+pub fn plan(cut_out: Puzzle) -> Plan uses nothing {
+  spec steps = strokes.steps_of(result.strokes)
+
+  // Every cut is made exactly once, and nothing else is cut.
+  claim schedule.has_each_cut_once(steps, cut_out.cuts.size)
+  claim every stroke in result.strokes { strokes.follows_its_steps(stroke, cut_out.cuts) }
+
+  // No cut is made in material that has come free of the sheet.
+  claim schedule.cuts_only_held(steps, Materials(cut_out).beside)
+
+  Plan(cut_out)
+}
 
 // Draws a plan as SVG text, at true size. The outer border is red, and the other strokes are black.
 pub fn drawing(planned: Plan, unit: Unit, y_axis: YAxis) -> Text uses nothing {

@@ -294,15 +294,21 @@ fn Plane.place_holes(edit self, holes: [List<Int>]) {
 
     corners = @corners(hole)
 
-    // An outline that shares a corner with the hole is one of those that fill it.
     smallest_first = tree.overlapping(Bounds.around(corners[..1])).sorted_by(at => areas[at])
-    around = smallest_first.first_where(at => {
-      not outlines[at].has(corners[0]) and encloses(outlines[at], corners[0])
-    })
-
-    face = if around is some(innermost) { innermost + 1 } else { outside }
-
+    face = face_around(corners[0], smallest_first, outlines)
     @faces[face].rings.push(hole)
     if face != outside { @faces[face].area += signed_area(corners) }
   }
+}
+
+// Returns the face of the first candidate whose outline is around a hole's corner.
+fn face_around(corner: Point, candidates: [Int], outlines: [List<Point>]) -> Int {
+  claim 0 <= result <= outlines.size
+
+  for at in candidates {
+    // An outline that shares a corner with the hole is one of those that fill it.
+    if not outlines[at].has(corner) and encloses(outlines[at], corner) { return at + 1 }
+  }
+
+  outside
 }

@@ -21,6 +21,8 @@ pub data Materials {
 // A puzzle doesn't say what's beyond a border cut. So the border is drawn by itself, and then the
 // sheet and each gap are faces of that drawing. The pieces are numbered after those.
 pub fn Materials.new(cut_out: Puzzle) -> Materials {
+  claim result.beside.size == cut_out.cuts.size
+
   var places = Places(), links = List<(Int, Int)>(), first_dart = Map<Int, Int>()
   for at, cut in cut_out.cuts {
     if cut.right is not none { continue }

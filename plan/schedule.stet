@@ -21,6 +21,30 @@ internal fn Step.end(self, cuts: [Cut]) -> Point {
   path[if @is_reversed { 0 } else { path.size - 1 }]
 }
 
+pub spec fn has_each_cut_once(steps: [Step], cut_count: Int) -> Bool {
+  every cut: Int {
+    steps.count(step => step.cut == cut) == Int(0 <= cut < cut_count)
+  }
+}
+
+// A group of materials is free if it hasn't got the sheet, and no uncut edge joins it to any other.
+pub spec fn is_free(group: [Int], uncut: [Step], beside: [Sides]) -> Bool {
+  not group.has(sheet) and every step in uncut {
+    beside.get(step.cut) is some(sides) and group.has(sides.left) == group.has(sides.right)
+  }
+}
+
+// No step is beside a group that's free by then.
+pub spec fn cuts_only_held(steps: [Step], beside: [Sides]) -> Bool {
+  every at, step in steps {
+    beside.get(step.cut) is some(sides) and every group: List<Int> {
+      if is_free(group, steps[at..], beside) {
+        not group.has(sides.left) and not group.has(sides.right)
+      }
+    }
+  }
+}
+
 pub type Schedule {
   pub readonly beside: List<Sides>,
   pub readonly last_first: List<Step>,
@@ -57,8 +81,35 @@ pub fn Schedule.is_complete(self) -> Bool { @last_first.size == @beside.size }
 
 // Returns a route's steps in the order that they're cut, having checked that it's a whole schedule.
 pub fn cutting_order(last_first: [Step], found: Materials) -> List<Step> {
+  claim has_each_cut_once(result, found.beside.size)
+  claim cuts_only_held(result, found.beside)
+
   var checked = Schedule(found)
-  for step in last_first { checked.add(step) }
-  if not checked.is_complete() { panic("a route has every cut") }
-  checked.last_first.reversed()
+  for done, step in last_first {
+    invariant identical(checked.beside, found.beside)
+      and checked.is_planned.size == found.beside.size
+    invariant every cut: Int {
+      last_first[..done].count(each => each.cut == cut)
+        == Int(0 <= cut < found.beside.size and checked.is_planned[cut])
+    }
+
+    invariant every group: List<Int> {
+      if is_free(group, last_first[..done], found.beside) {
+        every material, is_held in checked.is_held { not (is_held and group.has(material)) }
+      }
+    }
+
+    invariant every at in 0..done {
+      found.beside.get(last_first[at].cut) is some(sides) and every group: List<Int> {
+        if is_free(group, last_first[..at + 1], found.beside) {
+          not group.has(sides.left) and not group.has(sides.right)
+        }
+      }
+    }
+
+    checked.add(step)
+  }
+
+  if checked.is_planned.has(false) { panic("a route has every cut") }
+  last_first.reversed()
 }

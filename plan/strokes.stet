@@ -1,10 +1,10 @@
 // A cutting plan: the cuts joined into strokes, in an order that a machine can follow.
 
-import ../geometry/shapes { Point, distance, path_length }
+import ../geometry/shapes { Point, distance, is_same_place, path_length }
 import ../puzzle { Cut, Puzzle }
 import ./materials { Materials, Sides, sheet }
 import ./route { find_route }
-import ./schedule { Step, cutting_order }
+import ./schedule { Step, cuts_only_held, cutting_order, has_each_cut_once }
 
 pub data Plan {
   // In the order that they're cut.
@@ -27,7 +27,38 @@ pub data Stroke {
   is_outer_border: Bool,
 }
 
+pub spec fn steps_of(strokes: [Stroke]) -> [Step] { strokes.flat_map(stroke => stroke.steps) }
+
+// A stroke's path is just its steps' paths, each beginning where the last one ended.
+pub spec fn follows_its_steps(stroke: Stroke, cuts: [Cut]) -> Bool {
+  stroke.steps.size > 0
+    and identical(
+      stroke.path,
+      head(path_of(stroke.steps[0], cuts))
+        + stroke.steps.flat_map(step => tail(path_of(step, cuts))),
+    )
+    and every at in 1..stroke.steps.size {
+      is_same_place(
+        path_of(stroke.steps[at - 1], cuts).last(),
+        path_of(stroke.steps[at], cuts).first(),
+      )
+    }
+}
+
+spec fn path_of(step: Step, cuts: [Cut]) -> [Point] {
+  cut = cuts.get(step.cut) else return []
+  if step.is_reversed { cut.path.reversed() } else { cut.path }
+}
+
+spec fn head(path: [Point]) -> [Point] { path[..min(path.size, 1)] }
+
+spec fn tail(path: [Point]) -> [Point] { path[min(path.size, 1)..] }
+
 pub fn Plan.new(cut_out: Puzzle) -> Plan {
+  claim has_each_cut_once(steps_of(result.strokes), cut_out.cuts.size)
+  claim cuts_only_held(steps_of(result.strokes), Materials(cut_out).beside)
+  claim every stroke in result.strokes { follows_its_steps(stroke, cut_out.cuts) }
+
   found = Materials(cut_out)
   steps = cutting_order(find_route(cut_out.cuts, found), found)
   strokes = join_steps(steps, cut_out.cuts, found.beside)
@@ -44,13 +75,23 @@ fn Stroke.end(self) -> Point { @path[@path.size - 1] }
 
 // A stroke goes on for as long as the steps meet, except that it stops before the outer border.
 fn join_steps(steps: [Step], cuts: [Cut], beside: [Sides]) -> List<Stroke> {
+  claim identical(steps_of(result), steps)
+  claim every stroke in result { follows_its_steps(stroke, cuts) }
+
   var strokes = List<Stroke>()
-  for step in steps {
+  for done, step in steps {
+    invariant identical(steps_of(strokes), steps[..done])
+    invariant every stroke in strokes { follows_its_steps(stroke, cuts) }
+    invariant every stroke in strokes {
+      is_same_place(stroke.path.last(), path_of(stroke.steps[stroke.steps.size - 1], cuts).last())
+    }
+
     path = if step.is_reversed { cuts[step.cut].path.reversed() } else { cuts[step.cut].path }
+    start = path[0]
     is_outer_border = beside[step.cut].right == sheet
     if edit strokes.last() is some(last)
         and last.is_outer_border == is_outer_border
-        and last.end() == path[0] {
+        and last.end() == start {
       last.steps.push(step)
       last.path.extend(path[1..])
     } else {
