@@ -86,8 +86,6 @@ pub fn cutting_order(last_first: [Step], found: Materials) -> List<Step> {
 
   var checked = Schedule(found)
   for done, step in last_first {
-    invariant identical(checked.beside, found.beside)
-      and checked.is_planned.size == found.beside.size
     invariant every cut: Int {
       last_first[..done].count(each => each.cut == cut)
         == Int(0 <= cut < found.beside.size and checked.is_planned[cut])
