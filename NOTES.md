@@ -50,6 +50,8 @@ None.
 - The outer border is the cuts that have the sheet beside them, and it comes last in a plan. Each of its loops is one closed stroke, with no other cuts. Loops that touch at a point share one.
 - No stroke begins where the one before it ended, unless it's a stroke of the outer border.
 - On the package's own grid, with no silhouettes, each inner line from border to border is one stroke, whatever order the cells are in.
-- A hundred or more bricks, hexagons, Voronoi cells or wavy squares of like size, with a few silhouettes or none, take at most 1.25 strokes a piece. Their idle travel is under half the length that's cut, with tabs or without.
-- Planning 10,000 pieces takes under two seconds. The same puzzle always gives the same plan.
+- A hundred or more bricks, hexagons, Voronoi cells or wavy squares of like size, with a few silhouettes or none, take at most 1.25 strokes a piece. Their idle travel is under half the length that's cut, with tabs or without, unless the shape has parts that stand far apart.
+- Planning 10,000 pieces takes under two seconds. README.md gives the one kind of shape that's known to take longer. The same puzzle always gives the same plan.
+- `plan` is for a puzzle as `cut` returned it. It may panic on one whose cuts were changed by hand.
 - A drawing is at true size, on a page that's just the puzzle's bounding box, and each point is within 0.001 mm of its place. A puzzle with no pieces gets a page of no size.
+- A drawing's lines are 0.025 mm or 0.001 in wide, since many lasers engrave a wider line and don't cut it.

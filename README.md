@@ -1,5 +1,5 @@
 # jigsaw
-Turns any division of a shape into jigsaw pieces. Give it a mesh of adjoining polygons, and it grows a locking tab on each shared edge, retrying those that crowd a corner or resemble another. You get piece outlines, their neighbors and a cutting list.
+Turns any division of a shape into jigsaw pieces. Give it a mesh of adjoining polygons, and it grows a locking tab on each shared edge, retrying those that crowd a corner or resemble another. You get piece outlines, their neighbors and a cutting list, and from those a plan that a laser can follow, and its drawing.
 
 ## Using it
 Add this folder to your program with `stet add FOLDER puzzles/jigsaw`.
@@ -32,7 +32,7 @@ fn main() {
 }
 ```
 
-demo/ is a program to start from. It draws a `grid`, `pebbles`, `bricks` or `wheel` puzzle from a seed, with a cat and a star in it:
+demo/ is a program to start from. It previews the cutting list of a `grid`, `pebbles`, `bricks` or `wheel` puzzle from a seed, with a cat and a star in it:
 
     stet build demo/main.stet -o tmp/demo
     tmp/demo pebbles 1 > tmp/puzzle.svg
@@ -63,6 +63,21 @@ Rarely, a sound design is still refused as overlapping. That takes several corne
 
 A thin stretch or a crack is always listed if it's over three and a half necks long, and never if it's under two and a half.
 
+### Cutting it out
+Don't send the cutting list to a machine, since its order lets material come free before it's finished. `plan` turns a puzzle that `cut` returned into strokes, each of which is cut without stopping.
+
+| `Plan` | |
+|-|-|
+| `strokes` | In the order that they're cut. Each has its whole `path`, and its `steps`. A step names a `cut` by its place in the cutting list, and says if it `is_reversed`. |
+| `cut_length` | The length of all the cuts. |
+| `idle_travel` | The straight lines from the end of each stroke to the start of the next. |
+
+Clamp the sheet, which is the material all around the shape. Every cut is made in material that's still joined to it. The waste in an enclosed gap comes free as a piece does, even if the gap meets the outside at a point. The outer border comes last, with one closed stroke for each loop, and those strokes say `is_outer_border`.
+
+A grid takes one stroke for each line. Bricks, hexagons and Voronoi cells take about one for each piece, and their idle travel is about a fifth of the length that's cut, or a third with no tabs.
+
+`drawing` takes a plan, your unit (`:millimeter` or `:inch`) and the way that your y points (`:up` or `:down`). It returns SVG text at true size, on a page that's just the puzzle's bounding box. It has a hairline path for each stroke, in order: red for the outer border, and black for the rest. Turn off any reordering of paths in your machine's software.
+
 ### How large a puzzle can be
 Only so many tabs of one size differ by a given tolerance. Past that, false fits and time both grow quickly. These are for a grid of 25 mm pieces, with a 2 mm neck:
 
@@ -75,6 +90,8 @@ Only so many tabs of one size differ by a given tolerance. Past that, false fits
 | 50,176 | 0.2 mm | 190,000 | 50 s |
 
 Looking for cracks adds about 1.5 s if all 50,176 pieces stand apart. It's slow where hundreds of separate pieces lie within one neck: 1,000 spokes with gaps between them take 10 s.
+
+Planning 10,000 pieces usually takes under 0.3 s. Drawing them takes about as long, and makes 20 to 30 MB of text. Planning is slow where thousands of rings lie one inside another with waste between them: 10,000 take 5 s, after `cut` has taken 20 s.
 
 ## What's proved
 `cut` first works out which areas are pieces, and the straight lines that bound them. That step is geometry, and is only tested. From there on, for every puzzle that `cut` returns:
@@ -89,13 +106,16 @@ Looking for cracks adds about 1.5 s if all 50,176 pieces stand apart. It's slow 
 - Each entry in `cracks` names two different pieces, the lower first, and the pairs are in order, each once. Finding the cracks and their lines is only tested.
 - Tabs hold together all the pieces that aren't silhouettes or in `loose_pieces`. That they're the largest such group is only tested.
 
-The compiler also checks that `cut` reads nothing but the design and the random numbers.
+For every plan, a stroke's path is just its cuts' paths, each beginning where the last one ended, with each shared end given once.
 
-No proof says that `cut` accepts a good design, that an edge gets a tab, or that `cut` never panics.
+The compiler also checks that `cut` reads nothing but the design and the random numbers, and `plan` nothing but the puzzle.
+
+No proof says that `cut` accepts a good design, that an edge gets a tab, or that `cut` and `plan` never panic.
 
 ## What's checked on every call
 - No line has the same piece on both sides, and the two pieces beside an edge agree on its lines. The first two proofs rest on this. If it were false, `cut` would panic and return no puzzle.
 - A tab is only placed if its neck is thick enough, and it keeps `min_neck` from corners and from its pieces' other cuts.
+- A plan has every cut exactly once and no other, and none is beside material that has come free of the sheet. It's proved that a plan which passes the check keeps both rules, and one that didn't pass would be a panic. Working out which material is beside each cut, and so telling gaps from the sheet, is only tested.
 - Indexes and sums are in range.
 
 ## What's only tested
@@ -107,3 +127,5 @@ The geometry is tested on grids, bricks, curved and serrated cells, random Voron
 - Silhouettes keep their outlines, to within four times the default `snap`.
 
 Bent spikes, thin pieces and curved or toothed cracks are drawn at random, on both sides of the limit of length, and have to get just one entry or none. Crescents are tested to stay in one piece, and necks to be found far from the origin. False fits are compared with the tabs' real outlines, on straight and curved edges, and just at the tolerance. Examples test the refusal of bad designs, the joining of scraps and crumbs, the reports of a silhouette that falls apart and of a ring that's pinched, and that the same random numbers give the same puzzle. A script in test/ adds the package to a new program, and proves and runs the example above there.
+
+Each puzzle that those rules check is also planned, as are meshes with random gaps, and rings within rings. tests/machine.tests follows the plan, and looks inside each loop as it's closed, so it needn't know which material is which. It also checks the totals, the strokes of the outer border, and that no other stroke begins where the last one ended. The number of strokes and the idle travel are tested on random grids, and on a hundred or more bricks, hexagons, Voronoi cells and wavy squares, in blocks and strips, with tabs and without. Drawings are read back from their text. Another script times the planning of 10,000 pieces.

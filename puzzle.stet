@@ -12,7 +12,7 @@ import ./tabs/gauge { FalseFit, Gauge, Gauged, find_false_fits }
 pub data Puzzle {
   pieces: List<Piece>,
 
-  // The cutting list, with each edge once. The border comes last, so the sheet stays held.
+  // The cutting list, with each edge once and the border last. To cut it, make a `Plan`.
   cuts: List<Cut>,
 
   // The shared edges that have no tab. Each one's `joint` says why.

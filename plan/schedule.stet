@@ -91,6 +91,7 @@ pub fn cutting_order(last_first: [Step], found: Materials) -> List<Step> {
         == Int(0 <= cut < found.beside.size and checked.is_planned[cut])
     }
 
+    // Nothing that's marked as held could come free without one of the planned cuts.
     invariant every group: List<Int> {
       if is_free(group, last_first[..done], found.beside) {
         every material, is_held in checked.is_held { not (is_held and group.has(material)) }
