@@ -15,6 +15,7 @@ None.
 9. I'm told of every crack of that length between two pieces.
 10. The machine never cuts material that has already come free of the sheet.
 11. The plan makes every cut exactly once, and cuts nothing else.
+12. If I ask for the silhouettes first, each is either cut whole at the start of the plan, or listed.
 
 ## Other rules
 - Silhouettes are laid over the mesh and carved out. To protect a polygon of the mesh, give it as a silhouette too.
@@ -48,9 +49,12 @@ None.
 - The sheet is the material all around the shape, and it's clamped. Material is held while it's joined to the sheet across cuts that haven't been made yet, through any pieces or waste. Touching at a point holds nothing.
 - The waste in an enclosed gap isn't the sheet, even if the gap meets the outside at points. It comes free as a piece does, and so do the pieces inside it.
 - The outer border is the cuts that have the sheet beside them, and it comes last in a plan. Each of its loops is one closed stroke, with no other cuts. Loops that touch at a point share one.
-- No stroke begins where the one before it ended, unless it's a stroke of the outer border.
+- No stroke begins where the one before it ended, unless it's a stroke of the outer border, or follows a silhouette's closed stroke.
+- With `silhouettes_first`, they're taken in the design's order, and one is listed only if it can't be cut whole after the unlisted ones before it. So of two that share a side, the later is listed, unless the earlier already is. One that lies around a later one is listed, and the later isn't listed for that.
+- A silhouette's loops are those of its pieces, as they were cut. Loops that touch at a point get a stroke each. If two parts of one silhouette share a side, it's listed.
+- If one silhouette exactly fills a hole in another, the closed stroke between them serves both, and neither is listed for it. It's cut with the earlier of the two.
 - On the package's own grid, with no silhouettes, each inner line from border to border is one stroke, whatever order the cells are in.
-- A hundred or more bricks, hexagons, Voronoi cells or wavy squares of like size, with a few silhouettes or none, take at most 1.25 strokes a piece. Their idle travel is under half the length that's cut, with tabs or without, unless the shape has parts that stand far apart.
+- A hundred or more bricks, hexagons, Voronoi cells or wavy squares of like size, with a few silhouettes or none, take at most 1.25 strokes a piece. Their idle travel is under half the length that's cut, with tabs or without, unless the shape has parts that stand far apart. Both limits leave out the silhouettes' closed strokes, and the moves from them.
 - Planning 10,000 pieces takes under two seconds. README.md gives the one kind of shape that's known to take longer. The same puzzle always gives the same plan.
 - `plan` is for a puzzle as `cut` returned it. It may panic on one whose cuts were changed by hand.
 - A drawing is at true size, on a page that's just the puzzle's bounding box, and each point is within 0.001 mm of its place. A puzzle with no pieces gets a page of no size.
