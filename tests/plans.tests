@@ -1,7 +1,9 @@
 // A plan has few starts and little idle travel.
 
-import jigsaw { Design, Plan, Polygon, Puzzle, grid, point }
+import codec
+import jigsaw { Design, Plan, Polygon, Puzzle, grid, point, polygon }
 import random
+import sha256
 import ../demo/meshes { box, bricks, hexagons, moved, pebbles, star, wavy_squares }
 import ./machine { checked_plan }
 
@@ -118,4 +120,27 @@ test "the same puzzle always gives the same plan" {
   var rng = random.new(1)
   puzzle = cut_out(pebbles(6, 6, 22, edit rng))
   expect jigsaw.plan(puzzle) == jigsaw.plan(puzzle)
+}
+
+fn fingerprint(plan: Plan) -> Text {
+  listing = "{plan.strokes.map(stroke => stroke.steps)}"
+  codec.hex(sha256.sha256(listing)[..4])
+}
+
+// A workshop relies on these, so they should only change on purpose.
+test "a plan with no option has the steps that it's always had" {
+  var rng = random.new(1)
+  cells = grid(6, 6, 150, 150)
+  meshes = [
+    cells,
+    cells[..8] + cells[10..],
+    bricks(5, 9, 16),
+    hexagons(7, 7, 13),
+    pebbles(7, 7, 22, edit rng),
+  ]
+  figure = polygon([(75, 55), (95, 75), (75, 95), (55, 75)])
+  expect meshes.map(mesh => fingerprint(jigsaw.plan(cut_out(mesh))))
+    == ["ae48f2c8", "1d837012", "0d517bc7", "494b29d4", "9b1b9b37"]
+  expect meshes.map(mesh => fingerprint(jigsaw.plan(cut_out(mesh, [figure]))))
+    == ["ea2c7ed1", "6af0a74f", "480b806b", "eb217a18", "1ea96036"]
 }
