@@ -154,7 +154,9 @@ fn divide(asked: Design) -> Division fails Problem {
 }
 
 // Puts the cuts of a puzzle that `cut` returned into an order that a machine can follow.
-pub fn plan(cut_out: Puzzle) -> Plan uses nothing {
+// With `silhouettes_first`, it begins by cutting each silhouette in one go, or else lists it as
+// late.
+pub fn plan(cut_out: Puzzle, silhouettes_first: Bool = false) -> Plan uses nothing {
   spec steps = strokes.steps_of(result.strokes)
 
   // Every cut is made exactly once, and nothing else is cut.
@@ -164,7 +166,7 @@ pub fn plan(cut_out: Puzzle) -> Plan uses nothing {
   // No cut is made in material that has come free of the sheet.
   claim schedule.cuts_only_held(steps, Materials(cut_out).beside)
 
-  Plan(cut_out)
+  Plan(cut_out, silhouettes_first)
 }
 
 // Draws a plan as SVG text, at true size. The outer border is red, and the other strokes are black.

@@ -6,25 +6,57 @@
 // A trail only stops where nothing is left to draw. It can always get that far, since the next cut
 // around a junction shares a material with one that's drawn. Some trail has to end at each junction
 // with an odd number of cuts, so starting at those makes no needless ends.
+//
+// The lead-in's cuts are left until all the trails are drawn. So where two of its silhouettes
+// touch, a trail may have to stop, since the material beyond them isn't held yet.
 
 import ../geometry/point_set { PointSet }
 import ../geometry/shapes { Point, Segment, distance }
 import ../mesh/plane { twin }
 import ../puzzle { Cut }
+import ./lead_in { LeadIn }
+import ./loops { Loop }
 import ./materials { Materials }
 import ./places { Places }
 import ./schedule { Schedule, Step }
 import ./stragglers { Trail, gather_stragglers }
 
 // Returns the steps, from the last that's cut to the first.
-pub fn find_route(cuts: [Cut], found: Materials) -> List<Step> {
+pub fn find_route(cuts: [Cut], found: Materials, first: LeadIn) -> List<Step> {
   if cuts.is_empty() { return [] }
 
   // Starting at one end of the shape saves coming back for it. Either end may be much the better.
-  pen = Pen(cuts, found)
+  pen = Pen(cuts, found, first)
   one_end = farthest(pen.places, pen.places[0])
   routes = [one_end, farthest(pen.places, one_end)].map(end => route_from(end, pen, cuts, found))
-  if idle_travel(routes[0], cuts) <= idle_travel(routes[1], cuts) { routes[0] } else { routes[1] }
+  best = if idle_travel(routes[0], cuts) <= idle_travel(routes[1], cuts) { 0 } else { 1 }
+  var planned = Schedule(found)
+  for step in routes[best] { planned.add(step) }
+  for loops in reverse first.figures { add_loops(edit planned, loops, cuts) }
+  planned.last_first
+}
+
+// Puts one silhouette's loops before all that's planned. A hole has to wait for the loop around it.
+fn add_loops(edit planned: Schedule, take waiting: List<Loop>, cuts: [Cut]) {
+  while not waiting.is_empty() {
+    var passed_over = List<Loop>()
+    for steps in waiting {
+      if not add_loop(edit planned, steps, cuts) { passed_over.push(steps) }
+    }
+
+    if passed_over.size == waiting.size { panic("a silhouette is held until its last cut") }
+    waiting = passed_over
+  }
+}
+
+// A loop has to end beside held material, which then holds its piece for all the cuts before that.
+// Returns false if it has none beside it yet.
+fn add_loop(edit planned: Schedule, steps: Loop, cuts: [Cut]) -> Bool {
+  next = planned.last_first[planned.last_first.size - 1].start(cuts)
+  endings = List.filled_by(steps.size, at => at).filter(at => planned.can_add(steps[at].cut))
+  last = endings.min_by(at => distance(steps[at].end(cuts), next)) else return false
+  for step in reverse steps[last + 1..] + steps[..last + 1] { planned.add(step) }
+  true
 }
 
 fn farthest(places: [Point], from: Point) -> Point {
@@ -44,10 +76,7 @@ fn route_from(home: Point, take pen: Pen, cuts: [Cut], found: Materials) -> List
   var here = home
   for cut in tour_loops(found.outer_loops, cuts, here).reversed() { pen.draw(twin(2 * cut)) }
   var trails: List<Trail> = [Trail { steps: pen.planned.last_first, from: here, to: here }]
-  while not pen.planned.is_complete() {
-    start = pen.odd_starts.nearest(here)
-      else pen.starts.nearest(here)
-      else panic("every material is joined to the sheet before it's cut")
+  while (pen.odd_starts.nearest(here) else pen.starts.nearest(here)) is some(start) {
     drawn = pen.planned.last_first.size
     here = pen.places[pen.draw_trail(start)]
     trails.push(Trail {
@@ -97,7 +126,7 @@ type Pen {
   odd_starts: PointSet,
 }
 
-fn Pen.new(cuts: [Cut], found: Materials) -> Pen {
+fn Pen.new(cuts: [Cut], found: Materials, first: LeadIn) -> Pen {
   var ends = Places(), darts = List<Dart>(), around = List.filled(found.count, List<Int>())
   for at, cut in cuts {
     (path, last) = (cut.path, cut.path.size - 1)
@@ -105,13 +134,17 @@ fn Pen.new(cuts: [Cut], found: Materials) -> Pen {
       darts.push(Dart { junction: ends.number_of(from), heading: Segment { from, to }.direction() })
     }
 
+    if first.loop_of[at] is not none { continue }
     around[found.beside[at].left].push(at)
     around[found.beside[at].right].push(at)
   }
 
   places = ends.points
   var undrawn = List.filled(places.size, List<Int>())
-  for at, dart in darts { undrawn[dart.junction].push(at) }
+  for at, dart in darts {
+    if first.loop_of[at / 2] is none { undrawn[dart.junction].push(at) }
+  }
+
   (planned, starts) = (Schedule(found), PointSet(places))
   undrawn_around = around.map(beside => Int(beside.size))
   Pen { planned, darts, places, undrawn, around, undrawn_around, starts, odd_starts: starts }
@@ -153,21 +186,22 @@ fn Pen.draw(edit self, dart: Int) {
   sides = @planned.beside[cut]
   for material in [sides.left, sides.right] { @undrawn_around[material] -= 1 }
   for end in [dart, twin(dart)] { @undrawn[@darts[end].junction].retain(other => other != end) }
-  @offer_ends(cut)
-  for material in [sides.left, sides.right] {
-    if @planned.is_held[material] { continue }
-    for other in copy @around[material] { @offer_ends(other) }
-  }
+  newly_held = [sides.left, sides.right].first_where(material => not @planned.is_held[material])
 
   // The machine goes the other way.
   @planned.add(Step { cut, is_reversed: dart % 2 == 0 })
+  @offer_ends(cut)
+  if newly_held is some(material) {
+    for other in copy @around[material] { @offer_ends(other) }
+  }
 }
 
-// The cut is beside held material, so a trail can start from either end that has any cuts left.
+// A trail can start from either end of a cut, if one that's left there is beside held material.
 fn Pen.offer_ends(edit self, cut: Int) {
   for dart in [2 * cut, twin(2 * cut)] {
     junction = @darts[dart].junction
-    @starts.set(junction, @undrawn[junction].size > 0)
-    @odd_starts.set(junction, @undrawn[junction].size % 2 == 1)
+    can_start = @undrawn[junction].any(way => @planned.can_add(way / 2))
+    @starts.set(junction, can_start)
+    @odd_starts.set(junction, can_start and @undrawn[junction].size % 2 == 1)
   }
 }

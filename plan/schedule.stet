@@ -77,8 +77,6 @@ pub fn Schedule.add(edit self, step: Step) {
   @last_first.push(step)
 }
 
-pub fn Schedule.is_complete(self) -> Bool { @last_first.size == @beside.size }
-
 // Returns a route's steps in the order that they're cut, having checked that it's a whole schedule.
 pub fn cutting_order(last_first: [Step], found: Materials) -> List<Step> {
   claim has_each_cut_once(result, found.beside.size)

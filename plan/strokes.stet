@@ -2,6 +2,8 @@
 
 import ../geometry/shapes { Point, distance, is_same_place, path_length }
 import ../puzzle { Cut, Puzzle }
+import ./lead_in { LeadIn }
+import ./loops { silhouette_loops }
 import ./materials { Materials, Sides, sheet }
 import ./route { find_route }
 import ./schedule { Step, cuts_only_held, cutting_order, has_each_cut_once }
@@ -14,6 +16,10 @@ pub data Plan {
 
   // In straight lines, from the end of each stroke to the start of the next.
   idle_travel: F64,
+
+  // The silhouettes that couldn't be cut first, by their places in the design's list, in order.
+  // They're cut along with the rest. It's empty unless `silhouettes_first` was asked for.
+  late_silhouettes: List<Int> = [],
 }
 
 // What's cut without stopping. Each step begins where the last one ended.
@@ -54,27 +60,30 @@ spec fn head(path: [Point]) -> [Point] { path[..min(path.size, 1)] }
 
 spec fn tail(path: [Point]) -> [Point] { path[min(path.size, 1)..] }
 
-pub fn Plan.new(cut_out: Puzzle) -> Plan {
+pub fn Plan.new(cut_out: Puzzle, silhouettes_first: Bool) -> Plan {
   claim has_each_cut_once(steps_of(result.strokes), cut_out.cuts.size)
   claim cuts_only_held(steps_of(result.strokes), Materials(cut_out).beside)
   claim every stroke in result.strokes { follows_its_steps(stroke, cut_out.cuts) }
 
   found = Materials(cut_out)
-  steps = cutting_order(find_route(cut_out.cuts, found), found)
-  strokes = join_steps(steps, cut_out.cuts, found.beside)
+  first =
+    LeadIn(if silhouettes_first { silhouette_loops(cut_out) } else { Map() }, cut_out.cuts, found)
+  steps = cutting_order(find_route(cut_out.cuts, found, first), found)
+  strokes = join_steps(steps, cut_out.cuts, found.beside, first.loop_of)
   cut_length = strokes.sum(stroke => path_length(stroke.path))
   var idle_travel = 0.0
   for at in 1..strokes.size {
     idle_travel += distance(strokes[at - 1].end(), strokes[at].path[0])
   }
 
-  Plan { strokes, cut_length, idle_travel }
+  Plan { strokes, cut_length, idle_travel, late_silhouettes: first.late }
 }
 
 fn Stroke.end(self) -> Point { @path[@path.size - 1] }
 
-// A stroke goes on for as long as the steps meet, except that it stops before the outer border.
-fn join_steps(steps: [Step], cuts: [Cut], beside: [Sides]) -> List<Stroke> {
+// A stroke goes on for as long as the steps meet, except that it stops before the outer border,
+// and after each loop of the lead-in.
+fn join_steps(steps: [Step], cuts: [Cut], beside: [Sides], loop_of: [Int?]) -> List<Stroke> {
   claim identical(steps_of(result), steps)
   claim every stroke in result { follows_its_steps(stroke, cuts) }
 
@@ -91,6 +100,7 @@ fn join_steps(steps: [Step], cuts: [Cut], beside: [Sides]) -> List<Stroke> {
     is_outer_border = beside[step.cut].right == sheet
     if edit strokes.last() is some(last)
         and last.is_outer_border == is_outer_border
+        and loop_of[last.steps[0].cut] == loop_of[step.cut]
         and last.end() == start {
       last.steps.push(step)
       last.path.extend(path[1..])

@@ -3,6 +3,7 @@
 import jigsaw { Design, Plan, Point, Polygon, Unit, YAxis, point, polygon }
 import random
 import ../demo/meshes { box, moved, pebbles }
+import ./ruler { length_of }
 
 fn plan_of(take mesh: List<Polygon>) -> Plan {
   var rng = random.new(1)
@@ -63,6 +64,21 @@ test "a triangle is drawn the right way up, on a page of its own size" {
 test "parts that stand apart are both red" {
   svg = jigsaw.drawing(plan_of([box(0, 0, 30, 30), box(40, 0, 70, 30)]), :millimeter, :up)
   expect read_back(svg).paths.map(path => path.color) == ["red", "red"]
+}
+
+test "a silhouette that's cut first is black, and comes before the border" {
+  var rng = random.new(1)
+  design = Design {
+    mesh: [box(0, 0, 60, 60)],
+    silhouettes: [box(20, 20, 40, 40)],
+    min_neck: 2.0,
+    tolerance: 0.2,
+  }
+
+  plan = jigsaw.plan(jigsaw.cut(design, edit rng), silhouettes_first: true)
+  paths = read_back(jigsaw.drawing(plan, :millimeter, :up)).paths
+  expect paths.map(path => path.color) == ["black", "red"]
+  expect paths.map(path => length_of(path.points)) == [80.0, 240.0]
 }
 
 test "a puzzle with no pieces is a drawing with no paths" {

@@ -7,8 +7,8 @@ import jigsaw { Cut, Plan, Point, Puzzle, Step, point }
 import ./ruler { lines_along }
 
 // Plans a puzzle, and checks every rule that holds for all puzzles.
-pub fn checked_plan(puzzle: Puzzle) -> Plan {
-  plan = jigsaw.plan(puzzle)
+pub fn checked_plan(puzzle: Puzzle, silhouettes_first: Bool = false) -> Plan {
+  plan = jigsaw.plan(puzzle, silhouettes_first)
   steps = plan.strokes.flat_map(stroke => stroke.steps)
   order = steps.map(step => step.cut)
   expect order.sorted() == List.filled_by(puzzle.cuts.size, at => Int(at))
@@ -16,17 +16,69 @@ pub fn checked_plan(puzzle: Puzzle) -> Plan {
 
   made = follow(order, puzzle.cuts)
   expect made.too_late.is_empty()
+  expect silhouettes_first or plan.late_silhouettes.is_empty()
+  closed_count = if silhouettes_first { checked_lead_in(plan, puzzle, made) } else { 0 }
   expect plan.strokes.map(stroke => stroke.is_outer_border).is_sorted()
   for at, stroke in plan.strokes {
     expect stroke.steps.all(step => made.has_sheet_beside[step.cut] == stroke.is_outer_border)
     if stroke.is_outer_border {
       expect stroke.path.first() == stroke.path.last()
-    } else if at > 0 {
+    } else if at > closed_count {
       expect stroke.path.first() != plan.strokes[at - 1].path.last()
     }
   }
 
   plan
+}
+
+// Checks that each silhouette is cut whole in its turn, or is listed and had to be. Returns how
+// many strokes the plan begins with for them.
+fn checked_lead_in(plan: Plan, puzzle: Puzzle, made: Outcome) -> Int {
+  var done = List<List<Int>>(), late = List<Int>()
+  for figure, parts in cuts_by_part(puzzle) {
+    own = parts.flat_map(part => part)
+    before = done.flat_map(stroke => stroke)
+    var left = Set.of(own).difference(Set.of(before))
+    must_be_late = own.any(cut => made.has_sheet_beside[cut])
+      or Set.of(own).size < own.size
+      or done.any(stroke => parts.any(part => is_partly_in(stroke, part)))
+      or not Set.of(before + own).has_all(follow(before + left.keys(), puzzle.cuts).too_late)
+    if must_be_late {
+      late.push(figure)
+      continue
+    }
+
+    while not left.is_empty() {
+      stroke = plan.strokes[done.size]
+      cuts = stroke.steps.map(step => step.cut)
+      expect stroke.path.first() == stroke.path.last() and left.has_all(Set.of(cuts))
+      left = left.difference(Set.of(cuts))
+      done.push(cuts)
+    }
+  }
+
+  expect plan.late_silhouettes == late
+  done.size
+}
+
+// Returns the cuts beside each piece of each silhouette.
+fn cuts_by_part(puzzle: Puzzle) -> Map<Int, List<List<Int>>> {
+  var parts = Map<Int, List<List<Int>>>()
+  for number, piece in puzzle.pieces {
+    :silhouette(figure) = piece.origin else continue
+    beside = List.filled_by(puzzle.cuts.size, at => Int(at)).filter(at => {
+      puzzle.cuts[at].left == number or puzzle.cuts[at].right == number
+    })
+
+    parts.get_or_insert(figure, []).push(beside)
+  }
+
+  expect parts.keys().is_sorted()
+  parts
+}
+
+fn is_partly_in(stroke: [Int], part: [Int]) -> Bool {
+  0 < stroke.count(cut => part.has(cut)) < stroke.size
 }
 
 fn expect_paths_and_totals(plan: Plan, cuts: [Cut]) {

@@ -9,6 +9,10 @@ pub fn lines_along(path: [Point]) -> List<Line> {
   List.filled_by(path.size - 1, at => (path[at], path[at + 1]))
 }
 
+pub fn length_of(path: [Point]) -> F64 {
+  lines_along(path).sum(((from, to)) => (to - from).length())
+}
+
 pub fn lines_around(shape: Polygon) -> List<Line> {
   ([shape.outline] + shape.holes).flat_map(ring => lines_along(ring + [ring[0]]))
 }

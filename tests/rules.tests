@@ -23,6 +23,7 @@ pub fn checked_cut(design: Design, seed: Int = 1, parts: Int = 1) -> Puzzle {
   expect_loose_pieces_reported(puzzle)
   expect_silhouettes_kept(design, puzzle, parts)
   _ = checked_plan(puzzle)
+  if not design.silhouettes.is_empty() { _ = checked_plan(puzzle, silhouettes_first: true) }
   puzzle
 }
 

@@ -1,0 +1,80 @@
+// A plan that's asked to cut the silhouettes first, each in one go.
+
+import jigsaw { Design, Plan, Polygon, Puzzle, Stroke, grid, point, polygon }
+import random
+import ../demo/meshes { box }
+import ./machine { checked_plan }
+import ./ruler { length_of }
+
+fn cut_out(take mesh: List<Polygon>, take silhouettes: List<Polygon> = []) -> Puzzle {
+  var rng = random.new(7)
+  jigsaw.cut(Design { mesh, silhouettes, min_neck: 2.0, tolerance: 0.2 }, edit rng)
+}
+
+fn plan_of(puzzle: Puzzle) -> Plan { checked_plan(puzzle, silhouettes_first: true) }
+
+fn diamond(radius: F64, x: F64, y: F64) -> Polygon {
+  polygon([(x, y - radius), (x + radius, y), (x, y + radius), (x - radius, y)])
+}
+
+// Says whether a stroke is closed, and passes through just a figure's corners.
+fn goes_around(stroke: Stroke, figure: Polygon) -> Bool {
+  stroke.steps.size == figure.outline.size
+    and stroke.path.size == figure.outline.size + 1
+    and stroke.path.first() == stroke.path.last()
+    and figure.outline.all(corner => stroke.path.has(corner))
+}
+
+test "the README's diamond is the first stroke, and as much is cut as without the option" {
+  figure = diamond(18, 90, 60)
+  puzzle = cut_out(grid(6, 4, 180, 120), [figure])
+  (plan, usual) = (plan_of(puzzle), checked_plan(puzzle))
+  (first, last) = (plan.strokes[0], plan.strokes[plan.strokes.size - 1])
+  expect goes_around(first, figure) and length_of(first.path).to_fixed(3) == "101.823"
+  expect last.is_outer_border and last.steps.size == 20
+  expect plan.late_silhouettes.is_empty() and plan.cut_length.is_near(usual.cut_length, 1e-9)
+  expect usual.strokes.size == 11 and usual == jigsaw.plan(puzzle)
+}
+
+test "silhouettes are cut in the order that they were given" {
+  given: List<Polygon> = [diamond(12, 150, 60), diamond(12, 30, 60), diamond(18, 90, 60)]
+  figures = if each(false, true) { given.reversed() } else { given }
+  strokes = plan_of(cut_out(grid(6, 4, 180, 120), figures)).strokes
+  for at, figure in figures { expect goes_around(strokes[at], figure) }
+}
+
+test "a rectangle whose 16 cuts were in 12 strokes is one" {
+  puzzle = cut_out(grid(12, 8, 300, 200), [box(65, 60, 140, 140)])
+  first = plan_of(puzzle).strokes[0]
+  expect first.steps.size == 16 and length_of(first.path).is_near(310.0, 1e-9)
+
+  own = first.steps.map(step => step.cut)
+  expect jigsaw.plan(puzzle).strokes.count(stroke => stroke.steps.any(step => own.has(step.cut)))
+    == 12
+}
+
+test "a silhouette with a side on the outer border is listed, and cut along with the rest" {
+  puzzle = cut_out(grid(3, 2, 90, 60), [box(0, 0, 30, 30), diamond(12, 60, 30)])
+  plan = plan_of(puzzle)
+  expect goes_around(plan.strokes[0], diamond(12, 60, 30)) and plan.late_silhouettes == [0]
+
+  last = plan.strokes[plan.strokes.size - 1]
+  origins = last.steps.map(step => puzzle.pieces[puzzle.cuts[step.cut].left].origin)
+  expect last.is_outer_border and origins.size == 10
+  expect origins.count(origin => origin == :silhouette(0)) == 2
+  expect jigsaw.plan(puzzle).late_silhouettes.is_empty()
+}
+
+test "one whose tip touches the outer border goes first" {
+  plan = plan_of(cut_out(grid(3, 2, 90, 60), [diamond(12, 30, 12)]))
+  expect goes_around(plan.strokes[0], diamond(12, 30, 12)) and plan.late_silhouettes.is_empty()
+  expect length_of(plan.strokes[0].path).to_fixed(3) == "67.882"
+}
+
+test "with no silhouettes, the option changes nothing" {
+  (mesh, count) = each((grid(40, 25, 680, 480), 64), (List<Polygon>(), 0))
+  puzzle = cut_out(mesh)
+  plan = plan_of(puzzle)
+  expect plan == jigsaw.plan(puzzle) and plan.strokes.size == count
+  expect plan.late_silhouettes.is_empty()
+}
