@@ -83,7 +83,8 @@ test "any cells may be missing, and a silhouette may lie anywhere" (seed: u32) {
 
   mesh = rng.sample(full, rng.between(full.size / 3, full.size))
   figure = moved(star(5, 4.0 + 20.0 * rng.float(), 0.1), 120.0 * rng.float(), 120.0 * rng.float())
-  _ = checked_plan(cut_out(mesh, if rng.chance(0.5) { [figure] } else { [] }))
+  puzzle = cut_out(mesh, if rng.chance(0.5) { [figure] } else { [] })
+  for silhouettes_first in [false, true] { _ = checked_plan(puzzle, silhouettes_first) }
 }
 
 test "rings may lie within rings, with or without waste between them" (seed: u32) {

@@ -3,7 +3,7 @@
 // This doesn't work out which material is which, as the package does. Material is free just when
 // the cuts made so far go all the way around it, so it looks at each loop as that's closed.
 
-import jigsaw { Cut, Plan, Point, Puzzle, Step, point }
+import jigsaw { Cut, Plan, Point, Puzzle, Step, Stroke, point }
 import ./ruler { lines_along }
 
 // Plans a puzzle, and checks every rule that holds for all puzzles.
@@ -82,20 +82,26 @@ fn is_partly_in(stroke: [Int], part: [Int]) -> Bool {
 }
 
 fn expect_paths_and_totals(plan: Plan, cuts: [Cut]) {
-  var idle_travel = 0.0
-  for at, stroke in plan.strokes {
+  for stroke in plan.strokes {
     expect stroke.steps.size > 0
     expect lines_along(stroke.path)
       == stroke.steps.flat_map(step => lines_along(path_of(step, cuts)))
-    if at > 0 {
-      before = plan.strokes[at - 1].path
-      idle_travel += (stroke.path[0] - before[before.size - 1]).length()
-    }
   }
 
+  idle_travel = idle_travel_of(plan.strokes)
   cut_length = cuts.sum(cut => lines_along(cut.path).sum(((from, to)) => (to - from).length()))
   expect plan.cut_length.is_near(cut_length, 1e-9 * cut_length)
   expect plan.idle_travel.is_near(idle_travel, 1e-9 * idle_travel)
+}
+
+pub fn idle_travel_of(strokes: [Stroke]) -> F64 {
+  var total = 0.0
+  for at in 1..strokes.size {
+    before = strokes[at - 1].path
+    total += (strokes[at].path[0] - before[before.size - 1]).length()
+  }
+
+  total
 }
 
 fn path_of(step: Step, cuts: [Cut]) -> List<Point> {

@@ -5,7 +5,8 @@ import jigsaw { Design, Plan, Polygon, Puzzle, grid, point, polygon }
 import random
 import sha256
 import ../demo/meshes { box, bricks, hexagons, moved, pebbles, star, wavy_squares }
-import ./machine { checked_plan }
+import ./machine { checked_plan, idle_travel_of }
+import ./ruler { length_of }
 
 // With a neck this thick, no edge in these tests gets a tab, and so there's the least to cut.
 const no_tabs = 8.0
@@ -88,6 +89,13 @@ fn expect_brisk_plan(columns: Int, rows: Int, edit rng: random.Rng) {
   plan = checked_plan(puzzle)
   expect 4 * plan.strokes.size <= 5 * puzzle.pieces.size
   expect plan.idle_travel < plan.cut_length / 2.0
+  if silhouettes.is_empty() { return }
+
+  // The limits leave out the silhouettes' closed strokes, and the moves from them.
+  led = checked_plan(puzzle, silhouettes_first: true)
+  rest = led.strokes[silhouettes.size - led.late_silhouettes.size..]
+  expect 4 * rest.size <= 5 * puzzle.pieces.size
+  expect idle_travel_of(rest) < rest.sum(stroke => length_of(stroke.path)) / 2.0
 }
 
 test "a hundred like cells take few strokes and little travel" (seed: u32) {

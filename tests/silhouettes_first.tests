@@ -2,7 +2,7 @@
 
 import jigsaw { Design, Plan, Polygon, Puzzle, Stroke, grid, point, polygon }
 import random
-import ../demo/meshes { box }
+import ../demo/meshes { box, bricks, moved }
 import ./machine { checked_plan }
 import ./ruler { length_of }
 
@@ -77,4 +77,64 @@ test "with no silhouettes, the option changes nothing" {
   plan = plan_of(puzzle)
   expect plan == jigsaw.plan(puzzle) and plan.strokes.size == count
   expect plan.late_silhouettes.is_empty()
+}
+
+test "a hole is cut before the outline around it, even if they touch" {
+  hole = diamond(10, 45, each(45.0, 30.0))
+  figure = Polygon { ..box(20, 20, 70, 70), holes: [hole.outline] }
+  plan = plan_of(cut_out(grid(1, 1, 90, 90), [figure]))
+  expect goes_around(plan.strokes[0], hole) and length_of(plan.strokes[1].path) == 200.0
+  expect plan.strokes.size == 3 and plan.late_silhouettes.is_empty()
+}
+
+test "a side on an enclosed gap isn't on the outer border" {
+  cells = grid(4, 3, 120, 90)
+  plan = plan_of(cut_out(cells[..6] + cells[7..], [cells[5]]))
+  expect goes_around(plan.strokes[0], cells[5]) and plan.late_silhouettes.is_empty()
+}
+
+test "a silhouette is listed if a slit leaves two parts of it side by side" {
+  slit = polygon([(20, 45), (45, 44.97), (70, 45), (45, 45.03)]).outline
+  puzzle = cut_out(grid(1, 1, 90, 90), [Polygon { ..box(20, 20, 70, 70), holes: [slit] }])
+  expect puzzle.pieces.size == 3 and puzzle.pieces[1].neighbors.has(2)
+  expect plan_of(puzzle).late_silhouettes == [0]
+}
+
+// Returns silhouettes for the square from (0, 0) to (20, 20), which reach its sides or corners.
+fn some_tile(edit rng: random.Rng) -> List<Polygon> {
+  square = box(0, 0, 20, 20)
+  holes = [diamond(6, 10, 10), diamond(7, 10, 13), diamond(10, 10, 10)]
+  hole = holes[rng.below(3)]
+  frame = Polygon { ..square, holes: [hole.outline] }
+  match rng.below(8) {
+    0 | 1 => [square]
+    2 => [frame]
+    3 => [frame, diamond(2, 10, 13)]
+    4 => [frame, hole]
+    5 => [polygon([(0, 0), (20, 0), (20, 20), (10, 0), (0, 20)])]
+    else => [diamond(10, 10, 10)]
+  }
+}
+
+test "silhouettes may touch, adjoin, nest and fall apart, among gaps and in any order" (seed: u32) {
+  set_time_limit(120s)
+  var rng = random.new(seed), figures = List<Polygon>()
+  full = match rng.below(4) {
+    0 => grid(1, 1, 120, 120)
+    1 => bricks(3, 6, 20)
+    2 => grid(4, 4, 120, 120)
+    else => grid(6, 6, 120, 120)
+  }
+
+  is_checkered = rng.chance(0.5)
+  for at in rng.sample(List.filled_by(36, at => Int(at)), rng.between(1, 36)) {
+    (column, row) = (at % 6, at / 6)
+    if is_checkered and (column + row) % 2 == 1 { continue }
+    figures.append(
+      some_tile(edit rng).map(each => moved(each, 20.0 * F64(column), 20.0 * F64(row)))
+    )
+  }
+
+  rng.shuffle(edit figures)
+  _ = plan_of(cut_out(rng.sample(full, rng.between(2 * full.size / 3, full.size)), figures))
 }
