@@ -14,6 +14,7 @@ import ./plan/drawing as svg
 import ./plan/materials { Materials }
 import ./plan/schedule
 import ./plan/strokes
+import ./plan/wholeness
 import ./puzzle
 import ./tabs/gauge
 import ./tabs/growing
@@ -165,6 +166,14 @@ pub fn plan(cut_out: Puzzle, silhouettes_first: Bool = false) -> Plan uses nothi
 
   // No cut is made in material that has come free of the sheet.
   claim schedule.cuts_only_held(steps, Materials(cut_out).beside)
+
+  // If it's asked for, each silhouette is either cut whole at the start, or listed. If not, none is
+  // listed.
+  claim if silhouettes_first {
+    wholeness.cuts_whole_first(result.strokes, result.late_silhouettes, cut_out)
+  }
+
+  claim silhouettes_first or result.late_silhouettes.is_empty()
 
   Plan(cut_out, silhouettes_first)
 }

@@ -20,6 +20,8 @@ pub type LeadIn {
 
 // Takes each of the wanted silhouettes that can be cut whole after those that it's taken so far.
 pub fn LeadIn.new(wanted: Map<Int, List<Loop>>, cuts: [Cut], found: Materials) -> LeadIn {
+  claim result.late.size <= wanted.size
+
   var chosen = LeadIn { figures: [], late: [], loop_of: List.filled(cuts.size, none) }
   var progress = Progress(found)
   for figure, loops in wanted {

@@ -7,6 +7,7 @@ import ./loops { silhouette_loops }
 import ./materials { Materials, Sides, sheet }
 import ./route { find_route }
 import ./schedule { Step, cuts_only_held, cutting_order, has_each_cut_once }
+import ./wholeness { cuts_whole_first, is_whole_first }
 
 pub data Plan {
   // In the order that they're cut.
@@ -64,12 +65,21 @@ pub fn Plan.new(cut_out: Puzzle, silhouettes_first: Bool) -> Plan {
   claim has_each_cut_once(steps_of(result.strokes), cut_out.cuts.size)
   claim cuts_only_held(steps_of(result.strokes), Materials(cut_out).beside)
   claim every stroke in result.strokes { follows_its_steps(stroke, cut_out.cuts) }
+  claim if silhouettes_first {
+    cuts_whole_first(result.strokes, result.late_silhouettes, cut_out)
+  }
+
+  claim silhouettes_first or result.late_silhouettes.is_empty()
 
   found = Materials(cut_out)
   first =
     LeadIn(if silhouettes_first { silhouette_loops(cut_out) } else { Map() }, cut_out.cuts, found)
   steps = cutting_order(find_route(cut_out.cuts, found, first), found)
   strokes = join_steps(steps, cut_out.cuts, found.beside, first.loop_of)
+  if silhouettes_first and not is_whole_first(strokes, first.late, cut_out) {
+    panic("each silhouette is cut whole at the start, or is late")
+  }
+
   cut_length = strokes.sum(stroke => path_length(stroke.path))
   var idle_travel = 0.0
   for at in 1..strokes.size {
