@@ -18,7 +18,7 @@ fn main() {
 
   var rng = random.new(7)
   puzzle = jigsaw.cut(design, edit rng)
-  plan = jigsaw.plan(puzzle)
+  plan = jigsaw.plan(puzzle, silhouettes_first: true)  // This option is off if it's left out.
   Console.print(jigsaw.drawing(plan, :millimeter, :up))  // Or :inch, and :down.
   Log.line("{puzzle.cuts.size} cuts in {plan.strokes.size} strokes")
   Log.line("{plan.cut_length.round()} mm cut, {plan.idle_travel.round()} mm idle")
@@ -29,6 +29,7 @@ fn main() {
   for neck in puzzle.thin_necks { Log.line("piece {neck.piece} may break") }
   for crack in puzzle.cracks { Log.line("pieces {crack.first} and {crack.second} don't quite meet") }
   for piece in puzzle.loose_pieces { Log.line("piece {piece} isn't locked to the rest") }
+  for at in plan.late_silhouettes { Log.line("silhouette {at} may show start marks") }
 }
 ```
 
@@ -71,8 +72,15 @@ Don't send the cutting list to a machine, since its order lets material come fre
 | `strokes` | In the order that they're cut. Each has its whole `path`, and its `steps`. A step names a `cut` by its place in the cutting list, and says if it `is_reversed`. |
 | `cut_length` | The length of all the cuts. |
 | `idle_travel` | The straight lines from the end of each stroke to the start of the next. |
+| `late_silhouettes` | The silhouettes that couldn't be cut first, by their places in the design's list, in order. It's empty unless you ask for `silhouettes_first`. |
 
 Clamp the sheet, which is the material all around the shape. Every cut is made in material that's still joined to it. The waste in an enclosed gap comes free as a piece does, even if the gap meets the outside at a point. The outer border comes last, with one closed stroke for each loop, and those strokes say `is_outer_border`.
+
+Each start and stop leaves a mark. With `silhouettes_first: true`, the plan begins with the silhouettes, in the order that you gave them. Each gets one closed stroke for each loop of its outline, with no other cuts, and the totals count those strokes too. A silhouette is listed in `late_silhouettes`, and cut along with the rest, if:
+- It has a side on the outer border. Touching that at a point is fine, and so is a side on an enclosed gap.
+- It shares a side with one that was cut first, unless one of them exactly fills a hole in the other.
+- It has fallen into parts that share a side.
+- Cutting it would free material that has other cuts to come. That may be in its hole, or in an area that it closes off by touching earlier silhouettes. So if one lies inside another, give the inner one first.
 
 A grid takes one stroke for each line. Bricks, hexagons and Voronoi cells take about one for each piece, and their idle travel is about a fifth of the length that's cut, or a third with no tabs.
 
@@ -106,7 +114,7 @@ Planning 10,000 pieces usually takes under 0.3 s. Drawing them takes about as lo
 - Each entry in `cracks` names two different pieces, the lower first, and the pairs are in order, each once. Finding the cracks and their lines is only tested.
 - Tabs hold together all the pieces that aren't silhouettes or in `loose_pieces`. That they're the largest such group is only tested.
 
-For every plan, a stroke's path is just its cuts' paths, each beginning where the last one ended, with each shared end given once.
+For every plan, a stroke's path is just its cuts' paths, each beginning where the last one ended, with each shared end given once. Without `silhouettes_first`, no silhouette is listed as late.
 
 The compiler also checks that `cut` reads nothing but the design and the random numbers, and `plan` nothing but the puzzle.
 
@@ -116,6 +124,7 @@ No proof says that `cut` accepts a good design, that an edge gets a tab, or that
 - No line has the same piece on both sides, and the two pieces beside an edge agree on its lines. The first two proofs rest on this. If it were false, `cut` would panic and return no puzzle.
 - A tab is only placed if its neck is thick enough, and it keeps `min_neck` from corners and from its pieces' other cuts.
 - A plan has every cut exactly once and no other, and none is beside material that has come free of the sheet. It's proved that a plan which passes the check keeps both rules, and one that didn't pass would be a panic. Working out which material is beside each cut, and so telling gaps from the sheet, is only tested.
+- With `silhouettes_first`, each silhouette is listed, or else every stroke with one of its cuts is closed, has no other cuts, and follows only such strokes of its own or of earlier silhouettes. It's proved that a plan which passes the check keeps that rule, and one that didn't pass would be a panic. That a silhouette is listed only if it has to be, and that the list is in order, are only tested.
 - Indexes and sums are in range.
 
 ## What's only tested
@@ -128,4 +137,4 @@ The geometry is tested on grids, bricks, curved and serrated cells, random Voron
 
 Bent spikes, thin pieces and curved or toothed cracks are drawn at random, on both sides of the limit of length, and have to get just one entry or none. Crescents are tested to stay in one piece, and necks to be found far from the origin. False fits are compared with the tabs' real outlines, on straight and curved edges, and just at the tolerance. Examples test the refusal of bad designs, the joining of scraps and crumbs, the reports of a silhouette that falls apart and of a ring that's pinched, and that the same random numbers give the same puzzle. A script in test/ adds the package to a new program, and proves and runs the example above there.
 
-Each puzzle that those rules check is also planned, as are meshes with random gaps, and rings within rings. tests/machine.tests follows the plan, and looks inside each loop as it's closed, so it needn't know which material is which. It also checks the totals, the strokes of the outer border, and that no other stroke begins where the last one ended. The number of strokes and the idle travel are tested on random grids, and on a hundred or more bricks, hexagons, Voronoi cells and wavy squares, in blocks and strips, with tabs and without. Drawings are read back from their text. Another script times the planning of 10,000 pieces.
+Each puzzle that those rules check is also planned, as are meshes with random gaps, and rings within rings. tests/machine.tests follows the plan, and looks inside each loop as it's closed, so it needn't know which material is which. It also checks the totals, the strokes of the outer border, and that no other stroke begins where the last one ended, unless that one went around a silhouette. Puzzles with silhouettes are also planned with those first, as are random ones whose silhouettes touch, adjoin and nest, and the checker works out for itself which have to be listed. Ten plans without the option are compared with what they were before it was added. The number of strokes and the idle travel are tested on random grids, and on a hundred or more bricks, hexagons, Voronoi cells and wavy squares, in blocks and strips, with tabs and without. Drawings are read back from their text. Another script times the planning of 10,000 pieces, with the option and without.

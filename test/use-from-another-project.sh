@@ -21,3 +21,6 @@ grep -q '\<62 cuts in ' log.txt
 grep -q 'width="180mm" height="120mm"' puzzle.svg
 grep -q " in $(grep -c '<path ' puzzle.svg) strokes" log.txt
 grep '<path ' puzzle.svg | tail -n 1 | grep -q 'stroke="red"'
+
+# The first is the silhouette, which has four lines.
+grep '<path ' puzzle.svg | head -n 1 | grep -Eq 'stroke="black".* d="M [0-9 ]+( L [0-9 ]+){4}"'
