@@ -50,7 +50,7 @@ None.
 - The waste in an enclosed gap isn't the sheet, even if the gap meets the outside at points. It comes free as a piece does, and so do the pieces inside it.
 - The outer border is the cuts that have the sheet beside them, and it comes last in a plan. Each of its loops is one closed stroke, with no other cuts. Loops that touch at a point share one.
 - No stroke begins where the one before it ended, unless it's a stroke of the outer border, or follows a silhouette's closed stroke.
-- With `silhouettes_first`, they're taken in the design's order, and one is listed only if it can't be cut whole after the unlisted ones before it. So of two that share a side, the later is listed, unless the earlier already is. One that lies around a later one is listed, and the later isn't listed for that.
+- With `silhouettes_first`, they're taken in the design's order, and one is listed only if it can't be cut whole after the unlisted ones before it. So of two that share a side, the later is listed, unless the earlier already is. One that lies around a later one, with other material between them, is listed.
 - A silhouette's loops are those of its pieces, as they were cut. Loops that touch at a point get a stroke each. If two parts of one silhouette share a side, it's listed.
 - If one silhouette exactly fills a hole in another, the closed stroke between them serves both, and neither is listed for it. It's cut with the earlier of the two.
 - On the package's own grid, with no silhouettes, each inner line from border to border is one stroke, whatever order the cells are in.
