@@ -102,29 +102,36 @@ Looking for cracks adds about 1.5 s if all 50,176 pieces stand apart. It's slow 
 Planning 10,000 pieces usually takes under 0.3 s. Drawing them takes about as long, and makes 20 to 30 MB of text. Planning is slow where thousands of rings lie one inside another with waste between them: 10,000 take 5 s, after `cut` has taken 20 s.
 
 ## What's proved
-`cut` first works out which areas are pieces, and the straight lines that bound them. That step is geometry, and is only tested. From there on, for every puzzle that `cut` returns:
-- Each of those lines is in exactly one edge, and each edge has exactly one cut, which names the pieces beside it. A cut with no tab is just those lines, and one with a tab has the same two ends. The border comes last.
+`cut` first turns your polygons into pieces with no tabs, bounded by straight lines. That step is only tested, so no proof says that the pieces fill your shape, or that a silhouette keeps the outline that you drew. From there on, for every puzzle that `cut` returns:
+- Each of those lines is in exactly one edge, and each edge has exactly one cut, which names the pieces beside it. A cut with no tab is just those lines, and one with a tab has the same two ends.
+- The cutting list has the border last.
 - A piece's outline and holes are just the cuts beside it, each used once and joined end to end.
 - A piece's neighbors are just the pieces that it shares a cut with.
 - `plain_edges` has just the shared cuts that have no tab. Their reasons are only tested.
 - No silhouette has a tab or a socket.
-- Every tab belongs to a piece beside its cut, and its `neck` is at least `min_neck`. That the cut has the tab's outline, and that the outline is as thick as `neck` says, are only tested.
-- `false_fits` has each pair of tabs that measure alike, once, and no other pair. They measure alike if their heights agree within the tolerance, and some slide makes their reach agree in 14 directions. They don't if their heights differ, or two directions call for different slides. Taking those measures and allowing for rounding are only tested, and so is that matching outlines always measure alike.
-- Every piece, even a silhouette, is searched for places where it narrows and widens again, and each that's found is listed. Finding them is only tested. So are finding and listing thin stretches, and places where a piece touches itself.
+- Every tab belongs to a piece beside its cut, and the `neck` that it reports is at least `min_neck`.
+- Tabs join all the pieces that aren't silhouettes or in `loose_pieces` into one group. That it's the largest group is only tested.
+- `false_fits` has each pair of tabs that measure alike, once, and no other pair. A tab is measured as calipers would, by its height and by how far it reaches in 14 directions. Two measure alike if one can be slid along its edge until all of those agree within the tolerance. Taking the measures and allowing for rounding are only tested, and so is that tabs which really match always measure alike.
+- Every piece, even a silhouette, is searched for necks before it gets its tabs, and each neck that's found is in `thin_necks`. Finding them is only tested. So are finding and listing thin stretches, and places where a piece touches itself.
 - Each entry in `cracks` names two different pieces, the lower first, and the pairs are in order, each once. Finding the cracks and their lines is only tested.
-- Tabs hold together all the pieces that aren't silhouettes or in `loose_pieces`. That they're the largest such group is only tested.
 
-For every plan, a stroke's path is just its cuts' paths, each beginning where the last one ended, with each shared end given once. Without `silhouettes_first`, no silhouette is listed as late.
+A tab's shape is only tested: that it locks, that it's as thick as its `neck` says, that it makes no thin place in a piece, and that the cut follows its `outline`.
 
-The compiler also checks that `cut` reads nothing but the design and the random numbers, and `plan` nothing but the puzzle.
+For every plan:
+- A stroke's path is just its cuts' paths, each beginning where the last one ended, with each shared end given once.
+- Without `silhouettes_first`, no silhouette is listed as late.
+
+A plan's main rules are checked on every call, as the next section says. That its outer border comes last, its totals and its drawing are only tested.
+
+The compiler also checks that `cut` reads nothing but the design and the random numbers, and `plan` nothing but the puzzle and its option.
 
 No proof says that `cut` accepts a good design, that an edge gets a tab, or that `cut` and `plan` never panic.
 
 ## What's checked on every call
-- No line has the same piece on both sides, and the two pieces beside an edge agree on its lines. The first two proofs rest on this. If it were false, `cut` would panic and return no puzzle.
-- A tab is only placed if its neck is thick enough, and it keeps `min_neck` from corners and from its pieces' other cuts.
+- No line has the same piece on both sides, and the two pieces beside an edge agree on its lines. The proofs about edges and outlines rest on this. If it were false, `cut` would panic and return no puzzle.
+- A tab is only placed if the `neck` that it reports is thick enough, and it keeps `min_neck` from corners and from its pieces' other cuts.
 - A plan has every cut exactly once and no other, and none is beside material that has come free of the sheet. It's proved that a plan which passes the check keeps both rules, and one that didn't pass would be a panic. Working out which material is beside each cut, and so telling gaps from the sheet, is only tested.
-- With `silhouettes_first`, each silhouette is listed, or else every stroke with one of its cuts is closed, has no other cuts, and follows only such strokes of its own or of earlier silhouettes. It's proved that a plan which passes the check keeps that rule, and one that didn't pass would be a panic. That a silhouette is listed only if it has to be, and that the list is in order, are only tested.
+- With `silhouettes_first`, each silhouette is either listed as late, or cut whole at the start. That is, its strokes are closed and have no other cuts, and only those of earlier silhouettes come before them. It's proved that a plan which passes the check keeps that rule, and one that didn't pass would be a panic. That a silhouette is listed only if it has to be, and that the list is in order, are only tested.
 - Indexes and sums are in range.
 
 ## What's only tested
