@@ -1,0 +1,20 @@
+// Outlines for the tests to draw with.
+
+import jigsaw { Point, Polygon, point }
+import math { tau }
+
+pub fn toward(angle: F64) -> Point { point(angle.cos(), angle.sin()) }
+
+// It's around the origin, with a corner straight to the right.
+pub fn regular(sides: Size, radius: F64) -> Polygon {
+  Polygon { outline: List.filled_by(sides, at => toward(tau * F64(at) / F64(sides)) * radius) }
+}
+
+// Rounds each coordinate to a whole number of pixels.
+pub fn traced(shape: Polygon, pixel: F64) -> Polygon {
+  rings = shape.rings().map(ring => ring.map(each => {
+    point((each.x / pixel).round(), (each.y / pixel).round()) * pixel
+  }))
+
+  Polygon { outline: rings[0], holes: copy rings[1..] }
+}
