@@ -64,6 +64,8 @@ Rarely, a sound design is still refused as overlapping. That takes several corne
 
 A thin stretch or a crack is always listed if it's over three and a half necks long, and never if it's under two and a half.
 
+An outline that's traced from pixels keeps its steps. Where a piece only tapers, steps of up to an eighth of `min_neck` join nothing and make no neck. Among such steps, a place is a neck only if the piece widens by over 0.4 of `min_neck` on both sides before it gets any narrower, or if it's the root of an arm that keeps its width for over three fifths of its length. That's the limit of the rule: a slighter pinch among steps is missed, unless it's in a long thin stretch, and a taper that's mostly one long step is taken for an arm. Larger steps may be taken for necks.
+
 ### Cutting it out
 Don't send the cutting list to a machine, since its order lets material come free before it's finished. `plan` turns a puzzle that `cut` returned into strokes, each of which is cut without stopping.
 

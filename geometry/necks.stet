@@ -1,5 +1,5 @@
-// Finds where a polygon narrows and then widens again, as an isthmus does. A tip that only tapers
-// isn't a neck, since every corner does that.
+// Finds where a polygon narrows and then widens again, however slightly, as an isthmus does. A tip
+// that only tapers isn't a neck, since every corner does that.
 
 import ./bounds_tree { BoundsTree }
 import ./shapes { Bounds, Point, Segment, point, side_at }

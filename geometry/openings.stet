@@ -5,7 +5,7 @@
 // touch.
 
 import ./bounds_tree { BoundsTree }
-import ./shapes { Bounds, Point, Polygon, Segment, encloses, side_at, sides_around }
+import ./shapes { Bounds, Point, Polygon, Segment, encloses, point, side_at, sides_around }
 
 // Welding may leave a corner this many snaps from a side that it was drawn on.
 const max_moved = 3.0
@@ -20,6 +20,7 @@ pub fn find_openings(
   drawn: Polygon,
   carved: [List<Point>],
   snap: F64,
+  min_neck: F64,
 ) -> List<List<Point>> {
   (own, reach) = (drawn.rings().size, max_moved * snap)
   bounds = Bounds.around(drawn.outline).grown(snap)
@@ -33,8 +34,12 @@ pub fn find_openings(
       arriving = side_at(ring, (at - 1).floor_mod(ring.size)).direction()
       leaving = side_at(ring, at).direction()
       if arriving.cross(leaving) <= 0.0 { continue }
-      is_sharp = -arriving.dot(leaving) > sharp_tip.cos()
-      near = all.rings_near(corner, reach).filter(number => number < own or is_sharp)
+      met = all.rings_near(corner, reach)
+      if met.size < 2 { continue }
+
+      // A traced tip ends in a blunt step, so it's looked at from farther off too.
+      is_sharp = is_sharp_from(0.0, ring, at) or is_sharp_from(min_neck / 2.0, ring, at)
+      near = met.filter(number => number < own or is_sharp)
       for count, second in near {
         for first in near[..count] { tips_by_pair.get_or_insert((first, second), []).push(corner) }
       }
@@ -46,6 +51,21 @@ pub fn find_openings(
   })
 
   tips_by_pair.values()
+}
+
+// Judges a corner by the first ones before and after it that are over some distance away.
+fn is_sharp_from(away: F64, ring: [Point], at: Int) -> Bool {
+  arms = [-1, 1].map(way => {
+    var arm = point(0, 0)
+    for count in 1..ring.size {
+      arm = ring[(at + way * count).floor_mod(ring.size)] - ring[at]
+      if arm.length() > away { break }
+    }
+
+    arm.normalize_or_zero()
+  })
+
+  arms[0].dot(arms[1]) > sharp_tip.cos()
 }
 
 // Each side is kept with the number of its ring.

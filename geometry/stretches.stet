@@ -1,11 +1,12 @@
 // Finds where a polygon stays thin for a long way, as a spike or a sliver does.
 //
 // A disc as wide as the limit is rolled around the inside. A bank is a run of the boundary that it
-// can't touch. A thin stretch that has several banks also has a neck between them, so the stretches
-// that are left to find have one bank each.
+// can't touch. A thin stretch has one bank, which goes along it and back, or else several with a
+// neck between them. That neck may be too slight to have been listed.
 
 import math { tau }
 import ./bounds_tree { BoundsTree }
+import ./necks { find_necks }
 import ./shapes { Bounds, Part, Point, Segment, distance, point, sides_around }
 import ./spine
 
@@ -29,7 +30,7 @@ data Bank { steps: List<Step>, is_closed: Bool }
 
 type Disc { width: F64, sides: List<Segment>, tree: BoundsTree }
 
-// `corners` are those of the stretch's bank. `line` crosses it, unless it has a known neck.
+// `corners` are those of the stretch's bank. `line` crosses it, unless another entry does.
 pub data Stretch { corners: List<Point>, line: Segment? }
 
 // Returns the long stretches that are thinner than `limit`. Each ring has the polygon on its left.
@@ -37,18 +38,56 @@ pub fn find_stretches(rings: [List<Point>], limit: F64, known: [Segment]) -> Lis
   sides = rings.flat_map(ring => sides_around(ring))
   disc = Disc { width: limit, sides, tree: BoundsTree(sides.map(side => side.bounds())) }
 
-  // Each neck is looked up by either end.
-  ends = known.flat_map(neck => [neck, Segment { from: neck.to, to: neck.from }])
-  by_end =
-    BoundsTree(ends.map(end => Bounds { low: end.from, high: end.from }.grown(margin * limit)))
-  rings.flat_map(ring => disc.banks_along(ring)).filter_map(bank => {
-    if not bank.is_long(limit) { return none }
-    has_neck = bank.steps.any(step => {
-      by_end.overlapping(step.foot.bounds()).any(at => step.meets(ends[at], limit))
-    })
+  // Around a bend, the inner bank of a long stretch may be only half as long.
+  banks = rings
+    .flat_map(ring => disc.banks_along(ring))
+    .filter(bank => { bank.length() > long_stretch * limit / 2.0 })
 
-    Stretch { corners: bank.path(), line: if has_neck { none } else { disc.line_across(bank) } }
+  listed = NeckEnds(known, limit)
+  unlisted = banks.filter(bank => listed.on(bank).is_empty())
+  between = necks_between(unlisted, rings, limit)
+  all_known = NeckEnds(known + between, limit)
+  others = banks.filter_map(bank => {
+    if not bank.is_long(limit) { return none }
+    line = if all_known.on(bank).is_empty() { disc.line_across(bank) } else { none }
+    Stretch { corners: bank.path(), line }
   })
+
+  others + between.map(neck => Stretch { corners: [], line: neck })
+}
+
+// Returns the narrowest neck between each long bank and the others.
+fn necks_between(banks: [Bank], rings: [List<Point>], limit: F64) -> List<Segment> {
+  if banks.size < 2 or not banks.any(bank => bank.is_long_one_way(limit)) { return [] }
+  spans = find_necks(rings, limit).map(neck => neck.span).sorted_by(span => span.length())
+  all = NeckEnds(spans, limit)
+  met = banks.map(bank => all.on(bank))
+  var bank_counts = List.filled(spans.size, 0), chosen = Set<Int>()
+  for neck in met.flat_map(necks => necks) { bank_counts[neck] += 1 }
+  for at, bank in banks {
+    narrowest = met[at].filter(neck => bank_counts[neck] > 1).min() else continue
+    if bank.is_long_one_way(limit) { chosen.add(narrowest) }
+  }
+
+  chosen.map(neck => spans[neck])
+}
+
+// Neck n is looked up by either end, as lines 2n and 2n + 1.
+type NeckEnds { lines: List<Segment>, tree: BoundsTree, limit: F64 }
+
+fn NeckEnds.new(necks: [Segment], limit: F64) -> NeckEnds {
+  lines = necks.flat_map(neck => [neck, Segment { from: neck.to, to: neck.from }])
+  near_starts = lines.map(line => Bounds { low: line.from, high: line.from }.grown(margin * limit))
+  NeckEnds { lines, tree: BoundsTree(near_starts), limit }
+}
+
+// Returns the necks that meet a bank, each once.
+fn NeckEnds.on(self, bank: Bank) -> List<Int> {
+  met = bank.steps.flat_map(step => {
+    @tree.overlapping(step.foot.bounds()).filter(at => step.meets(@lines[at], @limit))
+  })
+
+  Set.of(met.map(line => line / 2)).keys()
 }
 
 // Returns the other sides that the disc could meet while it touches this one.
@@ -112,9 +151,24 @@ fn Bank.path(self) -> List<Point> {
   starts + [if @is_closed { starts[0] } else { @steps[@steps.size - 1].foot.to }]
 }
 
+fn Bank.length(self) -> F64 { @steps.sum(step => step.foot.length()) }
+
+// Measures in strides of half the limit, or the steps of a traced outline would add to the length.
+fn Bank.is_long_one_way(self, limit: F64) -> Bool {
+  path = @path()
+  var length = 0.0, reached = copy path[0]
+  for place in path {
+    if distance(reached, place) < limit / 2.0 { continue }
+    length += distance(reached, place)
+    reached = place
+  }
+
+  length + distance(reached, path[path.size - 1]) > long_stretch * limit
+}
+
 fn Bank.is_long(self, limit: F64) -> Bool {
   // A bank goes along a stretch and back, so this rules out an ordinary corner.
-  if @steps.sum(step => step.foot.length()) <= 2.0 * long_stretch * limit { return false }
+  if @length() <= 2.0 * long_stretch * limit { return false }
   path = @path()
 
   // What's plainly long isn't measured, which would be slow.

@@ -2,8 +2,9 @@
 
 import graph { UnionFind }
 import ../design { Design, Problem, Source, polygon_of, polygons_of, snap_of }
-import ../geometry/necks { Neck, find_necks }
+import ../geometry/necks { Neck }
 import ../geometry/openings { find_openings }
+import ../geometry/pinches { find_pinches }
 import ../geometry/shapes { Point, Segment, distance }
 import ../geometry/stretches { find_stretches }
 import ./overlay { Overlay }
@@ -152,7 +153,8 @@ fn Division.other_weak_places(
     parts = parts_of.get(source) else panic("every piece's polygons were noted")
     if parts.size == 1 {
       figures = if source is :cell(_) { @silhouettes_beside(face, asked) } else { [] }
-      openings.append(find_openings(rings, polygon_of(asked, source), figures, snap_of(asked)))
+      drawn = polygon_of(asked, source)
+      openings.append(find_openings(rings, drawn, figures, snap_of(asked), asked.min_neck))
     } else if source is :silhouette(_) {
       places.push_unique(@parting_point(face, parts))
     }
@@ -210,7 +212,7 @@ fn Division.corners_of(self, face: Int) -> List<Point> {
 }
 
 pub fn Division.necks_of(self, face: Int, min_neck: F64) -> List<Neck> {
-  find_necks(@rings_of(face), min_neck)
+  find_pinches(@rings_of(face), min_neck)
 }
 
 fn Division.rings_of(self, face: Int) -> List<List<Point>> {

@@ -65,6 +65,35 @@ pub fn narrows(shape: Polygon, limit: F64, slack: F64 = 1e-7) -> List<Line> {
   found
 }
 
+// Says whether a disc as wide as a narrow can leave it straight ahead, both ways, and soon reach a
+// place that's wider by `growth`. It never moves far enough at once to pass through a side.
+pub fn widens_both_ways(narrow: Line, sides: [Line], growth: F64) -> Bool {
+  across = narrow.1 - narrow.0
+  ahead = point(-across.y, across.x) / across.length()
+  [ahead, -ahead].all(way => {
+    var center = narrow.0.mix(narrow.1, 0.5), room = across.length()
+    for _ in 0..64 {
+      center += way * min(growth / 8.0, room / 4.0)
+      room = 2.0 * distance_to(center, sides)
+      if room < 0.9999 * across.length() { return false }
+      if room > across.length() + growth { return true }
+    }
+
+    false
+  })
+}
+
+// Says whether a shape has a side that's shorter than `limit`, and whose ends turn opposite ways.
+pub fn has_jog(shape: Polygon, limit: F64) -> Bool {
+  shape.rings().any(ring => {
+    steps = lines_along(ring + ring[..3]).map(((from, to)) => to - from)
+    any at in 1..=ring.size {
+      steps[at].length() < limit
+        and steps[at - 1].cross(steps[at]) * steps[at].cross(steps[at + 1]) < 0.0
+    }
+  })
+}
+
 // Returns how far a side goes with one of some others straight across from it, on its left and
 // under `limit` away. It only looks at sides that are three limits long, and may fall half a limit
 // short.

@@ -4,8 +4,8 @@ import jigsaw { Design, Point, Polygon, Puzzle, Tab, point }
 import random
 import ./machine { checked_plan }
 import ./ruler {
-  Line, cross, distance_to, is_inside, lines_along, lines_around, longest_thin_run, narrows,
-  upright,
+  Line, cross, distance_to, has_jog, is_inside, lines_along, lines_around, longest_thin_run,
+  narrows, upright, widens_both_ways,
 }
 
 // Cuts a puzzle, and checks every rule. Each silhouette should make `parts` pieces.
@@ -175,11 +175,14 @@ fn expect_thin_necks_reported(design: Design, puzzle: Puzzle) {
   for number, piece in puzzle.pieces {
     reported =
       puzzle.thin_necks.filter(neck => neck.piece == number).map(neck => (neck.from, neck.to))
-    for (from, to) in narrows(piece.shape, 0.9999 * design.min_neck) {
-      expect distance_to(from.mix(to, 0.5), reported) < slack
-    }
-
     sides = lines_around(piece.shape)
+    unlisted = narrows(piece.shape, 0.9999 * design.min_neck)
+      .filter(((from, to)) => { distance_to(from.mix(to, 0.5), reported) >= slack })
+
+    // Only a step may be left out.
+    expect unlisted.is_empty() or has_jog(piece.shape, design.min_neck)
+    expect not unlisted.any(narrow => widens_both_ways(narrow, sides, design.min_neck / 2.0))
+
     for corner in repeated_corners(sides) {
       expect reported.count(line => line == (corner, corner)) == 1
     }

@@ -60,6 +60,12 @@ test "so does a straight side that leaves a thin arm" {
   expect joins(puzzle) == [[1, 4], [2, 5]] and puzzle.thin_necks.is_empty()
 }
 
+test "a traced disc that touches a side from within is listed there, as a smooth one is" {
+  disc = traced(moved(regular(360, 3), 15, 3), each(0.1, 0.25))
+  necks = checked_cut(design_of([box(0, 0, 30, 30)], [disc])).thin_necks
+  expect necks.map(neck => (neck.piece, neck.from == neck.to, neck.from.y)) == [(0, true, 0.0)]
+}
+
 fn any_pixel(edit rng: random.Rng) -> F64 { min(0.08 + 0.2 * rng.float(), 0.25) }
 
 // Sides that run along the pixels have the longest steps, so they come up often.
@@ -88,7 +94,8 @@ test "a traced corner is listed just if it's a spike, and then once" (seed: u32)
   expect puzzle.thin_necks.count(neck => neck.piece == main) == Int(is_spike)
 }
 
-test "a traced silhouette joins nothing where it only tapers a cell" (seed: u32) {
+// Cuts under a silhouette that only tapers the upper cell.
+fn cut_taper(seed: Int) -> Puzzle {
   var rng = random.new(seed)
 
   // Each comes nearest to the x axis where it leaves the cell, or crosses the axis.
@@ -100,7 +107,17 @@ test "a traced silhouette joins nothing where it only tapers a cell" (seed: u32)
     polygon([(0, nearest + rise), (15, nearest), (20, nearest), (20, 20), (0, 20)])
   }
 
-  expect joins(cut_over_two_cells(figure, any_turn(edit rng), any_pixel(edit rng))).is_empty()
+  cut_over_two_cells(figure, any_turn(edit rng), any_pixel(edit rng))
+}
+
+test "a traced silhouette leaves two cells apart where it only tapers one" (seed: u32) {
+  puzzle = cut_taper(seed)
+  expect puzzle.pieces.map(piece => piece.shape.area() > 1000.0) == [true, true, false]
+}
+
+test "a step that pokes over their side cuts off a scrap, which joins the other cell" {
+  expect cut_taper(4_024_738_668).pieces.map(piece => piece.origin)
+    == [:cells([0]), :cells([0, 1]), :silhouette(0)]
 }
 
 test "it joins the cells wherever it really pinches one" (seed: u32) {
