@@ -1,9 +1,10 @@
 // Each thin place is listed once or twice, however many corners it has.
 
-import jigsaw { Design, Polygon, ThinNeck }
+import jigsaw { Design, Point, Polygon, ThinNeck, point }
+import math { tau }
 import random
 import ../demo/meshes { box, moved }
-import ./figures { regular, traced }
+import ./figures { regular, sampled, toward, traced, turned }
 import ./rules { checked_cut }
 
 fn design_of(take cell: Polygon, take silhouettes: List<Polygon> = []) -> Design {
@@ -27,4 +28,78 @@ test "a thin ring is listed once" {
 test "so is the place where a traced disc nears the border" {
   necks = necks_of(box(0, 0, 60, 60), [traced(moved(regular(3600, 14), 30, 15), 0.1)])
   expect necks.map(neck => width_of(neck).is_near(1.0, 0.01)) == [true]
+}
+
+// Turns a shape, and may give it more points along its sides, or trace it.
+fn redrawn(shape: Polygon, pixel: F64, edit rng: random.Rng) -> Polygon {
+  placed = turned(shape, if rng.chance(0.3) { 0.0 } else { tau * rng.float() })
+  match rng.below(3) {
+    0 => placed
+    1 => sampled(placed, 0.2 + 3.0 * rng.float())
+    else => traced(sampled(placed, 0.7 * pixel), pixel)
+  }
+}
+
+test "a thin frame has one or two entries, however many corners it has" (seed: u32) {
+  var rng = random.new(seed)
+  (sides, width) = (3 + rng.below(10).pow(2), 0.7 + 0.5 * rng.float())
+  inner = regular(sides, 12.0 - width / (tau / 2.0 / F64(sides)).cos())
+  frame = Polygon { ..regular(sides, 12), holes: [inner.outline] }
+  expect 1 <= necks_of(redrawn(frame, 0.1 + 0.15 * rng.float(), edit rng)).size <= 2
+}
+
+test "so has a strip of even width, however it zigzags" (seed: u32) {
+  var rng = random.new(seed), left = List<Point>(), right = List<Point>(), middle = point(0, 0)
+  (width, slant) = (0.6 + 0.6 * rng.float(), 0.05 + 1.05 * rng.float())
+  for at in 0..rng.between(4, 12) {
+    aside = point(0, width / 2.0 / slant.cos())
+    left.push(middle + aside)
+    right.push(middle - aside)
+    middle += toward(if at % 2 == 0 { slant } else { -slant }) * (4.0 + 4.0 * rng.float())
+  }
+
+  strip = Polygon { outline: right + left.reversed() }
+  expect 1 <= necks_of(redrawn(strip, 0.1, edit rng)).size <= 2
+}
+
+test "each link in a string of beads has one or two, if the beads are half a neck wider" (
+  seed: u32,
+) {
+  var rng = random.new(seed), upper = List<Point>(), links = List<(F64, F64)>(), x = 0.0
+  (width, count) = (0.3 + 1.5 * rng.float(), rng.between(2, 6))
+  for at in 0..=count {
+    bead = width + 1.01 + 2.0 * rng.float().powi(3)
+    upper.extend([point(x, bead / 2.0), point(x + bead, bead / 2.0)])
+    x += bead
+    if at == count { break }
+    (length, half) = (0.1 + 8.0 * rng.float().powi(3), (width - 0.2 * rng.float()) / 2.0)
+    upper.extend([point(x, half), point(x + length, half)])
+    links.push((x, x + length))
+    x += length
+  }
+
+  string = Polygon { outline: upper.map(each => point(each.x, -each.y)) + upper.reversed() }
+  turn = tau * rng.float()
+  necks = checked_cut(design_of(sampled(turned(string, turn), 0.5 + 5.0 * rng.float()))).thin_necks
+  places = necks.map(neck => neck.from.rotate(toward(-turn)).x)
+  for (start, end) in links {
+    expect 1 <= places.count(each => start - 0.01 < each < end + 0.01) <= 2
+  }
+}
+
+test "each long stretch is listed, though the strip only just widens between them" (seed: u32) {
+  var rng = random.new(seed), upper = List<Point>(), stretches = List<(F64, F64)>(), x = 0.0
+  for _ in 0..3 {
+    (length, width) = (7.1 + 8.0 * rng.float(), 1.7 + 0.25 * rng.float())
+    upper.extend([point(x, 2.1), point(x + 3.0, 2.1), point(x + 3.0, width)])
+    upper.extend([point(x + 3.0 + length / 2.0, width), point(x + 3.0 + length, width)])
+    stretches.push((x + 3.0, x + 3.0 + length))
+    x += 3.0 + length
+  }
+
+  outline = [point(0, 0), point(x + 3.0, 0), point(x + 3.0, 2.1), point(x, 2.1)] + upper.reversed()
+  places = checked_cut(design_of(Polygon { outline })).thin_necks.map(neck => neck.from.x)
+  for (start, end) in stretches {
+    expect 1 <= places.count(each => start - 0.01 < each < end + 0.01) <= 2
+  }
 }
