@@ -36,10 +36,10 @@ None.
 - A silhouette may fill a gap in the mesh, or stick out of it.
 - If a silhouette leaves less than a third of a cell, that part joins the ordinary piece that it shares most boundary with. With no such neighbor, it stays a loose piece.
 - If a silhouette pinches a piece against another ordinary piece, the two are joined. Any other pinch is reported.
-- A neck is a place that narrows and widens again. Each that's thinner than `min_neck` is in `thin_necks`, however short. README.md says when one among steps counts, and one that doesn't is neither listed nor joined.
+- A neck is a place that narrows and widens again. Each that's thinner than `min_neck` is in `thin_necks`, however short, unless it's one of three or more in a thin place, or only a step. README.md has both rules. Any but a step may join pieces, whether it would be listed or not.
 - A step is a side whose ends turn opposite ways, and that stands up to an eighth of `min_neck` from the line halfway through its turn. So a single stub that's under about a sixth of `min_neck` long is one too.
 - Where a traced outline crosses a slanting side, a step may cut a speck from a cell. That's a scrap, so the piece that takes it has that cell in its origin too.
-- So is each stretch of a piece that stays thinner than `min_neck` for over three necks, measured along it. It gets one entry, a line across it that's shorter than `min_neck`, unless a neck in it is listed. All its necks are listed, so a strip with corners along its parallel sides may have many.
+- So is each stretch of a piece that stays thinner than `min_neck` for over three necks, measured along it. It gets one entry, a line across it that's shorter than `min_neck`, unless a neck in it is listed.
 - Material is thin where a disc as wide as `min_neck` can't reach. A stretch that branches is as long as the longest way through it.
 - A piece that touches itself stays one piece, and has a neck of no length there.
 - If a hole meets its outline or another hole along a length, the neck of no length is at one end of that. So it is for a silhouette inside a cell, if it leaves a tip sharper than 40°, as a curve does, even a traced one. One that doesn't, or that crosses the cell's side, only takes a bite. Such a neck is left out if the tip is part of a listed stretch, if a neck is listed beside it, or if the polygon is in several pieces.

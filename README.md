@@ -64,6 +64,8 @@ Rarely, a sound design is still refused as overlapping. That takes several corne
 
 A thin stretch or a crack is always listed if it's over three and a half necks long, and never if it's under two and a half.
 
+Necks are in the same thin place if the piece doesn't widen by over 0.4 of `min_neck` between them, and a bend doesn't count as widening. A place with three or more, such as a thin ring, is listed by just its narrowest. Each branch of a strip is a place of its own. A strip that's wide enough at its corners has a thin stretch between each two, and each long one is listed.
+
 An outline that's traced from pixels keeps its steps. Where a piece only tapers, steps of up to an eighth of `min_neck` join nothing and make no neck. Among such steps, a place is a neck only if the piece widens by over 0.4 of `min_neck` on both sides before it gets any narrower, or if it's the root of an arm that keeps its width for over three fifths of its length. That's the limit of the rule: a slighter pinch among steps is missed, unless it's in a long thin stretch, and a taper that's mostly one long step is taken for an arm. Larger steps may be taken for necks.
 
 ### Cutting it out
@@ -114,7 +116,7 @@ Planning 10,000 pieces usually takes under 0.3 s. Drawing them takes about as lo
 - Every tab belongs to a piece beside its cut, and the `neck` that it reports is at least `min_neck`.
 - Tabs join all the pieces that aren't silhouettes or in `loose_pieces` into one group. That it's the largest group is only tested.
 - `false_fits` has each pair of tabs that measure alike, once, and no other pair. A tab is measured as calipers would, by its height and by how far it reaches in 14 directions. Two measure alike if one can be slid along its edge until all of those agree within the tolerance. Taking the measures and allowing for rounding are only tested, and so is that tabs which really match always measure alike.
-- Every piece, even a silhouette, is searched for necks before it gets its tabs, and each neck that's found is in `thin_necks`. Finding them is only tested. So are finding and listing thin stretches, and places where a piece touches itself.
+- Every piece, even a silhouette, is searched for necks before it gets its tabs, and each neck that the search picks is in `thin_necks`. Finding necks, leaving out steps and picking one for each thin place are only tested. So are finding and listing thin stretches, and places where a piece touches itself.
 - Each entry in `cracks` names two different pieces, the lower first, and the pairs are in order, each once. Finding the cracks and their lines is only tested.
 
 A tab's shape is only tested: that it locks, that it's as thick as its `neck` says, that it makes no thin place in a piece, and that the cut follows its `outline`.

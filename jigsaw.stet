@@ -99,7 +99,7 @@ pub fn cut(asked: Design, edit rng: random.Rng) -> Puzzle fails Problem uses not
     puzzle.lists_only_false_fits(result.false_fits, result.cuts, asked.tolerance)
   }
 
-  // Every piece is searched for necks, even a silhouette, and each that's found is listed.
+  // Every piece is searched for necks, even a silhouette, and each that's picked is listed.
   claim if succeeds {
     if divide(asked) returns divided {
       result.pieces.size == divided.pieces().size and every at, piece in divided.pieces() {

@@ -1,4 +1,5 @@
-// Tells the necks that pinch a polygon from those that are only steps in a traced outline.
+// Tells the necks that pinch a polygon from those that are only steps in a traced outline, and
+// finds which are in the same thin place.
 //
 // From a neck, a rung is slid each way between the two banks, to see if the polygon gets wider or
 // narrower there.
@@ -36,6 +37,8 @@ data Corner { side: Int, place: Point, turn: F64 }
 
 type Boundary { sides: List<Side>, limit: F64 }
 
+type Way = forward | backward
+
 // A rung's `from` end goes forward along one bank, and its `to` end goes backward along the other.
 data Rung { span: Segment, from_side: Int, to_side: Int }
 
@@ -53,12 +56,41 @@ data Walk {
   ending: Ending? = none,
 }
 
-// Each ring has the polygon on its left.
-pub fn find_pinches(rings: [List<Point>], limit: F64) -> List<Neck> {
+// Returns the first neck that's wanted, and isn't only a step. Each ring has the polygon on its
+// left.
+pub fn find_pinch(rings: [List<Point>], limit: F64, is_wanted: fn(Neck) -> Bool) -> Neck? {
+  necks = find_necks(rings, limit).filter(neck => is_wanted(neck))
+  if necks.is_empty() { return none }
+  boundary = Boundary(rings, limit)
+  necks.first_where(neck => not boundary.is_only_step(neck))
+}
+
+// Returns the narrowest neck of each thin place, or both if it has just two, as a bridge does.
+pub fn find_thin_places(rings: [List<Point>], limit: F64) -> List<Neck> {
   necks = find_necks(rings, limit)
   if necks.is_empty() { return [] }
   boundary = Boundary(rings, limit)
-  necks.filter(neck => not boundary.is_only_step(neck))
+  numbers = List.filled_by(necks.size, at => Int(at))
+  by_corner = numbers.group_by(at => necks[at].from_side)
+
+  // A place is known by its narrowest neck.
+  var place_of = List<Int?>.filled(necks.size, none)
+  for at in numbers.sorted_by(at => necks[at].span.length()) {
+    if place_of[at] is not none or boundary.is_only_step(necks[at]) { continue }
+    passed = boundary.necks_around(necks[at], necks, by_corner) + [at]
+    place = passed.filter_map(other => place_of[other]).first() else at
+    for other in passed {
+      if place_of[other] is none { place_of[other] = place }
+    }
+  }
+
+  var sizes = List.filled(necks.size, 0)
+  for place in place_of { sizes[place else continue] += 1 }
+  numbers.filter_map(at => {
+    place = try place_of[at]
+    is_kept = at == place or (sizes[place] == 2 and not boundary.is_only_step(necks[at]))
+    if is_kept { necks[at] } else { none }
+  })
 }
 
 fn Boundary.new(rings: [List<Point>], limit: F64) -> Boundary {
@@ -135,6 +167,35 @@ fn Boundary.is_arm(self, inward: Walk, outward: Walk) -> Bool {
   inward.reach > even_share * (outward.reach + to_tip.reach)
 }
 
+// Returns the necks that can be reached from one before the polygon widens. `by_corner` has their
+// positions in `all`, by the corner that each starts at.
+fn Boundary.necks_around(
+  self,
+  neck: Neck,
+  all: [Neck],
+  by_corner: Map<Int, List<Int>>,
+) -> List<Int> {
+  var found = List<Int>(), ways = @walks_from(neck, 0.0)
+  for edit walk in ways {
+    var corners: List<Int> = [neck.from_side], sides = Set.of([neck.from_side, neck.to_side])
+    while walk.ending is none {
+      last = walk.rung
+      @advance(edit walk)
+      if walk.ending == :wider { break }
+      corners.push(
+        if walk.rung.to_side == last.to_side { walk.rung.from_side } else { last.to_side }
+      )
+      sides.extend([walk.rung.from_side, walk.rung.to_side])
+    }
+
+    for corner in corners {
+      found.append((by_corner.get(corner) else continue).filter(at => sides.has(all[at].to_side)))
+    }
+  }
+
+  found
+}
+
 fn Boundary.walks_from(self, neck: Neck, least: F64) -> [Walk; 2] {
   (span, most) = (neck.span, neck.span.length() + widening * @limit)
   forth = Rung { span, from_side: neck.from_side, to_side: neck.to_side }
@@ -153,7 +214,7 @@ fn Boundary.advance(self, edit walk: Walk) {
   (was, width) = (last.span.length(), rung.span.length())
   is_around = (rung.from_side != last.from_side and rung.from_side == walk.first.from_side)
     or (rung.to_side != last.to_side and rung.to_side == walk.first.to_side)
-  if width > walk.most {
+  if width > walk.most and not @is_across_bend(rung, walk.most) {
     walk.ending = :wider
   } else if width < walk.least or rung.from_side == rung.to_side {
     walk.ending = :narrower
@@ -162,8 +223,8 @@ fn Boundary.advance(self, edit walk: Walk) {
   }
 
   // Between long sides, the width may leave its range well before the next corner.
-  kept = width.clamp(walk.least, walk.most)
-  part = if kept == width { 1.0 } else { (kept - was) / (width - was) }
+  (start, end) = (was.clamp(walk.least, walk.most), width.clamp(walk.least, walk.most))
+  part = if end == width or start != was { 1.0 } else { (end - was) / (width - was) }
   middle = last.span.middle().mix(rung.span.middle(), part)
   walk.reach = max(walk.reach, distance(walk.first.span.middle(), middle))
   walk.has_steps = walk.has_steps
@@ -172,17 +233,57 @@ fn Boundary.advance(self, edit walk: Walk) {
   walk.rung = rung
 }
 
-// Moves one end of a rung to its next corner, whichever leaves the rung shorter. The other end
-// follows as far as it can along its own side.
+// Moves one end of a rung to its next corner. The other follows as far as it can on its own side.
 fn Boundary.next_rung(self, rung: Rung) -> Rung {
   (one, other) = (@sides[rung.from_side], @sides[rung.to_side])
-  ahead = Segment { from: rung.span.from, to: one.segment.to }
-  behind = Segment { from: rung.span.to, to: other.segment.from }
-  led_ahead = Segment { from: ahead.to, to: behind.nearest(ahead.to) }
-  led_behind = Segment { from: ahead.nearest(behind.to), to: behind.to }
-  if led_ahead.length() <= led_behind.length() {
-    Rung { ..rung, span: led_ahead, from_side: one.next }
+  (ahead, behind) = (one.segment.to, other.segment.from)
+  if @is_led_by_from(rung) {
+    to = Segment { from: rung.span.to, to: behind }.nearest(ahead)
+    Rung { ..rung, span: Segment { from: ahead, to }, from_side: one.next }
   } else {
-    Rung { ..rung, span: led_behind, to_side: other.previous }
+    from = Segment { from: rung.span.from, to: ahead }.nearest(behind)
+    Rung { ..rung, span: Segment { from, to: behind }, to_side: other.previous }
   }
+}
+
+// The end that leads is the one that would leave the rung shorter. Each looks some way on, or it
+// would wait at a riser while the other ran ahead.
+fn Boundary.is_led_by_from(self, rung: Rung) -> Bool {
+  (span, stride) = (rung.span, rung.span.length() / 2.0)
+  if span.from == @sides[rung.from_side].segment.to { return true }
+  if span.to == @sides[rung.to_side].segment.from { return false }
+  ahead = @leg(span.from, rung.from_side, :forward, stride)
+  behind = @leg(span.to, rung.to_side, :backward, stride)
+  distance(ahead.to, behind.nearest(ahead.to)) <= distance(behind.to, ahead.nearest(behind.to))
+}
+
+// Returns the straight line from a place on a side to that side's end, or to where the ring has
+// gone on for some length, whichever is later.
+fn Boundary.leg(self, from: Point, side: Int, way: Way, length: F64) -> Segment {
+  var at = side, to = from, left = length
+  loop {
+    each = @sides[at]
+    rest = Segment {
+      from: to,
+      to: if way == :forward { each.segment.to } else { each.segment.from },
+    }
+
+    to = if at == side { rest.to } else { rest.point_at(left) }
+    left -= rest.length()
+    at = if way == :forward { each.next } else { each.previous }
+    if left <= 0.0 or at == side { return Segment { from, to } }
+  }
+}
+
+// Across a sharp bend, a rung is far longer than the strip is wide. Says whether this one is across
+// such a bend, with neither of the strip's legs over `most` wide.
+fn Boundary.is_across_bend(self, rung: Rung, most: F64) -> Bool {
+  (from, to) = (rung.span.from, rung.span.to)
+  [(from, rung.from_side, to), (to, rung.to_side, from)].any(((inner, side, outer)) => {
+    arriving = -@leg(inner, side, :backward, @limit).direction()
+    leaving = @leg(inner, side, :forward, @limit).direction()
+    arriving.cross(leaving) < 0.0
+      and arriving.dot(leaving) < 0.0
+      and max(arriving.cross(outer - inner), leaving.cross(outer - inner)) <= most
+  })
 }

@@ -4,7 +4,7 @@ import graph { UnionFind }
 import ../design { Design, Problem, Source, polygon_of, polygons_of, snap_of }
 import ../geometry/necks { Neck }
 import ../geometry/openings { find_openings }
-import ../geometry/pinches { find_pinches }
+import ../geometry/pinches { find_thin_places }
 import ../geometry/shapes { Point, Segment, distance }
 import ../geometry/stretches { find_stretches }
 import ./overlay { Overlay }
@@ -211,11 +211,12 @@ fn Division.corners_of(self, face: Int) -> List<Point> {
   @plane.corners(@plane.faces[face].darts())
 }
 
+// Returns one or two for each thin place.
 pub fn Division.necks_of(self, face: Int, min_neck: F64) -> List<Neck> {
-  find_pinches(@rings_of(face), min_neck)
+  find_thin_places(@rings_of(face), min_neck)
 }
 
-fn Division.rings_of(self, face: Int) -> List<List<Point>> {
+pub fn Division.rings_of(self, face: Int) -> List<List<Point>> {
   @plane.faces[face].rings.map(ring => @plane.corners(ring))
 }
 

@@ -1,6 +1,7 @@
 // Mends what welding and carving leave of the polygons that were drawn, by joining pieces.
 
 import ../design { Design }
+import ../geometry/pinches { find_pinch }
 import ./division { Division, Origin }
 
 // What's left of a cell is a piece of its own if it has at least this part of the cell's area.
@@ -88,6 +89,10 @@ fn faces_silhouette(divided: Division, dart: Int) -> Bool {
   divided.is_silhouette(divided.plane.across(dart))
 }
 
+fn faces_ordinary(divided: Division, dart: Int) -> Bool {
+  is_ordinary(divided, divided.plane.across(dart))
+}
+
 fn is_ordinary(divided: Division, face: Int) -> Bool { divided.origins[face] is some(:cells(_)) }
 
 // Returns a dart beside the face that shares the most boundary with this one, of those it may join.
@@ -106,13 +111,11 @@ fn toward_main_neighbor(divided: Division, face: Int, may_join: fn(Int) -> Bool)
 // Returns a dart that passes so near a silhouette that the material between them would break.
 fn beside_thin_neck(divided: Division, face: Int, min_neck: F64) -> Int? {
   darts = divided.plane.faces[face].darts()
-  for neck in divided.necks_of(face, min_neck) {
-    sides = [darts[neck.from_side], darts[neck.to_side]]
-    if not sides.any(dart => faces_silhouette(divided, dart)) { continue }
-    if sides.first_where(dart => is_ordinary(divided, divided.plane.across(dart))) is some(dart) {
-      return dart
-    }
-  }
+  neck = try find_pinch(divided.rings_of(face), min_neck, each => {
+    sides = [darts[each.from_side], darts[each.to_side]]
+    sides.any(dart => faces_silhouette(divided, dart))
+      and sides.any(dart => faces_ordinary(divided, dart))
+  })
 
-  none
+  [darts[neck.from_side], darts[neck.to_side]].first_where(dart => faces_ordinary(divided, dart))
 }

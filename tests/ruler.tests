@@ -65,22 +65,24 @@ pub fn narrows(shape: Polygon, limit: F64, slack: F64 = 1e-7) -> List<Line> {
   found
 }
 
-// Says whether a disc as wide as a narrow can leave it straight ahead, both ways, and soon reach a
-// place that's wider by `growth`. It never moves far enough at once to pass through a side.
-pub fn widens_both_ways(narrow: Line, sides: [Line], growth: F64) -> Bool {
-  across = narrow.1 - narrow.0
-  ahead = point(-across.y, across.x) / across.length()
-  [ahead, -ahead].all(way => {
-    var center = narrow.0.mix(narrow.1, 0.5), room = across.length()
-    for _ in 0..64 {
-      center += way * min(growth / 8.0, room / 4.0)
-      room = 2.0 * distance_to(center, sides)
-      if room < 0.9999 * across.length() { return false }
-      if room > across.length() + growth { return true }
-    }
+// Moves a disc as wide as a narrow straight out of it, each way, to a place that's wider by
+// `growth`. Returns the line between those places, if it soon gets to both.
+pub fn way_through(narrow: Line, sides: [Line], growth: F64) -> Line? {
+  (try way_out(narrow, sides, growth), try way_out((narrow.1, narrow.0), sides, growth))
+}
 
-    false
-  })
+// It never moves far enough at once to pass through a side.
+fn way_out(narrow: Line, sides: [Line], growth: F64) -> Point? {
+  across = narrow.1 - narrow.0
+  var center = narrow.0.mix(narrow.1, 0.5), room = across.length()
+  for _ in 0..64 {
+    center += point(-across.y, across.x) * (min(growth / 8.0, room / 4.0) / across.length())
+    room = 2.0 * distance_to(center, sides)
+    if room < 0.9999 * across.length() { return none }
+    if room > across.length() + growth { return center }
+  }
+
+  none
 }
 
 // Says whether a shape has a side that's shorter than `limit`, and whose ends turn opposite ways.

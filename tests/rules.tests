@@ -4,8 +4,8 @@ import jigsaw { Design, Point, Polygon, Puzzle, Tab, point }
 import random
 import ./machine { checked_plan }
 import ./ruler {
-  Line, cross, distance_to, has_jog, is_inside, lines_along, lines_around, longest_thin_run,
-  narrows, upright, widens_both_ways,
+  Line, cross, distance_to, has_jog, is_inside, length_of, lines_along, lines_around,
+  longest_thin_run, narrows, upright, way_through,
 }
 
 // Cuts a puzzle, and checks every rule. Each silhouette should make `parts` pieces.
@@ -176,12 +176,19 @@ fn expect_thin_necks_reported(design: Design, puzzle: Puzzle) {
     reported =
       puzzle.thin_necks.filter(neck => neck.piece == number).map(neck => (neck.from, neck.to))
     sides = lines_around(piece.shape)
-    unlisted = narrows(piece.shape, 0.9999 * design.min_neck)
-      .filter(((from, to)) => { distance_to(from.mix(to, 0.5), reported) >= slack })
+    all = narrows(piece.shape, 0.9999 * design.min_neck)
+    has_steps = has_jog(piece.shape, design.min_neck)
+    for (from, to) in all {
+      if distance_to(from.mix(to, 0.5), reported) < slack { continue }
 
-    // Only a step may be left out.
-    expect unlisted.is_empty() or has_jog(piece.shape, design.min_neck)
-    expect not unlisted.any(narrow => widens_both_ways(narrow, sides, design.min_neck / 2.0))
+      // A narrow may only be left out as a step, or as one of several in a place that's listed.
+      expect has_steps
+        or (all.size > 2
+          and reported.any(line => length_of([line.0, line.1]) < length_of([from, to]) + slack))
+      if way_through((from, to), sides, design.min_neck / 2.0) is some(way) {
+        expect reported.any(line => cross(line, way))
+      }
+    }
 
     for corner in repeated_corners(sides) {
       expect reported.count(line => line == (corner, corner)) == 1

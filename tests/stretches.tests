@@ -101,8 +101,10 @@ fn scattered(outline: [Point], edit rng: random.Rng) -> Polygon {
 // Cuts one cell, and returns how many entries it has that aren't necks, and whether it has a neck.
 fn stretches_in(shape: Polygon, edit rng: random.Rng) -> (Int, Bool) {
   puzzle = jigsaw.cut(Design { mesh: [shape], min_neck: 2.0, tolerance: 0.2 }, edit rng)
-  necks = find_necks(puzzle.pieces[0].shape.rings(), 2.0)
-  (puzzle.thin_necks.size - necks.size, not necks.is_empty())
+  necks = find_necks(puzzle.pieces[0].shape.rings(), 2.0).map(neck => neck.span.from)
+  listed = puzzle.thin_necks.count(entry => necks.has(entry.from))
+  expect (listed == 0) == necks.is_empty()
+  (puzzle.thin_necks.size - listed, listed > 0)
 }
 
 fn root_of(place: Point) -> F64 { (place.x / 30.0).floor() * 30.0 + 15.0 }

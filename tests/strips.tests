@@ -81,7 +81,13 @@ test "each link in a string of beads has one or two, if the beads are half a nec
   string = Polygon { outline: upper.map(each => point(each.x, -each.y)) + upper.reversed() }
   turn = tau * rng.float()
   necks = checked_cut(design_of(sampled(turned(string, turn), 0.5 + 5.0 * rng.float()))).thin_necks
-  places = necks.map(neck => neck.from.rotate(toward(-turn)).x)
+
+  // A small bead may also have necks, which lie along the string.
+  places = necks.filter_map(neck => {
+    (from, to) = (neck.from.rotate(toward(-turn)), neck.to.rotate(toward(-turn)))
+    if from.x.is_near(to.x, 0.01) { from.x } else { none }
+  })
+
   for (start, end) in links {
     expect 1 <= places.count(each => start - 0.01 < each < end + 0.01) <= 2
   }
