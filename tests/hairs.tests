@@ -1,8 +1,11 @@
 // Cracks that are between one and two snaps wide, so that only some of their corners are merged.
 
-import jigsaw { Design, Polygon, Puzzle }
+import jigsaw { Design, Polygon, Puzzle, point }
+import math { tau }
+import random
 import ../demo/meshes { box, bricks }
 import ../geometry/shapes { Bounds }
+import ./figures { turned }
 import ./rules { checked_cut }
 
 fn cut(take mesh: List<Polygon>, take silhouettes: List<Polygon> = []) -> Puzzle {
@@ -48,4 +51,63 @@ test "so is each crack in a wall, whose bricks keep their lengths" {
 test "a sliver that a silhouette leaves of one brick doesn't become a hair on another" {
   puzzle = cut(bricks(2, 2, 30), [box(25, 30.03, 95, 60)])
   expect puzzle.pieces[..2].all(piece => width_of(piece.shape) < 70.0) and puzzle.cracks.is_empty()
+}
+
+// A brick that also has a point on its long sides at each of some places.
+fn brick_with(stops: [F64], left: F64, bottom: F64, right: F64, top: F64) -> Polygon {
+  xs = [left] + stops.filter(x => left + 0.1 < x < right - 0.1) + [right]
+  Polygon { outline: xs.map(x => point(x, bottom)) + xs.reversed().map(x => point(x, top)) }
+}
+
+// Lays three rows of bricks of any lengths, with a crack of one to two snaps between the rows.
+fn expect_cracks_closed_or_listed(seed: Int) {
+  var rng = random.new(seed), mesh = List<Polygon>(), places = List<(Int, F64, F64)>()
+  (snap, height) = (rng.sample([0.02, 0.1], 1)[0], rng.sample([1.0, 12.0, 12.0], 1)[0])
+  stops = List.filled_by(rng.below(6), _ => 60.0 * rng.float()).sorted_by(x => x)
+  for row in 0..3 {
+    (bottom, top) = (F64(row) * height + snap * (1.01 + 0.98 * rng.float()), F64(row + 1) * height)
+    var left = if rng.chance(0.8) { 0.0 } else { 5.0 * rng.float() }
+    while left < 60.0 {
+      right = if left > 40.0 { 60.0 } else { left + 3.0 + 15.0 * rng.float() }
+      mesh.push(brick_with(stops, left, bottom, right, top))
+      places.push((row, left, right))
+      left = right
+    }
+  }
+
+  turn = tau * rng.float()
+  puzzle = checked_cut(Design {
+    mesh: mesh.map(each => turned(each, turn)),
+    min_neck: 2.0,
+    tolerance: 0.2,
+    snap,
+  })
+
+  expect puzzle.pieces.size == mesh.size
+  for first, (row, left, right) in places {
+    for second, (other_row, other_left, other_right) in places {
+      if other_row != row + 1 { continue }
+      facing = min(right, other_right) - max(left, other_left)
+      is_shared = puzzle.pieces[first].neighbors.has(second)
+      if facing > 7.0 {
+        expect is_shared or cracked_pairs(puzzle).has((first, second))
+      }
+
+      if facing < -3.0 { expect not is_shared }
+    }
+  }
+}
+
+test "bricks that face each other across a fine crack share an edge or are listed" (seed: u32) {
+  expect_cracks_closed_or_listed(seed)
+}
+
+test "a sliver that a silhouette leaves along two bricks goes to neither" (seed: u32) {
+  var rng = random.new(seed)
+  (bottom, turn) = (30.021 + 0.018 * rng.float(), tau * rng.float())
+  figure = box(10.0 + 15.0 * rng.float(), bottom, 95.0 + 15.0 * rng.float(), 45)
+  puzzle = cut(bricks(2, 2, 30).map(each => turned(each, turn)), [turned(figure, turn)])
+  expect puzzle.cracks.is_empty() and puzzle.pieces.all(piece => {
+    not (piece.origin is :cells(cells) and cells.has(0) and cells.has(1))
+  })
 }

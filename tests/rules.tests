@@ -15,6 +15,7 @@ pub fn checked_cut(design: Design, seed: Int = 1, parts: Int = 1) -> Puzzle {
   expect_each_edge_cut_once(puzzle)
   expect_no_cuts_cross(puzzle)
   expect_shape_filled(design, puzzle)
+  expect_no_hairs(design, puzzle)
   expect_pieces_in_order(puzzle)
   expect_safe_tabs(design, puzzle)
   expect_plain_edges_reported(design, puzzle)
@@ -96,7 +97,50 @@ fn expect_shape_filled(design: Design, puzzle: Puzzle) {
       not given.any(shape => is_inside(beyond, shape))
     })
 
-    expect is_clear[0] or (is_clear[1] and is_clear[2])
+    (middle, across) = (cut.path[0] + step / 2.0, point(step.y, -step.x) / step.length())
+    probe = (middle - across * (4.0 * snap), middle + across * (4.0 * snap))
+    expect is_clear[0] or (is_clear[1] and is_clear[2]) or widest_gap(probe, given) > snap
+  }
+}
+
+// Returns the longest part of a line that's between two polygons.
+fn widest_gap(line: Line, given: [Polygon]) -> F64 {
+  step = line.1 - line.0
+  sides = given.flat_map(shape => lines_around(shape)).filter(side => cross(line, side))
+  parts = sides
+    .map(((from, to)) => (from - line.0).cross(to - from) / step.cross(to - from))
+    .sorted_by(part => part)
+  var widest = 0.0
+  for at in 1..parts.size {
+    if given.any(shape => is_inside(line.0 + step * ((parts[at - 1] + parts[at]) / 2.0), shape)) {
+      continue
+    }
+
+    widest = max(widest, (parts[at] - parts[at - 1]) * step.length())
+  }
+
+  widest
+}
+
+// Apart from its tabs, a piece stays within 100 snaps of the polygons that it's made from.
+fn expect_no_hairs(design: Design, puzzle: Puzzle) {
+  reach = 100.0 * (design.snap else (design.min_neck / 100.0))
+  for number, piece in puzzle.pieces {
+    drawn = match piece.origin {
+      :cells(cells) => cells.map(cell => design.mesh[cell])
+      :silhouette(at) => [design.silhouettes[at]]
+    }
+
+    sides = drawn.flat_map(shape => lines_around(shape))
+    corners = Set.of(sides.map(side => key(side.0, side.0)))
+    for cut in puzzle.cuts {
+      if cut.left != number and cut.right != number { continue }
+      for place in cut.path {
+        if corners.has(key(place, place)) { continue }
+        if cut.joint is :tab(tab) and tab.outline.has(place) { continue }
+        expect distance_to(place, sides) <= reach or drawn.any(shape => is_inside(place, shape))
+      }
+    }
   }
 }
 
