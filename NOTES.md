@@ -17,6 +17,7 @@ None.
 11. The plan makes every cut exactly once, and cuts nothing else.
 12. If I ask for the silhouettes first, each is either cut whole at the start of the plan, or listed.
 13. Pieces are joined only for a scrap or a real pinch.
+14. No piece gains a long hair that I didn't draw. Apart from its tabs, none runs on more than 100 snaps past the cells that it's made from.
 
 ## Other rules
 - Silhouettes are laid over the mesh and carved out. To protect a polygon of the mesh, give it as a silhouette too.
@@ -29,6 +30,7 @@ None.
 - An edge never goes plain to avoid a false fit. After up to 100 tries, it keeps the safe tab with the fewest matches.
 - Points within twice `snap` are merged, so a detail that narrow may be lost, even from a silhouette. A side bends to meet a corner that was drawn within `snap` of it, even one that was then merged, and so may end up about three times `snap` from where it was drawn.
 - A crumb is an area that averages under twice `snap` wide, and is an enclosed gap or a polygon's lesser part. It goes to what's beside it, which may be the outside, and is a silhouette only if nothing else is there. So a sharp tip may be shortened, but leaves no extra piece.
+- But no crumb goes to a piece that it would run on past by over 90 times `snap`, or for a gap, half of `min_neck` if that's less. Such a crumb is left empty, unless it's material that lies all along a silhouette, which then takes it.
 - An overlap or a self-crossing that's as narrow as a crumb, and at most 100 times `snap` around, is treated as one and isn't refused. Merging can make those.
 - Sides that were drawn within `snap` of each other stay one edge, even if merging parts them. The sliver between them goes to what's beyond its longest side. That holds if it averages under six times `snap` wide, and no more than 20 times `snap` of its outline was drawn apart.
 - Pieces come in the mesh's order, and then the silhouettes. With no silhouettes, piece n is cell n, unless a cell is pinched to a point, which makes it two pieces.
@@ -44,7 +46,7 @@ None.
 - A piece that touches itself stays one piece, and has a neck of no length there.
 - If a hole meets its outline or another hole along a length, the neck of no length is at one end of that. So it is for a silhouette inside a cell, if it leaves a tip sharper than 40°, as a curve does, even a traced one. One that doesn't, or that crosses the cell's side, only takes a bite. Such a neck is left out if the tip is part of a listed stretch, if a neck is listed beside it, or if the polygon is in several pieces.
 - Two pieces have a crack if empty space between them stays narrower than `min_neck` for over three necks. Each pair is listed once, with the lower piece first, in order.
-- A crack goes on around bends, and past a notch narrower than `min_neck`. It ends where its pieces touch, or another comes between them. A slot in one piece isn't a crack.
+- A crack goes on around bends, and past a notch narrower than `min_neck`. It ends where its pieces touch, unless they were drawn over `snap` apart there, or where another comes between them. A slot in one piece isn't a crack.
 - A stretch or a crack from two and a half to three and a half necks long may be listed or not. A shorter one never is.
 - Stretches, touches and cracks are only reported. No piece is joined, and no cut changes, because of them.
 - `min_neck` and `snap` are from 1e-30 to 1e30, `tolerance` may also be less or 0, and no coordinate is over 1e12 snaps from the origin. These limits come from F64.

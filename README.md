@@ -62,6 +62,8 @@ Rarely, a sound design is still refused as overlapping. That takes several corne
 | `cracks` | The pairs of pieces, `first` and `second`, with empty space between them that stays narrower than `min_neck` for over three necks, and a line across it. A crack isn't closed, so it gets two cuts and no tab. A larger `snap` closes one. |
 | `loose_pieces` | The pieces, apart from silhouettes, that aren't in the largest group that tabs hold together. |
 
+A crack between one and two snaps wide is listed too, and not closed. The exceptions are where corners on its two sides are merged, and where that seals off a part that one piece lies all along. There the pieces share an edge.
+
 A thin stretch or a crack is always listed if it's over three and a half necks long, and never if it's under two and a half.
 
 Necks are in the same thin place if the piece doesn't widen by over 0.4 of `min_neck` between them, and a bend doesn't count as widening. A place with three or more, such as a thin ring, is listed by just its narrowest. Each branch of a strip is a place of its own. A strip that's wide enough at its corners has a thin stretch between each two, and each long one is listed.

@@ -114,7 +114,7 @@ pub fn cut(asked: Design, edit rng: random.Rng) -> Puzzle fails Problem uses not
   claim if succeeds {
     cracks.are_in_order(result.cracks, result.pieces.size)
       and if divide(asked) returns divided {
-        identical(result.cracks, cracks.find_cracks(divided, asked.min_neck))
+        identical(result.cracks, cracks.find_cracks(divided, asked))
       }
   }
 
@@ -143,7 +143,7 @@ pub fn cut(asked: Design, edit rng: random.Rng) -> Puzzle fails Problem uses not
   laid_out = Layout(divided)
   cuts = growing.grow_tabs(laid_out, asked, edit rng)
   prove every at, region in laid_out.regions { puzzle.go_around(region.rings, at, cuts) }
-  found_cracks = cracks.find_cracks(divided, asked.min_neck)
+  found_cracks = cracks.find_cracks(divided, asked)
   puzzle.assemble(laid_out.regions, cuts, divided.thin_necks(asked), found_cracks, asked.tolerance)
 }
 
@@ -151,7 +151,7 @@ fn divide(asked: Design) -> Division fails Problem {
   claim if succeeds { result.is_sound() }
 
   design.check_numbers(asked)
-  offcuts.absorb(offcuts.sweep_crumbs(Division(asked), design.snap_of(asked)), asked)
+  offcuts.absorb(offcuts.sweep_crumbs(Division(asked), asked), asked)
 }
 
 // Puts the cuts of a puzzle that `cut` returned into an order that a machine can follow.

@@ -1,9 +1,12 @@
 // Finds the pairs of pieces that almost adjoin.
 
+import ../design { Design, snap_of }
 import ../geometry/gaps { Wall, find_gaps }
-import ../geometry/shapes { Point }
+import ../geometry/shapes { Point, sides_around }
 import ./division { Division }
 import ./layout { number_pieces }
+import ./plane { twin }
+import ./welding { max_follow }
 
 // A line across the empty space between two pieces, from the first to the second.
 pub data Crack { first: Int, second: Int, from: Point, to: Point }
@@ -16,10 +19,10 @@ pub spec fn are_in_order(cracks: [Crack], piece_count: Int) -> Bool {
     }
 }
 
-pub fn find_cracks(divided: Division, min_neck: F64) -> List<Crack> {
+pub fn find_cracks(divided: Division, asked: Design) -> List<Crack> {
   claim are_in_order(result, divided.pieces().size)
 
-  gaps = find_gaps(walls_around_gaps(divided), divided.pieces().size, min_neck)
+  gaps = find_gaps(walls_around_gaps(divided, asked), divided.pieces().size, asked.min_neck)
   var cracks = List<Crack>()
   for first, lines in gaps {
     others = lines.keys().sorted()
@@ -38,17 +41,52 @@ pub fn find_cracks(divided: Division, min_neck: F64) -> List<Crack> {
   cracks
 }
 
-fn walls_around_gaps(divided: Division) -> List<List<Wall>> {
+fn walls_around_gaps(divided: Division, asked: Design) -> List<List<Wall>> {
   (drawn, piece_of) = (divided.plane, number_pieces(divided))
-  var rings = List<List<Wall>>()
+  var darts = List<Int>(), next = Map<Int, Int>()
   for face, origin in divided.origins {
     if origin is not none { continue }
     for ring in drawn.faces[face].rings {
-      rings.push(ring.filter_map(dart => {
-        Wall { piece: try piece_of[drawn.across(dart)], side: drawn.segment(dart) }
-      }))
+      darts.extend(ring)
+      for at, dart in ring { next[dart] = ring[(at + 1) % ring.size] }
     }
   }
 
+  // A crack goes on through a point where only merging has made its pieces touch.
+  for _, arriving in darts.group_by(dart => drawn.starts[twin(dart)]) {
+    [one, other] = arriving else continue
+    if not were_drawn_apart(divided, one, other, asked) { continue }
+    (after_one, after_other) = (next.get(one), next.get(other))
+    next[one] = after_other else panic("every dart has a next")
+    next[other] = after_one else panic("every dart has a next")
+  }
+
+  var rings = List<List<Wall>>()
+  for first in darts {
+    var ring = List<Wall>(), dart = first
+    while next.swap_remove(dart) is some(after) {
+      if piece_of[drawn.across(dart)] is some(piece) {
+        ring.push(Wall { piece, side: drawn.segment(dart) })
+      }
+
+      dart = after
+    }
+
+    if not ring.is_empty() { rings.push(ring) }
+  }
+
   rings
+}
+
+// Says whether the pieces across two darts were drawn over a snap apart, where both darts end.
+fn were_drawn_apart(divided: Division, one: Int, other: Int, asked: Design) -> Bool {
+  (place, snap) = (divided.plane.segment(one).to, snap_of(asked))
+  banks = [one, other].map(dart => {
+    sides =
+      divided.drawn_rings(divided.plane.across(dart), asked).flat_map(ring => sides_around(ring))
+    sides.filter(side => side.is_near_point(place, max_follow * snap))
+  })
+
+  banks[0].all(side => banks[1].all(faced => not faced.is_near_point(side.nearest(place), snap)))
+    and not banks.any(bank => bank.is_empty())
 }

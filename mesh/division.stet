@@ -177,6 +177,12 @@ fn Division.other_weak_places(
   listed[necks.size..] + stretches.filter_map(stretch => stretch.line)
 }
 
+// Returns the rings of the design's polygons that a face is made from.
+pub fn Division.drawn_rings(self, face: Int, asked: Design) -> List<List<Point>> {
+  origin = @origins[face] else return []
+  sources_of(origin).flat_map(source => polygon_of(asked, source).rings())
+}
+
 // Returns their outlines, as they were drawn.
 fn Division.silhouettes_beside(self, face: Int, asked: Design) -> List<List<Point>> {
   figures = @plane.faces[face].darts().filter_map(dart => {

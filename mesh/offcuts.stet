@@ -1,26 +1,41 @@
 // Mends what welding and carving leave of the polygons that were drawn, by joining pieces.
 
-import ../design { Design }
+import ../design { Design, snap_of }
+import ../geometry/bounds_tree { BoundsTree }
 import ../geometry/pinches { find_pinch }
+import ../geometry/shapes { Segment }
 import ./division { Division, Origin }
 
 // What's left of a cell is a piece of its own if it has at least this part of the cell's area.
 const least_share = 1.0 / 3.0
 
+// A crumb is alongside a piece where it's within this many snaps. One that tapers is that wide.
+const max_crumb_width = 4.0
+
+// The rest of a crumb would be a hair on the piece. It may be this many snaps long.
+const max_hair = 90.0
+
 // Where a tip tapers to under two snaps, its sides are welded together here and there, which cuts
-// off crumbs. Merging corners can open a pinhole, too. Each is given to a face beside it.
-pub fn sweep_crumbs(take welded: Division, snap: F64) -> Division {
+// off crumbs. Merging corners can open a pinhole, or seal the ends of a crack. Each is given to a
+// face beside it, or else left empty.
+pub fn sweep_crumbs(take welded: Division, asked: Design) -> Division {
   claim if (old welded).is_sound() { result.is_sound() }
 
-  crumbs = find_crumbs(welded, snap)
-  erased = crumbs.filter_map(crumb => toward_heir(welded, crumb, crumbs))
-  if erased.is_empty() { return welded }
-  var swept = welded
-  for dart in erased {
-    swept.origins[swept.plane.face_of[dart]] = swept.origins[swept.plane.across(dart)]
+  crumbs = find_crumbs(welded, snap_of(asked))
+  fates = crumbs.map(crumb => (crumb, fate_of(welded, crumb, crumbs, asked)))
+  var swept = welded, erased = List<Int>()
+  for (crumb, fate) in fates {
+    match fate {
+      :goes_across(dart) => {
+        swept.origins[crumb] = swept.origins[swept.plane.across(dart)]
+        erased.push(dart)
+      }
+      :is_emptied => swept.origins[crumb] = none
+      :stays => {}
+    }
   }
 
-  swept.joined_across(erased)
+  if erased.is_empty() { swept } else { swept.joined_across(erased) }
 }
 
 // A crumb averages under two snaps wide, and is a gap or isn't the largest part of its polygon.
@@ -38,13 +53,51 @@ fn find_crumbs(welded: Division, snap: F64) -> Set<Int> {
   crumbs
 }
 
-// A silhouette should keep its outline, so it only gets a crumb that nothing else can take.
-fn toward_heir(welded: Division, crumb: Int, crumbs: Set<Int>) -> Int? {
-  best = toward_main_neighbor(welded, crumb, face => {
+type Fate = goes_across(Int) | is_emptied | stays
+
+// A silhouette should keep its outline. So it only gets a crumb that has nothing else beside it, or
+// a sliver of material that lies all along it and would be a hair on its other neighbor.
+fn fate_of(welded: Division, crumb: Int, crumbs: Set<Int>, asked: Design) -> Fate {
+  snap = snap_of(asked)
+  other = toward_main_neighbor(welded, crumb, face => {
     not crumbs.has(face) and not welded.is_silhouette(face)
   })
 
-  best else toward_main_neighbor(welded, crumb, face => not crumbs.has(face))
+  figure = toward_main_neighbor(welded, crumb, face => {
+    not crumbs.has(face) and welded.is_silhouette(face)
+  })
+
+  best = (other else figure) else return :stays
+
+  // In a gap, a hair of over half a neck could cover enough of a long crack to make it a short one.
+  is_material = welded.origins[crumb] is not none
+  allowed = if is_material { max_hair * snap } else { min(max_hair * snap, asked.min_neck / 2.0) }
+  if not makes_hair(welded, best, allowed, snap) { return :goes_across(best) }
+  if is_material and figure is some(dart) and not makes_hair(welded, dart, snap, snap) {
+    return :goes_across(dart)
+  }
+
+  :is_emptied
+}
+
+// Says whether giving a dart's face to the one across it would add a hair of over some length.
+fn makes_hair(welded: Division, dart: Int, length: F64, snap: F64) -> Bool {
+  (drawn, heir) = (welded.plane, welded.plane.across(dart))
+  if welded.origins[heir] is none { return false }
+  var shared = List<Segment>(), others = List<Segment>()
+  for each in drawn.faces[drawn.face_of[dart]].darts() {
+    edit sides = if drawn.across(each) == heir { shared } else { others }
+    sides.push(drawn.segment(each))
+  }
+
+  (tree, width) = (BoundsTree(shared.map(side => side.bounds())), max_crumb_width * snap)
+  apart = others.sum(side => {
+    near = tree.overlapping(side.bounds().grown(width)).map(at => shared[at])
+    side.length() - side.parts_near(near, width).sum(part => part.end - part.start)
+  })
+
+  // A hair's outline goes along it and back.
+  apart > 2.0 * length
 }
 
 pub fn absorb(take carved: Division, asked: Design) -> Division {

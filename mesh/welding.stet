@@ -15,7 +15,7 @@ const max_rounds = 64
 const max_stray = 2.0
 
 // A side that was drawn within a snap of a corner follows it, though merging moves it two more.
-const max_follow = 3.0
+pub const max_follow = 3.0
 
 // A crossing is computed, so it needs far less slack than a drawn corner. With the full snap, a
 // sharp tip that just pokes through a side would be snipped off.

@@ -45,12 +45,18 @@ test "so is each crack in a wall, whose bricks keep their lengths" {
 
   puzzle = cut(wall)
   expect puzzle.pieces.size == 105 and puzzle.pieces.all(piece => width_of(piece.shape) < 100.0)
-  expect puzzle.cracks.size == 180
+
+  // There are 95 joints within the rows. Eight pairs between them have all their corners merged.
+  expect puzzle.cracks.size == 180 - 8 and tab_count(puzzle) == 95 + 8
 }
 
 test "a sliver that a silhouette leaves of one brick doesn't become a hair on another" {
-  puzzle = cut(bricks(2, 2, 30), [box(25, 30.03, 95, 60)])
-  expect puzzle.pieces[..2].all(piece => width_of(piece.shape) < 70.0) and puzzle.cracks.is_empty()
+  puzzle = cut(bricks(2, 2, 30), [box(25, 30.03, 95, 45)])
+
+  // The end bricks keep their slivers, as thin arms that join each to the brick below.
+  expect puzzle.pieces.map(piece => piece.origin)
+    == [:cells([0, 2]), :cells([1, 4]), :cells([3]), :silhouette(0)]
+  expect puzzle.cracks.is_empty()
 }
 
 // A brick that also has a point on its long sides at each of some places.
@@ -110,4 +116,9 @@ test "a sliver that a silhouette leaves along two bricks goes to neither" (seed:
   expect puzzle.cracks.is_empty() and puzzle.pieces.all(piece => {
     not (piece.origin is :cells(cells) and cells.has(0) and cells.has(1))
   })
+}
+
+test "a crack goes on through a point where its pieces' corners are merged" {
+  (lower, upper) = (brick_with([15.0], 0, 0, 20, 30), brick_with([15.0, 19.0], 10, 30.03, 40, 60))
+  expect cracked_pairs(cut([lower, upper])) == [(0, 1)]
 }

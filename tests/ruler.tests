@@ -47,7 +47,9 @@ pub fn narrows(shape: Polygon, limit: F64, slack: F64 = 1e-7) -> List<Line> {
         continue
       }
 
-      across = nearest_on(side, corner)
+      // Where two corners face each other, rounding may put one's foot just beside the other.
+      foot = nearest_on(side, corner)
+      across = [side.0, side.1].first_where(end => (end - foot).length() < 1e-9 * limit) else foot
       if not 0.0 < (across - corner).length() < limit { continue }
       if can_approach(corner, across, sides, slack) or can_approach(across, corner, sides, slack) {
         continue
@@ -85,13 +87,15 @@ fn way_out(narrow: Line, sides: [Line], growth: F64) -> Point? {
   none
 }
 
-// Says whether a shape has a side that's shorter than `limit`, and whose ends turn opposite ways.
+// Says whether a shape has a side whose ends turn opposite ways, and that goes under `limit` out of
+// line with a side next to it.
 pub fn has_jog(shape: Polygon, limit: F64) -> Bool {
   shape.rings().any(ring => {
     steps = lines_along(ring + ring[..3]).map(((from, to)) => to - from)
     any at in 1..=ring.size {
-      steps[at].length() < limit
-        and steps[at - 1].cross(steps[at]) * steps[at].cross(steps[at + 1]) < 0.0
+      [at - 1, at + 1].any(
+        next => steps[next].cross(steps[at]).abs() < limit * steps[next].length()
+      ) and steps[at - 1].cross(steps[at]) * steps[at].cross(steps[at + 1]) < 0.0
     }
   })
 }

@@ -79,7 +79,8 @@ fn expect_no_cuts_cross(puzzle: Puzzle) {
 fn expect_shape_filled(design: Design, puzzle: Puzzle) {
   given = design.mesh + design.silhouettes
   given_lines = given.flat_map(shape => lines_around(shape))
-  (slack, snap) = (design.min_neck / 20.0, design.snap else (design.min_neck / 100.0))
+  snap = design.snap else (design.min_neck / 100.0)
+  slack = 5.0 * snap
   var rng = random.new(1)
   for piece in puzzle.pieces {
     corners = rng.sample(piece.shape.outline, 2)
@@ -92,13 +93,14 @@ fn expect_shape_filled(design: Design, puzzle: Puzzle) {
   for cut in puzzle.cuts {
     step = cut.path[1] - cut.path[0]
     if cut.right is not none or step.length() < design.min_neck { continue }
+
+    // This is off the middle, where another cell often has a corner.
+    (place, across) = (cut.path[0] + step * 0.49, point(step.y, -step.x) / step.length())
     is_clear = [slack, 0.1 * snap, 1.2 * snap].map(away => {
-      beyond = cut.path[0] + step / 2.0 + point(step.y, -step.x) * (away / step.length())
-      not given.any(shape => is_inside(beyond, shape))
+      not given.any(shape => is_inside(place + across * away, shape))
     })
 
-    (middle, across) = (cut.path[0] + step / 2.0, point(step.y, -step.x) / step.length())
-    probe = (middle - across * (4.0 * snap), middle + across * (4.0 * snap))
+    probe = (place - across * (4.0 * snap), place + across * (4.0 * snap))
     expect is_clear[0] or (is_clear[1] and is_clear[2]) or widest_gap(probe, given) > snap
   }
 }
@@ -221,14 +223,17 @@ fn expect_thin_necks_reported(design: Design, puzzle: Puzzle) {
       puzzle.thin_necks.filter(neck => neck.piece == number).map(neck => (neck.from, neck.to))
     sides = lines_around(piece.shape)
     all = narrows(piece.shape, 0.9999 * design.min_neck)
-    has_steps = has_jog(piece.shape, design.min_neck)
+    has_steps = has_jog(piece.shape, design.min_neck / 3.0)
     for (from, to) in all {
       if distance_to(from.mix(to, 0.5), reported) < slack { continue }
 
       // A narrow may only be left out as a step, or as one of several in a place that's listed.
-      expect has_steps
-        or (all.size > 2
-          and reported.any(line => length_of([line.0, line.1]) < length_of([from, to]) + slack))
+      // Between parallel sides, rounding decides how many there are.
+      expect has_steps or reported.any(line => {
+        excess = length_of([from, to]) - length_of([line.0, line.1])
+        excess > -slack and (all.size > 2 or excess < slack)
+      })
+
       if way_through((from, to), sides, design.min_neck / 2.0) is some(way) {
         expect reported.any(line => cross(line, way))
       }

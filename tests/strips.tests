@@ -30,6 +30,12 @@ test "so is the place where a traced disc nears the border" {
   expect necks.map(neck => width_of(neck).is_near(1.0, 0.01)) == [true]
 }
 
+test "a straight bridge is listed at both its ends" {
+  half = jigsaw.polygon([(-20, -9), (-3, -9), (-3, -0.5), (3, -0.5), (3, -9), (20, -9)]).outline
+  necks = necks_of(Polygon { outline: half + half.map(corner => -corner) })
+  expect necks.map(neck => neck.from.x).sorted() == [-3.0, 3.0]
+}
+
 // Turns a shape, and may give it more points along its sides, or trace it.
 fn redrawn(shape: Polygon, pixel: F64, edit rng: random.Rng) -> Polygon {
   placed = turned(shape, if rng.chance(0.3) { 0.0 } else { tau * rng.float() })
