@@ -1,9 +1,10 @@
 // Smooth sides that were drawn within a snap of each other, each with points of its own.
 
-import jigsaw { Cut, Design, Polygon, Puzzle, point }
+import jigsaw { Cut, Design, Point, Polygon, Puzzle, point }
+import math { tau }
 import random
 import ../demo/meshes { box }
-import ./figures { regular }
+import ./figures { regular, turned }
 import ./rules { checked_cut }
 
 fn shared_cuts(puzzle: Puzzle) -> List<Cut> { puzzle.cuts.filter(cut => cut.right is not none) }
@@ -32,4 +33,62 @@ test "and between straight sides whose points are staggered" {
     + [point(30.015, 30), point(60, 30), point(60, 0)]
   mesh: List<Polygon> = [Polygon { outline: first }, Polygon { outline: second }]
   expect has_one_edge_with_a_tab(checked_cut(Design { mesh, min_neck: 2.0, tolerance: 0.2 }))
+}
+
+// A gentle wave along the x axis, which may be flat.
+data Wave { height: F64, phase: F64 }
+
+// Follows a wave at some distance above it, with points that are fine or coarse, even or not. They
+// stray from the curve by under 0.002.
+fn Wave.drawn(self, from: F64, to: F64, above: F64, edit rng: random.Rng) -> List<Point> {
+  (spacing, is_even) = (0.02 + 0.8 * rng.float().powi(3), rng.chance(0.5))
+  var xs = List<F64>(), x = from
+  while x < to {
+    xs.push(x)
+    x += if is_even { spacing } else { spacing * (0.1 + 0.9 * rng.float()) }
+  }
+
+  (xs + [to]).map(each => point(each, above + @height * (each / 10.0 + @phase).sin()))
+}
+
+fn closed_at(y: F64, side: [Point]) -> Polygon {
+  Polygon { outline: side + [point(side[side.size - 1].x, y), point(side[0].x, y)] }
+}
+
+// Two polygons lie along the top of a third, within a snap of it on either side. They meet at
+// x = 30, and the ends of all three may or may not be in line.
+fn three_along_a_wave(snap: F64, edit rng: random.Rng) -> List<Polygon> {
+  wave = Wave {
+    height: if rng.chance(0.3) { 0.0 } else { 2.0 * rng.float() },
+    phase: tau * rng.float(),
+  }
+
+  (above, inset) =
+    (0.88 * snap * (2.0 * rng.float() - 1.0), if rng.chance(0.5) { 0.0 } else { 3.0 })
+  shapes = [
+    closed_at(-30, wave.drawn(0, 60, 0, edit rng)),
+    closed_at(30, wave.drawn(inset, 30, above, edit rng)),
+    closed_at(30, wave.drawn(30, 60.0 - inset, above, edit rng)),
+  ]
+
+  turn = tau * rng.float()
+  rng.sample(shapes, 3).map(shape => turned(shape, turn))
+}
+
+test "smooth sides within a snap are one edge with a tab, wherever each has its points" (
+  seed: u32,
+) {
+  var rng = random.new(seed)
+  snap = 0.02 + 0.2 * rng.float().powi(3)
+  design = Design { mesh: three_along_a_wave(snap, edit rng), min_neck: 2.0, tolerance: 0.2, snap }
+  puzzle = jigsaw.cut(design, edit rng)
+  expect shared_cuts(puzzle).map(cut => cut.joint is :tab(_)) == [true, true, true]
+  expect puzzle.cracks.is_empty() and puzzle.thin_necks.is_empty()
+}
+
+test "they're one edge beside a silhouette too, and it keeps its outline" (seed: u32) {
+  var rng = random.new(seed), mesh = three_along_a_wave(0.02, edit rng)
+  silhouettes = mesh.split_off(rng.between(1, 2))
+  puzzle = checked_cut(Design { mesh, silhouettes, min_neck: 2.0, tolerance: 0.2 })
+  expect shared_cuts(puzzle).size == 3 and puzzle.cracks.is_empty()
 }
