@@ -45,7 +45,7 @@ demo/ is a program to start from. It previews the cutting list of a `grid`, `peb
 | `silhouettes` | Special pieces, which are carved out of the mesh and get no tabs. The scraps that they leave are joined to neighboring pieces. |
 | `min_neck` | The thinnest material that a tab may have, or leave beside it. Add the width of your cut. |
 | `tolerance` | Two tabs match if one can be laid on the other, with their edges in line, so that their outlines are nowhere farther apart than this. A near miss may count as a match. |
-| `snap` | How far a corner may miss what it's meant to meet. A wider crack is a gap in the shape, and is listed in `cracks`. A detail under twice as wide may be lost. The default is `min_neck / 100`. |
+| `snap` | How far a corner may miss what it's meant to meet. Two smooth sides that stay this close are one edge, wherever each has its points. A wider crack is a gap in the shape, and is listed in `cracks`. A detail under twice as wide may be lost. The default is `min_neck / 100`. |
 
 `cut` fails with a `Problem` if cells overlap, silhouettes overlap, a polygon crosses itself or has no area, a number is out of range, or sides are too tangled to be made to meet.
 

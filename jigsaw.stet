@@ -10,6 +10,7 @@ import ./mesh/cracks
 import ./mesh/division { Division }
 import ./mesh/layout { Layout }
 import ./mesh/offcuts
+import ./mesh/smoothing
 import ./plan/drawing as svg
 import ./plan/materials { Materials }
 import ./plan/schedule
@@ -151,7 +152,8 @@ fn divide(asked: Design) -> Division fails Problem {
   claim if succeeds { result.is_sound() }
 
   design.check_numbers(asked)
-  offcuts.absorb(offcuts.sweep_crumbs(Division(asked), asked), asked)
+  swept = offcuts.sweep_crumbs(Division(asked), asked)
+  offcuts.absorb(smoothing.smooth_edges(swept, asked), asked)
 }
 
 // Puts the cuts of a puzzle that `cut` returned into an order that a machine can follow.

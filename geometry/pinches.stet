@@ -5,7 +5,7 @@
 // narrower there.
 
 import ./necks { Neck, find_necks }
-import ./shapes { Point, Segment, distance, sides_around }
+import ./shapes { Point, Segment, distance, sides_around, turn_between }
 
 // Lengths are parts of the limit, which is the thinnest neck that's allowed.
 //
@@ -111,7 +111,7 @@ fn find_risers(ring: [Segment], limit: F64) -> List<Bool> {
   var corners = List<Corner>(), is_riser = List.filled(ring.size, false)
   for side, segment in ring {
     (arriving, leaving) = (ring[(side - 1).floor_mod(ring.size)].direction(), segment.direction())
-    turn = arriving.cross(leaving).atan2(arriving.dot(leaving))
+    turn = turn_between(arriving, leaving)
     if turn.abs() > min_turn { corners.push(Corner { side, place: segment.from, turn }) }
   }
 

@@ -11,6 +11,9 @@ pub fn point(x: F64, y: F64) -> Point { vec2(x, y) }
 
 pub fn distance(a: Point, b: Point) -> F64 { (b - a).length() }
 
+// Returns the angle from one direction to another, which is positive to the left.
+pub fn turn_between(from: Point, to: Point) -> F64 { from.cross(to).atan2(from.dot(to)) }
+
 // Says whether two paths run between the same two places.
 pub spec fn have_same_ends(one: [Point], other: [Point]) -> Bool {
   is_same_place(one.first(), other.first()) and is_same_place(one.last(), other.last())

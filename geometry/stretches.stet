@@ -7,7 +7,7 @@
 import math { tau }
 import ./bounds_tree { BoundsTree }
 import ./necks { find_necks }
-import ./shapes { Bounds, Part, Point, Segment, distance, point, sides_around }
+import ./shapes { Bounds, Part, Point, Segment, distance, point, sides_around, turn_between }
 import ./spine
 
 // Something is long if it stays thin for more than this many times the limit.
@@ -124,7 +124,7 @@ fn Disc.banks_along(self, ring: [Point]) -> List<Bank> {
 // Rolls around the corner that a side starts at, if that juts into the polygon, and then along it.
 fn steps_along(before: Segment, side: Segment, radius: F64) -> List<Step> {
   (from, to) = (before.normal(), side.normal())
-  turn = min(from.cross(to).atan2(from.dot(to)), 0.0)
+  turn = min(turn_between(from, to), 0.0)
   count = (-turn / max_turn).ceil().to_int() else panic("an angle is finite")
   var steps = List<Step>()
   for at in 0..count {

@@ -60,23 +60,47 @@ pub fn Division.joined_across(self, darts: [Int]) -> Division {
     group_origins[group_of[face]] = combined(group_origins[group_of[face]], origin)
   }
 
-  // A dart and its twin are kept together, so each one's position here is its new number.
-  var kept = List<Int>(), links = List<(Int, Int)>()
+  var links = List<(Int, Int)>(), beside = List<Origin?>()
   for dart in 0..@plane.starts.size by 2 {
-    if group_of[@plane.face_of[dart]] == group_of[@plane.across(dart)] { continue }
-    kept.extend([dart, twin(dart)])
+    (left, right) = (group_of[@plane.face_of[dart]], group_of[@plane.across(dart)])
+    if left == right { continue }
     links.push((@plane.starts[dart], @plane.starts[twin(dart)]))
+    beside.extend([group_origins[left], group_origins[right]])
   }
 
-  redrawn = Plane(copy @plane.points, links)
-  var origins = List<Origin?>.filled(redrawn.faces.size, none)
-  for dart, face in redrawn.face_of {
-    if origins[face] is none {
-      origins[face] = group_origins[group_of[@plane.face_of[kept[dart]]]]
-    }
+  @redrawn(links, beside)
+}
+
+// Replaces each chain of darts by one link between its ends. No other link may be in the way.
+pub fn Division.straightened(self, chains: [List<Int>]) -> Division {
+  claim result.is_sound()
+
+  replaced = Set.of(chains.flat_map(chain => chain).map(dart => dart / 2))
+  var ends = chains.map(chain => (chain[0], chain[chain.size - 1]))
+  for dart in 0..@plane.starts.size by 2 {
+    if not replaced.has(dart / 2) { ends.push((dart, dart)) }
   }
 
-  Division { plane: redrawn, origins }
+  var links = List<(Int, Int)>(), beside = List<Origin?>()
+  for (first, last) in ends {
+    links.push((@plane.starts[first], @plane.starts[twin(last)]))
+    beside.extend([@origins[@plane.face_of[first]], @origins[@plane.across(first)]])
+  }
+
+  @redrawn(links, beside)
+}
+
+// Draws other links between the same points. `beside` has the origin on each new dart's left.
+fn Division.redrawn(self, links: [(Int, Int)], beside: [Origin?]) -> Division {
+  claim result.is_sound()
+
+  drawn = Plane(copy @plane.points, links)
+  var origins = List<Origin?>.filled(drawn.faces.size, none)
+  for dart, face in drawn.face_of {
+    if origins[face] is none { origins[face] = beside[dart] }
+  }
+
+  Division { plane: drawn, origins }
 }
 
 // Returns each piece's face and origin, in the order of the mesh and then of the silhouettes.

@@ -11,7 +11,7 @@ import ./plane { Plane, is_chain, is_ring, leads_to, times_in, twin }
 
 // A boundary that turns by more than this has a corner. Gentler turns are taken as part of a curve,
 // whose sides may each be far too short for a tab.
-const corner_turn = F64(25).to_radians()
+pub const corner_turn = F64(25).to_radians()
 
 // A stretch of boundary from one corner to the next. `left` and `right` are the pieces beside its
 // path, and an edge on the shape's border has none on its right. `darts` are the path's lines.

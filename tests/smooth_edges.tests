@@ -35,6 +35,19 @@ test "and between straight sides whose points are staggered" {
   expect has_one_edge_with_a_tab(checked_cut(Design { mesh, min_neck: 2.0, tolerance: 0.2 }))
 }
 
+test "a junction that welding slides along leaves no short edge behind" {
+  (rim, hole) = (regular(128, 30).outline, turned(regular(1316, 29.73), 0.002 * F64(each(0..12))))
+  mesh: List<Polygon> = [
+    Polygon { outline: copy rim[..=64] },
+    Polygon { ..box(-70, -70, 70, 70), holes: [hole.outline] },
+    Polygon { outline: rim[64..] + rim[..1] },
+  ]
+
+  var rng = random.new(1)
+  puzzle = jigsaw.cut(Design { mesh, min_neck: 2.0, tolerance: 0.2, snap: 0.3 }, edit rng)
+  expect shared_cuts(puzzle).map(cut => cut.joint is :tab(_)) == [true, true, true]
+}
+
 // A gentle wave along the x axis, which may be flat.
 data Wave { height: F64, phase: F64 }
 
@@ -56,8 +69,8 @@ fn closed_at(y: F64, side: [Point]) -> Polygon {
 }
 
 // Two polygons lie along the top of a third, within a snap of it on either side. They meet at
-// x = 30, and the ends of all three may or may not be in line.
-fn three_along_a_wave(snap: F64, edit rng: random.Rng) -> List<Polygon> {
+// x = `middle`, and the ends of all three may or may not be in line.
+fn three_along_a_wave(middle: F64, snap: F64, edit rng: random.Rng) -> List<Polygon> {
   wave = Wave {
     height: if rng.chance(0.3) { 0.0 } else { 2.0 * rng.float() },
     phase: tau * rng.float(),
@@ -66,9 +79,9 @@ fn three_along_a_wave(snap: F64, edit rng: random.Rng) -> List<Polygon> {
   (above, inset) =
     (0.88 * snap * (2.0 * rng.float() - 1.0), if rng.chance(0.5) { 0.0 } else { 3.0 })
   shapes = [
-    closed_at(-30, wave.drawn(0, 60, 0, edit rng)),
-    closed_at(30, wave.drawn(inset, 30, above, edit rng)),
-    closed_at(30, wave.drawn(30, 60.0 - inset, above, edit rng)),
+    closed_at(-30, wave.drawn(0, 2.0 * middle, 0, edit rng)),
+    closed_at(30, wave.drawn(inset, middle, above, edit rng)),
+    closed_at(30, wave.drawn(middle, 2.0 * middle - inset, above, edit rng)),
   ]
 
   turn = tau * rng.float()
@@ -80,14 +93,20 @@ test "smooth sides within a snap are one edge with a tab, wherever each has its 
 ) {
   var rng = random.new(seed)
   snap = 0.02 + 0.2 * rng.float().powi(3)
-  design = Design { mesh: three_along_a_wave(snap, edit rng), min_neck: 2.0, tolerance: 0.2, snap }
+  design = Design {
+    mesh: three_along_a_wave(30, snap, edit rng),
+    min_neck: 2.0,
+    tolerance: 0.2,
+    snap,
+  }
+
   puzzle = jigsaw.cut(design, edit rng)
   expect shared_cuts(puzzle).map(cut => cut.joint is :tab(_)) == [true, true, true]
   expect puzzle.cracks.is_empty() and puzzle.thin_necks.is_empty()
 }
 
 test "they're one edge beside a silhouette too, and it keeps its outline" (seed: u32) {
-  var rng = random.new(seed), mesh = three_along_a_wave(0.02, edit rng)
+  var rng = random.new(seed), mesh = three_along_a_wave(6, 0.02, edit rng)
   silhouettes = mesh.split_off(rng.between(1, 2))
   puzzle = checked_cut(Design { mesh, silhouettes, min_neck: 2.0, tolerance: 0.2 })
   expect shared_cuts(puzzle).size == 3 and puzzle.cracks.is_empty()
