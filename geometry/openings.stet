@@ -5,7 +5,9 @@
 // touch.
 
 import ./bounds_tree { BoundsTree }
-import ./shapes { Bounds, Point, Polygon, Segment, encloses, point, side_at, sides_around }
+import ./shapes {
+  Bounds, Point, Polygon, Segment, corners_around, encloses, side_at, sides_around, turn_between,
+}
 
 // Welding may leave a corner this many snaps from a side that it was drawn on.
 const max_moved = 3.0
@@ -55,17 +57,8 @@ pub fn find_openings(
 
 // Judges a corner by the first ones before and after it that are over some distance away.
 fn is_sharp_from(away: F64, ring: [Point], at: Int) -> Bool {
-  arms = [-1, 1].map(way => {
-    var arm = point(0, 0)
-    for count in 1..ring.size {
-      arm = ring[(at + way * count).floor_mod(ring.size)] - ring[at]
-      if arm.length() > away { break }
-    }
-
-    arm.normalize_or_zero()
-  })
-
-  arms[0].dot(arms[1]) > sharp_tip.cos()
+  (before, after) = corners_around(ring, at, away)
+  turn_between(before - ring[at], after - ring[at]).abs() < sharp_tip
 }
 
 // Each side is kept with the number of its ring.

@@ -157,6 +157,21 @@ pub fn side_at(ring: [Point], at: Int) -> Segment {
   Segment { from: ring[at], to: ring[(at + 1) % ring.size] }
 }
 
+// Returns the first of a ring's points, before one and after it, that are over some distance away.
+pub fn corners_around(ring: [Point], at: Int, away: F64) -> (Point, Point) {
+  found = [-1, 1].map(way => {
+    var other = at
+    for count in 1..ring.size {
+      other = (at + way * count).floor_mod(ring.size)
+      if distance(ring[other], ring[at]) > away { break }
+    }
+
+    ring[other]
+  })
+
+  (found[0], found[1])
+}
+
 pub fn sides_around(ring: [Point]) -> List<Segment> {
   List.filled_by(ring.size, at => side_at(ring, at))
 }

@@ -5,7 +5,9 @@
 
 import ../design { Design, snap_of }
 import ../geometry/bounds_tree { BoundsTree }
-import ../geometry/shapes { Bounds, Point, Segment, distance, encloses, turn_between }
+import ../geometry/shapes {
+  Bounds, Point, Segment, corners_around, distance, encloses, turn_between,
+}
 import ./division { Division }
 import ./layout { corner_turn }
 import ./plane { Plane, twin }
@@ -19,11 +21,14 @@ const max_kink = F64(5).to_radians()
 // rounding.
 const rounding = 0.01
 
+// A junction and the corner that makes it may each be merged with a point two snaps away.
+const max_slide = 4.0
+
 // The points of the polygon that a face is made from, and how far it turns at each.
-type Drawing { points: List<(Point, F64)>, tree: BoundsTree }
+type Drawing { points: List<(Point, F64)>, tree: BoundsTree, is_silhouette: Bool }
 
 // A point on the boundary between two pieces. `is_first` says if it's one of the first piece's own,
-// and `is_fixed` if it stands for a corner of either.
+// and `is_fixed` if it stands for a drawn corner.
 data Stop { place: Point, drawn_turn: F64, is_first: Bool, is_fixed: Bool }
 
 pub fn smooth_edges(take welded: Division, asked: Design) -> Division {
@@ -39,12 +44,12 @@ pub fn smooth_edges(take welded: Division, asked: Design) -> Division {
 
     (first, second) = (drawn.face_of[darts[0]], drawn.across(darts[0]))
     for face in [first, second] {
-      _ = drawings.get_or_insert_by(face, () => Drawing(welded.drawn_rings(face, asked), snap))
+      _ = drawings.get_or_insert_by(face, () => Drawing(welded, face, asked))
     }
 
     one = drawings.get(first) else panic("it was just added")
     other = drawings.get(second) else panic("it was just added")
-    kept = choose_stops(stops_along(path, one, other, snap), snap)
+    kept = choose_stops(stops_along(path, one, other, snap), one.is_silhouette, snap)
     for at in 1..kept.size {
       if kept[at] - kept[at - 1] > 1 { detours.push(copy darts[kept[at - 1]..kept[at]]) }
     }
@@ -82,28 +87,17 @@ fn shared_boundaries(welded: Division) -> List<List<Int>> {
   found
 }
 
-fn Drawing.new(rings: [List<Point>], snap: F64) -> Drawing {
+fn Drawing.new(welded: Division, face: Int, asked: Design) -> Drawing {
   var points = List<(Point, F64)>()
-  for ring in rings {
+  for ring in welded.drawn_rings(face, asked) {
     for at, place in ring {
-      beside = [-1, 1].map(way => {
-        var other = at
-        for count in 1..ring.size {
-          other = (at + way * count).floor_mod(ring.size)
-          if distance(ring[other], place) > rounding * snap { break }
-        }
-
-        ring[other]
-      })
-
-      points.push((place, turn_at(beside[0], place, beside[1])))
+      (before, after) = corners_around(ring, at, rounding * snap_of(asked))
+      points.push((place, turn_at(before, place, after)))
     }
   }
 
-  Drawing {
-    points,
-    tree: BoundsTree(points.map(((place, _)) => Bounds { low: place, high: place })),
-  }
+  tree = BoundsTree(points.map(((place, _)) => Bounds { low: place, high: place }))
+  Drawing { points, tree, is_silhouette: welded.is_silhouette(face) }
 }
 
 // Returns the points that may have been merged with one at some place.
@@ -114,39 +108,51 @@ fn Drawing.near(self, place: Point, snap: F64) -> List<(Point, F64)> {
 fn stops_along(path: [Point], first: Drawing, second: Drawing, snap: F64) -> List<Stop> {
   List.filled_by(path.size, at => {
     place = path[at]
-    own = first.near(place, snap)
-    is_first = own.any(((each, _)) => each == place)
-    if at == 0 or at == path.size - 1 {
-      return Stop { place, drawn_turn: 0.0, is_first, is_fixed: true }
-    }
-
-    drawn_turn = drawn_turn_at(path, at, own + second.near(place, snap), snap)
-    Stop { place, drawn_turn, is_first, is_fixed: drawn_turn > corner_turn }
+    is_first = first.near(place, snap).any(((each, _)) => each == place)
+    is_end = at == 0 or at == path.size - 1
+    drawn_turn = if is_end { 0.0 } else { drawn_turn_at(path, at, first, second, snap) }
+    Stop { place, drawn_turn, is_first, is_fixed: is_end or drawn_turn > corner_turn }
   })
 }
 
-// Returns how far a path was drawn to turn at one of its points, given the drawn points near that.
-fn drawn_turn_at(path: [Point], at: Int, near: [(Point, F64)], snap: F64) -> F64 {
-  (before, place, after) = (path[at - 1], path[at], path[at + 1])
-  turn = turn_at(before, place, after)
-
-  // A drawn point stands at the nearest one. But where a crumb has gone, a crossing beside that may
-  // be part of its corner too.
-  is_cut_corner = turn > corner_turn and not near.any(((each, _)) => each == place)
-  var most = 0.0
-  for (each, drawn) in near {
-    is_nearest = distance(each, place) < min(distance(each, before), distance(each, after))
-    if is_nearest or is_cut_corner { most = max(most, drawn) }
+// Returns how far a boundary was drawn to turn at one of its inner points.
+fn drawn_turn_at(path: [Point], at: Int, first: Drawing, second: Drawing, snap: F64) -> F64 {
+  place = path[at]
+  (own, others) = (first.near(place, snap), second.near(place, snap))
+  if [path[0], path[path.size - 1]].all(end => distance(end, place) >= max_slide * snap) {
+    return sharpest(own + others, each => is_nearest(path, at, each))
   }
 
-  // Welding may slide a junction along from the corner that makes it, and leave just a kink there.
-  is_by_junction =
-    [path[0], path[path.size - 1]].any(end => distance(end, place) < max_follow * snap)
-  if is_by_junction and turn < most * 2.0 / 3.0 { 0.0 } else { most }
+  // Merging may slide a junction away from the corners that make it, and leave them behind. So
+  // beside one, a turn between two cells only counts if both drew it at this very point.
+  if not first.is_silhouette {
+    return min(sharpest(own, each => each == place), sharpest(others, each => each == place))
+  }
+
+  // A sliver that a silhouette leaves of a cell ends at a crossing, beside the cell's own corner.
+  is_sliver_end = not (own + others).any(((each, _)) => each == place)
+    and turn_at(path[at - 1], place, path[at + 1]) > corner_turn
+  if is_sliver_end { return sharpest(own + others, _ => true) }
+  sharpest(own, each => is_nearest(path, at, each))
+}
+
+// Returns the greatest turn at those of some drawn points that count.
+fn sharpest(points: [(Point, F64)], counts: fn(Point) -> Bool) -> F64 {
+  var most = 0.0
+  for (place, turn) in points {
+    if counts(place) { most = max(most, turn) }
+  }
+
+  most
+}
+
+// Says whether a place is nearer to one of a path's points than to those on either side.
+fn is_nearest(path: [Point], at: Int, place: Point) -> Bool {
+  distance(place, path[at]) < min(distance(place, path[at - 1]), distance(place, path[at + 1]))
 }
 
 // Returns the positions of the stops that the boundary should go through.
-fn choose_stops(stops: [Stop], snap: F64) -> List<Int> {
+fn choose_stops(stops: [Stop], is_silhouette: Bool, snap: F64) -> List<Int> {
   var chosen: List<Int> = [0]
   for end in 1..stops.size {
     if not stops[end].is_fixed { continue }
@@ -155,7 +161,13 @@ fn choose_stops(stops: [Stop], snap: F64) -> List<Int> {
     if any at in start + 1..end { is_kink(stops[at - 1], stops[at], stops[at + 1]) } {
       run.retain(at => stops[at].is_first or stops[at].is_fixed)
       for _ in 0..2 {
-        ease_from_start(edit run, stops, snap)
+        // A silhouette gives up its own points only to meet a corner that's within a snap of it.
+        if not is_silhouette {
+          ease_from_start(edit run, stops, max_follow * snap)
+        } else if not stops[run[0]].is_first {
+          ease_from_start(edit run, stops, snap)
+        }
+
         run.reverse()
       }
     }
@@ -166,16 +178,16 @@ fn choose_stops(stops: [Stop], snap: F64) -> List<Int> {
   chosen
 }
 
-// A run may start at a point that's off the first side. It then rejoins that side farther on.
-fn ease_from_start(edit run: List<Int>, stops: [Stop], snap: F64) {
+// A run may start off the first side, where its corner is the other's or was merged. It then
+// rejoins that side farther on.
+fn ease_from_start(edit run: List<Int>, stops: [Stop], limit: F64) {
   start = stops[run[0]]
-  if start.is_first { return }
   while run.size > 2 and is_kink(start, stops[run[1]], stops[run[2]]) {
     (kink, next) = (stops[run[1]].place, stops[run[2]].place)
     is_smoother = run.size == 3
       or turn_at(start.place, next, stops[run[3]].place) < turn_at(start.place, kink, next)
     skipped = stops[min(run[0], run[2])..=max(run[0], run[2])].map(stop => stop.place)
-    if not (is_smoother and is_nearly_straight(skipped, snap)) { return }
+    if not (is_smoother and is_nearly_straight(skipped, limit)) { return }
     _ = run.remove(1)
   }
 }
@@ -188,9 +200,9 @@ fn turn_at(before: Point, place: Point, after: Point) -> F64 {
   turn_between(place - before, after - place).abs()
 }
 
-fn is_nearly_straight(path: [Point], snap: F64) -> Bool {
+fn is_nearly_straight(path: [Point], limit: F64) -> Bool {
   chord = Segment { from: path[0], to: path[path.size - 1] }
-  path.all(place => chord.is_near_point(place, max_follow * snap))
+  path.all(place => chord.is_near_point(place, limit))
 }
 
 // Returns the detours that can each be replaced by one link. That mustn't stray from the detour,
@@ -203,7 +215,10 @@ fn safe_to_skip(detours: [List<Int>], drawn: Plane, snap: F64) -> List<List<Int>
   for darts in detours {
     last = twin(darts[darts.size - 1])
     (from, to, path) = (drawn.starts[darts[0]], drawn.starts[last], drawn.corners(darts + [last]))
-    if from == to or links.has((from, to)) or not is_nearly_straight(path, snap) { continue }
+    if from == to or links.has((from, to)) or not is_nearly_straight(path, max_follow * snap) {
+      continue
+    }
+
     chord = Segment { from: drawn.points[from], to: drawn.points[to] }
     is_blocked = tree.overlapping(Bounds.around(path).grown(snap)).any(at => {
       place = places[at]

@@ -3,8 +3,8 @@
 import jigsaw { Cut, Design, Point, Polygon, Puzzle, point }
 import math { tau }
 import random
-import ../demo/meshes { box }
-import ./figures { regular, turned }
+import ../demo/meshes { box, bricks }
+import ./figures { regular, sampled, turned }
 import ./rules { checked_cut }
 
 fn shared_cuts(puzzle: Puzzle) -> List<Cut> { puzzle.cuts.filter(cut => cut.right is not none) }
@@ -110,4 +110,19 @@ test "they're one edge beside a silhouette too, and it keeps its outline" (seed:
   silhouettes = mesh.split_off(rng.between(1, 2))
   puzzle = checked_cut(Design { mesh, silhouettes, min_neck: 2.0, tolerance: 0.2 })
   expect shared_cuts(puzzle).size == 3 and puzzle.cracks.is_empty()
+}
+
+test "finely drawn bricks share whole edges, though their corners merge with their own points" (
+  seed: u32,
+) {
+  var rng = random.new(seed)
+  mesh = bricks(1, 2, 20).map(brick => {
+    (low, high, inset) = (brick.outline[0], brick.outline[2], 0.09 * rng.float() - 0.045)
+    shape = box(low.x + inset, low.y + inset, high.x - inset, high.y - inset)
+    sampled(shape, 0.05 + 0.4 * rng.float())
+  })
+
+  design = Design { mesh: rng.sample(mesh, 3), min_neck: 2.0, tolerance: 0.2, snap: 0.1 }
+  expect shared_cuts(jigsaw.cut(design, edit rng)).map(cut => cut.joint is :tab(_))
+    == [true, true, true]
 }
