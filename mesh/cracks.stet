@@ -1,8 +1,9 @@
 // Finds the pairs of pieces that almost adjoin.
 
 import ../design { Design, snap_of }
+import ../geometry/bounds_tree { BoundsTree }
 import ../geometry/gaps { Wall, find_gaps }
-import ../geometry/shapes { Point, sides_around }
+import ../geometry/shapes { Bounds, Point, Segment, sides_around }
 import ./division { Division }
 import ./layout { number_pieces }
 import ./plane { twin }
@@ -53,9 +54,7 @@ fn walls_around_gaps(divided: Division, asked: Design) -> List<List<Wall>> {
   }
 
   // A crack goes on through a point where only merging has made its pieces touch.
-  for _, arriving in darts.group_by(dart => drawn.starts[twin(dart)]) {
-    [one, other] = arriving else continue
-    if not were_drawn_apart(divided, one, other, asked) { continue }
+  for (one, other) in merged_touches(divided, darts, asked) {
     (after_one, after_other) = (next.get(one), next.get(other))
     next[one] = after_other else panic("every dart has a next")
     next[other] = after_one else panic("every dart has a next")
@@ -78,15 +77,40 @@ fn walls_around_gaps(divided: Division, asked: Design) -> List<List<Wall>> {
   rings
 }
 
-// Says whether the pieces across two darts were drawn over a snap apart, where both darts end.
-fn were_drawn_apart(divided: Division, one: Int, other: Int, asked: Design) -> Bool {
-  (place, snap) = (divided.plane.segment(one).to, snap_of(asked))
-  banks = [one, other].map(dart => {
-    sides =
-      divided.drawn_rings(divided.plane.across(dart), asked).flat_map(ring => sides_around(ring))
-    sides.filter(side => side.is_near_point(place, max_follow * snap))
-  })
+// Returns the pairs of darts, of those around gaps, that end where two pieces were merged together.
+fn merged_touches(divided: Division, darts: [Int], asked: Design) -> List<(Int, Int)> {
+  drawn = divided.plane
+  var outlines = Map<Int, Outlines>(), found = List<(Int, Int)>()
+  for end, arriving in darts.group_by(dart => drawn.starts[twin(dart)]) {
+    [one, other] = arriving else continue
+    for face in [drawn.across(one), drawn.across(other)] {
+      _ = outlines.get_or_insert_by(face, () => Outlines(divided.drawn_rings(face, asked)))
+    }
 
-  banks[0].all(side => banks[1].all(faced => not faced.is_near_point(side.nearest(place), snap)))
-    and not banks.any(bank => bank.is_empty())
+    first = outlines.get(drawn.across(one)) else panic("it was just added")
+    second = outlines.get(drawn.across(other)) else panic("it was just added")
+    if are_apart(first, second, drawn.points[end], snap_of(asked)) { found.push((one, other)) }
+  }
+
+  found
+}
+
+// Says whether two pieces that touch at a place were drawn over a snap apart there.
+fn are_apart(one: Outlines, other: Outlines, place: Point, snap: F64) -> Bool {
+  (sides, faced) = (one.near(place, max_follow * snap), other.near(place, max_follow * snap))
+  not (sides.is_empty() or faced.is_empty())
+    and sides.all(side => not faced.any(each => each.is_near_point(side.nearest(place), snap)))
+}
+
+// The sides that a piece was drawn with.
+type Outlines { sides: List<Segment>, tree: BoundsTree }
+
+fn Outlines.new(rings: [List<Point>]) -> Outlines {
+  sides = rings.flat_map(ring => sides_around(ring))
+  Outlines { sides, tree: BoundsTree(sides.map(side => side.bounds())) }
+}
+
+fn Outlines.near(self, place: Point, limit: F64) -> List<Segment> {
+  found = @tree.overlapping(Bounds { low: place, high: place }.grown(limit)).map(at => @sides[at])
+  found.filter(side => side.is_near_point(place, limit))
 }
