@@ -53,6 +53,8 @@ data Walk {
   most: F64,
   reach: F64 = 0.0,
   has_steps: Bool = false,
+  is_from_around: Bool = false,
+  is_to_around: Bool = false,
   ending: Ending? = none,
 }
 
@@ -162,7 +164,7 @@ fn Boundary.is_only_step(self, neck: Neck) -> Bool {
 
 fn Boundary.is_arm(self, inward: Walk, outward: Walk) -> Bool {
   if outward.ending != :wider { return false }
-  var to_tip = Walk { ..inward, rung: inward.first, least: 0.0, ending: none }
+  var to_tip = Walk { first: inward.first, rung: inward.first, least: 0.0, most: inward.most }
   while to_tip.ending is none { @advance(edit to_tip) }
   inward.reach > even_share * (outward.reach + to_tip.reach)
 }
@@ -175,22 +177,22 @@ fn Boundary.necks_around(
   all: [Neck],
   by_corner: Map<Int, List<Int>>,
 ) -> List<Int> {
-  var found = List<Int>(), ways = @walks_from(neck, 0.0)
+  var corners = Set.of([neck.from_side]), sides = Set.of([neck.from_side, neck.to_side])
+  var ways = @walks_from(neck, 0.0)
   for edit walk in ways {
-    var corners: List<Int> = [neck.from_side], sides = Set.of([neck.from_side, neck.to_side])
     while walk.ending is none {
       last = walk.rung
       @advance(edit walk)
       if walk.ending == :wider { break }
-      corners.push(
-        if walk.rung.to_side == last.to_side { walk.rung.from_side } else { last.to_side }
-      )
-      sides.extend([walk.rung.from_side, walk.rung.to_side])
+      (from_side, to_side) = (walk.rung.from_side, walk.rung.to_side)
+      corners.add(if to_side == last.to_side { from_side } else { last.to_side })
+      sides.extend([from_side, to_side])
     }
+  }
 
-    for corner in corners {
-      found.append((by_corner.get(corner) else continue).filter(at => sides.has(all[at].to_side)))
-    }
+  var found = List<Int>()
+  for corner in corners {
+    found.append((by_corner.get(corner) else continue).filter(at => sides.has(all[at].to_side)))
   }
 
   found
@@ -210,15 +212,23 @@ fn Boundary.walks_from(self, neck: Neck, least: F64) -> [Walk; 2] {
 
 fn Boundary.advance(self, edit walk: Walk) {
   if walk.ending is not none { return }
-  (last, rung) = (walk.rung, @next_rung(walk.rung))
+
+  // An end that has gone all around a small hole waits there for the other.
+  last = walk.rung
+  is_from_leading = not walk.is_from_around and (walk.is_to_around or @is_led_by_from(last))
+  rung = @next_rung(last, is_from_leading)
+  if is_from_leading {
+    walk.is_from_around = rung.from_side == walk.first.from_side
+  } else {
+    walk.is_to_around = rung.to_side == walk.first.to_side
+  }
+
   (was, width) = (last.span.length(), rung.span.length())
-  is_around = (rung.from_side != last.from_side and rung.from_side == walk.first.from_side)
-    or (rung.to_side != last.to_side and rung.to_side == walk.first.to_side)
   if width > walk.most and not @is_across_bend(rung, walk.most) {
     walk.ending = :wider
   } else if width < walk.least or rung.from_side == rung.to_side {
     walk.ending = :narrower
-  } else if is_around {
+  } else if walk.is_from_around and walk.is_to_around {
     walk.ending = :around
   }
 
@@ -234,10 +244,10 @@ fn Boundary.advance(self, edit walk: Walk) {
 }
 
 // Moves one end of a rung to its next corner. The other follows as far as it can on its own side.
-fn Boundary.next_rung(self, rung: Rung) -> Rung {
+fn Boundary.next_rung(self, rung: Rung, is_from_leading: Bool) -> Rung {
   (one, other) = (@sides[rung.from_side], @sides[rung.to_side])
   (ahead, behind) = (one.segment.to, other.segment.from)
-  if @is_led_by_from(rung) {
+  if is_from_leading {
     to = Segment { from: rung.span.to, to: behind }.nearest(ahead)
     Rung { ..rung, span: Segment { from: ahead, to }, from_side: one.next }
   } else {

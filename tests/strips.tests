@@ -30,6 +30,13 @@ test "so is the place where a traced disc nears the border" {
   expect necks.map(neck => width_of(neck).is_near(1.0, 0.01)) == [true]
 }
 
+test "so is the place where a pinhole nears a traced side" {
+  pinhole = moved(regular(4, 0.07), each(3.0, 5.1, 7.3), 1)
+  shape = turned(Polygon { ..box(0, 0, 10, 10), holes: [pinhole.outline] }, each(0.3, 0.7))
+  side = traced(sampled(Polygon { outline: shape.outline }, 0.07), 0.1)
+  expect 1 <= necks_of(Polygon { ..side, holes: shape.holes }).size <= 2
+}
+
 test "a straight bridge is listed at both its ends" {
   half = jigsaw.polygon([(-20, -9), (-3, -9), (-3, -0.5), (3, -0.5), (3, -9), (20, -9)]).outline
   necks = necks_of(Polygon { outline: half + half.map(corner => -corner) })
