@@ -28,7 +28,7 @@ None.
 - An edge ends where three or more boundaries meet, or where it turns by more than 25°. It gets at most one tab, however long it is.
 - A tab is sized for the smaller of its two pieces, and goes first to the piece with fewer tabs for its sockets.
 - Tabs that differ only by rounding match, even with a tolerance of 0.
-- An edge never goes plain to avoid a false fit. After up to 100 tries, it keeps the safe tab with the fewest matches.
+- After up to 100 tries, an edge keeps the safe tab with the fewest matches. But a tab that was reshaped may crowd the next edge, so on pieces under about seven necks across, a larger tolerance can leave more edges plain.
 - Points within twice `snap` are merged, so a detail that narrow may be lost, even from a silhouette. A side bends to meet a corner that was drawn within `snap` of it, even one that was then merged, and so may end up about three times `snap` from where it was drawn.
 - A crumb is an area that averages under twice `snap` wide, and is an enclosed gap or a polygon's lesser part. It goes to what's beside it, which may be the outside, and is a silhouette only if nothing else is there. So a sharp tip may be shortened, but leaves no extra piece.
 - But no crumb goes to a piece that it would run on past by over 90 times `snap`, or for a gap, half of `min_neck` if that's less. Such a crumb is left empty, unless it's material that lies all along a silhouette, which then takes it.
@@ -39,7 +39,7 @@ None.
 - A silhouette that's pinched to nothing is cut as drawn, so it falls apart. Each part is in `thin_necks`, with a neck of no length where it comes apart.
 - A silhouette may fill a gap in the mesh, or stick out of it.
 - If a silhouette leaves less than a third of a cell, that part joins the ordinary piece that it shares most boundary with. With no such neighbor, it stays a loose piece.
-- If a silhouette pinches a piece against another ordinary piece, the two are joined. Any other pinch is reported.
+- If a silhouette pinches a piece against another ordinary piece, the two are joined, however many pieces that makes one. Any other pinch is reported.
 - A neck is a place that narrows and widens again. Each that's thinner than `min_neck` is in `thin_necks`, however short, unless it's one of three or more in a thin place, or only a step. README.md has both rules. Any but a step may join pieces, whether it would be listed or not.
 - A step is a side whose ends turn opposite ways, and that stands up to an eighth of `min_neck` from the line halfway through its turn. So a single stub that's under about a sixth of `min_neck` long is one too.
 - Where a traced outline crosses a slanting side, a step may cut a speck from a cell. That's a scrap, so the piece that takes it has that cell in its origin too.
@@ -61,8 +61,8 @@ None.
 - A silhouette's loops are those of its pieces, as they were cut. Loops that touch at a point get a stroke each. If two parts of one silhouette share a side, it's listed.
 - If one silhouette exactly fills a hole in another, the closed stroke between them serves both, and neither is listed for it. It's cut with the earlier of the two.
 - On the package's own grid, with no silhouettes, each inner line from border to border is one stroke, whatever order the cells are in.
-- A hundred or more bricks, hexagons, Voronoi cells or wavy squares of like size, with a few silhouettes or none, take at most 1.25 strokes a piece. Their idle travel is under half the length that's cut, with tabs or without, unless the shape has parts that stand far apart. Both limits leave out the silhouettes' closed strokes, and the moves from them.
+- A hundred or more bricks, hexagons, Voronoi cells or wavy squares of like size, with a few silhouettes or none, take at most 1.25 strokes a piece. Their idle travel is under half the length that's cut, with tabs or without, unless the shape has parts that stand far apart, or is thin and branching. Both limits leave out the silhouettes' closed strokes, and the moves from them.
 - Planning 10,000 pieces takes under two seconds. README.md gives the one kind of shape that's known to take longer. The same puzzle always gives the same plan.
-- `plan` is for a puzzle as `cut` returned it. It may panic on one whose cuts were changed by hand.
+- `plan` is for a puzzle as `cut` returned it. It may panic on one whose cuts were changed by hand, even just mirrored.
 - A drawing is at true size, on a page that's just the puzzle's bounding box, and each point is within 0.001 mm of its place. A puzzle with no pieces gets a page of no size.
 - A drawing's lines are 0.025 mm or 0.001 in wide, since many lasers engrave a wider line and don't cut it.

@@ -42,14 +42,14 @@ demo/ is a program to start from. It previews the cutting list of a `grid`, `peb
 | `Design` | |
 |-|-|
 | `mesh` | Polygons that adjoin. They may be concave, have holes, run either way, and meet partway along a side, as bricks do. Draw a curve as short sides. |
-| `silhouettes` | Special pieces, which are carved out of the mesh and get no tabs. The scraps that they leave are joined to neighboring pieces. |
+| `silhouettes` | Special pieces, which are carved out of the mesh and get no tabs. The scraps that they leave are joined to neighboring pieces, and so is a piece that they pinch against another. That takes in as many cells as it has to, and only each piece's `origin` shows it. |
 | `min_neck` | The thinnest material that a tab may have, or leave beside it. Add the width of your cut. |
 | `tolerance` | Two tabs match if one can be laid on the other, with their edges in line, so that their outlines are nowhere farther apart than this. A near miss may count as a match. |
 | `snap` | How far a corner may miss what it's meant to meet. Two smooth sides that stay this close are one edge, wherever each has its points. A wider crack is a gap in the shape, and is listed in `cracks`. A detail under twice as wide may be lost. The default is `min_neck / 100`. |
 
 `cut` fails with a `Problem` if cells overlap, silhouettes overlap, a polygon crosses itself or has no area, a number is out of range, or sides are too tangled to be made to meet.
 
-Rarely, a sound design is still refused as overlapping. That takes several corners within a few snaps of each other, each missing by up to a snap, and a silhouette's side that runs from there almost along a cell's. Try a larger `snap`.
+Rarely, a sound design is still refused as overlapping. That takes several corners within a few snaps of each other, each missing by up to a snap, and a silhouette's side that runs from there almost along a cell's. Try a larger `snap`. Where the points around a junction are only a snap or two apart, an edge may also end in a tiny one, which is listed as too short.
 
 ### What comes out
 | `Puzzle` | |
@@ -59,7 +59,7 @@ Rarely, a sound design is still refused as overlapping. That takes several corne
 | `plain_edges` | The shared edges with no tab. Their `joint` says why: `:too_short` (under 4.5 necks), `:crowded` or `:silhouette`. |
 | `false_fits` | The pairs of tabs that still match after reshaping. |
 | `thin_necks` | Lines across a `piece`, where the mesh or a silhouette itself pinches it thinner than `min_neck`, or leaves it that thin for over three necks. That takes in spikes, tips sharper than about 19° and pieces that are thin all over. A neck with no length is where a piece touches itself, or a silhouette falls apart. |
-| `cracks` | The pairs of pieces, `first` and `second`, with empty space between them that stays narrower than `min_neck` for over three necks, and a line across it. A crack isn't closed, so it gets two cuts and no tab. A larger `snap` closes one. |
+| `cracks` | The pairs of pieces, `first` and `second`, with empty space between them that stays narrower than `min_neck` for over three necks, and a line across it. A crack isn't closed, so it gets two cuts and no tab. A `snap` that's larger than the crack closes it. |
 | `loose_pieces` | The pieces, apart from silhouettes, that aren't in the largest group that tabs hold together. |
 
 A crack between one and two snaps wide is listed too, and not closed. The exceptions are where corners on its two sides are merged, and where that seals off a part that one piece lies all along. There the pieces share an edge.
@@ -88,9 +88,13 @@ Each start and stop leaves a mark. With `silhouettes_first: true`, the plan begi
 - It has fallen into parts that share a side.
 - Cutting it would free material that has other cuts to come. That may be in its hole, or in an area that it closes off by touching earlier silhouettes. So if one lies inside another, give the inner one first.
 
-A grid takes one stroke for each line. Bricks, hexagons and Voronoi cells take about one for each piece, and their idle travel is about a fifth of the length that's cut, or a third with no tabs.
+A fine curve that only touches the border or another silhouette may be cut with a short side there, since its next points are within `snap` too. Then it's listed as late.
+
+A grid takes one stroke for each line. Bricks, hexagons and Voronoi cells take about one for each piece, and their idle travel is about a fifth of the length that's cut, or a third with no tabs. On a thin, branching shape, such as a cross that's one brick wide, it can be over half.
 
 `drawing` takes a plan, your unit (`:millimeter` or `:inch`) and the way that your y points (`:up` or `:down`). It returns SVG text at true size, on a page that's just the puzzle's bounding box. It has a hairline path for each stroke, in order: red for the outer border, and black for the rest. Turn off any reordering of paths in your machine's software.
+
+To cut from the back, mirror the design, and not the finished puzzle. `plan` may panic on a puzzle whose cuts were changed.
 
 ### How large a puzzle can be
 Only so many tabs of one size differ by a given tolerance. Past that, false fits and time both grow quickly. These are for a grid of 25 mm pieces, with a 2 mm neck:
@@ -103,7 +107,9 @@ Only so many tabs of one size differ by a given tolerance. Past that, false fits
 | 50,176 | 0.1 mm | 0 | 5 s |
 | 50,176 | 0.2 mm | 190,000 | 50 s |
 
-Looking for cracks adds about 1.5 s if all 50,176 pieces stand apart. It's slow where hundreds of separate pieces lie within one neck: 1,000 spokes with gaps between them take 10 s.
+False fits, and the memory for them, can grow with the square of the number of pieces. At a tolerance of 1 mm, 10,000 such pieces have 54 million, which take 1 GB. On pieces under about seven necks across, a larger tolerance can also leave more edges plain.
+
+Looking for cracks adds about 1.5 s if all 50,176 pieces stand apart. It's slow where hundreds of separate pieces lie within one neck: 1,000 spokes with gaps between them take 10 s. Telling steps from necks is slow along a traced strip that stays thin for thousands of steps: one that's 2 m long, in pixels of 0.1 mm, takes 7 s.
 
 Planning 10,000 pieces usually takes under 0.3 s. Drawing them takes about as long, and makes 20 to 30 MB of text. Planning is slow where thousands of rings lie one inside another with waste between them: 10,000 take 5 s, after `cut` has taken 20 s.
 
@@ -144,9 +150,12 @@ No proof says that `cut` accepts a good design, that an edge gets a tab, or that
 The geometry is tested on grids, bricks, curved and serrated cells, random Voronoi meshes and meshes whose corners crowd within a few snaps, with straight and curved silhouettes. The checks are in tests/rules.tests, and they measure with tests/ruler.tests, which shares no code with the package:
 - No cuts cross, the pieces fill the shape, and no shared edge has become two borders.
 - Every tab overhangs its neck on both sides, is as thick as it says, and keeps `min_neck` from corners and other cuts.
-- The thin necks, the points where a piece touches itself and the loose pieces are those that a plain search finds.
+- Apart from its tabs, no piece runs on more than 100 snaps past the polygons that it's made from.
+- The points where a piece touches itself and the loose pieces are those that a plain search finds. Each neck that it finds is listed, unless its piece has steps, or an entry that's no wider. One that plainly widens by half of `min_neck` on both sides always has an entry.
 - A piece that stays thin along a straight side has an entry, and so does a crack along one. Each entry's line crosses its piece or its gap.
 - Silhouettes keep their outlines, to within four times the default `snap`.
+
+Traced tapers, pinches, arms and waists are drawn at random, and have to be joined and listed just as their shapes call for. Thin frames, zigzags and strings of beads have to get one or two entries for each thin place. Walls with cracks of one to two snaps have to have each closed or listed, and smooth sides within a snap have to be one edge.
 
 Bent spikes, thin pieces and curved or toothed cracks are drawn at random, on both sides of the limit of length, and have to get just one entry or none. Crescents are tested to stay in one piece, and necks to be found far from the origin. False fits are compared with the tabs' real outlines, on straight and curved edges, and just at the tolerance. Examples test the refusal of bad designs, the joining of scraps and crumbs, the reports of a silhouette that falls apart and of a ring that's pinched, and that the same random numbers give the same puzzle. A script in test/ adds the package to a new program, and proves and runs the example above there.
 
