@@ -28,7 +28,7 @@ None.
 - An edge ends where three or more boundaries meet, or where it turns by more than 25°. It gets at most one tab, however long it is.
 - A tab is sized for the smaller of its two pieces, and goes first to the piece with fewer tabs for its sockets.
 - Tabs that differ only by rounding match, even with a tolerance of 0.
-- After up to 100 tries, an edge keeps the safe tab with the fewest matches. But a tab that was reshaped may crowd the next edge, so on pieces under about seven necks across, a larger tolerance can leave more edges plain.
+- After up to 100 tries, an edge keeps the safe tab with the fewest matches. Even so, on pieces under about seven necks across, a larger tolerance can leave more edges plain.
 - Points within twice `snap` are merged, so a detail that narrow may be lost, even from a silhouette. A side bends to meet a corner that was drawn within `snap` of it, even one that was then merged, and so may end up about three times `snap` from where it was drawn.
 - A crumb is an area that averages under twice `snap` wide, and is an enclosed gap or a polygon's lesser part. It goes to what's beside it, which may be the outside, and is a silhouette only if nothing else is there. So a sharp tip may be shortened, but leaves no extra piece.
 - But no crumb goes to a piece that it would run on past by over 90 times `snap`, or for a gap, half of `min_neck` if that's less. Such a crumb is left empty, unless it's material that lies all along a silhouette, which then takes it.

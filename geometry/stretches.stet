@@ -30,7 +30,8 @@ data Bank { steps: List<Step>, is_closed: Bool }
 
 type Disc { width: F64, sides: List<Segment>, tree: BoundsTree }
 
-// `corners` are those of the stretch's bank. `line` crosses it, unless another entry does.
+// `corners` are those of the stretch's bank, if it has just one. `line` crosses it, unless another
+// entry does.
 pub data Stretch { corners: List<Point>, line: Segment? }
 
 // Returns the long stretches that are thinner than `limit`. Each ring has the polygon on its left.
@@ -41,7 +42,7 @@ pub fn find_stretches(rings: [List<Point>], limit: F64, known: [Segment]) -> Lis
   // Around a bend, the inner bank of a long stretch may be only half as long.
   banks = rings
     .flat_map(ring => disc.banks_along(ring))
-    .filter(bank => { bank.length() > long_stretch * limit / 2.0 })
+    .filter(bank => bank.length() > long_stretch * limit / 2.0)
 
   listed = NeckEnds(known, limit)
   unlisted = banks.filter(bank => listed.on(bank).is_empty())
