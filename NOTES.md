@@ -34,7 +34,7 @@ None.
 - But no crumb goes to a piece that it would run on past by over 90 times `snap`, or for a gap, half of `min_neck` if that's less. Such a crumb is left empty, unless it's material that lies all along a silhouette, which then takes it.
 - An overlap or a self-crossing that's as narrow as a crumb, and at most 100 times `snap` around, is treated as one and isn't refused. Merging can make those.
 - Sides that were drawn within `snap` of each other stay one edge, even if merging parts them. The sliver between them goes to what's beyond its longest side. That holds if it averages under six times `snap` wide, and no more than 20 times `snap` of its outline was drawn apart.
-- Where welding two sides leaves a kink of over 5° that neither was drawn with, their edge follows just one of them, as far as the corners on each side. That's a silhouette's, or else the one that comes first in the design. Near a corner that's off that side, it takes a short cut of up to three times `snap`.
+- Where welding two sides leaves a kink of over 5° that neither was drawn with, their edge follows just one of them, as far as the corners on each side. That's a silhouette's, or else the one that comes first in the design. Near a corner that's off that side, it takes a short cut of up to four times `snap`, or one for a silhouette.
 - Pieces come in the mesh's order, and then the silhouettes. With no silhouettes, piece n is cell n, unless a cell is pinched to a point, which makes it two pieces.
 - A silhouette that's pinched to nothing is cut as drawn, so it falls apart. Each part is in `thin_necks`, with a neck of no length where it comes apart.
 - A silhouette may fill a gap in the mesh, or stick out of it.

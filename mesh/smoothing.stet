@@ -11,7 +11,6 @@ import ../geometry/shapes {
 import ./division { Division }
 import ./layout { corner_turn }
 import ./plane { Plane, twin }
-import ./welding { max_follow }
 
 // A boundary has a kink where it turns this much more than it was drawn to. Even one that's too
 // slight for a corner can keep a tab off a curve.
@@ -21,8 +20,10 @@ const max_kink = F64(5).to_radians()
 // rounding.
 const rounding = 0.01
 
-// A junction and the corner that makes it may each be merged with a point two snaps away.
+// Welding may slide a junction this many snaps off a side that it was drawn on, and leave the
+// corner that made it this many away.
 const max_slide = 4.0
+const max_left_behind = 6.0
 
 // The points of the polygon that a face is made from, and how far it turns at each.
 type Drawing { points: List<(Point, F64)>, tree: BoundsTree, is_silhouette: Bool }
@@ -119,21 +120,20 @@ fn stops_along(path: [Point], first: Drawing, second: Drawing, snap: F64) -> Lis
 fn drawn_turn_at(path: [Point], at: Int, first: Drawing, second: Drawing, snap: F64) -> F64 {
   place = path[at]
   (own, others) = (first.near(place, snap), second.near(place, snap))
-  if [path[0], path[path.size - 1]].all(end => distance(end, place) >= max_slide * snap) {
+  if [path[0], path[path.size - 1]].all(end => distance(end, place) >= max_left_behind * snap) {
     return sharpest(own + others, each => is_nearest(path, at, each))
   }
 
   // Merging may slide a junction away from the corners that make it, and leave them behind. So
-  // beside one, a turn between two cells only counts if both drew it at this very point.
-  if not first.is_silhouette {
-    return min(sharpest(own, each => each == place), sharpest(others, each => each == place))
-  }
+  // beside one, a turn only counts if it was drawn at this very point, by both cells or a
+  // silhouette.
+  turn = sharpest(own, each => each == place)
+  if not first.is_silhouette { return min(turn, sharpest(others, each => each == place)) }
 
-  // A sliver that a silhouette leaves of a cell ends at a crossing, beside the cell's own corner.
+  // But a sliver that a silhouette leaves of a cell ends at a crossing, beside the cell's corner.
   is_sliver_end = not (own + others).any(((each, _)) => each == place)
     and turn_at(path[at - 1], place, path[at + 1]) > corner_turn
-  if is_sliver_end { return sharpest(own + others, _ => true) }
-  sharpest(own, each => is_nearest(path, at, each))
+  if is_sliver_end { sharpest(own + others, _ => true) } else { turn }
 }
 
 // Returns the greatest turn at those of some drawn points that count.
@@ -163,7 +163,7 @@ fn choose_stops(stops: [Stop], is_silhouette: Bool, snap: F64) -> List<Int> {
       for _ in 0..2 {
         // A silhouette gives up its own points only to meet a corner that's within a snap of it.
         if not is_silhouette {
-          ease_from_start(edit run, stops, max_follow * snap)
+          ease_from_start(edit run, stops, max_slide * snap)
         } else if not stops[run[0]].is_first {
           ease_from_start(edit run, stops, snap)
         }
@@ -215,14 +215,14 @@ fn safe_to_skip(detours: [List<Int>], drawn: Plane, snap: F64) -> List<List<Int>
   for darts in detours {
     last = twin(darts[darts.size - 1])
     (from, to, path) = (drawn.starts[darts[0]], drawn.starts[last], drawn.corners(darts + [last]))
-    if from == to or links.has((from, to)) or not is_nearly_straight(path, max_follow * snap) {
+    if from == to or links.has((from, to)) or not is_nearly_straight(path, max_slide * snap) {
       continue
     }
 
     chord = Segment { from: drawn.points[from], to: drawn.points[to] }
     is_blocked = tree.overlapping(Bounds.around(path).grown(snap)).any(at => {
       place = places[at]
-      chord.is_near_point(place, max_follow * snap)
+      chord.is_near_point(place, max_slide * snap)
         and not path.has(place)
         and (chord.is_near_point(place, rounding * snap) or encloses(path, place))
     })

@@ -105,16 +105,22 @@ test "smooth sides within a snap are one edge with a tab, wherever each has its 
   expect puzzle.cracks.is_empty() and puzzle.thin_necks.is_empty()
 }
 
-test "they're one edge beside a silhouette too, and it keeps its outline" (seed: u32) {
+fn expect_whole_edges_beside_silhouettes(seed: Int) {
   var rng = random.new(seed), mesh = three_along_a_wave(6, 0.02, edit rng)
   silhouettes = mesh.split_off(rng.between(1, 2))
   puzzle = checked_cut(Design { mesh, silhouettes, min_neck: 2.0, tolerance: 0.2 })
   expect shared_cuts(puzzle).size == 3 and puzzle.cracks.is_empty()
 }
 
-test "finely drawn bricks share whole edges, though their corners merge with their own points" (
-  seed: u32,
-) {
+test "they're one edge beside a silhouette too, and it keeps its outline" (seed: u32) {
+  expect_whole_edges_beside_silhouettes(seed)
+}
+
+test "also where its corner is merged away, and a cell has a point near where that was" {
+  expect_whole_edges_beside_silhouettes(4_220_577_535)
+}
+
+fn expect_fine_bricks_share_whole_edges(seed: Int) {
   var rng = random.new(seed)
   mesh = bricks(1, 2, 20).map(brick => {
     (low, high, inset) = (brick.outline[0], brick.outline[2], 0.09 * rng.float() - 0.045)
@@ -125,4 +131,14 @@ test "finely drawn bricks share whole edges, though their corners merge with the
   design = Design { mesh: rng.sample(mesh, 3), min_neck: 2.0, tolerance: 0.2, snap: 0.1 }
   expect shared_cuts(jigsaw.cut(design, edit rng)).map(cut => cut.joint is :tab(_))
     == [true, true, true]
+}
+
+test "finely drawn bricks share whole edges, though their corners merge with their own points" (
+  seed: u32,
+) {
+  expect_fine_bricks_share_whole_edges(seed)
+}
+
+test "also where that slides a junction four snaps from a corner" {
+  expect_fine_bricks_share_whole_edges(3_479_092_781)
 }
