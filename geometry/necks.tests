@@ -1,5 +1,6 @@
 import math { tau }
 import random
+import ../tests/figures { toward }
 import ../tests/ruler { narrows }
 import ./shapes { Polygon, point }
 
@@ -38,7 +39,7 @@ fn expect_necks_of_a_spiky_ring(seed: Int) {
   var rng = random.new(seed)
   outline = List.filled_by(12, at => {
     angle = tau * (F64(at) + rng.float()) / 12.0
-    point(angle.cos(), angle.sin()) * (0.2 + 5.0 * rng.float())
+    toward(angle) * (0.2 + 5.0 * rng.float())
   })
 
   found = find_necks([outline], 2.0).map(neck => neck.span.from.mix(neck.span.to, 0.5))
@@ -65,7 +66,7 @@ fn dumbbell(width: F64, length: F64, angle: F64, offset: F64) -> List<Point> {
   (x, y) = (length / 2.0, width / 2.0)
   half = ring([(-20, -9), (-x, -9), (-x, -y), (x, -y), (x, -9), (20, -9)])
   (half + half.map(corner => -corner)).map(corner => {
-    corner.rotate(point(angle.cos(), angle.sin())) + point(offset, offset)
+    corner.rotate(toward(angle)) + point(offset, offset)
   })
 }
 

@@ -1,10 +1,7 @@
-import math { tau }
+import ../demo/meshes { box }
 import ../design { Design }
 import ../geometry/shapes { Polygon, point }
-
-fn box(x0: F64, y0: F64, x1: F64, y1: F64) -> Polygon {
-  Polygon { outline: [point(x0, y0), point(x1, y0), point(x1, y1), point(x0, y1)] }
-}
+import ../tests/figures { regular }
 
 fn laid_out(mesh: [Polygon]) -> Layout {
   Layout(Division(Design { mesh: copy mesh, min_neck: 1.0, tolerance: 0.1 }))
@@ -25,11 +22,7 @@ test "a brick shares an edge with each of the two below it" {
 
 test "an island has one edge, unless its sides turn by more than 25 degrees" {
   (sides, edge_count) = each((40, 1), (15, 1), (14, 14), (8, 8))
-  ring = List.filled_by(sides, at => {
-    angle = tau * F64(at) / F64(sides)
-    point(angle.cos(), angle.sin()) * 5.0
-  })
-
+  ring = regular(sides, 5).outline
   layout = laid_out([Polygon { ..box(-9, -9, 9, 9), holes: [ring] }, Polygon { outline: ring }])
   expect layout.shared() == List.filled(edge_count, (0, 1))
   expect layout.regions.map(region => region.rings.size) == [2, 1]

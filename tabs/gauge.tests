@@ -1,11 +1,12 @@
 import random
+import ../tests/figures { toward }
 import ../tests/ruler { mismatch }
 import ./profile { Profile }
 
 // Draws a tab at a random place and angle.
 fn drawn(shape: Profile, neck: F64, edit rng: random.Rng) -> List<Point> {
   (from, angle) = (point(rng.float(), rng.float()) * 100.0, 7.0 * rng.float())
-  shape.outline(from, from + point(angle.cos(), angle.sin()) * neck * shape.width())
+  shape.outline(from, from + toward(angle) * neck * shape.width())
 }
 
 fn some_tab(edit rng: random.Rng) -> List<Point> {

@@ -1,9 +1,10 @@
 // Pieces that almost adjoin.
 
-import jigsaw { Design, Point, Polygon, Puzzle, grid, point, polygon }
+import jigsaw { Design, Polygon, Puzzle, grid, point, polygon }
 import math { tau }
 import random
 import ../demo/meshes { box, moved }
+import ./figures { regular, toward, turned }
 import ./rules { checked_cut }
 
 fn cut(take mesh: List<Polygon>, take silhouettes: List<Polygon> = []) -> Puzzle {
@@ -112,8 +113,6 @@ test "a very long crack is found" {
   expect pairs(cut([box(0, 0, 30, 1e10), box(31, 0, 60, 1e10)])) == [(0, 1)]
 }
 
-fn toward(angle: F64) -> Point { point(angle.cos(), angle.sin()) }
-
 // A band along an arc that passes up through the origin. It's from `near` to `far` to the right of
 // the arc, and its near side has teeth of some depth.
 fn band(length: F64, radius: F64, near: F64, far: F64, sides: Size, teeth: F64) -> Polygon {
@@ -124,7 +123,7 @@ fn band(length: F64, radius: F64, near: F64, far: F64, sides: Size, teeth: F64) 
 
 test "round pieces that almost touch have a crack if they're large" {
   (radius, count) = each((3.5, 0), (7.0, 1))
-  disc = Polygon { outline: List.filled_by(90, at => toward(tau * F64(at) / 90.0) * radius) }
+  disc = regular(90, radius)
   expect cut([disc, moved(disc, 2.0 * radius + 0.05, 0)]).cracks.size == count
 }
 
@@ -149,11 +148,8 @@ test "a long crack is listed and a short one isn't, however it's drawn and where
     2,
   )
 
-  (turn, offset) =
-    (toward(tau * rng.float()), if rng.chance(0.2) { 1e10 * rng.float() } else { 0.0 })
-  placed = mesh.map(
-    cell => moved(Polygon { outline: cell.outline.map(each => each.rotate(turn)) }, offset, offset)
-  )
+  (turn, offset) = (tau * rng.float(), if rng.chance(0.2) { 1e10 * rng.float() } else { 0.0 })
+  placed = mesh.map(cell => moved(turned(cell, turn), offset, offset))
   puzzle = jigsaw.cut(Design { mesh: placed, min_neck: 2.0, tolerance: 0.2 }, edit rng)
   expect puzzle.cracks.size == Int(length > 6.0)
 }

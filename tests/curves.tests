@@ -1,29 +1,28 @@
 // Silhouettes that are drawn as many short sides.
 
-import jigsaw { Design, Polygon, Puzzle, grid, point }
+import jigsaw { Design, Polygon, Puzzle, grid }
 import math { tau }
 import random
 import ../demo/meshes { box, moved, wheel }
+import ./figures { regular, toward }
 import ./rules { checked_cut }
 
 // A smooth shape around the origin, whose radius swells and shrinks by `depth` at each lobe.
 fn flower(sides: Size, radius: F64, lobes: Int, depth: F64) -> Polygon {
   outline = List.filled_by(sides, at => {
     angle = tau * F64(at) / F64(sides)
-    point(angle.cos(), angle.sin()) * radius * (1.0 + depth * (F64(lobes) * angle).cos())
+    toward(angle) * radius * (1.0 + depth * (F64(lobes) * angle).cos())
   })
 
   Polygon { outline }
 }
-
-fn disc(sides: Size, radius: F64) -> Polygon { flower(sides, radius, 0, 0.0) }
 
 fn carved(take mesh: List<Polygon>, figure: Polygon) -> Puzzle {
   checked_cut(Design { mesh, silhouettes: [figure], min_neck: 2.0, tolerance: 0.2 })
 }
 
 test "a disc keeps every corner, and shares one edge with each cell under it" {
-  figure = moved(disc(360, 12), 31, 32)
+  figure = moved(regular(360, 12), 31, 32)
   puzzle = carved(grid(2, 2, 60, 60), figure)
   expect figure.outline.all(corner => puzzle.pieces[4].shape.outline.has(corner))
   expect puzzle.plain_edges.size == 4 and puzzle.thin_necks.is_empty()
@@ -31,11 +30,11 @@ test "a disc keeps every corner, and shares one edge with each cell under it" {
 
 test "a disc may just miss, touch or cross the sides of a cell" {
   radius = 15.0 + each(-0.5, -0.03, -0.01, 0.0, 0.01, 0.03, 0.5)
-  _ = carved(grid(3, 3, 90, 90), moved(disc(each(120, 121), radius), 45, 45))
+  _ = carved(grid(3, 3, 90, 90), moved(regular(each(120, 121), radius), 45, 45))
 }
 
 test "a disc may follow a curved edge, with corners of its own" {
-  _ = carved(wheel(1, 20), disc(each(100, 250), 20.0 + each(-0.05, 0.0, 0.05)))
+  _ = carved(wheel(1, 20), regular(each(100, 250), 20.0 + each(-0.05, 0.0, 0.05)))
 }
 
 test "a smooth waist is reported once" {
@@ -51,19 +50,19 @@ test "a flower can go anywhere" (seed: u32) {
 }
 
 test "a very finely drawn disc may touch the sides of a cell" {
-  expect carved(grid(3, 3, 180, 180), moved(disc(3000, 30), 90, 90)).pieces.size == 9
+  expect carved(grid(3, 3, 180, 180), moved(regular(3000, 30), 90, 90)).pieces.size == 9
 }
 
 test "a silhouette's straight side isn't drawn along a fine curve that it grazes" {
-  hub = disc(1500, 30)
+  hub = regular(1500, 30)
   mesh = [Polygon { ..box(-70, -70, 70, 70), holes: [hub.outline] }, hub]
   _ = carved(mesh, box(-40, each(29.9, 30.0), 40, 60))
 }
 
 // What's left of a disc when a smaller one that touches its rim is taken out.
 fn crescent(sides: Size, bite_sides: Size, bite_radius: F64) -> Polygon {
-  bite = moved(disc(bite_sides, bite_radius), 15.0 - bite_radius, 0)
-  Polygon { ..disc(sides, 15), holes: [bite.outline] }
+  bite = moved(regular(bite_sides, bite_radius), 15.0 - bite_radius, 0)
+  Polygon { ..regular(sides, 15), holes: [bite.outline] }
 }
 
 test "a crescent is one piece" {

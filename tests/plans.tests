@@ -1,10 +1,11 @@
 // A plan has few starts and little idle travel.
 
 import codec
-import jigsaw { Design, Plan, Polygon, Puzzle, grid, point, polygon }
+import jigsaw { Design, Plan, Polygon, Puzzle, grid }
 import random
 import sha256
 import ../demo/meshes { box, bricks, hexagons, moved, pebbles, star, wavy_squares }
+import ./figures { diamond }
 import ./machine { checked_plan, idle_travel_of }
 import ./ruler { length_of }
 
@@ -146,7 +147,7 @@ test "a plan with no option has the steps that it's always had" {
     hexagons(7, 7, 13),
     pebbles(7, 7, 22, edit rng),
   ]
-  figure = polygon([(75, 55), (95, 75), (75, 95), (55, 75)])
+  figure = diamond(20, 75, 75)
   expect meshes.map(mesh => fingerprint(jigsaw.plan(cut_out(mesh))))
     == ["ae48f2c8", "1d837012", "0d517bc7", "494b29d4", "9b1b9b37"]
   expect meshes.map(mesh => fingerprint(jigsaw.plan(cut_out(mesh, [figure]))))

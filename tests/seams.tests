@@ -4,12 +4,11 @@ import jigsaw { Design, Point, Polygon, grid, point, polygon }
 import math { tau }
 import random
 import ../demo/meshes { box, moved, nearer_part }
+import ./figures { toward }
 import ./ruler { lines_along }
 import ./rules { checked_cut }
 
 const square = box(-30, -30, 30, 30)
-
-fn toward(angle: F64) -> Point { point(angle.cos(), angle.sin()) }
 
 // Cuts a mesh that fills the square, and expects no border inside that.
 fn expect_seamless(take mesh: List<Polygon>, take silhouettes: List<Polygon> = []) {

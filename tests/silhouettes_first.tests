@@ -1,8 +1,9 @@
 // A plan that's asked to cut the silhouettes first, each in one go.
 
-import jigsaw { Design, Plan, Polygon, Puzzle, Stroke, grid, point, polygon }
+import jigsaw { Design, Plan, Polygon, Puzzle, Stroke, grid, polygon }
 import random
 import ../demo/meshes { box, bricks, moved }
+import ./figures { diamond }
 import ./machine { checked_plan }
 import ./ruler { length_of }
 
@@ -12,10 +13,6 @@ fn cut_out(take mesh: List<Polygon>, take silhouettes: List<Polygon> = []) -> Pu
 }
 
 fn plan_of(puzzle: Puzzle) -> Plan { checked_plan(puzzle, silhouettes_first: true) }
-
-fn diamond(radius: F64, x: F64, y: F64) -> Polygon {
-  polygon([(x, y - radius), (x + radius, y), (x, y + radius), (x - radius, y)])
-}
 
 // Says whether a stroke is closed, and passes through just a figure's corners.
 fn goes_around(stroke: Stroke, figure: Polygon) -> Bool {

@@ -4,7 +4,7 @@ import jigsaw { Design, Point, Polygon, Puzzle, grid, point, polygon }
 import math { tau }
 import random
 import ../demo/meshes { box, moved }
-import ./figures { regular, sampled, toward, traced, turned }
+import ./figures { pixelated, regular, toward, traced, turned }
 import ./rules { checked_cut }
 
 fn design_of(take mesh: List<Polygon>, take silhouettes: List<Polygon> = []) -> Design {
@@ -72,8 +72,6 @@ fn any_pixel(edit rng: random.Rng) -> F64 { min(0.08 + 0.2 * rng.float(), 0.25) 
 fn any_turn(edit rng: random.Rng) -> F64 {
   if rng.chance(0.5) { tau * F64(rng.below(4)) / 4.0 } else { tau * rng.float() }
 }
-
-fn pixelated(shape: Polygon, pixel: F64) -> Polygon { traced(sampled(shape, 0.7 * pixel), pixel) }
 
 // Turns a silhouette and two cells, which meet along the x axis and end at x = 15.
 fn cut_over_two_cells(figure: Polygon, turn: F64, pixel: F64) -> Puzzle {

@@ -5,13 +5,12 @@ import math { tau }
 import random
 import ../demo/meshes { box, moved }
 import ../geometry/necks { find_necks }
+import ./figures { toward }
 import ./rules { checked_cut }
 
 fn necks_of(take mesh: List<Polygon>, take silhouettes: List<Polygon> = []) -> List<ThinNeck> {
   checked_cut(Design { mesh, silhouettes, min_neck: 2.0, tolerance: 0.2 }).thin_necks
 }
-
-fn toward(angle: F64) -> Point { point(angle.cos(), angle.sin()) }
 
 test "a spike that a silhouette leaves is reported, and joins no pieces" {
   figure = polygon([(5, 40), (35, 41), (20, 55)])

@@ -4,7 +4,7 @@ import jigsaw { Design, Point, Polygon, ThinNeck, point }
 import math { tau }
 import random
 import ../demo/meshes { box, moved }
-import ./figures { regular, sampled, toward, traced, turned }
+import ./figures { pixelated, regular, sampled, toward, traced, turned }
 import ./rules { checked_cut }
 
 fn design_of(take cell: Polygon, take silhouettes: List<Polygon> = []) -> Design {
@@ -49,7 +49,7 @@ fn redrawn(shape: Polygon, pixel: F64, edit rng: random.Rng) -> Polygon {
   match rng.below(3) {
     0 => placed
     1 => sampled(placed, 0.2 + 3.0 * rng.float())
-    else => traced(sampled(placed, 0.7 * pixel), pixel)
+    else => pixelated(placed, pixel)
   }
 }
 

@@ -1,9 +1,9 @@
 // Rings that are pinched to nothing.
 
 import jigsaw { Design, Point, Polygon, grid, point, polygon }
-import math { tau }
 import random
-import ../demo/meshes { box }
+import ../demo/meshes { box, moved }
+import ./figures { diamond, map_points, regular }
 import ./rules { checked_cut }
 
 // Cuts a design, expects a piece for each polygon and only necks of no length, and returns those.
@@ -18,11 +18,6 @@ fn square_with(holes: [Polygon]) -> Polygon {
   Polygon { ..box(0, 0, 30, 30), holes: holes.map(hole => hole.outline) }
 }
 
-// Stands on its lowest corner.
-fn diamond(x: F64, y: F64, size: F64) -> Polygon {
-  polygon([(x, y), (x + size, y + size), (x, y + 2.0 * size), (x - size, y + size)])
-}
-
 test "a hole that touches its outline is reported there, in a cell or a silhouette" {
   ring = square_with([polygon([(15, 0.01), (25, 15), (15, 25), (5, 15)])])
   expect (if each(true, false) { touches([ring]) } else { touches([], [ring]) })
@@ -30,11 +25,11 @@ test "a hole that touches its outline is reported there, in a cell or a silhouet
 }
 
 test "so is a hole that touches another" {
-  expect touches([square_with([diamond(15, 5, 5), diamond(15, 15, 5)])]) == [(0, point(15, 15))]
+  expect touches([square_with([diamond(5, 15, 10), diamond(5, 15, 20)])]) == [(0, point(15, 15))]
 }
 
 test "and a silhouette that touches a cell's side, which joins no pieces" {
-  expect touches(grid(1, 2, 30, 60), [diamond(15, 30, 8)]) == [(1, point(15, 30))]
+  expect touches(grid(1, 2, 30, 60), [diamond(8, 15, 38)]) == [(1, point(15, 30))]
 }
 
 test "a place is listed once, however many holes meet there" {
@@ -54,7 +49,7 @@ test "pieces that only touch each other aren't reported" {
 test "a ring is reported once, however nearly it's pinched" (seed: u32) {
   var rng = random.new(seed)
   (x, gap) = (10.0 + 10.0 * rng.float(), 0.08 * rng.float() - 0.019)
-  ring = square_with([diamond(x, gap, 7)])
+  ring = square_with([moved(diamond(7, 0, 7), x, gap)])
   puzzle = checked_cut(Design { mesh: [ring], min_neck: 2.0, tolerance: 0.2 })
   expect puzzle.thin_necks.map(neck => neck.from) == [point(x, gap)]
 }
@@ -65,19 +60,16 @@ test "a hole that touches along a flat side is reported once" {
   expect touches([square_with([box(5, 5, 15, 15), box(10, 15, 20, 25)])]).size == 1
 }
 
-// Stands on its lowest point.
-fn disc(x: F64, y: F64, radius: F64, sides: Size) -> Polygon {
-  outline = List.filled_by(sides, at => {
-    angle = tau * F64(at) / F64(sides)
-    point(x + radius * angle.sin(), y + radius * (1.0 - angle.cos()))
-  })
-
-  Polygon { outline }
+// Stands a regular polygon on one of its corners, at (x, y).
+fn standing(shape: Polygon, x: F64, y: F64) -> Polygon {
+  radius = shape.outline[0].x
+  moved(map_points(shape, each => point(each.y, radius - each.x)), x, y)
 }
 
 test "so is a round hole or silhouette, however finely it's drawn" (seed: u32) {
   var rng = random.new(seed)
-  round = disc(15, 0.03 * rng.float() - 0.015, 1.0 + 4.0 * rng.float(), rng.between(12, 200))
+  (gap, radius) = (0.03 * rng.float() - 0.015, 1.0 + 4.0 * rng.float())
+  round = standing(regular(rng.between(12, 200), radius), 15, gap)
   found = if rng.chance(0.5) {
     touches([square_with([round])])
   } else {
@@ -89,7 +81,7 @@ test "so is a round hole or silhouette, however finely it's drawn" (seed: u32) {
 }
 
 test "a silhouette that lies flat along a side, or crosses it, only takes a bite" {
-  figure = each(box(10, 0, 20, 10), box(0, 0, 3, 3), disc(15, -0.1, 3, 100))
+  figure = each(box(10, 0, 20, 10), box(0, 0, 3, 3), standing(regular(100, 3), 15, -0.1))
   expect touches([box(0, 0, 30, 30)], [figure]).is_empty()
 }
 
@@ -99,7 +91,8 @@ test "a silhouette that just fills a hole opens nothing" {
 }
 
 test "a crescent's horns stand for the place where they part" {
-  moon = Polygon { ..disc(0, 0, 15, 360), holes: [disc(0, 0, 10, 360).outline] }
+  bite = standing(regular(360, 10), 0, 0)
+  moon = Polygon { ..standing(regular(360, 15), 0, 0), holes: [bite.outline] }
   necks = checked_cut(Design { mesh: [moon], min_neck: 2.0, tolerance: 0.2 }).thin_necks
   expect necks.map(neck => neck.from.x > 0.0).sorted() == [false, true]
 }
