@@ -1,13 +1,12 @@
-import random
-import ../jigsaw { Design, Polygon, grid }
+import ../jigsaw { Polygon, grid }
 import ../demo/meshes { box }
+import ../tests/designs { design_of, unchecked_cut }
 import ./loops { silhouette_loops }
 
 // Carves silhouettes out of three rows of three cells, each 30 wide.
 fn late_of(take silhouettes: List<Polygon>) -> List<Int> {
-  var rng = random.new(1)
-  design = Design { mesh: grid(3, 3, 90, 90), silhouettes, min_neck: 2.0, tolerance: 0.2 }
-  cut_out = jigsaw.cut(design, edit rng)
+  design = design_of(grid(3, 3, 90, 90), silhouettes)
+  cut_out = unchecked_cut(design)
   LeadIn(silhouette_loops(cut_out), cut_out.cuts, Materials(cut_out)).late
 }
 

@@ -1,12 +1,11 @@
-import random
-import ../jigsaw { Design, Polygon, grid, polygon }
+import ../jigsaw { Polygon, grid, polygon }
 import ../demo/meshes { box, moved, wheel }
+import ../tests/designs { design_of, unchecked_cut }
 
 // Carves silhouettes out of one cell, and returns how many cuts each of their loops has.
 fn loop_sizes(take silhouettes: List<Polygon>) -> List<List<Int>> {
-  var rng = random.new(1)
-  design = Design { mesh: grid(1, 1, 90, 90), silhouettes, min_neck: 2.0, tolerance: 0.2 }
-  cut_out = jigsaw.cut(design, edit rng)
+  design = design_of(grid(1, 1, 90, 90), silhouettes)
+  cut_out = unchecked_cut(design)
   silhouette_loops(cut_out).map((_, loops) => {
     for steps in loops {
       for at, step in steps {

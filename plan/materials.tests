@@ -1,11 +1,8 @@
-import random
-import ../jigsaw { Design, Polygon, grid }
+import ../jigsaw { Polygon, grid }
 import ../demo/meshes { box }
+import ../tests/designs { design_of, unchecked_cut }
 
-fn materials_of(take mesh: List<Polygon>) -> Materials {
-  var rng = random.new(1)
-  Materials(jigsaw.cut(Design { mesh, min_neck: 2.0, tolerance: 0.2 }, edit rng))
-}
+fn materials_of(take mesh: List<Polygon>) -> Materials { Materials(unchecked_cut(design_of(mesh))) }
 
 // Returns how many cuts each gap has beside it, fewest first.
 fn Materials.gap_sizes(self) -> List<Int> {

@@ -1,17 +1,10 @@
-import random
-import ../jigsaw { Design, grid }
+import ../jigsaw { grid }
 import ../demo/meshes { box }
+import ../tests/designs { design_of, unchecked_cut }
 
 test "the check refuses silhouettes that are out of order, after other cuts, open or in bits" {
-  var rng = random.new(1)
-  design = Design {
-    mesh: grid(3, 3, 90, 90),
-    silhouettes: [box(20, 20, 40, 40), box(50, 50, 70, 70)],
-    min_neck: 2.0,
-    tolerance: 0.2,
-  }
-
-  cut_out = jigsaw.cut(design, edit rng)
+  design = design_of(grid(3, 3, 90, 90), [box(20, 20, 40, 40), box(50, 50, 70, 70)])
+  cut_out = unchecked_cut(design)
   strokes = jigsaw.plan(cut_out, silhouettes_first: true).strokes
   (first, second, other) = (strokes[0], strokes[1], strokes[2])
   expect is_whole_first([first, second, other], [], cut_out)

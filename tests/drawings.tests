@@ -1,14 +1,12 @@
 // A plan's drawing, read back from its text.
 
-import jigsaw { Design, Plan, Point, Polygon, Unit, YAxis, point, polygon }
+import jigsaw { Plan, Point, Polygon, Unit, YAxis, point, polygon }
 import random
 import ../demo/meshes { box, moved, pebbles }
+import ./designs { design_of, unchecked_cut }
 import ./ruler { length_of }
 
-fn plan_of(take mesh: List<Polygon>) -> Plan {
-  var rng = random.new(1)
-  jigsaw.plan(jigsaw.cut(Design { mesh, min_neck: 2.0, tolerance: 0.2 }, edit rng))
-}
+fn unchecked_plan(take mesh: List<Polygon>) -> Plan { jigsaw.plan(unchecked_cut(design_of(mesh))) }
 
 fn attribute(element: Str, name: Str) -> Str {
   rest = element.cut_text(" {name}=\"").1 else panic("{name} is missing")
@@ -47,7 +45,7 @@ fn read_back(svg: Str) -> Drawn {
 }
 
 test "a triangle is drawn the right way up, on a page of its own size" {
-  plan = plan_of([polygon([(10, 20), (70, 20), (10, 60)])])
+  plan = unchecked_plan([polygon([(10, 20), (70, 20), (10, 60)])])
   (unit, symbol) = each((Unit.millimeter, "mm"), (Unit.inch, "in"))
   (y_axis, corners) = each(
     (YAxis.up, [point(0, 40), point(60, 40), point(0, 0)]),
@@ -62,27 +60,20 @@ test "a triangle is drawn the right way up, on a page of its own size" {
 }
 
 test "parts that stand apart are both red" {
-  svg = jigsaw.drawing(plan_of([box(0, 0, 30, 30), box(40, 0, 70, 30)]), :millimeter, :up)
+  svg = jigsaw.drawing(unchecked_plan([box(0, 0, 30, 30), box(40, 0, 70, 30)]), :millimeter, :up)
   expect read_back(svg).paths.map(path => path.color) == ["red", "red"]
 }
 
 test "a silhouette that's cut first is black, and comes before the border" {
-  var rng = random.new(1)
-  design = Design {
-    mesh: [box(0, 0, 60, 60)],
-    silhouettes: [box(20, 20, 40, 40)],
-    min_neck: 2.0,
-    tolerance: 0.2,
-  }
-
-  plan = jigsaw.plan(jigsaw.cut(design, edit rng), silhouettes_first: true)
+  design = design_of([box(0, 0, 60, 60)], [box(20, 20, 40, 40)])
+  plan = jigsaw.plan(unchecked_cut(design), silhouettes_first: true)
   paths = read_back(jigsaw.drawing(plan, :millimeter, :up)).paths
   expect paths.map(path => path.color) == ["black", "red"]
   expect paths.map(path => length_of(path.points)) == [80.0, 240.0]
 }
 
 test "a puzzle with no pieces is a drawing with no paths" {
-  drawn = read_back(jigsaw.drawing(plan_of([]), :millimeter, :up))
+  drawn = read_back(jigsaw.drawing(unchecked_plan([]), :millimeter, :up))
   expect drawn == Drawn { unit: "mm", page: point(0, 0), paths: [] }
 }
 
@@ -94,7 +85,7 @@ test "each stroke is drawn in order, within 0.001 mm, however far from the origi
   var rng = random.new(seed)
   offset = point(rng.float() - 0.5, rng.float() - 0.5) * F64(1e9).pow(rng.float())
   cells = rng.sample(pebbles(4, 3, 20.0 + 10.0 * rng.float(), edit rng), 10)
-  plan = plan_of(cells.map(cell => moved(cell, offset.x, offset.y)))
+  plan = unchecked_plan(cells.map(cell => moved(cell, offset.x, offset.y)))
   drawn = read_back(jigsaw.drawing(plan, unit, y_axis))
 
   var low = plan.strokes[0].path[0], high = low

@@ -1,16 +1,13 @@
 // Cracks that are between one and two snaps wide, so that only some of their corners are merged.
 
-import jigsaw { Design, Polygon, Puzzle, point }
+import jigsaw { Polygon, Puzzle, point }
 import math { tau }
 import random
 import ../demo/meshes { box, bricks }
 import ../geometry/shapes { Bounds }
+import ./designs { design_of }
 import ./figures { turned }
 import ./rules { checked_cut }
-
-fn cut(take mesh: List<Polygon>, take silhouettes: List<Polygon> = []) -> Puzzle {
-  checked_cut(Design { mesh, silhouettes, min_neck: 2.0, tolerance: 0.2 })
-}
 
 fn cracked_pairs(puzzle: Puzzle) -> List<(Int, Int)> {
   puzzle.cracks.map(crack => (crack.first, crack.second))
@@ -26,7 +23,8 @@ fn width_of(shape: Polygon) -> F64 {
 test "a crack between two rows of bricks is closed up to a snap, and listed beyond that" {
   y = each(30.03, 30.015, 30.021, 30.039, 30.05)
   lower: List<Polygon> = [box(0, 0, 60, 30), box(60, 0, 120, 30)]
-  puzzle = cut(lower + [box(0, y, 30, 60), box(30, y, 90, 60), box(90, y, 120, 60)])
+  puzzle =
+    checked_cut(design_of(lower + [box(0, y, 30, 60), box(30, y, 90, 60), box(90, y, 120, 60)]))
   if y < 30.02 {
     expect tab_count(puzzle) == 7 and puzzle.cracks.is_empty()
   } else {
@@ -43,7 +41,7 @@ test "so is each crack in a wall, whose bricks keep their lengths" {
     box(low.x, if low.y == 0.0 { 0.0 } else { low.y + 0.03 }, high.x, high.y)
   })
 
-  puzzle = cut(wall)
+  puzzle = checked_cut(design_of(wall))
   expect puzzle.pieces.size == 105 and puzzle.pieces.all(piece => width_of(piece.shape) < 100.0)
 
   // There are 95 joints within the rows. Eight pairs between them have all their corners merged.
@@ -51,7 +49,7 @@ test "so is each crack in a wall, whose bricks keep their lengths" {
 }
 
 test "a sliver that a silhouette leaves of one brick doesn't become a hair on another" {
-  puzzle = cut(bricks(2, 2, 30), [box(25, 30.03, 95, 45)])
+  puzzle = checked_cut(design_of(bricks(2, 2, 30), [box(25, 30.03, 95, 45)]))
 
   // The end bricks keep their slivers, as thin arms that join each to the brick below.
   expect puzzle.pieces.map(piece => piece.origin)
@@ -82,12 +80,7 @@ fn expect_cracks_closed_or_listed(seed: Int) {
   }
 
   turn = tau * rng.float()
-  puzzle = checked_cut(Design {
-    mesh: mesh.map(each => turned(each, turn)),
-    min_neck: 2.0,
-    tolerance: 0.2,
-    snap,
-  })
+  puzzle = checked_cut(design_of(mesh.map(each => turned(each, turn)), snap: snap))
 
   expect puzzle.pieces.size == mesh.size
   for first, (row, left, right) in places {
@@ -112,7 +105,8 @@ test "a sliver that a silhouette leaves along two bricks goes to neither" (seed:
   var rng = random.new(seed)
   (bottom, turn) = (30.021 + 0.018 * rng.float(), tau * rng.float())
   figure = box(10.0 + 15.0 * rng.float(), bottom, 95.0 + 15.0 * rng.float(), 45)
-  puzzle = cut(bricks(2, 2, 30).map(each => turned(each, turn)), [turned(figure, turn)])
+  puzzle =
+    checked_cut(design_of(bricks(2, 2, 30).map(each => turned(each, turn)), [turned(figure, turn)]))
   expect puzzle.cracks.is_empty() and puzzle.pieces.all(piece => {
     not (piece.origin is :cells(cells) and cells.has(0) and cells.has(1))
   })
@@ -120,5 +114,5 @@ test "a sliver that a silhouette leaves along two bricks goes to neither" (seed:
 
 test "a crack goes on through a point where its pieces' corners are merged" {
   (lower, upper) = (brick_with([15.0], 0, 0, 20, 30), brick_with([15.0, 19.0], 10, 30.03, 40, 60))
-  expect cracked_pairs(cut([lower, upper])) == [(0, 1)]
+  expect cracked_pairs(checked_cut(design_of([lower, upper]))) == [(0, 1)]
 }

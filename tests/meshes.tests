@@ -3,9 +3,8 @@
 import jigsaw { Design, Polygon, grid, point }
 import random
 import ../demo/meshes { box, bricks, pebbles, wheel }
+import ./designs { design_of, unchecked_cut }
 import ./rules { checked_cut }
-
-fn design_of(take mesh: List<Polygon>) -> Design { Design { mesh, min_neck: 2.0, tolerance: 0.2 } }
 
 test "a grid has a cut for each side of a cell, and shared sides count once" {
   puzzle = checked_cut(design_of(grid(4, 3, 120, 90)))
@@ -91,7 +90,6 @@ test "a cell's smaller part is a piece if it averages two snaps wide, and its on
   (side, count) = each((0.079, 1), (0.081, 2))
   speck = box(-side, -side, 0, 0)
   cell = Polygon { outline: box(0, 0, 30, 30).outline + speck.outline[2..] + speck.outline[..2] }
-  var rng = random.new(1)
-  expect jigsaw.cut(design_of([cell]), edit rng).pieces.size == count
-  expect jigsaw.cut(design_of([box(0, 0, 30, 30), speck]), edit rng).pieces.size == 2
+  expect unchecked_cut(design_of([cell])).pieces.size == count
+  expect unchecked_cut(design_of([box(0, 0, 30, 30), speck])).pieces.size == 2
 }

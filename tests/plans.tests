@@ -1,25 +1,17 @@
 // A plan has few starts and little idle travel.
 
 import codec
-import jigsaw { Design, Plan, Polygon, Puzzle, grid }
+import jigsaw { Polygon, Puzzle, grid }
 import random
 import sha256
 import ../demo/meshes { box, bricks, hexagons, moved, pebbles, star, wavy_squares }
+import ./designs { design_of, unchecked_cut }
 import ./figures { diamond }
 import ./machine { checked_plan, idle_travel_of }
 import ./ruler { length_of }
 
 // With a neck this thick, no edge in these tests gets a tab, and so there's the least to cut.
 const no_tabs = 8.0
-
-fn cut_out(
-  take mesh: List<Polygon>,
-  take silhouettes: List<Polygon> = [],
-  min_neck: F64 = 2.0,
-) -> Puzzle {
-  var rng = random.new(1)
-  jigsaw.cut(Design { mesh, silhouettes, min_neck, tolerance: 0.2 }, edit rng)
-}
 
 fn shuffled(take mesh: List<Polygon>, seed: Int) -> List<Polygon> {
   var rng = random.new(seed)
@@ -28,7 +20,7 @@ fn shuffled(take mesh: List<Polygon>, seed: Int) -> List<Polygon> {
 }
 
 test "a small grid is its three inner lines, and then its border" {
-  puzzle = cut_out(grid(3, 2, 90, 60))
+  puzzle = unchecked_cut(design_of(grid(3, 2, 90, 60)))
   strokes = checked_plan(puzzle).strokes
   expect puzzle.cuts.size == 17 and strokes.size == 4
   expect strokes[..3].map(stroke => stroke.steps.size).sorted() == [2, 2, 3]
@@ -37,7 +29,8 @@ test "a small grid is its three inner lines, and then its border" {
 
 test "a grid of 1,000 pieces has 64 strokes, however its cells are ordered" {
   cells = grid(40, 25, 680, 480)
-  plan = checked_plan(cut_out(if each(false, true) { shuffled(cells, 1) } else { cells }))
+  mesh = if each(false, true) { shuffled(cells, 1) } else { cells }
+  plan = checked_plan(unchecked_cut(design_of(mesh)))
   expect plan.strokes.size == 64 and plan.idle_travel < 3000.0
 }
 
@@ -45,7 +38,7 @@ test "each inner line of any grid is one stroke" (seed: u32) {
   var rng = random.new(seed)
   (columns, rows) = (rng.between(1, 9), rng.between(1, 9))
   (width, height) = (20.0 * F64(30).pow(rng.float()), 20.0 * F64(30).pow(rng.float()))
-  plan = checked_plan(cut_out(shuffled(grid(columns, rows, width, height), seed)))
+  plan = checked_plan(unchecked_cut(design_of(shuffled(grid(columns, rows, width, height), seed))))
   expect plan.strokes.size == columns + rows - 1
   for stroke in plan.strokes[..columns + rows - 2] {
     span = stroke.path[stroke.path.size - 1] - stroke.path[0]
@@ -56,7 +49,7 @@ test "each inner line of any grid is one stroke" (seed: u32) {
 }
 
 test "108 hexagons take at most 135 strokes" {
-  puzzle = cut_out(hexagons(12, 9, 13))
+  puzzle = unchecked_cut(design_of(hexagons(12, 9, 13)))
   plan = checked_plan(puzzle)
   expect puzzle.cuts.size == 365 and plan.strokes.size <= 135
   expect plan.idle_travel < plan.cut_length / 2.0
@@ -86,7 +79,8 @@ fn some_silhouettes(mesh: [Polygon], edit rng: random.Rng) -> List<Polygon> {
 fn expect_brisk_plan(columns: Int, rows: Int, edit rng: random.Rng) {
   mesh = shuffled(some_mesh(columns, rows, edit rng), rng.below(1000))
   silhouettes = some_silhouettes(mesh, edit rng)
-  puzzle = cut_out(mesh, silhouettes, if rng.chance(0.2) { 2.0 } else { no_tabs })
+  min_neck = if rng.chance(0.2) { 2.0 } else { no_tabs }
+  puzzle = unchecked_cut(design_of(mesh, silhouettes, min_neck))
   plan = checked_plan(puzzle)
   expect 4 * plan.strokes.size <= 5 * puzzle.pieces.size
   expect plan.idle_travel < plan.cut_length / 2.0
@@ -121,18 +115,18 @@ test "so do those in a long, narrow strip, where going back for a cut would doub
 test "a part that stands apart at either end of a strip is cut from that end" {
   apart = box(0, 0, 10, 10)
   mesh = bricks(100, 1, 16) + [moved(apart, each(-20.0, 3210.0), 0)]
-  plan = checked_plan(cut_out(mesh, min_neck: no_tabs))
+  plan = checked_plan(unchecked_cut(design_of(mesh, min_neck: no_tabs)))
   expect plan.idle_travel < plan.cut_length / 2.0
 }
 
 test "the same puzzle always gives the same plan" {
   var rng = random.new(1)
-  puzzle = cut_out(pebbles(6, 6, 22, edit rng))
+  puzzle = unchecked_cut(design_of(pebbles(6, 6, 22, edit rng)))
   expect jigsaw.plan(puzzle) == jigsaw.plan(puzzle)
 }
 
-fn fingerprint(plan: Plan) -> Text {
-  listing = "{plan.strokes.map(stroke => stroke.steps)}"
+fn plan_fingerprint(puzzle: Puzzle) -> Text {
+  listing = "{jigsaw.plan(puzzle).strokes.map(stroke => stroke.steps)}"
   codec.hex(sha256.sha256(listing)[..4])
 }
 
@@ -148,8 +142,8 @@ test "a plan with no option has the steps that it's always had" {
     pebbles(7, 7, 22, edit rng),
   ]
   figure = diamond(20, 75, 75)
-  expect meshes.map(mesh => fingerprint(jigsaw.plan(cut_out(mesh))))
+  expect meshes.map(mesh => plan_fingerprint(unchecked_cut(design_of(mesh))))
     == ["ae48f2c8", "1d837012", "0d517bc7", "494b29d4", "9b1b9b37"]
-  expect meshes.map(mesh => fingerprint(jigsaw.plan(cut_out(mesh, [figure]))))
+  expect meshes.map(mesh => plan_fingerprint(unchecked_cut(design_of(mesh, [figure]))))
     == ["ea2c7ed1", "6af0a74f", "480b806b", "eb217a18", "1ea96036"]
 }

@@ -1,8 +1,8 @@
 // Designs that are refused, and what the user is told.
 
 import jigsaw { Design, Point, Polygon, Problem, grid, point, polygon }
-import random
 import ../demo/meshes { box }
+import ./designs { design_of, unchecked_cut }
 import ./rules { checked_cut }
 
 // A long straight side that ends at the origin, under a row of corners that close in on that end.
@@ -11,14 +11,13 @@ fn closing_in(corners: Size) -> Design {
   var row: List<Point> = [point(-2e11, 0)]
   for at in 0..corners { row.push(row[at] * 0.69 + point(0, 0.6)) }
   above = Polygon { outline: row[1..] + [point(0, 1e11)] }
-  Design { mesh: [box(-2e11, -1e11, 0, 0), above], min_neck: 1e10, tolerance: 0.0, snap: 1.0 }
+  design_of([box(-2e11, -1e11, 0, 0), above], min_neck: 1e10, tolerance: 0.0, snap: 1.0)
 }
 
 test "a side that's still being split after 64 rounds is refused as tangled" {
-  var rng = random.new(1)
-  expect jigsaw.cut(closing_in(64), edit rng).pieces.map(piece => piece.neighbors) == [[1], [0]]
+  expect unchecked_cut(closing_in(64)).pieces.map(piece => piece.neighbors) == [[1], [0]]
   tangled = closing_in(65)
-  _ = jigsaw.cut(tangled, edit rng) catch problem {
+  _ = unchecked_cut(tangled) catch problem {
     expect problem == :tangled(tangled.mesh[1].outline[64])
     return
   }
@@ -29,25 +28,19 @@ test "a side that's still being split after 64 rounds is refused as tangled" {
 test "a crack is closed if it's narrower than snap, and is otherwise a gap" {
   (snap, crack, is_shared) = each((0.5, 0.49, true), (0.5, 0.51, false), (0.02, 0.49, false))
   mesh: List<Polygon> = [box(0, 0, 30, 40), box(30.0 + crack, 5, 60, 35)]
-  var rng = random.new(1)
-  puzzle = jigsaw.cut(Design { mesh, min_neck: 2.0, tolerance: 0.2, snap }, edit rng)
+  puzzle = unchecked_cut(design_of(mesh, snap: snap))
   expect puzzle.pieces[0].neighbors.has(1) == is_shared
 }
 
 test "an overlap is refused unless it's within snap, which is a hundredth of min_neck" {
-  design = Design {
-    mesh: [box(0, 0, 30, 40), box(29.981, 5, 60, 35)],
-    min_neck: 2.0,
-    tolerance: 0.2,
-  }
-
+  design = design_of([box(0, 0, 30, 40), box(29.981, 5, 60, 35)])
   expect checked_cut(design).pieces[0].neighbors == [1]
   expect checked_cut(Design { ..design, min_neck: 1.8 }) fails :overlap(:cell(0), :cell(1))
 }
 
 test "a long overlap is refused, though it's only a few snaps wide" {
   mesh: List<Polygon> = [box(0, 0, 30.1, 30), box(30, 0, 60, 30)]
-  design = Design { mesh, min_neck: 2.0, tolerance: 0.2 }
+  design = design_of(mesh)
   expect checked_cut(design) fails :overlap(:cell(0), :cell(1))
 }
 
@@ -59,14 +52,11 @@ test "so is one that's drawn as sides no longer than a snap or two" {
       + [point(9.0 * way, 4), point(9.0 * way, 0)],
   })
 
-  expect checked_cut(Design { mesh, min_neck: 2.0, tolerance: 0.2 }) fails :overlap(
-    :cell(0),
-    :cell(1),
-  )
+  expect checked_cut(design_of(mesh)) fails :overlap(:cell(0), :cell(1))
 }
 
 test "a bad silhouette is refused, by its own number" {
-  good = Design { mesh: grid(2, 2, 60, 60), min_neck: 2.0, tolerance: 0.2 }
+  good = design_of(grid(2, 2, 60, 60))
   (figure, wanted) = each(
     (polygon([(20, 20), (40, 40), (40, 20), (20, 40)]), Problem.crosses_itself(:silhouette(1))),
     (polygon([(20, 20), (40, 40)]), Problem.no_area(:silhouette(1))),
@@ -82,7 +72,7 @@ test "a bad silhouette is refused, by its own number" {
 }
 
 test "numbers are accepted up to their limits, and no farther" {
-  good = Design { mesh: [], min_neck: 2.0, tolerance: 0.2 }
+  good = design_of([])
   (limit, beyond) = each((1e-30, 0.9e-30), (1e30, 1.1e30))
   expect checked_cut(Design { ..good, min_neck: limit, tolerance: limit, snap: limit }) succeeds
   expect checked_cut(Design { ..good, min_neck: beyond }) fails :bad_min_neck
@@ -97,8 +87,7 @@ test "numbers are accepted up to their limits, and no farther" {
 test "a puzzle can be cut at the smallest and the largest scale" {
   unit = each(1e-30, 1e30)
   mesh = grid(2, 2, 30.0 * unit, 30.0 * unit)
-  var rng = random.new(1)
-  puzzle = jigsaw.cut(Design { mesh, min_neck: unit, tolerance: 0.0 }, edit rng)
+  puzzle = unchecked_cut(design_of(mesh, min_neck: unit, tolerance: 0.0))
   expect puzzle.pieces.size == 4 and puzzle.plain_edges.is_empty() and puzzle.false_fits.is_empty()
 }
 
@@ -126,7 +115,7 @@ test "an overlap is mended if it averages under two snaps wide, and is at most 1
     (box(29.97, 10, 60, 10.98), false),
   )
 
-  design = Design { mesh: [box(0, 0, 30, 30), poking], min_neck: 2.0, tolerance: 0.2 }
+  design = design_of([box(0, 0, 30, 30), poking])
   if is_accepted {
     expect checked_cut(design).pieces.size == 2
   } else {

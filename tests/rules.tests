@@ -2,6 +2,7 @@
 
 import jigsaw { Design, Point, Polygon, Puzzle, Tab, point }
 import random
+import ./designs { unchecked_cut }
 import ./machine { checked_plan }
 import ./ruler {
   Line, cross, distance_to, has_jog, is_inside, length_of, lines_along, lines_around,
@@ -10,8 +11,7 @@ import ./ruler {
 
 // Cuts a puzzle, and checks every rule. Each silhouette should make `parts` pieces.
 pub fn checked_cut(design: Design, seed: Int = 1, parts: Int = 1) -> Puzzle {
-  var rng = random.new(seed)
-  puzzle = jigsaw.cut(design, edit rng)
+  puzzle = unchecked_cut(design, seed)
   expect_each_edge_cut_once(puzzle)
   expect_no_cuts_cross(puzzle)
   expect_shape_filled(design, puzzle)

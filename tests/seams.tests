@@ -1,9 +1,10 @@
 // Cells that adjoin share their edges, however closely their corners crowd together.
 
-import jigsaw { Design, Point, Polygon, grid, point, polygon }
+import jigsaw { Point, Polygon, grid, point, polygon }
 import math { tau }
 import random
 import ../demo/meshes { box, moved, nearer_part }
+import ./designs { design_of }
 import ./figures { toward }
 import ./ruler { lines_along }
 import ./rules { checked_cut }
@@ -12,7 +13,7 @@ const square = box(-30, -30, 30, 30)
 
 // Cuts a mesh that fills the square, and expects no border inside that.
 fn expect_seamless(take mesh: List<Polygon>, take silhouettes: List<Polygon> = []) {
-  puzzle = checked_cut(Design { mesh, silhouettes, min_neck: 2.0, tolerance: 0.2 })
+  puzzle = checked_cut(design_of(mesh, silhouettes))
   border = puzzle.cuts.filter(cut => cut.right is none).flat_map(cut => lines_along(cut.path))
   expect border.all(((from, to)) => from.mix(to, 0.5).max_abs_component() > 29.9)
   expect puzzle.cracks.is_empty()
@@ -99,7 +100,7 @@ fn expect_silhouettes_adjoin(seed: Int) {
   var rng = random.new(seed)
   (silhouettes, middle) = (shards(edit rng), near_middle(edit rng))
   mesh = grid(2, 2, 100, 100).map(cell => moved(cell, middle.x - 50.0, middle.y - 50.0))
-  puzzle = jigsaw.cut(Design { mesh, silhouettes, min_neck: 2.0, tolerance: 0.2 }, edit rng)
+  puzzle = jigsaw.cut(design_of(mesh, silhouettes), edit rng)
   expect puzzle.pieces.size == mesh.size + silhouettes.size
 }
 
@@ -135,7 +136,7 @@ test "a side isn't taken for an overlap where its two copies end at different po
     polygon([(30, 14), (30, 30), (1, 30), (-0.001, -0.023)]),
   ]
 
-  puzzle = checked_cut(Design { mesh, min_neck: 2.0, tolerance: 0.2 })
+  puzzle = checked_cut(design_of(mesh))
   expect puzzle.pieces.map(piece => piece.origin)
     == List.filled_by(6, at => jigsaw.Origin.cells([at]))
   expect_seamless(mesh)
@@ -170,6 +171,6 @@ test "cells that were drawn along one side share it, wherever its ends are merge
 test "but they're refused if they really overlap along it" (seed: u32) {
   var rng = random.new(seed)
   overlap = 0.06 + 0.2 * rng.float()
-  design = Design { mesh: fork(edit rng, overlap), min_neck: 2.0, tolerance: 0.2 }
+  design = design_of(fork(edit rng, overlap))
   expect jigsaw.cut(design, edit rng) fails :overlap(_, _)
 }

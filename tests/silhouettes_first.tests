@@ -1,18 +1,12 @@
 // A plan that's asked to cut the silhouettes first, each in one go.
 
-import jigsaw { Design, Plan, Polygon, Puzzle, Stroke, grid, polygon }
+import jigsaw { Polygon, Stroke, grid, polygon }
 import random
 import ../demo/meshes { box, bricks, moved }
+import ./designs { design_of, unchecked_cut }
 import ./figures { diamond }
 import ./machine { checked_plan }
 import ./ruler { length_of }
-
-fn cut_out(take mesh: List<Polygon>, take silhouettes: List<Polygon> = []) -> Puzzle {
-  var rng = random.new(7)
-  jigsaw.cut(Design { mesh, silhouettes, min_neck: 2.0, tolerance: 0.2 }, edit rng)
-}
-
-fn plan_of(puzzle: Puzzle) -> Plan { checked_plan(puzzle, silhouettes_first: true) }
 
 // Says whether a stroke is closed, and passes through just a figure's corners.
 fn goes_around(stroke: Stroke, figure: Polygon) -> Bool {
@@ -22,10 +16,13 @@ fn goes_around(stroke: Stroke, figure: Polygon) -> Bool {
     and figure.outline.all(corner => stroke.path.has(corner))
 }
 
+// This is the README's seed.
+const tab_seed = 7
+
 test "the README's diamond is the first stroke, and as much is cut as without the option" {
   figure = diamond(18, 90, 60)
-  puzzle = cut_out(grid(6, 4, 180, 120), [figure])
-  (plan, usual) = (plan_of(puzzle), checked_plan(puzzle))
+  puzzle = unchecked_cut(design_of(grid(6, 4, 180, 120), [figure]), tab_seed)
+  (plan, usual) = (checked_plan(puzzle, silhouettes_first: true), checked_plan(puzzle))
   (first, last) = (plan.strokes[0], plan.strokes[plan.strokes.size - 1])
   expect goes_around(first, figure) and length_of(first.path).to_fixed(3) == "101.823"
   expect last.is_outer_border and last.steps.size == 20
@@ -36,13 +33,14 @@ test "the README's diamond is the first stroke, and as much is cut as without th
 test "silhouettes are cut in the order that they were given" {
   given: List<Polygon> = [diamond(12, 150, 60), diamond(12, 30, 60), diamond(18, 90, 60)]
   figures = if each(false, true) { given.reversed() } else { given }
-  strokes = plan_of(cut_out(grid(6, 4, 180, 120), figures)).strokes
+  puzzle = unchecked_cut(design_of(grid(6, 4, 180, 120), figures), tab_seed)
+  strokes = checked_plan(puzzle, silhouettes_first: true).strokes
   for at, figure in figures { expect goes_around(strokes[at], figure) }
 }
 
 test "a rectangle whose 16 cuts were in 12 strokes is one" {
-  puzzle = cut_out(grid(12, 8, 300, 200), [box(65, 60, 140, 140)])
-  first = plan_of(puzzle).strokes[0]
+  puzzle = unchecked_cut(design_of(grid(12, 8, 300, 200), [box(65, 60, 140, 140)]), tab_seed)
+  first = checked_plan(puzzle, silhouettes_first: true).strokes[0]
   expect first.steps.size == 16 and length_of(first.path).is_near(310.0, 1e-9)
 
   own = first.steps.map(step => step.cut)
@@ -51,8 +49,9 @@ test "a rectangle whose 16 cuts were in 12 strokes is one" {
 }
 
 test "a silhouette with a side on the outer border is listed, and cut along with the rest" {
-  puzzle = cut_out(grid(3, 2, 90, 60), [box(0, 0, 30, 30), diamond(12, 60, 30)])
-  plan = plan_of(puzzle)
+  puzzle =
+    unchecked_cut(design_of(grid(3, 2, 90, 60), [box(0, 0, 30, 30), diamond(12, 60, 30)]), tab_seed)
+  plan = checked_plan(puzzle, silhouettes_first: true)
   expect goes_around(plan.strokes[0], diamond(12, 60, 30)) and plan.late_silhouettes == [0]
 
   last = plan.strokes[plan.strokes.size - 1]
@@ -63,15 +62,16 @@ test "a silhouette with a side on the outer border is listed, and cut along with
 }
 
 test "one whose tip touches the outer border goes first" {
-  plan = plan_of(cut_out(grid(3, 2, 90, 60), [diamond(12, 30, 12)]))
+  puzzle = unchecked_cut(design_of(grid(3, 2, 90, 60), [diamond(12, 30, 12)]), tab_seed)
+  plan = checked_plan(puzzle, silhouettes_first: true)
   expect goes_around(plan.strokes[0], diamond(12, 30, 12)) and plan.late_silhouettes.is_empty()
   expect length_of(plan.strokes[0].path).to_fixed(3) == "67.882"
 }
 
 test "with no silhouettes, the option changes nothing" {
   (mesh, count) = each((grid(40, 25, 680, 480), 64), (List<Polygon>(), 0))
-  puzzle = cut_out(mesh)
-  plan = plan_of(puzzle)
+  puzzle = unchecked_cut(design_of(mesh), tab_seed)
+  plan = checked_plan(puzzle, silhouettes_first: true)
   expect plan == jigsaw.plan(puzzle) and plan.strokes.size == count
   expect plan.late_silhouettes.is_empty()
 }
@@ -79,22 +79,25 @@ test "with no silhouettes, the option changes nothing" {
 test "a hole is cut before the outline around it, even if they touch" {
   hole = diamond(10, 45, each(45.0, 30.0))
   figure = Polygon { ..box(20, 20, 70, 70), holes: [hole.outline] }
-  plan = plan_of(cut_out(grid(1, 1, 90, 90), [figure]))
+  puzzle = unchecked_cut(design_of(grid(1, 1, 90, 90), [figure]), tab_seed)
+  plan = checked_plan(puzzle, silhouettes_first: true)
   expect goes_around(plan.strokes[0], hole) and length_of(plan.strokes[1].path) == 200.0
   expect plan.strokes.size == 3 and plan.late_silhouettes.is_empty()
 }
 
 test "a side on an enclosed gap isn't on the outer border" {
   cells = grid(4, 3, 120, 90)
-  plan = plan_of(cut_out(cells[..6] + cells[7..], [cells[5]]))
+  puzzle = unchecked_cut(design_of(cells[..6] + cells[7..], [cells[5]]), tab_seed)
+  plan = checked_plan(puzzle, silhouettes_first: true)
   expect goes_around(plan.strokes[0], cells[5]) and plan.late_silhouettes.is_empty()
 }
 
 test "a silhouette is listed if a slit leaves two parts of it side by side" {
   slit = polygon([(20, 45), (45, 44.97), (70, 45), (45, 45.03)]).outline
-  puzzle = cut_out(grid(1, 1, 90, 90), [Polygon { ..box(20, 20, 70, 70), holes: [slit] }])
+  figure = Polygon { ..box(20, 20, 70, 70), holes: [slit] }
+  puzzle = unchecked_cut(design_of(grid(1, 1, 90, 90), [figure]), tab_seed)
   expect puzzle.pieces.size == 3 and puzzle.pieces[1].neighbors.has(2)
-  expect plan_of(puzzle).late_silhouettes == [0]
+  expect checked_plan(puzzle, silhouettes_first: true).late_silhouettes == [0]
 }
 
 // Returns silhouettes for the square from (0, 0) to (20, 20), which reach its sides or corners.
@@ -133,5 +136,7 @@ test "silhouettes may touch, adjoin, nest and fall apart, among gaps and in any 
   }
 
   rng.shuffle(edit figures)
-  _ = plan_of(cut_out(rng.sample(full, rng.between(2 * full.size / 3, full.size)), figures))
+  mesh = rng.sample(full, rng.between(2 * full.size / 3, full.size))
+  puzzle = unchecked_cut(design_of(mesh, figures), tab_seed)
+  _ = checked_plan(puzzle, silhouettes_first: true)
 }

@@ -1,9 +1,10 @@
 // Smooth sides that were drawn within a snap of each other, each with points of its own.
 
-import jigsaw { Cut, Design, Point, Polygon, Puzzle, point }
+import jigsaw { Cut, Point, Polygon, Puzzle, point }
 import math { tau }
 import random
 import ../demo/meshes { box, bricks }
+import ./designs { design_of, unchecked_cut }
 import ./figures { regular, sampled, turned }
 import ./rules { checked_cut }
 
@@ -15,15 +16,14 @@ fn has_one_edge_with_a_tab(puzzle: Puzzle) -> Bool {
 
 test "a larger snap closes the crack around a disc, as one edge with a tab" {
   frame = Polygon { ..box(-40, -40, 40, 40), holes: [regular(200, 20.08).outline] }
-  design = Design { mesh: [regular(180, 20), frame], min_neck: 2.0, tolerance: 0.2, snap: 0.1 }
+  design = design_of([regular(180, 20), frame], snap: 0.1)
   expect has_one_edge_with_a_tab(checked_cut(design))
 }
 
 test "so does the default snap, around a finer disc" {
   frame = Polygon { ..box(-40, -40, 40, 40), holes: [regular(1500, 20.015).outline] }
-  design = Design { mesh: [regular(1440, 20), frame], min_neck: 2.0, tolerance: 0.2 }
-  var rng = random.new(1)
-  expect has_one_edge_with_a_tab(jigsaw.cut(design, edit rng))
+  design = design_of([regular(1440, 20), frame])
+  expect has_one_edge_with_a_tab(unchecked_cut(design))
 }
 
 test "and between straight sides whose points are staggered" {
@@ -32,7 +32,7 @@ test "and between straight sides whose points are staggered" {
     + List.filled_by(300, at => point(30.015, 0.05 + 0.1 * F64(at)))
     + [point(30.015, 30), point(60, 30), point(60, 0)]
   mesh: List<Polygon> = [Polygon { outline: first }, Polygon { outline: second }]
-  expect has_one_edge_with_a_tab(checked_cut(Design { mesh, min_neck: 2.0, tolerance: 0.2 }))
+  expect has_one_edge_with_a_tab(checked_cut(design_of(mesh)))
 }
 
 test "a junction that welding slides along leaves no short edge behind" {
@@ -43,8 +43,7 @@ test "a junction that welding slides along leaves no short edge behind" {
     Polygon { outline: rim[64..] + rim[..1] },
   ]
 
-  var rng = random.new(1)
-  puzzle = jigsaw.cut(Design { mesh, min_neck: 2.0, tolerance: 0.2, snap: 0.3 }, edit rng)
+  puzzle = unchecked_cut(design_of(mesh, snap: 0.3))
   expect shared_cuts(puzzle).map(cut => cut.joint is :tab(_)) == [true, true, true]
 }
 
@@ -93,13 +92,7 @@ test "smooth sides within a snap are one edge with a tab, wherever each has its 
 ) {
   var rng = random.new(seed)
   snap = 0.02 + 0.2 * rng.float().powi(3)
-  design = Design {
-    mesh: three_along_a_wave(30, snap, edit rng),
-    min_neck: 2.0,
-    tolerance: 0.2,
-    snap,
-  }
-
+  design = design_of(three_along_a_wave(30, snap, edit rng), snap: snap)
   puzzle = jigsaw.cut(design, edit rng)
   expect shared_cuts(puzzle).map(cut => cut.joint is :tab(_)) == [true, true, true]
   expect puzzle.cracks.is_empty() and puzzle.thin_necks.is_empty()
@@ -108,7 +101,7 @@ test "smooth sides within a snap are one edge with a tab, wherever each has its 
 fn expect_whole_edges_beside_silhouettes(seed: Int) {
   var rng = random.new(seed), mesh = three_along_a_wave(6, 0.02, edit rng)
   silhouettes = mesh.split_off(rng.between(1, 2))
-  puzzle = checked_cut(Design { mesh, silhouettes, min_neck: 2.0, tolerance: 0.2 })
+  puzzle = checked_cut(design_of(mesh, silhouettes))
   expect shared_cuts(puzzle).size == 3 and puzzle.cracks.is_empty()
 }
 
@@ -128,7 +121,7 @@ fn expect_fine_bricks_share_whole_edges(seed: Int) {
     sampled(shape, 0.05 + 0.4 * rng.float())
   })
 
-  design = Design { mesh: rng.sample(mesh, 3), min_neck: 2.0, tolerance: 0.2, snap: 0.1 }
+  design = design_of(rng.sample(mesh, 3), snap: 0.1)
   expect shared_cuts(jigsaw.cut(design, edit rng)).map(cut => cut.joint is :tab(_))
     == [true, true, true]
 }

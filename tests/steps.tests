@@ -4,18 +4,9 @@ import jigsaw { Design, Point, Polygon, Puzzle, grid, point, polygon }
 import math { tau }
 import random
 import ../demo/meshes { box, moved }
+import ./designs { design_of, unchecked_cut }
 import ./figures { pixelated, regular, toward, traced, turned }
 import ./rules { checked_cut }
-
-fn design_of(take mesh: List<Polygon>, take silhouettes: List<Polygon> = []) -> Design {
-  Design { mesh, silhouettes, min_neck: 2.0, tolerance: 0.2 }
-}
-
-// The checks of every rule are slow on thousands of steps.
-fn cut(take mesh: List<Polygon>, take silhouettes: List<Polygon> = []) -> Puzzle {
-  var rng = random.new(1)
-  jigsaw.cut(design_of(mesh, silhouettes), edit rng)
-}
 
 // Returns the cells of each piece that has several.
 fn joins(puzzle: Puzzle) -> List<List<Int>> {
@@ -27,7 +18,7 @@ fn joins(puzzle: Puzzle) -> List<List<Int>> {
 test "a traced disc joins just the scraps that a smooth one does, and keeps its steps" {
   smooth = moved(regular(3600, 40), 140, 100)
   disc = each(traced(smooth, 0.1), traced(smooth, 0.25), smooth)
-  puzzle = cut(grid(10, 7, 300, 210), [disc])
+  puzzle = unchecked_cut(design_of(grid(10, 7, 300, 210), [disc]))
   expect puzzle.pieces.size == 68 and joins(puzzle) == [[14, 24], [35, 36]]
   expect puzzle.thin_necks.is_empty() and puzzle.loose_pieces.is_empty()
   kept = Set.of(puzzle.pieces[67].shape.outline.map(each => (each.x.bits(), each.y.bits())))
@@ -51,7 +42,8 @@ test "a stepped corner has no neck, and a stepped spike is listed once" {
 }
 
 test "a traced disc that really pinches a cell joins it to its neighbors" {
-  puzzle = cut(grid(3, 3, 90, 90), [traced(moved(regular(3600, 14), 45, 45), 0.1)])
+  disc = traced(moved(regular(3600, 14), 45, 45), 0.1)
+  puzzle = unchecked_cut(design_of(grid(3, 3, 90, 90), [disc]))
   expect joins(puzzle) == [[1, 3, 4, 5, 7]] and puzzle.thin_necks.is_empty()
 }
 
@@ -74,9 +66,9 @@ fn any_turn(edit rng: random.Rng) -> F64 {
 }
 
 // Turns a silhouette and two cells, which meet along the x axis and end at x = 15.
-fn cut_over_two_cells(figure: Polygon, turn: F64, pixel: F64) -> Puzzle {
+fn over_two_cells(figure: Polygon, turn: F64, pixel: F64) -> Design {
   mesh = [box(-25, 0, 15, 40), box(-25, -40, 15, 0)].map(cell => turned(cell, turn))
-  cut(mesh, [pixelated(turned(figure, turn), pixel)])
+  design_of(mesh, [pixelated(turned(figure, turn), pixel)])
 }
 
 test "a traced corner is listed just if it's a spike, and then once" (seed: u32) {
@@ -85,15 +77,15 @@ test "a traced corner is listed just if it's a spike, and then once" (seed: u32)
   degrees = if is_spike { 3.0 + 10.0 * rng.float() } else { 30.0 + 60.0 * rng.float() }
   tip = toward(degrees.to_radians()) * 50.0
   corner = turned(polygon([(0, 0), (50, 0), (tip.x, tip.y)]), any_turn(edit rng))
-  puzzle = cut([pixelated(corner, any_pixel(edit rng))])
+  puzzle = unchecked_cut(design_of([pixelated(corner, any_pixel(edit rng))]))
 
   // Rounding may part the very tip from the rest.
   main = puzzle.pieces.find_max_by(piece => piece.shape.area())
   expect puzzle.thin_necks.count(neck => neck.piece == main) == Int(is_spike)
 }
 
-// Cuts under a silhouette that only tapers the upper cell.
-fn cut_taper(seed: Int) -> Puzzle {
+// Its silhouette only tapers the upper cell.
+fn some_taper(seed: Int) -> Design {
   var rng = random.new(seed)
 
   // Each comes nearest to the x axis where it leaves the cell, or crosses the axis.
@@ -105,16 +97,16 @@ fn cut_taper(seed: Int) -> Puzzle {
     polygon([(0, nearest + rise), (15, nearest), (20, nearest), (20, 20), (0, 20)])
   }
 
-  cut_over_two_cells(figure, any_turn(edit rng), any_pixel(edit rng))
+  over_two_cells(figure, any_turn(edit rng), any_pixel(edit rng))
 }
 
 test "a traced silhouette leaves two cells apart where it only tapers one" (seed: u32) {
-  puzzle = cut_taper(seed)
+  puzzle = unchecked_cut(some_taper(seed))
   expect puzzle.pieces.map(piece => piece.shape.area() > 1000.0) == [true, true, false]
 }
 
 test "a step that pokes over their side cuts off a scrap, which joins the other cell" {
-  expect cut_taper(4_024_738_668).pieces.map(piece => piece.origin)
+  expect unchecked_cut(some_taper(4_024_738_668)).pieces.map(piece => piece.origin)
     == [:cells([0]), :cells([0, 1]), :silhouette(0)]
 }
 
@@ -122,7 +114,8 @@ test "it joins the cells wherever it really pinches one" (seed: u32) {
   var rng = random.new(seed)
   (gap, size) = (0.4 + 1.2 * rng.float(), 2.0 + 5.0 * rng.float())
   figure = moved(regular(rng.sample([4, 200], 1)[0], size), 0, size + gap)
-  expect joins(cut_over_two_cells(figure, any_turn(edit rng), any_pixel(edit rng))) == [[0, 1]]
+  design = over_two_cells(figure, any_turn(edit rng), any_pixel(edit rng))
+  expect joins(unchecked_cut(design)) == [[0, 1]]
 }
 
 test "and wherever its straight side leaves a thin arm, though its corner is traced" (seed: u32) {
@@ -131,7 +124,8 @@ test "and wherever its straight side leaves a thin arm, though its corner is tra
   corner = moved(regular(200, radius), 15.0 - length, gap + radius).outline[100..=150]
   figure = Polygon { outline: corner + [point(20, gap), point(20, 20), point(corner[0].x, 20)] }
   turn = tau * F64(rng.below(4)) / 4.0
-  expect joins(cut_over_two_cells(figure, turn, any_pixel(edit rng))) == [[0, 1]]
+  design = over_two_cells(figure, turn, any_pixel(edit rng))
+  expect joins(unchecked_cut(design)) == [[0, 1]]
 }
 
 test "a traced waist is listed if it widens by over half a neck, however short it is" (seed: u32) {
@@ -144,7 +138,8 @@ test "a traced waist is listed if it widens by over half a neck, however short i
   outline = half.outline + half.outline.reversed().map(each => point(each.x, -each.y))
   turn = any_turn(edit rng)
   shape = pixelated(turned(Polygon { outline }, turn), pixel)
-  places = cut([shape]).thin_necks.map(neck => neck.from.rotate(toward(-turn)).x)
+  necks = unchecked_cut(design_of([shape])).thin_necks
+  places = necks.map(neck => neck.from.rotate(toward(-turn)).x)
   expect places.any(x => -length - 0.5 < x < 0.5)
 }
 

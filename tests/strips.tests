@@ -1,32 +1,24 @@
 // Each thin place is listed once or twice, however many corners it has.
 
-import jigsaw { Design, Point, Polygon, ThinNeck, point }
+import jigsaw { Point, Polygon, ThinNeck, point }
 import math { tau }
 import random
 import ../demo/meshes { box, moved }
+import ./designs { design_of, unchecked_cut }
 import ./figures { pixelated, regular, sampled, toward, traced, turned }
 import ./rules { checked_cut }
-
-fn design_of(take cell: Polygon, take silhouettes: List<Polygon> = []) -> Design {
-  Design { mesh: [cell], silhouettes, min_neck: 2.0, tolerance: 0.2 }
-}
-
-// The checks of every rule are slow on thousands of corners.
-fn necks_of(take cell: Polygon, take silhouettes: List<Polygon> = []) -> List<ThinNeck> {
-  var rng = random.new(1)
-  jigsaw.cut(design_of(cell, silhouettes), edit rng).thin_necks
-}
 
 fn width_of(neck: ThinNeck) -> F64 { (neck.to - neck.from).length() }
 
 test "a thin ring is listed once" {
   ring = Polygon { ..regular(64, 20), holes: [regular(64, 19).outline] }
-  expect checked_cut(design_of(ring)).thin_necks.map(neck => width_of(neck).is_near(1.0, 0.01))
+  expect checked_cut(design_of([ring])).thin_necks.map(neck => width_of(neck).is_near(1.0, 0.01))
     == [true]
 }
 
 test "so is the place where a traced disc nears the border" {
-  necks = necks_of(box(0, 0, 60, 60), [traced(moved(regular(3600, 14), 30, 15), 0.1)])
+  disc = traced(moved(regular(3600, 14), 30, 15), 0.1)
+  necks = unchecked_cut(design_of([box(0, 0, 60, 60)], [disc])).thin_necks
   expect necks.map(neck => width_of(neck).is_near(1.0, 0.01)) == [true]
 }
 
@@ -34,12 +26,14 @@ test "so is the place where a pinhole nears a traced side" {
   pinhole = moved(regular(4, 0.07), each(3.0, 5.1, 7.3), 1)
   shape = turned(Polygon { ..box(0, 0, 10, 10), holes: [pinhole.outline] }, each(0.3, 0.7))
   side = traced(sampled(Polygon { outline: shape.outline }, 0.07), 0.1)
-  expect 1 <= necks_of(Polygon { ..side, holes: shape.holes }).size <= 2
+  cell = Polygon { ..side, holes: shape.holes }
+  expect 1 <= unchecked_cut(design_of([cell])).thin_necks.size <= 2
 }
 
 test "a straight bridge is listed at both its ends" {
   half = jigsaw.polygon([(-20, -9), (-3, -9), (-3, -0.5), (3, -0.5), (3, -9), (20, -9)]).outline
-  necks = necks_of(Polygon { outline: half + half.map(corner => -corner) })
+  dumbbell = Polygon { outline: half + half.map(corner => -corner) }
+  necks = unchecked_cut(design_of([dumbbell])).thin_necks
   expect necks.map(neck => neck.from.x).sorted() == [-3.0, 3.0]
 }
 
@@ -58,7 +52,8 @@ test "a thin frame has one or two entries, however many corners it has" (seed: u
   (sides, width) = (3 + rng.below(10).pow(2), 0.7 + 0.5 * rng.float())
   inner = regular(sides, 12.0 - width / (tau / 2.0 / F64(sides)).cos())
   frame = Polygon { ..regular(sides, 12), holes: [inner.outline] }
-  expect 1 <= necks_of(redrawn(frame, 0.1 + 0.15 * rng.float(), edit rng)).size <= 2
+  cell = redrawn(frame, 0.1 + 0.15 * rng.float(), edit rng)
+  expect 1 <= unchecked_cut(design_of([cell])).thin_necks.size <= 2
 }
 
 test "so has a strip of even width, however it zigzags" (seed: u32) {
@@ -72,7 +67,8 @@ test "so has a strip of even width, however it zigzags" (seed: u32) {
   }
 
   strip = Polygon { outline: right + left.reversed() }
-  expect 1 <= necks_of(redrawn(strip, 0.1, edit rng)).size <= 2
+  cell = redrawn(strip, 0.1, edit rng)
+  expect 1 <= unchecked_cut(design_of([cell])).thin_necks.size <= 2
 }
 
 test "each link in a string of beads has one or two, if the beads are half a neck wider" (
@@ -93,7 +89,8 @@ test "each link in a string of beads has one or two, if the beads are half a nec
 
   string = Polygon { outline: upper.map(each => point(each.x, -each.y)) + upper.reversed() }
   turn = tau * rng.float()
-  necks = checked_cut(design_of(sampled(turned(string, turn), 0.5 + 5.0 * rng.float()))).thin_necks
+  cell = sampled(turned(string, turn), 0.5 + 5.0 * rng.float())
+  necks = checked_cut(design_of([cell])).thin_necks
 
   // A small bead may also have necks, which lie along the string.
   places = necks.filter_map(neck => {
@@ -117,7 +114,7 @@ test "each long stretch is listed, though the strip only just widens between the
   }
 
   outline = [point(0, 0), point(x + 3.0, 0), point(x + 3.0, 2.1), point(x, 2.1)] + upper.reversed()
-  places = checked_cut(design_of(Polygon { outline })).thin_necks.map(neck => neck.from.x)
+  places = checked_cut(design_of([Polygon { outline }])).thin_necks.map(neck => neck.from.x)
   for (start, end) in stretches {
     expect 1 <= places.count(each => start - 0.01 < each < end + 0.01) <= 2
   }

@@ -1,12 +1,11 @@
 // Which edges get tabs, and which way those point.
 
-import jigsaw { Design, Joint, Polygon, Puzzle, grid, point }
+import jigsaw { Design, Polygon, Puzzle, grid, point }
 import random
 import ../demo/meshes { box, pebbles }
+import ./designs { design_of }
 import ./ruler
 import ./rules { checked_cut }
-
-fn design_of(take mesh: List<Polygon>) -> Design { Design { mesh, min_neck: 2.0, tolerance: 0.2 } }
 
 fn tabs_of(piece: Int, puzzle: Puzzle) -> Int {
   puzzle.cuts.count(cut => cut.joint is :tab(tab) and tab.owner == piece)
@@ -33,7 +32,7 @@ test "a piece that's too thin for a socket gets the tab" {
 
 test "a tab is sized for the smaller of its pieces" {
   mesh: List<Polygon> = [box(0, 0, 15, 60), box(15, 0, 300, 60)]
-  puzzle = checked_cut(Design { ..design_of(mesh), min_neck: 0.1 }, each(0..8))
+  puzzle = checked_cut(design_of(mesh, min_neck: 0.1), each(0..8))
 
   // The smaller is as large as a square that's 30 wide.
   expect puzzle.cuts[0].joint is :tab(tab) and 0.09 * 30.0 < tab.neck < 0.15 * 30.0
@@ -76,7 +75,7 @@ test "any unit will do, and so will a mesh that's far from the origin" {
     outline: cell.outline.map(corner => corner * unit + point(offset, offset)),
   })
 
-  expect checked_cut(Design { ..design_of(mesh), min_neck: 2.0 * unit }).plain_edges.is_empty()
+  expect checked_cut(design_of(mesh, min_neck: 2.0 * unit)).plain_edges.is_empty()
 }
 
 test "the random numbers decide the puzzle" {

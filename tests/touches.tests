@@ -1,15 +1,16 @@
 // Rings that are pinched to nothing.
 
-import jigsaw { Design, Point, Polygon, grid, point, polygon }
+import jigsaw { Point, Polygon, grid, point, polygon }
 import random
 import ../demo/meshes { box, moved }
+import ./designs { design_of }
 import ./figures { diamond, map_points, regular }
 import ./rules { checked_cut }
 
 // Cuts a design, expects a piece for each polygon and only necks of no length, and returns those.
 fn touches(take mesh: List<Polygon>, take silhouettes: List<Polygon> = []) -> List<(Int, Point)> {
   count = mesh.size + silhouettes.size
-  puzzle = checked_cut(Design { mesh, silhouettes, min_neck: 2.0, tolerance: 0.2 })
+  puzzle = checked_cut(design_of(mesh, silhouettes))
   expect puzzle.pieces.size == count and puzzle.thin_necks.all(neck => neck.from == neck.to)
   puzzle.thin_necks.map(neck => (neck.piece, neck.from))
 }
@@ -50,7 +51,7 @@ test "a ring is reported once, however nearly it's pinched" (seed: u32) {
   var rng = random.new(seed)
   (x, gap) = (10.0 + 10.0 * rng.float(), 0.08 * rng.float() - 0.019)
   ring = square_with([moved(diamond(7, 0, 7), x, gap)])
-  puzzle = checked_cut(Design { mesh: [ring], min_neck: 2.0, tolerance: 0.2 })
+  puzzle = checked_cut(design_of([ring]))
   expect puzzle.thin_necks.map(neck => neck.from) == [point(x, gap)]
 }
 
@@ -93,6 +94,6 @@ test "a silhouette that just fills a hole opens nothing" {
 test "a crescent's horns stand for the place where they part" {
   bite = standing(regular(360, 10), 0, 0)
   moon = Polygon { ..standing(regular(360, 15), 0, 0), holes: [bite.outline] }
-  necks = checked_cut(Design { mesh: [moon], min_neck: 2.0, tolerance: 0.2 }).thin_necks
+  necks = checked_cut(design_of([moon])).thin_necks
   expect necks.map(neck => neck.from.x > 0.0).sorted() == [false, true]
 }
