@@ -1,16 +1,13 @@
 // Pieces that almost adjoin.
 
-import jigsaw { Polygon, Puzzle, grid, point, polygon }
+import jigsaw { Polygon, grid, point, polygon }
 import math { tau }
 import random
 import ../demo/meshes { box, moved }
 import ./designs { design_of }
 import ./figures { regular, toward, turned }
 import ./rules { checked_cut }
-
-fn pairs(puzzle: Puzzle) -> List<(Int, Int)> {
-  puzzle.cracks.map(crack => (crack.first, crack.second))
-}
+import ./summaries { cracked_pairs }
 
 fn grid_with(middle: Polygon) -> List<Polygon> {
   var mesh = grid(3, 3, 90, 90)
@@ -20,7 +17,7 @@ fn grid_with(middle: Polygon) -> List<Polygon> {
 
 test "a crack is reported by a line across it, and isn't closed" {
   puzzle = checked_cut(design_of(grid_with(box(30.05, 30, 60, 60))))
-  expect pairs(puzzle) == [(3, 4)] and puzzle.cuts.count(each => each.right is none) == 16
+  expect cracked_pairs(puzzle) == [(3, 4)] and puzzle.cuts.count(each => each.right is none) == 16
   expect puzzle.cracks[0].from.x == 30.0 and puzzle.cracks[0].to.x == 30.05
 }
 
@@ -38,13 +35,14 @@ test "a wider gap isn't a crack, and nor is a missing cell or a shared edge" {
 
 test "each pair is listed once, in order" {
   puzzle = checked_cut(design_of(grid_with(box(30.05, 31, 58.1, 59.9))))
-  expect pairs(puzzle) == [(1, 4), (3, 4), (4, 5), (4, 7)]
+  expect cracked_pairs(puzzle) == [(1, 4), (3, 4), (4, 5), (4, 7)]
   frame = Polygon { ..box(0, 0, 60, 60), holes: [box(20, 20, 40, 40).outline] }
-  expect pairs(checked_cut(design_of([box(21, 21, 39, 39), frame]))) == [(0, 1)]
+  expect cracked_pairs(checked_cut(design_of([box(21, 21, 39, 39), frame]))) == [(0, 1)]
 }
 
 test "a silhouette can have a crack" {
-  expect pairs(checked_cut(design_of([box(0, 0, 30, 30)], [box(30.5, 5, 50, 25)]))) == [(0, 1)]
+  expect cracked_pairs(checked_cut(design_of([box(0, 0, 30, 30)], [box(30.5, 5, 50, 25)])))
+    == [(0, 1)]
 }
 
 test "a slot in one piece isn't a crack" {
@@ -55,14 +53,14 @@ test "a slot in one piece isn't a crack" {
 test "there's no crack through a thin piece" {
   (gap, wanted) = each((0.0, List<(Int, Int)>()), (0.3, [(0, 1), (1, 2)]))
   mesh: List<Polygon> = [box(0, 0, 30, 30), box(30.0 + gap, 0, 31, 30), box(31.0 + gap, 0, 60, 30)]
-  expect pairs(checked_cut(design_of(mesh))) == wanted
+  expect cracked_pairs(checked_cut(design_of(mesh))) == wanted
 }
 
 test "a crack counts in full where other pieces close its ends" {
   (length, wanted) = each((5.0, List<(Int, Int)>()), (7.0, [(0, 1)]))
   sides: List<Polygon> = [box(0, 0, 10, length), box(11.99, 0, 22, length)]
   puzzle = checked_cut(design_of(sides + [box(0, -9, 22, 0), box(0, length, 22, 20)]))
-  expect pairs(puzzle) == wanted
+  expect cracked_pairs(puzzle) == wanted
 }
 
 test "short gaps don't add up across a wide place, a shared edge or a touch" {
@@ -91,7 +89,7 @@ test "a wedge is a crack if it's sharp" {
 test "a crack goes on around a corner" {
   gap = each(0.05, 1.0, 1.9)
   corner = polygon([(-9, -9), (4, -9), (4, -gap), (-gap, -gap), (-gap, 4), (-9, 4)])
-  expect pairs(checked_cut(design_of([box(0, 0, 20, 20), corner]))) == [(0, 1)]
+  expect cracked_pairs(checked_cut(design_of([box(0, 0, 20, 20), corner]))) == [(0, 1)]
 }
 
 test "and along a zigzag, however fine its teeth are" {
@@ -102,11 +100,12 @@ test "and along a zigzag, however fine its teeth are" {
   )
   above = Polygon { outline: edge.map(each => each + point(0, gap)) + [point(8, 20), point(0, 20)] }
   below = Polygon { outline: edge + [point(8, -9), point(0, -9)] }
-  expect pairs(checked_cut(design_of([above, below]))) == [(0, 1)]
+  expect cracked_pairs(checked_cut(design_of([above, below]))) == [(0, 1)]
 }
 
 test "a very long crack is found" {
-  expect pairs(checked_cut(design_of([box(0, 0, 30, 1e10), box(31, 0, 60, 1e10)]))) == [(0, 1)]
+  expect cracked_pairs(checked_cut(design_of([box(0, 0, 30, 1e10), box(31, 0, 60, 1e10)])))
+    == [(0, 1)]
 }
 
 // A band along an arc that passes up through the origin. It's from `near` to `far` to the right of
@@ -163,7 +162,7 @@ test "boxes have a crack just where they face each other for long enough" (seed:
     }
   }
 
-  found = pairs(checked_cut(design_of(mesh)))
+  found = cracked_pairs(checked_cut(design_of(mesh)))
   for first in 0..6 {
     for second in first + 1..6 {
       shared = min(rows[first].1, rows[second].1) - max(rows[first].0, rows[second].0)

@@ -7,6 +7,7 @@ import ../demo/meshes { box, moved, wheel }
 import ./designs { design_of }
 import ./figures { regular, toward }
 import ./rules { checked_cut }
+import ./summaries { origins }
 
 // A smooth shape around the origin, whose radius swells and shrinks by `depth` at each lobe.
 fn flower(sides: Size, radius: F64, lobes: Int, depth: F64) -> Polygon {
@@ -70,7 +71,7 @@ fn crescent(sides: Size, bite_sides: Size, bite_radius: F64) -> Polygon {
 test "a crescent is one piece" {
   mesh: List<Polygon> = [crescent(360, 360, each(8.0, 10.0, 12.0)), box(20, 0, 50, 30)]
   puzzle = checked_cut(design_of(mesh))
-  expect puzzle.pieces.map(piece => piece.origin) == [:cells([0]), :cells([1])]
+  expect origins(puzzle) == [:cells([0]), :cells([1])]
 }
 
 test "a shape that only tapers is one piece, as a cell or as a silhouette" (seed: u32) {

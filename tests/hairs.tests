@@ -1,6 +1,6 @@
 // Cracks that are between one and two snaps wide, so that only some of their corners are merged.
 
-import jigsaw { Polygon, Puzzle, point }
+import jigsaw { Polygon, point }
 import math { tau }
 import random
 import ../demo/meshes { box, bricks }
@@ -8,12 +8,7 @@ import ../geometry/shapes { Bounds }
 import ./designs { design_of }
 import ./figures { turned }
 import ./rules { checked_cut }
-
-fn cracked_pairs(puzzle: Puzzle) -> List<(Int, Int)> {
-  puzzle.cracks.map(crack => (crack.first, crack.second))
-}
-
-fn tab_count(puzzle: Puzzle) -> Int { puzzle.cuts.count(each => each.joint is :tab(_)) }
+import ./summaries { cracked_pairs, origins, tab_count }
 
 fn width_of(shape: Polygon) -> F64 {
   bounds = Bounds.around(shape.outline)
@@ -52,8 +47,7 @@ test "a sliver that a silhouette leaves of one brick doesn't become a hair on an
   puzzle = checked_cut(design_of(bricks(2, 2, 30), [box(25, 30.03, 95, 45)]))
 
   // The end bricks keep their slivers, as thin arms that join each to the brick below.
-  expect puzzle.pieces.map(piece => piece.origin)
-    == [:cells([0, 2]), :cells([1, 4]), :cells([3]), :silhouette(0)]
+  expect origins(puzzle) == [:cells([0, 2]), :cells([1, 4]), :cells([3]), :silhouette(0)]
   expect puzzle.cracks.is_empty()
 }
 

@@ -5,13 +5,13 @@ import random
 import ../demo/meshes { box, bricks, pebbles, wheel }
 import ./designs { design_of, unchecked_cut }
 import ./rules { checked_cut }
+import ./summaries { origins }
 
 test "a grid has a cut for each side of a cell, and shared sides count once" {
   puzzle = checked_cut(design_of(grid(4, 3, 120, 90)))
   expect puzzle.cuts.count(cut => cut.right is not none) == 3 * 3 + 4 * 2
   expect puzzle.cuts.count(cut => cut.right is none) == 2 * (4 + 3)
-  expect puzzle.pieces.map(piece => piece.origin)
-    == List.filled_by(12, at => jigsaw.Origin.cells([at]))
+  expect origins(puzzle) == List.filled_by(12, at => jigsaw.Origin.cells([at]))
   expect puzzle.pieces[5].neighbors.sorted() == [1, 4, 6, 9]
 }
 
@@ -30,8 +30,7 @@ test "cells in any order and direction, with corners that don't quite agree" (se
   }
 
   puzzle = checked_cut(design_of(mesh))
-  expect puzzle.pieces.map(piece => piece.origin)
-    == List.filled_by(6, at => jigsaw.Origin.cells([at]))
+  expect origins(puzzle) == List.filled_by(6, at => jigsaw.Origin.cells([at]))
   expect puzzle.pieces.sum(piece => piece.shape.area()).is_near(90.0 * 60.0, 3.0)
 }
 

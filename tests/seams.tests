@@ -6,15 +6,15 @@ import random
 import ../demo/meshes { box, moved, nearer_part }
 import ./designs { design_of }
 import ./figures { toward }
-import ./ruler { lines_along }
 import ./rules { checked_cut }
+import ./summaries { border_lines, origins }
 
 const square = box(-30, -30, 30, 30)
 
 // Cuts a mesh that fills the square, and expects no border inside that.
 fn expect_seamless(take mesh: List<Polygon>, take silhouettes: List<Polygon> = []) {
   puzzle = checked_cut(design_of(mesh, silhouettes))
-  border = puzzle.cuts.filter(cut => cut.right is none).flat_map(cut => lines_along(cut.path))
+  border = border_lines(puzzle)
   expect border.all(((from, to)) => from.mix(to, 0.5).max_abs_component() > 29.9)
   expect puzzle.cracks.is_empty()
 }
@@ -137,8 +137,7 @@ test "a side isn't taken for an overlap where its two copies end at different po
   ]
 
   puzzle = checked_cut(design_of(mesh))
-  expect puzzle.pieces.map(piece => piece.origin)
-    == List.filled_by(6, at => jigsaw.Origin.cells([at]))
+  expect origins(puzzle) == List.filled_by(6, at => jigsaw.Origin.cells([at]))
   expect_seamless(mesh)
 }
 

@@ -4,8 +4,8 @@ import jigsaw { Design, Polygon, grid, point, polygon }
 import random
 import ../demo/meshes { box, bricks, moved, star }
 import ./designs { design_of }
-import ./ruler { lines_along }
 import ./rules { checked_cut }
+import ./summaries { border_lines, origins }
 
 // Lays silhouettes over three rows of three cells, each 30 wide.
 fn on_grid(take silhouettes: List<Polygon>) -> Design { design_of(grid(3, 3, 90, 90), silhouettes) }
@@ -119,7 +119,7 @@ test "so is one whose halves are joined by a line with no width" {
 // Cuts a row of two bricks under a row of three, and expects no border but the one around them.
 fn expect_bricks_adjoin(take mesh: List<Polygon>, figure: Polygon) {
   puzzle = checked_cut(design_of(mesh, [figure]))
-  border = puzzle.cuts.filter(cut => cut.right is none).flat_map(cut => lines_along(cut.path))
+  border = border_lines(puzzle)
   expect border.sum(((from, to)) => (to - from).length()).is_near(2.0 * (120.0 + 60.0), 0.05)
 }
 
@@ -147,5 +147,5 @@ test "a hair that a silhouette leaves at the border is dropped, and doesn't wide
 test "a small piece that takes in a large cell's scrap doesn't become a scrap itself" {
   mesh: List<Polygon> = [box(0, 0, 60, 60), box(60, 0, 80, 40), box(60, 40, 80, 60)]
   puzzle = checked_cut(design_of(mesh, [box(0, 0, 55, 60)]))
-  expect puzzle.pieces.map(piece => piece.origin) == [:cells([0, 1]), :cells([2]), :silhouette(0)]
+  expect origins(puzzle) == [:cells([0, 1]), :cells([2]), :silhouette(0)]
 }

@@ -1,14 +1,13 @@
 // Smooth sides that were drawn within a snap of each other, each with points of its own.
 
-import jigsaw { Cut, Point, Polygon, Puzzle, point }
+import jigsaw { Point, Polygon, Puzzle, point }
 import math { tau }
 import random
 import ../demo/meshes { box, bricks }
 import ./designs { design_of, unchecked_cut }
 import ./figures { regular, sampled, turned }
 import ./rules { checked_cut }
-
-fn shared_cuts(puzzle: Puzzle) -> List<Cut> { puzzle.cuts.filter(cut => cut.right is not none) }
+import ./summaries { shared_cuts }
 
 fn has_one_edge_with_a_tab(puzzle: Puzzle) -> Bool {
   shared_cuts(puzzle).map(cut => cut.joint is :tab(_)) == [true] and puzzle.loose_pieces.is_empty()

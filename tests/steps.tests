@@ -1,19 +1,13 @@
 // Outlines that are traced from pixels.
 
-import jigsaw { Design, Point, Polygon, Puzzle, grid, point, polygon }
+import jigsaw { Design, Point, Polygon, grid, point, polygon }
 import math { tau }
 import random
 import ../demo/meshes { box, moved }
 import ./designs { design_of, unchecked_cut }
 import ./figures { pixelated, regular, toward, traced, turned }
 import ./rules { checked_cut }
-
-// Returns the cells of each piece that has several.
-fn joins(puzzle: Puzzle) -> List<List<Int>> {
-  puzzle.pieces.filter_map(piece => {
-    if piece.origin is :cells(cells) and cells.size > 1 { cells } else { none }
-  })
-}
+import ./summaries { joins, origins }
 
 test "a traced disc joins just the scraps that a smooth one does, and keeps its steps" {
   smooth = moved(regular(3600, 40), 140, 100)
@@ -106,7 +100,7 @@ test "a traced silhouette leaves two cells apart where it only tapers one" (seed
 }
 
 test "a step that pokes over their side cuts off a scrap, which joins the other cell" {
-  expect unchecked_cut(some_taper(4_024_738_668)).pieces.map(piece => piece.origin)
+  expect origins(unchecked_cut(some_taper(4_024_738_668)))
     == [:cells([0]), :cells([0, 1]), :silhouette(0)]
 }
 
