@@ -6,7 +6,7 @@ import random
 import ../demo/meshes { box, bricks }
 import ../geometry/shapes { Bounds }
 import ./designs { design_of }
-import ./figures { turned }
+import ./figures { map_points, turned }
 import ./rules { checked_cut }
 import ./summaries { cracked_pairs, origins, tab_count }
 
@@ -15,11 +15,15 @@ fn width_of(shape: Polygon) -> F64 {
   bounds.high.x - bounds.low.x
 }
 
+// Two bricks that end at y = 30, under three that begin at `y`.
+fn two_rows(y: F64) -> List<Polygon> {
+  lower: List<Polygon> = [box(0, 0, 60, 30), box(60, 0, 120, 30)]
+  lower + [box(0, y, 30, 60), box(30, y, 90, 60), box(90, y, 120, 60)]
+}
+
 test "a crack between two rows of bricks is closed up to a snap, and listed beyond that" {
   y = each(30.03, 30.015, 30.021, 30.039, 30.05)
-  lower: List<Polygon> = [box(0, 0, 60, 30), box(60, 0, 120, 30)]
-  puzzle =
-    checked_cut(design_of(lower + [box(0, y, 30, 60), box(30, y, 90, 60), box(90, y, 120, 60)]))
+  puzzle = checked_cut(design_of(two_rows(y)))
   if y < 30.02 {
     expect tab_count(puzzle) == 7 and puzzle.cracks.is_empty()
   } else {
@@ -28,6 +32,13 @@ test "a crack between two rows of bricks is closed up to a snap, and listed beyo
 
   expect puzzle.plain_edges.is_empty() and puzzle.thin_necks.is_empty()
   expect not puzzle.pieces[0].neighbors.has(4)
+}
+
+test "it's listed in inches as it is in millimeters" {
+  mesh = two_rows(30.03).map(brick => map_points(brick, each => each / 25.4))
+  puzzle = checked_cut(design_of(mesh, min_neck: 2.0 / 25.4, tolerance: 0.2 / 25.4))
+  expect tab_count(puzzle) == 3 and puzzle.plain_edges.is_empty()
+  expect cracked_pairs(puzzle) == [(0, 2), (0, 3), (1, 3), (1, 4)]
 }
 
 test "so is each crack in a wall, whose bricks keep their lengths" {

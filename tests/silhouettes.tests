@@ -4,8 +4,9 @@ import jigsaw { Design, Polygon, grid, point, polygon }
 import random
 import ../demo/meshes { box, bricks, moved, star }
 import ./designs { design_of }
+import ./figures { diamond }
 import ./rules { checked_cut }
-import ./summaries { border_lines, origins }
+import ./summaries { border_lines, joins, origins }
 
 // Lays silhouettes over three rows of three cells, each 30 wide.
 fn on_grid(take silhouettes: List<Polygon>) -> Design { design_of(grid(3, 3, 90, 90), silhouettes) }
@@ -71,6 +72,14 @@ test "a neck that the silhouette didn't make is reported, and joins no pieces" {
 test "an edge that would pinch a piece against a silhouette is erased" {
   puzzle = checked_cut(on_grid([polygon([(40, 40), (59, 45), (40, 50)])]))
   expect puzzle.pieces[4].origin == :cells([4, 5]) and puzzle.thin_necks.is_empty()
+}
+
+test "pinches join as many cells as it takes" {
+  figures = [diamond(14, 45, 45), diamond(14, 105, 45), diamond(14, 75, 75), diamond(14, 135, 75)]
+  puzzle = checked_cut(design_of(grid(6, 4, 180, 120), figures))
+  expect puzzle.pieces.size == 15
+  expect joins(puzzle) == [[1, 3, 6, 7, 8, 9, 10, 13, 14, 15, 16, 17, 20, 22]]
+  expect puzzle.thin_necks.is_empty() and puzzle.loose_pieces.is_empty()
 }
 
 test "a pinch or a crumb at the border can't be mended, and is reported" {

@@ -1,12 +1,13 @@
 // A plan that's asked to cut the silhouettes first, each in one go.
 
-import jigsaw { Polygon, Stroke, grid, polygon }
+import jigsaw { Polygon, Stroke, grid, point, polygon }
 import random
 import ../demo/meshes { box, bricks, moved }
 import ./designs { design_of, unchecked_cut }
-import ./figures { diamond }
+import ./figures { diamond, map_points, regular, traced }
 import ./machine { checked_plan }
 import ./ruler { length_of }
+import ./rules { checked_cut }
 
 // Says whether a stroke is closed, and passes through just a figure's corners.
 fn goes_around(stroke: Stroke, figure: Polygon) -> Bool {
@@ -66,6 +67,34 @@ test "one whose tip touches the outer border goes first" {
   plan = checked_plan(puzzle, silhouettes_first: true)
   expect goes_around(plan.strokes[0], diamond(12, 30, 12)) and plan.late_silhouettes.is_empty()
   expect length_of(plan.strokes[0].path).to_fixed(3) == "67.882"
+}
+
+test "so does a round one, unless it's so fine that its next corners are within snap too" {
+  (corners, late): (Size, List<Int>) = each((120, []), (360, [0]))
+  puzzle = checked_cut(design_of(grid(6, 4, 180, 120), [moved(regular(corners, 20), 75, 20)]))
+  expect checked_plan(puzzle, silhouettes_first: true).late_silhouettes == late
+}
+
+test "a traced disc is one closed stroke, through just its own points" {
+  disc = traced(moved(regular(3600, 40), 140, 100), 0.1)
+  puzzle = unchecked_cut(design_of(grid(10, 7, 300, 210), [disc]))
+  plan = checked_plan(puzzle, silhouettes_first: true)
+  path = plan.strokes[0].path
+  expect plan.late_silhouettes.is_empty() and path.first() == path.last()
+  expect path.all(each => disc.outline.has(each)) and disc.outline.all(each => path.has(each))
+}
+
+test "a design that's mirrored, to be cut from the back, can be planned" {
+  mirrored = (grid(6, 4, 180, 120) + [diamond(18, 90, 60)]).map(shape => {
+    map_points(shape, each => point(-each.x, each.y))
+  })
+
+  (mesh, figure) = (copy mirrored[..24], mirrored[24])
+  puzzle = checked_cut(design_of(mesh, [figure]))
+  expect puzzle.pieces.size == 25 and puzzle.cuts.size == 62
+  plan = checked_plan(puzzle, silhouettes_first: true)
+  expect plan.late_silhouettes.is_empty() and goes_around(plan.strokes[0], figure)
+  expect length_of(plan.strokes[0].path).to_fixed(3) == "101.823"
 }
 
 test "with no silhouettes, the option changes nothing" {

@@ -6,6 +6,7 @@ import random
 import ../demo/meshes { box, moved }
 import ./designs { design_of, unchecked_cut }
 import ./figures { pixelated, regular, sampled, toward, traced, turned }
+import ./ruler { cross, lines_around }
 import ./rules { checked_cut }
 
 fn width_of(neck: ThinNeck) -> F64 { (neck.to - neck.from).length() }
@@ -35,6 +36,23 @@ test "a straight bridge is listed at both its ends" {
   dumbbell = Polygon { outline: half + half.map(corner => -corner) }
   necks = unchecked_cut(design_of([dumbbell])).thin_necks
   expect necks.map(neck => neck.from.x).sorted() == [-3.0, 3.0]
+}
+
+fn square_frame(width: F64) -> Polygon {
+  Polygon { ..box(0, 0, 40, 40), holes: [box(width, width, 40.0 - width, 40.0 - width).outline] }
+}
+
+test "a square frame is listed once if it's thin all around, and not if it's wide enough" {
+  (width, count) = each((1.0, 1), (2.0, 0))
+  expect checked_cut(design_of([square_frame(width)])).thin_necks.size == count
+}
+
+test "one that's only wide enough at its corners is listed across each side" {
+  necks = checked_cut(design_of([square_frame(1.8)])).thin_necks
+  expect necks.size == 4 and necks.all(neck => width_of(neck).is_near(1.8, 1e-9))
+  for middle in lines_around(box(0.9, 0.9, 39.1, 39.1)) {
+    expect necks.count(neck => cross((neck.from, neck.to), middle)) == 1
+  }
 }
 
 // Turns a shape, and may give it more points along its sides, or trace it.
