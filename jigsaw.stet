@@ -11,6 +11,7 @@ import ./mesh/division { Division }
 import ./mesh/layout { Layout }
 import ./mesh/offcuts
 import ./mesh/smoothing
+import ./mesh/thin_necks { find_thin_necks, lists_necks, picked_necks }
 import ./plan/drawing as svg
 import ./plan/materials { Materials }
 import ./plan/schedule
@@ -34,7 +35,7 @@ pub type Cut = puzzle.Cut
 pub type Joint = puzzle.Joint
 pub type Tab = puzzle.Tab
 pub type PlainReason = puzzle.PlainReason
-pub type ThinNeck = division.ThinNeck
+pub type ThinNeck = thin_necks.ThinNeck
 pub type Crack = cracks.Crack
 pub type FalseFit = gauge.FalseFit
 
@@ -105,7 +106,7 @@ pub fn cut(asked: Design, edit rng: random.Rng) -> Puzzle fails Problem uses not
     if divide(asked) returns divided {
       result.pieces.size == divided.pieces().size and every at, piece in divided.pieces() {
         result.pieces[at].origin == piece.1
-          and division.lists_necks(result.thin_necks, at, divided.necks_of(piece.0, asked.min_neck))
+          and lists_necks(result.thin_necks, at, picked_necks(divided, piece.0, asked.min_neck))
       }
     }
   }
@@ -145,7 +146,8 @@ pub fn cut(asked: Design, edit rng: random.Rng) -> Puzzle fails Problem uses not
   cuts = growing.grow_tabs(laid_out, asked, edit rng)
   prove every at, region in laid_out.regions { puzzle.go_around(region.rings, at, cuts) }
   found_cracks = cracks.find_cracks(divided, asked)
-  puzzle.assemble(laid_out.regions, cuts, divided.thin_necks(asked), found_cracks, asked.tolerance)
+  found_necks = find_thin_necks(divided, asked)
+  puzzle.assemble(laid_out.regions, cuts, found_necks, found_cracks, asked.tolerance)
 }
 
 fn divide(asked: Design) -> Division fails Problem {

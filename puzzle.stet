@@ -3,9 +3,10 @@
 import graph { UnionFind }
 import ./geometry/shapes { Point, Polygon, is_same_place }
 import ./mesh/cracks { Crack }
-import ./mesh/division { Origin, ThinNeck }
+import ./mesh/division { Origin }
 import ./mesh/layout { Region }
 import ./mesh/plane { times_in }
+import ./mesh/thin_necks { ThinNeck }
 import ./tabs/gauge { FalseFit, Gauge, Gauged, find_false_fits }
 
 // Pieces and cuts are referred to by their positions in these lists.

@@ -68,7 +68,7 @@ pub fn find_pinch(rings: [List<Point>], limit: F64, is_wanted: fn(Neck) -> Bool)
 }
 
 // Returns the narrowest neck of each thin place, or both if it has just two, as a bridge does.
-pub fn find_thin_places(rings: [List<Point>], limit: F64) -> List<Neck> {
+pub fn pick_necks(rings: [List<Point>], limit: F64) -> List<Neck> {
   necks = find_necks(rings, limit)
   if necks.is_empty() { return [] }
   boundary = Boundary(rings, limit)

@@ -30,12 +30,20 @@ data Bank { steps: List<Step>, is_closed: Bool }
 
 type Disc { width: F64, sides: List<Segment>, tree: BoundsTree }
 
-// `corners` are those of the stretch's bank, if it has just one. `line` crosses it, unless another
-// entry does.
-pub data Stretch { corners: List<Point>, line: Segment? }
+pub data Stretches {
+  // The corners of all the banks that go along a long stretch and back.
+  corners: List<Point>,
 
-// Returns the long stretches that are thinner than `limit`. Each ring has the polygon on its left.
-pub fn find_stretches(rings: [List<Point>], limit: F64, known: [Segment]) -> List<Stretch> {
+  // A line across each of those stretches, unless it has a neck that stands for it.
+  lines: List<Segment>,
+
+  // The necks that stand for the long stretches with several banks, and weren't known.
+  slight_necks: List<Segment>,
+}
+
+// Finds the long stretches that are thinner than `limit`. `known` has the lines that are already
+// listed, whose stretches need no other. Each ring has the polygon on its left.
+pub fn find_stretches(rings: [List<Point>], limit: F64, known: [Segment]) -> Stretches {
   sides = rings.flat_map(ring => sides_around(ring))
   disc = Disc { width: limit, sides, tree: BoundsTree(sides.map(side => side.bounds())) }
 
@@ -46,15 +54,16 @@ pub fn find_stretches(rings: [List<Point>], limit: F64, known: [Segment]) -> Lis
 
   listed = NeckEnds(known, limit)
   unlisted = banks.filter(bank => listed.on(bank).is_empty())
-  between = necks_between(unlisted, rings, limit)
-  all_known = NeckEnds(known + between, limit)
-  others = banks.filter_map(bank => {
-    if not bank.is_long(limit) { return none }
-    line = if all_known.on(bank).is_empty() { disc.line_across(bank) } else { none }
-    Stretch { corners: bank.path(), line }
-  })
+  slight_necks = necks_between(unlisted, rings, limit)
+  all_known = NeckEnds(known + slight_necks, limit)
+  var corners = List<Point>(), lines = List<Segment>()
+  for bank in banks {
+    if not bank.is_long(limit) { continue }
+    corners.append(bank.path())
+    if all_known.on(bank).is_empty() and disc.line_across(bank) is some(line) { lines.push(line) }
+  }
 
-  others + between.map(neck => Stretch { corners: [], line: neck })
+  Stretches { corners, lines, slight_necks }
 }
 
 // Returns the narrowest neck between each long bank and the others.

@@ -2,21 +2,13 @@
 
 import graph { UnionFind }
 import ../design { Design, Problem, Source, polygon_of, polygons_of, snap_of }
-import ../geometry/necks { Neck }
-import ../geometry/openings { find_openings }
-import ../geometry/pinches { find_thin_places }
-import ../geometry/shapes { Point, Segment, distance }
-import ../geometry/stretches { find_stretches }
+import ../geometry/shapes { Point }
 import ./overlay { Overlay }
 import ./plane { Plane, twin }
 
 // What a piece was made from, by position in the design's lists. Beside a silhouette, a piece may
 // have parts of several cells, and a cell may be in several pieces.
 pub type Origin = cells(List<Int>) | silhouette(Int)
-
-// A line across a piece, where it's pinched or stays thin. Where a silhouette falls apart, or a
-// piece touches itself, it has no length.
-pub data ThinNeck { piece: Int, from: Point, to: Point }
 
 // A face that has an origin is a piece. The others are outside the shape, or gaps in it.
 pub data Division { plane: Plane, origins: List<Origin?> }
@@ -124,137 +116,22 @@ pub fn Division.pieces(self) -> List<(Int, Origin)> {
   })
 }
 
-pub spec fn lists_necks(listed: [ThinNeck], piece: Int, necks: [Neck]) -> Bool {
-  every neck in necks {
-    any each in listed {
-      each.piece == piece
-        and identical(each.from, neck.span.from)
-        and identical(each.to, neck.span.to)
-    }
+// Returns the design's polygons that a face is made from.
+pub fn Division.sources_of(self, face: Int) -> List<Source> {
+  match @origins[face] {
+    some(:cells(cells)) => cells.map(cell => Source.cell(cell))
+    some(:silhouette(figure)) => [:silhouette(figure)]
+    none => []
   }
-}
-
-pub fn Division.thin_necks(self, asked: Design) -> List<ThinNeck> {
-  claim every at, piece in @pieces() { lists_necks(result, at, @necks_of(piece.0, asked.min_neck)) }
-
-  (pieces, min_neck) = (@pieces(), asked.min_neck)
-  var parts_of = Map<Source, List<Int>>(), found = List<ThinNeck>()
-  for (face, origin) in pieces {
-    for source in sources_of(origin) { parts_of.get_or_insert(source, []).push(face) }
-  }
-
-  for piece, (face, origin) in pieces {
-    invariant every at in 0..piece { lists_necks(found, at, @necks_of(pieces[at].0, min_neck)) }
-
-    necks = @necks_of(face, min_neck)
-    for done, neck in necks {
-      invariant every at in 0..piece { lists_necks(found, at, @necks_of(pieces[at].0, min_neck)) }
-      invariant lists_necks(found, piece, necks[..done])
-
-      found.push(ThinNeck { piece, from: neck.span.from, to: neck.span.to })
-    }
-
-    others = @other_weak_places(face, origin, necks, parts_of, asked)
-    found.append(others.map(span => ThinNeck { piece, from: span.from, to: span.to }))
-  }
-
-  found
-}
-
-// Returns what has to be listed for a piece besides its necks. `parts_of` has the faces that each
-// of the design's polygons is in.
-fn Division.other_weak_places(
-  self,
-  face: Int,
-  origin: Origin,
-  necks: [Neck],
-  parts_of: Map<Source, List<Int>>,
-  asked: Design,
-) -> List<Segment> {
-  var places = @touches_of(face), openings = List<List<Point>>()
-  rings = @rings_of(face)
-  for source in sources_of(origin) {
-    parts = parts_of.get(source) else panic("every piece's polygons were noted")
-    if parts.size == 1 {
-      figures = if source is :cell(_) { @silhouettes_beside(face, asked) } else { [] }
-      drawn = polygon_of(asked, source)
-      openings.append(find_openings(rings, drawn, figures, snap_of(asked), asked.min_neck))
-    } else if source is :silhouette(_) {
-      places.push_unique(@parting_point(face, parts))
-    }
-  }
-
-  var listed =
-    necks.map(neck => neck.span) + places.map(place => Segment { from: place, to: place })
-  stretches = find_stretches(rings, asked.min_neck, listed)
-
-  // An opening is already told of if one of its tips ends a stretch, or has a neck beside it.
-  for tips in openings {
-    is_told = tips.any(tip => {
-      stretches.any(stretch => stretch.corners.has(tip))
-        or listed.any(span => span.is_near_point(tip, asked.min_neck))
-    })
-
-    if not is_told { listed.push(Segment { from: tips[0], to: tips[0] }) }
-  }
-
-  listed[necks.size..] + stretches.filter_map(stretch => stretch.line)
 }
 
 // Returns the rings of the design's polygons that a face is made from.
 pub fn Division.drawn_rings(self, face: Int, asked: Design) -> List<List<Point>> {
-  origin = @origins[face] else return []
-  sources_of(origin).flat_map(source => polygon_of(asked, source).rings())
-}
-
-// Returns their outlines, as they were drawn.
-fn Division.silhouettes_beside(self, face: Int, asked: Design) -> List<List<Point>> {
-  figures = @plane.faces[face].darts().filter_map(dart => {
-    if @origins[@plane.across(dart)] is some(:silhouette(figure)) { figure } else { none }
-  })
-
-  Set.of(figures).map(figure => asked.silhouettes[figure].outline)
-}
-
-// Returns the points that a face's boundary passes through more than once.
-fn Division.touches_of(self, face: Int) -> List<Point> {
-  var visits = Map<Int, Int>()
-  for dart in @plane.faces[face].darts() { visits.increment(@plane.starts[dart]) }
-  visits.filter_map((start, count) => if count > 1 { @plane.points[start] } else { none })
-}
-
-// A silhouette that's pinched to nothing falls into parts. Returns the corner of one that's nearest
-// to the others.
-fn Division.parting_point(self, face: Int, parts: [Int]) -> Point {
-  others = parts.filter(part => part != face).flat_map(part => @corners_of(part))
-  corners = @corners_of(face)
-  corners.min_by(corner => gap_between(corner, others)) else panic("a face has corners")
-}
-
-fn gap_between(corner: Point, others: [Point]) -> F64 {
-  var least = F64.infinity()
-  for other in others { least = min(least, distance(corner, other)) }
-  least
-}
-
-fn Division.corners_of(self, face: Int) -> List<Point> {
-  @plane.corners(@plane.faces[face].darts())
-}
-
-// Returns one or two for each thin place.
-pub fn Division.necks_of(self, face: Int, min_neck: F64) -> List<Neck> {
-  find_thin_places(@rings_of(face), min_neck)
+  @sources_of(face).flat_map(source => polygon_of(asked, source).rings())
 }
 
 pub fn Division.rings_of(self, face: Int) -> List<List<Point>> {
   @plane.faces[face].rings.map(ring => @plane.corners(ring))
-}
-
-fn sources_of(origin: Origin) -> List<Source> {
-  match origin {
-    :cells(cells) => cells.map(cell => Source.cell(cell))
-    :silhouette(figure) => [:silhouette(figure)]
-  }
 }
 
 fn combined(so_far: Origin?, added: Origin?) -> Origin? {
