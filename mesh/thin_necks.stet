@@ -10,9 +10,9 @@
 import ../design { Design, Source, polygon_of, snap_of }
 import ../geometry/necks { Neck }
 import ../geometry/openings { find_openings }
-import ../geometry/pinches { pick_necks }
 import ../geometry/shapes { Point, Segment, distance }
 import ../geometry/stretches { find_stretches }
+import ../geometry/thin_places { pick_necks }
 import ./division { Division }
 
 // A line across a piece, where it's pinched or stays thin. Where a silhouette falls apart, or a
