@@ -4,10 +4,10 @@ import ../design { Design, snap_of }
 import ../geometry/bounds_tree { BoundsTree }
 import ../geometry/gaps { Wall, find_gaps }
 import ../geometry/shapes { Bounds, Point, Segment, sides_around }
+import ./allowances { max_shift }
 import ./division { Division }
 import ./layout { number_pieces }
 import ./plane { twin }
-import ./welding { max_follow }
 
 // A line across the empty space between two pieces, from the first to the second.
 pub data Crack { first: Int, second: Int, from: Point, to: Point }
@@ -97,7 +97,7 @@ fn merged_touches(divided: Division, darts: [Int], asked: Design) -> List<(Int, 
 
 // Says whether two pieces that touch at a place were drawn over a snap apart there.
 fn are_apart(one: Outlines, other: Outlines, place: Point, snap: F64) -> Bool {
-  (sides, faced) = (one.near(place, max_follow * snap), other.near(place, max_follow * snap))
+  (sides, faced) = (one.near(place, max_shift * snap), other.near(place, max_shift * snap))
   not (sides.is_empty() or faced.is_empty())
     and sides.all(side => not faced.any(each => each.is_near_point(side.nearest(place), snap)))
 }

@@ -4,16 +4,11 @@ import ../design { Design, snap_of }
 import ../geometry/bounds_tree { BoundsTree }
 import ../geometry/pinches { find_pinch }
 import ../geometry/shapes { Segment }
+import ./allowances { max_crumb_width, max_hair, max_merge }
 import ./division { Division, Origin }
 
 // What's left of a cell is a piece of its own if it has at least this part of the cell's area.
 const least_share = 1.0 / 3.0
-
-// A crumb is alongside a piece where it's within this many snaps. One that tapers is that wide.
-const max_crumb_width = 4.0
-
-// The rest of a crumb would be a hair on the piece. It may be this many snaps long.
-const max_hair = 90.0
 
 // Where a tip tapers to under two snaps, its sides are welded together here and there, which cuts
 // off crumbs. Merging corners can open a pinhole, or seal the ends of a crack. Each is given to a
@@ -45,7 +40,7 @@ fn find_crumbs(welded: Division, snap: F64) -> Set<Int> {
   for face in List.filled_by(faces.size, face => face).sorted_by(face => -faces[face].area) {
     if welded.origins[face] is some(origin) and not seen.has(origin) {
       seen.add(origin)
-    } else if welded.plane.is_narrow(face, 2.0 * snap) {
+    } else if welded.plane.is_narrow(face, max_merge * snap) {
       crumbs.add(face)
     }
   }
@@ -80,7 +75,8 @@ fn fate_of(welded: Division, crumb: Int, crumbs: Set<Int>, asked: Design) -> Fat
   :is_emptied
 }
 
-// Says whether giving a dart's face to the one across it would add a hair of over some length.
+// Says whether giving a dart's face to the one across it would add a hair of over some length. The
+// hair is whatever part of the face isn't alongside its heir.
 fn makes_hair(welded: Division, dart: Int, length: F64, snap: F64) -> Bool {
   (drawn, heir) = (welded.plane, welded.plane.across(dart))
   if welded.origins[heir] is none { return false }

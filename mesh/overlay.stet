@@ -2,19 +2,9 @@
 
 import ../design { Problem, Source }
 import ../geometry/shapes { Polygon, Segment, signed_area }
+import ./allowances { max_merge, max_seam_ends, max_speck, max_spread }
 import ./plane { Plane, outside, twin }
 import ./welding { Network, Side, Stroke, strokes_around }
-
-// Merging corners can turn a narrow face inside out, and the sharper a tip is, the longer that
-// face. This many snaps around allows for a tip of about 3 degrees.
-const max_speck = 100.0
-
-// Each side of a seam may have moved by about three snaps.
-const max_seam_width = 6.0
-
-// A seam's ends weren't drawn beside anything. They may take this many snaps of the way around it,
-// or a quarter if that's less.
-const max_seam_ends = 20.0
 
 // How often each polygon winds around a face, if it does. In a sound design, that's once.
 type Windings = Map<Source, Int>
@@ -35,7 +25,7 @@ pub fn Overlay.new(polygons: [(Source, Polygon)], snap: F64) -> Overlay fails Pr
   drawn = Plane(network.points, links)
   var covers = List<List<Source>>(), seams = List<Int>()
   for face, windings in find_windings(drawn, owners) {
-    is_crumb = drawn.is_narrow(face, 2.0 * snap)
+    is_crumb = drawn.is_narrow(face, max_merge * snap)
     is_speck = is_crumb and drawn.perimeter(face) <= max_speck * snap
     is_swept_later = is_speck or (is_crumb and not is_covered_wrongly(windings))
     if not is_swept_later and is_seam(drawn, face, given, snap) {
@@ -112,7 +102,7 @@ fn add_owner(side: Side, edit owners: List<Side>, edit opposite: List<Side>) {
 // their ends are merged with different points, so however it's covered, that's no fault of the
 // design's. `given` has the design's sides along each link.
 fn is_seam(drawn: Plane, face: Int, given: [List<Segment>], snap: F64) -> Bool {
-  if not drawn.is_narrow(face, max_seam_width * snap) { return false }
+  if not drawn.is_narrow(face, max_spread * snap) { return false }
   darts = drawn.faces[face].darts()
   var allowed = min(max_seam_ends * snap, drawn.perimeter(face) / 4.0)
   for dart in darts {

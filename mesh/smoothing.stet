@@ -8,6 +8,7 @@ import ../geometry/bounds_tree { BoundsTree }
 import ../geometry/shapes {
   Bounds, Point, Segment, corners_around, distance, encloses, turn_between,
 }
+import ./allowances { max_left_behind, max_merge, max_rounding, max_slide }
 import ./division { Division }
 import ./layout { corner_turn }
 import ./plane { Plane, twin }
@@ -15,15 +16,6 @@ import ./plane { Plane, twin }
 // A boundary has a kink where it turns this much more than it was drawn to. Even one that's too
 // slight for a corner can keep a tab off a curve.
 const max_kink = F64(5).to_radians()
-
-// Points that are within this many snaps of each other, or of a line, may only be apart by
-// rounding.
-const rounding = 0.01
-
-// Welding may slide a junction this many snaps off a side that it was drawn on, and leave the
-// corner that made it this many away.
-const max_slide = 4.0
-const max_left_behind = 6.0
 
 // The points of the polygon that a face is made from, and how far it turns at each.
 type Drawing { points: List<(Point, F64)>, tree: BoundsTree, is_silhouette: Bool }
@@ -92,7 +84,7 @@ fn Drawing.new(welded: Division, face: Int, asked: Design) -> Drawing {
   var points = List<(Point, F64)>()
   for ring in welded.drawn_rings(face, asked) {
     for at, place in ring {
-      (before, after) = corners_around(ring, at, rounding * snap_of(asked))
+      (before, after) = corners_around(ring, at, max_rounding * snap_of(asked))
       points.push((place, turn_at(before, place, after)))
     }
   }
@@ -103,7 +95,8 @@ fn Drawing.new(welded: Division, face: Int, asked: Design) -> Drawing {
 
 // Returns the points that may have been merged with one at some place.
 fn Drawing.near(self, place: Point, snap: F64) -> List<(Point, F64)> {
-  @tree.overlapping(Bounds { low: place, high: place }.grown(2.0 * snap)).map(at => @points[at])
+  @tree.overlapping(Bounds { low: place, high: place }.grown(max_merge * snap))
+    .map(at => @points[at])
 }
 
 fn stops_along(path: [Point], first: Drawing, second: Drawing, snap: F64) -> List<Stop> {
@@ -224,7 +217,7 @@ fn safe_to_skip(detours: [List<Int>], drawn: Plane, snap: F64) -> List<List<Int>
       place = places[at]
       chord.is_near_point(place, max_slide * snap)
         and not path.has(place)
-        and (chord.is_near_point(place, rounding * snap) or encloses(path, place))
+        and (chord.is_near_point(place, max_rounding * snap) or encloses(path, place))
     })
 
     if is_blocked { continue }

@@ -9,11 +9,11 @@
 
 import ../design { Design, Source, polygon_of, snap_of }
 import ../geometry/necks { Neck }
-import ../geometry/openings { find_openings }
 import ../geometry/shapes { Point, Segment, distance }
 import ../geometry/stretches { find_stretches }
 import ../geometry/thin_places { pick_necks }
 import ./division { Division }
+import ./openings { find_openings }
 
 // A line across a piece, where it's pinched or stays thin. Where a silhouette falls apart, or a
 // piece touches itself, it has no length.

@@ -5,21 +5,11 @@
 
 import ../geometry/bounds_tree { BoundsTree }
 import ../geometry/shapes { Point, Segment, distance, side_at }
+import ./allowances { max_merge, max_rounding, max_shift, max_spread, max_stray }
 
 // A split bends a side very slightly, which can call for further splits. That dies out in a few
 // rounds, unless many sides cross within a few snaps of each other.
 const max_rounds = 64
-
-// A side that has moved only meets new points within this many snaps of where it was drawn.
-// Otherwise each bend could bring it within reach of a fine curve's next point, and so on.
-const max_stray = 2.0
-
-// A side that was drawn within a snap of a corner follows it, though merging moves it two more.
-pub const max_follow = 3.0
-
-// A crossing is computed, so it needs far less slack than a drawn corner. With the full snap, a
-// sharp tip that just pokes through a side would be snipped off.
-const crossing_snap = 0.01
 
 // A straight part of a polygon's ring, as it was drawn. `given` is the design's own side, which
 // `segment` may be a moved part of.
@@ -100,9 +90,7 @@ pub fn Network.add_beneath(edit self, mesh: [Stroke]) {
 
 // Returns the nearest point that can stand for a place, and adds one if there's none.
 fn Network.weld(edit self, place: Point) -> Int {
-  // With points this far apart, a side can always be split at a point beside it, since both halves
-  // are shorter than the whole.
-  reach = 2.0 * @snap
+  reach = max_merge * @snap
   column = (place.x / reach).floor().to_int() else panic("coordinates are checked on the way in")
   row = (place.y / reach).floor().to_int() else panic("coordinates are checked on the way in")
   var nearby = List<Int>()
@@ -126,7 +114,7 @@ pub fn Network.split_sides(edit self) {
   @split_until_settled(false)
 
   // This pass may refuse no split, since sides that touch have to end up sharing a point.
-  var finer = Network { snap: @snap * crossing_snap, stray_limit: F64.infinity() }
+  var finer = Network { snap: @snap * max_rounding, stray_limit: F64.infinity() }
   for known in @points { _ = finer.weld(known) }  // None merge, so each keeps its number.
   for side in @sides { finer.add_side(Side { ..side, drawn: @segment(side) }) }
   finer.split_until_settled(true)
@@ -149,7 +137,7 @@ fn Network.find_stops(edit self, at_crossings: Bool) -> List<List<Int>> {
   var stops = List.filled(segments.size, List<Int>())
 
   // A side, and a point that it has to meet, may each have moved from where they were drawn.
-  reach = 2.0 * max_follow * @snap
+  reach = max_spread * @snap
   for first, segment in segments {
     for second in tree.overlapping(segment.bounds().grown(reach)) {
       if second <= first { continue }
@@ -198,7 +186,7 @@ fn Network.has_to_meet(self, side: Side, other: Side, end: Point) -> Bool {
   touched = drawn.is_near_point(other.drawn.nearest(end), @snap)
   passed = (now.nearest(end) - end).dot(drawn.nearest(end) - end) < 0.0
   (touches and drawn.is_near_point(end, @stray_limit))
-    or ((touched or passed) and drawn.is_near_point(end, max_follow * @snap))
+    or ((touched or passed) and drawn.is_near_point(end, max_shift * @snap))
 }
 
 fn Network.add_in_parts(edit self, side: Side, stops: [Int]) {

@@ -4,13 +4,11 @@
 // several points. What's left never passes through a point twice, so only the drawing shows the
 // touch.
 
-import ./bounds_tree { BoundsTree }
-import ./shapes {
+import ../geometry/bounds_tree { BoundsTree }
+import ../geometry/shapes {
   Bounds, Point, Polygon, Segment, corners_around, encloses, side_at, sides_around, turn_between,
 }
-
-// Welding may leave a corner this many snaps from a side that it was drawn on.
-const max_moved = 3.0
+import ./allowances { max_shift }
 
 // A curve that touches a side leaves sharp tips. A figure that leaves none just takes a bite.
 const sharp_tip = F64(40).to_radians()
@@ -24,7 +22,7 @@ pub fn find_openings(
   snap: F64,
   min_neck: F64,
 ) -> List<List<Point>> {
-  (own, reach) = (drawn.rings().size, max_moved * snap)
+  (own, reach) = (drawn.rings().size, max_shift * snap)
   bounds = Bounds.around(drawn.outline).grown(snap)
   figures =
     carved.filter(figure => figure.all(each => bounds.overlaps(Bounds { low: each, high: each })))
