@@ -4,19 +4,18 @@ import ../design { Design, snap_of }
 import ../geometry/bounds_tree { BoundsTree }
 import ../geometry/pinches { find_pinch }
 import ../geometry/shapes { Segment }
-import ./allowances { max_crumb_width, max_hair, max_merge }
+import ./allowances { max_crumb_width, max_hair }
 import ./division { Division, Origin }
+import ./slivers { is_crumb }
 
 // What's left of a cell is a piece of its own if it has at least this part of the cell's area.
 const least_share = 1.0 / 3.0
 
-// Where a tip tapers to under two snaps, its sides are welded together here and there, which cuts
-// off crumbs. Merging corners can open a pinhole, or seal the ends of a crack. Each is given to a
-// face beside it, or else left empty.
+// Gives each crumb to a face beside it, or else leaves it empty.
 pub fn sweep_crumbs(take welded: Division, asked: Design) -> Division {
   claim if (old welded).is_sound() { result.is_sound() }
 
-  crumbs = find_crumbs(welded, snap_of(asked))
+  crumbs = crumbs_to_sweep(welded, snap_of(asked))
   fates = crumbs.map(crumb => (crumb, fate_of(welded, crumb, crumbs, asked)))
   var swept = welded, erased = List<Int>()
   for (crumb, fate) in fates {
@@ -33,14 +32,14 @@ pub fn sweep_crumbs(take welded: Division, asked: Design) -> Division {
   if erased.is_empty() { swept } else { swept.joined_across(erased) }
 }
 
-// A crumb averages under two snaps wide, and is a gap or isn't the largest part of its polygon.
-fn find_crumbs(welded: Division, snap: F64) -> Set<Int> {
+// A polygon's largest part is spared, or the polygon could vanish.
+fn crumbs_to_sweep(welded: Division, snap: F64) -> Set<Int> {
   faces = welded.plane.faces
   var seen = Set<Origin>(), crumbs = Set<Int>()
   for face in List.filled_by(faces.size, face => face).sorted_by(face => -faces[face].area) {
     if welded.origins[face] is some(origin) and not seen.has(origin) {
       seen.add(origin)
-    } else if welded.plane.is_narrow(face, max_merge * snap) {
+    } else if is_crumb(welded.plane, face, snap) {
       crumbs.add(face)
     }
   }

@@ -2,8 +2,8 @@
 
 import ../design { Problem, Source }
 import ../geometry/shapes { Polygon, Segment, signed_area }
-import ./allowances { max_merge, max_seam_ends, max_speck, max_spread }
 import ./plane { Plane, outside, twin }
+import ./slivers { is_crumb, is_seam, is_speck }
 import ./welding { Network, Side, Stroke, strokes_around }
 
 // How often each polygon winds around a face, if it does. In a sound design, that's once.
@@ -25,18 +25,19 @@ pub fn Overlay.new(polygons: [(Source, Polygon)], snap: F64) -> Overlay fails Pr
   drawn = Plane(network.points, links)
   var covers = List<List<Source>>(), seams = List<Int>()
   for face, windings in find_windings(drawn, owners) {
-    is_crumb = drawn.is_narrow(face, max_merge * snap)
-    is_speck = is_crumb and drawn.perimeter(face) <= max_speck * snap
-    is_swept_later = is_speck or (is_crumb and not is_covered_wrongly(windings))
-    if not is_swept_later and is_seam(drawn, face, given, snap) {
+    is_wrong = is_covered_wrongly(windings)
+    if is_wrong and is_speck(drawn, face, snap) {
+      covers.push([])  // It's left as a gap, to be swept up with the other crumbs.
+    } else if (is_wrong or not is_crumb(drawn, face, snap)) and is_seam(drawn, face, given, snap) {
       seams.push(face)
       covers.push([])
     } else {
-      covers.push(cover_of(windings, is_speck))
+      covers.push(cover_of(windings))
     }
   }
 
-  // A seam is closed by giving it to what's beyond its longest side.
+  // A seam is closed by giving it to what's beyond its longest side. One that's also a soundly
+  // covered crumb isn't among these, and waits to be swept up.
   for seam in seams {
     darts = drawn.faces[seam].darts()
     longest = darts.max_by(dart => drawn.segment(dart).length()) else panic("a face has sides")
@@ -98,30 +99,6 @@ fn add_owner(side: Side, edit owners: List<Side>, edit opposite: List<Side>) {
   }
 }
 
-// A seam is a sliver between sides that the design has within a snap of each other. They part if
-// their ends are merged with different points, so however it's covered, that's no fault of the
-// design's. `given` has the design's sides along each link.
-fn is_seam(drawn: Plane, face: Int, given: [List<Segment>], snap: F64) -> Bool {
-  if not drawn.is_narrow(face, max_spread * snap) { return false }
-  darts = drawn.faces[face].darts()
-  var allowed = min(max_seam_ends * snap, drawn.perimeter(face) / 4.0)
-  for dart in darts {
-    (link, own) = (drawn.segment(dart), given[dart / 2])
-    facing = darts.filter(other => drawn.segment(other).direction().dot(link.direction()) < 0.0)
-    others = facing.flat_map(other => given[other / 2]).filter(side => not own.has(side))
-    var together = 0.0
-    for side in own {
-      along = Segment { from: side.nearest(link.from), to: side.nearest(link.to) }
-      together = max(together, along.parts_near(others, snap).sum(near => near.end - near.start))
-    }
-
-    allowed -= link.length() - together
-    if allowed < 0.0 { return false }
-  }
-
-  true
-}
-
 // Walks inward from the outside. A step across a dart leaves the polygons that own it, and enters
 // those that own its twin.
 fn find_windings(drawn: Plane, owners: [List<Source>]) -> List<Windings> {
@@ -146,10 +123,8 @@ fn find_windings(drawn: Plane, owners: [List<Source>]) -> List<Windings> {
   found
 }
 
-// Returns the polygons that cover a face. A speck that's covered wrongly may be no fault of the
-// design's, so it's left as a gap, which is filled later.
-fn cover_of(windings: Windings, is_speck: Bool) -> List<Source> fails Problem {
-  if is_speck and is_covered_wrongly(windings) { return [] }
+// Returns the polygons that cover a face.
+fn cover_of(windings: Windings) -> List<Source> fails Problem {
   for source, count in windings {
     if count != 1 { fail :crosses_itself(source) }
   }
