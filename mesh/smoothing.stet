@@ -100,33 +100,62 @@ fn Drawing.near(self, place: Point, snap: F64) -> List<(Point, F64)> {
 }
 
 fn stops_along(path: [Point], first: Drawing, second: Drawing, snap: F64) -> List<Stop> {
+  ends = [path[0], path[path.size - 1]]
   List.filled_by(path.size, at => {
     place = path[at]
-    is_first = first.near(place, snap).any(((each, _)) => each == place)
-    is_end = at == 0 or at == path.size - 1
-    drawn_turn = if is_end { 0.0 } else { drawn_turn_at(path, at, first, second, snap) }
-    Stop { place, drawn_turn, is_first, is_fixed: is_end or drawn_turn > corner_turn }
+    own = first.near(place, snap)
+    is_first = has_corner_at(place, own)
+    if at == 0 or at == path.size - 1 {
+      return Stop { place, drawn_turn: 0.0, is_first, is_fixed: true }
+    }
+
+    others = second.near(place, snap)
+    is_by_junction = ends.any(end => distance(end, place) < max_left_behind * snap)
+    is_sharp_crossing = not (is_first or has_corner_at(place, others))
+      and turn_at(path[at - 1], place, path[at + 1]) > corner_turn
+    trusted = what_to_trust(is_by_junction, first.is_silhouette, is_sharp_crossing)
+    drawn_turn = drawn_turn_at(path, at, trusted, own, others)
+    Stop { place, drawn_turn, is_first, is_fixed: drawn_turn > corner_turn }
   })
 }
 
-// Returns how far a boundary was drawn to turn at one of its inner points.
-fn drawn_turn_at(path: [Point], at: Int, first: Drawing, second: Drawing, snap: F64) -> F64 {
+// Which of the drawn corners near a point can show that the boundary was meant to turn there.
+type Trusted =
+  | merged_here  // Those that are nearer to it than to the points on either side.
+  | both_here    // Those at the very point, by as much as both pieces turn.
+  | first_here   // The first piece's, at the very point.
+  | all_near     // Any that could have been merged with it.
+
+// Merging may slide a junction away from the corners that make it, and leave them behind, so fewer
+// are trusted beside one. But a sliver that a silhouette leaves of a cell ends at a sharp crossing,
+// beside the cell's corner.
+table what_to_trust(is_by_junction: Bool, is_silhouette: Bool, is_sharp_crossing: Bool) -> Trusted {
+  false | _     | _     => :merged_here
+  true  | false | _     => :both_here
+  true  | true  | false => :first_here
+  true  | true  | true  => :all_near
+}
+
+// Returns how far a boundary was drawn to turn at one of its inner points. `own` has the first
+// piece's corners near there, and `others` has the second's.
+fn drawn_turn_at(
+  path: [Point],
+  at: Int,
+  trusted: Trusted,
+  own: [(Point, F64)],
+  others: [(Point, F64)],
+) -> F64 {
   place = path[at]
-  (own, others) = (first.near(place, snap), second.near(place, snap))
-  if [path[0], path[path.size - 1]].all(end => distance(end, place) >= max_left_behind * snap) {
-    return sharpest(own + others, each => is_nearest(path, at, each))
+  match trusted {
+    :merged_here => sharpest(own + others, each => is_nearest(path, at, each))
+    :both_here => min(sharpest(own, each => each == place), sharpest(others, each => each == place))
+    :first_here => sharpest(own, each => each == place)
+    :all_near => sharpest(own + others, _ => true)
   }
+}
 
-  // Merging may slide a junction away from the corners that make it, and leave them behind. So
-  // beside one, a turn only counts if it was drawn at this very point, by both cells or a
-  // silhouette.
-  turn = sharpest(own, each => each == place)
-  if not first.is_silhouette { return min(turn, sharpest(others, each => each == place)) }
-
-  // But a sliver that a silhouette leaves of a cell ends at a crossing, beside the cell's corner.
-  is_sliver_end = not (own + others).any(((each, _)) => each == place)
-    and turn_at(path[at - 1], place, path[at + 1]) > corner_turn
-  if is_sliver_end { sharpest(own + others, _ => true) } else { turn }
+fn has_corner_at(place: Point, points: [(Point, F64)]) -> Bool {
+  points.any(((each, _)) => each == place)
 }
 
 // Returns the greatest turn at those of some drawn points that count.
