@@ -114,7 +114,7 @@ fn Space.parts_of(self, wall: Wall) -> List<Segment> {
 
 // Returns each other piece's nearest wall, of those that can be seen from a place on this one.
 fn Space.faced_from(self, wall: Wall, place: Point) -> List<Wall> {
-  var near = @walls_near(wall, Bounds { low: place, high: place }).filter_map(other => {
+  var near = @walls_near(wall, Bounds.at(place)).filter_map(other => {
     away = rung(place, other).length()
     if away < @limit { (away, other) } else { none }
   })

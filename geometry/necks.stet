@@ -24,7 +24,7 @@ pub fn find_necks(rings: [List<Point>], limit: F64) -> List<Neck> {
   var found = List<Neck>()
   for from_side, corner in corners {
     from = corner.leaving.from
-    nearby = tree.overlapping(Bounds { low: from, high: from })
+    nearby = tree.overlapping(Bounds.at(from))
     for to_side in nearby {
       side = corners[to_side].leaving
       span = Segment { from, to: side.nearest(from) }

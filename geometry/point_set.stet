@@ -15,7 +15,7 @@ data Nearest { index: Int?, squared_distance: F64 }
 pub fn PointSet.new(points: [Point]) -> PointSet {
   var nodes = List.filled_by(points.size, index => {
     place = points[index]
-    Node { index, place, is_present: false, bounds: Bounds { low: place, high: place }, present: 0 }
+    Node { index, place, is_present: false, bounds: Bounds.at(place), present: 0 }
   })
 
   arrange(edit nodes[..])

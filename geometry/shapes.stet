@@ -211,11 +211,14 @@ pub fn Polygon.area(self) -> F64 {
 // An upright rectangle around something.
 pub data Bounds { low: Point, high: Point }
 
+// Returns the bounds of a single point.
+pub fn Bounds.at(place: Point) -> Bounds { Bounds { low: place, high: place } }
+
 pub fn Bounds.around(points: [Point]) -> Bounds {
   require points.size > 0
 
-  var bounds = Bounds { low: points[0], high: points[0] }
-  for each in points { bounds = bounds.union(Bounds { low: each, high: each }) }
+  var bounds = Bounds.at(points[0])
+  for each in points { bounds = bounds.union(Bounds.at(each)) }
   bounds
 }
 

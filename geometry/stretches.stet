@@ -87,7 +87,7 @@ type NeckEnds { lines: List<Segment>, tree: BoundsTree, limit: F64 }
 
 fn NeckEnds.new(necks: [Segment], limit: F64) -> NeckEnds {
   lines = necks.flat_map(neck => [neck, Segment { from: neck.to, to: neck.from }])
-  near_starts = lines.map(line => Bounds { low: line.from, high: line.from }.grown(margin * limit))
+  near_starts = lines.map(line => Bounds.at(line.from).grown(margin * limit))
   NeckEnds { lines, tree: BoundsTree(near_starts), limit }
 }
 

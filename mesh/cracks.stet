@@ -111,6 +111,6 @@ fn Outlines.new(rings: [List<Point>]) -> Outlines {
 }
 
 fn Outlines.near(self, place: Point, limit: F64) -> List<Segment> {
-  found = @tree.overlapping(Bounds { low: place, high: place }.grown(limit)).map(at => @sides[at])
+  found = @tree.overlapping(Bounds.at(place).grown(limit)).map(at => @sides[at])
   found.filter(side => side.is_near_point(place, limit))
 }

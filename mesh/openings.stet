@@ -24,8 +24,7 @@ pub fn find_openings(
 ) -> List<List<Point>> {
   (own, reach) = (drawn.rings().size, max_shift * snap)
   bounds = Bounds.around(drawn.outline).grown(snap)
-  figures =
-    carved.filter(figure => figure.all(each => bounds.overlaps(Bounds { low: each, high: each })))
+  figures = carved.filter(figure => figure.all(each => bounds.overlaps(Bounds.at(each))))
   if own + figures.size < 2 { return [] }
   all = Drawing(drawn.rings() + figures)
   var tips_by_pair = Map<(Int, Int), List<Point>>()
@@ -73,7 +72,7 @@ fn Drawing.new(rings: [List<Point>]) -> Drawing {
 
 // Returns the rings that pass within `limit` of a place, in order.
 fn Drawing.rings_near(self, place: Point, limit: F64) -> List<Int> {
-  near = @tree.overlapping(Bounds { low: place, high: place }.grown(limit)).filter_map(at => {
+  near = @tree.overlapping(Bounds.at(place).grown(limit)).filter_map(at => {
     (number, side) = @sides[at]
     if side.is_near_point(place, limit) { number } else { none }
   })

@@ -294,7 +294,7 @@ fn Plane.place_holes(edit self, holes: [List<Int>]) {
 
     corners = @corners(hole)
 
-    smallest_first = tree.overlapping(Bounds.around(corners[..1])).sorted_by(at => areas[at])
+    smallest_first = tree.overlapping(Bounds.at(corners[0])).sorted_by(at => areas[at])
     face = face_around(corners[0], smallest_first, outlines)
     @faces[face].rings.push(hole)
     if face != outside { @faces[face].area += signed_area(corners) }

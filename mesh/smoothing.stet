@@ -89,14 +89,13 @@ fn Drawing.new(welded: Division, face: Int, asked: Design) -> Drawing {
     }
   }
 
-  tree = BoundsTree(points.map(((place, _)) => Bounds { low: place, high: place }))
+  tree = BoundsTree(points.map(((place, _)) => Bounds.at(place)))
   Drawing { points, tree, is_silhouette: welded.is_silhouette(face) }
 }
 
 // Returns the points that may have been merged with one at some place.
 fn Drawing.near(self, place: Point, snap: F64) -> List<(Point, F64)> {
-  @tree.overlapping(Bounds { low: place, high: place }.grown(max_merge * snap))
-    .map(at => @points[at])
+  @tree.overlapping(Bounds.at(place).grown(max_merge * snap)).map(at => @points[at])
 }
 
 fn stops_along(path: [Point], first: Drawing, second: Drawing, snap: F64) -> List<Stop> {
@@ -231,7 +230,7 @@ fn is_nearly_straight(path: [Point], limit: F64) -> Bool {
 // pass over another point, or be a link already.
 fn safe_to_skip(detours: [List<Int>], drawn: Plane, snap: F64) -> List<List<Int>> {
   places = Set.of(drawn.starts).map(start => drawn.points[start])
-  tree = BoundsTree(places.map(place => Bounds { low: place, high: place }))
+  tree = BoundsTree(places.map(place => Bounds.at(place)))
   var links = Set<(Int, Int)>(), safe = List<List<Int>>()
   for dart, start in drawn.starts { links.add((start, drawn.starts[twin(dart)])) }
   for darts in detours {

@@ -31,7 +31,7 @@ pub fn draw(plan: Plan, unit: Unit, y_axis: YAxis) -> Text {
 }
 
 fn bounds_of(plan: Plan) -> Bounds {
-  first = plan.strokes.first() else return Bounds { low: point(0, 0), high: point(0, 0) }
+  first = plan.strokes.first() else return Bounds.at(point(0, 0))
   var bounds = Bounds.around(first.path)
   for stroke in plan.strokes { bounds = bounds.union(Bounds.around(stroke.path)) }
   bounds
