@@ -19,14 +19,14 @@ const slack = 1e-6
 // A neck is on a bank if it's within this part of the limit.
 const margin = 0.01
 
-// The disc turns around a corner in steps of at most this angle.
+// The disc turns around a corner by at most this angle at a time.
 const max_turn = tau / 72.0
 
-// As the disc touches `side` along `foot`, its center moves along `track`. While it turns around
-// the side's first corner, the foot stays still.
-data Step { side: Segment, foot: Segment, track: Segment }
+// One straight move of the disc. As it touches `side` along `foot`, its center moves along `track`.
+// While it turns around the side's first corner, the foot stays still.
+data Roll { side: Segment, foot: Segment, track: Segment }
 
-data Bank { steps: List<Step>, is_closed: Bool }
+data Bank { rolls: List<Roll>, is_closed: Bool }
 
 type Disc { width: F64, sides: List<Segment>, tree: BoundsTree }
 
@@ -93,8 +93,8 @@ fn NeckEnds.new(necks: [Segment], limit: F64) -> NeckEnds {
 
 // Returns the necks that meet a bank, each once.
 fn NeckEnds.on(self, bank: Bank) -> List<Int> {
-  met = bank.steps.flat_map(step => {
-    @tree.overlapping(step.foot.bounds()).filter(at => step.meets(@lines[at], @limit))
+  met = bank.rolls.flat_map(roll => {
+    @tree.overlapping(roll.foot.bounds()).filter(at => roll.meets(@lines[at], @limit))
   })
 
   Set.of(met.map(line => line / 2)).keys()
@@ -107,17 +107,17 @@ fn Disc.sides_near(self, side: Segment) -> List<Segment> {
 
 fn Disc.banks_along(self, ring: [Point]) -> List<Bank> {
   sides = sides_around(ring)
-  var runs: List<List<Step>> = [[]]
+  var runs: List<List<Roll>> = [[]]
   for at, side in sides {
     near = @sides_near(side)
-    for step in steps_along(sides[(at - 1).floor_mod(sides.size)], side, @width / 2.0) {
-      blocked = step.track.parts_near(near, @width / 2.0 * (1.0 - slack))
+    for roll in rolls_along(sides[(at - 1).floor_mod(sides.size)], side, @width / 2.0) {
+      blocked = roll.track.parts_near(near, @width / 2.0 * (1.0 - slack))
       for part in blocked {
         if part.start > 0.0 { runs.push([]) }
-        runs[runs.size - 1].push(step.part(part))
+        runs[runs.size - 1].push(roll.part(part))
       }
 
-      if blocked.last()?.end != step.track.length() { runs.push([]) }
+      if blocked.last()?.end != roll.track.length() { runs.push([]) }
     }
   }
 
@@ -128,40 +128,40 @@ fn Disc.banks_along(self, ring: [Point]) -> List<Bank> {
     runs[0].append(first)
   }
 
-  runs.filter_map(steps => if steps.is_empty() { none } else { Bank { steps, is_closed } })
+  runs.filter_map(rolls => if rolls.is_empty() { none } else { Bank { rolls, is_closed } })
 }
 
 // Rolls around the corner that a side starts at, if that juts into the polygon, and then along it.
-fn steps_along(before: Segment, side: Segment, radius: F64) -> List<Step> {
+fn rolls_along(before: Segment, side: Segment, radius: F64) -> List<Roll> {
   (from, to) = (before.normal(), side.normal())
   turn = min(turn_between(from, to), 0.0)
   count = (-turn / max_turn).ceil().to_int() else panic("an angle is finite")
-  var steps = List<Step>()
+  var rolls = List<Roll>()
   for at in 0..count {
     // The track goes outside the true arc, or the corner itself would block it.
     angle = turn / F64(count)
     reach = from * (radius / (angle / 2.0).cos())
     ends = [at, at + 1].map(done => side.from + turned(reach, angle * F64(done)))
     foot = Segment { from: side.from, to: side.from }
-    steps.push(Step { side, foot, track: Segment { from: ends[0], to: ends[1] } })
+    rolls.push(Roll { side, foot, track: Segment { from: ends[0], to: ends[1] } })
   }
 
   track = Segment { from: side.from + to * radius, to: side.to + to * radius }
-  steps + [Step { side, foot: side, track }]
+  rolls + [Roll { side, foot: side, track }]
 }
 
 fn turned(arrow: Point, angle: F64) -> Point { arrow.rotate(point(angle.cos(), angle.sin())) }
 
-fn Step.part(self, part: Part) -> Step {
-  Step { ..self, foot: @foot.part(part), track: @track.part(part) }
+fn Roll.part(self, part: Part) -> Roll {
+  Roll { ..self, foot: @foot.part(part), track: @track.part(part) }
 }
 
 fn Bank.path(self) -> List<Point> {
-  starts = @steps.map(step => step.foot.from)
-  starts + [if @is_closed { starts[0] } else { @steps[@steps.size - 1].foot.to }]
+  starts = @rolls.map(roll => roll.foot.from)
+  starts + [if @is_closed { starts[0] } else { @rolls[@rolls.size - 1].foot.to }]
 }
 
-fn Bank.length(self) -> F64 { @steps.sum(step => step.foot.length()) }
+fn Bank.length(self) -> F64 { @rolls.sum(roll => roll.foot.length()) }
 
 // Measures in strides of half the limit, or the steps of a traced outline would add to the length.
 fn Bank.is_long_one_way(self, limit: F64) -> Bool {
@@ -189,7 +189,7 @@ fn Bank.is_long(self, limit: F64) -> Bool {
 
 // Says whether a neck starts here. A corner may be on two banks, so this also asks which way it
 // goes.
-fn Step.meets(self, neck: Segment, limit: F64) -> Bool {
+fn Roll.meets(self, neck: Segment, limit: F64) -> Bool {
   center = neck.from + neck.direction() * (limit / 2.0)
   @foot.is_near_point(neck.from, margin * limit)
     and (neck.from == neck.to or @track.is_near_point(center, margin * limit))
@@ -197,10 +197,10 @@ fn Step.meets(self, neck: Segment, limit: F64) -> Bool {
 
 // Returns the squarest of the lines that cross a stretch from the middles of its bank's sides.
 fn Disc.line_across(self, bank: Bank) -> Segment? {
-  lines = bank.steps.filter_map(step => {
-    if step.foot.from == step.foot.to { return none }
-    span = try @line_from(step.foot.middle(), step.side)
-    (span, span.direction().dot(step.side.normal()))
+  lines = bank.rolls.filter_map(roll => {
+    if roll.foot.from == roll.foot.to { return none }
+    span = try @line_from(roll.foot.middle(), roll.side)
+    (span, span.direction().dot(roll.side.normal()))
   })
 
   (try lines.max_by(((_, squareness)) => squareness)).0

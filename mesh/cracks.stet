@@ -43,11 +43,11 @@ pub fn find_cracks(divided: Division, asked: Design) -> List<Crack> {
 }
 
 fn walls_around_gaps(divided: Division, asked: Design) -> List<List<Wall>> {
-  (drawn, piece_of) = (divided.plane, number_pieces(divided))
+  (plane, piece_of) = (divided.plane, number_pieces(divided))
   var darts = List<Int>(), next = Map<Int, Int>()
   for face, origin in divided.origins {
     if origin is not none { continue }
-    for ring in drawn.faces[face].rings {
+    for ring in plane.faces[face].rings {
       darts.extend(ring)
       for at, dart in ring { next[dart] = ring[(at + 1) % ring.size] }
     }
@@ -64,8 +64,8 @@ fn walls_around_gaps(divided: Division, asked: Design) -> List<List<Wall>> {
   for first in darts {
     var ring = List<Wall>(), dart = first
     while next.swap_remove(dart) is some(after) {
-      if piece_of[drawn.across(dart)] is some(piece) {
-        ring.push(Wall { piece, side: drawn.segment(dart) })
+      if piece_of[plane.across(dart)] is some(piece) {
+        ring.push(Wall { piece, side: plane.segment(dart) })
       }
 
       dart = after
@@ -79,17 +79,17 @@ fn walls_around_gaps(divided: Division, asked: Design) -> List<List<Wall>> {
 
 // Returns the pairs of darts, of those around gaps, that end where two pieces were merged together.
 fn merged_touches(divided: Division, darts: [Int], asked: Design) -> List<(Int, Int)> {
-  drawn = divided.plane
+  plane = divided.plane
   var outlines = Map<Int, Outlines>(), found = List<(Int, Int)>()
-  for end, arriving in darts.group_by(dart => drawn.starts[twin(dart)]) {
+  for end, arriving in darts.group_by(dart => plane.starts[twin(dart)]) {
     [one, other] = arriving else continue
-    for face in [drawn.across(one), drawn.across(other)] {
+    for face in [plane.across(one), plane.across(other)] {
       _ = outlines.get_or_insert_by(face, () => Outlines(divided.drawn_rings(face, asked)))
     }
 
-    first = outlines.get(drawn.across(one)) else panic("it was just added")
-    second = outlines.get(drawn.across(other)) else panic("it was just added")
-    if are_apart(first, second, drawn.points[end], snap_of(asked)) { found.push((one, other)) }
+    first = outlines.get(plane.across(one)) else panic("it was just added")
+    second = outlines.get(plane.across(other)) else panic("it was just added")
+    if are_apart(first, second, plane.points[end], snap_of(asked)) { found.push((one, other)) }
   }
 
   found

@@ -20,9 +20,9 @@ pub spec fn Division.is_sound(self) -> Bool {
 pub fn Division.new(asked: Design) -> Division fails Problem {
   claim if succeeds { result.is_sound() }
 
-  drawn = Overlay(polygons_of(asked), snap_of(asked))
-  origins = drawn.covers.map(cover => origin_of(cover))
-  overlaid = Division { plane: drawn.plane, origins }
+  overlay = Overlay(polygons_of(asked), snap_of(asked))
+  origins = overlay.covers.map(cover => origin_of(cover))
+  overlaid = Division { plane: overlay.plane, origins }
   overlaid.joined_across(overlaid.darts_inside_polygons())
 }
 
@@ -60,7 +60,7 @@ pub fn Division.joined_across(self, darts: [Int]) -> Division {
     beside.extend([group_origins[left], group_origins[right]])
   }
 
-  @redrawn(links, beside)
+  @relinked(links, beside)
 }
 
 // Replaces each chain of darts by one link between its ends. No other link may be in the way.
@@ -79,20 +79,20 @@ pub fn Division.straightened(self, chains: [List<Int>]) -> Division {
     beside.extend([@origins[@plane.face_of[first]], @origins[@plane.across(first)]])
   }
 
-  @redrawn(links, beside)
+  @relinked(links, beside)
 }
 
-// Draws other links between the same points. `beside` has the origin on each new dart's left.
-fn Division.redrawn(self, links: [(Int, Int)], beside: [Origin?]) -> Division {
+// Puts other links between the same points. `beside` has the origin on each new dart's left.
+fn Division.relinked(self, links: [(Int, Int)], beside: [Origin?]) -> Division {
   claim result.is_sound()
 
-  drawn = Plane(copy @plane.points, links)
-  var origins = List<Origin?>.filled(drawn.faces.size, none)
-  for dart, face in drawn.face_of {
+  plane = Plane(copy @plane.points, links)
+  var origins = List<Origin?>.filled(plane.faces.size, none)
+  for dart, face in plane.face_of {
     if origins[face] is none { origins[face] = beside[dart] }
   }
 
-  Division { plane: drawn, origins }
+  Division { plane, origins }
 }
 
 // Returns each piece's face and origin, in the order of the mesh and then of the silhouettes.

@@ -40,12 +40,12 @@ spec fn times_in_edges(edges: [Edge], dart: Int) -> Int {
 }
 
 // An edge's path is its darts laid end to end, and each of those is between the edge's own pieces.
-pub spec fn follows_plane(edge: Edge, drawn: Plane, piece_of: [Int?]) -> Bool {
+pub spec fn follows_plane(edge: Edge, plane: Plane, piece_of: [Int?]) -> Bool {
   edge.darts.size > 0 and edge.path.size == edge.darts.size + 1 and every at, dart in edge.darts {
-    piece_beside(dart, drawn, piece_of) == edge.left
-      and piece_beside(twin(dart), drawn, piece_of) == edge.right
-      and starts_at(dart, edge.path[at], drawn)
-      and starts_at(twin(dart), edge.path[at + 1], drawn)
+    piece_beside(dart, plane, piece_of) == edge.left
+      and piece_beside(twin(dart), plane, piece_of) == edge.right
+      and starts_at(dart, edge.path[at], plane)
+      and starts_at(twin(dart), edge.path[at + 1], plane)
   }
 }
 
@@ -73,13 +73,13 @@ spec fn Edge.end_for(self, piece: Int) -> Point? {
   if @left == piece { @path.last() } else { @path.first() }
 }
 
-spec fn piece_beside(dart: Int, drawn: Plane, piece_of: [Int?]) -> Int? {
-  try piece_of.get(try drawn.face_of.get(dart))
+spec fn piece_beside(dart: Int, plane: Plane, piece_of: [Int?]) -> Int? {
+  try piece_of.get(try plane.face_of.get(dart))
 }
 
-spec fn starts_at(dart: Int, place: Point?, drawn: Plane) -> Bool {
-  drawn.starts.get(dart) is some(start)
-    and drawn.points.get(start) is some(found)
+spec fn starts_at(dart: Int, place: Point?, plane: Plane) -> Bool {
+  plane.starts.get(dart) is some(start)
+    and plane.points.get(start) is some(found)
     and identical(some(found), place)
 }
 
@@ -104,37 +104,37 @@ pub fn Layout.new(divided: Division) -> Layout {
     }
   }
 
-  drawn = divided.plane
-  is_corner = find_corners(drawn)
+  plane = divided.plane
+  is_corner = find_corners(plane)
   pieces = divided.pieces()
   piece_of = number_pieces(divided)
-  runs = pieces.map(((face, _)) => split_face(drawn, face, is_corner))
+  runs = pieces.map(((face, _)) => split_face(plane, face, is_corner))
 
   var found = List<Edge>()
   for left, rings in runs {
     invariant if is_ready {
       every dart: Size {
-        if piece_beside(dart, drawn, piece_of) is some(piece) and piece < left {
-          piece_beside(twin(dart), drawn, piece_of) != piece
+        if piece_beside(dart, plane, piece_of) is some(piece) and piece < left {
+          piece_beside(twin(dart), plane, piece_of) != piece
         }
       }
     }
 
     invariant if is_ready {
-      every edge in found { follows_plane(edge, drawn, piece_of) }
+      every edge in found { follows_plane(edge, plane, piece_of) }
     }
 
     invariant if is_ready {
       every dart: Int {
         times_in_edges(found, dart) == Int(
-          stands_for_link(dart, drawn, piece_of)
-            and piece_beside(dart, drawn, piece_of) is some(piece)
+          stands_for_link(dart, plane, piece_of)
+            and piece_beside(dart, plane, piece_of) is some(piece)
             and piece < left
         )
       }
     }
 
-    found.append(edges_along(left, rings, drawn, piece_of))
+    found.append(edges_along(left, rings, plane, piece_of))
   }
 
   edges = found.sorted_by(edge => edge.right is none)
@@ -149,10 +149,10 @@ pub fn Layout.new(divided: Division) -> Layout {
       runs[piece],
       edges,
       starting_with,
-      proof_only(drawn),
+      proof_only(plane),
       proof_only(piece_of),
     )
-    regions.push(Region { origin, area: drawn.faces[face].area, rings })
+    regions.push(Region { origin, area: plane.faces[face].area, rings })
   }
 
   Layout { regions, edges }
@@ -175,15 +175,15 @@ fn edges_around(
   rings: Runs,
   edges: [Edge],
   starting_with: Map<Int, Int>,
-  drawn: ProofOnly<Plane>,
+  plane: ProofOnly<Plane>,
   piece_of: ProofOnly<List<Int?>>,
 ) -> List<List<Int>> {
-  spec is_ready = drawn.is_sound()
+  spec is_ready = plane.is_sound()
     and are_distinct(edges)
-    and every edge in edges { follows_plane(edge, drawn, piece_of) }
-    and every runs in rings { closes_up(runs, drawn) }
+    and every edge in edges { follows_plane(edge, plane, piece_of) }
+    and every runs in rings { closes_up(runs, plane) }
     and every dart: Int {
-      times_in_runs(rings, dart) == Int(piece_beside(dart, drawn, piece_of) == piece)
+      times_in_runs(rings, dart) == Int(piece_beside(dart, plane, piece_of) == piece)
     }
 
   claim if is_ready { surrounds(result, piece, edges) }
@@ -216,7 +216,7 @@ fn edges_around(
       prove every other, edge in edges {
         if is_ready { run.count_of(edge.marker(piece)) == Int(other == at) }
       } by {
-        marks_one_run(other, at, run, piece, edges, drawn, piece_of)
+        marks_one_run(other, at, run, piece, edges, plane, piece_of)
       }
 
       ring.push(at)
@@ -224,11 +224,11 @@ fn edges_around(
 
     prove every k, at in ring {
       if is_ready {
-        starts_at(runs[k][0], edges[at].start_for(piece), drawn)
-          and starts_at(twin(runs[k][runs[k].size - 1]), edges[at].end_for(piece), drawn)
+        starts_at(runs[k][0], edges[at].start_for(piece), plane)
+          and starts_at(twin(runs[k][runs[k].size - 1]), edges[at].end_for(piece), plane)
       }
     } by {
-      has_ends_of(edges[at], runs[k], piece, drawn, piece_of)
+      has_ends_of(edges[at], runs[k], piece, plane, piece_of)
     }
 
     prove if is_ready { joins_up(ring, piece, edges) }
@@ -266,29 +266,29 @@ pub fn number_pieces(divided: Division) -> List<Int?> {
 }
 
 // A shared edge has a run on each side, and the one from its first piece stands for it.
-fn edges_along(left: Int, rings: Runs, drawn: Plane, piece_of: [Int?]) -> List<Edge> {
-  spec is_ready = drawn.is_sound()
+fn edges_along(left: Int, rings: Runs, plane: Plane, piece_of: [Int?]) -> List<Edge> {
+  spec is_ready = plane.is_sound()
     and every runs in rings {
-      every run in runs { is_run(run, drawn) }
+      every run in runs { is_run(run, plane) }
     }
     and every dart: Int {
-      times_in_runs(rings, dart) == Int(piece_beside(dart, drawn, piece_of) == left)
+      times_in_runs(rings, dart) == Int(piece_beside(dart, plane, piece_of) == left)
     }
 
   claim if is_ready {
-    every edge in result { follows_plane(edge, drawn, piece_of) }
+    every edge in result { follows_plane(edge, plane, piece_of) }
   }
 
   claim if is_ready {
     every dart: Int {
       times_in_edges(result, dart)
-        == if stands_for_link(dart, drawn, piece_of) { times_in_runs(rings, dart) } else { 0 }
+        == if stands_for_link(dart, plane, piece_of) { times_in_runs(rings, dart) } else { 0 }
     }
   }
 
   claim if is_ready {
     every dart: Size {
-      times_in_runs(rings, dart) == 0 or piece_beside(twin(dart), drawn, piece_of) != left
+      times_in_runs(rings, dart) == 0 or piece_beside(twin(dart), plane, piece_of) != left
     }
   }
 
@@ -296,21 +296,21 @@ fn edges_along(left: Int, rings: Runs, drawn: Plane, piece_of: [Int?]) -> List<E
   for ring, runs in rings {
     invariant if is_ready {
       every dart: Size {
-        times_in_runs(rings[..ring], dart) == 0 or piece_beside(twin(dart), drawn, piece_of) != left
+        times_in_runs(rings[..ring], dart) == 0 or piece_beside(twin(dart), plane, piece_of) != left
       }
     }
 
     for at, run in runs {
       invariant if is_ready {
         every dart: Size {
-          times_in(runs[..at], dart) == 0 or piece_beside(twin(dart), drawn, piece_of) != left
+          times_in(runs[..at], dart) == 0 or piece_beside(twin(dart), plane, piece_of) != left
         }
       }
 
       invariant if is_ready {
         every dart: Int {
           times_in_edges(edges, dart)
-            == if stands_for_link(dart, drawn, piece_of) {
+            == if stands_for_link(dart, plane, piece_of) {
               times_in_runs(rings[..ring], dart) + times_in(runs[..at], dart)
             } else {
               0
@@ -323,19 +323,19 @@ fn edges_along(left: Int, rings: Runs, drawn: Plane, piece_of: [Int?]) -> List<E
       }
 
       prove if is_ready {
-        every dart in run { piece_beside(dart, drawn, piece_of) == left }
+        every dart in run { piece_beside(dart, plane, piece_of) == left }
       }
 
-      right = piece_of[drawn.across(run[0])]
+      right = piece_of[plane.across(run[0])]
       prove if is_ready {
-        every dart in run { piece_beside(twin(dart), drawn, piece_of) == right }
+        every dart in run { piece_beside(twin(dart), plane, piece_of) == right }
       }
 
       if right == left { panic("no link has the same face on both sides") }
       if right is some(other) and other < left { continue }
-      path = drawn.corners(run + [twin(run[run.size - 1])])
+      path = plane.corners(run + [twin(run[run.size - 1])])
       prove if is_ready {
-        follows_plane(Edge { darts: run, path, left, right }, drawn, piece_of)
+        follows_plane(Edge { darts: run, path, left, right }, plane, piece_of)
       }
 
       edges.push(Edge { darts: run, path, left, right })
@@ -346,48 +346,48 @@ fn edges_along(left: Int, rings: Runs, drawn: Plane, piece_of: [Int?]) -> List<E
 }
 
 // Says of each point whether edges end there, because boundaries meet or one turns sharply.
-fn find_corners(drawn: Plane) -> List<Bool> {
-  var directions = List.filled(drawn.points.size, List<Point>())
-  for dart, start in drawn.starts { directions[start].push(drawn.segment(dart).direction()) }
+fn find_corners(plane: Plane) -> List<Bool> {
+  var directions = List.filled(plane.points.size, List<Point>())
+  for dart, start in plane.starts { directions[start].push(plane.segment(dart).direction()) }
   directions.map(fan => fan.size != 2 or -fan[0].dot(fan[1]) < corner_turn.cos())
 }
 
-fn split_face(drawn: Plane, face: Int, is_corner: [Bool]) -> Runs {
-  spec is_ready = drawn.is_sound() and 0 <= face < drawn.faces.size
+fn split_face(plane: Plane, face: Int, is_corner: [Bool]) -> Runs {
+  spec is_ready = plane.is_sound() and 0 <= face < plane.faces.size
 
   claim if is_ready {
-    every runs in result { closes_up(runs, drawn) }
+    every runs in result { closes_up(runs, plane) }
   }
 
   claim if is_ready {
     every dart: Int {
-      times_in_runs(result, dart) == Int(drawn.face_of.get(dart) == face)
+      times_in_runs(result, dart) == Int(plane.face_of.get(dart) == face)
     }
   }
 
-  rings = drawn.faces[face].rings
+  rings = plane.faces[face].rings
   var split = Runs()
   for at, ring in rings {
     invariant if is_ready {
       every dart: Int { times_in_runs(split, dart) == times_in(rings[..at], dart) }
     }
 
-    split.push(split_at_corners(drawn, ring, is_corner))
+    split.push(split_at_corners(plane, ring, is_corner))
   }
 
   split
 }
 
-fn split_at_corners(drawn: Plane, ring: [Int], is_corner: [Bool]) -> List<List<Int>> {
-  spec is_ready = is_ring(ring, drawn.starts)
+fn split_at_corners(plane: Plane, ring: [Int], is_corner: [Bool]) -> List<List<Int>> {
+  spec is_ready = is_ring(ring, plane.starts)
 
-  claim if is_ready { closes_up(result, drawn) }
+  claim if is_ready { closes_up(result, plane) }
   claim if is_ready {
     every dart: Int { times_in(result, dart) == ring.count_of(dart) }
   }
 
   // A ring with no corner starts at its lowest-numbered point, so that both its sides agree.
-  first = ring.find_min_by(dart => (not is_corner[drawn.starts[dart]], drawn.starts[dart]))
+  first = ring.find_min_by(dart => (not is_corner[plane.starts[dart]], plane.starts[dart]))
     else panic("a ring has darts")
 
   darts = ring[first..] + ring[..first]
@@ -407,12 +407,12 @@ fn split_at_corners(drawn: Plane, ring: [Int], is_corner: [Bool]) -> List<List<I
       every at in 1..runs.size {
         runs[at - 1].last() is some(last)
           and runs[at].first() is some(next)
-          and leads_to(last, next, drawn.starts)
+          and leads_to(last, next, plane.starts)
       }
     }
 
     invariant if is_ready {
-      every run in runs { is_run(run, drawn) }
+      every run in runs { is_run(run, plane) }
     }
 
     invariant if is_ready {
@@ -421,15 +421,15 @@ fn split_at_corners(drawn: Plane, ring: [Int], is_corner: [Bool]) -> List<List<I
 
     invariant if is_ready {
       every at in start..end {
-        drawn.face_of.get(twin(darts[at])) == drawn.face_of.get(twin(darts[start]))
+        plane.face_of.get(twin(darts[at])) == plane.face_of.get(twin(darts[start]))
       }
     }
 
     // The face on the right should only change at a corner, but the proof doesn't have to know
     // that.
     if end < darts.size
-        and not is_corner[drawn.starts[darts[end]]]
-        and drawn.across(darts[end]) == drawn.across(darts[start]) {
+        and not is_corner[plane.starts[darts[end]]]
+        and plane.across(darts[end]) == plane.across(darts[start]) {
       continue
     }
 

@@ -77,12 +77,12 @@ fn fate_of(welded: Division, crumb: Int, crumbs: Set<Int>, asked: Design) -> Fat
 // Says whether giving a dart's face to the one across it would add a hair of over some length. The
 // hair is whatever part of the face isn't alongside its heir.
 fn makes_hair(welded: Division, dart: Int, length: F64, snap: F64) -> Bool {
-  (drawn, heir) = (welded.plane, welded.plane.across(dart))
+  (plane, heir) = (welded.plane, welded.plane.across(dart))
   if welded.origins[heir] is none { return false }
   var shared = List<Segment>(), others = List<Segment>()
-  for each in drawn.faces[drawn.face_of[dart]].darts() {
-    edit sides = if drawn.across(each) == heir { shared } else { others }
-    sides.push(drawn.segment(each))
+  for each in plane.faces[plane.face_of[dart]].darts() {
+    edit sides = if plane.across(each) == heir { shared } else { others }
+    sides.push(plane.segment(each))
   }
 
   (tree, width) = (BoundsTree(shared.map(side => side.bounds())), max_crumb_width * snap)

@@ -27,15 +27,15 @@ data Stop { place: Point, drawn_turn: F64, is_first: Bool, is_fixed: Bool }
 pub fn smooth_edges(take welded: Division, asked: Design) -> Division {
   claim if (old welded).is_sound() { result.is_sound() }
 
-  (drawn, snap) = (welded.plane, snap_of(asked))
+  (plane, snap) = (welded.plane, snap_of(asked))
   var drawings = Map<Int, Drawing>(), detours = List<List<Int>>()
   for darts in shared_boundaries(welded) {
-    path = drawn.corners(darts + [twin(darts[darts.size - 1])])
+    path = plane.corners(darts + [twin(darts[darts.size - 1])])
     if every at in 1..darts.size { turn_at(path[at - 1], path[at], path[at + 1]) <= max_kink } {
       continue
     }
 
-    (first, second) = (drawn.face_of[darts[0]], drawn.across(darts[0]))
+    (first, second) = (plane.face_of[darts[0]], plane.across(darts[0]))
     for face in [first, second] {
       _ = drawings.get_or_insert_by(face, () => Drawing(welded, face, asked))
     }
@@ -48,15 +48,15 @@ pub fn smooth_edges(take welded: Division, asked: Design) -> Division {
     }
   }
 
-  if detours.is_empty() { welded } else { welded.straightened(safe_to_skip(detours, drawn, snap)) }
+  if detours.is_empty() { welded } else { welded.straightened(safe_to_skip(detours, plane, snap)) }
 }
 
 // Returns the darts between each two pieces, from one junction to the next, with the piece that was
 // drawn first on their left.
 fn shared_boundaries(welded: Division) -> List<List<Int>> {
-  drawn = welded.plane
-  var degrees = List.filled(drawn.points.size, 0), found = List<List<Int>>()
-  for start in drawn.starts { degrees[start] += 1 }
+  plane = welded.plane
+  var degrees = List.filled(plane.points.size, 0), found = List<List<Int>>()
+  for start in plane.starts { degrees[start] += 1 }
   ranks = welded.origins.map(origin => origin.map(each => match each {
     :silhouette(at) => (0, at)
     :cells(cells) => (1, cells[0])
@@ -64,14 +64,14 @@ fn shared_boundaries(welded: Division) -> List<List<Int>> {
 
   for face, rank in ranks {
     own = rank else continue
-    for ring in drawn.faces[face].rings {
+    for ring in plane.faces[face].rings {
       // Points are numbered as they're drawn, so a ring with no junction starts at one of its own.
-      start = ring.find_min_by(dart => (degrees[drawn.starts[dart]] == 2, drawn.starts[dart]))
+      start = ring.find_min_by(dart => (degrees[plane.starts[dart]] == 2, plane.starts[dart]))
         else panic("a ring has darts")
       for at, dart in ring[start..] + ring[..start] {
-        other = ranks[drawn.across(dart)] else continue
+        other = ranks[plane.across(dart)] else continue
         if other <= own { continue }
-        if at == 0 or degrees[drawn.starts[dart]] != 2 { found.push([]) }
+        if at == 0 or degrees[plane.starts[dart]] != 2 { found.push([]) }
         found[found.size - 1].push(dart)
       }
     }
@@ -228,19 +228,19 @@ fn is_nearly_straight(path: [Point], limit: F64) -> Bool {
 
 // Returns the detours that can each be replaced by one link. That mustn't stray from the detour,
 // pass over another point, or be a link already.
-fn safe_to_skip(detours: [List<Int>], drawn: Plane, snap: F64) -> List<List<Int>> {
-  places = Set.of(drawn.starts).map(start => drawn.points[start])
+fn safe_to_skip(detours: [List<Int>], plane: Plane, snap: F64) -> List<List<Int>> {
+  places = Set.of(plane.starts).map(start => plane.points[start])
   tree = BoundsTree(places.map(place => Bounds.at(place)))
   var links = Set<(Int, Int)>(), safe = List<List<Int>>()
-  for dart, start in drawn.starts { links.add((start, drawn.starts[twin(dart)])) }
+  for dart, start in plane.starts { links.add((start, plane.starts[twin(dart)])) }
   for darts in detours {
     last = twin(darts[darts.size - 1])
-    (from, to, path) = (drawn.starts[darts[0]], drawn.starts[last], drawn.corners(darts + [last]))
+    (from, to, path) = (plane.starts[darts[0]], plane.starts[last], plane.corners(darts + [last]))
     if from == to or links.has((from, to)) or not is_nearly_straight(path, max_slide * snap) {
       continue
     }
 
-    chord = Segment { from: drawn.points[from], to: drawn.points[to] }
+    chord = Segment { from: plane.points[from], to: plane.points[to] }
     is_blocked = tree.overlapping(Bounds.around(path).grown(snap)).any(at => {
       place = places[at]
       chord.is_near_point(place, max_slide * snap)

@@ -11,12 +11,12 @@ import ./allowances { max_merge, max_rounding, max_shift, max_spread, max_stray 
 // rounds, unless many sides cross within a few snaps of each other.
 const max_rounds = 64
 
-// A straight part of a polygon's ring, as it was drawn. `given` is the design's own side, which
-// `segment` may be a moved part of.
-pub data Stroke { segment: Segment, polygon: Int, given: Segment }
+// A straight part of a polygon's ring, as it's added to a network. `drawn` is the design's own
+// side, which `segment` may be a moved part of.
+pub data Strand { segment: Segment, polygon: Int, drawn: Segment }
 
-// A stroke, or a part of one, between two of the network's points. `drawn` is the whole stroke.
-pub data Side { from: Int, to: Int, polygon: Int, drawn: Segment, given: Segment }
+// A strand, or a part of one, between two of the network's points. `whole` is all of the strand.
+pub data Side { from: Int, to: Int, polygon: Int, whole: Segment, drawn: Segment }
 
 // The sides around a place couldn't be made to meet cleanly.
 pub data Tangled { near: Point }
@@ -28,15 +28,15 @@ pub type Network {
   pub readonly sides: List<Side> = [],
   points_by_square: Map<(Int, Int), List<Int>> = Map(),
 
-  // The stroke that each link first came from. Sides that share a link share this, so they go on
+  // The strand that each link first came from. Sides that share a link share this, so they go on
   // being split alike.
-  drawn_as: Map<(Int, Int), Segment> = Map(),
+  strand_of: Map<(Int, Int), Segment> = Map(),
 }
 
-pub fn strokes_around(ring: [Point], polygon: Int) -> List<Stroke> {
+pub fn strands_around(ring: [Point], polygon: Int) -> List<Strand> {
   List.filled_by(ring.size, at => {
     segment = side_at(ring, at)
-    Stroke { segment, polygon, given: segment }
+    Strand { segment, polygon, drawn: segment }
   })
 }
 
@@ -46,34 +46,34 @@ pub fn Side.link(self) -> (Int, Int) { (min(@from, @to), max(@from, @to)) }
 // A point within `snap` of a side is taken to be on it, and points within twice that are merged.
 pub fn Network.new(snap: F64) -> Network { Network { snap, stray_limit: max_stray * snap } }
 
-// Adds the strokes of some whole rings. All the points are chosen before any corner is moved to its
+// Adds the strands of some whole rings. All the points are chosen before any corner is moved to its
 // nearest, so that every ring that has a corner gets the same point for it.
-pub fn Network.add(edit self, strokes: [Stroke]) {
-  for stroke in strokes { _ = @weld(stroke.segment.from) }
-  for stroke in strokes {
-    from = @weld(stroke.segment.from)
-    to = @weld(stroke.segment.to)
+pub fn Network.add(edit self, strands: [Strand]) {
+  for strand in strands { _ = @weld(strand.segment.from) }
+  for strand in strands {
+    from = @weld(strand.segment.from)
+    to = @weld(strand.segment.to)
     if from != to {
       @add_side(Side {
         from,
         to,
-        polygon: stroke.polygon,
-        drawn: stroke.segment,
-        given: stroke.given,
+        polygon: strand.polygon,
+        whole: strand.segment,
+        drawn: strand.drawn,
       })
     }
   }
 }
 
 fn Network.add_side(edit self, side: Side) {
-  _ = @drawn_as.get_or_insert(side.link(), side.drawn)
+  _ = @strand_of.get_or_insert(side.link(), side.whole)
   @sides.push(side)
 }
 
-// Adds strokes whose corners move to meet the points that are here. They're first split at each
+// Adds strands whose corners move to meet the points that are here. They're first split at each
 // other's corners. Otherwise a corner could be moved off the side that it was drawn on, and leave a
 // crack or an overlap between two cells.
-pub fn Network.add_beneath(edit self, mesh: [Stroke]) {
+pub fn Network.add_beneath(edit self, mesh: [Strand]) {
   if @points.is_empty() {  // Then nothing can move them.
     @add(mesh)
     return
@@ -84,7 +84,7 @@ pub fn Network.add_beneath(edit self, mesh: [Stroke]) {
   settled.split_until_settled(false)
   for place in settled.points { _ = @weld(place) }  // This numbers them in the order of drawing.
   @add(settled.sides.map(side => {
-    Stroke { segment: settled.segment(side), polygon: side.polygon, given: side.given }
+    Strand { segment: settled.segment(side), polygon: side.polygon, drawn: side.drawn }
   }))
 }
 
@@ -116,7 +116,7 @@ pub fn Network.split_sides(edit self) {
   // This pass may refuse no split, since sides that touch have to end up sharing a point.
   var finer = Network { snap: @snap * max_rounding, stray_limit: F64.infinity() }
   for known in @points { _ = finer.weld(known) }  // None merge, so each keeps its number.
-  for side in @sides { finer.add_side(Side { ..side, drawn: @segment(side) }) }
+  for side in @sides { finer.add_side(Side { ..side, whole: @segment(side) }) }
   finer.split_until_settled(true)
   self = finer
 }
@@ -181,12 +181,12 @@ fn Network.shortens(self, side: Side, stops: [Int]) -> Bool {
 // has been moved right past that end.
 fn Network.has_to_meet(self, side: Side, other: Side, end: Point) -> Bool {
   now = @segment(side)
-  drawn = @drawn_as.get(side.link()) else panic("a link is noted as its first side is added")
+  whole = @strand_of.get(side.link()) else panic("a link is noted as its first side is added")
   touches = now.is_near_point(end, @snap)
-  touched = drawn.is_near_point(other.drawn.nearest(end), @snap)
-  passed = (now.nearest(end) - end).dot(drawn.nearest(end) - end) < 0.0
-  (touches and drawn.is_near_point(end, @stray_limit))
-    or ((touched or passed) and drawn.is_near_point(end, max_shift * @snap))
+  touched = whole.is_near_point(other.whole.nearest(end), @snap)
+  passed = (now.nearest(end) - end).dot(whole.nearest(end) - end) < 0.0
+  (touches and whole.is_near_point(end, @stray_limit))
+    or ((touched or passed) and whole.is_near_point(end, max_shift * @snap))
 }
 
 fn Network.add_in_parts(edit self, side: Side, stops: [Int]) {

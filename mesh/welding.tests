@@ -2,7 +2,7 @@ import ../geometry/shapes { point }
 
 fn welded(first: [Point], second: [Point]) -> Network {
   var network = Network(0.01)
-  network.add(strokes_around(first, 0) + strokes_around(second, 1))
+  network.add(strands_around(first, 0) + strands_around(second, 1))
   network.split_sides()
   network
 }

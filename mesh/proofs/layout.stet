@@ -3,17 +3,17 @@
 part of layout
 
 // A run's darts lead on from each other, and all have the same face on their right.
-spec fn is_run(darts: [Int], drawn: Plane) -> Bool {
-  is_chain(darts, drawn.starts) and every dart in darts {
-    drawn.face_of.get(twin(dart)) == drawn.face_of.get(twin(darts[0]))
+spec fn is_run(darts: [Int], plane: Plane) -> Bool {
+  is_chain(darts, plane.starts) and every dart in darts {
+    plane.face_of.get(twin(dart)) == plane.face_of.get(twin(darts[0]))
   }
 }
 
 // Each run leads on from the one before it, all the way around.
-spec fn closes_up(runs: [List<Int>], drawn: Plane) -> Bool {
-  every run in runs { is_run(run, drawn) } and every at, run in runs {
+spec fn closes_up(runs: [List<Int>], plane: Plane) -> Bool {
+  every run in runs { is_run(run, plane) } and every at, run in runs {
     spec before = runs[if at == 0 { runs.size - 1 } else { at - 1 }]
-    leads_to(before[before.size - 1], run[0], drawn.starts)
+    leads_to(before[before.size - 1], run[0], plane.starts)
   }
 }
 
@@ -24,9 +24,9 @@ spec fn times_in_runs(rings: Runs, dart: Int) -> Int {
 }
 
 // Of a link's two darts, this is true of the one that goes into an edge.
-spec fn stands_for_link(dart: Int, drawn: Plane, piece_of: [Int?]) -> Bool {
-  left = piece_beside(dart, drawn, piece_of) else return false
-  right = piece_beside(twin(dart), drawn, piece_of) else return true
+spec fn stands_for_link(dart: Int, plane: Plane, piece_of: [Int?]) -> Bool {
+  left = piece_beside(dart, plane, piece_of) else return false
+  right = piece_beside(twin(dart), plane, piece_of) else return true
   left < right
 }
 
@@ -51,11 +51,11 @@ proof fn marks_one_run(
   run: [Int],
   piece: Int,
   edges: [Edge],
-  drawn: Plane,
+  plane: Plane,
   piece_of: [Int?],
 ) {
   require 0 <= other < edges.size, 0 <= at < edges.size, are_distinct(edges)
-  require follows_plane(edges[at], drawn, piece_of), follows_plane(edges[other], drawn, piece_of)
+  require follows_plane(edges[at], plane, piece_of), follows_plane(edges[other], plane, piece_of)
   require edges[at].is_along(run, piece), every dart: Int { run.count_of(dart) <= 1 }
 
   claim run.count_of(edges[other].marker(piece)) == Int(other == at)
@@ -64,7 +64,7 @@ proof fn marks_one_run(
   if other == at {
     prove run[if edges[at].left == piece { 0 } else { run.size - 1 }] == edges[at].marker(piece)
   } else {
-    prove 0 <= dart < drawn.face_of.size
+    prove 0 <= dart < plane.face_of.size
     prove edges[other].darts.count_of(dart) > 0
     prove edges[at].darts.count_of(dart) + edges[other].darts.count_of(dart)
       <= times_in_edges(edges, dart)
@@ -74,9 +74,9 @@ proof fn marks_one_run(
   }
 }
 
-proof fn has_ends_of(edge: Edge, run: [Int], piece: Int, drawn: Plane, piece_of: [Int?]) {
-  require follows_plane(edge, drawn, piece_of), edge.is_along(run, piece), run.size > 0
+proof fn has_ends_of(edge: Edge, run: [Int], piece: Int, plane: Plane, piece_of: [Int?]) {
+  require follows_plane(edge, plane, piece_of), edge.is_along(run, piece), run.size > 0
 
-  claim starts_at(run[0], edge.start_for(piece), drawn)
-  claim starts_at(twin(run[run.size - 1]), edge.end_for(piece), drawn)
+  claim starts_at(run[0], edge.start_for(piece), plane)
+  claim starts_at(twin(run[run.size - 1]), edge.end_for(piece), plane)
 }
