@@ -14,6 +14,11 @@ pub fn distance(a: Point, b: Point) -> F64 { (b - a).length() }
 // Returns the angle from one direction to another, which is positive to the left.
 pub fn turn_between(from: Point, to: Point) -> F64 { from.cross(to).atan2(from.dot(to)) }
 
+// Returns how far a path turns at a place, either way.
+pub fn turn_at(before: Point, place: Point, after: Point) -> F64 {
+  turn_between(place - before, after - place).abs()
+}
+
 // Says whether two paths run between the same two places.
 pub spec fn have_same_ends(one: [Point], other: [Point]) -> Bool {
   is_same_place(one.first(), other.first()) and is_same_place(one.last(), other.last())

@@ -1,12 +1,12 @@
 // Finds the pairs of pieces that almost adjoin.
 
 import ../design { Design, snap_of }
-import ../geometry/bounds_tree { BoundsTree }
 import ../geometry/gaps { Wall, find_gaps }
-import ../geometry/shapes { Bounds, Point, Segment, sides_around }
+import ../geometry/shapes { Point }
 import ./allowances { max_shift }
 import ./division { Division }
 import ./layout { number_pieces }
+import ./outlines { FaceOutlines, Outlines }
 import ./plane { twin }
 
 // A line across the empty space between two pieces, from the first to the second.
@@ -80,15 +80,11 @@ fn walls_around_gaps(divided: Division, asked: Design) -> List<List<Wall>> {
 // Returns the pairs of darts, of those around gaps, that end where two pieces were merged together.
 fn merged_touches(divided: Division, darts: [Int], asked: Design) -> List<(Int, Int)> {
   plane = divided.plane
-  var outlines = Map<Int, Outlines>(), found = List<(Int, Int)>()
+  var outlines = FaceOutlines(), found = List<(Int, Int)>()
   for end, arriving in darts.group_by(dart => plane.starts[twin(dart)]) {
     [one, other] = arriving else continue
-    for face in [plane.across(one), plane.across(other)] {
-      _ = outlines.get_or_insert_by(face, () => Outlines(divided.drawn_rings(face, asked)))
-    }
-
-    first = outlines.get(plane.across(one)) else panic("it was just added")
-    second = outlines.get(plane.across(other)) else panic("it was just added")
+    first = outlines.of(plane.across(one), divided, asked)
+    second = outlines.of(plane.across(other), divided, asked)
     if are_apart(first, second, plane.points[end], snap_of(asked)) { found.push((one, other)) }
   }
 
@@ -97,20 +93,8 @@ fn merged_touches(divided: Division, darts: [Int], asked: Design) -> List<(Int, 
 
 // Says whether two pieces that touch at a place were drawn over a snap apart there.
 fn are_apart(one: Outlines, other: Outlines, place: Point, snap: F64) -> Bool {
-  (sides, faced) = (one.near(place, max_shift * snap), other.near(place, max_shift * snap))
+  (sides, faced) =
+    (one.sides_near(place, max_shift * snap), other.sides_near(place, max_shift * snap))
   not (sides.is_empty() or faced.is_empty())
     and sides.all(side => not faced.any(each => each.is_near_point(side.nearest(place), snap)))
-}
-
-// The sides that a piece was drawn with.
-type Outlines { sides: List<Segment>, tree: BoundsTree }
-
-fn Outlines.new(rings: [List<Point>]) -> Outlines {
-  sides = rings.flat_map(ring => sides_around(ring))
-  Outlines { sides, tree: BoundsTree(sides.map(side => side.bounds())) }
-}
-
-fn Outlines.near(self, place: Point, limit: F64) -> List<Segment> {
-  found = @tree.overlapping(Bounds.at(place).grown(limit)).map(at => @sides[at])
-  found.filter(side => side.is_near_point(place, limit))
 }

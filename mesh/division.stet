@@ -1,7 +1,7 @@
 // Decides which parts of the plane are pieces.
 
 import graph { UnionFind }
-import ../design { Design, Problem, Source, polygon_of, polygons_of, snap_of }
+import ../design { Design, Problem, Source, polygons_of, snap_of }
 import ../geometry/shapes { Point }
 import ./overlay { Overlay }
 import ./plane { Plane, twin }
@@ -123,11 +123,6 @@ pub fn Division.sources_of(self, face: Int) -> List<Source> {
     some(:silhouette(figure)) => [:silhouette(figure)]
     none => []
   }
-}
-
-// Returns the rings of the design's polygons that a face is made from.
-pub fn Division.drawn_rings(self, face: Int, asked: Design) -> List<List<Point>> {
-  @sources_of(face).flat_map(source => polygon_of(asked, source).rings())
 }
 
 pub fn Division.rings_of(self, face: Int) -> List<List<Point>> {

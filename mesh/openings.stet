@@ -1,14 +1,14 @@
 // Finds where a ring of material has been opened along a length.
 //
 // A hole that touches its outline with a flat side, or with a fine curve, is welded to it at
-// several points. What's left never passes through a point twice, so only the drawing shows the
+// several points. What's left never passes through a point twice, so only the design shows the
 // touch.
 
-import ../geometry/bounds_tree { BoundsTree }
 import ../geometry/shapes {
-  Bounds, Point, Polygon, Segment, corners_around, encloses, side_at, sides_around, turn_between,
+  Bounds, Point, Polygon, corners_around, encloses, side_at, turn_between,
 }
 import ./allowances { max_shift }
+import ./outlines { Outlines }
 
 // A curve that touches a side leaves sharp tips. A figure that leaves none just takes a bite.
 const sharp_tip = F64(40).to_radians()
@@ -26,7 +26,7 @@ pub fn find_openings(
   bounds = Bounds.around(drawn.outline).grown(snap)
   figures = carved.filter(figure => figure.all(each => bounds.overlaps(Bounds.at(each))))
   if own + figures.size < 2 { return [] }
-  all = Drawing(drawn.rings() + figures)
+  all = Outlines(drawn.rings() + figures)
   var tips_by_pair = Map<(Int, Int), List<Point>>()
   for ring in rings {
     for at, corner in ring {
@@ -58,31 +58,9 @@ fn is_sharp_from(away: F64, ring: [Point], at: Int) -> Bool {
   turn_between(before - ring[at], after - ring[at]).abs() < sharp_tip
 }
 
-// Each side is kept with the number of its ring.
-type Drawing { sides: List<(Int, Segment)>, tree: BoundsTree }
-
-fn Drawing.new(rings: [List<Point>]) -> Drawing {
-  var sides = List<(Int, Segment)>()
-  for number, ring in rings {
-    sides.append(sides_around(ring).map(side => (Int(number), side)))
-  }
-
-  Drawing { sides, tree: BoundsTree(sides.map(((_, side)) => side.bounds())) }
-}
-
-// Returns the rings that pass within `limit` of a place, in order.
-fn Drawing.rings_near(self, place: Point, limit: F64) -> List<Int> {
-  near = @tree.overlapping(Bounds.at(place).grown(limit)).filter_map(at => {
-    (number, side) = @sides[at]
-    if side.is_near_point(place, limit) { number } else { none }
-  })
-
-  Set.of(near).keys().sorted()
-}
-
 // Says whether a figure is in a polygon, apart from corners that are on its boundary.
 fn is_inside(figure: [Point], drawn: Polygon, snap: F64) -> Bool {
-  boundary = Drawing(drawn.rings())
+  boundary = Outlines(drawn.rings())
   clear = figure.filter(corner => boundary.rings_near(corner, snap).is_empty())
   not clear.is_empty() and clear.all(corner => {
     encloses(drawn.outline, corner) and not drawn.holes.any(hole => encloses(hole, corner))

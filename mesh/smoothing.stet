@@ -5,20 +5,16 @@
 
 import ../design { Design, snap_of }
 import ../geometry/bounds_tree { BoundsTree }
-import ../geometry/shapes {
-  Bounds, Point, Segment, corners_around, distance, encloses, turn_between,
-}
-import ./allowances { max_left_behind, max_merge, max_rounding, max_slide }
+import ../geometry/shapes { Bounds, Point, Segment, distance, encloses, turn_at }
+import ./allowances { max_left_behind, max_rounding, max_slide }
 import ./division { Division }
 import ./layout { corner_turn }
+import ./outlines { DrawnCorner, FaceOutlines, Outlines }
 import ./plane { Plane, twin }
 
 // A boundary has a kink where it turns this much more than it was drawn to. Even one that's too
 // slight for a corner can keep a tab off a curve.
 const max_kink = F64(5).to_radians()
-
-// The points of the polygon that a face is made from, and how far it turns at each.
-type Drawing { points: List<(Point, F64)>, tree: BoundsTree, is_silhouette: Bool }
 
 // A point on the boundary between two pieces. `is_first` says if it's one of the first piece's own,
 // and `is_fixed` if it stands for a drawn corner.
@@ -28,21 +24,18 @@ pub fn smooth_edges(take welded: Division, asked: Design) -> Division {
   claim if (old welded).is_sound() { result.is_sound() }
 
   (plane, snap) = (welded.plane, snap_of(asked))
-  var drawings = Map<Int, Drawing>(), detours = List<List<Int>>()
+  var outlines = FaceOutlines(), detours = List<List<Int>>()
   for darts in shared_boundaries(welded) {
     path = plane.corners(darts + [twin(darts[darts.size - 1])])
     if every at in 1..darts.size { turn_at(path[at - 1], path[at], path[at + 1]) <= max_kink } {
       continue
     }
 
-    (first, second) = (plane.face_of[darts[0]], plane.across(darts[0]))
-    for face in [first, second] {
-      _ = drawings.get_or_insert_by(face, () => Drawing(welded, face, asked))
-    }
-
-    one = drawings.get(first) else panic("it was just added")
-    other = drawings.get(second) else panic("it was just added")
-    kept = choose_stops(stops_along(path, one, other, snap), one.is_silhouette, snap)
+    face = plane.face_of[darts[0]]
+    first = outlines.of(face, welded, asked)
+    second = outlines.of(plane.across(darts[0]), welded, asked)
+    is_silhouette = welded.is_silhouette(face)
+    kept = choose_stops(stops_along(path, first, second, is_silhouette, snap), is_silhouette, snap)
     for at in 1..kept.size {
       if kept[at] - kept[at - 1] > 1 { detours.push(copy darts[kept[at - 1]..kept[at]]) }
     }
@@ -80,39 +73,28 @@ fn shared_boundaries(welded: Division) -> List<List<Int>> {
   found
 }
 
-fn Drawing.new(welded: Division, face: Int, asked: Design) -> Drawing {
-  var points = List<(Point, F64)>()
-  for ring in welded.drawn_rings(face, asked) {
-    for at, place in ring {
-      (before, after) = corners_around(ring, at, max_rounding * snap_of(asked))
-      points.push((place, turn_at(before, place, after)))
-    }
-  }
-
-  tree = BoundsTree(points.map(((place, _)) => Bounds.at(place)))
-  Drawing { points, tree, is_silhouette: welded.is_silhouette(face) }
-}
-
-// Returns the points that may have been merged with one at some place.
-fn Drawing.near(self, place: Point, snap: F64) -> List<(Point, F64)> {
-  @tree.overlapping(Bounds.at(place).grown(max_merge * snap)).map(at => @points[at])
-}
-
-fn stops_along(path: [Point], first: Drawing, second: Drawing, snap: F64) -> List<Stop> {
+// `is_silhouette` says whether the first piece is one.
+fn stops_along(
+  path: [Point],
+  first: Outlines,
+  second: Outlines,
+  is_silhouette: Bool,
+  snap: F64,
+) -> List<Stop> {
   ends = [path[0], path[path.size - 1]]
   List.filled_by(path.size, at => {
     place = path[at]
-    own = first.near(place, snap)
+    own = first.corners_near(place, snap)
     is_first = has_corner_at(place, own)
     if at == 0 or at == path.size - 1 {
       return Stop { place, drawn_turn: 0.0, is_first, is_fixed: true }
     }
 
-    others = second.near(place, snap)
+    others = second.corners_near(place, snap)
     is_by_junction = ends.any(end => distance(end, place) < max_left_behind * snap)
     is_sharp_crossing = not (is_first or has_corner_at(place, others))
       and turn_at(path[at - 1], place, path[at + 1]) > corner_turn
-    trusted = what_to_trust(is_by_junction, first.is_silhouette, is_sharp_crossing)
+    trusted = what_to_trust(is_by_junction, is_silhouette, is_sharp_crossing)
     drawn_turn = drawn_turn_at(path, at, trusted, own, others)
     Stop { place, drawn_turn, is_first, is_fixed: drawn_turn > corner_turn }
   })
@@ -141,8 +123,8 @@ fn drawn_turn_at(
   path: [Point],
   at: Int,
   trusted: Trusted,
-  own: [(Point, F64)],
-  others: [(Point, F64)],
+  own: [DrawnCorner],
+  others: [DrawnCorner],
 ) -> F64 {
   place = path[at]
   match trusted {
@@ -153,15 +135,15 @@ fn drawn_turn_at(
   }
 }
 
-fn has_corner_at(place: Point, points: [(Point, F64)]) -> Bool {
-  points.any(((each, _)) => each == place)
+fn has_corner_at(place: Point, corners: [DrawnCorner]) -> Bool {
+  corners.any(corner => corner.place == place)
 }
 
-// Returns the greatest turn at those of some drawn points that count.
-fn sharpest(points: [(Point, F64)], counts: fn(Point) -> Bool) -> F64 {
+// Returns the greatest turn at those of some corners that count.
+fn sharpest(corners: [DrawnCorner], counts: fn(Point) -> Bool) -> F64 {
   var most = 0.0
-  for (place, turn) in points {
-    if counts(place) { most = max(most, turn) }
+  for corner in corners {
+    if counts(corner.place) { most = max(most, corner.turn) }
   }
 
   most
@@ -215,10 +197,6 @@ fn ease_from_start(edit run: List<Int>, stops: [Stop], limit: F64) {
 
 fn is_kink(before: Stop, stop: Stop, after: Stop) -> Bool {
   turn_at(before.place, stop.place, after.place) > min(stop.drawn_turn + max_kink, corner_turn)
-}
-
-fn turn_at(before: Point, place: Point, after: Point) -> F64 {
-  turn_between(place - before, after - place).abs()
 }
 
 fn is_nearly_straight(path: [Point], limit: F64) -> Bool {
