@@ -19,7 +19,10 @@ pub fn checked_cut(design: Design, seed: Int = 1, parts: Int = 1) -> Puzzle {
   expect_pieces_in_order(puzzle)
   expect_safe_tabs(design, puzzle)
   expect_plain_edges_reported(design, puzzle)
-  expect_thin_necks_reported(design, puzzle)
+  expect unlisted_necks(design, puzzle) == []
+  expect_touches_reported(puzzle)
+  expect_stretches_reported(design, puzzle)
+  expect_thin_necks_are_real(design, puzzle)
   expect_cracks_reported(design, puzzle)
   expect_loose_pieces_reported(puzzle)
   expect_silhouettes_kept(design, puzzle, parts)
@@ -215,40 +218,61 @@ fn expect_plain_edges_reported(design: Design, puzzle: Puzzle) {
   }
 }
 
-// The package looks for necks before it grows tabs, so a neck that a tab made would show here too.
-fn expect_thin_necks_reported(design: Design, puzzle: Puzzle) {
+// Returns the lines that `thin_necks` has for a piece.
+fn entries_of(piece: Int, puzzle: Puzzle) -> List<Line> {
+  puzzle.thin_necks.filter(neck => neck.piece == piece).map(neck => (neck.from, neck.to))
+}
+
+// Returns the necks that have no entry, and no excuse for that. The package looks for necks before
+// it grows tabs, so a neck that a tab made would show here too.
+pub fn unlisted_necks(design: Design, puzzle: Puzzle) -> List<Line> {
   slack = design.min_neck / 100.0
+  var unlisted = List<Line>()
   for number, piece in puzzle.pieces {
-    reported =
-      puzzle.thin_necks.filter(neck => neck.piece == number).map(neck => (neck.from, neck.to))
-    sides = lines_around(piece.shape)
+    (entries, sides) = (entries_of(number, puzzle), lines_around(piece.shape))
     all = narrows(piece.shape, 0.9999 * design.min_neck)
     has_steps = has_jog(piece.shape, design.min_neck / 3.0)
     for (from, to) in all {
-      if distance_to(from.mix(to, 0.5), reported) < slack { continue }
+      if distance_to(from.mix(to, 0.5), entries) < slack { continue }
 
       // A narrow may only be left out as a step, or as one of several in a place that's listed.
       // Between parallel sides, rounding decides how many there are.
-      expect has_steps or reported.any(line => {
+      is_excused = has_steps or entries.any(line => {
         excess = length_of([from, to]) - length_of([line.0, line.1])
         excess > -slack and (all.size > 2 or excess < slack)
       })
 
-      if way_through((from, to), sides, design.min_neck / 2.0) is some(way) {
-        expect reported.any(line => cross(line, way))
-      }
-    }
-
-    for corner in repeated_corners(sides) {
-      expect reported.count(line => line == (corner, corner)) == 1
-    }
-
-    if reported.is_empty() {
-      limit = 0.99 * design.min_neck
-      expect sides.all(side => longest_thin_run(side, sides, limit) <= 3.5 * design.min_neck)
+      // Even then, a place that plainly widens on both sides needs an entry somewhere along it.
+      is_plainly_missed = way_through((from, to), sides, design.min_neck / 2.0) is some(way)
+        and not entries.any(line => cross(line, way))
+      if is_plainly_missed or not is_excused { unlisted.push((from, to)) }
     }
   }
 
+  unlisted
+}
+
+fn expect_touches_reported(puzzle: Puzzle) {
+  for number, piece in puzzle.pieces {
+    for corner in repeated_corners(lines_around(piece.shape)) {
+      expect entries_of(number, puzzle).count(line => line == (corner, corner)) == 1
+    }
+  }
+}
+
+// A piece with no entry doesn't stay thin for long beside any straight side.
+fn expect_stretches_reported(design: Design, puzzle: Puzzle) {
+  limit = 0.99 * design.min_neck
+  for number, piece in puzzle.pieces {
+    if not entries_of(number, puzzle).is_empty() { continue }
+    sides = lines_around(piece.shape)
+    expect sides.all(side => longest_thin_run(side, sides, limit) <= 3.5 * design.min_neck)
+  }
+}
+
+// Each entry is a short line across its piece, or a point where that touches itself or has parted.
+fn expect_thin_necks_are_real(design: Design, puzzle: Puzzle) {
+  slack = design.min_neck / 100.0
   for neck in puzzle.thin_necks {
     piece = puzzle.pieces[neck.piece]
     sides = lines_around(piece.shape)
