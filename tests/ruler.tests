@@ -87,17 +87,27 @@ fn way_out(narrow: Line, sides: [Line], growth: F64) -> Point? {
   none
 }
 
-// Says whether a shape has a side whose ends turn opposite ways, and that goes under `limit` out of
-// line with a side next to it.
-pub fn has_jog(shape: Polygon, limit: F64) -> Bool {
-  shape.rings().any(ring => {
-    steps = lines_along(ring + ring[..3]).map(((from, to)) => to - from)
-    any at in 1..=ring.size {
-      [at - 1, at + 1].any(
-        next => steps[next].cross(steps[at]).abs() < limit * steps[next].length()
-      ) and steps[at - 1].cross(steps[at]) * steps[at].cross(steps[at + 1]) < 0.0
+// Returns the sides whose ends turn opposite ways, and that go under `limit` out of line with a
+// side next to them.
+pub fn jogs(shape: Polygon, limit: F64) -> List<Line> {
+  var found = List<Line>()
+  for ring in shape.rings() {
+    sides = lines_along(ring + ring[..3])
+    arrows = sides.map(((from, to)) => to - from)
+    for at in 1..=ring.size {
+      (before, own, after) = (arrows[at - 1], arrows[at], arrows[at + 1])
+      is_low = [before, after].any(next => next.cross(own).abs() < limit * next.length())
+      if is_low and way_of_turn(before, own) * way_of_turn(own, after) < 0 { found.push(sides[at]) }
     }
-  })
+  }
+
+  found
+}
+
+// Returns 1 for a turn to the left, -1 for one to the right, and 0 for one of under 2 degrees.
+fn way_of_turn(from: Point, to: Point) -> Int {
+  degrees = from.cross(to).atan2(from.dot(to)).to_degrees()
+  Int(degrees >= 2.0) - Int(degrees <= -2.0)
 }
 
 // Returns how far a side goes with one of some others straight across from it, on its left and

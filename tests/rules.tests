@@ -5,8 +5,8 @@ import random
 import ./designs { unchecked_cut }
 import ./machine { checked_plan }
 import ./ruler {
-  Line, cross, distance_to, has_jog, is_inside, length_of, lines_along, lines_around,
-  longest_thin_run, narrows, upright, way_through,
+  Line, cross, distance_to, is_inside, jogs, length_of, lines_along, lines_around, longest_thin_run,
+  narrows, upright, way_through,
 }
 
 // Cuts a puzzle, and checks every rule. Each silhouette should make `parts` pieces.
@@ -231,13 +231,13 @@ pub fn unlisted_necks(design: Design, puzzle: Puzzle) -> List<Line> {
   for number, piece in puzzle.pieces {
     (entries, sides) = (entries_of(number, puzzle), lines_around(piece.shape))
     all = narrows(piece.shape, 0.9999 * design.min_neck)
-    has_steps = has_jog(piece.shape, design.min_neck / 3.0)
+    is_stepped = has_steps(number, design, puzzle)
     for (from, to) in all {
       if distance_to(from.mix(to, 0.5), entries) < slack { continue }
 
       // A narrow may only be left out as a step, or as one of several in a place that's listed.
       // Between parallel sides, rounding decides how many there are.
-      is_excused = has_steps or entries.any(line => {
+      is_excused = is_stepped or entries.any(line => {
         excess = length_of([from, to]) - length_of([line.0, line.1])
         excess > -slack and (all.size > 2 or excess < slack)
       })
@@ -250,6 +250,18 @@ pub fn unlisted_necks(design: Design, puzzle: Puzzle) -> List<Line> {
   }
 
   unlisted
+}
+
+// A tab winds one way and then the other, but that isn't a step.
+pub fn has_steps(piece: Int, design: Design, puzzle: Puzzle) -> Bool {
+  var on_tabs = List<Point>()
+  for cut in puzzle.cuts {
+    if cut.left != piece and cut.right != piece { continue }
+    if cut.joint is :tab(tab) { on_tabs.extend(tab.outline) }
+  }
+
+  found = jogs(puzzle.pieces[piece].shape, design.min_neck / 3.0)
+  found.any(((from, to)) => not (on_tabs.has(from) or on_tabs.has(to)))
 }
 
 fn expect_touches_reported(puzzle: Puzzle) {
