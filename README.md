@@ -1,8 +1,8 @@
 # jigsaw
-Turns any division of a shape into jigsaw pieces. Give it a mesh of adjoining polygons, and it grows a locking tab on each shared edge, retrying those that crowd a corner or resemble another. You get piece outlines, their neighbors and a cutting list, and from those a plan that a laser can follow, and its drawing.
+This package turns any division of a shape into jigsaw pieces, for a puzzle app or a cutting workshop. You give it polygons that adjoin, and it grows a locking tab on each edge that two of them share. It retries a tab that crowds a corner or resembles another. You get the pieces, a plan that a laser can follow, and an SVG drawing of that plan.
 
-## Using it
-Add this folder to your program with `stet add FOLDER puzzles/jigsaw`.
+## From a design to a drawing
+Add this folder to your program with `stet add FOLDER puzzles/jigsaw`. Save this example as src/main.stet, and run `stet run src/main.stet > puzzle.svg`.
 
 ```stet
 import puzzles/jigsaw { Design, grid, polygon }
@@ -11,9 +11,9 @@ import random
 fn main() {
   design = Design {
     mesh: grid(6, 4, 180, 120),  // Any list of polygons will do, in any unit.
-    silhouettes: [polygon([(90, 42), (108, 60), (90, 78), (72, 60)])],
-    min_neck: 2.0,
-    tolerance: 0.2,
+    silhouettes: [polygon([(90, 42), (108, 60), (90, 78), (72, 60)])],  // One piece is a diamond.
+    min_neck: 2.0,  // No tab is thinner than this.
+    tolerance: 0.2,  // Tabs should differ by more than this.
   }
 
   var rng = random.new(7)
@@ -23,7 +23,7 @@ fn main() {
   Log.line("{puzzle.cuts.size} cuts in {plan.strokes.size} strokes")
   Log.line("{plan.cut_length.round()} mm cut, {plan.idle_travel.round()} mm idle")
 
-  // Look at these before you cut anything.
+  // Look at these warnings before you cut anything.
   for at in puzzle.plain_edges { Log.line("cut {at} has no tab") }
   for fit in puzzle.false_fits { Log.line("cuts {fit.first} and {fit.second} may fit each other") }
   for neck in puzzle.thin_necks { Log.line("piece {neck.piece} may break") }
@@ -33,71 +33,121 @@ fn main() {
 }
 ```
 
-demo/ is a program to start from. It previews the cutting list of a `grid`, `pebbles`, `bricks` or `wheel` puzzle from a seed, with a cat and a star in it:
+It draws a puzzle of 25 pieces, and warns only that the diamond's four sides have no tabs.
+
+### 1. Describe the design
+- The `mesh` is a list of polygons that adjoin, which are called *cells*. They may be concave, have holes, run either way, and meet partway along a side, as bricks do. Draw a curve as short sides.
+- The `silhouettes` are special pieces, such as a cat. They're carved out of the mesh, and get no tabs, so only the pieces around them hold them in. If one leaves just a scrap of a cell, that's joined to a neighboring piece. So is a piece that it *pinches*, or makes too thin, against its neighbor.
+- `min_neck` is the thinnest material that a tab may have, or leave beside it. Add the width of your cut. This page also uses a *neck* as a unit of length, so in the example, three necks are 6 mm.
+- `tolerance` says how alike two tabs may be. They *match* if one can be laid on the other, with their edges in line, so that their outlines are nowhere farther apart than this.
+- `snap` is how far a corner may miss what it's meant to meet. Two smooth sides that stay this close are one edge, wherever each has its points. The default is `min_neck / 100`, and a *snap* is used as a unit too.
+
+### 2. Make the puzzle
+`cut` returns a `Puzzle`. Each of its `pieces` has a `shape`, its `neighbors`, and an `origin`, which names the cells or the silhouette that it's made from. Its `cuts` are the cutting list, with each edge once and the border last. A cut has a `path`, the pieces on its `left` and `right`, and a `joint`, which is a tab, a plain edge or the border. Pieces, cuts and silhouettes are known by their places in their lists.
+
+`cut` fails with a `Problem` if cells overlap, silhouettes overlap, a polygon crosses itself or has no area, a number is out of range, or sides are too tangled to be made to meet.
+
+### 3. Plan and draw it
+Don't send the cutting list to a machine, since its order lets material come free before it's finished. `plan` arranges the cuts into `strokes`, each of which is cut without stopping. A stroke has its whole `path`, and `steps` that each name a `cut` and say if it `is_reversed`. The plan's `cut_length` is the length of all the cuts, and its `idle_travel` is that of the straight moves between strokes.
+
+Clamp the *sheet*, which is the material all around the shape. Every cut is made in material that's still joined to it. The outer border comes last, with one closed stroke for each loop, and those strokes say `is_outer_border`.
+
+Each start and stop leaves a mark. With `silhouettes_first: true`, the plan begins with the silhouettes, in the order that you gave them. Each gets one closed stroke for each loop of its outline, with no other cuts.
+
+`drawing` takes a plan, your unit and the way that your y points. It returns SVG text at true size, on a page that's just the puzzle's bounding box. It has a hairline path for each stroke, in order: red for the outer border, and black for the rest. Turn off any reordering of paths in your machine's software.
+
+To cut from the back, mirror the design, and not the finished puzzle.
+
+### 4. Look at the warnings
+| List | What an entry means | What to do |
+|-|-|-|
+| `plain_edges` | A shared edge has no tab. Its `joint` says why: it's `:too_short` (under 4.5 necks), `:crowded`, or beside a `:silhouette`. | Leave it if no piece is loose. Otherwise enlarge the cells there, or lower `min_neck` if your material allows. |
+| `false_fits` | Two tabs still match after reshaping, so one may go into the other's socket. | Try another seed, larger or fewer pieces, or a smaller `tolerance`. |
+| `thin_necks` | Your design pinches a `piece` thinner than `min_neck`, or leaves it that thin for over three necks, as at a tip sharper than about 19°. The entry is a line across the place. It has no length where a piece touches itself, or a silhouette falls apart. | Widen the polygon there, or move the silhouette. |
+| `cracks` | Empty space between two pieces stays narrower than `min_neck` for over three necks. The entry has a line across it. It gets two cuts and no tab. | Redraw the cells so that they meet, or make `snap` larger than the crack. |
+| `loose_pieces` | A piece that isn't a silhouette is outside the largest group that tabs hold together. | Give it an edge with room for a tab, or make its cell part of a neighbor. |
+| `late_silhouettes` | The plan couldn't cut a silhouette first, and cuts it along with the rest. | Move it clear of the border and of other silhouettes. If one lies inside another, give the inner one first. |
+
+### A larger example
+demo/ previews the cutting list of a `grid`, `pebbles`, `bricks` or `wheel` puzzle from a seed, with a cat and a star in it:
 
     stet build demo/main.stet -o tmp/demo
     tmp/demo pebbles 1 > tmp/puzzle.svg
 
-### What goes in
-| `Design` | |
-|-|-|
-| `mesh` | Polygons that adjoin. They may be concave, have holes, run either way, and meet partway along a side, as bricks do. Draw a curve as short sides. |
-| `silhouettes` | Special pieces, which are carved out of the mesh and get no tabs. The scraps that they leave are joined to neighboring pieces, and so is a piece that they pinch against another. That takes in as many cells as it has to, and only each piece's `origin` shows it. |
-| `min_neck` | The thinnest material that a tab may have, or leave beside it. Add the width of your cut. |
-| `tolerance` | Two tabs match if one can be laid on the other, with their edges in line, so that their outlines are nowhere farther apart than this. A near miss may count as a match. |
-| `snap` | How far a corner may miss what it's meant to meet. Two smooth sides that stay this close are one edge, wherever each has its points. A wider crack is a gap in the shape, and is listed in `cracks`. A detail under twice as wide may be lost. The default is `min_neck / 100`. |
+## What's proved
+`cut` first turns your polygons into pieces with no tabs, bounded by straight lines. That step is only tested. From there on, these are proved for every puzzle that it returns:
+- Each of those lines is in exactly one edge, and each edge has exactly one cut, which names the pieces beside it. A cut with no tab is just those lines, and one with a tab has the same two ends. The cutting list has the border last.
+- A piece's outline and holes are just the cuts beside it, each used once and joined end to end. Its neighbors are just the pieces that it shares a cut with.
+- `plain_edges` has just the shared cuts that have no tab.
+- Every tab belongs to a piece beside its cut, and the `neck` that it reports is at least `min_neck`. No silhouette has a tab or a socket.
+- Tabs join all the pieces that aren't silhouettes or in `loose_pieces` into one group.
+- `false_fits` has each pair of tabs that measure alike, once, and no other pair. A tab is measured as calipers would, by its height and by how far it reaches in 14 directions. Two measure alike if one can be slid along its edge until all of those agree within the tolerance.
+- Every piece is searched for pinches before it gets its tabs, and each that the search picks is in `thin_necks`.
+- Each entry in `cracks` names two different pieces, the lower first, and the pairs are in order, each once.
 
-`cut` fails with a `Problem` if cells overlap, silhouettes overlap, a polygon crosses itself or has no area, a number is out of range, or sides are too tangled to be made to meet.
+In every plan, a stroke's path is proved to be just its cuts' paths, joined end to end. Without `silhouettes_first`, no silhouette is listed as late. The compiler also checks that `cut` and `plan` read nothing but their arguments.
 
-Rarely, a sound design is still refused as overlapping. That takes several corners within a few snaps of each other, each missing by up to a snap, and a silhouette's side that runs from there almost along a cell's. Try a larger `snap`. Where the points around a junction are only a snap or two apart, an edge may also end in a tiny one, which is listed as too short.
+## What's checked on every call
+A tab is only placed if the `neck` that it reports is thick enough, and it keeps `min_neck` from corners and from its pieces' other cuts. If any of the following were false, the call would panic:
+- No line has the same piece on both sides, and the two pieces beside an edge agree on its lines. The proofs about edges and outlines rest on this.
+- A plan has every cut exactly once and no other, and none is beside material that has come free of the sheet.
+- With `silhouettes_first`, each silhouette is either listed as late, or cut whole at the start, after only earlier ones.
+- Indexes and sums are in range.
 
-### What comes out
-| `Puzzle` | |
-|-|-|
-| `pieces` | Each one's `shape`, its `neighbors`, and its `origin` in the design. |
-| `cuts` | The cutting list, with each edge once and the border last. A cut has a `path`, the pieces on its `left` and `right`, and a `joint`. |
-| `plain_edges` | The shared edges with no tab. Their `joint` says why: `:too_short` (under 4.5 necks), `:crowded` or `:silhouette`. |
-| `false_fits` | The pairs of tabs that still match after reshaping. |
-| `thin_necks` | Lines across a `piece`, where the mesh or a silhouette itself pinches it thinner than `min_neck`, or leaves it that thin for over three necks. That takes in spikes, tips sharper than about 19° and pieces that are thin all over. A neck with no length is where a piece touches itself, or a silhouette falls apart. |
-| `cracks` | The pairs of pieces, `first` and `second`, with empty space between them that stays narrower than `min_neck` for over three necks, and a line across it. A crack isn't closed, so it gets two cuts and no tab. A `snap` that's larger than the crack closes it. |
-| `loose_pieces` | The pieces, apart from silhouettes, that aren't in the largest group that tabs hold together. |
+It's proved that a plan which passes its checks keeps those rules.
 
-A crack between one and two snaps wide is listed too, and not closed. The exceptions are where corners on its two sides are merged, and where that seals off a part that one piece lies all along. There the pieces share an edge.
+## What's only tested
+- The pieces fill your shape, no cuts cross, silhouettes keep their outlines, and pieces are joined only for a scrap or a pinch.
+- A tab locks, is as thick as it says and makes no thin place, and its cut follows its `outline`. An edge with room gets a tab, and a plain one gives the right reason.
+- Tabs are measured correctly, so that those which really match always measure alike.
+- Pinches, thin stretches, touches and cracks are found, and get the right entries. The group that isn't loose is the largest.
+- A plan works out which material is beside each cut, puts the outer border last, and lists only the silhouettes that have to be late, in order. Its totals and its drawing are right, and it has few strokes and little idle travel.
+- `cut` accepts a good design, and neither it nor `plan` panics.
 
-A thin stretch or a crack is always listed if it's over three and a half necks long, and never if it's under two and a half.
+The tests use fixed and random designs, with straight, curved and traced sides. tests/rules.tests checks puzzles with the plain geometry in tests/ruler.tests, and tests/machine.tests follows plans as a machine would. They share no code with what they check. The scripts in test/ run the example above in a new program, and time the planning of 10,000 pieces. To check everything, run `stet prove --thorough` and `stet test --thorough --scripts`.
 
-Necks are in the same thin place if the piece doesn't widen by over 0.4 of `min_neck` between them, and a bend doesn't count as widening. A place with three or more, such as a thin ring, is listed by just its narrowest. Each branch of a strip is a place of its own. A strip that's wide enough at its corners has a thin stretch between each two, and each long one is listed.
+## Limits
+### Small details
+- A detail under two snaps wide may be lost, even from a silhouette, and a side may end up about three snaps from where you drew it.
+- A crack between one and two snaps wide is listed, and not closed. But the pieces share an edge where corners on its two sides are merged, and where that seals off a part that one piece lies all along.
+- Where the points around a junction are only a snap or two apart, an edge may end in a tiny one, which is listed as too short.
+- Rarely, a sound design is refused as overlapping. That takes several corners within a few snaps of each other, each missing by up to a snap, and a silhouette's side that runs from there almost along a cell's. Try a larger `snap`.
+- `min_neck` and `snap` have to be from 1e-30 to 1e30, and `tolerance` from 0 to 1e30. No coordinate may be over 1e12 snaps from the origin.
 
-An outline that's traced from pixels keeps its steps. Where a piece only tapers, steps of up to an eighth of `min_neck` join nothing and make no neck. Among such steps, a place is a neck only if the piece widens by over 0.4 of `min_neck` on both sides before it gets any narrower, or if it's the root of an arm that keeps its width for over three fifths of its length. That's the limit of the rule: a slighter pinch among steps is missed, unless it's in a long thin stretch, and a taper that's mostly one long step is taken for an arm. Larger steps may be taken for necks.
+### Tabs
+- Two tabs that nearly match may be listed as a false fit.
+- On pieces under about seven necks across, a larger tolerance can leave more edges plain.
+- A curve that's too tight for a tab is `:crowded`. With a 2 mm neck, that's a round piece under about 25 mm across.
 
-### Cutting it out
-Don't send the cutting list to a machine, since its order lets material come free before it's finished. `plan` turns a puzzle that `cut` returned into strokes, each of which is cut without stopping.
+### Thin places
+- Joining pinched pieces takes in as many cells as it has to, and only each piece's `origin` shows it.
+- A thin stretch or a crack is always listed if it's over three and a half necks long, and never if it's under two and a half.
+- Pinches are in the same thin place if the piece doesn't widen by over 0.4 of a neck between them, and a bend isn't widening. A place with three or more, such as a thin ring, is listed by just its narrowest.
+- Each branch of a strip is a place of its own. A frame that's wide enough only at its corners gets an entry for each long side.
 
-| `Plan` | |
-|-|-|
-| `strokes` | In the order that they're cut. Each has its whole `path`, and its `steps`. A step names a `cut` by its place in the cutting list, and says if it `is_reversed`. |
-| `cut_length` | The length of all the cuts. |
-| `idle_travel` | The straight lines from the end of each stroke to the start of the next. |
-| `late_silhouettes` | The silhouettes that couldn't be cut first, by their places in the design's list, in order. It's empty unless you ask for `silhouettes_first`. |
+### Outlines traced from pixels
+A traced outline keeps its steps. Where a piece only tapers, steps of up to an eighth of a neck join nothing and aren't listed, but larger ones may be taken for pinches. Among small steps, a place is a pinch only if the piece widens by over 0.4 of a neck on both sides before it gets any narrower, or if it's the root of an arm that keeps its width for over three fifths of its length. That rule can be wrong in three ways:
+- A slighter pinch among steps is missed, unless it's in a long thin stretch.
+- A taper that's mostly one long step is taken for an arm.
+- An arm that slants across the pixels may be taken for a taper. Then it isn't joined, though it's still listed if it's long.
 
-Clamp the sheet, which is the material all around the shape. Every cut is made in material that's still joined to it. The waste in an enclosed gap comes free as a piece does, even if the gap meets the outside at a point. The outer border comes last, with one closed stroke for each loop, and those strokes say `is_outer_border`.
+### Plans
+`plan` may panic on a puzzle whose cuts were changed, even if they were only mirrored.
 
-Each start and stop leaves a mark. With `silhouettes_first: true`, the plan begins with the silhouettes, in the order that you gave them. Each gets one closed stroke for each loop of its outline, with no other cuts, and the totals count those strokes too. A silhouette is listed in `late_silhouettes`, and cut along with the rest, if:
+The waste in an enclosed gap comes free as a piece does, even if the gap meets the outside at a point.
+
+A grid takes one stroke for each line. Bricks, hexagons and Voronoi cells take about one for each piece, and their idle travel is about a fifth of the length that's cut, or a third with no tabs. It can be over half if parts stand far apart, or on a thin, branching shape, such as a cross that's one brick wide.
+
+A silhouette is late in just these cases:
 - It has a side on the outer border. Touching that at a point is fine, and so is a side on an enclosed gap.
 - It shares a side with one that was cut first, unless one of them exactly fills a hole in the other.
 - It has fallen into parts that share a side.
-- Cutting it would free material that has other cuts to come. That may be in its hole, or in an area that it closes off by touching earlier silhouettes. So if one lies inside another, give the inner one first.
+- Cutting it would free material that has other cuts to come. That may be in its hole, or in an area that it closes off by touching earlier silhouettes.
 
-A fine curve that only touches the border or another silhouette may be cut with a short side there, since its next points are within `snap` too. Then it's listed as late.
+A fine curve that only touches the border or another silhouette may be cut with a short side there, since its next points are within a snap too. Then it's late.
 
-A grid takes one stroke for each line. Bricks, hexagons and Voronoi cells take about one for each piece, and their idle travel is about a fifth of the length that's cut, or a third with no tabs. On a thin, branching shape, such as a cross that's one brick wide, it can be over half.
-
-`drawing` takes a plan, your unit (`:millimeter` or `:inch`) and the way that your y points (`:up` or `:down`). It returns SVG text at true size, on a page that's just the puzzle's bounding box. It has a hairline path for each stroke, in order: red for the outer border, and black for the rest. Turn off any reordering of paths in your machine's software.
-
-To cut from the back, mirror the design, and not the finished puzzle. `plan` may panic on a puzzle whose cuts were changed.
-
-### How large a puzzle can be
-Only so many tabs of one size differ by a given tolerance. Past that, false fits and time both grow quickly. These are for a grid of 25 mm pieces, with a 2 mm neck:
+### Size and speed
+Only so many tabs of one size differ by a given tolerance. Past that, false fits and time both grow quickly. These figures are for a grid of 25 mm pieces, with a 2 mm neck:
 
 | Pieces | Tolerance | False fits | Time |
 |-:|-:|-:|-:|
@@ -107,56 +157,8 @@ Only so many tabs of one size differ by a given tolerance. Past that, false fits
 | 50,176 | 0.1 mm | 0 | 5 s |
 | 50,176 | 0.2 mm | 190,000 | 50 s |
 
-False fits, and the memory for them, can grow with the square of the number of pieces. At a tolerance of 1 mm, 10,000 such pieces have 54 million, which take 1 GB. On pieces under about seven necks across, a larger tolerance can also leave more edges plain.
-
-Looking for cracks adds about 1.5 s if all 50,176 pieces stand apart. It's slow where hundreds of separate pieces lie within one neck: 1,000 spokes with gaps between them take 10 s. Telling steps from necks is slow along a traced strip that stays thin for thousands of steps: one that's 2 m long, in pixels of 0.1 mm, takes 7 s.
-
-Planning 10,000 pieces usually takes under 0.3 s. Drawing them takes about as long, and makes 20 to 30 MB of text. Planning is slow where thousands of rings lie one inside another with waste between them: 10,000 take 5 s, after `cut` has taken 20 s.
-
-## What's proved
-`cut` first turns your polygons into pieces with no tabs, bounded by straight lines. That step is only tested, so no proof says that the pieces fill your shape, or that a silhouette keeps the outline that you drew. From there on, for every puzzle that `cut` returns:
-- Each of those lines is in exactly one edge, and each edge has exactly one cut, which names the pieces beside it. A cut with no tab is just those lines, and one with a tab has the same two ends.
-- The cutting list has the border last.
-- A piece's outline and holes are just the cuts beside it, each used once and joined end to end.
-- A piece's neighbors are just the pieces that it shares a cut with.
-- `plain_edges` has just the shared cuts that have no tab. Their reasons are only tested.
-- No silhouette has a tab or a socket.
-- Every tab belongs to a piece beside its cut, and the `neck` that it reports is at least `min_neck`.
-- Tabs join all the pieces that aren't silhouettes or in `loose_pieces` into one group. That it's the largest group is only tested.
-- `false_fits` has each pair of tabs that measure alike, once, and no other pair. A tab is measured as calipers would, by its height and by how far it reaches in 14 directions. Two measure alike if one can be slid along its edge until all of those agree within the tolerance. Taking the measures and allowing for rounding are only tested, and so is that tabs which really match always measure alike.
-- Every piece, even a silhouette, is searched for necks before it gets its tabs, and each neck that the search picks is in `thin_necks`. Finding necks, leaving out steps and picking one for each thin place are only tested. So are finding and listing thin stretches, and places where a piece touches itself.
-- Each entry in `cracks` names two different pieces, the lower first, and the pairs are in order, each once. Finding the cracks and their lines is only tested.
-
-A tab's shape is only tested: that it locks, that it's as thick as its `neck` says, that it makes no thin place in a piece, and that the cut follows its `outline`.
-
-For every plan:
-- A stroke's path is just its cuts' paths, each beginning where the last one ended, with each shared end given once.
-- Without `silhouettes_first`, no silhouette is listed as late.
-
-A plan's main rules are checked on every call, as the next section says. That its outer border comes last, its totals and its drawing are only tested.
-
-The compiler also checks that `cut` reads nothing but the design and the random numbers, and `plan` nothing but the puzzle and its option.
-
-No proof says that `cut` accepts a good design, that an edge gets a tab, or that `cut` and `plan` never panic.
-
-## What's checked on every call
-- No line has the same piece on both sides, and the two pieces beside an edge agree on its lines. The proofs about edges and outlines rest on this. If it were false, `cut` would panic and return no puzzle.
-- A tab is only placed if the `neck` that it reports is thick enough, and it keeps `min_neck` from corners and from its pieces' other cuts.
-- A plan has every cut exactly once and no other, and none is beside material that has come free of the sheet. It's proved that a plan which passes the check keeps both rules, and one that didn't pass would be a panic. Working out which material is beside each cut, and so telling gaps from the sheet, is only tested.
-- With `silhouettes_first`, each silhouette is either listed as late, or cut whole at the start. That is, its strokes are closed and have no other cuts, and only those of earlier silhouettes come before them. It's proved that a plan which passes the check keeps that rule, and one that didn't pass would be a panic. That a silhouette is listed only if it has to be, and that the list is in order, are only tested.
-- Indexes and sums are in range.
-
-## What's only tested
-The geometry is tested on grids, bricks, curved and serrated cells, random Voronoi meshes and meshes whose corners crowd within a few snaps, with straight and curved silhouettes. The checks are in tests/rules.tests, and they measure with tests/ruler.tests, which shares no code with the package:
-- No cuts cross, the pieces fill the shape, and no shared edge has become two borders.
-- Every tab overhangs its neck on both sides, is as thick as it says, and keeps `min_neck` from corners and other cuts.
-- Apart from its tabs, no piece runs on more than 100 snaps past the polygons that it's made from.
-- The points where a piece touches itself and the loose pieces are those that a plain search finds. Each neck that it finds is listed, unless its piece has steps, or an entry that's no wider. One that plainly widens by half of `min_neck` on both sides always has an entry.
-- A piece that stays thin along a straight side has an entry, and so does a crack along one. Each entry's line crosses its piece or its gap.
-- Silhouettes keep their outlines, to within four times the default `snap`.
-
-Traced tapers, pinches, arms and waists are drawn at random, and have to be joined and listed just as their shapes call for. Thin frames, zigzags and strings of beads have to get one or two entries for each thin place. Walls with cracks of one to two snaps have to have each closed or listed, and smooth sides within a snap have to be one edge.
-
-Bent spikes, thin pieces and curved or toothed cracks are drawn at random, on both sides of the limit of length, and have to get just one entry or none. Crescents are tested to stay in one piece, and necks to be found far from the origin. False fits are compared with the tabs' real outlines, on straight and curved edges, and just at the tolerance. Examples test the refusal of bad designs, the joining of scraps and crumbs, the reports of a silhouette that falls apart and of a ring that's pinched, and that the same random numbers give the same puzzle. A script in test/ adds the package to a new program, and proves and runs the example above there.
-
-Each puzzle that those rules check is also planned, as are meshes with random gaps, and rings within rings. tests/machine.tests follows the plan, and looks inside each loop as it's closed, so it needn't know which material is which. It also checks the totals, the strokes of the outer border, and that no other stroke begins where the last one ended, unless that one went around a silhouette. Puzzles with silhouettes are also planned with those first, as are random ones whose silhouettes touch, adjoin and nest, and the checker works out for itself which have to be listed. Ten plans without the option are compared with what they were before it was added. The number of strokes and the idle travel are tested on random grids, and on a hundred or more bricks, hexagons, Voronoi cells and wavy squares, in blocks and strips, with tabs and without. Drawings are read back from their text. Another script times the planning of 10,000 pieces, with the option and without.
+- False fits, and the memory for them, can grow with the square of the number of pieces. At a tolerance of 1 mm, 10,000 such pieces have 54 million, which take 1 GB.
+- Looking for cracks adds about 1.5 s if all 50,176 pieces stand apart. It's slow where hundreds of separate pieces lie within one neck: 1,000 spokes with gaps between them take 10 s.
+- A traced strip that stays thin for thousands of steps is slow: one that's 2 m long, in pixels of 0.1 mm, takes 7 s.
+- Planning 10,000 pieces usually takes under 0.3 s. Drawing them takes about as long, and makes 20 to 30 MB of text.
+- Planning is slow where thousands of rings lie one inside another with waste between them: 10,000 take 5 s, after `cut` has taken 20 s.
