@@ -128,7 +128,10 @@ fn drawn_turn_at(
 ) -> F64 {
   place = path[at]
   match trusted {
-    :merged_here => sharpest(own + others, each => is_nearest(path, at, each))
+    :merged_here => max(
+      sharpest(own, each => is_nearest(path, at, each)),
+      sharpest(others, each => is_nearest(path, at, each)),
+    )
     :both_here => min(sharpest(own, each => each == place), sharpest(others, each => each == place))
     :first_here => sharpest(own, each => each == place)
     :all_near => sharpest(own + others, _ => true)

@@ -70,9 +70,11 @@ fn lines_to_list(divided: Division, face: Int, parts: Parts, asked: Design) -> L
   if parting_of(divided, face, parts) is some(place) { places.push_unique(place) }
   lines.append(places.map(place => Segment { from: place, to: place }))
 
+  rings = divided.rings_of(face)
+  long = find_stretches(rings, asked.min_neck, lines)
+
   // An opening needs no entry if one of its tips ends a stretch, or has an entry beside it.
-  long = find_stretches(divided.rings_of(face), asked.min_neck, lines)
-  for tips in openings_of(divided, face, parts, asked) {
+  for tips in openings_of(divided, face, rings, parts, asked) {
     is_told = tips.any(tip => {
       long.corners.has(tip) or lines.any(line => line.is_near_point(tip, asked.min_neck))
     })
@@ -101,10 +103,16 @@ fn parting_of(divided: Division, face: Int, parts: Parts) -> Point? {
   corners.min_by(corner => gap_between(corner, facing))
 }
 
-// Returns the tips of each opening. A polygon that's in several pieces isn't searched.
-fn openings_of(divided: Division, face: Int, parts: Parts, asked: Design) -> List<List<Point>> {
+// Returns the tips of each opening in a face's rings. A polygon that's in several pieces isn't
+// searched.
+fn openings_of(
+  divided: Division,
+  face: Int,
+  rings: [List<Point>],
+  parts: Parts,
+  asked: Design,
+) -> List<List<Point>> {
   var found = List<List<Point>>()
-  rings = divided.rings_of(face)
   for source in divided.sources_of(face) {
     if faces_of(source, parts).size > 1 { continue }
     figures = if source is :cell(_) { silhouettes_beside(divided, face, asked) } else { [] }
