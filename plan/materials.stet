@@ -18,8 +18,8 @@ pub data Materials {
   outer_loops: List<List<Int>>,
 }
 
-// A puzzle doesn't say what's beyond a border cut. So the border is drawn by itself, and then the
-// sheet and each gap are faces of that drawing. The pieces are numbered after those.
+// A puzzle doesn't say what's beyond a border cut. So the border gets a plane of its own, and
+// the sheet and each gap are faces of that. The pieces are numbered after those.
 pub fn Materials.new(cut_out: Puzzle) -> Materials {
   claim result.beside.size == cut_out.cuts.size
 
@@ -37,7 +37,7 @@ pub fn Materials.new(cut_out: Puzzle) -> Materials {
     cut = cut_out.cuts[at]
     right = match cut.right {
       some(piece) => first_piece + piece
-      none => border.across(first_dart.get(at) else panic("every border cut was drawn"))
+      none => border.across(first_dart.get(at) else panic("every border cut has a dart"))
     }
 
     Sides { left: first_piece + cut.left, right }
