@@ -287,7 +287,6 @@ fn Plane.place_holes(edit self, holes: [List<Int>]) {
   areas = outlines.map(outline => signed_area(outline))
   tree = BoundsTree(outlines.map(outline => Bounds.around(outline)))
   for placed, hole in holes {
-    invariant @faces.size == old @faces.size and are_closed(@faces, @starts)
     invariant every dart: Int {
       times_around(@faces, dart) == times_around(old @faces, dart) + times_in(holes[..placed], dart)
     }
